@@ -1,0 +1,125 @@
+// Addresses on a site, each in one spelling, so that two ways of writing one compare equal.
+import url
+
+// `parts` is the path, cut before each slash and each dot, so "/news/fair.html" has the parts
+// "/news", "/fair" and ".html". `query` is what follows the question mark. Both are
+// percent-encoded, as they are when a browser asks for them.
+pub data Address { parts: List<Text>, query: Text = "" }
+
+// A server may read these differently when they're escaped, so they keep the spelling they came in.
+pub const kept_as_written = ascii_set_where(c => {
+  c is 'a'..='z' | 'A'..='Z' | '0'..='9' or "-_./?&=+;#%".has(c)
+})
+
+// Any other character means the same in either spelling. These few are written plainly, and the
+// rest are escaped, which keeps quotes, spaces and dollar signs out of a server's configuration.
+const written_plainly = ascii_set("~,:@!()*")
+
+const tracking_names: List<Text> = ["fbclid", "gclid", "msclkid", "mc_cid", "mc_eid"]
+
+// Reads a path or a whole URL. The host, the fragment and any tracking parameters are dropped.
+pub fn Address.read(written: Str) -> Address? {
+  (_, rest) = try cut_host(written)
+  if rest.has_controls() { return none }
+  spelled = try respell(rest.cut('#').0)
+  (path, query) = spelled.cut('?')
+  Address { parts: cut_parts(tidy_path(path)), query: without_tracking(query else "") }
+}
+
+// The host that a URL names, without its port or "www.". A bare path has none.
+pub fn host_of(written: Str) -> Text? {
+  (host, _) = try cut_host(written)
+  if host.is_empty() { return none }
+  host.cut(':').0.lower_ascii().trim_prefix("www.")
+}
+
+pub fn Address.path(self) -> Text { @parts.join("") }
+
+pub fn Address.has_query(self) -> Bool { not @query.is_empty() }
+
+pub fn Address.encoded(self) -> Text {
+  if @has_query() { "{@path()}?{@query}" } else { @path() }
+}
+
+// The address for a person to read, with "é" in place of "%C3%A9". Escapes of ASCII stay, so that
+// two different addresses never look the same.
+pub fn Address.readable(self) -> Text {
+  encoded = @encoded()
+  if not encoded.has('%') { return encoded }
+  var bytes = List<u8>()
+  written = written_bytes(encoded) else return encoded
+  for (byte, is_escaped) in written {
+    if is_escaped and byte < 0x80 { bytes.extend(escape(byte)) } else { bytes.push(byte) }
+  }
+
+  bytes.utf8() else encoded
+}
+
+// Returns the host, which is empty for a bare path, and all that follows it.
+fn cut_host(written: Str) -> (Str, Str)? {
+  text = written.trim()
+  if text.starts_with("/") { return ("", text) }
+  (scheme, after_scheme) = text.cut_text("://")
+  is_web = scheme.lower_ascii() is "http" | "https"
+  rest = if is_web { try after_scheme } else { text }
+  host = rest.cut_in(ascii_set("/?#")).0
+  after_host = rest.trim_prefix(host)
+
+  // Without a scheme, only a slash tells the host in "example.com/" from the file "about.html".
+  is_host = is_web or (host.has('.') and not host.starts_with(".") and after_host.starts_with("/"))
+  if not is_host or host.is_empty() or host.has(' ') { return none }
+  (host, after_host)
+}
+
+fn respell(text: Str) -> Text? {
+  var spelled = ""
+  for (byte, is_escaped) in try written_bytes(text) {
+    is_plain = written_plainly.has(byte) or (kept_as_written.has(byte) and not is_escaped)
+    if is_plain { spelled.push_char(Char(byte)) } else { spelled.add(escape(byte)) }
+  }
+
+  spelled
+}
+
+// Each byte that a text stands for, and whether it's written as an escape such as "%20". Returns
+// none if a percent sign doesn't begin an escape, since servers refuse such a request.
+pub fn written_bytes(text: Str) -> List<(u8, Bool)>? {
+  var bytes = List<(u8, Bool)>(), at = 0
+  while at < text.size {
+    if text[at] == '%' {
+      digits = try text.slice(at + 1, at + 3)
+      bytes.push((try u8.of(try digits.parse_digits(16)), true))
+      at += 3
+    } else {
+      bytes.push((text[at], false))
+      at += 1
+    }
+  }
+
+  bytes
+}
+
+pub fn escape(byte: u8) -> Text { "%{byte.hex(2).upper_ascii()}" }
+
+fn tidy_path(path: Str) -> Text {
+  var tidy = "/{path}"
+  while tidy.contains("//") { tidy = tidy.replace("//", "/") }
+  url.remove_dot_segments(tidy)
+}
+
+fn cut_parts(path: Str) -> List<Text> {
+  var parts = List<Text>()
+  for segment in path.trim_prefix("/").split('/') {
+    for index, word in segment.split('.').list() {
+      parts.push(if index == 0 { "/{word}" } else { ".{word}" })
+    }
+  }
+
+  parts
+}
+
+fn without_tracking(query: Str) -> Text {
+  query.split('&').list().filter(parameter => not is_tracking(parameter.cut('=').0)).join("&")
+}
+
+fn is_tracking(name: Str) -> Bool { name.starts_with("utm_") or tracking_names.has(name) }

@@ -1,0 +1,43 @@
+fn tidied(written: Str) -> Text? { Address.read(written)?.encoded() }
+
+test "a path is cut before each slash and dot" {
+  expect Address.read("/news/fair.html")?.parts == ["/news", "/fair", ".html"]
+  expect Address.read("/news/")?.parts == ["/news", "/"]
+  expect Address.read("/?p=12") == Address { parts: ["/"], query: "p=12" }
+}
+
+test "the host, the fragment and tracking parameters are dropped" {
+  expect tidied(" HTTPS://www.example.com:8080/About#team ") == "/About"
+  expect tidied("https://example.com") == "/"
+  expect tidied("example.com/a") == "/a"
+  expect tidied("/a?utm_source=mail&id=3&fbclid=x") == "/a?id=3"
+  expect tidied("/a?utm_source=mail") == "/a"
+  expect tidied("/go?to=https://example.com/a") == "/go?to=https://example.com/a"
+  expect host_of("https://WWW.Example.com:8080/a") == "example.com"
+  expect host_of("/a") is none
+}
+
+test "spellings of one address come out the same" {
+  expect tidied("/café") == "/caf%C3%A9" and tidied("/caf%c3%a9") == "/caf%C3%A9"
+  expect tidied("/%7Eann/my page") == "/~ann/my%20page"
+  expect tidied("/a//b/../c") == "/a/c"
+  expect tidied("/a%2Fb?x=1%262") == "/a%2Fb?x=1%262"
+}
+
+test "a person sees letters in place of their escapes" {
+  expect Address.read("/caf%C3%A9%2F")?.readable() == "/café%2F"
+  expect Address.read("/caf%E9")?.readable() == "/caf%E9"
+}
+
+test "what isn't an address is refused" {
+  written =
+    each("", "About us", "about.html", "../a", "ftp://a.com/b", "https://", "/100%", "/a\nb")
+  expect Address.read(written) is none
+}
+
+test "an address reads back as itself, and is safe in a configuration file" (written: Text) {
+  address = Address.read("/{written}") else return
+  expect Address.read(address.encoded()) == address
+  expect address.encoded().bytes.all(byte => 0x20 < byte < 0x7f and not `"'$\{}#`.has(byte))
+  expect not address.encoded().starts_with("//")
+}
