@@ -1,0 +1,150 @@
+// Reads a list of pages, as it's pasted from a spreadsheet, a crawler or an analytics report.
+import csv
+import ./address { Address, host_of }
+
+pub data Page { address: Address, title: Text = "", visits: Int = 0 }
+
+pub table Fault | explanation: Str {
+  no_address    | "has no address such as /about or https://example.com/about"
+  stray_percent | "has a % in its address that should be written %25"
+  spaces        | "needs a tab or a comma after its address, or %20 for a space within it"
+  other_host    | "is on another host than the lines above it"
+}
+
+pub data BadLine { key number: Size, text: Text, fault: Fault }
+
+// `repeats` counts the lines whose address was listed already. Their visits are added to it.
+pub data Listing {
+  pages: Map<Address, Page> = Map(),
+  host: Text? = none,
+  bad_lines: List<BadLine> = [],
+  repeats: Int = 0,
+}
+
+// Where a header row says that the title and the visits are.
+type Header { size: Int, title: Int?, visits: Int? }
+
+const address_words: List<Text> = ["url", "address", "path", "page", "link"]
+const title_words: List<Text> = ["title", "name"]
+const visit_words: List<Text> = ["visit", "views", "session", "clicks", "hits", "users", "count"]
+
+// Longer numbers are ids or timestamps. The limit also keeps every total well within an Int.
+const max_count_digits = 10
+
+pub fn Listing.read(text: Str) -> Listing {
+  lines = text.trim_prefix("\u{feff}").replace("\r\n", "\n").replace("\r", "\n")
+  first_row = lines.lines().first_where(is_row) else return Listing {}
+  separator = separator_of(first_row)
+  header = read_header(cells_of(first_row, separator))
+  var listing = Listing {}
+  for index, line in lines.lines() {
+    if not is_row(line) or (header is not none and line == first_row) { continue }
+    listing.add_row(cells_of(line, separator), header) catch fault {
+      listing.bad_lines.push(BadLine { number: index + 1, text: line, fault })
+    }
+  }
+
+  listing
+}
+
+pub fn Listing.visits(self) -> Int { @pages.map((_, page) => page.visits).sum() }
+
+pub fn Page.name(self) -> Text {
+  if @title.is_empty() { @address.readable() } else { @title }
+}
+
+fn Listing.add_row(edit self, cells: [Text], header: Header?) {
+  at = find_address(cells) else fail Fault.no_address
+  if cells.size == 1 and cells[at].has(' ') { fail Fault.spaces }
+  address = Address.read(cells[at]) else fail Fault.stray_percent
+  if host_of(cells[at]) is some(host) {
+    if @host is some(known) and known != host { fail Fault.other_host }
+    @host = host
+  }
+
+  (title, visits) = match header {
+    some(columns) if cells.size <= columns.size => columns.pick(cells)
+    else => guess_title_and_visits(cells[..at].list() + cells[at + 1..])
+  }
+
+  if @pages.has(address) { @repeats += 1 }
+  edit page = @pages.get_or_insert(address, Page { address })
+  page.visits += visits
+  if page.title.is_empty() { page.title = title }
+}
+
+// A title such as "Node.js/React" could pass for an address with no scheme, so those come second.
+fn find_address(cells: [Text]) -> Int? {
+  sure = cells.find_where(cell => {
+    (cell.starts_with("/") or cell.contains("://")) and looks_like_address(cell)
+  })
+
+  if sure is none { cells.find_where(looks_like_address) } else { sure }
+}
+
+fn looks_like_address(cell: Str) -> Bool { Address.read(cell.replace("%", "")) is not none }
+
+// Analytics reports begin with some lines of comments.
+fn is_row(line: Str) -> Bool {
+  not line.trim_chars(ascii_set(" \t,;")).is_empty() and not line.starts_with("#")
+}
+
+fn separator_of(line: Str) -> csv.Separator {
+  if line.cut(',').0.has(';') and not line.has('\t') { ';' } else { ',' }
+}
+
+// Each line is read by itself, so that a stray quote in one title can't swallow the pages below it.
+fn cells_of(line: Str, usual_separator: csv.Separator) -> List<Text> {
+  separator: csv.Separator = if line.has('\t') { '\t' } else { usual_separator }
+  leniency = csv.Leniency { quotes: :allow_stray, trim_around_quotes: true }
+  cells = csv.rows(csv.repair(line, separator, leniency), separator).flatten() catch _ {
+    return line.split(separator).map(cell => Text(cell.trim()))
+  }
+
+  cells.map(cell => Text(cell.trim()))
+}
+
+fn read_header(cells: [Text]) -> Header? {
+  if cells.any(looks_like_address) or find_column(cells, address_words) is none { return none }
+  title = find_column(cells, title_words)
+  Header { size: cells.size, title, visits: find_column(cells, visit_words) }
+}
+
+fn find_column(names: [Text], words: [Text]) -> Int? {
+  for word in words {
+    if names.find_where(name => name.lower_ascii().contains(word)) is some(at) { return at }
+  }
+
+  none
+}
+
+fn Header.pick(self, cells: [Text]) -> (Text, Int) {
+  (cell_at(cells, @title) else "", read_count(cell_at(cells, @visits) else "") else 0)
+}
+
+fn cell_at(cells: [Text], column: Int?) -> Text? { try cells.get(try column) }
+
+// Without a header, a number at either end is the visits. The rest is the title, which may have
+// been split at commas of its own.
+fn guess_title_and_visits(cells: [Text]) -> (Text, Int) {
+  filled = cells.filter(cell => not cell.is_empty())
+  if filled.is_empty() { return ("", 0) }
+  last = filled.size - 1
+  if read_count(filled[last]) is some(visits) { return (filled[..last].join(", "), visits) }
+  if read_count(filled[0]) is some(visits) { return (filled[1..].join(", "), visits) }
+  (filled.join(", "), 0)
+}
+
+// Reads 1200, which may also be written as 1,200 or 1.200 or 1 200.
+fn read_count(cell: Str) -> Int? {
+  spaced = cell.replace("\u{a0}", " ").replace("\u{202f}", " ")
+  groups = spaced.split_in(ascii_set(",. '"))
+  var digits = ""
+  for index, group in groups {
+    if index > 0 and group.size != 3 { return none }
+    digits.add(group)
+  }
+
+  if digits.size > max_count_digits { return none }
+  digits.parse_digits(10)
+}

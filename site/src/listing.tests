@@ -1,0 +1,51 @@
+fn rows(text: Str) -> List<Text> {
+  Listing.read(text).pages.map((_, page) => "{page.address.encoded()}|{page.title}|{page.visits}")
+}
+
+test "cells may be separated by tabs, commas or semicolons" {
+  text = each(
+    "/a\tSeeds\t1,200\n/b\tTools\t7",
+    "/a,Seeds,\"1,200\"\r\n/b, Tools, 7",
+    "/a;Seeds;1.200\r/b;Tools;7",
+  )
+  expect rows(text) == ["/a|Seeds|1200", "/b|Tools|7"]
+}
+
+test "without a header, the title and the visits are optional and in any order" {
+  expect rows("/a\n/b,5\n/c,Tools\n9,Pots,/d") == ["/a||0", "/b||5", "/c|Tools|0", "/d|Pots|9"]
+  expect rows("/a,Seeds, bulbs and more,3\n/b,1984,6")
+    == ["/a|Seeds, bulbs and more|3", "/b|1984|6"]
+}
+
+test "a title with a slash isn't taken for the address" {
+  expect rows("Node.js/React,/jobs,4") == ["/jobs|Node.js/React|4"]
+}
+
+test "a header picks the columns out of a wider report" {
+  report = "\u{feff}# Pages\n\nPage path,Status,Page title,Views,Users\n/a,200,Seeds,40,31\n/b,200"
+  expect rows(report) == ["/a|Seeds|40", "/b||0"]
+  expect Listing.read(report).bad_lines.is_empty()
+}
+
+test "a repeated address is one page, with all of its visits" {
+  text = "/a,,5\nhttps://example.com/a?utm_source=mail,Seeds,2"
+  expect rows(text) == ["/a|Seeds|7"]
+  expect Listing.read(text).repeats == 1 and Listing.read(text).visits() == 7
+}
+
+test "a stray quote doesn't swallow the next line" {
+  expect rows("/a,\"12 inch,1\n/b,9\" pot,2") == ["/a|\"12 inch|1", "/b|9\" pot|2"]
+}
+
+test "each line that can't be used is reported by its number" {
+  text = "https://example.com/a\nAbout us\n\n/b About us 3\n/100%\nhttps://shop.example.com/c"
+  expect rows(text) == ["/a||0"]
+  expect Listing.read(text).bad_lines.map(line => "{line.number} {line.fault.name}")
+    == ["2 no_address", "4 spaces", "5 stray_percent", "6 other_host"]
+}
+
+test "no line but a header is dropped in silence" (lines: List<Text>) {
+  text = lines.map(line => "/" + line.replace("\r", "").replace("\n", "")).join("\n")
+  listing = Listing.read("URL\n{text}")
+  expect listing.pages.size + listing.repeats + listing.bad_lines.size == lines.size
+}
