@@ -1,0 +1,110 @@
+// Patterns such as /news/{number}/{name}.html → /journal/{name}, and sets of them that can't loop.
+import ./address { Address }
+
+// From the narrowest to the widest. None takes a slash or a dot, so each stands for just one part
+// of an address. An `escaped_name` may have letters from outside ASCII.
+pub type Wildcard = number | name | escaped_name
+
+// What a pattern asks of one part of an old address.
+pub type Slot = fixed(Text) | wild(Wildcard)
+
+// One part of the new address, which may be copied from a position in the old one.
+pub type Piece = fixed(Text) | copied(Size)
+
+pub data Pattern { from: List<Slot>, to: List<Piece> }
+  where to.all(piece => if piece is :copied(position) { position < from.size } else { true })
+
+table allows(wildcard: Wildcard, byte: u8) -> Bool {
+  _                      | '0'..='9'                            => true
+  :name or :escaped_name | 'a'..='z' or 'A'..='Z' or '-' or '_' => true
+  :escaped_name          | '%'                                  => true
+  _                      | _                                    => false
+}
+
+pub fn Wildcard.accepts(self, part: Str) -> Bool {
+  part.size > 1 and part[0] == '/' and part.bytes[1..].all(byte => allows(self, byte))
+}
+
+fn Slot.accepts(self, part: Str) -> Bool {
+  match self {
+    :fixed(text) => part == text
+    :wild(wildcard) => wildcard.accepts(part)
+  }
+}
+
+// A pattern looks only at the path, so it catches an address whatever its query is.
+pub fn Pattern.catches(self, address: Address) -> Bool {
+  claim result
+    == (address.parts.size == @from.size
+      and every i in 0..@from.size { @from[i].accepts(address.parts[i]) })
+
+  if address.parts.size != @from.size { return false }
+  for i, slot in @from {
+    if not slot.accepts(address.parts[i]) { return false }
+  }
+
+  true
+}
+
+pub fn Pattern.rewrite(self, address: Address) -> Address {
+  require address.parts.size == @from.size
+
+  parts = @to.map(piece => match piece {
+    :fixed(text) => text
+    :copied(position) => address.parts[position]
+  })
+
+  Address { parts }
+}
+
+pub fn Pattern.apply(self, address: Address) -> Address? {
+  if @catches(address) { @rewrite(address) } else { none }
+}
+
+// Whether this pattern could send some address, listed or not, to one that `next` catches.
+pub fn Pattern.may_feed(self, next: Pattern) -> Bool {
+  claim result
+    == (@to.size == next.from.size and every i in 0..@to.size { @may_fill(i, next.from[i]) })
+
+  if @to.size != next.from.size { return false }
+  for i, slot in next.from {
+    if not @may_fill(i, slot) { return false }
+  }
+
+  true
+}
+
+// Whether the part that this pattern writes at an index could fit a slot.
+fn Pattern.may_fill(self, index: Size, slot: Slot) -> Bool {
+  require index < @to.size
+
+  match @to[index] {
+    :fixed(text) => slot.accepts(text)
+    :copied(position) => if slot is :fixed(text) { @from[position].accepts(text) } else { true }
+  }
+}
+
+// Patterns in the order that they're tried. None of them feeds another, or itself.
+pub type PatternSet { pub readonly patterns: List<Pattern> }
+  claim every first in @patterns {
+    every next in @patterns { not first.may_feed(next) }
+  }
+
+pub fn PatternSet.new() -> PatternSet { PatternSet { patterns: [] } }
+
+pub fn PatternSet.can_take(self, pattern: Pattern) -> Bool {
+  not pattern.may_feed(pattern)
+    and @patterns.all(other => not other.may_feed(pattern) and not pattern.may_feed(other))
+}
+
+pub fn PatternSet.add(edit self, take pattern: Pattern) {
+  proved require @can_take(pattern)
+
+  @patterns.push(pattern)
+}
+
+// `may_feed` compares only shapes, and this shows that it misses no address.
+pub proof fn is_not_caught_again(first: Pattern, next: Pattern, address: Address) {
+  require not first.may_feed(next) and first.catches(address)
+  claim not next.catches(first.rewrite(address))
+}
