@@ -37,6 +37,8 @@ pub fn Address.path(self) -> Text { @parts.join("") }
 
 pub fn Address.has_query(self) -> Bool { not @query.is_empty() }
 
+pub fn Address.without_query(self) -> Address { Address { parts: @parts } }
+
 pub fn Address.encoded(self) -> Text {
   if @has_query() { "{@path()}?{@query}" } else { @path() }
 }

@@ -46,7 +46,7 @@ pub fn Pattern.catches(self, address: Address) -> Bool {
   true
 }
 
-pub fn Pattern.rewrite(self, address: Address) -> Address {
+fn Pattern.rewrite(self, address: Address) -> Address {
   require address.parts.size == @from.size
 
   parts = @to.map(piece => match piece {
@@ -62,7 +62,7 @@ pub fn Pattern.apply(self, address: Address) -> Address? {
 }
 
 // Whether this pattern could send some address, listed or not, to one that `next` catches.
-pub fn Pattern.may_feed(self, next: Pattern) -> Bool {
+fn Pattern.may_feed(self, next: Pattern) -> Bool {
   claim result
     == (@to.size == next.from.size and every i in 0..@to.size { @may_fill(i, next.from[i]) })
 
@@ -103,8 +103,13 @@ pub fn PatternSet.add(edit self, take pattern: Pattern) {
   @patterns.push(pattern)
 }
 
+// Where the first pattern that catches an address sends it.
+pub fn PatternSet.apply(self, address: Address) -> Address? {
+  at = try @patterns.find_where(pattern => pattern.catches(address))
+  @patterns[at].apply(address)
+}
+
 // `may_feed` compares only shapes, and this shows that it misses no address.
-pub proof fn is_not_caught_again(first: Pattern, next: Pattern, address: Address) {
-  require not first.may_feed(next) and first.catches(address)
-  claim not next.catches(first.rewrite(address))
+pub proof fn is_not_caught_again(set: PatternSet, address: Address) {
+  claim if set.apply(address) is some(next) { set.apply(next) is none }
 }

@@ -46,6 +46,17 @@ pub fn Plan.new(take old_pages: Pages, take new_pages: Pages, made: Map<Address,
   Plan { old_pages, new_pages, choices }
 }
 
+pub fn Plan.is_listed(self, address: Address) -> Bool {
+  @old_pages.has(address) or @new_pages.has(address)
+}
+
+// Every address on either list, once.
+pub fn Plan.addresses(self) -> List<Address> {
+  claim every address: Address { result.has(address) == @is_listed(address) }
+
+  @old_pages.keys() + @new_pages.keys().filter(address => not @old_pages.has(address))
+}
+
 // The page that the editor has confirmed for an address.
 pub fn Plan.partner(self, address: Address) -> Address? {
   if @choices.get(address) is some(:forward(to)) { to } else { none }
