@@ -43,10 +43,11 @@ pub fn Address.encoded(self) -> Text {
   if @has_query() { "{@path()}?{@query}" } else { @path() }
 }
 
-// The address for a person to read, with "é" in place of "%C3%A9". Escapes of ASCII stay, so that
+pub fn Address.readable(self) -> Text { readable(@encoded()) }
+
+// Spells an address for a person, with "é" in place of "%C3%A9". Escapes of ASCII stay, so that
 // two different addresses never look the same.
-pub fn Address.readable(self) -> Text {
-  encoded = @encoded()
+pub fn readable(encoded: Str) -> Text {
   if not encoded.has('%') { return encoded }
   var bytes = List<u8>()
   written = written_bytes(encoded) else return encoded

@@ -13,3 +13,10 @@ pub fn plan_of(old_list: Str, new_list: Str, choices: [Text] = []) -> Plan {
 
   Plan(Listing.read(old_list).pages, Listing.read(new_list).pages, made)
 }
+
+// A plan whose lists have both sides of each pair, and the other pages that are given.
+pub fn plan_of_pairs(pairs: [Text], more_old: Str = "", more_new: Str = "") -> Plan {
+  old_list = pairs.map(pair => Text(pair.cut('>').0)).join("\n")
+  new_list = pairs.map(pair => Text(pair.cut('>').1 else "")).join("\n")
+  plan_of("{old_list}\n{more_old}", "{new_list}\n{more_new}", pairs)
+}

@@ -1,5 +1,5 @@
 // Patterns such as /news/{number}/{name}.html → /journal/{name}, and sets of them that can't loop.
-import ./address { Address }
+import ./address { Address, readable }
 
 // From the narrowest to the widest. None takes a slash or a dot, so each stands for just one part
 // of an address. An `escaped_name` may have letters from outside ASCII.
@@ -59,6 +59,33 @@ fn Pattern.rewrite(self, address: Address) -> Address {
 
 pub fn Pattern.apply(self, address: Address) -> Address? {
   if @catches(address) { @rewrite(address) } else { none }
+}
+
+// A pattern that doesn't keep a page's name sends all that it catches to one page.
+pub fn Pattern.keeps_name(self) -> Bool { @to.any(piece => piece is :copied(_)) }
+
+// The two sides as a person reads them, a part at a time.
+pub fn Pattern.from_labels(self) -> List<Text> {
+  List.filled_by(@from.size, position => @label(position))
+}
+
+pub fn Pattern.to_labels(self) -> List<Text> {
+  @to.map(piece => match piece {
+    :fixed(text) => readable(text)
+    :copied(position) => @label(position)
+  })
+}
+
+pub fn Pattern.text(self) -> Text { "{@from_labels().join("")} → {@to_labels().join("")}" }
+
+// A second wildcard of the same kind is numbered, as in /{name}/{name2}.
+fn Pattern.label(self, position: Size) -> Text {
+  slot = @from[position]
+  if slot is :fixed(text) { return readable(text) }
+  is_number = slot == :wild(:number)
+  earlier = @from[..position].count(it => it is :wild(kind) and (kind == :number) == is_number)
+  word = if is_number { "number" } else { "name" }
+  if earlier == 0 { "/\{{word}}" } else { "/\{{word}{earlier + 1}}" }
 }
 
 // Whether this pattern could send some address, listed or not, to one that `next` catches.

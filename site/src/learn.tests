@@ -1,0 +1,39 @@
+import ./helpers { plan_of_pairs }
+
+fn learned_from(pairs: [Text]) -> List<Text> {
+  learn(plan_of_pairs(pairs)).map(it => it.pattern.text())
+}
+
+test "one pair is enough to learn a move that keeps the page's name" {
+  expect learned_from(["/news/2019/05/fair.html > /journal/fair/"])
+    == [`/news/{number}/{number2}/{name}.html → /journal/{name}/`]
+  expect learned_from(["/about/index.html > /about/"]) == [`/{name}/index.html → /{name}/`]
+}
+
+test "a folder stays fixed until a second one is seen, and the pattern keeps its id" {
+  pairs: List<Text> = ["/products/tools/spade > /shop/spade", "/products/seeds/kale > /shop/kale"]
+  expect learned_from(pairs[..1]) == [`/products/tools/{name} → /shop/{name}`]
+  expect learned_from(pairs) == [`/products/{name}/{name2} → /shop/{name2}`]
+  expect learn(plan_of_pairs(pairs[..1]))[0].id == learn(plan_of_pairs(pairs))[0].id
+}
+
+test "different sections aren't merged, and the narrower pattern comes first" {
+  pairs: List<Text> = ["/p/a/x > /shop/x", "/p/b/y > /shop/y", "/q/c/z > /shop/z"]
+  expect learned_from(pairs) == [`/q/c/{name} → /shop/{name}`, `/p/{name}/{name2} → /shop/{name2}`]
+}
+
+test "it takes two pairs to learn that a folder goes to one page" {
+  pairs: List<Text> = ["/events/fair > /events", "/events/swap > /events"]
+  expect learned_from(pairs[..1]).is_empty()
+  expect learned_from(pairs) == [`/events/{name} → /events`]
+}
+
+test "nothing is learned from renamed pages, or from queries" {
+  expect learned_from(["/blog/a > /blog/b", "/blog/c > /blog/d", "/x.php?id=1 > /x"]).is_empty()
+}
+
+test "a name with accents is learned too" {
+  plan = plan_of_pairs(["/a/tea > /b/tea", "/a/café > /b/café"])
+  pattern = learn(plan)[0].pattern
+  expect plan.choices.all((from, _) => pattern.apply(from) == plan.partner(from))
+}
