@@ -20,3 +20,44 @@ pub fn plan_of_pairs(pairs: [Text], more_old: Str = "", more_new: Str = "") -> P
   new_list = pairs.map(pair => Text(pair.cut('>').1 else "")).join("\n")
   plan_of("{old_list}\n{more_old}", "{new_list}\n{more_new}", pairs)
 }
+
+// So few parts that generated addresses often share a shape, or appear on both sites.
+pub table Folder | path: Str {
+  top            | ""
+  blog           | "/blog"
+  news           | "/news"
+  dated          | "/blog/2019"
+}
+
+pub table Name | path: Str {
+  a            | "/a"
+  b            | "/b"
+  c            | "/c"
+  blog         | "/blog"
+  accented     | "/é"
+}
+
+pub table Ending | path: Str {
+  bare           | ""
+  slash          | "/"
+  html           | ".html"
+  query          | "?id=1"
+}
+
+// Some pages that move together, and some of them that the editor has confirmed.
+pub data Move { from: (Folder, Ending), to: (Folder, Ending), names: List<(Name, Bool)> }
+
+pub fn plan_of_moves(moves: [Move]) -> Plan {
+  var old_list = "", new_list = "", pairs = List<Text>()
+  for move in moves.first_items(4) {
+    for (name, is_confirmed) in move.names {
+      from = "{move.from.0.path}{name.path}{move.from.1.path}"
+      to = "{move.to.0.path}{name.path}{move.to.1.path}"
+      old_list.add("{from}\n")
+      new_list.add("{to}\n")
+      if is_confirmed { pairs.push("{from} > {to}") }
+    }
+  }
+
+  plan_of(old_list, new_list, pairs)
+}

@@ -1,0 +1,42 @@
+import ./helpers { Move, plan_of, plan_of_moves, plan_of_pairs }
+import ./rules { condense }
+
+const three_moves: List<Text> = ["/blog/a > /news/a", "/blog/b > /news/b", "/blog/c > /news/c"]
+
+fn verdicts(plan: Plan) -> List<Verdict> { select(plan, Set()).reviews.map(it => it.verdict) }
+
+test "a review says what the pattern would do to each page that it catches" {
+  plan = plan_of(
+    "/blog/a\n/blog/b\n/blog/c\n/blog/d\n/blog/e\n/other/a",
+    "/news/a\n/news/b\n/story\n/blog/f",
+    ["/blog/a > /news/a", "/blog/d > /story", "/blog/e"],
+  )
+
+  review = select(plan, Set()).reviews[0]
+  expect review.catches.map(it => it.outcome)
+    == [:confirmed, :offered, :dead_end, :elsewhere, :retired, :alive]
+  expect (review.replaces, review.holds_back) == (1, 4)
+}
+
+test "a pattern is used only if it shortens the list" {
+  expect verdicts(plan_of_pairs(three_moves, more_old: "/blog/x")) == [:used]
+  expect verdicts(plan_of_pairs(three_moves, more_old: "/blog/x\n/blog/y")) == [:saves_nothing]
+  expect verdicts(plan_of_pairs(three_moves[..1])).is_empty()
+}
+
+test "a pattern that could chain with one in use is left out" {
+  chain = plan_of_pairs(three_moves + ["/old/x > /blog/x", "/old/y > /blog/y", "/blog/d > /news/d"])
+  expect verdicts(chain) == [:used, :could_loop]
+}
+
+test "a pattern can be switched off" {
+  plan = plan_of_pairs(three_moves)
+  selection = select(plan, Set.of([learn(plan)[0].id]))
+  expect selection.reviews[0].verdict == :switched_off and selection.set.patterns.is_empty()
+}
+
+test "patterns never make the list longer" (moves: List<Move>) {
+  plan = plan_of_moves(moves)
+  set = select(plan, Set()).set
+  expect condense(plan, set).size + set.patterns.size <= condense(plan, PatternSet()).size
+}
