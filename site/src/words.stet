@@ -1,0 +1,89 @@
+// The words by which a page can be recognized.
+import text_search
+import ./address { Address, readable }
+import ./plan { Pages }
+
+// `name` is from the last meaningful part of the address, and `path` is from all of it.
+pub data Words { title: List<Text>, name: List<Text>, path: List<Text> }
+
+const title_separators: List<Text> = [" - ", " – ", " — ", " · ", " :: ", " » "]
+const fillers: List<Text> = ["a", "an", "and", "the", "of", "to", "for", "our", "us", "s"]
+const address_fillers: List<Text> = ["index", "default", "html", "htm", "php", "asp", "aspx", "id"]
+
+// A title that's on more pages than this, such as "Product details", identifies none of them.
+const max_title_uses = 3
+
+// Returns the words of each page, in the pages' order.
+pub fn words_of(pages: Pages) -> List<Words> {
+  titles = distinctive(pages.map((_, page) => page.title))
+  List.filled_by(pages.size, at => {
+    address = pages.key_at(at)
+    path = address_words(address.encoded())
+    Words { title: split_words(titles[at]), name: name_words(address), path }
+  })
+}
+
+pub fn is_number(word: Str) -> Bool { word.bytes.all(byte => byte.is_digit()) }
+
+// Takes the site's name out of titles such as "Spades | Fernhill", and blanks the stock ones.
+fn distinctive(titles: [Text]) -> List<Text> {
+  piece_uses = count_each(titles.flat_map(title => title_pieces(title)))
+  is_common_at = max(2, titles.size.ceil_div(3))
+  trimmed = titles.map(title => {
+    pieces = title_pieces(title)
+    pieces.filter(piece => pieces.size == 1 or piece_uses[piece] < is_common_at).join(" ")
+  })
+
+  title_uses = count_each(trimmed)
+  trimmed.map(title => if title_uses[title] > max_title_uses { "" } else { title })
+}
+
+fn title_pieces(title: Str) -> List<Text> {
+  var text = Text(title)
+  for separator in title_separators { text = text.replace(separator, "|") }
+  text.split('|').map(piece => Text(piece.trim()))
+}
+
+fn count_each(texts: [Text]) -> Map<Text, Int> {
+  var counts = Map<Text, Int>()
+  for text in texts { counts.increment(text) }
+  counts
+}
+
+// A bare number isn't a name, since two sites seldom number their pages alike. Nor is a path that
+// has a query, such as /product.php?id=3, since many pages share it.
+fn name_words(address: Address) -> List<Text> {
+  if address.has_query() { return [] }
+  for segment in reverse address.path().split('/').list() {
+    words = address_words(segment)
+    if words.is_empty() { continue }
+    return if words.all(is_number) { [] } else { words }
+  }
+
+  ["home"]
+}
+
+fn address_words(encoded: Str) -> List<Text> {
+  split_words(encoded.percent_decode() else encoded).filter(word => not address_fillers.has(word))
+}
+
+// Each word once, in lower case, and without its accents or a plural's "s".
+fn split_words(text: Str) -> List<Text> {
+  var spaced = ""
+  for char in text_search.fold(text).chars {
+    spaced.push_char(if is_in_word(char) { char } else { ' ' })
+  }
+
+  var words = List<Text>()
+  for word in spaced.words() {
+    stem = if word.size > 3 { word.trim_suffix("s") } else { word }
+    if not fillers.has(stem) and not words.has(stem) { words.push(stem) }
+  }
+
+  words
+}
+
+// The gap in the ranges is Unicode's punctuation and symbols.
+fn is_in_word(char: Char) -> Bool {
+  char is 'a'..='z' | '0'..='9' | '\u{c0}'..='\u{1fff}' | '\u{3040}'..='\u{d7ff}'
+}
