@@ -1,0 +1,80 @@
+// Suggests partners for an old page, and decides when a suggestion is strong.
+import ./address { Address }
+import ./likeness { Likeness, Matcher }
+import ./pattern { Pattern }
+import ./plan { Plan }
+import ./review { Review }
+
+// `pattern` is a learned pattern that leads to the same page.
+pub data Suggestion { to: Address, score: Int, likeness: Likeness, pattern: Pattern? }
+
+const least_shown = 20
+const least_strong = 75
+const least_lead = 15
+
+// A pattern is evidence only once two confirmed pairs agree with it.
+pub fn trusted_patterns(reviews: [Review]) -> List<Pattern> {
+  trusted = reviews.filter(it => it.verdict != :switched_off and it.count(:confirmed) >= 2)
+  trusted.map(it => it.pattern)
+}
+
+// Returns the likeliest first.
+pub fn suggestions(matcher: Matcher, patterns: [Pattern], from: Address) -> List<Suggestion> {
+  var found = List<Suggestion>()
+  for pattern in patterns {
+    to = pattern.apply(from) else continue
+    likeness = matcher.compare(from, to) else continue
+    if not found.any(it => it.to == to) { found.push(suggestion(likeness, pattern)) }
+  }
+
+  if matcher.closest.get(from) is some(closest) {
+    for likeness in closest {
+      if not found.any(it => it.to == likeness.to) { found.push(suggestion(likeness, none)) }
+    }
+  }
+
+  found.retain(it => it.score >= least_shown)
+  found.sort_by(it => -it.score)
+  found
+}
+
+fn suggestion(likeness: Likeness, take pattern: Pattern?) -> Suggestion {
+  var score = match pattern {
+    some(it) if it.keeps_name() => (likeness.score + 100) / 2
+    // That its neighbors all went to one page says little about this one.
+    some(_) => max(likeness.score, 45)
+    none => likeness.score
+  }
+
+  // However alike they look, "Report 2019" isn't "Report 2020".
+  if likeness.numbers_differ { score = score * 7 / 10 }
+  Suggestion { to: likeness.to, score, likeness, pattern }
+}
+
+// Whether the first suggestion is strong. Any other is weak.
+pub fn is_strong(found: [Suggestion]) -> Bool {
+  claim result
+    == (found.size > 0
+      and found[0].score >= 75
+      and every i in 1..found.size { found[0].score - found[i].score >= 15 })
+
+  best = found.first() else return false
+  best.score >= least_strong and found[1..].all(rival => rival.score <= best.score - least_lead)
+}
+
+// The only pairs that the page offers to confirm in bulk.
+pub fn strong_matches(plan: Plan, matcher: Matcher, patterns: [Pattern]) -> Map<Address, Address> {
+  claim every from, to in result {
+    found = suggestions(matcher, patterns, from)
+    not plan.choices.has(from) and is_strong(found) and found[0].to == to
+  }
+
+  var matches = Map<Address, Address>()
+  for from, _ in plan.old_pages {
+    if plan.status(from) != :unmatched { continue }
+    found = suggestions(matcher, patterns, from)
+    if is_strong(found) { matches[from] = found[0].to }
+  }
+
+  matches
+}

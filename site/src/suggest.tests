@@ -1,0 +1,37 @@
+import ./helpers { plan_of, plan_of_pairs }
+import ./review { select }
+
+fn strong(plan: Plan) -> List<Text> {
+  patterns = trusted_patterns(select(plan, Set()).reviews)
+  matches = strong_matches(plan, Matcher(plan.old_pages, plan.new_pages), patterns)
+  matches.map((from, to) => "{from.encoded()} > {to.encoded()}")
+}
+
+test "the same title is a strong match, and a shared word isn't" {
+  plan = plan_of("/p?id=1,Steel spade\n/p?id=2,Clay pot", "/spade,Steel spade\n/care,Pot care")
+  expect strong(plan) == ["/p?id=1 > /spade"]
+}
+
+test "a page with two good candidates has no strong match" {
+  expect strong(plan_of("/a,Opening hours", "/shop,Opening hours\n/cafe,Opening hours")).is_empty()
+}
+
+test "pages that differ in a number are never a strong match" {
+  title = "The full annual report and audited accounts of the seed library trust"
+  expect strong(plan_of("/a/report,{title} 2019", "/b/report,{title} 2020")).is_empty()
+  expect strong(plan_of("/a/report,{title} 2019", "/b/report,{title} 2019")).size == 1
+}
+
+test "a pattern strengthens a match once two pairs agree, unless the titles are unrelated" {
+  pairs: List<Text> = ["/blog/x > /news/x", "/blog/y > /news/y"]
+  more_old = "/blog/roses,Pruning roses\n/blog/update,Flood damage"
+  more_new = "/news/roses,Cutting back roses\n/news/update,New owners"
+  expect strong(plan_of_pairs(pairs[..1], more_old: more_old, more_new: more_new)).is_empty()
+  expect strong(plan_of_pairs(pairs, more_old: more_old, more_new: more_new))
+    == ["/blog/roses > /news/roses"]
+}
+
+test "a folder that goes to one page doesn't take its other pages along" {
+  pairs: List<Text> = ["/events/fair > /visit", "/events/swap > /visit"]
+  expect strong(plan_of_pairs(pairs, more_old: "/events/talk")).is_empty()
+}
