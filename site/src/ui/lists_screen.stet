@@ -1,0 +1,180 @@
+// Where the two lists are pasted, at the start and whenever they change.
+import icons { Icon }
+import uploads
+import extra/code_view
+import widgets/toasts
+import ../listing { Listing }
+import ../project { Lists, example }
+import ./work
+
+const max_faults_shown = 4
+
+pub view ListsScreen(on.close) {
+  var old_text = work.lists.old_text
+  var new_text = work.lists.new_text
+  live old_listing = Listing.read(@old_text)
+  live new_listing = Listing.read(@new_text)
+  live is_ready = not @old_listing.pages.is_empty() and not @new_listing.pages.is_empty()
+  live bad_lines = @old_listing.bad_lines.size + @new_listing.bad_lines.size
+
+  fn use_lists(lists: Lists) {
+    work.set_lists(lists)
+    on.close()
+  }
+
+  <main class="stack">
+    if work.has_lists {
+      <hgroup>
+        <h1>"Edit the lists"</h1>
+        <p>
+          "Your decisions are kept. One that no longer fits the lists is set aside until it fits again."
+        </p>
+      </hgroup>
+    } else {
+      <Welcome
+        offers_example={@old_text.is_blank() and @new_text.is_blank()}
+        on.example={use_lists(example)}
+      />
+    }
+    <div class="fields">
+      <ListField
+        name="Old site"
+        columns="address, title, visits"
+        text={edit @old_text}
+        listing={@old_listing}
+        sample={
+          "/about-us.html, About Us, 1320\n/blog/2020/dry-shade.html, Plants for Dry Shade, 4480"
+        }
+      />
+      <ListField
+        name="New site"
+        columns="address, title"
+        text={edit @new_text}
+        listing={@new_listing}
+        sample={"/our-story, About us\n/journal/dry-shade, Plants for dry shade"}
+      />
+    </div>
+    if @old_listing.host is some(old_host)
+        and @new_listing.host is some(new_host)
+        and old_host != new_host {
+      <p class="alert warning">
+        "The rules use paths only. They assume that the pages now at {new_host} will be served at {old_host}."
+      </p>
+    }
+    <footer class="row">
+      <button
+        class="primary"
+        disabled={not @is_ready}
+        on.click={use_lists(Lists { old_text: @old_text, new_text: @new_text })}
+      >
+        if @bad_lines == 0 {
+          "Match the pages"
+        } else {
+          "Match without {@bad_lines.with_noun("line", "lines")}"
+        }
+        <Icon name={icons.arrow_right}/>
+      </button>
+      if work.has_lists { <button on.click={on.close()}>"Cancel"</button> }
+      <small class="muted">"Nothing is uploaded. Your work is saved in this browser."</small>
+    </footer>
+  </main>
+}
+
+view Welcome(offers_example: Bool, on.example) {
+  <header class="welcome">
+    <div>
+      <h1>"Move your website without breaking its links."</h1>
+      <p class="lead">
+        "Paste the pages of the old site and the new one. Confirm who goes where, busiest first, and leave with a short list of forwarding rules."
+      </p>
+      <button disabled={not offers_example} on.click={on.example()}>
+        <Icon name={icons.sprout}/>"Try it on a plant nursery's site"
+      </button>
+    </div>
+    <figure aria-label="Three confirmed pairs become one rule">
+      for name in ["dry-shade", "leaf-mould", "peat-free"] {
+        <p>
+          <span class="old">"/blog/" <b>{name}</b> ".html"</span> <Icon
+            name={icons.arrow_right}
+          /> <span class="new">"/journal/" <b>{name}</b></span>
+        </p>
+      }
+      <figcaption>"become one rule"</figcaption>
+      <p class="result">
+        <span class="old">"/blog/" <mark>`{name}`</mark> ".html"</span> <Icon
+          name={icons.arrow_right}
+        /> <span class="new">"/journal/" <mark>`{name}`</mark></span>
+      </p>
+    </figure>
+  </header>
+}
+
+view ListField(name: Str, columns: Str, sample: Str, edit text: Text, listing: Listing) {
+  live marks =
+    listing.bad_lines.map(it => code_view.Mark { line: it.number, start: 0, end: it.text.size })
+
+  action open(files: List<File>) {
+    restart if running
+
+    file = files.first() else return
+    if await Files.read_text(file) is some(contents) {
+      @text = contents
+    } else {
+      toasts.show(
+        "That file isn't UTF-8 text. Save it as “CSV UTF-8”, or paste its cells.",
+        kind: :error,
+      )
+    }
+  }
+
+  <uploads.DropZone class="field" on.files={open(value)}>
+    <header class="row">
+      <h2>{name}</h2>
+      <small class="muted">"A page on each line: {columns}"</small>
+      <uploads.FileButton
+        class="ghost small end"
+        aria-label="Open a file for the {name.lower_ascii()}"
+        accept=".csv,.tsv,.txt"
+        multiple={false}
+        on.files={open(value)}
+      >
+        <Icon name={icons.upload}/>"Open a file"
+      </uploads.FileButton>
+    </header>
+    <code_view.CodeField
+      aria-label="{name}'s pages"
+      placeholder={sample}
+      indent={"\t"}
+      marks={@marks}
+      value={edit @text}
+    />
+    <p class="summary" role="status">{summary(listing)}</p>
+    <ul class="faults">
+      for line in listing.bad_lines.first_items(max_faults_shown) {
+        <li class="danger">"Line {line.number} {line.fault.explanation}."</li>
+      }
+      if listing.bad_lines.size > max_faults_shown {
+        <li class="danger">
+          "{listing.bad_lines.size - max_faults_shown} more can't be used either."
+        </li>
+      }
+    </ul>
+  </uploads.DropZone>
+}
+
+fn summary(listing: Listing) -> Text {
+  if listing.pages.is_empty() {
+    return "Paste cells from a spreadsheet, or drop a CSV file here."
+  }
+
+  var text = listing.pages.size.with_noun("page", "pages")
+  if listing.visits() > 0 {
+    text.add(" · {listing.visits().with_noun("visit", "visits")}")
+  }
+
+  if listing.repeats > 0 {
+    text.add(" · {listing.repeats.with_noun("repeat", "repeats")} merged")
+  }
+
+  text
+}
