@@ -6,6 +6,21 @@ import url
 // percent-encoded, as they are when a browser asks for them.
 pub data Address { parts: List<Text>, query: Text = "" }
 
+pub Address is Shown {
+  fn text(self) -> Text { @encoded() }
+}
+
+pub Address is FromText {
+  // Reads a path or a whole URL. The host, the fragment and any tracking parameters are dropped.
+  fn read(written: Str) -> Address? {
+    (_, rest) = try cut_host(written)
+    if rest.has_controls() { return none }
+    spelled = try respell(rest.cut('#').0)
+    (path, query) = spelled.cut('?')
+    Address { parts: cut_parts(tidy_path(path)), query: without_tracking(query else "") }
+  }
+}
+
 // A server may read these differently when they're escaped, so they keep the spelling they came in.
 pub const kept_as_written = ascii_set_where(c => {
   c is 'a'..='z' | 'A'..='Z' | '0'..='9' or "-_./?&=+;#%".has(c)
@@ -16,15 +31,6 @@ pub const kept_as_written = ascii_set_where(c => {
 const written_plainly = ascii_set("~,:@!()*")
 
 const tracking_names: List<Text> = ["fbclid", "gclid", "msclkid", "mc_cid", "mc_eid"]
-
-// Reads a path or a whole URL. The host, the fragment and any tracking parameters are dropped.
-pub fn Address.read(written: Str) -> Address? {
-  (_, rest) = try cut_host(written)
-  if rest.has_controls() { return none }
-  spelled = try respell(rest.cut('#').0)
-  (path, query) = spelled.cut('?')
-  Address { parts: cut_parts(tidy_path(path)), query: without_tracking(query else "") }
-}
 
 // The host that a URL names, without its port or "www.". A bare path has none.
 pub fn host_of(written: Str) -> Text? {
@@ -43,11 +49,11 @@ pub fn Address.encoded(self) -> Text {
   if @has_query() { "{@path()}?{@query}" } else { @path() }
 }
 
-pub fn Address.readable(self) -> Text { readable(@encoded()) }
+pub fn Address.readable(self) -> Text { unescape_letters(@encoded()) }
 
 // Spells an address for a person, with "é" in place of "%C3%A9". Escapes of ASCII stay, so that
 // two different addresses never look the same.
-pub fn readable(encoded: Str) -> Text {
+pub fn unescape_letters(encoded: Str) -> Text {
   if not encoded.has('%') { return encoded }
   var bytes = List<u8>()
   written = written_bytes(encoded) else return encoded

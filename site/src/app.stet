@@ -1,6 +1,7 @@
 import icons { Icon }
 import widgets/toasts
 import ./ui/lists_screen { ListsScreen }
+import ./ui/match_screen { MatchScreen }
 import ./ui/progress { Progress }
 import ./ui/work
 
@@ -15,7 +16,7 @@ view Page() {
       }
     </header>
     if work.has_lists and not @is_editing_lists {
-      <main><Progress/></main>
+      <main class="stack"><Progress/><MatchScreen/></main>
     } else {
       <ListsScreen on.close={@is_editing_lists = false}/>
     }

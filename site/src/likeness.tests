@@ -1,4 +1,3 @@
-import ./helpers { at }
 import ./listing { Listing }
 
 fn closest(old_line: Str, new_list: Str) -> List<Text> {

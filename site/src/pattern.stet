@@ -1,5 +1,5 @@
 // Patterns such as /news/{number}/{name}.html → /journal/{name}, and sets of them that can't loop.
-import ./address { Address, readable }
+import ./address { Address, unescape_letters }
 
 // From the narrowest to the widest. None takes a slash or a dot, so each stands for just one part
 // of an address. An `escaped_name` may have letters from outside ASCII.
@@ -71,7 +71,7 @@ pub fn Pattern.from_labels(self) -> List<Text> {
 
 pub fn Pattern.to_labels(self) -> List<Text> {
   @to.map(piece => match piece {
-    :fixed(text) => readable(text)
+    :fixed(text) => unescape_letters(text)
     :copied(position) => @label(position)
   })
 }
@@ -81,7 +81,7 @@ pub fn Pattern.text(self) -> Text { "{@from_labels().join("")} → {@to_labels()
 // A second wildcard of the same kind is numbered, as in /{name}/{name2}.
 fn Pattern.label(self, position: Size) -> Text {
   slot = @from[position]
-  if slot is :fixed(text) { return readable(text) }
+  if slot is :fixed(text) { return unescape_letters(text) }
   is_number = slot == :wild(:number)
   earlier = @from[..position].count(it => it is :wild(kind) and (kind == :number) == is_number)
   word = if is_number { "number" } else { "name" }

@@ -1,4 +1,5 @@
 // The two sites, and what the editor has decided about each old page.
+import json { Json }
 import ./address { Address }
 import ./listing { Page }
 
@@ -6,6 +7,7 @@ pub type Pages = Map<Address, Page>
 
 // A page that's retired has no successor, so its address is left to answer "not found".
 pub type Choice = forward(Address) | retire
+pub Choice is Json
 
 pub table Status | label: Str {
   forwarded      | "Forwarded"

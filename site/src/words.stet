@@ -1,6 +1,6 @@
 // The words by which a page can be recognized.
 import text_search
-import ./address { Address, readable }
+import ./address { Address }
 import ./plan { Pages }
 
 // `name` is from the last meaningful part of the address, and `path` is from all of it.

@@ -1,16 +1,44 @@
 // The page's state: what's saved, what follows from it, and the only ways to change it.
 import storage
-import ../listing { Listing }
-import ../plan { Plan }
-import ../project { Lists }
+import ../address { Address }
+import ../likeness { Matcher }
+import ../listing { Listing, Page }
+import ../plan { Choice, Plan }
+import ../project { Decisions, Lists }
+import ../review { select }
+import ../suggest
 
 live saved_lists = storage.slot("lists", Lists {})
+live saved_decisions = storage.slot("decisions", Decisions {})
+
+// The unmatched page that the editor has moved to. Without one, she's at the busiest.
+var cursor: Address? = none
 
 pub live lists = @saved_lists.value
 pub live old_pages = Listing.read(@lists.old_text).pages
 pub live new_pages = Listing.read(@lists.new_text).pages
 pub live has_lists = not @old_pages.is_empty() and not @new_pages.is_empty()
+pub live matcher = Matcher(@old_pages, @new_pages)
 
-pub live plan = Plan(@old_pages, @new_pages, Map())
+pub live decisions = @saved_decisions.value
+pub live plan = Plan(@old_pages, @new_pages, @decisions.choices)
+pub live selection = select(@plan, @decisions.switched_off)
+pub live trusted_patterns = suggest.trusted_patterns(@selection.reviews)
+pub live strong_matches = suggest.strong_matches(@plan, @matcher, @trusted_patterns)
 
-pub fn set_lists(edited: Lists) { @saved_lists.set(edited) }
+pub live unmatched = @plan.unmatched()
+pub live position = @unmatched.find_where(page => page.address == @cursor) else 0
+pub live current: Page? = @unmatched.get(@position)
+
+pub fn set_lists(edited: Lists) {
+  @saved_lists.set(edited)
+  @cursor = none
+}
+
+pub fn go_to(address: Address) { @cursor = address }
+
+// Decides one page, and goes on to the next below it, so that any that were skipped stay behind.
+pub fn decide(address: Address, choice: Choice) {
+  @cursor = @unmatched.get(@position + 1)?.address
+  @saved_decisions.change(it => it.choices[address] = choice)
+}

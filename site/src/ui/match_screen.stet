@@ -1,0 +1,50 @@
+// The unmatched pages, busiest first, beside the one that's being decided.
+import icons { Icon }
+import ./decision { Decision }
+import ./paths { OldPath }
+import ./work
+
+pub view MatchScreen() {
+  if work.current is some(page) {
+    <div class="desk" tabindex="-1">
+      <Queue/>
+      <div class="stack deciding"><Decision key={page.address.encoded()} page={page}/></div>
+    </div>
+  } else {
+    <div class="empty card">
+      <Icon name={icons.circle_check_big}/>
+      <h2>"Every old page is accounted for"</h2>
+    </div>
+  }
+}
+
+view Queue() {
+  task keep_current_in_view {
+    restart on work.position
+
+    if work.current is some(page) { Window.reveal_row("queue", page.address.encoded()) }
+  }
+
+  <section class="queue" aria-label="Unmatched pages">
+    <header class="row">
+      <h2 class="eyebrow">"Unmatched, busiest first"</h2>
+      <span class="eyebrow end">"Visits"</span>
+    </header>
+    <ul id="queue">
+      for page in work.unmatched key page.address.encoded() row_height 58 {
+        <li>
+          <button
+            class="plain"
+            aria-current={page.address == work.current?.address}
+            on.click={work.go_to(page.address)}
+          >
+            <span class="title">{page.name()}</span>
+            <span class="visits">{page.visits.with_commas()}</span>
+            <OldPath address={page.address}/>
+            if work.strong_matches.has(page.address) { <span class="badge success">"Strong"</span> }
+          </button>
+        </li>
+      }
+    </ul>
+  </section>
+}

@@ -1,0 +1,66 @@
+import test_tabs { css }
+import ./tab_helpers { open_with }
+
+with test_tabs
+
+test "the queue has the pages that have gone, busiest first, and marks the strong matches" {
+  tab = open_with()
+  expect tab.texts(css(".queue .title")) == ["Apples", "Beans", "Cherries", "Damsons", "Links"]
+  expect tab.texts(css(".queue .visits")) == ["50,000", "4,000", "300", "20", "1"]
+  expect tab.count(css(".queue .badge")) == 3
+  expect tab.texts(css(".decision h2")) == ["Apples"]
+  expect tab.texts(css(".candidate small")) == ["Matching title · Matching name in the address"]
+}
+
+test "each decision moves on, is counted, and outlasts a reload" {
+  tab = open_with()
+  tab.click("Confirm /news/apples")
+  tab.click("Retire this page")
+  tab.reload()
+  expect tab.texts(css(".decision h2")) == ["Cherries"]
+  expect tab.texts(css(".progress dd")) == [
+    "1 page · 50,000 visits",
+    "1 page · 7 visits",
+    "1 page · 4,000 visits",
+    "3 pages · 321 visits",
+  ]
+}
+
+test "a weak match is called weak, and the work goes on below it" {
+  tab = open_with()
+  tab.click(css(".queue .title", text: "Damsons"))
+  expect tab.texts(css(".candidate .badge")) == ["Weak"]
+    and tab.texts(css(".candidate text")) == ["40"]
+  expect tab.attribute(css(".candidate .score"), "stroke-dasharray") == "40 100"
+  tab.click("Confirm /news/update")
+  expect tab.texts(css(".decision h2")) == ["Links"] and tab.count(css(".candidate")) == 0
+  tab.click("Retire this page")
+  expect tab.texts(css(".decision h2")) == ["Apples"]
+}
+
+test "any new page can be found by a word or by its URL" {
+  tab = open_with()
+  tab.type("Search the new site", each("PLUM fruit", "https://example.com/fruit/plums"))
+  expect tab.texts(css(".result .address")) == ["/fruit/plums"]
+  tab.press("enter")
+  expect tab.texts(css(".decision h2")) == ["Beans"] and tab.value("Search the new site") == ""
+}
+
+test "a search that finds nothing confirms nothing" {
+  tab = open_with()
+  tab.type("Search the new site", "/nowhere")
+  tab.press("enter")
+  expect tab.count(css(".queue .title")) == 5
+}
+
+test "a double click decides only one page" {
+  tab = open_with()
+  tab.double_click(each(css(".candidate button"), css("button", text: "Retire this page")))
+  expect tab.count(css(".queue .title")) == 4
+}
+
+test "the page says when nothing is left" {
+  tab = open_with(old_text: "/links")
+  tab.click("Retire this page")
+  expect tab.is_visible("Every old page is accounted for")
+}

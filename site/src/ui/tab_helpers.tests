@@ -1,0 +1,30 @@
+import json
+import test_tabs { BrowserTab, open_blank_tab }
+import ../project { Lists }
+
+// Three posts have strong partners. The two pages called "update" have nothing else in
+// common, and /links has no partner at all.
+pub const old_site = """
+  /links,Links,1
+  /blog/cherries.html,Cherries,300
+  /blog/apples.html,Apples,50000
+  /privacy,Privacy,7
+  /blog/update.html,Damsons,20
+  /blog/beans.html,Beans,4000
+  """
+
+pub const new_site = """
+  /news/apples,Apples
+  /news/beans,Beans
+  /news/cherries,Cherries
+  /news/update,Delivery
+  /fruit/plums,Plums
+  /privacy,Privacy
+  """
+
+pub fn open_with(old_text: Str = old_site, new_text: Str = new_site) -> BrowserTab {
+  tab = open_blank_tab()
+  tab.store(:local, "lists", json.encode(Lists { old_text, new_text }))
+  tab.visit("/")
+  tab
+}
