@@ -11,11 +11,15 @@
 
 .app { max-width: 78rem; margin-inline: auto; padding: 0 clamp(0.9rem, 3vw, 2rem) 3rem }
 .masthead { min-height: 4rem; flex-wrap: nowrap }
+.toolbar { --gap: 0.1rem; flex-wrap: nowrap }
 .logo { display: flex; gap: 0.5rem; align-items: center; font: 700 1.2rem var(--font-heading); white-space: nowrap }
 .logo svg { color: var(--primary-text) }
 
 .address { font-family: var(--font-address); font-size: 0.85rem; overflow-wrap: anywhere }
 .eyebrow { margin-block: 0; font: 600 0.72rem var(--font-sans); letter-spacing: 0.06em; text-transform: uppercase; color: var(--muted-foreground) }
+
+button kbd { min-width: 0; padding: 0 0.3em; border: 1px solid; background: none; box-shadow: none; color: inherit; font-size: 0.7rem; opacity: 0.7 }
+@media (max-width: 48rem) { button kbd { display: none } }
 
 /* Old addresses are brown and new ones are green, wherever they appear. */
 .old { color: var(--old) }

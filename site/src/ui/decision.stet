@@ -4,8 +4,7 @@ import text_search
 import widgets/combobox
 import ../address { Address }
 import ../listing { Page }
-import ../plan { Choice }
-import ../suggest { Suggestion, is_strong, suggestions }
+import ../suggest { Suggestion, is_strong }
 import ./paths { NewPath, OldPath }
 import ./work
 
@@ -13,12 +12,7 @@ const max_suggestions = 3
 const max_results = 30
 
 pub view Decision(page: Page) {
-  live found = suggestions(work.matcher, work.trusted_patterns, page.address)
-
-  // The next page's buttons appear in the same place, so a double click would decide it unseen.
-  fn click(choice: Choice, event: PointerEvent) {
-    if event.click_count < 2 { work.decide(page.address, choice) }
-  }
+  live found = work.suggestions_for(page.address)
 
   <article class="decision card stack">
     <header>
@@ -38,21 +32,25 @@ pub view Decision(page: Page) {
     for rank, suggestion in @found.first_items(max_suggestions) key rank {
       <Candidate
         suggestion={suggestion}
+        number={rank + 1}
         is_sure={rank == 0 and is_strong(@found)}
-        on.confirm={click(:forward(suggestion.to), value)}
+        on.confirm={work.decide(page.address, :forward(suggestion.to))}
       />
     }
     <Search on.pick={work.decide(page.address, :forward(value))}/>
     <div class="row">
-      <button on.click={click(:retire, event)}>
-        <Icon name={icons.archive}/>"Retire this page"
+      <button aria-label="Skip for now" on.click={work.move_by(1)}>
+        <Icon name={icons.arrow_down}/>"Skip for now"<kbd aria-hidden="true">"J"</kbd>
+      </button>
+      <button aria-label="Retire this page" on.click={work.decide(page.address, :retire)}>
+        <Icon name={icons.archive}/>"Retire this page"<kbd aria-hidden="true">"R"</kbd>
       </button>
       <small class="muted">"A retired page isn't forwarded."</small>
     </div>
   </article>
 }
 
-view Candidate(suggestion: Suggestion, is_sure: Bool, on.confirm: PointerEvent) {
+view Candidate(suggestion: Suggestion, number: Int, is_sure: Bool, on.confirm) {
   <div class="candidate" class.sure={is_sure}>
     <svg viewBox="0 0 36 36" role="img" aria-label="Scores {suggestion.score} out of 100">
       <circle cx="18" cy="18" r="16"/>
@@ -81,9 +79,9 @@ view Candidate(suggestion: Suggestion, is_sure: Bool, on.confirm: PointerEvent) 
     <button
       class.primary={is_sure}
       aria-label="Confirm {suggestion.to.readable()}"
-      on.click={on.confirm(event)}
+      on.click={on.confirm()}
     >
-      "Confirm"
+      "Confirm"<kbd>"{number}"</kbd>
     </button>
   </div>
 }

@@ -49,9 +49,11 @@ test "a dropped file fills its list, unless it isn't text" {
 test "canceling an edit leaves the lists as they were" {
   tab = open_tab("/")
   tab.click("Try it on a plant nursery's site")
+  tab.click("Project")
   tab.click("Edit the lists")
   tab.type("Old site's pages", "/a")
   tab.click("Cancel")
+  tab.click("Project")
   tab.click("Edit the lists")
   expect tab.value("Old site's pages") == example.old_text
 }

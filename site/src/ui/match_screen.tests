@@ -55,7 +55,7 @@ test "a search that finds nothing confirms nothing" {
 
 test "a double click decides only one page" {
   tab = open_with()
-  tab.double_click(each(css(".candidate button"), css("button", text: "Retire this page")))
+  tab.double_click(each(css(".candidate button"), css("button", showing: "Retire this page")))
   expect tab.count(css(".queue .title")) == 4
 }
 

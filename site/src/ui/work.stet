@@ -1,5 +1,6 @@
 // The page's state: what's saved, what follows from it, and the only ways to change it.
 import storage
+import extra/undo { History }
 import ../address { Address }
 import ../likeness { Matcher }
 import ../listing { Listing, Page }
@@ -8,8 +9,14 @@ import ../project { Decisions, Lists }
 import ../review { select }
 import ../suggest
 
-live saved_lists = storage.slot("lists", Lists {})
-live saved_decisions = storage.slot("decisions", Decisions {})
+// Undo brings back the editor's place in the queue along with her decisions.
+type Step { decisions: Decisions, cursor: Address? }
+
+var history = History<Step>.new(max_steps: 100)
+
+// Undoing past a change from another tab would erase it.
+live saved_lists = storage.slot("lists", Lists {}, on.outside_change: @history.clear())
+live saved_decisions = storage.slot("decisions", Decisions {}, on.outside_change: @history.clear())
 
 // The unmatched page that the editor has moved to. Without one, she's at the busiest.
 var cursor: Address? = none
@@ -30,6 +37,13 @@ pub live unmatched = @plan.unmatched()
 pub live position = @unmatched.find_where(page => page.address == @cursor) else 0
 pub live current: Page? = @unmatched.get(@position)
 
+pub live can_undo = @history.can_undo()
+pub live can_redo = @history.can_redo()
+
+pub fn suggestions_for(address: Address) -> List<suggest.Suggestion> {
+  suggest.suggestions(@matcher, @trusted_patterns, address)
+}
+
 pub fn set_lists(edited: Lists) {
   @saved_lists.set(edited)
   @cursor = none
@@ -37,8 +51,32 @@ pub fn set_lists(edited: Lists) {
 
 pub fn go_to(address: Address) { @cursor = address }
 
+// Moves down the queue, or up it, and around its ends.
+pub fn move_by(rows: Int) {
+  if @unmatched.is_empty() { return }
+  @cursor = @unmatched[(@position + rows).floor_mod(@unmatched.size)].address
+}
+
 // Decides one page, and goes on to the next below it, so that any that were skipped stay behind.
 pub fn decide(address: Address, choice: Choice) {
+  @history.record(this_step())
   @cursor = @unmatched.get(@position + 1)?.address
   @saved_decisions.change(it => it.choices[address] = choice)
+}
+
+pub fn undo() {
+  var step = this_step()
+  if @history.undo(edit step) { restore(step) }
+}
+
+pub fn redo() {
+  var step = this_step()
+  if @history.redo(edit step) { restore(step) }
+}
+
+fn this_step() -> Step { Step { decisions: @decisions, cursor: @cursor } }
+
+fn restore(step: Step) {
+  @saved_decisions.set(step.decisions)
+  @cursor = step.cursor
 }
