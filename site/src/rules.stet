@@ -6,6 +6,23 @@ import ./plan { Choice, Plan }
 // `keep` leaves an address alone, though a later rule would catch it.
 pub type Rule = forward(from: Address, to: Address) | keep(Address) | pattern(Pattern)
 
+pub fn Rule.kind(self) -> Text {
+  match self {
+    :forward(_, _) => "One page"
+    :keep(_) => "Leave alone"
+    :pattern(_) => "Pattern"
+  }
+}
+
+// What a rule catches and where it leads, as a person reads them.
+pub fn Rule.sides(self) -> (Text, Text) {
+  match self {
+    :forward(from, to) => (from.readable(), to.readable())
+    :keep(address) => (address.readable(), "")
+    :pattern(pattern) => (pattern.from_labels().join(""), pattern.to_labels().join(""))
+  }
+}
+
 // A rule for a bare path covers it with any query, so that a link from a newsletter still works.
 fn covers(listed: Address, asked: Address) -> Bool {
   listed.parts == asked.parts and (not listed.has_query() or listed.query == asked.query)

@@ -1,0 +1,74 @@
+// Writes a rule as a regular expression, of the kind that both Apache and nginx read.
+//
+// It's matched against the request as the browser sent it. A server's own idea of the path changes
+// as it works, as from "/" to "/index.html", and a rule that went by that could loop.
+import ./address { Address, escape, kept_as_written, written_bytes }
+import ./pattern { Pattern, Wildcard }
+import ./rules { Rule }
+
+// `end` matches what follows the address in the text that the server tests.
+pub fn expression(rule: Rule, end: Str) -> Text {
+  any_query = `(?:\?|` + end + ")"
+  match rule {
+    :forward(from, _) | :keep(from) => {
+      literal(from.encoded()) + (if from.has_query() { end } else { any_query })
+    }
+    :pattern(pattern) => pattern_expression(pattern) + any_query
+  }
+}
+
+// Where a rule leads, or none if it leaves its address alone. A server refers to a captured part
+// by `sign` and a number, so that sign is escaped wherever else it comes.
+pub fn target(rule: Rule, sign: Str) -> Text? {
+  match rule {
+    :keep(_) => none
+    :forward(_, to) => without_references(to.encoded(), sign)
+    :pattern(pattern) => {
+      pieces = pattern.to.map(piece => match piece {
+        :fixed(text) => without_references(text, sign)
+        :copied(position) => match pattern.from[position] {
+          :fixed(text) => without_references(text, sign)
+          :wild(_) => "/{sign}{pattern.from[..=position].count(slot => slot is :wild(_))}"
+        }
+      })
+
+      pieces.join("")
+    }
+  }
+}
+
+fn without_references(text: Str, sign: Str) -> Text { text.replace(sign, `\` + sign) }
+
+fn pattern_expression(pattern: Pattern) -> Text {
+  slots = pattern.from.map(slot => match slot {
+    :fixed(text) => literal(text)
+    :wild(wildcard) => "/({characters(wildcard)}+)"
+  })
+
+  slots.join("")
+}
+
+table characters(wildcard: Wildcard) -> Str {
+  :number       => `\d`
+  :name         => `[\w-]`
+  :escaped_name => `[\w%-]`
+}
+
+// Matches each spelling that `Address.read` takes for this text.
+fn literal(encoded: Str) -> Text {
+  bytes = written_bytes(encoded) else panic("an address has only whole escapes")
+  var written = ""
+  for (byte, is_escaped) in bytes {
+    written.add(if byte < 0x80 and not kept_as_written.has(byte) {
+      "(?i:\\x{byte.hex(2)}|{escape(byte)})"
+    } else if is_escaped {
+      "(?i:{escape(byte)})"
+    } else if byte is '.' | '?' | '+' {
+      "\\{Char(byte)}"
+    } else {
+      "{Char(byte)}"
+    })
+  }
+
+  written
+}

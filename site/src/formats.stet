@@ -1,0 +1,57 @@
+// The files that the rules are exported in.
+import csv
+import ./expression { expression, target }
+import ./rules { Rule }
+
+pub table Format | label: Str    | file_name: Str {
+  apache         | "Apache"      | "redirects.htaccess"
+  nginx          | "nginx"       | "redirects.conf"
+  spreadsheet    | "Spreadsheet" | "redirects.csv"
+}
+
+pub fn Format.write(self, rules: [Rule]) -> Text {
+  match self {
+    :apache => apache(rules)
+    :nginx => nginx(rules)
+    :spreadsheet => spreadsheet(rules)
+  }
+}
+
+fn apache(rules: [Rule]) -> Text {
+  var text = "# Put this at the top of the .htaccess file in the site's top folder.\n"
+  text.add("# The first rule that matches decides, so keep them in this order.\nRewriteEngine On\n")
+  for index, rule in rules {
+    text.add("\nRewriteCond %\{THE_REQUEST} \"^\\S+\\s{expression(rule, `\s`)}\"\n")
+    text.add(match target(rule, "%") {
+      some(to) => "RewriteRule ^ \"{to}\" [R=301,L,NE,QSD]\n"
+      // This skips only our own rules, since the site's may be what serves the page.
+      none => "RewriteRule ^ - [S={rules.size - index - 1}]\n"
+    })
+  }
+
+  text
+}
+
+const nginx_top = """
+  # Include this file in the http block, and put this line in the site's server block:
+  #   if ($forward_to) \{ return 301 $forward_to; }
+  # The first rule that matches decides, so keep them in this order.
+  map $request_uri $forward_to \{
+    default "";
+  """
+
+fn nginx(rules: [Rule]) -> Text {
+  lines = rules.map(rule => "  \"~^{expression(rule, "$")}\" \"{target(rule, "$") else ""}\";\n")
+  "{nginx_top}\n{lines.join("")}}\n"
+}
+
+fn spreadsheet(rules: [Rule]) -> Text {
+  var sheet = csv.Writer.for_people(',')
+  sheet.write_row(["Order", "Kind", "From", "To"])
+  for index, rule in rules {
+    (from, to) = rule.sides()
+    sheet.write_row(["{index + 1}", rule.kind(), from, to])
+  }
+
+  sheet.take_text()
+}

@@ -1,0 +1,103 @@
+import ./address { Address }
+import ./helpers { Move, at, plan_of_moves, plan_of_pairs }
+import ./plan { Plan }
+import ./review { select }
+import ./rules { condense, follow }
+import ./servers { ask_apache, ask_nginx }
+
+fn rules_for(plan: Plan) -> List<Rule> { condense(plan, select(plan, Set()).set) }
+
+fn sample_rules() -> List<Rule> {
+  pairs: List<Text> = [
+    "/blog/1/a.html > /news/a",
+    "/blog/2/b.html > /news/b",
+    "/blog/3/c.html > /news/c",
+    "/menu.php?id=1 > /café",
+  ]
+
+  rules_for(plan_of_pairs(pairs, more_new: "/blog/4/live.html"))
+}
+
+fn directives(format: Format) -> List<Text> {
+  format.write(sample_rules())
+    .lines()
+    .map(line => Text(line.trim()))
+    .filter(line => not line.is_empty() and line[0] != '#')
+}
+
+// The site's own rule, which has to get each request that ours leave alone.
+const front_controller = "RewriteRule ^ index.php [L]"
+
+fn expect_servers_send(rules: [Rule], request: Str, to: Address?) {
+  expect ask_nginx(nginx(rules), request) == to?.encoded()
+  expect ask_apache(apache(rules) + front_controller, request) == (to?.encoded() else "index.php")
+}
+
+test "the rules for Apache" {
+  expect directives(:apache) == [
+    `RewriteEngine On`,
+    `RewriteCond %{THE_REQUEST} "^\S+\s/menu\.php\?id=1\s"`,
+    `RewriteRule ^ "/caf\%C3\%A9" [R=301,L,NE,QSD]`,
+    `RewriteCond %{THE_REQUEST} "^\S+\s/blog/4/live\.html(?:\?|\s)"`,
+    `RewriteRule ^ - [S=1]`,
+    `RewriteCond %{THE_REQUEST} "^\S+\s/blog/(\d+)/([\w-]+)\.html(?:\?|\s)"`,
+    `RewriteRule ^ "/news/%2" [R=301,L,NE,QSD]`,
+  ]
+}
+
+test "the rules for nginx" {
+  expect directives(:nginx) == [
+    `map $request_uri $forward_to {`,
+    `default "";`,
+    `"~^/menu\.php\?id=1$" "/caf%C3%A9";`,
+    `"~^/blog/4/live\.html(?:\?|$)" "";`,
+    `"~^/blog/(\d+)/([\w-]+)\.html(?:\?|$)" "/news/$2";`,
+    `}`,
+  ]
+}
+
+test "the rules for a spreadsheet" {
+  expect csv.rows(spreadsheet(sample_rules()), ',').map(cells => cells.join(",")) == [
+    `Order,Kind,From,To`,
+    `1,One page,/menu.php?id=1,/café`,
+    `2,Leave alone,/blog/4/live.html,`,
+    `3,Pattern,/blog/{number}/{name}.html,/news/{name}`,
+  ]
+}
+
+test "both servers follow the plan, and treat other addresses as the rules do" (
+  moves: List<Move>,
+  others: List<Move>,
+) {
+  plan = plan_of_moves(moves)
+  rules = rules_for(plan)
+  for listed in plan.addresses() {
+    expect_servers_send(rules, listed.encoded(), plan.partner(listed))
+  }
+
+  for other in plan_of_moves(others).addresses() {
+    expect_servers_send(rules, other.encoded(), follow(rules, other))
+  }
+}
+
+test "any character can be in an address, on either side of a rule" {
+  char = Char(u8(each(0x20..0x7f)))
+  from = Address.read("/a{char}1?q={char}1") else return
+  to = at("/b{char}1?q={char}1")
+  expect_servers_send([:forward(from, to)], from.encoded(), to)
+  expect_servers_send([:forward(from, to)], from.encoded() + "2", none)
+}
+
+test "other spellings of an address are forwarded too, and its near misses aren't" {
+  rules: List<Rule> = [:forward(at("/~ann/café's.html"), at("/cafe"))]
+  expect_servers_send(
+    rules,
+    each("/%7eann/caf%c3%a9's.html", "/~ann/caf%C3%A9%27s.html?utm_source=x"),
+    at("/cafe"),
+  )
+  expect_servers_send(
+    rules,
+    each("/~ann/caf%C3%A9's-html", "/x/~ann/caf%C3%A9's.html", "/~Ann/caf%C3%A9's.html"),
+    none,
+  )
+}
