@@ -16,6 +16,7 @@
 .logo svg { color: var(--primary-text) }
 
 .address { font-family: var(--font-address); font-size: 0.85rem; overflow-wrap: anywhere }
+.headline { font: 700 1.5rem var(--font-heading) }
 .eyebrow { margin-block: 0; font: 600 0.72rem var(--font-sans); letter-spacing: 0.06em; text-transform: uppercase; color: var(--muted-foreground) }
 
 button kbd { min-width: 0; padding: 0 0.3em; border: 1px solid; background: none; box-shadow: none; color: inherit; font-size: 0.7rem; opacity: 0.7 }

@@ -1,11 +1,14 @@
 import icons { Icon }
 import widgets/shortcuts
+import widgets/tabs
 import widgets/toasts
 import widgets/tooltips
 import ./ui/commands
 import ./ui/lists_screen { ListsScreen }
 import ./ui/match_screen { MatchScreen }
 import ./ui/progress { Progress }
+import ./ui/rules_screen { RulesScreen }
+import ./ui/screens { Screen }
 import ./ui/toolbar { Toolbar }
 import ./ui/work
 
@@ -16,7 +19,7 @@ view Page() {
 
   fn press(key: KeyEvent) {
     if not @is_working { return }
-    offered = commands.while_matching + commands.everywhere
+    offered = commands.offered_on(screens.current)
     if @listener.press(key, offered) is some(command) { commands.run(command, key.repeat) }
   }
 
@@ -26,11 +29,42 @@ view Page() {
       if @is_working { <Toolbar on.edit_lists={@is_editing_lists = true}/> }
     </header>
     if @is_working {
-      <main class="stack"><Progress/><MatchScreen/></main>
+      <Workspace/>
     } else {
       <ListsScreen on.close={@is_editing_lists = false}/>
     }
     <toasts.ToastList/>
     <tooltips.Tooltips/>
   </div>
+}
+
+view Workspace() {
+  <main class="stack">
+    <h1 class="sr-only">{screens.current.label}</h1>
+    <Progress/>
+    <tabs.Tabs
+      id="screens"
+      aria-label="Screens"
+      items={Screen.all}
+      selected={screens.current}
+      on.select={screens.show(value)}
+    >
+      view label(screen) {
+        <span>{screen.label}</span> <span class="badge">{count_on(screen).with_commas()}</span>
+      }
+    </tabs.Tabs>
+    <tabs.Panel id="screens" class="stack">
+      match screens.current {
+        :matching => <MatchScreen/>
+        :rules => <RulesScreen/>
+      }
+    </tabs.Panel>
+  </main>
+}
+
+fn count_on(screen: Screen) -> Int {
+  match screen {
+    :matching => work.unmatched.size
+    :rules => work.rules.size
+  }
 }

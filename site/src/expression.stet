@@ -59,15 +59,17 @@ fn literal(encoded: Str) -> Text {
   bytes = written_bytes(encoded) else panic("an address has only whole escapes")
   var written = ""
   for (byte, is_escaped) in bytes {
-    written.add(if byte < 0x80 and not kept_as_written.has(byte) {
-      "(?i:\\x{byte.hex(2)}|{escape(byte)})"
-    } else if is_escaped {
-      "(?i:{escape(byte)})"
-    } else if byte is '.' | '?' | '+' {
-      "\\{Char(byte)}"
-    } else {
-      "{Char(byte)}"
-    })
+    written.add(
+      if byte < 0x80 and not kept_as_written.has(byte) {
+        "(?i:\\x{byte.hex(2)}|{escape(byte)})"
+      } else if is_escaped {
+        "(?i:{escape(byte)})"
+      } else if byte is '.' | '?' | '+' {
+        "\\{Char(byte)}"
+      } else {
+        "{Char(byte)}"
+      }
+    )
   }
 
   written

@@ -16,7 +16,8 @@ pub fn ask_apache(file: Str, request: Str) -> Text? {
   var captured: List<Text>? = some([]), to_skip = 0
   for line in file.lines() {
     match line.words().map(word => word.trim_chars("\"")) {
-      ["RewriteCond", `%{THE_REQUEST}`, wanted] => captured = search(wanted, "GET {request} HTTP/1.1")
+      ["RewriteCond", `%{THE_REQUEST}`, wanted] =>
+        captured = search(wanted, "GET {request} HTTP/1.1")
       ["RewriteRule", "^", to, flags] => {
         found = replace(edit captured, some([]))
         if to_skip > 0 {
@@ -107,7 +108,8 @@ fn fits(atom: [u8], byte: u8, ignores_case: Bool) -> Bool {
     ['\\', 'S'] => not byte.is_space()
     ['\\', 'x', ..] => atom[2..].utf8_lossy().parse_digits(16) == Int(byte)
     ['\\', escaped] => byte == escaped
-    ['[', '\\', 'w', ..] => byte is 'a'..='z' | 'A'..='Z' | '0'..='9' | '_' or atom[3..atom.size - 1].has(byte)
+    ['[', '\\', 'w', ..] =>
+      byte is 'a'..='z' | 'A'..='Z' | '0'..='9' | '_' or atom[3..atom.size - 1].has(byte)
     else => atom[0] == byte or (ignores_case and atom.equals_no_case_ascii([byte]))
   }
 }

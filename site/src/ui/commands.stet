@@ -1,15 +1,16 @@
 // The keyboard shortcuts.
 import widgets/shortcuts { Command }
+import ./screens { Screen }
 import ./work
 
 pub type Action = confirm(rank: Int) | retire | next | previous | undo | redo
 
-pub const everywhere: List<Command<Action>> = [
+const everywhere: List<Command<Action>> = [
   Command { id: :undo, label: "Undo", keys: "mod+z" },
   Command { id: :redo, label: "Redo", keys: "mod+shift+z" },
 ]
 
-pub const while_matching: List<Command<Action>> = [
+const while_matching: List<Command<Action>> = [
   Command { id: :confirm(0), label: "Confirm the first suggestion", keys: "1" },
   Command { id: :confirm(1), label: "Confirm the second", keys: "2" },
   Command { id: :confirm(2), label: "Confirm the third", keys: "3" },
@@ -17,6 +18,10 @@ pub const while_matching: List<Command<Action>> = [
   Command { id: :next, label: "Next unmatched page", keys: "j" },
   Command { id: :previous, label: "Previous unmatched page", keys: "k" },
 ]
+
+pub fn offered_on(screen: Screen) -> List<Command<Action>> {
+  if screen == :matching { while_matching + everywhere } else { everywhere }
+}
 
 // A key that's held down may move through the queue, but it mustn't decide pages unseen.
 pub fn run(command: Action, is_held: Bool) {

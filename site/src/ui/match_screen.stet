@@ -2,6 +2,7 @@
 import icons { Icon }
 import ./decision { Decision }
 import ./paths { OldPath }
+import ./screens
 import ./work
 
 pub view MatchScreen() {
@@ -14,6 +15,7 @@ pub view MatchScreen() {
     <div class="empty card">
       <Icon name={icons.circle_check_big}/>
       <h2>"Every old page is accounted for"</h2>
+      <button class="primary" on.click={screens.show(:rules)}>"See the rules"</button>
     </div>
   }
 }

@@ -8,3 +8,10 @@ pub view OldPath(address: Address) {
 pub view NewPath(address: Address) {
   <span class="address new">{address.readable()}</span>
 }
+
+// Highlights each wildcard, such as {name}. An address's own braces are always escaped.
+pub view Wildcards(text: Str) {
+  for at, piece in text.split_in(ascii_set(`{}`)) key at {
+    if at % 2 == 1 { <mark>"\{{piece}}"</mark> } else { {piece} }
+  }
+}

@@ -1,5 +1,5 @@
 import json
-import test_tabs { BrowserTab, open_blank_tab }
+import test_tabs { BrowserTab, css, open_blank_tab }
 import ../project { Lists }
 
 // Three posts have strong partners. The two pages called "update" have nothing else in
@@ -27,4 +27,13 @@ pub fn open_with(old_text: Str = old_site, new_text: Str = new_site) -> BrowserT
   tab.store(:local, "lists", json.encode(Lists { old_text, new_text }))
   tab.visit("/")
   tab
+}
+
+pub fn show(tab: BrowserTab, screen: Str) { tab.click(css("[role=tab] span", text: screen)) }
+
+// The rows of the table that's showing, with a bar between cells.
+pub fn table_rows(tab: BrowserTab) -> List<Text> {
+  tab.texts(css("tbody tr > :is(td, th)"))
+    .chunks(tab.count(css("thead th")))
+    .map(cells => cells.join("|"))
 }

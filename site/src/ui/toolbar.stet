@@ -37,7 +37,7 @@ pub view Toolbar(on.edit_lists) {
   if @shows_keys {
     <dialog.Dialog aria-label="Keyboard shortcuts" on.close={@shows_keys = false}>
       <h2>"Keyboard shortcuts"</h2>
-      <shortcuts.Sheet commands={commands.while_matching + commands.everywhere}/>
+      <shortcuts.Sheet commands={commands.offered_on(:matching)}/>
       <footer><button on.click={@shows_keys = false}>"Close"</button></footer>
     </dialog.Dialog>
   }

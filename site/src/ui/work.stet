@@ -7,6 +7,7 @@ import ../listing { Listing, Page }
 import ../plan { Choice, Plan }
 import ../project { Decisions, Lists }
 import ../review { select }
+import ../rules { condense }
 import ../suggest
 
 // Undo brings back the editor's place in the queue along with her decisions.
@@ -30,6 +31,7 @@ pub live matcher = Matcher(@old_pages, @new_pages)
 pub live decisions = @saved_decisions.value
 pub live plan = Plan(@old_pages, @new_pages, @decisions.choices)
 pub live selection = select(@plan, @decisions.switched_off)
+pub live rules = condense(@plan, @selection.set)
 pub live trusted_patterns = suggest.trusted_patterns(@selection.reviews)
 pub live strong_matches = suggest.strong_matches(@plan, @matcher, @trusted_patterns)
 

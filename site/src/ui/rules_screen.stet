@@ -1,0 +1,182 @@
+// The ordered rules, a field to try them with, and the files to export.
+import browser
+import fields
+import icons { Icon }
+import extra/code_view
+import extra/data_table
+import ../address { Address }
+import ../formats { Format }
+import ../rules { Rule, follow }
+import ./paths { NewPath, Wildcards }
+import ./work
+
+data RuleRow { number: Int, kind: Text, from: Text, to: Text, note: Text }
+RuleRow is fields.Fields
+
+pub view RulesScreen() {
+  live pairs = work.plan.choices.count((_, choice) => choice is :forward(_))
+
+  <hgroup>
+    <h2 class="headline">
+      "{@pairs.with_noun("confirmed pair", "confirmed pairs")} in {work.rules.size.with_noun("rule", "rules")}"
+    </h2>
+    <p>
+      "The first rule that catches an address decides, so each exception comes before its pattern."
+    </p>
+  </hgroup>
+  if not work.unmatched.is_empty() {
+    <p class="alert warning">
+      "These rules don't forward the {work.unmatched.size.with_noun("page that's", "pages that are")} still unmatched."
+    </p>
+  }
+  <RuleTable/>
+  if not work.rules.is_empty() {
+    <div class="outputs">
+      <Export/>
+      <Tester/>
+    </div>
+  }
+}
+
+view RuleTable() {
+  live columns = [
+    data_table.column("number", "Order", sortable: false),
+    data_table.column("kind", "Kind", sortable: false, cell_class: "card-top"),
+    data_table.column("from", "From", sortable: false, cell_class: "wrap"),
+    data_table.column("to", "To", sortable: false, cell_class: "wrap"),
+    data_table.column("note", "Why", sortable: false, cell_class: "wrap"),
+  ]
+  live rows = List.filled_by(work.rules.size, at => row_for(at, work.rules[at]))
+  live table = data_table.table(@rows, row => "{row.number}", @columns, is_paged: false)
+
+  <data_table.Table
+    table={@table}
+    label="Rules"
+    empty="Confirm a pair, and its rule will appear here."
+    style.max-height="24rem"
+  >
+    view cell(row, field) {
+      match field {
+        "kind" => <span
+          class="badge"
+          class.primary={work.rules.get(row.number - 1) is some(:pattern(_))}
+        >
+          {row.kind}
+        </span>
+        "from" => <span class="address old"><Wildcards text={row.from}/></span>
+        "to" => <span class="address new"><Wildcards text={row.to}/></span>
+        else => "{@table.cell_text(row, field)}"
+      }
+    }
+  </data_table.Table>
+}
+
+fn row_for(at: Int, rule: Rule) -> RuleRow {
+  (from, to) = rule.sides()
+  RuleRow { number: at + 1, kind: rule.kind(), from, to, note: why(rule) }
+}
+
+fn why(rule: Rule) -> Text {
+  match rule {
+    :pattern(pattern) => {
+      pairs = work.selection.reviews.sum(it => if it.pattern == pattern { it.replaces } else { 0 })
+      "Stands for {pairs} pairs"
+    }
+    :forward(from, _) => if pattern_number(from) is some(number) {
+      "Exception to rule {number}"
+    } else {
+      "Confirmed"
+    }
+    :keep(kept) => {
+      reason = if work.new_pages.has(kept) {
+        "exists on the new site"
+      } else {
+        work.plan.status(kept).name
+      }
+
+      if pattern_number(kept) is some(number) {
+        "Exception to rule {number}: {reason}"
+      } else {
+        "Exception to its path's rule: {reason}"
+      }
+    }
+  }
+}
+
+// The number of the first pattern that catches an address. The patterns are the last of the rules.
+fn pattern_number(caught: Address) -> Int? {
+  patterns = work.selection.set.patterns
+  work.rules.size - patterns.size + 1 + (try patterns.find_where(it => it.catches(caught)))
+}
+
+view Export() {
+  var format = Format.apache
+  live text = @format.write(work.rules)
+
+  <section class="export stack">
+    <div class="row">
+      <div class="segmented" role="group" aria-label="Format">
+        for choice in Format.all {
+          <button aria-pressed={choice == @format} on.click={@format = choice}>
+            {choice.label}
+          </button>
+        }
+      </div>
+      <button class="primary end" on.click={Files.download(File([@text], @format.file_name))}>
+        <Icon name={icons.download}/>"Download"
+      </button>
+    </div>
+    <code_view.Code
+      text={@text}
+      title={@format.file_name}
+      language={if @format == :spreadsheet { "" } else { "sh" }}
+      line_numbers={false}
+    />
+  </section>
+}
+
+view Tester() {
+  var typed = ""
+
+  <section class="card stack">
+    <label>
+      "Try an address"
+      <input
+        class="address"
+        placeholder="/any/old/address.html"
+        spellcheck="false"
+        value={edit @typed}
+      />
+    </label>
+    <p class="answer" role="status">
+      if Address.read(@typed) is some(asked) {
+        <Answer asked={asked}/>
+      } else {
+        <span class="muted">
+          "Type a path that starts with a slash, or paste a URL, to see where the rules send it."
+        </span>
+      }
+    </p>
+  </section>
+}
+
+view Answer(asked: Address) {
+  live number = work.rules.find_where(rule => rule.catches(asked)).map(at => at + 1)
+
+  match (@number, follow(work.rules, asked)) {
+    (some(number), some(to)) => {
+      "Rule {number} forwards it to " <NewPath address={to}/> ", {fate(to)}."
+    }
+    (some(number), none) => "Rule {number} keeps it at this address, {fate(asked)}."
+    else => "No rule catches this address, {fate(asked)}."
+  }
+}
+
+fn fate(reached: Address) -> Text {
+  if follow(work.rules, reached) is some(next) { return "which goes on to {next.readable()}" }
+  if work.new_pages.has(reached) {
+    "which is on the new site"
+  } else {
+    "which isn't on the new site's list"
+  }
+}

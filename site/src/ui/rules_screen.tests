@@ -1,0 +1,67 @@
+import test_tabs { BrowserTab, css }
+import ../servers { ask_apache, ask_nginx }
+import ./tab_helpers { open_with, show, table_rows }
+
+with test_tabs
+
+fn with_three_posts_confirmed() -> BrowserTab {
+  tab = open_with()
+  for _ in 0..3 { tab.press("1") }
+  show(tab, "Rules")
+  tab
+}
+
+test "with nothing confirmed there are no rules, however strong the suggestions" {
+  tab = open_with()
+  show(tab, "Rules")
+  tab.press("1")
+  expect tab.is_visible("0 confirmed pairs in 0 rules") and not tab.is_visible("Download")
+}
+
+test "a weak match that a pattern would catch gets an exception" {
+  tab = with_three_posts_confirmed()
+  expect tab.is_visible("3 confirmed pairs in 2 rules")
+  expect tab.is_visible("These rules don't forward the 2 pages that are still unmatched.")
+  expect table_rows(tab) == [
+    `1|Leave alone|/blog/update.html||Exception to rule 2: unmatched`,
+    `2|Pattern|/blog/{name}.html|/news/{name}|Stands for 3 pairs`,
+  ]
+}
+
+test "a page that goes elsewhere comes before its pattern" {
+  tab = with_three_posts_confirmed()
+  show(tab, "Match")
+  tab.type("Search the new site", "plums")
+  tab.press("enter")
+  show(tab, "Rules")
+  expect table_rows(tab)[0] == "1|One page|/blog/update.html|/fruit/plums|Exception to rule 2"
+}
+
+test "an address can be tried" {
+  tab = with_three_posts_confirmed()
+  answers = [
+    "https://example.com/blog/beans.html?x=1", "/blog/other.html", "/blog/update.html", "/privacy",
+  ].map(typed => {
+    tab.type("Try an address", typed)
+    tab.texts(css(".answer")).join("")
+  })
+
+  expect answers == [
+    "Rule 2 forwards it to /news/beans, which is on the new site.",
+    "Rule 2 forwards it to /news/other, which isn't on the new site's list.",
+    "Rule 1 keeps it at this address, which isn't on the new site's list.",
+    "No rule catches this address, which is on the new site.",
+  ]
+}
+
+test "each download does what the page shows" {
+  tab = with_three_posts_confirmed()
+  tab.click("Download")
+  tab.click("nginx")
+  tab.click("Download")
+  expect tab.downloads().map(file => file.name) == ["redirects.htaccess", "redirects.conf"]
+  files = tab.downloads().map(file => file.text())
+  expect ask_apache(files[0], "/blog/beans.html") == "/news/beans"
+  expect ask_nginx(files[1], "/blog/beans.html") == "/news/beans"
+  expect ask_nginx(files[1], "/blog/update.html") is none
+}
