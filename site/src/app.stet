@@ -6,6 +6,7 @@ import widgets/tooltips
 import ./ui/commands
 import ./ui/lists_screen { ListsScreen }
 import ./ui/match_screen { MatchScreen }
+import ./ui/patterns_screen { PatternsScreen }
 import ./ui/progress { Progress }
 import ./ui/rules_screen { RulesScreen }
 import ./ui/screens { Screen }
@@ -56,6 +57,7 @@ view Workspace() {
     <tabs.Panel id="screens" class="stack">
       match screens.current {
         :matching => <MatchScreen/>
+        :patterns => <PatternsScreen/>
         :rules => <RulesScreen/>
       }
     </tabs.Panel>
@@ -65,6 +67,7 @@ view Workspace() {
 fn count_on(screen: Screen) -> Int {
   match screen {
     :matching => work.unmatched.size
+    :patterns => work.selection.reviews.size
     :rules => work.rules.size
   }
 }

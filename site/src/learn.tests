@@ -1,7 +1,7 @@
 import ./helpers { plan_of_pairs }
 
 fn learned_from(pairs: [Text]) -> List<Text> {
-  learn(plan_of_pairs(pairs)).map(it => it.pattern.text())
+  learn(plan_of_pairs(pairs)).map(it => "{it.pattern.from_text()} → {it.pattern.to_text()}")
 }
 
 test "one pair is enough to learn a move that keeps the page's name" {

@@ -64,19 +64,19 @@ pub fn Pattern.apply(self, address: Address) -> Address? {
 // A pattern that doesn't keep a page's name sends all that it catches to one page.
 pub fn Pattern.keeps_name(self) -> Bool { @to.any(piece => piece is :copied(_)) }
 
-// The two sides as a person reads them, a part at a time.
-pub fn Pattern.from_labels(self) -> List<Text> {
-  List.filled_by(@from.size, position => @label(position))
+// The two sides as a person reads them.
+pub fn Pattern.from_text(self) -> Text {
+  List.filled_by(@from.size, position => @label(position)).join("")
 }
 
-pub fn Pattern.to_labels(self) -> List<Text> {
-  @to.map(piece => match piece {
+pub fn Pattern.to_text(self) -> Text {
+  labels = @to.map(piece => match piece {
     :fixed(text) => unescape_letters(text)
     :copied(position) => @label(position)
   })
-}
 
-pub fn Pattern.text(self) -> Text { "{@from_labels().join("")} → {@to_labels().join("")}" }
+  labels.join("")
+}
 
 // A second wildcard of the same kind is numbered, as in /{name}/{name2}.
 fn Pattern.label(self, position: Size) -> Text {

@@ -19,7 +19,7 @@ pub fn Rule.sides(self) -> (Text, Text) {
   match self {
     :forward(from, to) => (from.readable(), to.readable())
     :keep(address) => (address.readable(), "")
-    :pattern(pattern) => (pattern.from_labels().join(""), pattern.to_labels().join(""))
+    :pattern(pattern) => (pattern.from_text(), pattern.to_text())
   }
 }
 

@@ -1,15 +1,17 @@
 // The unmatched pages, busiest first, beside the one that's being decided.
 import icons { Icon }
 import ./decision { Decision }
-import ./paths { OldPath }
+import ./paths { OldPath, PatternText }
 import ./screens
 import ./work
+
+const max_leads = 2
 
 pub view MatchScreen() {
   if work.current is some(page) {
     <div class="desk" tabindex="-1">
       <Queue/>
-      <div class="stack deciding"><Decision key={page.address.encoded()} page={page}/></div>
+      <div class="stack deciding"><Decision key={page.address.encoded()} page={page}/><Leads/></div>
     </div>
   } else {
     <div class="empty card">
@@ -49,4 +51,26 @@ view Queue() {
       }
     </ul>
   </section>
+}
+
+// The patterns that would settle the most unmatched pages.
+view Leads() {
+  live leads = work.selection.reviews
+    .filter(it => it.count(:offered) > 0 and it.verdict != :switched_off)
+    .sorted_by(it => -it.count(:offered))
+
+  for lead in @leads.first_items(max_leads) {
+    <aside class="lead">
+      <Icon name={icons.sparkles}/>
+      <div>
+        <p>
+          "This pattern would also place {lead.count(:offered).with_noun("unmatched page", "unmatched pages")}."
+        </p>
+        <PatternText pattern={lead.pattern}/>
+      </div>
+      <button aria-label="Preview {lead.pattern.from_text()}" on.click={screens.preview(lead.id)}>
+        "Preview"
+      </button>
+    </aside>
+  }
 }

@@ -1,5 +1,6 @@
 // Addresses and patterns, drawn in the same way on every screen.
 import ../address { Address }
+import ../pattern { Pattern }
 
 pub view OldPath(address: Address) {
   <span class="address old">{address.readable()}</span>
@@ -14,4 +15,11 @@ pub view Wildcards(text: Str) {
   for at, piece in text.split_in(ascii_set(`{}`)) key at {
     if at % 2 == 1 { <mark>"\{{piece}}"</mark> } else { {piece} }
   }
+}
+
+pub view PatternText(pattern: Pattern) {
+  <span class="address pattern">
+    <span class="old"><Wildcards text={pattern.from_text()}/></span>
+    <span class="new">" → " <Wildcards text={pattern.to_text()}/></span>
+  </span>
 }

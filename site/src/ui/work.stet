@@ -62,8 +62,24 @@ pub fn move_by(rows: Int) {
 // Decides one page, and goes on to the next below it, so that any that were skipped stay behind.
 pub fn decide(address: Address, choice: Choice) {
   @history.record(this_step())
-  @cursor = @unmatched.get(@position + 1)?.address
+  if address == @current?.address { @cursor = @unmatched.get(@position + 1)?.address }
   @saved_decisions.change(it => it.choices[address] = choice)
+}
+
+// Confirms each of these pages that has a strong match, as one step.
+pub fn confirm_strong(addresses: [Address]) {
+  pairs = addresses.filter_map(from => (from, copy (try @strong_matches.get(from))))
+  @history.record(this_step())
+  @saved_decisions.change(it => {
+    for (from, to) in pairs { it.choices[from] = :forward(to) }
+  })
+}
+
+pub fn allow_pattern(id: Str, is_allowed: Bool) {
+  @history.record(this_step())
+  @saved_decisions.change(it => {
+    if is_allowed { _ = it.switched_off.swap_remove(id) } else { _ = it.switched_off.add(id) }
+  })
 }
 
 pub fn undo() {
