@@ -2,6 +2,7 @@
 
 .queue { overflow: hidden; border: 1px solid var(--border); border-radius: 0.75rem; background: var(--card) }
 .queue header { padding: 0.75rem 1rem; border-bottom: 1px solid var(--border) }
+.queue footer { display: grid; padding: 0.6rem; border-top: 1px solid var(--border) }
 ul { max-height: max(22rem, 100dvh - 21rem); margin: 0; padding: 0; overflow-y: auto; list-style: none }
 li { margin: 0 }
 li button {

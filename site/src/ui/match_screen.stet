@@ -3,6 +3,7 @@ import icons { Icon }
 import ./decision { Decision }
 import ./paths { OldPath, PatternText }
 import ./screens
+import ./strong_matches { StrongMatches }
 import ./work
 
 const max_leads = 2
@@ -50,6 +51,7 @@ view Queue() {
         </li>
       }
     </ul>
+    if not work.strong_matches.is_empty() { <footer><StrongMatches/></footer> }
   </section>
 }
 

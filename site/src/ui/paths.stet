@@ -1,6 +1,7 @@
 // Addresses and patterns, drawn in the same way on every screen.
 import ../address { Address }
 import ../pattern { Pattern }
+import ./work
 
 pub view OldPath(address: Address) {
   <span class="address old">{address.readable()}</span>
@@ -22,4 +23,13 @@ pub view PatternText(pattern: Pattern) {
     <span class="old"><Wildcards text={pattern.from_text()}/></span>
     <span class="new">" → " <Wildcards text={pattern.to_text()}/></span>
   </span>
+}
+
+// An address under its page's title, if it's listed and has one.
+pub view OldPage(address: Address) {
+  <div><div>{work.old_pages.get(address)?.title else ""}</div><OldPath address={address}/></div>
+}
+
+pub view NewPage(address: Address) {
+  <div><div>{work.new_pages.get(address)?.title else ""}</div><NewPath address={address}/></div>
 }

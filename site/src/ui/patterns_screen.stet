@@ -4,7 +4,7 @@ import icons { Icon }
 import extra/data_table
 import ../address { Address }
 import ../review { Catch, Outcome, Review }
-import ./paths { NewPath, OldPath, PatternText }
+import ./paths { NewPage, OldPage, PatternText }
 import ./screens
 import ./work
 
@@ -97,12 +97,8 @@ view Catches(catches: [Catch]) {
   <data_table.Table table={@table} label="Pages that it catches" style.max-height="34rem">
     view cell(row, field) {
       match field {
-        "from" => <div>
-          <div>{work.old_pages.get(row.from)?.title else ""}</div><OldPath address={row.from}/>
-        </div>
-        "to" => <div>
-          <div>{work.new_pages.get(row.to)?.title else ""}</div><NewPath address={row.to}/>
-        </div>
+        "from" => <OldPage address={row.from}/>
+        "to" => <NewPage address={row.to}/>
         "visits" => "{row.visits.with_commas()}"
         "outcome" => <Standing row={row}/>
         else => if row.outcome == :offered {
