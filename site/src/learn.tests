@@ -13,13 +13,13 @@ test "one pair is enough to learn a move that keeps the page's name" {
 test "a folder stays fixed until a second one is seen, and the pattern keeps its id" {
   pairs: List<Text> = ["/products/tools/spade > /shop/spade", "/products/seeds/kale > /shop/kale"]
   expect learned_from(pairs[..1]) == [`/products/tools/{name} → /shop/{name}`]
-  expect learned_from(pairs) == [`/products/{name}/{name2} → /shop/{name2}`]
+  expect learned_from(pairs) == [`/products/{folder}/{name} → /shop/{name}`]
   expect learn(plan_of_pairs(pairs[..1]))[0].id == learn(plan_of_pairs(pairs))[0].id
 }
 
 test "different sections aren't merged, and the narrower pattern comes first" {
   pairs: List<Text> = ["/p/a/x > /shop/x", "/p/b/y > /shop/y", "/q/c/z > /shop/z"]
-  expect learned_from(pairs) == [`/q/c/{name} → /shop/{name}`, `/p/{name}/{name2} → /shop/{name2}`]
+  expect learned_from(pairs) == [`/q/c/{name} → /shop/{name}`, `/p/{folder}/{name} → /shop/{name}`]
 }
 
 test "it takes two pairs to learn that a folder goes to one page" {

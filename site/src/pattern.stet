@@ -78,14 +78,21 @@ pub fn Pattern.to_text(self) -> Text {
   labels.join("")
 }
 
-// A second wildcard of the same kind is numbered, as in /{name}/{name2}.
+// A second wildcard of the same kind is numbered, as in /{number}/{number2}.
 fn Pattern.label(self, position: Size) -> Text {
-  slot = @from[position]
-  if slot is :fixed(text) { return unescape_letters(text) }
-  is_number = slot == :wild(:number)
-  earlier = @from[..position].count(it => it is :wild(kind) and (kind == :number) == is_number)
-  word = if is_number { "number" } else { "name" }
-  if earlier == 0 { "/\{{word}}" } else { "/\{{word}{earlier + 1}}" }
+  if @from[position] is :fixed(text) { return unescape_letters(text) }
+  word = @wildcard_word(position)
+  alike = List.filled_by(position + 1, at => @wildcard_word(at)).count(other => other == word)
+  if alike == 1 { "/\{{word}}" } else { "/\{{word}{alike}}" }
+}
+
+fn Pattern.wildcard_word(self, position: Size) -> Text {
+  last_name = @from.find_last_where(slot => slot is :wild(:name | :escaped_name))
+  match @from[position] {
+    :fixed(_) => ""
+    :wild(:number) => "number"
+    :wild(_) => if position == last_name { "name" } else { "folder" }
+  }
 }
 
 // Whether this pattern could send some address, listed or not, to one that `next` catches.

@@ -10,7 +10,7 @@ test "both lists are needed, and they outlast a reload" {
   expect tab.texts(css(".summary")) == ["2 pages · 1,234 visits · 1 repeat merged", "1 page"]
   tab.click("Match the pages")
   tab.reload()
-  expect tab.texts(css(".progress dd"))
+  expect tab.texts(css(".progress dd:has(b)"))
     == ["0 pages · 0 visits", "1 page · 30 visits", "0 pages · 0 visits", "1 page · 1,204 visits"]
 }
 

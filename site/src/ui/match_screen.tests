@@ -18,7 +18,9 @@ test "each decision moves on, is counted, and outlasts a reload" {
   tab.click("Retire this page")
   tab.reload()
   expect tab.texts(css(".decision h2")) == ["Cherries"]
-  expect tab.texts(css(".progress dd")) == [
+  expect tab.texts(css(".share dd")) == ["92%"]
+  expect tab.attribute(css(".bar .is-retired"), "style") == "flex-grow: 4000;"
+  expect tab.texts(css(".progress dd:has(b)")) == [
     "1 page · 50,000 visits",
     "1 page · 7 visits",
     "1 page · 4,000 visits",
@@ -57,6 +59,11 @@ test "a double click decides only one page" {
   tab = open_with()
   tab.double_click(each(css(".candidate button"), css("button", showing: "Retire this page")))
   expect tab.count(css(".queue .title")) == 4
+}
+
+test "without visit counts, progress goes by pages" {
+  tab = open_with(old_text: "/privacy\n/news/beans\n/links")
+  expect tab.is_visible("Addresses that reach a page") and tab.is_visible("66%")
 }
 
 test "the page says when nothing is left" {

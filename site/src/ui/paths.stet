@@ -27,9 +27,13 @@ pub view PatternText(pattern: Pattern) {
 
 // An address under its page's title, if it's listed and has one.
 pub view OldPage(address: Address) {
-  <div><div>{work.old_pages.get(address)?.title else ""}</div><OldPath address={address}/></div>
+  <div class="page-cell">
+    <div>{work.old_pages.get(address)?.title else ""}</div><OldPath address={address}/>
+  </div>
 }
 
 pub view NewPage(address: Address) {
-  <div><div>{work.new_pages.get(address)?.title else ""}</div><NewPath address={address}/></div>
+  <div class="page-cell">
+    <div>{work.new_pages.get(address)?.title else ""}</div><NewPath address={address}/>
+  </div>
 }

@@ -85,10 +85,10 @@ fn explain(review: Review) -> Text {
 
 view Catches(catches: [Catch]) {
   live columns = [
-    data_table.column("from", "It catches", cell_class: "wrap"),
-    data_table.column("to", "And would send it to", cell_class: "wrap"),
-    data_table.column("visits", "Visits"),
-    data_table.column("outcome", "Standing"),
+    data_table.column("from", "It catches", width: 400, cell_class: "wrap"),
+    data_table.column("to", "And would send it to", width: 300, cell_class: "wrap"),
+    data_table.column("visits", "Visits", width: 110),
+    data_table.column("outcome", "Standing", width: 190),
     data_table.actions_column("Confirm", width: 110),
   ]
   live rows = catches.map(row_for).sorted_by(row => (Int(row.outcome), -row.visits))

@@ -29,22 +29,22 @@ pub view RulesScreen() {
       "These rules don't forward the {work.unmatched.size.with_noun("page that's", "pages that are")} still unmatched."
     </p>
   }
-  <RuleTable/>
   if not work.rules.is_empty() {
     <div class="outputs">
       <Export/>
       <Tester/>
     </div>
   }
+  <RuleTable/>
 }
 
 view RuleTable() {
   live columns = [
-    data_table.column("number", "Order", sortable: false),
-    data_table.column("kind", "Kind", sortable: false, cell_class: "card-top"),
-    data_table.column("from", "From", sortable: false, cell_class: "wrap"),
-    data_table.column("to", "To", sortable: false, cell_class: "wrap"),
-    data_table.column("note", "Why", sortable: false, cell_class: "wrap"),
+    data_table.column("number", "Order", sortable: false, width: 80),
+    data_table.column("kind", "Kind", sortable: false, width: 130, cell_class: "card-top"),
+    data_table.column("from", "From", sortable: false, width: 400, cell_class: "wrap"),
+    data_table.column("to", "To", sortable: false, width: 280, cell_class: "wrap"),
+    data_table.column("note", "Why", sortable: false, width: 260, cell_class: "wrap"),
   ]
   live rows = List.filled_by(work.rules.size, at => row_for(at, work.rules[at]))
   live table = data_table.table(@rows, row => "{row.number}", @columns, is_paged: false)
@@ -53,7 +53,7 @@ view RuleTable() {
     table={@table}
     label="Rules"
     empty="Confirm a pair, and its rule will appear here."
-    style.max-height="24rem"
+    style.max-height="85vh"
   >
     view cell(row, field) {
       match field {
