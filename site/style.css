@@ -29,6 +29,8 @@ button kbd { min-width: 0; padding: 0 0.3em; border: 1px solid; background: none
 .new { color: var(--new) }
 mark { padding: 0.05em 0.15em; border-radius: 0.3em; color: inherit; background: color-mix(in srgb, currentColor 14%, transparent) }
 
+.dot { display: inline-flex; gap: 0.4rem; align-items: center }
+.dot::before { content: ""; width: 0.55rem; height: 0.55rem; border-radius: 50%; background: var(--status-color) }
 .is-forwarded { --status-color: light-dark(#12917f, #2fb9a5) }
 .is-unchanged { --status-color: light-dark(#6b93c9, #6b93c9) }
 .is-retired { --status-color: light-dark(#8c857d, #8c857d) }

@@ -6,6 +6,7 @@ import widgets/tooltips
 import ./ui/commands
 import ./ui/lists_screen { ListsScreen }
 import ./ui/match_screen { MatchScreen }
+import ./ui/pages_screen { PagesScreen }
 import ./ui/patterns_screen { PatternsScreen }
 import ./ui/progress { Progress }
 import ./ui/rules_screen { RulesScreen }
@@ -58,6 +59,7 @@ view Workspace() {
       match screens.current {
         :matching => <MatchScreen/>
         :patterns => <PatternsScreen/>
+        :pages => <PagesScreen/>
         :rules => <RulesScreen/>
       }
     </tabs.Panel>
@@ -68,6 +70,7 @@ fn count_on(screen: Screen) -> Int {
   match screen {
     :matching => work.unmatched.size
     :patterns => work.selection.reviews.size
+    :pages => work.old_pages.size
     :rules => work.rules.size
   }
 }

@@ -3,13 +3,11 @@
 
 dl { display: grid; grid-template-columns: repeat(4, auto) 1fr; gap: 0.5rem 2.5rem; margin: 0.6rem 0 0 }
 dl div { display: block }
-dt { display: flex; gap: 0.4rem; align-items: center; font-size: 0.8rem; color: var(--muted-foreground) }
-dt::before { content: ""; width: 0.55rem; height: 0.55rem; border-radius: 50%; background: var(--status-color) }
+dt { font-size: 0.8rem; color: var(--muted-foreground) }
 dd { margin: 0; color: var(--muted-foreground); font-variant-numeric: tabular-nums }
 b { color: var(--foreground) }
 
 .share { display: flex; gap: 0.6rem; align-items: baseline; justify-content: end }
-.share dt::before { content: none }
 .share dd { font: 700 2rem/1.2 var(--font-heading); color: var(--primary-text) }
 
 @media (max-width: 48rem) {

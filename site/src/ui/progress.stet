@@ -15,7 +15,7 @@ pub view Progress() {
     <dl>
       for tally in @tallies {
         <div class="is-{tally.status.name}">
-          <dt>{tally.status.label}</dt>
+          <dt class="dot">{tally.status.label}</dt>
           <dd>
             <b>{tally.pages.with_noun("page", "pages")}</b>
             if @has_visits { " · {tally.visits.with_noun("visit", "visits")}" }

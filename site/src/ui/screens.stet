@@ -3,6 +3,7 @@
 pub table Screen | label: Str {
   matching       | "Match"
   patterns       | "Patterns"
+  pages          | "All pages"
   rules          | "Rules"
 }
 

@@ -66,6 +66,16 @@ pub fn decide(address: Address, choice: Choice) {
   @saved_decisions.change(it => it.choices[address] = choice)
 }
 
+// Puts a page back among the unmatched, and goes to it.
+pub fn reopen(address: Address) {
+  if @plan.choices.has(address) {
+    @history.record(this_step())
+    @saved_decisions.change(it => { _ = it.choices.swap_remove(address) })
+  }
+
+  @cursor = address
+}
+
 // Confirms each of these pages that has a strong match, as one step.
 pub fn confirm_strong(addresses: [Address]) {
   pairs = addresses.filter_map(from => (from, copy (try @strong_matches.get(from))))
