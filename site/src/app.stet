@@ -1,4 +1,6 @@
 import icons { Icon }
+import uploads
+import widgets/dialog
 import widgets/shortcuts
 import widgets/tabs
 import widgets/toasts
@@ -9,6 +11,7 @@ import ./ui/match_screen { MatchScreen }
 import ./ui/pages_screen { PagesScreen }
 import ./ui/patterns_screen { PatternsScreen }
 import ./ui/progress { Progress }
+import ./ui/project_file
 import ./ui/rules_screen { RulesScreen }
 import ./ui/screens { Screen }
 import ./ui/toolbar { Toolbar }
@@ -29,12 +32,23 @@ view Page() {
     <header class="masthead row">
       <span class="logo"><Icon name={icons.signpost}/>"Redirect Mapper"</span>
       if @is_working { <Toolbar on.edit_lists={@is_editing_lists = true}/> }
+      if not work.has_lists {
+        <uploads.FileButton
+          class="ghost end"
+          accept=".json"
+          multiple={false}
+          on.files={project_file.open(value)}
+        >
+          "Open a project"
+        </uploads.FileButton>
+      }
     </header>
     if @is_working {
       <Workspace/>
     } else {
       <ListsScreen on.close={@is_editing_lists = false}/>
     }
+    <dialog.ConfirmDialog/>
     <toasts.ToastList/>
     <tooltips.Tooltips/>
   </div>

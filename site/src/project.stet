@@ -11,6 +11,10 @@ pub Lists is Json
 pub data Decisions { choices: Map<Address, Choice> = Map(), switched_off: Set<Text> = Set() }
 pub Decisions is Json
 
+// What a project file holds.
+pub data Project { lists: Lists, decisions: Decisions }
+pub Project is Json { is_saved = true }
+
 const example_old: Str = embed "example/old.csv"
 const example_new: Str = embed "example/new.csv"
 

@@ -4,6 +4,7 @@ import widgets/dialog
 import widgets/menus
 import widgets/shortcuts
 import ./commands
+import ./project_file
 import ./work
 
 pub view Toolbar(on.edit_lists) {
@@ -31,7 +32,9 @@ pub view Toolbar(on.edit_lists) {
     <menus.Menu class="ghost">
       view label() { "Project" <Icon name={icons.chevron_down}/> }
       <menus.MenuItem on.click={on.edit_lists()}>"Edit the lists"</menus.MenuItem>
+      <menus.MenuItem on.click={project_file.save()}>"Save a project file"</menus.MenuItem>
       <menus.MenuItem on.click={@shows_keys = true}>"Keyboard shortcuts"</menus.MenuItem>
+      <menus.MenuItem on.click={project_file.start_over()}>"Start over"</menus.MenuItem>
     </menus.Menu>
   </div>
   if @shows_keys {

@@ -5,7 +5,7 @@ import ../address { Address }
 import ../likeness { Matcher }
 import ../listing { Listing, Page }
 import ../plan { Choice, Plan }
-import ../project { Decisions, Lists }
+import ../project { Decisions, Lists, Project }
 import ../review { select }
 import ../rules { condense }
 import ../suggest
@@ -49,6 +49,12 @@ pub fn suggestions_for(address: Address) -> List<suggest.Suggestion> {
 pub fn set_lists(edited: Lists) {
   @saved_lists.set(edited)
   @cursor = none
+}
+
+pub fn replace_project(opened: Project) {
+  set_lists(opened.lists)
+  @saved_decisions.set(opened.decisions)
+  @history.clear()
 }
 
 pub fn go_to(address: Address) { @cursor = address }

@@ -1,0 +1,55 @@
+import test_tabs { BrowserTab, css, open_tab }
+import ./tab_helpers { new_site, old_site, open_with }
+
+with test_tabs
+
+fn choose(tab: BrowserTab, item: Str) {
+  tab.click("Project")
+  tab.click(item)
+}
+
+fn open_file(tab: BrowserTab, text: Str) {
+  tab.add_file("project.json", "application/json", text.bytes)
+  tab.type(css(".masthead input[type=file]"), "project.json")
+}
+
+test "a project file carries the work to another browser" {
+  tab = open_with()
+  tab.press("1")
+  tab.press("r")
+  choose(tab, "Save a project file")
+  other = open_tab("/", browser: "colleague")
+  open_file(other, tab.downloads()[0].text())
+  expect other.texts(css(".progress b")) == ["1 page", "1 page", "1 page", "3 pages"]
+}
+
+test "any other file is refused" {
+  tab = open_tab("/")
+  open_file(tab, `{"name": "something else"}`)
+  expect tab.is_visible("That isn't a project file from this page.")
+}
+
+test "starting over asks first, and then forgets the decisions too" {
+  tab = open_with()
+  tab.press("1")
+  choose(tab, "Start over")
+  tab.click("Cancel")
+  expect tab.count(css(".queue .title")) == 4
+  choose(tab, "Start over")
+  tab.click("Erase")
+  tab.type("Old site's pages", old_site)
+  tab.type("New site's pages", new_site)
+  tab.click("Match the pages")
+  expect tab.count(css(".queue .title")) == 5 and tab.is_disabled("Undo")
+}
+
+test "a pair is set aside while its new page is off the list, and then comes back" {
+  tab = open_with()
+  tab.press("1")
+  for (list, unmatched) in [(Text("/privacy"), 5), (Text(new_site), 4)] {
+    choose(tab, "Edit the lists")
+    tab.type("New site's pages", list)
+    tab.click("Match the pages")
+    expect tab.count(css(".queue .title")) == unmatched
+  }
+}
