@@ -7,6 +7,7 @@ import widgets/toasts
 import widgets/tooltips
 import ./ui/commands
 import ./ui/lists_screen { ListsScreen }
+import ./ui/map_screen { MapScreen }
 import ./ui/match_screen { MatchScreen }
 import ./ui/pages_screen { PagesScreen }
 import ./ui/patterns_screen { PatternsScreen }
@@ -66,7 +67,8 @@ view Workspace() {
       on.select={screens.show(value)}
     >
       view label(screen) {
-        <span>{screen.label}</span> <span class="badge">{count_on(screen).with_commas()}</span>
+        <span>{screen.label}</span>
+        if count_on(screen) is some(count) { <span class="badge">{count.with_commas()}</span> }
       }
     </tabs.Tabs>
     <tabs.Panel id="screens" class="stack">
@@ -74,17 +76,19 @@ view Workspace() {
         :matching => <MatchScreen/>
         :patterns => <PatternsScreen/>
         :pages => <PagesScreen/>
+        :map => <MapScreen/>
         :rules => <RulesScreen/>
       }
     </tabs.Panel>
   </main>
 }
 
-fn count_on(screen: Screen) -> Int {
+fn count_on(screen: Screen) -> Int? {
   match screen {
     :matching => work.unmatched.size
     :patterns => work.selection.reviews.size
     :pages => work.old_pages.size
+    :map => none
     :rules => work.rules.size
   }
 }

@@ -9,11 +9,11 @@ pub type Pages = Map<Address, Page>
 pub type Choice = forward(Address) | retire
 pub Choice is Json
 
-pub table Status | label: Str {
-  forwarded      | "Forwarded"
-  unchanged      | "Same address"
-  retired        | "Retired"
-  unmatched      | "Unmatched"
+pub table Status | label: Str     | reaches_a_page: Bool {
+  forwarded      | "Forwarded"    | true
+  unchanged      | "Same address" | true
+  retired        | "Retired"      | false
+  unmatched      | "Unmatched"    | false
 }
 
 pub type Plan {
@@ -84,6 +84,8 @@ pub fn Plan.unmatched(self) -> List<Page> {
   pages.sort_by(page => -page.visits)
   pages
 }
+
+pub fn Plan.has_visits(self) -> Bool { @old_pages.any((_, page) => page.visits > 0) }
 
 pub data Tally { key status: Status, pages: Int = 0, visits: Int = 0 }
 

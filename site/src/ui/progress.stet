@@ -4,7 +4,7 @@ import ./work
 
 pub view Progress() {
   live tallies = work.plan.tallies()
-  live has_visits = @tallies.any(tally => tally.visits > 0)
+  live has_visits = work.plan.has_visits()
 
   <section class="progress" aria-label="Progress">
     <div class="bar" aria-hidden="true">
@@ -38,7 +38,7 @@ fn weight(tally: Tally, has_visits: Bool) -> Int {
 
 // This is rounded down, so that it says 100% only when nothing is lost.
 fn percent_served(tallies: [Tally], has_visits: Bool) -> Int {
-  served = tallies.filter(tally => tally.status is :forwarded | :unchanged)
+  served = tallies.filter(tally => tally.status.reaches_a_page)
   total = tallies.sum(tally => weight(tally, has_visits))
   100 * served.sum(tally => weight(tally, has_visits)) / max(total, 1)
 }

@@ -4,6 +4,7 @@ pub table Screen | label: Str {
   matching       | "Match"
   patterns       | "Patterns"
   pages          | "All pages"
+  map            | "Map"
   rules          | "Rules"
 }
 

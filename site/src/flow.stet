@@ -1,0 +1,116 @@
+// A map of where each section of the old site goes, as ribbons between two columns.
+import ./address { Address, unescape_letters }
+import ./plan { Pages, Plan, Status }
+
+// `amount` is in visits, or in pages if the list has no visits. The rest is in the drawing's units.
+pub data Band { key name: Text, amount: Int, top: F64, height: F64 }
+
+pub data Ribbon { route: Route, amount: Int, from_top: F64, to_top: F64, height: F64 }
+pub data Route { from: Text, to: Text, status: Status }
+pub data FlowMap { left: List<Band>, right: List<Band>, ribbons: List<Ribbon>, height: F64 }
+
+const max_sections = 9
+
+// The height of all the ribbons together, and the gap between two bands, which fits a label.
+const full_height = 320.0
+const gap = 22.0
+
+pub fn flow_map(plan: Plan) -> FlowMap {
+  amounts = merge_small_sections(route_amounts(plan))
+  scale = full_height / F64(max(1, amounts.values().sum()))
+  left = stack(totals(amounts, route => route.from), scale)
+  right = stack(totals(amounts, route => route.to), scale)
+
+  // In this order, the ribbons that share a band don't cross.
+  routes = amounts.keys().sorted_by(it => (position_of(it.from, left), position_of(it.to, right)))
+  var left_tops = left.map(band => band.top), right_tops = right.map(band => band.top)
+  var ribbons = List<Ribbon>()
+  for route in routes {
+    (from, to) = (position_of(route.from, left), position_of(route.to, right))
+    amount = amounts[route]
+    height = F64(amount) * scale
+    ribbons.push(Ribbon {
+      route,
+      amount,
+      from_top: left_tops[from],
+      to_top: right_tops[to],
+      height,
+    })
+
+    left_tops[from] += height
+    right_tops[to] += height
+  }
+
+  FlowMap { left, right, ribbons, height: full_height + gap * F64(max(left.size, right.size)) }
+}
+
+fn route_amounts(plan: Plan) -> Map<Route, Int> {
+  (old_folders, new_folders) = (top_folders(plan.old_pages), top_folders(plan.new_pages))
+  has_visits = plan.has_visits()
+  var amounts = Map<Route, Int>()
+  for from, page in plan.old_pages {
+    status = plan.status(from)
+    to = if status.reaches_a_page {
+      section(plan.partner(from) else from, new_folders)
+    } else {
+      Text(status.label)
+    }
+
+    route = Route { from: section(from, old_folders), to, status }
+    amounts.get_or_insert(route, 0) += if has_visits { page.visits } else { 1 }
+  }
+
+  amounts
+}
+
+fn top_folders(pages: Pages) -> Set<Text> {
+  var folders = Set<Text>()
+  for listed, _ in pages {
+    if listed.parts is [first, second, ..] and second[0] == '/' and second.size > 1 {
+      folders.add(first)
+    }
+  }
+
+  folders
+}
+
+// A folder's own page, such as /plants, is counted with the pages inside it.
+fn section(listed: Address, folders: Set<Text>) -> Text {
+  if folders.has(listed.parts[0]) { unescape_letters(listed.parts[0]) } else { "Top level" }
+}
+
+fn merge_small_sections(amounts: Map<Route, Int>) -> Map<Route, Int> {
+  left = totals(amounts, route => route.from).first_items(max_sections).map(total => total.0)
+  right = totals(amounts, route => route.to).first_items(max_sections).map(total => total.0)
+  var merged = Map<Route, Int>()
+  for route, amount in amounts {
+    var shown = copy route
+    if not left.has(route.from) { shown.from = "Others" }
+    if not right.has(route.to) and route.status.reaches_a_page { shown.to = "Others" }
+    merged.get_or_insert(shown, 0) += amount
+  }
+
+  merged
+}
+
+// The amount for each name on one side, with the largest first.
+fn totals(amounts: Map<Route, Int>, side: fn(Route) -> Text) -> List<(Text, Int)> {
+  var sums = Map<Text, Int>()
+  for route, amount in amounts { sums.get_or_insert(side(route), 0) += amount }
+  sums.into_list().sorted_by(total => -total.1)
+}
+
+fn stack(sums: [(Text, Int)], scale: F64) -> List<Band> {
+  var bands = List<Band>(), top = gap / 2.0
+  for (name, amount) in sums {
+    height = F64(amount) * scale
+    bands.push(Band { name, amount, top, height })
+    top += height + gap
+  }
+
+  bands
+}
+
+fn position_of(name: Str, bands: [Band]) -> Int {
+  bands.find_where(band => band.name == name) else panic("every section has a band")
+}

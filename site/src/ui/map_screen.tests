@@ -1,0 +1,15 @@
+import test_tabs { css }
+import ./tab_helpers { open_with, show }
+
+test "the map draws each section's visits to scale" with test_tabs {
+  tab = open_with(old_text: "/blog/apples.html,Apples,200\n/blog/beans.html,Beans,40\n/privacy,,80")
+  tab.press("1")
+  show(tab, "Map")
+  expect tab.texts(css(".left text")) == ["/blog 240", "Top level 80"]
+  expect tab.texts(css(".right text")) == ["/news 200", "Top level 80", "Unmatched 40"]
+
+  // With 320 visits, each is one unit high. The bands start at 11, and are 22 apart.
+  expect tab.attribute(css("path.is-unmatched"), "d")
+    == "M210 211.0 C550 211.0 550 335.0 890 335.0 V375.0 C550 375.0 550 251.0 210 251.0 Z"
+  expect tab.attribute(css("path.is-forwarded"), "data-tip") == "/blog → /news: 200"
+}
