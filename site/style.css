@@ -22,7 +22,13 @@
 .eyebrow { margin-block: 0; font: 600 0.72rem var(--font-sans); letter-spacing: 0.06em; text-transform: uppercase; color: var(--muted-foreground) }
 
 button kbd { min-width: 0; padding: 0 0.3em; border: 1px solid; background: none; box-shadow: none; color: inherit; font-size: 0.7rem; opacity: 0.7 }
-@media (max-width: 48rem) { button kbd { display: none } }
+
+@media (max-width: 48rem) {
+  button kbd { display: none }
+
+  /* When a table's rows become cards, an address needs a line to itself. */
+  .app td.wrap:not(:first-child) { grid-column: 1 / -1; flex-basis: 100% }
+}
 
 /* Old addresses are brown and new ones are green, wherever they appear. */
 .old { color: var(--old) }

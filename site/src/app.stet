@@ -68,7 +68,9 @@ view Workspace() {
     >
       view label(screen) {
         <span>{screen.label}</span>
-        if count_on(screen) is some(count) { <span class="badge">{count.with_commas()}</span> }
+        if count_on(screen) is some(count) {
+          <span class="badge wide-only">{count.with_commas()}</span>
+        }
       }
     </tabs.Tabs>
     <tabs.Panel id="screens" class="stack">

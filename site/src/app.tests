@@ -1,7 +1,51 @@
-import test_tabs { css, open_tab }
+import test_tabs { BrowserTab, css, open_tab, wait }
+import ./project { example }
+import ./ui/tab_helpers { open_with, show }
 
-test "the example opens with one click" with test_tabs {
+with test_tabs
+
+test "the example opens with one click" {
   tab = open_tab("/")
   tab.click("Try it on a plant nursery's site")
   expect tab.texts(css(".progress b")) == ["0 pages", "3 pages", "0 pages", "45 pages"]
+}
+
+test "each tab counts what's on it" {
+  tab = open_with()
+  for key in ["1", "1", "1", "r", "r"] { tab.press(key) }
+  expect tab.texts(css("[role=tab] .badge")) == ["0", "1", "6", "2"]
+}
+
+fn example_on_a_phone() -> BrowserTab {
+  tab = open_with(old_text: example.old_text, new_text: example.new_text)
+  tab.resize(360, 700)
+  tab
+}
+
+test "every screen fits a phone" {
+  set_time_limit(120s)
+  tab = example_on_a_phone()
+  tab.press("1")
+  for screen in Screen.all {
+    show(tab, screen.label)
+    expect not tab.overflows_horizontally(css("html"))
+  }
+}
+
+test "on a phone, the page that's being decided stays in view" {
+  set_time_limit(120s)
+  tab = example_on_a_phone()
+  tab.press("j")
+  wait(1s)
+  expect tab.bounding_box(css(".decision h2")).y >= 0.0
+  tab.click(css(".queue .title", text: "Slugs and Hostas"))
+  wait(1s)
+  expect tab.bounding_box(css(".decision h2")).y >= 0.0
+}
+
+test "clicking and typing at random breaks nothing" {
+  set_time_limit(120s)
+  tab = open_with()
+  tab.press("1")
+  tab.run_random_steps(80)
 }

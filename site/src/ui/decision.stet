@@ -15,7 +15,7 @@ pub view Decision(page: Page) {
   live found = work.suggestions_for(page.address)
 
   <article class="decision card stack">
-    <header>
+    <header id="old-page">
       <div>
         <p class="eyebrow">"Old page"</p>
         <h2>{page.name()}</h2>

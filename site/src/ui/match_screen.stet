@@ -27,7 +27,12 @@ view Queue() {
   task keep_current_in_view {
     restart on work.position
 
-    if work.current is some(page) { Window.reveal_row("queue", page.address.encoded()) }
+    // In a narrow window the queue is below the decision, and only one of them can be in view.
+    if Window.matches_media("(max-width: 56rem)") {
+      Window.scroll_into_view("old-page")
+    } else if work.current is some(page) {
+      Window.reveal_row("queue", page.address.encoded())
+    }
   }
 
   <section class="queue" aria-label="Unmatched pages">

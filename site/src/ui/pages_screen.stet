@@ -20,7 +20,7 @@ pub view PagesScreen() {
   live columns = [
     data_table.column("from", "Old page", width: 420, cell_class: "wrap", also_shows: ["title"]),
     data_table.column("visits", "Visits", width: 120),
-    data_table.column("status", "Status", options: @statuses, width: 160),
+    data_table.column("status", "Status", options: @statuses, width: 185),
     data_table.column("to", "Goes to", width: 330, cell_class: "wrap"),
     data_table.actions_column("Decide", width: 110),
   ]

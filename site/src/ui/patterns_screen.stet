@@ -12,7 +12,7 @@ data CatchRow { from: Address, to: Address, visits: Int, outcome: Outcome }
 CatchRow is fields.Fields
 
 pub view PatternsScreen() {
-  live reviews = work.selection.reviews.sorted_by(it => (-it.catches.size, it.id[..]))
+  live reviews = work.selection.reviews.sorted_by(it => (-it.catches.size, -it.count(:confirmed)))
   live chosen = @reviews.find_where(it => it.id == screens.previewed) else 0
 
   if @reviews.get(@chosen) is some(shown) {
@@ -86,7 +86,7 @@ fn explain(review: Review) -> Text {
 view Catches(catches: [Catch]) {
   live columns = [
     data_table.column("from", "It catches", width: 400, cell_class: "wrap"),
-    data_table.column("to", "And would send it to", width: 300, cell_class: "wrap"),
+    data_table.column("to", "Would go to", width: 300, cell_class: "wrap"),
     data_table.column("visits", "Visits", width: 110),
     data_table.column("outcome", "Standing", width: 190),
     data_table.actions_column("Confirm", width: 110),
