@@ -54,7 +54,7 @@ table characters(wildcard: Wildcard) -> Str {
   :escaped_name => `[\w%-]`
 }
 
-// Matches each spelling that `Address.read` takes for this text.
+// Matches a text however its escapes are spelled, so "~" also matches "%7e".
 fn literal(encoded: Str) -> Text {
   bytes = written_bytes(encoded) else panic("an address has only whole escapes")
   var written = ""

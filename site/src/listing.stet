@@ -26,18 +26,19 @@ type Header { size: Int, title: Int?, visits: Int? }
 
 const address_words: List<Text> = ["url", "address", "path", "page", "link"]
 const title_words: List<Text> = ["title", "name"]
-const visit_words: List<Text> = ["visit", "views", "session", "clicks", "hits", "users", "count"]
+const visit_words: List<Text> = ["visit", "views", "session", "clicks", "hits", "users"]
 
 // Longer numbers are ids or timestamps. The limit also keeps every total well within an Int.
 const max_count_digits = 10
 
 pub fn Listing.read(text: Str) -> Listing {
-  lines = text.trim_prefix("\u{feff}").replace("\r\n", "\n").replace("\r", "\n")
-  first_row = lines.lines().first_where(is_row) else return Listing {}
-  separator = separator_of(first_row)
+  tidy = text.trim_prefix("\u{feff}").replace("\r\n", "\n").replace("\r", "\n")
+  lines = tidy.lines()
+  first_row = lines.first_where(is_row) else return Listing {}
+  separator = separator_of(lines)
   header = read_header(cells_of(first_row, separator))
   var listing = Listing {}
-  for index, line in lines.lines() {
+  for index, line in lines {
     if not is_row(line) or (header is not none and line == first_row) { continue }
     listing.add_row(cells_of(line, separator), header) catch fault {
       listing.bad_lines.push(BadLine { number: index + 1, text: line, fault })
@@ -89,8 +90,10 @@ fn is_row(line: Str) -> Bool {
   not line.trim_chars(ascii_set(" \t,;")).is_empty() and not line.starts_with("#")
 }
 
-fn separator_of(line: Str) -> csv.Separator {
-  if line.cut(',').0.has(';') and not line.has('\t') { ';' } else { ',' }
+// This goes by most of the lines, since any one address may have a semicolon of its own.
+fn separator_of(lines: [Str]) -> csv.Separator {
+  with_semicolons = lines.count(line => line.cut(',').0.has(';'))
+  if 2 * with_semicolons > lines.count(is_row) { ';' } else { ',' }
 }
 
 // Each line is read by itself, so that a stray quote in one title can't swallow the pages below it.

@@ -27,6 +27,14 @@ test "a header picks the columns out of a wider report" {
   expect Listing.read(report).bad_lines.is_empty()
 }
 
+test "a crawler's word count isn't taken for visits" {
+  expect rows("Address,Title 1,Word Count\n/a,Seeds,900") == ["/a|Seeds|0"]
+}
+
+test "a semicolon in the first address isn't taken for the separator" {
+  expect rows("/a;v=2,Seeds,1\n/b,Pots,2") == ["/a;v=2|Seeds|1", "/b|Pots|2"]
+}
+
 test "a repeated address is one page, with all of its visits" {
   text = "/a,,5\nhttps://example.com/a?utm_source=mail,Seeds,2"
   expect rows(text) == ["/a|Seeds|7"]
