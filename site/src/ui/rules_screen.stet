@@ -6,6 +6,7 @@ import extra/code_view
 import extra/data_table
 import ../address { Address }
 import ../formats { Format }
+import ../review { Review }
 import ../rules { Rule, follow }
 import ./paths { NewPath, Wildcards }
 import ./work
@@ -29,6 +30,9 @@ pub view RulesScreen() {
       "These rules don't forward the {work.unmatched.size.with_noun("page that's", "pages that are")} still unmatched."
     </p>
   }
+  for review in work.selection.reviews {
+    if review.verdict == :used and review.count(:alive) > 0 { <SharedShape review={review}/> }
+  }
   if not work.rules.is_empty() {
     <div class="outputs">
       <Export/>
@@ -36,6 +40,20 @@ pub view RulesScreen() {
     </div>
   }
   <RuleTable/>
+}
+
+// The rules can protect only the pages that are listed, and this pattern is likely to meet others.
+view SharedShape(review: Review) {
+  <div class="alert warning shared-shape">
+    <p>
+      "The new site also has pages shaped like "
+      <span class="address"><Wildcards text={review.pattern.from_text()}/></span>
+      ". Those on your list are left alone, but one that's added later would be forwarded. "
+      <button class="link" on.click={work.allow_pattern(review.id, false)}>
+        "Use a rule for each pair instead"
+      </button>
+    </p>
+  </div>
 }
 
 view RuleTable() {

@@ -1,6 +1,6 @@
 import test_tabs { BrowserTab, css }
 import ../servers { ask_apache, ask_nginx }
-import ./tab_helpers { open_with, show, table_rows }
+import ./tab_helpers { new_site, open_with, show, table_rows }
 
 with test_tabs
 
@@ -35,6 +35,17 @@ test "a page that goes elsewhere comes before its pattern" {
   tab.press("enter")
   show(tab, "Rules")
   expect table_rows(tab)[0] == "1|One page|/blog/update.html|/fruit/plums|Exception to rule 2"
+}
+
+test "a new page that a pattern would catch is left alone, with a warning about later ones" {
+  tab = open_with(new_text: "{new_site}\n/blog/live.html")
+  for _ in 0..4 { tab.press("1") }
+  show(tab, "Rules")
+  expect table_rows(tab)[0]
+    == "1|Leave alone|/blog/live.html||Exception to rule 2: exists on the new site"
+  expect tab.count(css(".shared-shape")) == 1
+  tab.click("Use a rule for each pair instead")
+  expect tab.is_visible("4 confirmed pairs in 4 rules") and tab.count(css(".shared-shape")) == 0
 }
 
 test "an address can be tried" {
