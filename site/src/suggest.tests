@@ -1,5 +1,6 @@
 import ./helpers { plan_of, plan_of_pairs }
 import ./review { select }
+import ./rules { condense }
 
 fn strong(plan: Plan) -> List<Text> {
   patterns = trusted_patterns(select(plan, Set()).reviews)
@@ -34,4 +35,13 @@ test "a pattern strengthens a match once two pairs agree, unless the titles are 
 test "a folder that goes to one page doesn't take its other pages along" {
   pairs: List<Text> = ["/events/fair > /visit", "/events/swap > /visit"]
   expect strong(plan_of_pairs(pairs, more_old: "/events/talk")).is_empty()
+}
+
+test "two thousand pages are matched, and condensed into a rule for each section" {
+  set_time_limit(120s)
+  old_list = List.filled_by(2000, n => "/old{n % 10}/{n % 7}/page{n}.html,Story no{n}").join("\n")
+  new_list = List.filled_by(2000, n => "/new{n % 10}/page{n},Story no{n}").join("\n")
+  pairs = strong(plan_of(old_list, new_list))
+  plan = plan_of(old_list, new_list, pairs)
+  expect pairs.size == 2000 and condense(plan, select(plan, Set()).set).size == 10
 }

@@ -50,3 +50,10 @@ test "two tabs share their decisions, and neither can undo the other's" {
   expect first.texts(css(".queue .title")) == ["Cherries", "Damsons", "Links"]
   expect first.is_disabled("Undo") and not second.is_disabled("Undo")
 }
+
+test "typing in the open menu decides nothing" {
+  tab = open_with()
+  tab.click("Project")
+  tab.press("r")
+  expect tab.count(css(".queue .title")) == 5
+}

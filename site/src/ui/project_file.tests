@@ -53,3 +53,14 @@ test "a pair is set aside while its new page is off the list, and then comes bac
     expect tab.count(css(".queue .title")) == unmatched
   }
 }
+
+test "if the browser's storage is full, the page says so and the work can still be saved to a file" {
+  tab = open_with()
+  tab.set_storage_full(true)
+  tab.press("1")
+  tab.press("1")
+  expect tab.count(css(".queue .title")) == 3
+  expect tab.has_text(css("[role=alert]"), "save")
+  choose(tab, "Save a project file")
+  expect json.decode<Project>(tab.downloads()[0].text()).decisions.choices.size == 2
+}
