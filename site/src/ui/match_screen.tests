@@ -1,5 +1,5 @@
 import test_tabs { css }
-import ./tab_helpers { open_with }
+import ./tab_helpers { open_with, show, table_rows }
 
 with test_tabs
 
@@ -38,6 +38,14 @@ test "a weak match is called weak, and the work goes on below it" {
   expect tab.texts(css(".decision h2")) == ["Links"] and tab.count(css(".candidate")) == 0
   tab.click("Retire this page")
   expect tab.texts(css(".decision h2")) == ["Apples"]
+}
+
+test "a runner-up is weak, and can be confirmed by its number" {
+  tab = open_with(new_text: "/news/apples,Apples\n/shop/apples,Fruit boxes")
+  expect tab.texts(css(".candidate .badge")) == ["Strong", "Weak"]
+  tab.press("2")
+  show(tab, "Rules")
+  expect table_rows(tab) == ["1|One page|/blog/apples.html|/shop/apples|Confirmed"]
 }
 
 test "any new page can be found by a word or by its URL" {

@@ -44,6 +44,14 @@ test "confirming a pattern's strong matches leaves its weak one to be confirmed 
   expect tab.is_visible("4 confirmed pairs in 1 rule")
 }
 
+test "a page whose strong match is elsewhere isn't confirmed with the pattern" {
+  tab = open_with(new_text: "{new_site}\n/fruit/damsons,Damsons")
+  tab.press("1")
+  expect tab.is_visible("Review 3 strong matches")
+  show(tab, "Patterns")
+  expect tab.is_visible("Confirm 2 strong matches")
+}
+
 test "a pattern that's switched off gives way to a rule for each pair" {
   tab = open_with()
   for _ in 0..3 { tab.press("1") }
