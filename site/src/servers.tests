@@ -46,56 +46,81 @@ fn fill(template: Str, sign: u8, captured: [Text]) -> Text {
   filled
 }
 
+// One way in which an expression has matched, up to the byte before `at`.
+type Way { at: Int = 0, captured: List<Text> = [] }
+
 // Matches an anchored expression against the start of a text, and returns the captured groups.
 fn search(wanted: Str, text: Str) -> List<Text>? {
   anchored = wanted.strip_prefix("^") else panic("the expression isn't anchored")
-  var captured = List<Text>()
-  _ = try consume(anchored, text, false, edit captured)
-  captured
+  consume(anchored, text, Way {}, false).first()?.captured
 }
 
-// Returns how many bytes match. It never backtracks, and groups don't nest.
-fn consume(wanted: [u8], text: [u8], ignores_case: Bool, edit captured: List<Text>) -> Int? {
-  var rest = wanted, at = 0
+// Every way to go on from `start`, in the order that a server would try them.
+fn consume(wanted: [u8], text: [u8], start: Way, ignores_case: Bool) -> List<Way> {
+  var rest = wanted, earlier_choices = List<Way>(), ways: List<Way> = [start]
   while not rest.is_empty() {
     atom = rest[..atom_size(rest)]
-    repeats = rest.get(atom.size) == '+'
-    rest = rest[atom.size + (if repeats { 1 } else { 0 })..]
-    if atom[0] == '(' {
-      at += try consume_group(atom[1..atom.size - 1], text[at..], edit captured)
-    } else if atom[0] == '$' {
-      if at < text.size { return none }
-    } else {
-      if not fits(atom, try text.get(at), ignores_case) { return none }
-      at += 1
-      while repeats and at < text.size and fits(atom, text[at], ignores_case) { at += 1 }
+    rest = rest[atom.size..]
+    if atom is ['|'] {
+      earlier_choices.append(replace(edit ways, [start]))
+      continue
     }
+
+    repeats = rest is ['*' | '+', ..]
+    is_optional = rest is ['*' | '?', ..]
+    if repeats or is_optional { rest = rest[1..] }
+    ways = ways.flat_map(way => {
+      var onward = consume_atom(atom, text, way, ignores_case), last = copy onward
+      while repeats and not last.is_empty() {
+        last = last.flat_map(it => consume_atom(atom, text, it, ignores_case))
+        onward = last + onward
+      }
+
+      if is_optional { onward.push(way) }
+      onward
+    })
   }
 
-  at
+  earlier_choices + ways
 }
 
-fn consume_group(group: [u8], text: [u8], edit captured: List<Text>) -> Int? {
-  if group[0] != '?' {
-    size = try consume(group, text, false, edit captured)
-    captured.push(text[..size].utf8_lossy())
-    return size
+fn consume_atom(atom: [u8], text: [u8], start: Way, ignores_case: Bool) -> List<Way> {
+  if atom[0] == '(' {
+    return consume_group(atom[1..atom.size - 1], text, start, ignores_case)
   }
 
-  (flags, choices) = group.cut(':')
-  for choice in (try choices).split('|') {
-    if consume(choice, text, flags.has('i'), edit captured) is some(size) { return size }
+  if atom[0] == '$' {
+    return if start.at == text.size { [start] } else { [] }
   }
 
-  none
+  byte = text.get(start.at) else return []
+  if fits(atom, byte, ignores_case) { [Way { ..start, at: start.at + 1 }] } else { [] }
+}
+
+fn consume_group(group: [u8], text: [u8], start: Way, ignores_case: Bool) -> List<Way> {
+  match group {
+    ['?', ':', ..] => consume(group[2..], text, start, ignores_case)
+    ['?', 'i', ':', ..] => consume(group[3..], text, start, true)
+    ['?', '!', ..] => if consume(group[2..], text, start, ignores_case).is_empty() {
+      [start]
+    } else {
+      []
+    }
+    else => consume(group, text, start, ignores_case).map(way => {
+      Way { ..way, captured: way.captured + [text[start.at..way.at].utf8_lossy()] }
+    })
+  }
 }
 
 fn atom_size(wanted: [u8]) -> Int {
   match wanted[0] {
-    '(' => (wanted.find(')') else panic("a group isn't closed")) + 1
+    '(' => {
+      var size = 1
+      while wanted[size] != ')' { size += atom_size(wanted[size..]) }
+      size + 1
+    }
     '[' => (wanted.find(']') else panic("a class isn't closed")) + 1
     '\\' => if wanted[1] == 'x' { 4 } else { 2 }
-    '*' | '?' | '+' | ')' | '|' | '^' | '{' => panic("an operator wasn't escaped")
     else => 1
   }
 }
@@ -106,10 +131,34 @@ fn fits(atom: [u8], byte: u8, ignores_case: Bool) -> Bool {
     ['\\', 'd'] => byte.is_digit()
     ['\\', 's'] => byte.is_space()
     ['\\', 'S'] => not byte.is_space()
+    ['\\', 'w'] => byte is 'a'..='z' | 'A'..='Z' | '0'..='9' | '_'
     ['\\', 'x', ..] => atom[2..].utf8_lossy().parse_digits(16) == Int(byte)
     ['\\', escaped] => byte == escaped
-    ['[', '\\', 'w', ..] =>
-      byte is 'a'..='z' | 'A'..='Z' | '0'..='9' | '_' or atom[3..atom.size - 1].has(byte)
+    ['[', '^', ..] => not is_in_class(atom[2..atom.size - 1], byte)
+    ['[', ..] => is_in_class(atom[1..atom.size - 1], byte)
+    ['*' | '?' | '+' | ')' | '^' | '{'] => panic("an operator wasn't escaped")
     else => atom[0] == byte or (ignores_case and atom.equals_no_case_ascii([byte]))
   }
+}
+
+fn is_in_class(members: [u8], byte: u8) -> Bool {
+  match members {
+    [] => false
+    ['\\', ..] => {
+      size = atom_size(members)
+      fits(members[..size], byte, false) or is_in_class(members[size..], byte)
+    }
+    [_, '-', _, ..] => panic("ranges aren't modeled")
+    [first, ..] => first == byte or is_in_class(members[1..], byte)
+  }
+}
+
+// Each answer is the one that Perl gives.
+test "expressions nest, repeat, look ahead and backtrack" {
+  expect search(`^((?:a(?:=[^&]*)?&)*)b$`, "a&a=1&a=&b")?.join(" ") == "a&a=1&a=&"
+  expect search(`^([^&]*)\s(\w+)`, "a b cd")?.join("|") == "a b|cd"
+  expect search(`^(a|ab)(?i:C)`, "abc")?.join(" ") == "ab"
+  expect search(`^(?!\w*1)([\w-]+)`, "a-1")?.join(" ") == "a-1"
+  expect search(`^(?!\w*1)([\w-]+)`, "a1") is none
+  expect search(`^a?$`, "aa") is none
 }
