@@ -33,6 +33,12 @@ fn expect_servers_send(rules: [Rule], request: Str, to: Address?) {
   expect ask_apache(apache(rules) + front_controller, request) == (to?.encoded() else "index.php")
 }
 
+// "Try an address" reads a request as an address, and follows the rules.
+fn expect_page_and_servers_send(rules: [Rule], request: Str, to: Address?) {
+  expect follow(rules, at(request)) == to
+  expect_servers_send(rules, request, to)
+}
+
 test "the rules for Apache" {
   expect directives(:apache) == [
     `RewriteEngine On`,
@@ -100,4 +106,48 @@ test "other spellings of an address are forwarded too, and its near misses aren'
     each("/~ann/caf%C3%A9's-html", "/x/~ann/caf%C3%A9's.html", "/~Ann/caf%C3%A9's.html"),
     none,
   )
+}
+
+fn advice_rules(more_pairs: [Text] = []) -> List<Rule> {
+  pairs: List<Text> = [
+    "/advice.php?id=4&utm_source=mail > /guides/hostas",
+    "/advice.php > /guides",
+    "/?p=12 > /journal/leaf-mould",
+  ]
+
+  rules_for(
+    plan_of_pairs(pairs + more_pairs, more_old: "/advice.php?id=7", more_new: "/\n/advice.php?id=9")
+  )
+}
+
+test "a tagged link to a page with a query reaches its partner" {
+  rules = advice_rules()
+  request = each(
+    "/advice.php?id=4",
+    "/advice.php?id=4&utm_source=mail",
+    "/advice.php?gclid=1&id=4&utm_medium=&mc_cid",
+  )
+  expect_page_and_servers_send(rules, request, at("/guides/hostas"))
+  expect_page_and_servers_send(rules, "/?p=12&fbclid=abc", at("/journal/leaf-mould"))
+}
+
+test "a tagged link to a live or an unmatched page isn't forwarded" {
+  request = each(
+    "/advice.php?id=9&fbclid=abc",
+    "/advice.php?utm_source=mail&id=7",
+    "/?fbclid=abc",
+    "/?p=123&fbclid=abc",
+  )
+  expect_page_and_servers_send(advice_rules(), request, none)
+}
+
+test "a query that differs by more than its tags goes where its path does" {
+  query = each("id=4&page=2", "id=4&xgclid=1", "id=4&gclids=1", "id=44&gclid=1", "utm_source=mail")
+  expect_page_and_servers_send(advice_rules(), "/advice.php?{query}", at("/guides"))
+}
+
+test "a tag may come between two parameters, but their order counts" {
+  rules = advice_rules(["/shop.php?cat=2&id=5 > /guides/hostas"])
+  expect_page_and_servers_send(rules, "/shop.php?cat=2&utm_source=x&id=5", at("/guides/hostas"))
+  expect_page_and_servers_send(rules, "/shop.php?id=5&cat=2", none)
 }

@@ -11,6 +11,19 @@ fn with_three_posts_confirmed() -> BrowserTab {
   tab
 }
 
+fn answer_to(tab: BrowserTab, typed: Str) -> Text {
+  tab.type("Try an address", typed)
+  tab.texts(css(".answer")).join("")
+}
+
+// The files for Apache and for nginx.
+fn download_both(tab: BrowserTab) -> List<Text> {
+  tab.click("Download")
+  tab.click("nginx")
+  tab.click("Download")
+  tab.downloads().map(file => file.text())
+}
+
 test "with nothing confirmed there are no rules, however strong the suggestions" {
   tab = open_with()
   show(tab, "Rules")
@@ -52,10 +65,7 @@ test "an address can be tried" {
   tab = with_three_posts_confirmed()
   answers = [
     "https://example.com/blog/beans.html?x=1", "/blog/other.html", "/blog/update.html", "/privacy",
-  ].map(typed => {
-    tab.type("Try an address", typed)
-    tab.texts(css(".answer")).join("")
-  })
+  ].map(typed => answer_to(tab, typed))
 
   expect answers == [
     "Rule 2 forwards it to /news/beans, which is on the new site.",
@@ -67,12 +77,35 @@ test "an address can be tried" {
 
 test "each download does what the page shows" {
   tab = with_three_posts_confirmed()
-  tab.click("Download")
-  tab.click("nginx")
-  tab.click("Download")
+  files = download_both(tab)
   expect tab.downloads().map(file => file.name) == ["redirects.htaccess", "redirects.conf"]
-  files = tab.downloads().map(file => file.text())
   expect ask_apache(files[0], "/blog/beans.html") == "/news/beans"
   expect ask_nginx(files[1], "/blog/beans.html") == "/news/beans"
   expect ask_nginx(files[1], "/blog/update.html") is none
+}
+
+test "the page and its downloads agree on a tagged link" {
+  old_text = """
+    /advice.php?id=4&utm_source=mail, Dividing hostas, 900
+    /advice.php, Advice, 300
+    /?p=12, Leaf mould, 200
+    /advice.php?id=7, Watering, 5
+    """
+  new_text = """
+    /, Home
+    /guides/hostas, Dividing hostas
+    /guides, Advice
+    /journal/leaf-mould, Leaf mould
+    /advice.php?id=9, Ask a gardener
+    """
+  tab = open_with(old_text, new_text)
+  for _ in 0..3 { tab.press("1") }
+  show(tab, "Rules")
+  expect tab.is_visible("3 confirmed pairs in 5 rules")
+  request = "/advice.php?id=4&utm_source=mail"
+  expect answer_to(tab, request)
+    == "Rule 1 forwards it to /guides/hostas, which is on the new site."
+  files = download_both(tab)
+  expect ask_apache(files[0], request) == "/guides/hostas"
+  expect ask_nginx(files[1], request) == "/guides/hostas"
 }
