@@ -151,3 +151,73 @@ test "a tag may come between two parameters, but their order counts" {
   expect_page_and_servers_send(rules, "/shop.php?cat=2&utm_source=x&id=5", at("/guides/hostas"))
   expect_page_and_servers_send(rules, "/shop.php?id=5&cat=2", none)
 }
+
+table TagName | text: Str {
+  source      | "utm_source"
+  prefix      | "utm_"
+  facebook    | "fbclid"
+  google      | "gclid"
+  microsoft   | "msclkid"
+  campaign    | "mc_cid"
+  reader      | "mc_eid"
+}
+
+table TagValue | text: Str {
+  missing      | ""
+  empty        | "="
+  word         | "=mail"
+  link         | "=/a%20b?id=1"
+}
+
+// None of these is a tag, though most look like one.
+table Parameter | text: Str {
+  id            | "id=1"
+  longer_id     | "id=11"
+  blank         | ""
+  prefixed      | "xgclid=1"
+  suffixed      | "gclids"
+  shortened     | "utm=1"
+  capitals      | "UTM_source=1"
+  escaped       | "utm%5Fsource=1"
+  in_value      | "to=/?gclid=1"
+}
+
+data Tag { place: u8, name: TagName, value: TagValue }
+
+type Query = List<Parameter> where it.size <= 3
+
+fn tagged(request: Str, tags: [Tag]) -> Text {
+  (path, query) = request.cut('?')
+  var parameters = query.map(it => it.split('&').map(parameter => Text(parameter))) else []
+  for tag in tags {
+    parameters.insert(tag.place % (parameters.size + 1), "{tag.name.text}{tag.value.text}")
+  }
+
+  if parameters.is_empty() { path } else { "{path}?{parameters.join("&")}" }
+}
+
+fn page_with(query: Query) -> Text { "/page?{query.map(it => it.text).join("&")}" }
+
+test "tags make no difference to where a request goes, and all else in its query does" (
+  confirmed: List<Query>,
+  unmatched: Query,
+  alive: Query,
+  others: List<Query>,
+  tags: List<Tag>,
+) {
+  pairs = List.filled_by(confirmed.size, index => "{page_with(confirmed[index])} > /new/{index}")
+  plan = plan_of_pairs(
+    pairs + ["/page > /new"],
+    more_old: page_with(unmatched),
+    more_new: page_with(alive),
+  )
+
+  rules = rules_for(plan)
+  for listed in plan.addresses() {
+    expect_page_and_servers_send(rules, tagged(listed.encoded(), tags), plan.partner(listed))
+  }
+
+  for other in others.map(page_with) {
+    expect_page_and_servers_send(rules, tagged(other, tags), follow(rules, at(other)))
+  }
+}
