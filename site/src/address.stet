@@ -30,7 +30,9 @@ pub const kept_as_written = ascii_set_where(c => {
 // rest are escaped, which keeps quotes, spaces and dollar signs out of a server's configuration.
 const written_plainly = ascii_set("~,:@!()*")
 
-const tracking_names: List<Text> = ["fbclid", "gclid", "msclkid", "mc_cid", "mc_eid"]
+// A parameter is a tracking tag if its name has this prefix, or is one of these names.
+pub const tracking_prefix = "utm_"
+pub const tracking_names: List<Text> = ["fbclid", "gclid", "msclkid", "mc_cid", "mc_eid"]
 
 // The host that a URL names, without its port or "www.". A bare path has none.
 pub fn host_of(written: Str) -> Text? {
@@ -131,4 +133,6 @@ fn without_tracking(query: Str) -> Text {
   query.split('&').list().filter(parameter => not is_tracking(parameter.cut('=').0)).join("&")
 }
 
-fn is_tracking(name: Str) -> Bool { name.starts_with("utm_") or tracking_names.has(name) }
+fn is_tracking(name: Str) -> Bool {
+  name.starts_with(tracking_prefix) or tracking_names.has(name)
+}

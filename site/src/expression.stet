@@ -2,16 +2,20 @@
 //
 // It's matched against the request as the browser sent it. A server's own idea of the path changes
 // as it works, as from "/" to "/index.html", and a rule that went by that could loop.
-import ./address { Address, escape, kept_as_written, written_bytes }
+import ./address { Address, escape, kept_as_written, tracking_names, tracking_prefix, written_bytes }
 import ./pattern { Pattern, Wildcard }
 import ./rules { Rule }
+
+// Matches one tracking parameter, with or without a value.
+const tag = "(?:{tracking_prefix}[^&]*|(?:{tracking_names.join("|")})(?:=[^&]*)?)"
 
 // `end` matches what follows the address in the text that the server tests.
 pub fn expression(rule: Rule, end: Str) -> Text {
   any_query = `(?:\?|` + end + ")"
   match rule {
     :forward(from, _) | :keep(from) => {
-      literal(from.encoded()) + (if from.has_query() { end } else { any_query })
+      rest = if from.has_query() { query_expression(from.query) + end } else { any_query }
+      literal(from.path()) + rest
     }
     :pattern(pattern) => pattern_expression(pattern) + any_query
   }
@@ -38,6 +42,12 @@ pub fn target(rule: Rule, sign: Str) -> Text? {
 }
 
 fn without_references(text: Str, sign: Str) -> Text { text.replace(sign, `\` + sign) }
+
+// Matches just these parameters, in this order, with any tags before, between and after them.
+fn query_expression(query: Str) -> Text {
+  parameters = query.split('&').map(parameter => "{literal(parameter)}(?:&{tag})*")
+  "\\?(?:{tag}&)*{parameters.join("&")}"
+}
 
 fn pattern_expression(pattern: Pattern) -> Text {
   slots = pattern.from.map(slot => match slot {

@@ -39,10 +39,13 @@ fn expect_page_and_servers_send(rules: [Rule], request: Str, to: Address?) {
   expect_servers_send(rules, request, to)
 }
 
+const any_tag = `(?:utm_[^&]*|(?:fbclid|gclid|msclkid|mc_cid|mc_eid)(?:=[^&]*)?)`
+const tagged_id = "(?:{any_tag}&)*id=1(?:&{any_tag})*"
+
 test "the rules for Apache" {
   expect directives(:apache) == [
     `RewriteEngine On`,
-    `RewriteCond %{THE_REQUEST} "^\S+\s/menu\.php\?id=1\s"`,
+    `RewriteCond %{THE_REQUEST} "^\S+\s/menu\.php\?` + tagged_id + `\s"`,
     `RewriteRule ^ "/caf\%C3\%A9" [R=301,L,NE,QSD]`,
     `RewriteCond %{THE_REQUEST} "^\S+\s/blog/4/live\.html(?:\?|\s)"`,
     `RewriteRule ^ - [S=1]`,
@@ -55,7 +58,7 @@ test "the rules for nginx" {
   expect directives(:nginx) == [
     `map $request_uri $forward_to {`,
     `default "";`,
-    `"~^/menu\.php\?id=1$" "/caf%C3%A9";`,
+    `"~^/menu\.php\?` + tagged_id + `$" "/caf%C3%A9";`,
     `"~^/blog/4/live\.html(?:\?|$)" "";`,
     `"~^/blog/(\d+)/([\w-]+)\.html(?:\?|$)" "/news/$2";`,
     `}`,
@@ -134,6 +137,7 @@ test "a tagged link to a page with a query reaches its partner" {
 test "a tagged link to a live or an unmatched page isn't forwarded" {
   request = each(
     "/advice.php?id=9&fbclid=abc",
+    "/advice.php?mc_cid&id=9",
     "/advice.php?utm_source=mail&id=7",
     "/?fbclid=abc",
     "/?p=123&fbclid=abc",
@@ -150,6 +154,11 @@ test "a tag may come between two parameters, but their order counts" {
   rules = advice_rules(["/shop.php?cat=2&id=5 > /guides/hostas"])
   expect_page_and_servers_send(rules, "/shop.php?cat=2&utm_source=x&id=5", at("/guides/hostas"))
   expect_page_and_servers_send(rules, "/shop.php?id=5&cat=2", none)
+}
+
+test "a link may have any number of tags" {
+  request = "/advice.php?{"gclid=1&".repeat(100)}id=4{"&utm_term=a".repeat(100)}"
+  expect_page_and_servers_send(advice_rules(), request, at("/guides/hostas"))
 }
 
 table TagName | text: Str {
@@ -185,6 +194,8 @@ table Parameter | text: Str {
 data Tag { place: u8, name: TagName, value: TagValue }
 
 type Query = List<Parameter> where it.size <= 3
+type Queries = List<Query> where it.size <= 3
+type Tags = List<Tag> where it.size <= 4
 
 fn tagged(request: Str, tags: [Tag]) -> Text {
   (path, query) = request.cut('?')
@@ -199,11 +210,11 @@ fn tagged(request: Str, tags: [Tag]) -> Text {
 fn page_with(query: Query) -> Text { "/page?{query.map(it => it.text).join("&")}" }
 
 test "tags make no difference to where a request goes, and all else in its query does" (
-  confirmed: List<Query>,
+  confirmed: Queries,
   unmatched: Query,
   alive: Query,
-  others: List<Query>,
-  tags: List<Tag>,
+  others: Queries,
+  tags: Tags,
 ) {
   pairs = List.filled_by(confirmed.size, index => "{page_with(confirmed[index])} > /new/{index}")
   plan = plan_of_pairs(
