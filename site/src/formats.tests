@@ -39,6 +39,13 @@ fn expect_page_and_servers_send(rules: [Rule], request: Str, to: Address?) {
   expect_servers_send(rules, request, to)
 }
 
+// A server copies a name as the visitor spelled it, so this reads its answer as an address.
+fn expect_sent_in_any_spelling(rules: [Rule], request: Str, to: Address?) {
+  expect follow(rules, at(request)) == to
+  expect ask_nginx(nginx(rules), request).map(answer => at(answer)) == to
+  expect ask_apache(apache(rules), request).map(answer => at(answer)) == to
+}
+
 const any_tag = `(?:utm_[^&]*|(?:fbclid|gclid|msclkid|mc_cid|mc_eid)(?:=[^&]*)?)`
 const tagged_id = "(?:{any_tag}&)*id=1(?:&{any_tag})*"
 
@@ -231,4 +238,37 @@ test "tags make no difference to where a request goes, and all else in its query
   for other in others.map(page_with) {
     expect_page_and_servers_send(rules, tagged(other, tags), follow(rules, at(other)))
   }
+}
+
+fn moved_post(name: Str) -> Text { "/blog/{name}.html > /news/{name}" }
+
+fn blog_plan(more_pairs: [Text] = [], more_old: Str = "", more_new: Str = "") -> Plan {
+  pairs = ["café", "apples", "pears", "mother's-day"].map(name => moved_post(name))
+  plan_of_pairs(pairs + more_pairs, more_old, more_new)
+}
+
+test "a name with an apostrophe reaches its partner in either spelling" {
+  rules = rules_for(blog_plan())
+  name = each("mother%27s-day", "mother's-day", "caf%C3%A9")
+  expect_sent_in_any_spelling(rules, "/blog/{name}.html", at("/news/{name}"))
+  expect_page_and_servers_send(rules, "/news/{name}", none)
+}
+
+test "a live, unmatched or retired page with parentheses isn't forwarded in either spelling" {
+  prices = "/blog/prices%282027%29.html"
+  plan = each(blog_plan(more_new: prices), blog_plan(more_old: prices), blog_plan([prices]))
+  expect_page_and_servers_send(rules_for(plan), each(prices, "/blog/prices(2027).html"), none)
+}
+
+test "a name with a dollar sign or brackets reaches its partner in either spelling" {
+  rules = rules_for(blog_plan([moved_post("$5-plants"), moved_post("roses[2]")]))
+  name = each("$5-plants", "%245-plants", "roses[2]", "roses%5b2%5D")
+  expect_sent_in_any_spelling(rules, "/blog/{name}.html", at("/news/{name}"))
+}
+
+test "two hundred posts without punctuation come to one rule" {
+  pairs = List.filled_by(200, index => moved_post("post-{index + 1}"))
+  rules = rules_for(plan_of_pairs(pairs))
+  expect rules.size == 1
+  expect_page_and_servers_send(rules, "/blog/post-200.html", at("/news/post-200"))
 }

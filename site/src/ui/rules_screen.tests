@@ -109,3 +109,31 @@ test "the page and its downloads agree on a tagged link" {
   expect ask_apache(files[0], request) == "/guides/hostas"
   expect ask_nginx(files[1], request) == "/guides/hostas"
 }
+
+test "the page and its downloads agree on names with punctuation" {
+  old_text = """
+    /blog/café.html, Café, 40
+    /blog/apples.html, Apples, 30
+    /blog/pears.html, Pears, 20
+    /blog/mother's-day.html, Mother's Day, 10
+    """
+  new_text = """
+    /news/café, Café
+    /news/apples, Apples
+    /news/pears, Pears
+    /news/mother's-day, Mother's Day
+    /blog/prices%282027%29.html
+    """
+  tab = open_with(old_text, new_text)
+  for _ in 0..4 { tab.press("1") }
+  show(tab, "Rules")
+  expect tab.is_visible("4 confirmed pairs in 1 rule")
+  (confirmed, alive) = ("/blog/mother's-day.html", "/blog/prices%282027%29.html")
+  expect answer_to(tab, confirmed)
+    == "Rule 1 forwards it to /news/mother%27s-day, which is on the new site."
+  expect answer_to(tab, alive) == "No rule catches this address, which is on the new site."
+  files = download_both(tab)
+  expect ask_apache(files[0], confirmed) == "/news/mother's-day"
+  expect ask_nginx(files[1], confirmed) == "/news/mother's-day"
+  expect ask_apache(files[0], alive) is none and ask_nginx(files[1], alive) is none
+}
