@@ -1,5 +1,6 @@
 import ./address { Address }
 import ./helpers { Move, at, plan_of_moves, plan_of_pairs }
+import ./pattern { Pattern, Slot, Wildcard }
 import ./plan { Plan }
 import ./review { select }
 import ./rules { condense, follow }
@@ -271,4 +272,72 @@ test "two hundred posts without punctuation come to one rule" {
   rules = rules_for(plan_of_pairs(pairs))
   expect rules.size == 1
   expect_page_and_servers_send(rules, "/blog/post-200.html", at("/news/post-200"))
+}
+
+type Spelling = plain | upper_escape | lower_escape
+
+fn spelled(char: Char, spelling: Spelling) -> Text {
+  escaped = "{char}".bytes.map(byte => "%{byte.hex(2)}").join("")
+  match spelling {
+    // A request can't hold these plainly.
+    :plain if char is not ' ' | '#' | '%' and not "{char}".has_controls() => "{char}"
+    :upper_escape => escaped.upper_ascii()
+    else => escaped
+  }
+}
+
+test "every kind of rule treats each spelling of each character as the page does" {
+  char = Char(u8(each(0..=0xff)))
+  name = "1{spelled(char, :upper_escape)}2"
+  slots: List<Slot> = [:fixed(at("/{name}").path())] + Wildcard.all.map(it => Slot.wild(it))
+  var rules =
+    slots.map(slot => Rule.pattern(Pattern { from: [slot], to: [:fixed("/new"), :copied(0)] }))
+  rules.push(:forward(at("/{name}"), at("/new")))
+  rules.push(:forward(at("/?{name}"), at("/new")))
+  for rule in rules {
+    for spelling in Spelling.all {
+      for request in ["/1{spelled(char, spelling)}2", "/?1{spelled(char, spelling)}2"] {
+        expect_sent_in_any_spelling([rule], request, follow([rule], at(request)))
+      }
+    }
+  }
+}
+
+// Each of these is the same plain or escaped.
+const marks: List<Char> = "~,:@!()*'$[]\"<>\\^`\{|} é€".chars.list()
+
+type Mark = Int where 0 <= it < marks.size
+type Fate = moved | renamed | unmatched | retired | alive
+type MarkedPosts = List<(Mark, Mark, Fate)> where it.size <= 6
+
+test "a listed page goes where it was sent, however it's spelled and tagged" (
+  posts: MarkedPosts,
+  first: Spelling,
+  second: Spelling,
+  tags: Tags,
+) {
+  // These keep the pattern worth having, however many exceptions it needs.
+  var pairs = List.filled_by(posts.size, index => moved_post("post-{index}"))
+  var more_old = "", more_new = "", requests = List<Text>()
+  for (a, b, fate) in posts {
+    name = "{spelled(marks[a], :upper_escape)}x{spelled(marks[b], :lower_escape)}"
+    requests.push("/blog/{spelled(marks[a], first)}x{spelled(marks[b], second)}.html")
+    match fate {
+      :moved => pairs.push(moved_post(name))
+      :renamed => pairs.push("/blog/{name}.html > /story")
+      :unmatched => more_old.add("/blog/{name}.html\n")
+      :retired => pairs.push("/blog/{name}.html")
+      :alive => more_new.add("/blog/{name}.html\n")
+    }
+  }
+
+  plan = blog_plan(pairs, more_old, more_new)
+  rules = rules_for(plan)
+  expect rules.last() is some(:pattern(_))
+  for request in requests {
+    expect_sent_in_any_spelling(rules, tagged(request, tags), plan.partner(at(request)))
+    if ask_nginx(nginx(rules), request) is some(reached) {
+      expect_servers_send(rules, reached, none)
+    }
+  }
 }
