@@ -28,7 +28,7 @@ pub const kept_as_written = ascii_set_where(c => {
 
 // Any other character means the same in either spelling. These few are written plainly, and the
 // rest are escaped, which keeps quotes, spaces and dollar signs out of a server's configuration.
-const written_plainly = ascii_set("~,:@!()*")
+pub const written_plainly = ascii_set("~,:@!()*")
 
 // A parameter is a tracking tag if its name has this prefix, or is one of these names.
 pub const tracking_prefix = "utm_"

@@ -2,7 +2,9 @@
 //
 // It's matched against the request as the browser sent it. A server's own idea of the path changes
 // as it works, as from "/" to "/index.html", and a rule that went by that could loop.
-import ./address { Address, escape, kept_as_written, tracking_names, tracking_prefix, written_bytes }
+import ./address {
+  Address, escape, kept_as_written, tracking_names, tracking_prefix, written_bytes, written_plainly,
+}
 import ./pattern { Pattern, Wildcard }
 import ./rules { Rule }
 
@@ -52,35 +54,51 @@ fn query_expression(query: Str) -> Text {
 fn pattern_expression(pattern: Pattern) -> Text {
   slots = pattern.from.map(slot => match slot {
     :fixed(text) => literal(text)
-    :wild(wildcard) => "/({characters(wildcard)}+)"
+    :wild(wildcard) => "/{capture(wildcard)}"
   })
 
   slots.join("")
 }
 
-table characters(wildcard: Wildcard) -> Str {
-  :number       => `\d`
-  :name         => `[\w-]`
-  :escaped_name => `[\w%-]`
+table capture(wildcard: Wildcard) -> Str {
+  :number       => `(\d+)`
+  :name         => `([\w-]+)`
+  :escaped_name => escaped_name_capture
 }
 
-// Matches a text however its escapes are spelled, so "~" also matches "%7e".
+// The wildcard takes the characters that an address escapes, but a request may spell them plainly.
+// It refuses the punctuation that an address writes plainly, but a request may escape some of that.
+const escaped_name_capture: Text = {
+  ascii = List.filled_by(0x80, code => u8(code))
+  refused = ascii
+    .filter(byte => kept_as_written.has(byte) or written_plainly.has(byte))
+    .map(byte => "{Char(byte)}")
+    .filter(char => not Wildcard.escaped_name.accepts("/{char}"))
+  refused_escapes = ascii.filter(byte => written_plainly.has(byte)).map(escape)
+  "(?![^/.?]*(?i:{refused_escapes.join("|")}))([^{refused.join("")}]+)"
+}
+
+// Matches a text however it's spelled, so "~" also matches "%7e", and "%C3%A9" also matches "é".
 fn literal(encoded: Str) -> Text {
   bytes = written_bytes(encoded) else panic("an address has only whole escapes")
-  var written = ""
-  for (byte, is_escaped) in bytes {
-    written.add(
-      if byte < 0x80 and not kept_as_written.has(byte) {
-        "(?i:\\x{byte.hex(2)}|{escape(byte)})"
-      } else if is_escaped {
-        "(?i:{escape(byte)})"
-      } else if byte is '.' | '?' | '+' {
-        "\\{Char(byte)}"
-      } else {
-        "{Char(byte)}"
-      }
-    )
+  var written = "", character = List<u8>()
+  for index, (byte, is_escaped) in bytes {
+    if not kept_as_written.has(byte) {
+      // A character's bytes share a group, since both servers limit how long a rule may be.
+      character.push(byte)
+      goes_on = character.utf8() is none and bytes.get(index + 1) is some((0x80..=0xbf, _))
+      if not goes_on { written.add(plain_or_escaped(replace(edit character, []))) }
+    } else if is_escaped {
+      written.add("(?i:{escape(byte)})")
+    } else {
+      written.add(if byte is '.' | '?' | '+' { "\\{Char(byte)}" } else { "{Char(byte)}" })
+    }
   }
 
   written
+}
+
+fn plain_or_escaped(character: [u8]) -> Text {
+  plain = character.map(byte => "\\x{byte.hex(2)}")
+  "(?i:{plain.join("")}|{character.map(escape).join("")})"
 }

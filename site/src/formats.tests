@@ -109,7 +109,7 @@ test "other spellings of an address are forwarded too, and its near misses aren'
   rules: List<Rule> = [:forward(at("/~ann/café's.html"), at("/cafe"))]
   expect_servers_send(
     rules,
-    each("/%7eann/caf%c3%a9's.html", "/~ann/caf%C3%A9%27s.html?utm_source=x"),
+    each("/%7eann/caf%c3%a9's.html", "/~ann/café's.html", "/~ann/caf%C3%A9%27s.html?utm_source=x"),
     at("/cafe"),
   )
   expect_servers_send(
@@ -117,6 +117,11 @@ test "other spellings of an address are forwarded too, and its near misses aren'
     each("/~ann/caf%C3%A9's-html", "/x/~ann/caf%C3%A9's.html", "/~Ann/caf%C3%A9's.html"),
     none,
   )
+}
+
+test "a letter may be spelled plainly beside escapes that aren't UTF-8" {
+  rules: List<Rule> = [:forward(at("/%E9%C3%A9%80%C3"), at("/new"))]
+  expect_page_and_servers_send(rules, each("/%e9é%80%c3", "/%E9%C3%A9%80%C3"), at("/new"))
 }
 
 fn advice_rules(more_pairs: [Text] = []) -> List<Rule> {
@@ -250,7 +255,7 @@ fn blog_plan(more_pairs: [Text] = [], more_old: Str = "", more_new: Str = "") ->
 
 test "a name with an apostrophe reaches its partner in either spelling" {
   rules = rules_for(blog_plan())
-  name = each("mother%27s-day", "mother's-day", "caf%C3%A9")
+  name = each("mother%27s-day", "mother's-day", "caf%C3%A9", "café")
   expect_sent_in_any_spelling(rules, "/blog/{name}.html", at("/news/{name}"))
   expect_page_and_servers_send(rules, "/news/{name}", none)
 }

@@ -2,7 +2,7 @@
 import ./address { Address, unescape_letters }
 
 // From the narrowest to the widest. None takes a slash or a dot, so each stands for just one part
-// of an address. An `escaped_name` may have letters from outside ASCII.
+// of an address. An `escaped_name` may have whatever an address escapes, such as "é" or "'".
 pub type Wildcard = number | name | escaped_name
 
 // What a pattern asks of one part of an old address.
