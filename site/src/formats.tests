@@ -346,3 +346,9 @@ test "a listed page goes where it was sent, however it's spelled and tagged" (
     }
   }
 }
+
+test "an address that was pasted with a doubled slash reaches its partner as it was pasted" {
+  rules = rules_for(blog_plan(["/shop//spades > /spades"]))
+  expect_page_and_servers_send(rules, "/shop//spades", at("/spades"))
+  expect_page_and_servers_send(rules, "//blog///apples.html", at("/news/apples"))
+}
