@@ -352,3 +352,23 @@ test "an address that was pasted with a doubled slash reaches its partner as it 
   expect_page_and_servers_send(rules, "/shop//spades", at("/spades"))
   expect_page_and_servers_send(rules, "//blog///apples.html", at("/news/apples"))
 }
+
+const scraps: List<Text> = [
+  "/", "//", "/a", "/1", ".html", "?", "&", "=", "gclid", "%2f", "'", "%28",
+]
+
+type Scrap = Int where 0 <= it < scraps.size
+type Scraps = List<Scrap> where it.size <= 6
+
+fn joined(chosen: Scraps) -> Text { chosen.map(scrap => scraps[scrap]).join("") }
+
+test "the servers tidy away all that the page does, and nothing else" (start: Scraps, end: Scraps) {
+  pasted = "/{joined(start)}{joined(end)}"
+  pattern = Pattern { from: [:fixed("/a"), :wild(:escaped_name)], to: [:copied(1)] }
+  rules: List<Rule> = [:forward(at(pasted), at("/new")), :pattern(pattern)]
+  expect_page_and_servers_send(rules, pasted, at("/new"))
+  for scrap in scraps {
+    request = "/{joined(start)}{scrap}{joined(end)}"
+    expect_sent_in_any_spelling(rules, request, follow(rules, at(request)))
+  }
+}
