@@ -17,7 +17,7 @@ pub fn expression(rule: Rule, end: Str) -> Text {
   match rule {
     :forward(from, _) | :keep(from) => {
       rest = if from.has_query() { query_expression(from.query) + end } else { any_query }
-      literal(from.path()) + rest
+      path_expression(from.path()) + rest
     }
     :pattern(pattern) => pattern_expression(pattern) + any_query
   }
@@ -45,6 +45,9 @@ pub fn target(rule: Rule, sign: Str) -> Text? {
 
 fn without_references(text: Str, sign: Str) -> Text { text.replace(sign, `\` + sign) }
 
+// In a path, several slashes in a row count as one.
+fn path_expression(path: Str) -> Text { literal(path).replace("/", "/+") }
+
 // Matches just these parameters, in this order, with any tags before, between and after them.
 fn query_expression(query: Str) -> Text {
   parameters = query.split('&').map(parameter => "{literal(parameter)}(?:&{tag})*")
@@ -53,8 +56,8 @@ fn query_expression(query: Str) -> Text {
 
 fn pattern_expression(pattern: Pattern) -> Text {
   slots = pattern.from.map(slot => match slot {
-    :fixed(text) => literal(text)
-    :wild(wildcard) => "/{capture(wildcard)}"
+    :fixed(text) => path_expression(text)
+    :wild(wildcard) => path_expression("/") + capture(wildcard)
   })
 
   slots.join("")

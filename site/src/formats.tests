@@ -53,11 +53,11 @@ const tagged_id = "(?:{any_tag}&)*id=1(?:&{any_tag})*"
 test "the rules for Apache" {
   expect directives(:apache) == [
     `RewriteEngine On`,
-    `RewriteCond %{THE_REQUEST} "^\S+\s/menu\.php\?` + tagged_id + `\s"`,
+    `RewriteCond %{THE_REQUEST} "^\S+\s/+menu\.php\?` + tagged_id + `\s"`,
     `RewriteRule ^ "/caf\%C3\%A9" [R=301,L,NE,QSD]`,
-    `RewriteCond %{THE_REQUEST} "^\S+\s/blog/4/live\.html(?:\?|\s)"`,
+    `RewriteCond %{THE_REQUEST} "^\S+\s/+blog/+4/+live\.html(?:\?|\s)"`,
     `RewriteRule ^ - [S=1]`,
-    `RewriteCond %{THE_REQUEST} "^\S+\s/blog/(\d+)/([\w-]+)\.html(?:\?|\s)"`,
+    `RewriteCond %{THE_REQUEST} "^\S+\s/+blog/+(\d+)/+([\w-]+)\.html(?:\?|\s)"`,
     `RewriteRule ^ "/news/%2" [R=301,L,NE,QSD]`,
   ]
 }
@@ -66,9 +66,9 @@ test "the rules for nginx" {
   expect directives(:nginx) == [
     `map $request_uri $forward_to {`,
     `default "";`,
-    `"~^/menu\.php\?` + tagged_id + `$" "/caf%C3%A9";`,
-    `"~^/blog/4/live\.html(?:\?|$)" "";`,
-    `"~^/blog/(\d+)/([\w-]+)\.html(?:\?|$)" "/news/$2";`,
+    `"~^/+menu\.php\?` + tagged_id + `$" "/caf%C3%A9";`,
+    `"~^/+blog/+4/+live\.html(?:\?|$)" "";`,
+    `"~^/+blog/+(\d+)/+([\w-]+)\.html(?:\?|$)" "/news/$2";`,
     `}`,
   ]
 }
