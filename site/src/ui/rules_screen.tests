@@ -137,3 +137,10 @@ test "the page and its downloads agree on names with punctuation" {
   expect ask_nginx(files[1], confirmed) == "/news/mother's-day"
   expect ask_apache(files[0], alive) is none and ask_nginx(files[1], alive) is none
 }
+
+test "a link can be tried even if its tag has a stray percent sign" {
+  tab = with_three_posts_confirmed()
+  request = "/blog/beans.html?utm_campaign=50%off"
+  expect ask_nginx(download_both(tab)[1], request) == "/news/beans"
+  expect answer_to(tab, request) == "Rule 2 forwards it to /news/beans, which is on the new site."
+}
