@@ -144,3 +144,13 @@ test "a link can be tried even if its tag has a stray percent sign" {
   expect ask_nginx(download_both(tab)[1], request) == "/news/beans"
   expect answer_to(tab, request) == "Rule 2 forwards it to /news/beans, which is on the new site."
 }
+
+test "no character in a tag changes the answer for an address" {
+  set_time_limit(120s)
+  tab = with_three_posts_confirmed()
+  for code in 0x20..0x7f {
+    char = Char(u8(code))
+    expect answer_to(tab, "/blog/beans.html?utm_{char}&gclid=1{char}")
+      == "Rule 2 forwards it to /news/beans, which is on the new site."
+  }
+}
