@@ -21,7 +21,7 @@ These are **proved** of the ordered list of rules, for any two lists, any decisi
 - No rule forms a loop. Even an address on neither list comes to rest within two hops.
 - A listed old page that you haven't confirmed isn't forwarded, even if a pattern fits it.
 
-The proofs take `follow`, in the same file, as what a server does: the first rule that catches an address decides. That the exported files agree with it is only tested.
+The proofs take `follow`, in the same file, as what a server does: the first rule that catches an address decides. They see each address in one spelling, with no tracking tags. That the exported files agree with `follow`, however a request is spelled or tagged, is only tested.
 
 These are proved too:
 

@@ -21,6 +21,15 @@ pub Address is FromText {
   }
 }
 
+// Reads what a visitor asks for. Its tags are dropped unread, since the exported rules pass over
+// even one that `read` would refuse, such as "utm_campaign=50%off".
+pub fn Address.of_request(written: Str) -> Address? {
+  (path, some(query)) = written.trim().cut('#').0.cut('?') else return Address.read(written)
+
+  // A space that came before a tag is escaped, so that `read` doesn't trim it.
+  Address.read("{path}?{without_tracking(query).replace(" ", "%20")}")
+}
+
 // A server may read these differently when they're escaped, so they keep the spelling they came in.
 pub const kept_as_written = ascii_set_where(c => {
   c is 'a'..='z' | 'A'..='Z' | '0'..='9' or "-_./?&=+;#%".has(c)

@@ -24,6 +24,18 @@ test "spellings of one address come out the same" {
   expect tidied("/a%2Fb?x=1%262") == "/a%2Fb?x=1%262"
 }
 
+test "a request reads as the same address does in a list" {
+  written = each(
+    " https://example.com?a=1&gclid ",
+    "/a#b?c",
+    "/a?gclid=1#b&c",
+    "/a?b= &gclid",
+    "/5%",
+    "a?b",
+  )
+  expect Address.of_request(written) == Address.read(written)
+}
+
 test "a person sees letters in place of their escapes" {
   expect Address.read("/caf%C3%A9%2F")?.readable() == "/café%2F"
   expect Address.read("/caf%E9")?.readable() == "/caf%E9"

@@ -34,15 +34,19 @@ fn expect_servers_send(rules: [Rule], request: Str, to: Address?) {
   expect ask_apache(apache(rules) + front_controller, request) == (to?.encoded() else "index.php")
 }
 
-// "Try an address" reads a request as an address, and follows the rules.
+// Where "Try an address" says that a request goes.
+fn ask_page(rules: [Rule], request: Str) -> Address? {
+  follow(rules, Address.of_request(request) else panic("that isn't a request"))
+}
+
 fn expect_page_and_servers_send(rules: [Rule], request: Str, to: Address?) {
-  expect follow(rules, at(request)) == to
+  expect ask_page(rules, request) == to
   expect_servers_send(rules, request, to)
 }
 
 // A server copies a name as the visitor spelled it, so this reads its answer as an address.
 fn expect_sent_in_any_spelling(rules: [Rule], request: Str, to: Address?) {
-  expect follow(rules, at(request)) == to
+  expect ask_page(rules, request) == to
   expect ask_nginx(nginx(rules), request).map(answer => at(answer)) == to
   expect ask_apache(apache(rules), request).map(answer => at(answer)) == to
 }
@@ -189,6 +193,7 @@ table TagValue | text: Str {
   empty        | "="
   word         | "=mail"
   link         | "=/a%20b?id=1"
+  unescaped    | "=50%off"
 }
 
 // None of these is a tag, though most look like one.

@@ -167,7 +167,7 @@ view Tester() {
       />
     </label>
     <p class="answer" role="status">
-      if Address.read(@typed) is some(asked) {
+      if Address.of_request(@typed) is some(asked) {
         <Answer asked={asked}/>
       } else {
         <span class="muted">
