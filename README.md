@@ -41,7 +41,7 @@ These are **only tested**:
 - A pattern also forwards addresses of its shape that are on neither list, including pages that you add later. So the new list should be complete. The page warns you if the new site already has pages of that shape.
 - The rules know nothing of your server's other redirects.
 - `/About`, `/about` and `/about/` are three addresses. A doubled slash in a path counts as one. The lists and "Try an address" drop a fragment and resolve `..`, as a browser does before it asks.
-- A character and its escape are one address, both on the page and in the downloads, as `'` and `%27` are, or `é` and `%c3%a9`. A pattern copies a name as the visitor spelled it. The exceptions are ASCII letters, digits and `- _ . / ? & = + ; # %`, whose escapes make a different address.
+- A character and its escape are one address, both on the page and in the downloads, as `'` and `%27` are, or `é` and `%c3%a9`. The exceptions are ASCII letters, digits and `- _ . / ? & = + ; # %`, whose escapes make a different address. A pattern copies a name as the visitor spelled it.
 - A tracking tag is `fbclid`, `gclid`, `msclkid`, `mc_cid`, `mc_eid` or any parameter whose name starts with `utm_`, in lower case. Tags are dropped from the lists, and make no difference to where a request goes, wherever they come in its query, however many there are, and with or without a value.
 - The rest of a listed query is matched exactly and in order. So `/shop.php?cat=2&id=5` matches `/shop.php?cat=2&utm_source=x&id=5`, but not `/shop.php?id=5&cat=2`. A request whose query isn't listed goes where its path alone would.
 - A visitor's query isn't passed on, since it could set off a second rule.
