@@ -72,7 +72,10 @@ fn consume(wanted: [u8], text: [u8], start: Way, ignores_case: Bool) -> List<Way
     ways = ways.flat_map(way => {
       var onward = consume_atom(atom, text, way, ignores_case), last = copy onward
       while repeats and not last.is_empty() {
-        last = last.flat_map(it => consume_atom(atom, text, it, ignores_case))
+        last = last.flat_map(it => {
+          consume_atom(atom, text, it, ignores_case).filter(next => next.at > it.at)
+        })
+
         onward = last + onward
       }
 
@@ -161,4 +164,5 @@ test "expressions nest, repeat, look ahead and backtrack" {
   expect search(`^(?!\w*1)([\w-]+)`, "a-1")?.join(" ") == "a-1"
   expect search(`^(?!\w*1)([\w-]+)`, "a1") is none
   expect search(`^a?$`, "aa") is none
+  expect search(`^(?:)*a`, "a") is not none
 }
