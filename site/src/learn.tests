@@ -1,4 +1,4 @@
-import ./helpers { plan_of_pairs }
+import ./helpers { Move, plan_of_moves, plan_of_pairs }
 
 fn learned_from(pairs: [Text]) -> List<Text> {
   learn(plan_of_pairs(pairs)).map(it => "{it.pattern.from_text()} → {it.pattern.to_text()}")
@@ -36,4 +36,18 @@ test "a name with accents is learned too" {
   plan = plan_of_pairs(["/a/tea > /b/tea", "/a/café > /b/café"])
   pattern = learn(plan)[0].pattern
   expect plan.choices.all((from, _) => pattern.apply(from) == plan.partner(from))
+}
+
+test "a pattern sends each pair that it was learned from to its partner" (moves: List<Move>) {
+  plan = plan_of_moves(moves)
+  for learned in learn(plan) {
+    for from in families(plan)[learned.id].members {
+      expect learned.pattern.apply(from) == plan.partner(from)
+    }
+  }
+}
+
+test "no pattern has more wildcards than the nine that a server can refer to" {
+  expect learned_from(["/1/2/3/4/5/6/7/8/fair > /news/fair"]).size == 1
+  expect learned_from(["/1/2/3/4/5/6/7/8/9/fair > /news/fair"]).is_empty()
 }

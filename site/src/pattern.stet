@@ -22,10 +22,20 @@ table allows(wildcard: Wildcard, byte: u8) -> Bool {
 }
 
 pub fn Wildcard.accepts(self, part: Str) -> Bool {
+  claim result
+    == (part.size > 1 and part[0] == '/' and every byte in part.bytes[1..] {
+      byte.is_digit()
+        or (self != :number and byte is 'a'..='z' | 'A'..='Z' | '-' | '_')
+        or (self == :escaped_name and byte == '%')
+    })
+
   part.size > 1 and part[0] == '/' and part.bytes[1..].all(byte => allows(self, byte))
 }
 
 fn Slot.accepts(self, part: Str) -> Bool {
+  claim if self is :fixed(text) { result == (part == text) }
+  claim if self is :wild(wildcard) { result == wildcard.accepts(part) }
+
   match self {
     :fixed(text) => part == text
     :wild(wildcard) => wildcard.accepts(part)
@@ -58,6 +68,18 @@ fn Pattern.rewrite(self, address: Address) -> Address {
 }
 
 pub fn Pattern.apply(self, address: Address) -> Address? {
+  claim (result is not none) == @catches(address)
+
+  // The new address has a part for each piece, and nothing else, so the query isn't passed on.
+  claim if result is some(made) {
+    made.query == "" and made.parts.size == @to.size and every i, piece in @to {
+      match piece {
+        :fixed(text) => made.parts[i] == text
+        :copied(position) => address.parts.get(position) == made.parts[i]
+      }
+    }
+  }
+
   if @catches(address) { @rewrite(address) } else { none }
 }
 
@@ -139,6 +161,14 @@ pub fn PatternSet.add(edit self, take pattern: Pattern) {
 
 // Where the first pattern that catches an address sends it.
 pub fn PatternSet.apply(self, address: Address) -> Address? {
+  claim (result is none) == every pattern in @patterns { not pattern.catches(address) }
+  claim every i, pattern in @patterns {
+    if pattern.catches(address)
+        and every earlier in 0..i { not @patterns[earlier].catches(address) } {
+      result == pattern.apply(address)
+    }
+  }
+
   at = try @patterns.find_where(pattern => pattern.catches(address))
   @patterns[at].apply(address)
 }

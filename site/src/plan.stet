@@ -54,7 +54,11 @@ pub fn Plan.is_listed(self, address: Address) -> Bool {
 
 // Every address on either list, once.
 pub fn Plan.addresses(self) -> List<Address> {
-  claim every address: Address { result.has(address) == @is_listed(address) }
+  claim every address: Address {
+    result.has(address) == (@old_pages.has(address) or @new_pages.has(address))
+  }
+
+  claim result.all_distinct(address => address)
 
   @old_pages.keys() + @new_pages.keys().filter(address => not @old_pages.has(address))
 }

@@ -2,7 +2,7 @@
 import ./address { Address }
 import ./learn { Learned, learn }
 import ./pattern { Pattern, PatternSet }
-import ./plan { Plan }
+import ./plan { Choice, Plan }
 
 // What a pattern would do to a listed address that it catches, in the order that they're shown.
 pub table Outcome | label: Str {
@@ -32,6 +32,27 @@ pub data Review {
 pub data Selection { reviews: List<Review>, set: PatternSet }
 
 pub fn select(plan: Plan, switched_off: Set<Text>) -> Selection {
+  claim every review in result.reviews { is_preview_of(review.catches, review.pattern, plan) }
+
+  // Every learned pattern that catches two listed pages is previewed.
+  claim every learned in learn(plan) {
+    if plan.addresses().count(address => learned.pattern.catches(address)) >= 2 {
+      any review in result.reviews {
+        review.id == learned.id and review.pattern == learned.pattern
+      }
+    }
+  }
+
+  // The rules get just the patterns that are shown as used, and none that's switched off.
+  claim every pattern: Pattern {
+    result.set.patterns.has(pattern)
+      == any it in result.reviews { it.verdict == :used and it.pattern == pattern }
+  }
+
+  claim every review in result.reviews {
+    (review.verdict == :switched_off) == switched_off.has(review.id)
+  }
+
   addresses = plan.addresses()
   var reviews = List<Review>(), set = PatternSet()
   for learned in learn(plan) {
@@ -46,6 +67,34 @@ pub fn select(plan: Plan, switched_off: Set<Text>) -> Selection {
   Selection { reviews, set }
 }
 
+// A preview has each listed page that the pattern catches, once, and no other. It says where the
+// pattern would send each, and how that compares with the plan.
+pub spec fn is_preview_of(catches: [Catch], pattern: Pattern, plan: Plan) -> Bool {
+  has_them_all = every address: Address {
+    if plan.is_listed(address) and pattern.catches(address) {
+      any it in catches { it.from == address }
+    }
+  }
+
+  has_them_all and catches.all_distinct(it => it.from) and every it in catches {
+    plan.is_listed(it.from) and pattern.apply(it.from) == it.to and has_true_outcome(it, plan)
+  }
+}
+
+// What each label tells the editor. No two of these can be true of one page.
+spec fn has_true_outcome(caught: Catch, plan: Plan) -> Bool {
+  choice = plan.choices.get(caught.from)
+  is_unmatched = choice is none and not plan.new_pages.has(caught.from)
+  match caught.outcome {
+    :offered => is_unmatched and plan.new_pages.has(caught.to)
+    :dead_end => is_unmatched and not plan.new_pages.has(caught.to)
+    :alive => plan.new_pages.has(caught.from)
+    :elsewhere => choice is some(:forward(partner)) and partner != caught.to
+    :retired => choice == Choice.retire
+    :confirmed => choice == Choice.forward(caught.to)
+  }
+}
+
 pub fn Review.count(self, outcome: Outcome) -> Int { @catches.count(it => it.outcome == outcome) }
 
 fn review_of(
@@ -55,18 +104,27 @@ fn review_of(
   earlier: PatternSet,
   is_off: Bool,
 ) -> Review {
+  proved require addresses == plan.addresses()
   claim if result.verdict == :used { earlier.can_take(learned.pattern) and not is_off }
+  claim is_preview_of(result.catches, result.pattern, plan)
 
-  catches = addresses.filter_map(from => {
-    to = try learned.pattern.apply(from)
-    Catch { from, to, outcome: outcome_of(plan, from, to) }
-  })
-
+  catches = preview(learned.pattern, plan, addresses)
   reached = catches.filter(it => earlier.apply(it.from) is none)
   replaces = reached.count(it => it.outcome == :confirmed and not it.from.has_query())
   holds_back = reached.count(it => it.outcome is not :confirmed | :elsewhere)
   verdict = verdict_for(is_off, earlier.can_take(learned.pattern), replaces > holds_back + 1)
   Review { id: learned.id, pattern: learned.pattern, catches, replaces, holds_back, verdict }
+}
+
+fn preview(pattern: Pattern, plan: Plan, addresses: [Address]) -> List<Catch> {
+  proved require addresses == plan.addresses()
+  claim is_preview_of(result, pattern, plan)
+  claim result.size == addresses.count(address => pattern.catches(address))
+
+  addresses.filter_map(from => {
+    to = try pattern.apply(from)
+    Catch { from, to, outcome: outcome_of(plan, from, to) }
+  })
 }
 
 table verdict_for(is_off: Bool, is_safe: Bool, is_shorter: Bool) -> Verdict {

@@ -93,8 +93,16 @@ fn with_path_rules(plan: Plan, set: PatternSet, rest: [Rule]) -> List<Rule> {
   proved require every address: Address { follow(rest, address) == set.apply(address) }
   claim every address: Address { follow(result, address) == by_path(plan, set, address) }
 
-  wrong = plan.addresses().filter(it => not it.has_query() and set.apply(it) != plan.partner(it))
-  with_exceptions(plan, wrong, rest)
+  wrong = wrong_paths(plan, set)
+  rules = with_exceptions(plan, wrong, rest)
+  prove every asked: Address { follow(rules, asked) == by_path(plan, set, asked) } by {
+    path = asked.without_query()
+    prove set.apply(asked) == set.apply(path)
+    prove every address in wrong { covers(address, asked) == (address == path) }
+    cases wrong.has(path)
+  }
+
+  rules
 }
 
 fn with_query_rules(plan: Plan, set: PatternSet, rest: [Rule]) -> List<Rule> {
@@ -104,9 +112,27 @@ fn with_query_rules(plan: Plan, set: PatternSet, rest: [Rule]) -> List<Rule> {
       == if plan.is_listed(address) { plan.partner(address) } else { by_path(plan, set, address) }
   }
 
-  wrong =
-    plan.addresses().filter(it => it.has_query() and by_path(plan, set, it) != plan.partner(it))
-  with_exceptions(plan, wrong, rest)
+  with_exceptions(plan, wrong_queries(plan, set), rest)
+}
+
+// The listed addresses with no query that the patterns alone would get wrong.
+fn wrong_paths(plan: Plan, set: PatternSet) -> List<Address> {
+  claim every it: Address {
+    result.has(it)
+      == (plan.is_listed(it) and not it.has_query() and set.apply(it) != plan.partner(it))
+  }
+
+  plan.addresses().filter(it => not it.has_query() and set.apply(it) != plan.partner(it))
+}
+
+// The listed addresses with a query that the rules for paths would get wrong.
+fn wrong_queries(plan: Plan, set: PatternSet) -> List<Address> {
+  claim every it: Address {
+    result.has(it)
+      == (plan.is_listed(it) and it.has_query() and by_path(plan, set, it) != plan.partner(it))
+  }
+
+  plan.addresses().filter(it => it.has_query() and by_path(plan, set, it) != plan.partner(it))
 }
 
 // Where an address goes if there's no rule for its query.
