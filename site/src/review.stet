@@ -109,11 +109,18 @@ fn review_of(
   claim is_preview_of(result.catches, result.pattern, plan)
 
   catches = preview(learned.pattern, plan, addresses)
-  reached = catches.filter(it => earlier.apply(it.from) is none)
-  replaces = reached.count(it => it.outcome == :confirmed and not it.from.has_query())
+  reached = catches.filter(it => is_left_open(plan, earlier, it.from))
+  replaces = reached.count(it => it.outcome == :confirmed)
   holds_back = reached.count(it => it.outcome is not :confirmed | :elsewhere)
   verdict = verdict_for(is_off, earlier.can_take(learned.pattern), replaces > holds_back + 1)
   Review { id: learned.id, pattern: learned.pattern, catches, replaces, holds_back, verdict }
+}
+
+// Whether one more pattern could change an address's need for a rule of its own. It can't for a
+// query whose path is listed, since that's compared with where the plan sends its path.
+fn is_left_open(plan: Plan, earlier: PatternSet, address: Address) -> Bool {
+  earlier.apply(address) is none
+    and not (address.has_query() and plan.is_listed(address.without_query()))
 }
 
 fn preview(pattern: Pattern, plan: Plan, addresses: [Address]) -> List<Catch> {

@@ -40,3 +40,29 @@ test "patterns never make the list longer" (moves: List<Move>) {
   set = select(plan, Set()).set
   expect condense(plan, set).size + set.patterns.size <= condense(plan, PatternSet()).size
 }
+
+test "a query that has its own rule either way doesn't count against a pattern" {
+  plan = plan_of_pairs(three_moves[..2], more_old: "/blog/a?page=2")
+  review = select(plan, Set()).reviews[0]
+  expect (review.replaces, review.holds_back, review.verdict) == (2, 0, :used)
+}
+
+test "a confirmed query counts for a pattern if its path isn't listed" {
+  plan = plan_of_pairs(["/blog/a > /news/a", "/blog/b?id=1 > /news/b"])
+  review = select(plan, Set()).reviews[0]
+  expect (review.replaces, review.holds_back, review.verdict) == (2, 0, :used)
+}
+
+test "a pattern is said to save nothing only if the list would be no shorter" (moves: List<Move>) {
+  plan = plan_of_moves(moves)
+  var set = PatternSet()
+  for review in select(plan, Set()).reviews {
+    if not set.can_take(review.pattern) { continue }
+    var tried = copy set
+    tried.add(review.pattern)
+    saved = condense(plan, set).size - condense(plan, tried).size
+    expect saved == review.replaces - review.holds_back - 1
+    expect review.verdict == if saved > 0 { Verdict.used } else { Verdict.saves_nothing }
+    if saved > 0 { set = tried }
+  }
+}
