@@ -3,6 +3,8 @@ import ./address { Address }
 import ./pattern { Pattern, PatternSet, is_not_caught_again }
 import ./plan { Choice, Plan }
 
+part proofs/rules
+
 // `keep` leaves an address alone, though a later rule would catch it.
 pub type Rule = forward(from: Address, to: Address) | keep(Address) | pattern(Pattern)
 
@@ -75,23 +77,39 @@ pub fn condense(plan: Plan, set: PatternSet) -> List<Rule> {
   // There's no loop. Even an address that nobody listed comes to rest within two hops.
   claim every address: Address { rests_within_two_hops(result, address) }
 
+  // No rule for one page is needless.
+  claim every at in 0..result.size { is_needed(result, at, plan) }
+
+  // The only other rules are the set's patterns, which come last.
+  claim ends_with_patterns(result, exception_count(plan, set), set)
+
   rules = with_query_rules(plan, set, with_path_rules(plan, set, pattern_rules(set)))
   prove every address: Address { rests_within_two_hops(rules, address) } by {
     is_not_caught_again(set, address)
   }
+
+  prove wrong_paths(plan, set).size + wrong_queries(plan, set).size == exception_count(plan, set)
 
   rules
 }
 
 fn pattern_rules(set: PatternSet) -> List<Rule> {
   claim every address: Address { follow(result, address) == set.apply(address) }
+  claim ends_with_patterns(result, 0, set)
 
   set.patterns.map(pattern => Rule.pattern(pattern))
 }
 
 fn with_path_rules(plan: Plan, set: PatternSet, rest: [Rule]) -> List<Rule> {
   proved require every address: Address { follow(rest, address) == set.apply(address) }
+  proved require ends_with_patterns(rest, 0, set)
   claim every address: Address { follow(result, address) == by_path(plan, set, address) }
+  claim every at in 0..result.size { is_needed(result, at, plan) }
+  claim every rule in result {
+    if rule.page() is some(page) { not page.has_query() }
+  }
+
+  claim ends_with_patterns(result, wrong_paths(plan, set).size, set)
 
   wrong = wrong_paths(plan, set)
   rules = with_exceptions(plan, wrong, rest)
@@ -102,21 +120,35 @@ fn with_path_rules(plan: Plan, set: PatternSet, rest: [Rule]) -> List<Rule> {
     cases wrong.has(path)
   }
 
+  proof exceptions_are_needed(plan, wrong, rest, rules)
   rules
 }
 
 fn with_query_rules(plan: Plan, set: PatternSet, rest: [Rule]) -> List<Rule> {
   proved require every address: Address { follow(rest, address) == by_path(plan, set, address) }
+  proved require every at in 0..rest.size { is_needed(rest, at, plan) }
+  proved require every rule in rest {
+    if rule.page() is some(page) { not page.has_query() }
+  }
+
+  claim every at in 0..result.size { is_needed(result, at, plan) }
+  claim puts_first(result, wrong_queries(plan, set), rest)
   claim every address: Address {
     follow(result, address)
       == if plan.is_listed(address) { plan.partner(address) } else { by_path(plan, set, address) }
   }
 
-  with_exceptions(plan, wrong_queries(plan, set), rest)
+  wrong = wrong_queries(plan, set)
+  rules = with_exceptions(plan, wrong, rest)
+  proof exceptions_are_needed(plan, wrong, rest, rules)
+  rules
 }
 
 // The listed addresses with no query that the patterns alone would get wrong.
 fn wrong_paths(plan: Plan, set: PatternSet) -> List<Address> {
+  claim result.all_distinct(it => it)
+  claim result.size
+    == plan.addresses().count(it => not it.has_query() and needs_exception(plan, set, it))
   claim every it: Address {
     result.has(it)
       == (plan.is_listed(it) and not it.has_query() and set.apply(it) != plan.partner(it))
@@ -127,6 +159,9 @@ fn wrong_paths(plan: Plan, set: PatternSet) -> List<Address> {
 
 // The listed addresses with a query that the rules for paths would get wrong.
 fn wrong_queries(plan: Plan, set: PatternSet) -> List<Address> {
+  claim result.all_distinct(it => it)
+  claim result.size
+    == plan.addresses().count(it => it.has_query() and needs_exception(plan, set, it))
   claim every it: Address {
     result.has(it)
       == (plan.is_listed(it) and it.has_query() and by_path(plan, set, it) != plan.partner(it))
@@ -142,6 +177,7 @@ fn by_path(plan: Plan, set: PatternSet, address: Address) -> Address? {
 }
 
 fn with_exceptions(plan: Plan, addresses: [Address], rest: [Rule]) -> List<Rule> {
+  claim puts_first(result, addresses, rest)
   claim every asked: Address {
     if every address in addresses { not covers(address, asked) } {
       follow(result, asked) == follow(rest, asked)
@@ -157,6 +193,45 @@ fn with_exceptions(plan: Plan, addresses: [Address], rest: [Rule]) -> List<Rule>
 
 fn rule_for(plan: Plan, address: Address) -> Rule {
   if plan.partner(address) is some(to) { :forward(address, to) } else { :keep(address) }
+}
+
+// How many listed addresses need a rule of their own, beside these patterns.
+pub spec fn exception_count(plan: Plan, set: PatternSet) -> Int {
+  plan.addresses().count(address => needs_exception(plan, set, address))
+}
+
+pub spec fn needs_exception(plan: Plan, set: PatternSet, address: Address) -> Bool {
+  otherwise = if address.has_query() { by_path(plan, set, address) } else { set.apply(address) }
+  otherwise != plan.partner(address)
+}
+
+// The address that a rule is for, unless it's a pattern.
+pub spec fn Rule.page(self) -> Address? {
+  if self is :forward(from, _) | :keep(from) { from } else { none }
+}
+
+// If a rule is for one page, then that page is listed, and would go wrong without it.
+pub spec fn is_needed(rules: [Rule], at: Int, plan: Plan) -> Bool {
+  require 0 <= at < rules.size
+
+  page = rules[at].page() else return true
+  plan.is_listed(page) and follow(rules.without(at), page) != plan.partner(page)
+}
+
+pub spec fn ends_with_patterns(rules: [Rule], exceptions: Int, set: PatternSet) -> Bool {
+  exceptions >= 0 and rules.size == exceptions + set.patterns.size and every at, rule in rules {
+    if at < exceptions {
+      rule.page() is not none
+    } else {
+      rule == Rule.pattern(set.patterns[at - exceptions])
+    }
+  }
+}
+
+spec fn puts_first(rules: [Rule], pages: [Address], rest: [Rule]) -> Bool {
+  rules.size == pages.size + rest.size
+    and rules[pages.size..] == rest
+    and every at, page in pages { rules[at].page() == page }
 }
 
 pub spec fn rests_within_two_hops(rules: [Rule], address: Address) -> Bool {

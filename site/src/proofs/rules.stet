@@ -1,0 +1,40 @@
+part of rules
+
+// An exception that catches no other rule's page leaves each of those as needed as it was.
+proof fn exceptions_are_needed(plan: Plan, pages: [Address], rest: [Rule], rules: [Rule]) {
+  require puts_first(rules, pages, rest)
+  require every page in pages {
+    plan.is_listed(page) and follow(rest, page) != plan.partner(page)
+  }
+
+  require every i, page in pages {
+    every j, other in pages { i == j or not covers(page, other) }
+  }
+
+  require every page in pages {
+    every rule in rest {
+      if rule.page() is some(other) { not covers(page, other) }
+    }
+  }
+
+  require every at in 0..rest.size { is_needed(rest, at, plan) }
+  claim every at in 0..rules.size { is_needed(rules, at, plan) }
+
+  prove every at in 0..rules.size { is_needed(rules, at, plan) } by {
+    if rules[at].page() is some(page) {
+      if at < pages.size {
+        passes_over(rules.without(at), rest, page)
+      } else {
+        prove is_needed(rest, at - pages.size, plan)
+        prove rest[at - pages.size].page() == page
+        passes_over(rules.without(at), rest.without(at - pages.size), page)
+      }
+    }
+  }
+}
+
+proof fn passes_over(rules: [Rule], rest: [Rule], address: Address) {
+  require rest.size <= rules.size and rules[rules.size - rest.size..] == rest
+  require every at in 0..rules.size - rest.size { not rules[at].catches(address) }
+  claim follow(rules, address) == follow(rest, address)
+}
