@@ -3,6 +3,9 @@ import ./address { Address }
 import ./learn { Learned, learn }
 import ./pattern { Pattern, PatternSet }
 import ./plan { Choice, Plan }
+import ./rules { condense, exception_count, needs_exception }
+
+part proofs/review
 
 // What a pattern would do to a listed address that it catches, in the order that they're shown.
 pub table Outcome | label: Str {
@@ -35,27 +38,28 @@ pub fn select(plan: Plan, switched_off: Set<Text>) -> Selection {
   claim every review in result.reviews { is_preview_of(review.catches, review.pattern, plan) }
 
   // Every learned pattern that catches two listed pages is previewed.
-  claim every learned in learn(plan) {
-    if plan.addresses().count(address => learned.pattern.catches(address)) >= 2 {
-      any review in result.reviews {
-        review.id == learned.id and review.pattern == learned.pattern
-      }
-    }
-  }
+  claim every learned in learn(plan) { is_previewed_if_shared(learned, result.reviews, plan) }
 
   // The rules get just the patterns that are shown as used, and none that's switched off.
-  claim every pattern: Pattern {
-    result.set.patterns.has(pattern)
-      == any it in result.reviews { it.verdict == :used and it.pattern == pattern }
-  }
+  claim has_just_the_used(result.set, result.reviews)
 
   claim every review in result.reviews {
     (review.verdict == :switched_off) == switched_off.has(review.id)
   }
 
+  // Each pattern that's used does away with at least two exceptions.
+  claim exception_count(plan, result.set) + 2 * result.set.patterns.size
+    <= exception_count(plan, PatternSet())
+
   addresses = plan.addresses()
+  candidates = learn(plan)
   var reviews = List<Review>(), set = PatternSet()
-  for learned in learn(plan) {
+  for at, learned in candidates {
+    invariant exception_count(plan, set) + 2 * set.patterns.size
+      <= exception_count(plan, PatternSet())
+    invariant every it in candidates[..at] { is_previewed_if_shared(it, reviews, plan) }
+    invariant has_just_the_used(set, reviews)
+
     review = review_of(learned, plan, addresses, set, switched_off.has(learned.id))
 
     // A pattern that catches only the pair that it came from has nothing to show.
@@ -95,6 +99,28 @@ spec fn has_true_outcome(caught: Catch, plan: Plan) -> Bool {
   }
 }
 
+spec fn is_previewed_if_shared(learned: Learned, reviews: [Review], plan: Plan) -> Bool {
+  plan.addresses().count(address => learned.pattern.catches(address)) < 2 or any review in reviews {
+    review.id == learned.id and review.pattern == learned.pattern
+  }
+}
+
+spec fn has_just_the_used(set: PatternSet, reviews: [Review]) -> Bool {
+  (every it in reviews { it.verdict != :used or set.patterns.has(it.pattern) })
+    and every pattern in set.patterns {
+      any it in reviews { it.verdict == :used and it.pattern == pattern }
+    }
+}
+
+// Each pattern in the rules makes them at least one shorter than they'd be with no patterns.
+pub proof fn patterns_shorten_the_rules(plan: Plan, switched_off: Set<Text>) {
+  claim if select(plan, switched_off) returns selection
+      and condense(plan, selection.set) returns rules
+      and condense(plan, PatternSet()) returns without_patterns {
+    rules.size + selection.set.patterns.size <= without_patterns.size
+  }
+}
+
 pub fn Review.count(self, outcome: Outcome) -> Int { @catches.count(it => it.outcome == outcome) }
 
 fn review_of(
@@ -108,10 +134,31 @@ fn review_of(
   claim if result.verdict == :used { earlier.can_take(learned.pattern) and not is_off }
   claim is_preview_of(result.catches, result.pattern, plan)
 
+  // The two figures give exactly what the pattern would save, and it's used if that's anything.
+  claim every later: PatternSet {
+    if later.patterns == earlier.patterns + [learned.pattern] {
+      exception_count(plan, later)
+        == exception_count(plan, earlier) - result.replaces + result.holds_back
+    }
+  }
+
+  claim if earlier.can_take(learned.pattern) and not is_off {
+    result.verdict
+      == if result.replaces - result.holds_back >= 2 { Verdict.used } else { Verdict.saves_nothing }
+  }
+
   catches = preview(learned.pattern, plan, addresses)
   reached = catches.filter(it => is_left_open(plan, earlier, it.from))
   replaces = reached.count(it => it.outcome == :confirmed)
   holds_back = reached.count(it => it.outcome is not :confirmed | :elsewhere)
+  prove every later: PatternSet {
+    if later.patterns == earlier.patterns + [learned.pattern] {
+      exception_count(plan, later) == exception_count(plan, earlier) - replaces + holds_back
+    }
+  } by {
+    saving_is_exact(plan, earlier, learned.pattern, later, addresses)
+  }
+
   verdict = verdict_for(is_off, earlier.can_take(learned.pattern), replaces > holds_back + 1)
   Review { id: learned.id, pattern: learned.pattern, catches, replaces, holds_back, verdict }
 }
@@ -128,10 +175,12 @@ fn preview(pattern: Pattern, plan: Plan, addresses: [Address]) -> List<Catch> {
   claim is_preview_of(result, pattern, plan)
   claim result.size == addresses.count(address => pattern.catches(address))
 
-  addresses.filter_map(from => {
-    to = try pattern.apply(from)
-    Catch { from, to, outcome: outcome_of(plan, from, to) }
-  })
+  addresses.filter_map(from => catch_of(pattern, plan, from))
+}
+
+fn catch_of(pattern: Pattern, plan: Plan, from: Address) -> Catch? {
+  to = try pattern.apply(from)
+  Catch { from, to, outcome: outcome_of(plan, from, to) }
 }
 
 table verdict_for(is_off: Bool, is_safe: Bool, is_shorter: Bool) -> Verdict {

@@ -80,6 +80,12 @@ pub fn condense(plan: Plan, set: PatternSet) -> List<Rule> {
   // No rule for one page is needless.
   claim every at in 0..result.size { is_needed(result, at, plan) }
 
+  // Without patterns, there's at most a rule for each confirmed pair or listed query.
+  claim if set.patterns.is_empty() {
+    result.size
+      <= plan.addresses().count(it => plan.choices.get(it) is some(:forward(_)) or it.query != "")
+  }
+
   // The only other rules are the set's patterns, which come last.
   claim ends_with_patterns(result, exception_count(plan, set), set)
 
