@@ -2,7 +2,7 @@
 import ./address { Address }
 import ./likeness { Likeness, Matcher }
 import ./pattern { Pattern }
-import ./plan { Plan }
+import ./plan { Choice, Plan }
 import ./review { Review }
 
 // `pattern` is a learned pattern that leads to the same page.
@@ -69,12 +69,63 @@ pub fn strong_matches(plan: Plan, matcher: Matcher, patterns: [Pattern]) -> Map<
     not plan.choices.has(from) and is_strong(found) and found[0].to == to
   }
 
+  // Every strong match is offered.
+  claim every from: Address {
+    result.get(from) == strong_partner(plan, matcher, patterns, from)
+  }
+
   var matches = Map<Address, Address>()
   for from, _ in plan.old_pages {
-    if plan.status(from) != :unmatched { continue }
-    found = suggestions(matcher, patterns, from)
-    if is_strong(found) { matches[from] = found[0].to }
+    if strong_partner(plan, matcher, patterns, from) is some(to) { matches[from] = to }
   }
 
   matches
+}
+
+// What a button that confirms in bulk does. It judges each match afresh, so that no caller can pass
+// off a weak one.
+pub fn confirm_strong(
+  edit choices: Map<Address, Choice>,
+  addresses: [Address],
+  plan: Plan,
+  matcher: Matcher,
+  patterns: [Pattern],
+) {
+  // Each of these pages that has a strong match is confirmed to it, and no other page is touched.
+  claim every from: Address {
+    if addresses.has(from) and strong_partner(plan, matcher, patterns, from) is some(to) {
+      choices.get(from) == Choice.forward(to)
+    } else {
+      choices.get(from) == (old choices).get(from)
+    }
+  }
+
+  for from in addresses {
+    if strong_partner(plan, matcher, patterns, from) is some(to) { choices[from] = :forward(to) }
+  }
+}
+
+// The pages in a pattern's preview whose strong match is the page that the pattern leads to.
+pub fn strong_catches(review: Review, matches: Map<Address, Address>) -> List<Address> {
+  claim every from: Address {
+    result.has(from) == any it in review.catches { it.from == from and matches.get(from) == it.to }
+  }
+
+  review.catches.filter(it => matches.get(it.from) == it.to).map(it => it.from)
+}
+
+fn strong_partner(plan: Plan, matcher: Matcher, patterns: [Pattern], from: Address) -> Address? {
+  // An old page has one just if it's unmatched and its first suggestion is strong.
+  claim if plan.old_pages.has(from)
+      and not plan.new_pages.has(from)
+      and not plan.choices.has(from) {
+    found = suggestions(matcher, patterns, from)
+    if is_strong(found) { result == found[0].to } else { result is none }
+  } else {
+    result is none
+  }
+
+  if not plan.old_pages.has(from) or plan.status(from) != :unmatched { return none }
+  found = suggestions(matcher, patterns, from)
+  if is_strong(found) { found[0].to } else { none }
 }

@@ -4,6 +4,7 @@ import icons { Icon }
 import extra/data_table
 import ../address { Address }
 import ../review { Catch, Outcome, Review }
+import ../suggest { strong_catches }
 import ./paths { NewPage, OldPage, PatternText }
 import ./screens
 import ./work
@@ -46,8 +47,7 @@ pub view PatternsScreen() {
 }
 
 view Preview(review: Review) {
-  live strong =
-    review.catches.filter(it => work.strong_matches.get(it.from) == it.to).map(it => it.from)
+  live strong = strong_catches(review, work.strong_matches)
 
   <section class="preview card stack" tabindex="-1">
     <div class="row">

@@ -1,5 +1,5 @@
 import test_tabs { css }
-import ./tab_helpers { new_site, old_site, open_with, show, table_rows }
+import ./tab_helpers { new_site, old_site, open_with, saved_choices, show, table_rows }
 
 with test_tabs
 
@@ -49,7 +49,12 @@ test "a page whose strong match is elsewhere isn't confirmed with the pattern" {
   tab.press("1")
   expect tab.is_visible("Review 3 strong matches")
   show(tab, "Patterns")
-  expect tab.is_visible("Confirm 2 strong matches")
+  tab.click("Confirm 2 strong matches")
+  expect saved_choices(tab) == [
+    "/blog/apples.html > /news/apples",
+    "/blog/beans.html > /news/beans",
+    "/blog/cherries.html > /news/cherries",
+  ]
 }
 
 test "a pattern that's switched off gives way to a rule for each pair" {

@@ -1,5 +1,5 @@
-import test_tabs { css }
-import ./tab_helpers { open_with, table_rows }
+import test_tabs { css, open_tab }
+import ./tab_helpers { open_with, saved_choices, table_rows }
 
 test "the strong matches are confirmed in one step, and the weak ones stay" with test_tabs {
   tab = open_with()
@@ -16,4 +16,16 @@ test "the strong matches are confirmed in one step, and the weak ones stay" with
   expect tab.texts(css(".queue .title")) == ["Damsons", "Links"]
   tab.click("Undo")
   expect tab.count(css(".queue .title")) == 5
+}
+
+test "confirming in bulk keeps what another tab decided while the list was open" with test_tabs {
+  tab = open_with()
+  tab.click("Review 3 strong matches")
+  open_tab("/").click("Retire this page")
+  tab.click("Confirm 2 strong matches")
+  expect saved_choices(tab) == [
+    "/blog/apples.html",
+    "/blog/beans.html > /news/beans",
+    "/blog/cherries.html > /news/cherries",
+  ]
 }

@@ -1,6 +1,6 @@
 import json
 import test_tabs { BrowserTab, css, open_blank_tab }
-import ../project { Lists }
+import ../project { Decisions, Lists }
 
 // Three posts have strong partners. The two pages called "update" have nothing else in
 // common, and /links has no partner at all.
@@ -36,4 +36,14 @@ pub fn table_rows(tab: BrowserTab) -> List<Text> {
   tab.texts(css("tbody tr > :is(td, th)"))
     .chunks(tab.count(css("thead th")))
     .map(cells => cells.join("|"))
+}
+
+// The saved decisions in alphabetical order, each as "/old > /new", or "/old" if it's retired.
+pub fn saved_choices(tab: BrowserTab) -> List<Text> {
+  saved = json.decode<Decisions>(tab.stored(:local, "decisions") else "\{}")
+  choices = saved.choices.map((from, choice) => {
+    if choice is :forward(to) { "{from.encoded()} > {to.encoded()}" } else { from.encoded() }
+  })
+
+  choices.sorted()
 }

@@ -84,10 +84,10 @@ pub fn reopen(address: Address) {
 
 // Confirms each of these pages that has a strong match, as one step.
 pub fn confirm_strong(addresses: [Address]) {
-  pairs = addresses.filter_map(from => (from, copy (try @strong_matches.get(from))))
+  (shown_plan, shown_matcher, patterns) = (@plan, @matcher, @trusted_patterns)
   @history.record(this_step())
   @saved_decisions.change(it => {
-    for (from, to) in pairs { it.choices[from] = :forward(to) }
+    suggest.confirm_strong(edit it.choices, addresses, shown_plan, shown_matcher, patterns)
   })
 }
 
