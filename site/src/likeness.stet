@@ -3,8 +3,16 @@ import ./address { Address }
 import ./plan { Pages }
 import ./words { Words, is_number, words_of }
 
-// Each figure is a percentage. `title` is none unless both pages have a title of their own.
-pub data Likeness { to: Address, score: Int, title: Int?, name: Int, numbers_differ: Bool }
+pub type Percent = Int where 0 <= it <= 100
+
+// `title` is none unless both pages have a title of their own.
+pub data Likeness {
+  to: Address,
+  score: Percent,
+  title: Percent?,
+  name: Percent,
+  numbers_differ: Bool,
+}
 
 const kept_per_page = 4
 
@@ -18,6 +26,11 @@ pub type Matcher {
   new_profiles: Map<Address, Profile>,
   pub readonly closest: Map<Address, List<Likeness>>,
 }
+  // What's kept in `closest` is what comparing the two pages gives.
+  claim every from, found in @closest {
+    @old_profiles.get(from) is some(page)
+      and every it in found { is_measured(it, page, @new_profiles) }
+  }
 
 // A word is known by its position in the vocabulary. The fewer pages have it, the more it weighs.
 type Term { word: Size, weight: F64 }
@@ -25,6 +38,8 @@ type Term { word: Size, weight: F64 }
 type Profile { title: List<Term>, name: List<Term>, path: List<Term>, numbers: List<Text> }
 
 pub fn Matcher.new(old_pages: Pages, new_pages: Pages) -> Matcher {
+  claim every address, _ in result.new_profiles { new_pages.has(address) }
+
   (old_words, new_words) = (words_of(old_pages), words_of(new_pages))
   vocabulary = weigh(old_words + new_words)
   old_profiles = profiles(old_pages, old_words, vocabulary)
@@ -41,6 +56,10 @@ pub fn Matcher.new(old_pages: Pages, new_pages: Pages) -> Matcher {
 // Returns none unless `from` is an old page and `to` is a new one.
 pub fn Matcher.compare(self, from: Address, to: Address) -> Likeness? {
   compare(try @old_profiles.get(from), try @new_profiles.get(to), to)
+}
+
+spec fn is_measured(likeness: Likeness, page: Profile, others: Map<Address, Profile>) -> Bool {
+  others.get(likeness.to) is some(other) and likeness == compare(page, other, likeness.to)
 }
 
 fn weigh(pages: [Words]) -> Map<Text, F64> {
@@ -92,6 +111,8 @@ fn closest_to(
   others: Map<Address, Profile>,
   by_word: [List<Size>],
 ) -> List<Likeness> {
+  claim every it in result { is_measured(it, page, others) }
+
   var positions = Set<Size>()
   for term in page.terms().sorted_by(it => by_word[it.word].size) {
     if positions.size >= compared_per_page { break }
@@ -118,7 +139,7 @@ fn compare(old_page: Profile, new_page: Profile, to: Address) -> Likeness {
 }
 
 // The percentage of the two lists' weight that's in words which both have.
-fn overlap(first: [Term], second: [Term]) -> Int {
+fn overlap(first: [Term], second: [Term]) -> Percent {
   var shared = 0.0
   for term in first {
     if second.any(other => other.word == term.word) { shared += term.weight }

@@ -6,7 +6,17 @@ import ./plan { Choice, Plan }
 import ./review { Review }
 
 // `pattern` is a learned pattern that leads to the same page.
-pub data Suggestion { to: Address, score: Int, likeness: Likeness, pattern: Pattern? }
+pub type Suggestion {
+  pub readonly to: Address,
+  pub readonly score: Int,
+  pub readonly likeness: Likeness,
+  pub readonly pattern: Pattern?,
+}
+  // No pattern can make a strong match of pages that are less than half alike, or differ in a
+  // number.
+  claim if @score >= 75 { @likeness.score >= 50 and not @likeness.numbers_differ }
+  // Only a difference in a number counts against the words.
+  claim @score >= if @likeness.numbers_differ { @likeness.score * 7 / 10 } else { @likeness.score }
 
 const least_shown = 20
 const least_strong = 75
@@ -20,21 +30,53 @@ pub fn trusted_patterns(reviews: [Review]) -> List<Pattern> {
 
 // Returns the likeliest first.
 pub fn suggestions(matcher: Matcher, patterns: [Pattern], from: Address) -> List<Suggestion> {
+  claim every i in 1..result.size { result[i - 1].score >= result[i].score }
+  claim every it in result { matcher.compare(from, it.to) == it.likeness }
+
+  // No page is its own rival.
+  claim result.all_distinct(it => it.to)
+
+  // None of the closest pages is left out, unless it's too unlike to be a match or a rival.
+  claim if matcher.closest.get(from) is some(closest) {
+    every likeness in closest {
+      likeness.score < 30 or any it in result { it.to == likeness.to }
+    }
+  }
+
+  var found = candidates(matcher, patterns, from)
+  found.retain(it => it.score >= least_shown)
+  found.sort_by(it => -it.score)
+  found
+}
+
+// The pages that the patterns lead to, and then the closest by their words.
+fn candidates(matcher: Matcher, patterns: [Pattern], from: Address) -> List<Suggestion> {
+  claim every it in result { matcher.compare(from, it.to) == it.likeness }
+  claim result.all_distinct(it => it.to)
+  claim if matcher.closest.get(from) is some(closest) {
+    every likeness in closest {
+      any it in result { it.to == likeness.to and it.likeness == likeness }
+    }
+  }
+
   var found = List<Suggestion>()
   for pattern in patterns {
+    invariant found.all_distinct(it => it.to)
+
     to = pattern.apply(from) else continue
     likeness = matcher.compare(from, to) else continue
     if not found.any(it => it.to == to) { found.push(suggestion(likeness, pattern)) }
   }
 
   if matcher.closest.get(from) is some(closest) {
+    prove every likeness in closest { matcher.compare(from, likeness.to) == likeness }
     for likeness in closest {
+      invariant found.all_distinct(it => it.to)
+
       if not found.any(it => it.to == likeness.to) { found.push(suggestion(likeness, none)) }
     }
   }
 
-  found.retain(it => it.score >= least_shown)
-  found.sort_by(it => -it.score)
   found
 }
 

@@ -1,4 +1,4 @@
-import ./helpers { plan_of, plan_of_pairs }
+import ./helpers { Move, plan_of, plan_of_moves, plan_of_pairs }
 import ./review { select }
 import ./rules { condense }
 
@@ -35,6 +35,26 @@ test "a pattern strengthens a match once two pairs agree, unless the titles are 
 test "a folder that goes to one page doesn't take its other pages along" {
   pairs: List<Text> = ["/events/fair > /visit", "/events/swap > /visit"]
   expect strong(plan_of_pairs(pairs, more_old: "/events/talk")).is_empty()
+}
+
+test "the plan takes every strong match that's confirmed, and the rest stay unmatched" (
+  moves: List<Move>,
+) {
+  plan = plan_of_moves(moves)
+  matcher = Matcher(plan.old_pages, plan.new_pages)
+  patterns = trusted_patterns(select(plan, Set()).reviews)
+  var choices = copy plan.choices
+  confirm_strong(edit choices, plan.addresses(), plan, matcher, patterns)
+  offered = strong_matches(plan, matcher, patterns)
+  expect Plan(plan.old_pages, plan.new_pages, choices).unmatched()
+    == plan.unmatched().filter(page => not offered.has(page.address))
+}
+
+test "a pattern that's switched off strengthens no match" {
+  plan = plan_of_pairs(["/blog/x > /news/x", "/blog/y > /news/y"])
+  reviews = select(plan, Set()).reviews
+  expect trusted_patterns(reviews) == [reviews[0].pattern]
+  expect trusted_patterns(select(plan, Set.of([reviews[0].id])).reviews).is_empty()
 }
 
 test "two thousand pages are matched, and condensed into a rule for each section" {
