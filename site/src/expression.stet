@@ -2,11 +2,10 @@
 //
 // It's matched against the request as the browser sent it. A server's own idea of the path changes
 // as it works, as from "/" to "/index.html", and a rule that went by that could loop.
-import ./address {
-  Address, escape, kept_as_written, tracking_names, tracking_prefix, written_bytes, written_plainly,
-}
+import ./address { tracking_names, tracking_prefix }
 import ./pattern { Pattern, Wildcard }
 import ./rules { Rule }
+import ./spelling { escape, kept_as_written, written_bytes, written_plainly }
 
 // Matches one tracking parameter, with or without a value.
 const tag = "(?:{tracking_prefix}[^&]*|(?:{tracking_names.join("|")})(?:=[^&]*)?)"

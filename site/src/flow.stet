@@ -1,6 +1,7 @@
 // A map of where each section of the old site goes, as ribbons between two columns.
-import ./address { Address, unescape_letters }
+import ./address { Address }
 import ./plan { Pages, Plan, Status }
+import ./spelling { unescape_letters }
 
 // `amount` is in visits, or in pages if the list has no visits. The rest is in the drawing's units.
 pub data Band { key name: Text, amount: Int, top: F64, height: F64 }

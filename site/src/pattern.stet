@@ -1,5 +1,6 @@
 // Patterns such as /news/{number}/{name}.html → /journal/{name}, and sets of them that can't loop.
-import ./address { Address, unescape_letters }
+import ./address { Address }
+import ./spelling { unescape_letters }
 
 // From the narrowest to the widest. None takes a slash or a dot, so each stands for just one part
 // of an address. An `escaped_name` may have whatever an address escapes, such as "é" or "'".
