@@ -1,3 +1,5 @@
+import json
+
 fn tidied(written: Str) -> Text? { Address.read(written)?.encoded() }
 
 test "a path is cut before each slash and dot" {
@@ -52,4 +54,58 @@ test "an address reads back as itself, and is safe in a configuration file" (wri
   expect Address.read(address.encoded()) == address
   expect address.encoded().bytes.all(byte => 0x20 < byte < 0x7f and not `"'$\{}#`.has(byte))
   expect not address.encoded().starts_with("//")
+}
+
+// Scraps of an address as they may be pasted, each beside the spelling that it should get.
+table Scrap     | pasted: Str | spelled: Str {
+  slash         | "/"         | "/"
+  folder        | "/a"        | "/a"
+  dot           | "."         | "."
+  up            | "/.."       | "/.."
+  escaped_dot   | "%2e"       | "%2E"
+  escaped_slash | "%2f"       | "%2F"
+  question      | "?"         | "?"
+  ampersand     | "&"         | "&"
+  equals        | "="         | "="
+  tag           | "gclid"     | "gclid"
+  prefix        | "utm_"      | "utm_"
+  tilde         | "%7e"       | "~"
+  accent        | "é"         | "%C3%A9"
+  hostile       | `" $\`      | "%22%20%24%5C"
+}
+
+// A plain model of all that reading does, apart from spelling.
+fn model_reading(spelled: Str) -> Text {
+  (path, query) = spelled.cut('?')
+  var tidy = Text(path)
+  while tidy.contains("//") { tidy = tidy.replace("//", "/") }
+  parameters = (query else "").split('&').list()
+  kept = parameters
+    .filter(it => not (it == "gclid" or it.starts_with("gclid=") or it.starts_with("utm_")))
+    .join("&")
+  url.remove_dot_segments(tidy) + if kept.is_empty() { "" } else { "?{kept}" }
+}
+
+fn expect_read_as_modeled(scraps: [Scrap]) {
+  pasted = "/" + scraps.map(it => it.pasted).join("")
+  address = Address.read(pasted) else panic("{pasted} was refused")
+  expect address.encoded() == model_reading("/" + scraps.map(it => it.spelled).join(""))
+  expect Address.read("https://example.com{pasted}#top") == address
+  expect Address.of_request(pasted) == address
+  expect json.decode<Address>(json.encode(address)) == address
+}
+
+test "any mix of dots, slashes, escapes and tags reads as the model says" (scraps: List<Scrap>) {
+  expect_read_as_modeled(scraps)
+}
+
+test "so does every short path of dots and slashes" {
+  scraps: List<Scrap> = [:slash, :folder, :dot, :up, :escaped_dot]
+  for length in 0..=5 {
+    for number in 0..scraps.size.pow(length) {
+      expect_read_as_modeled(
+        List.filled_by(length, at => scraps[number / scraps.size.pow(at) % scraps.size])
+      )
+    }
+  }
 }

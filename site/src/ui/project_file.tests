@@ -1,5 +1,5 @@
 import test_tabs { BrowserTab, css, open_tab }
-import ./tab_helpers { new_site, old_site, open_with }
+import ./tab_helpers { new_site, old_site, open_with, saved_choices, show }
 
 with test_tabs
 
@@ -21,6 +21,29 @@ test "a project file carries the work to another browser" {
   other = open_tab("/", browser: "colleague")
   open_file(other, tab.downloads()[0].text())
   expect other.texts(css(".progress b")) == ["1 page", "1 page", "1 page", "3 pages"]
+}
+
+// A project file as someone might write it by hand, with just one choice.
+fn project_with(from: Str, to: Str) -> Text {
+  lists = json.encode(Lists { old_text: "{from}\tOld", new_text: "{to}\tNew" })
+  choices = "\{{json.encode(from)}: \{\"forward\": {json.encode(to)}}}"
+  "\{\"lists\": {lists}, \"decisions\": \{\"choices\": {choices}}}"
+}
+
+test "a project file's addresses are respelled, so they can't break out of a rule" {
+  tab = open_tab("/")
+  open_file(tab, project_with("/x/../a?utm_source=mail", `/b"; $host \`))
+  expect saved_choices(tab) == ["/a > /b%22;%20%24host%20%5C"]
+  show(tab, "Rules")
+  tab.click("nginx")
+  tab.click("Download")
+  expect tab.downloads()[0].text().lines().has(`  "~^/+a(?:\?|$)" "/b%22;%20%24host%20%5C";`)
+}
+
+test "a project file is refused if a choice has something that isn't an address" {
+  tab = open_tab("/")
+  open_file(tab, project_with("/a", each("/b\nRewriteEngine Off", "/100%", "b")))
+  expect tab.is_visible("That isn't a project file from this page.")
 }
 
 test "any other file is refused" {
