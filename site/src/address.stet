@@ -1,11 +1,15 @@
 // Addresses on a site, each in one spelling, so that two ways of writing one compare equal.
-import url
-import ./spelling { respell, unescape_letters }
+import ./path { are_parts, cut_parts, tidy_path }
+import ./spelling { is_spelled, joined_is_spelled, pieces_are_spelled, respell, unescape_letters }
+
+part proofs/address
 
 // `parts` is the path, cut before each slash and each dot, so "/news/fair.html" has the parts
 // "/news", "/fair" and ".html". `query` is what follows the question mark. Both are
 // percent-encoded, as they are when a browser asks for them.
-pub data Address { parts: List<Text>, query: Text = "" }
+pub type Address { pub readonly parts: List<Text>, pub readonly query: Text = "" }
+  // However an address was made, it's in the one spelling, and has no tracking tag.
+  claim are_parts(@parts) and is_clean_query(@query)
 
 pub Address is Shown {
   fn text(self) -> Text { @encoded() }
@@ -16,10 +20,25 @@ pub Address is FromText {
   fn read(written: Str) -> Address? {
     (_, rest) = try cut_host(written)
     if rest.has_controls() { return none }
-    spelled = try respell(rest.cut('#').0)
-    (path, query) = spelled.cut('?')
-    Address { parts: cut_parts(tidy_path(path)), query: without_tracking(query else "") }
+    Address.of_spelled(try respell(rest.cut('#').0))
   }
+}
+
+pub fn Address.of_parts(take parts: List<Text>) -> Address {
+  proved require are_parts(parts)
+
+  Address { parts }
+}
+
+fn Address.of_spelled(spelled: Str) -> Address {
+  proved require is_spelled(spelled)
+
+  (path, query) = spelled.cut('?')
+  proof {
+    if query is not none { pieces_are_spelled(spelled, path.size) }
+  }
+
+  Address { parts: cut_parts(tidy_path(path)), query: without_tracking(query else "") }
 }
 
 // Reads what a visitor asks for. Its tags are dropped unread, since the exported rules pass over
@@ -70,27 +89,42 @@ fn cut_host(written: Str) -> (Str, Str)? {
   (host, after_host)
 }
 
-fn tidy_path(path: Str) -> Text {
-  var tidy = "/{path}"
-  while tidy.contains("//") { tidy = tidy.replace("//", "/") }
-  url.remove_dot_segments(tidy)
-}
-
-fn cut_parts(path: Str) -> List<Text> {
-  var parts = List<Text>()
-  for segment in path.trim_prefix("/").split('/') {
-    for index, word in segment.split('.').list() {
-      parts.push(if index == 0 { "/{word}" } else { ".{word}" })
-    }
-  }
-
-  parts
-}
-
 fn without_tracking(query: Str) -> Text {
-  query.split('&').list().filter(parameter => not is_tracking(parameter.cut('=').0)).join("&")
+  claim result == untagged(query)
+  claim if is_spelled(query) { is_clean_query(result) }
+
+  proof untagged_is_clean(query)
+  parameters = query.split('&').list()
+  proof filter_same(parameters, it => not is_tracking(it), it => not is_tag(it))
+  prove parameters == query.parts('&')
+  prove parameters.filter(it => not is_tag(it)) == query.parts('&').filter(it => not is_tag(it))
+  parameters.filter(parameter => not is_tracking(parameter)).join("&")
 }
 
-fn is_tracking(name: Str) -> Bool {
+fn is_tracking(parameter: Str) -> Bool {
+  claim result == is_tag(parameter)
+
+  name = parameter.cut('=').0
   name.starts_with(tracking_prefix) or tracking_names.has(name)
+}
+
+pub spec fn is_clean_query(query: [u8]) -> Bool {
+  opaque
+
+  is_spelled(query) and every parameter in query.parts('&') { not is_tag(parameter) }
+}
+
+// A query's other parameters, in their order.
+pub spec fn untagged(query: [u8]) -> [u8] {
+  query.parts('&').filter(parameter => not is_tag(parameter)).join("&")
+}
+
+spec fn is_tag(parameter: [u8]) -> Bool {
+  name = parameter.cut('=').0
+  name.starts_with("utm_")
+    or name == "fbclid"
+    or name == "gclid"
+    or name == "msclkid"
+    or name == "mc_cid"
+    or name == "mc_eid"
 }

@@ -1,4 +1,5 @@
 import json
+import url
 
 fn tidied(written: Str) -> Text? { Address.read(written)?.encoded() }
 

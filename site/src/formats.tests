@@ -300,8 +300,7 @@ test "every kind of rule treats each spelling of each character as the page does
   char = Char(u8(each(0..=0xff)))
   name = "1{spelled(char, :upper_escape)}2"
   slots: List<Slot> = [:fixed(at("/{name}").path())] + Wildcard.all.map(it => Slot.wild(it))
-  var rules =
-    slots.map(slot => Rule.pattern(Pattern { from: [slot], to: [:fixed("/new"), :copied(0)] }))
+  var rules = slots.map(slot => Rule.pattern(Pattern([slot], [:fixed("/new"), :copied(0)])))
   rules.push(:forward(at("/{name}"), at("/new")))
   rules.push(:forward(at("/?{name}"), at("/new")))
   for rule in rules {
@@ -369,7 +368,7 @@ fn joined(chosen: Scraps) -> Text { chosen.map(scrap => scraps[scrap]).join("") 
 
 test "the servers tidy away all that the page does, and nothing else" (start: Scraps, end: Scraps) {
   pasted = "/{joined(start)}{joined(end)}"
-  pattern = Pattern { from: [:fixed("/a"), :wild(:escaped_name)], to: [:copied(1)] }
+  pattern = Pattern([:fixed("/a"), :wild(:escaped_name)], [:copied(1)])
   rules: List<Rule> = [:forward(at(pasted), at("/new")), :pattern(pattern)]
   expect_page_and_servers_send(rules, pasted, at("/new"))
   for scrap in scraps {

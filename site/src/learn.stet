@@ -1,14 +1,15 @@
 // Learns patterns from confirmed pairs. A poor guess here can't misdirect a listed page, since
 // rules.condense makes an exception of each one that a pattern gets wrong.
 import ./address { Address }
-import ./pattern { Pattern, Piece, Slot, Wildcard }
+import ./pattern { Pattern, Piece, Slot, Wildcard, is_named, makes_a_path }
 import ./plan { Plan }
 
 // A pattern widens as more pairs are confirmed, but it keeps its `id`.
 pub data Learned { id: Text, pattern: Pattern, examples: Int }
 
 // Old addresses of one shape, which all changed in the same way.
-type Family { to: List<Piece>, members: List<Address> = [] }
+type Family { to: List<Piece>, members: List<Address> }
+  claim @members.size > 0 and can_rewrite(@to, @members[0])
 
 // Apache and nginx can refer back to only nine parts of an address.
 const max_parts = 9
@@ -35,7 +36,12 @@ fn families(plan: Plan) -> Map<Text, Family> {
     :forward(partner) = choice else continue
     if from.has_query() or partner.has_query() or from.parts.size > max_parts { continue }
     to = pieces(from, partner)
-    found.get_or_insert(family_id(from, to), Family { to }).members.push(from)
+    id = family_id(from, to)
+    if edit found.get(id) is some(family) {
+      family.members.push(from)
+    } else {
+      found[id] = Family { to, members: [from] }
+    }
   }
 
   found
@@ -44,6 +50,8 @@ fn families(plan: Plan) -> Map<Text, Family> {
 // Describes the new address in terms of the old one. If the page's own name has changed, then
 // whatever else the two share is a coincidence.
 fn pieces(from: Address, to: Address) -> List<Piece> {
+  claim can_rewrite(result, from)
+
   keeps_name = page_name(from) == page_name(to)
   to.parts.map(part => {
     if keeps_name and is_name(part) and from.parts.find_last(part) is some(position) {
@@ -78,12 +86,14 @@ fn family_id(from: Address, to: [Piece]) -> Text {
 }
 
 fn Family.pattern(self) -> Pattern {
-  Pattern { from: List.filled_by(@members[0].parts.size, position => @slot(position)), to: @to }
+  Pattern(List.filled_by(@members[0].parts.size, position => @slot(position)), @to)
 }
 
 // The narrowest slot that fits every member. The page's name and any number, such as a year, are
 // expected to vary even before they're seen to.
 fn Family.slot(self, position: Size) -> Slot {
+  claim if result is :fixed(text) { @members[0].parts.get(position) == text }
+
   parts = @members.map(address => address.parts[position])
   is_page_name = @to.last_where(piece => piece is :copied(_)) == Piece.copied(position)
   if parts.all(is_number) { return :wild(:number) }
@@ -94,3 +104,9 @@ fn Family.slot(self, position: Size) -> Slot {
 fn is_name(part: Str) -> Bool { Wildcard.escaped_name.accepts(part) }
 
 fn is_number(part: Str) -> Bool { Wildcard.number.accepts(part) }
+
+spec fn can_rewrite(to: [Piece], from: Address) -> Bool {
+  makes_a_path(to) and every piece in to {
+    if piece is :copied(position) { from.parts.get(position) is some(part) and is_named(part) }
+  }
+}

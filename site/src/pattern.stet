@@ -1,5 +1,6 @@
 // Patterns such as /news/{number}/{name}.html → /journal/{name}, and sets of them that can't loop.
 import ./address { Address }
+import ./path { are_parts, is_part }
 import ./spelling { unescape_letters }
 
 // From the narrowest to the widest. None takes a slash or a dot, so each stands for just one part
@@ -12,8 +13,47 @@ pub type Slot = fixed(Text) | wild(Wildcard)
 // One part of the new address, which may be copied from a position in the old one.
 pub type Piece = fixed(Text) | copied(Size)
 
-pub data Pattern { from: List<Slot>, to: List<Piece> }
-  where to.all(piece => if piece is :copied(position) { position < from.size } else { true })
+pub type Pattern { pub readonly from: List<Slot>, pub readonly to: List<Piece> }
+  claim is_well_formed(@from, @to)
+
+pub fn Pattern.new(take from: List<Slot>, take to: List<Piece>) -> Pattern {
+  proved require is_well_formed(from, to)
+
+  Pattern { from, to }
+}
+
+// A pattern's own text is spelled as an address's is, and it copies only names.
+pub spec fn is_well_formed(from: [Slot], to: [Piece]) -> Bool {
+  opaque
+
+  makes_a_path(to)
+    and (every slot in from {
+      if slot is :fixed(text) { is_part(text) }
+    })
+    and every piece in to {
+      if piece is :copied(position) {
+        position < from.size and (if from[position] is :fixed(text) { is_named(text) })
+      }
+    }
+}
+
+// Whether these pieces give the parts of a tidy path, whatever names are copied into them.
+pub spec fn makes_a_path(pieces: [Piece]) -> Bool {
+  pieces.size > 0
+    and pieces[0].starts_with_slash()
+    and (every piece in pieces {
+      if piece is :fixed(text) { is_part(text) }
+    })
+    and every at in 1..pieces.size {
+      pieces[at - 1] != Piece.fixed("/") or not pieces[at].starts_with_slash()
+    }
+}
+
+pub spec fn is_named(part: [u8]) -> Bool { part.size > 1 and part.starts_with("/") }
+
+spec fn Piece.starts_with_slash(self) -> Bool {
+  if self is :fixed(text) { text.starts_with("/") } else { true }
+}
 
 table allows(wildcard: Wildcard, byte: u8) -> Bool {
   _                      | '0'..='9'                            => true
@@ -58,14 +98,14 @@ pub fn Pattern.catches(self, address: Address) -> Bool {
 }
 
 fn Pattern.rewrite(self, address: Address) -> Address {
-  require address.parts.size == @from.size
+  proved require @catches(address)
 
   parts = @to.map(piece => match piece {
     :fixed(text) => text
     :copied(position) => address.parts[position]
   })
 
-  Address { parts }
+  Address.of_parts(parts)
 }
 
 pub fn Pattern.apply(self, address: Address) -> Address? {

@@ -1,9 +1,6 @@
 import ./helpers { at, plan_of }
 
-const blog_to_news = Pattern {
-  from: [:fixed("/blog"), :wild(:name)],
-  to: [:fixed("/news"), :copied(1)],
-}
+const blog_to_news = Pattern([:fixed("/blog"), :wild(:name)], [:fixed("/news"), :copied(1)])
 
 fn rules_for(plan: Plan) -> List<Rule> {
   var set = PatternSet()

@@ -34,3 +34,23 @@ pub proof fn joined_is_spelled(first: [u8], second: [u8]) {
     }
   }
 }
+
+// A cut at a separator never falls inside an escape.
+pub proof fn pieces_are_spelled(text: [u8], cut: Int) {
+  require is_spelled(text) and 0 <= cut < text.size and text[cut] is '/' | '.' | '?' | '&'
+  claim is_spelled(text[..cut]) and is_spelled(text[cut..]) and is_spelled(text[cut + 1..])
+
+  prove every at in 0..cut { is_spelled_at(text[..cut], at) } by { prove is_spelled_at(text, at) }
+
+  rest_is_spelled(text, cut)
+  rest_is_spelled(text, cut + 1)
+}
+
+proof fn rest_is_spelled(text: [u8], from: Int) {
+  require is_spelled(text) and 0 <= from <= text.size
+  claim is_spelled(text[from..])
+
+  prove every at in 0..text.size - from { is_spelled_at(text[from..], at) } by {
+    prove is_spelled_at(text, from + at)
+  }
+}
