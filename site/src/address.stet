@@ -1,6 +1,13 @@
 // Addresses on a site, each in one spelling, so that two ways of writing one compare equal.
-import ./path { are_parts, cut_parts, tidy_path }
-import ./spelling { is_spelled, joined_is_spelled, pieces_are_spelled, respell, unescape_letters }
+import ./path {
+  are_parts, cut_parts, has_no_dot_segment, is_tidy, parts_are_unique, parts_make_a_tidy_path,
+  tidy_path,
+}
+import ./spelling {
+  has_whole_escapes, is_harmless, is_spelled, is_way_to_write, joined_is_spelled,
+  pieces_are_spelled, respell, respelled, respelling_hides_the_way, spelled_has_no_controls,
+  spelled_is_harmless, spelled_stays, unescape_letters,
+}
 
 part proofs/address
 
@@ -18,6 +25,17 @@ pub Address is Shown {
 pub Address is FromText {
   // Reads a path or a whole URL. The host, the fragment and any tracking parameters are dropped.
   fn read(written: Str) -> Address? {
+    claim if result is some(address) { has_no_dot_segment(address.parts.join("")) }
+
+    // A path is refused only for a control character or a stray percent sign.
+    claim if written.trim().starts_with("/") {
+      asked = written.trim().cut('#').0
+      match result {
+        some(address) => address.is_reading_of(respelled(asked))
+        none => written.trim().has_controls() or not has_whole_escapes(asked)
+      }
+    }
+
     (_, rest) = try cut_host(written)
     if rest.has_controls() { return none }
     Address.of_spelled(try respell(rest.cut('#').0))
@@ -32,6 +50,8 @@ pub fn Address.of_parts(take parts: List<Text>) -> Address {
 
 fn Address.of_spelled(spelled: Str) -> Address {
   proved require is_spelled(spelled)
+  claim has_no_dot_segment(result.parts.join(""))
+  claim result.is_reading_of(spelled)
 
   (path, query) = spelled.cut('?')
   proof {
@@ -68,6 +88,14 @@ pub fn Address.has_query(self) -> Bool { not @query.is_empty() }
 pub fn Address.without_query(self) -> Address { Address { parts: @parts } }
 
 pub fn Address.encoded(self) -> Text {
+  claim is_spelled(result)
+  claim result.cut('?').0 == @parts.join("") and (result.cut('?').1 else "") == @query
+
+  // It can't break out of its place in a server's file, or lead to another host.
+  claim is_harmless(result)
+  claim result.starts_with("/") and not result.starts_with("//")
+
+  proof encoded_is_spelled(self)
   if @has_query() { "{@path()}?{@query}" } else { @path() }
 }
 
@@ -106,6 +134,59 @@ fn is_tracking(parameter: Str) -> Bool {
 
   name = parameter.cut('=').0
   name.starts_with(tracking_prefix) or tracking_names.has(name)
+}
+
+// Two addresses that are written alike are equal, so no page can be listed under two.
+pub proof fn text_tells_addresses_apart(one: Address, other: Address) {
+  claim if one.encoded() == other.encoded() { one == other }
+
+  if one.encoded() == other.encoded() { parts_are_unique(one.parts, other.parts) }
+}
+
+// An address that was read comes back the same from a saved project, which holds its text.
+pub proof fn reads_back(address: Address, saved: Str) {
+  require has_no_dot_segment(address.parts.join(""))
+  claim if address.encoded() returns text and text == saved and Address.read(saved) returns loaded {
+    loaded == address
+  }
+
+  if address.encoded() returns text and text == saved and Address.read(saved) returns loaded {
+    spelled_stays(saved)
+    spelled_has_no_controls(saved)
+    prove saved.trim() == saved
+    prove saved.cut('#').0 == saved
+    parts_make_a_tidy_path(address.parts)
+    clean_query_stays(address.query)
+    if loaded is some(other) { parts_are_unique(address.parts, other.parts) }
+  }
+}
+
+// A path and its query read the same, whichever way a character anywhere in them is written.
+pub proof fn spelling_makes_no_difference(
+  one: Str,
+  other: Str,
+  before: [u8],
+  after: [u8],
+  character: [u8],
+  ways: ([u8], [u8]),
+) {
+  require one.trim().cut('#').0 == before + ways.0 + after
+  require other.trim().cut('#').0 == before + ways.1 + after
+  require before.starts_with("/") and has_whole_escapes(before)
+  require is_way_to_write(ways.0, character) and is_way_to_write(ways.1, character)
+  claim if Address.read(one) returns some(first) and Address.read(other) returns some(second) {
+    first == second
+  }
+
+  respelling_hides_the_way(before, ways.0, after, character)
+  respelling_hides_the_way(before, ways.1, after, character)
+}
+
+// Only tags are dropped from the query, and a path that needs no tidying stays as it is.
+spec fn Address.is_reading_of(self, spelled: [u8]) -> Bool {
+  (path, query) = spelled.cut('?')
+  @query == untagged(query else "")
+    and (if is_tidy(path) and has_no_dot_segment(path) { @parts.join("") == path })
 }
 
 pub spec fn is_clean_query(query: [u8]) -> Bool {

@@ -99,6 +99,23 @@ spec fn is_spelled_at(text: [u8], at: Int) -> Bool {
   not is_mark(byte) and text[at + 1] is not 'a'..='f' and text[at + 2] is not 'a'..='f'
 }
 
+// It has no space, line break, quote, dollar sign or other mark that a server's file gives a
+// meaning.
+pub spec fn is_harmless(text: [u8]) -> Bool {
+  every byte in text {
+    ' ' < byte < 0x7f and byte is not '"' | '\'' | '$' | '\\' | '{' | '}' | '#'
+  }
+}
+
+// Whether a text has each of a character's bytes, plain or escaped in either case. That leaves out
+// the characters whose escapes make a different address.
+pub spec fn is_way_to_write(text: [u8], character: [u8]) -> Bool {
+  byte = character.first() else return text.size == 0
+  if is_significant(byte) { return false }
+  if escape_at(text, 0) == byte { return is_way_to_write(text[3..], character[1..]) }
+  text.first() == byte and is_way_to_write(text[1..], character[1..])
+}
+
 pub spec fn has_whole_escapes(text: [u8]) -> Bool {
   every at in 0..text.size { text[at] != '%' or escape_at(text, at) is not none }
 }

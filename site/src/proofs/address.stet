@@ -31,3 +31,23 @@ proof fn joined_parameters_are_clean(parameters: [List<u8>]) {
     joined_is_spelled(earlier.join("&") + ['&'], last)
   }
 }
+
+proof fn clean_query_stays(query: [u8]) {
+  require is_clean_query(query)
+  claim untagged(query) == query
+
+  filter_all(query.parts('&'), parameter => not is_tag(parameter))
+  parts_rejoin(query, query.parts('&'), "&")
+}
+
+proof fn encoded_is_spelled(address: Address) {
+  spec path = address.parts.join("")
+  claim is_tidy(path) and is_harmless(path)
+  claim is_spelled(path + ['?'] + address.query) and is_harmless(path + ['?'] + address.query)
+
+  parts_make_a_tidy_path(address.parts)
+  joined_is_spelled(path, ['?'])
+  joined_is_spelled(path + ['?'], address.query)
+  spelled_is_harmless(path)
+  spelled_is_harmless(path + ['?'] + address.query)
+}

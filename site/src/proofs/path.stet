@@ -79,3 +79,53 @@ proof fn part_is_cut(path: [u8], start: Int, end: Int) {
   if end < path.size { pieces_are_spelled(path, end) }
   pieces_are_spelled(path[..end], start)
 }
+
+pub proof fn parts_make_a_tidy_path(parts: [Text]) {
+  require are_parts(parts)
+  claim is_tidy(parts.join(""))
+  claim parts.join("").ends_with("/") == (parts.last() == "/")
+
+  (earlier, last) = (parts[..parts.size - 1], parts[parts.size - 1])
+  last_part_comes_off(parts)
+  if parts.size > 1 {
+    parts_make_a_tidy_path(earlier)
+    joined_is_spelled(earlier.join(""), last)
+  }
+}
+
+// A path can be cut in only one way, since its last part begins at its last slash or dot.
+pub proof fn parts_are_unique(one: [Text], other: [Text]) {
+  require are_parts(one) and are_parts(other) and one.join("") == other.join("")
+  claim one == other
+
+  (one_start, other_start) = (one[..one.size - 1], other[..other.size - 1])
+  last_part_comes_off(one)
+  last_part_comes_off(other)
+  last_part_is_unique(
+    one_start.join(""),
+    one[one.size - 1],
+    other_start.join(""),
+    other[other.size - 1],
+  )
+  if one.size > 1 { parts_make_a_tidy_path(one_start) }
+  if other.size > 1 { parts_make_a_tidy_path(other_start) }
+  if one.size > 1 and other.size > 1 { parts_are_unique(one_start, other_start) }
+}
+
+proof fn last_part_comes_off(parts: [Text]) {
+  require are_parts(parts)
+  claim parts.size > 0
+
+  spec (earlier, last) = (parts[..parts.size - 1], parts[parts.size - 1])
+  claim is_part(last) and (earlier.size == 0 or are_parts(earlier))
+  claim parts.join("") == earlier.join("") + last
+}
+
+proof fn last_part_is_unique(start: [u8], last: [u8], other_start: [u8], other_last: [u8]) {
+  require is_part(last) and is_part(other_last) and start + last == other_start + other_last
+  claim start == other_start and last == other_last
+
+  prove (start + last)[start.size] == last[0]
+  prove (other_start + other_last)[other_start.size] == other_last[0]
+  prove start.size == other_start.size
+}

@@ -54,3 +54,70 @@ proof fn rest_is_spelled(text: [u8], from: Int) {
     prove is_spelled_at(text, from + at)
   }
 }
+
+pub proof fn spelled_is_harmless(text: [u8]) {
+  require is_spelled(text)
+  claim is_harmless(text)
+}
+
+pub proof fn spelled_has_no_controls(text: Str) {
+  require is_spelled(text)
+  claim not text.has_controls()
+
+  spelled_is_harmless(text)
+  harmless_characters_are_visible(text)
+}
+
+proof fn harmless_characters_are_visible(text: [u8]) {
+  require is_harmless(text)
+  claim every code in utf8_chars(text) { 0x20 < code < 0x7f }
+
+  if text.size > 0 { harmless_characters_are_visible(text[1..]) }
+}
+
+pub proof fn spelled_stays(text: [u8]) {
+  require is_spelled(text)
+  claim has_whole_escapes(text) and respelled(text) == text
+
+  if text.size > 0 {
+    prove is_spelled_at(text, 0)
+    size = if text[0] == '%' { 3 } else { 1 }
+    prove spelling_of(escape_at(text, 0) else text[0], size == 3) == text[..size]
+    rest_is_spelled(text, size)
+    spelled_stays(text[size..])
+  }
+}
+
+pub proof fn respelling_hides_the_way(before: [u8], way: [u8], after: [u8], character: [u8]) {
+  require has_whole_escapes(before) and is_way_to_write(way, character)
+  claim respelled(before + way + after) == respelled(before) + respelled(character + after)
+
+  respelled_in_pieces(before, way + after)
+  way_is_respelled(way, character, after)
+}
+
+proof fn respelled_in_pieces(first: [u8], second: [u8]) {
+  require has_whole_escapes(first)
+  claim respelled(first + second) == respelled(first) + respelled(second)
+
+  if first.size > 0 {
+    prove escape_at(first + second, 0) == escape_at(first, 0)
+    size = if first[0] == '%' { 3 } else { 1 }
+    prove (first + second)[size..] == first[size..] + second
+    rest_has_whole_escapes(first, size)
+    respelled_in_pieces(first[size..], second)
+  }
+}
+
+proof fn way_is_respelled(way: [u8], character: [u8], after: [u8]) {
+  require is_way_to_write(way, character)
+  claim respelled(way + after) == respelled(character + after)
+
+  if character.size > 0 {
+    prove escape_at(way + after, 0) == escape_at(way, 0)
+    size = if way[0] == '%' { 3 } else { 1 }
+    prove (way + after)[size..] == way[size..] + after
+    prove (character + after)[1..] == character[1..] + after
+    way_is_respelled(way[size..], character[1..], after)
+  }
+}
