@@ -3,15 +3,19 @@
 // It's matched against the request as the browser sent it. A server's own idea of the path changes
 // as it works, as from "/" to "/index.html", and a rule that went by that could loop.
 import ./address { tracking_names, tracking_prefix }
-import ./pattern { Pattern, Wildcard }
+import ./pattern { Pattern, Wildcard, fixed_texts_are_harmless }
 import ./rules { Rule }
-import ./spelling { escape, kept_as_written, written_bytes, written_plainly }
+import ./spelling { escape, is_harmless, kept_as_written, written_bytes, written_plainly }
+
+part proofs/expression
 
 // Matches one tracking parameter, with or without a value.
 const tag = "(?:{tracking_prefix}[^&]*|(?:{tracking_names.join("|")})(?:=[^&]*)?)"
 
 // `end` matches what follows the address in the text that the server tests.
 pub fn expression(rule: Rule, end: Str) -> Text {
+  claim if stays_in_quotes(end) { stays_in_quotes(result) }
+
   any_query = `(?:\?|` + end + ")"
   match rule {
     :forward(from, _) | :keep(from) => {
@@ -25,6 +29,19 @@ pub fn expression(rule: Rule, end: Str) -> Text {
 // Where a rule leads, or none if it leaves its address alone. A server refers to a captured part
 // by `sign` and a number, so that sign is escaped wherever else it comes.
 pub fn target(rule: Rule, sign: Str) -> Text? {
+  claim (result is none) == (rule is :keep(_))
+
+  // No address can close the quotes around it, or start a line of its own.
+  claim if result is some(text) and sign is "$" | "%" { stays_in_quotes(text) }
+
+  // nginx has no way to escape a dollar sign, so the only ones are those that copy a name.
+  claim if sign == "$" and rule is :forward(_, to) { result == to.encoded() }
+  claim if sign == "$" and result is some(text) { has_only_references(text) }
+
+  proof {
+    if rule is :pattern(pattern) { fixed_texts_are_harmless(pattern) }
+  }
+
   match rule {
     :keep(_) => none
     :forward(_, to) => without_references(to.encoded(), sign)
@@ -37,28 +54,48 @@ pub fn target(rule: Rule, sign: Str) -> Text? {
         }
       })
 
+      proof joined_stays_in_quotes(pieces, "")
+      proof joined_has_only_references(pieces)
       pieces.join("")
     }
   }
 }
 
-fn without_references(text: Str, sign: Str) -> Text { text.replace(sign, `\` + sign) }
+fn without_references(text: Str, sign: Str) -> Text {
+  claim if is_harmless(text) and sign == "$" { result == text }
+  claim if is_harmless(text) and sign is "$" | "%" { stays_in_quotes(result) }
+
+  proof replaced_stays_in_quotes(text, sign, `\` + sign)
+  text.replace(sign, `\` + sign)
+}
 
 // In a path, several slashes in a row count as one.
-fn path_expression(path: Str) -> Text { literal(path).replace("/", "/+") }
+fn path_expression(path: Str) -> Text {
+  claim stays_in_quotes(result)
+
+  exact = literal(path)
+  proof replaced_stays_in_quotes(exact, "/", "/+")
+  exact.replace("/", "/+")
+}
 
 // Matches just these parameters, in this order, with any tags before, between and after them.
 fn query_expression(query: Str) -> Text {
+  claim stays_in_quotes(result)
+
   parameters = query.split('&').map(parameter => "{literal(parameter)}(?:&{tag})*")
+  proof joined_stays_in_quotes(parameters, "&")
   "\\?(?:{tag}&)*{parameters.join("&")}"
 }
 
 fn pattern_expression(pattern: Pattern) -> Text {
+  claim stays_in_quotes(result)
+
   slots = pattern.from.map(slot => match slot {
     :fixed(text) => path_expression(text)
     :wild(wildcard) => path_expression("/") + capture(wildcard)
   })
 
+  proof joined_stays_in_quotes(slots, "")
   slots.join("")
 }
 
@@ -82,6 +119,8 @@ const escaped_name_capture: Text = {
 
 // Matches a text however it's spelled, so "~" also matches "%7e", and "%C3%A9" also matches "é".
 fn literal(encoded: Str) -> Text {
+  claim stays_in_quotes(result)
+
   bytes = written_bytes(encoded) else panic("an address has only whole escapes")
   var written = "", character = List<u8>()
   for index, (byte, is_escaped) in bytes {
@@ -101,6 +140,20 @@ fn literal(encoded: Str) -> Text {
 }
 
 fn plain_or_escaped(character: [u8]) -> Text {
-  plain = character.map(byte => "\\x{byte.hex(2)}")
-  "(?i:{plain.join("")}|{character.map(escape).join("")})"
+  claim stays_in_quotes(result)
+
+  var escaped = ""
+  for byte in character { escaped.add(escape(byte)) }
+  proof replaced_stays_in_quotes(escaped.lower_ascii(), "%", `\x`)
+  "(?i:{escaped.lower_ascii().replace("%", `\x`)}|{escaped})"
+}
+
+// It has no double quote, space or line break.
+pub spec fn stays_in_quotes(text: [u8]) -> Bool {
+  every byte in text { ' ' < byte < 0x7f and byte != '"' }
+}
+
+// Each dollar sign is followed by a digit, so none of them names a variable.
+pub spec fn has_only_references(text: [u8]) -> Bool {
+  every at, byte in text { byte != '$' or text.get(at + 1) is some('0'..='9') }
 }

@@ -1,7 +1,7 @@
 // Patterns such as /news/{number}/{name}.html → /journal/{name}, and sets of them that can't loop.
 import ./address { Address }
 import ./path { are_parts, is_part }
-import ./spelling { unescape_letters }
+import ./spelling { is_harmless, unescape_letters }
 
 // From the narrowest to the widest. None takes a slash or a dot, so each stands for just one part
 // of an address. An `escaped_name` may have whatever an address escapes, such as "é" or "'".
@@ -217,4 +217,14 @@ pub fn PatternSet.apply(self, address: Address) -> Address? {
 // `may_feed` compares only shapes, and this shows that it misses no address.
 pub proof fn is_not_caught_again(set: PatternSet, address: Address) {
   claim if set.apply(address) is some(next) { set.apply(next) is none }
+}
+
+pub proof fn fixed_texts_are_harmless(pattern: Pattern) {
+  claim every slot in pattern.from {
+    if slot is :fixed(text) { is_harmless(text) }
+  }
+
+  claim every piece in pattern.to {
+    if piece is :fixed(text) { is_harmless(text) }
+  }
 }
