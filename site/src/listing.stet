@@ -32,6 +32,9 @@ const visit_words: List<Text> = ["visit", "views", "session", "clicks", "hits", 
 const max_count_digits = 10
 
 pub fn Listing.read(text: Str) -> Listing {
+  // The rules go by a page's key, and the screens by its own address.
+  claim every address, page in result.pages { page.address == address }
+
   tidy = text.trim_prefix("\u{feff}").replace("\r\n", "\n").replace("\r", "\n")
   lines = tidy.lines()
   first_row = lines.first_where(is_row) else return Listing {}
