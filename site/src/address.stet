@@ -6,7 +6,7 @@ import ./path {
 import ./spelling {
   has_whole_escapes, is_harmless, is_spelled, is_way_to_write, joined_is_spelled,
   pieces_are_spelled, respell, respelled, respelling_hides_the_way, spelled_has_no_controls,
-  spelled_is_harmless, spelled_stays, unescape_letters,
+  spelled_stays, unescape_letters,
 }
 
 part proofs/address

@@ -54,7 +54,6 @@ pub fn target(rule: Rule, sign: Str) -> Text? {
         }
       })
 
-      proof joined_stays_in_quotes(pieces, "")
       proof joined_has_only_references(pieces)
       pieces.join("")
     }
@@ -65,7 +64,6 @@ fn without_references(text: Str, sign: Str) -> Text {
   claim if is_harmless(text) and sign == "$" { result == text }
   claim if is_harmless(text) and sign is "$" | "%" { stays_in_quotes(result) }
 
-  proof replaced_stays_in_quotes(text, sign, `\` + sign)
   text.replace(sign, `\` + sign)
 }
 
@@ -74,7 +72,6 @@ fn path_expression(path: Str) -> Text {
   claim stays_in_quotes(result)
 
   exact = literal(path)
-  proof replaced_stays_in_quotes(exact, "/", "/+")
   exact.replace("/", "/+")
 }
 
@@ -83,7 +80,6 @@ fn query_expression(query: Str) -> Text {
   claim stays_in_quotes(result)
 
   parameters = query.split('&').map(parameter => "{literal(parameter)}(?:&{tag})*")
-  proof joined_stays_in_quotes(parameters, "&")
   "\\?(?:{tag}&)*{parameters.join("&")}"
 }
 
@@ -144,7 +140,6 @@ fn plain_or_escaped(character: [u8]) -> Text {
 
   var escaped = ""
   for byte in character { escaped.add(escape(byte)) }
-  proof replaced_stays_in_quotes(escaped.lower_ascii(), "%", `\x`)
   "(?i:{escaped.lower_ascii().replace("%", `\x`)}|{escaped})"
 }
 

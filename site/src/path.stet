@@ -1,5 +1,5 @@
 // The path of an address: how it's tidied, and how it's cut into parts.
-import ./spelling { is_spelled, joined_is_spelled, pieces_are_spelled }
+import ./spelling { is_spelled, pieces_are_spelled }
 
 part proofs/path
 
@@ -24,7 +24,6 @@ pub fn tidy_path(path: Str) -> Text {
     rest = after
   }
 
-  proof segment_is_kept(path, tidy, rest)
   entered(tidy, rest)
 }
 
@@ -56,8 +55,6 @@ pub fn cut_parts(path: Str) -> List<Text> {
 
   var parts = List<Text>(), start = 0
   for at in 1..path.size {
-    invariant 0 <= start < at and path[start] is '/' | '.'
-    invariant every i in start + 1..at { path[i] is not '/' | '.' }
     invariant parts.join("") == path[..start] and can_go_on(parts, path[start])
 
     if path[at] is '/' | '.' {

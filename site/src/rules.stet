@@ -122,8 +122,6 @@ fn with_path_rules(plan: Plan, set: PatternSet, rest: [Rule]) -> List<Rule> {
   prove every asked: Address { follow(rules, asked) == by_path(plan, set, asked) } by {
     path = asked.without_query()
     prove set.apply(asked) == set.apply(path)
-    prove every address in wrong { covers(address, asked) == (address == path) }
-    cases wrong.has(path)
   }
 
   proof exceptions_are_needed(plan, wrong, rest, rules)

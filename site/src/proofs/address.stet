@@ -13,10 +13,7 @@ proof fn parameters_are_spelled(query: [u8]) {
   require is_spelled(query)
   claim every parameter in query.parts('&') { is_spelled(parameter) and not parameter.has('&') }
 
-  if query.find('&') is some(at) {
-    pieces_are_spelled(query, at)
-    parameters_are_spelled(query[at + 1..])
-  }
+  if query.find('&') is some(at) { parameters_are_spelled(query[at + 1..]) }
 }
 
 proof fn joined_parameters_are_clean(parameters: [List<u8>]) {
@@ -26,18 +23,13 @@ proof fn joined_parameters_are_clean(parameters: [List<u8>]) {
   if parameters.last() is some(last) {
     earlier = parameters[..parameters.size - 1]
     joined_parameters_are_clean(earlier)
-    parts_join(earlier.join("&"), '&', last)
     joined_is_spelled(earlier.join("&"), ['&'])
-    joined_is_spelled(earlier.join("&") + ['&'], last)
   }
 }
 
 proof fn clean_query_stays(query: [u8]) {
   require is_clean_query(query)
   claim untagged(query) == query
-
-  filter_all(query.parts('&'), parameter => not is_tag(parameter))
-  parts_rejoin(query, query.parts('&'), "&")
 }
 
 proof fn encoded_is_spelled(address: Address) {
@@ -47,7 +39,4 @@ proof fn encoded_is_spelled(address: Address) {
 
   parts_make_a_tidy_path(address.parts)
   joined_is_spelled(path, ['?'])
-  joined_is_spelled(path + ['?'], address.query)
-  spelled_is_harmless(path)
-  spelled_is_harmless(path + ['?'] + address.query)
 }

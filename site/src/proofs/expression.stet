@@ -12,11 +12,3 @@ proof fn joined_has_only_references(texts: [Text]) {
 
   if texts.size > 1 { joined_has_only_references(texts[..texts.size - 1]) }
 }
-
-proof fn replaced_stays_in_quotes(text: [u8], part: [u8], by: [u8]) {
-  claim if stays_in_quotes(text) and stays_in_quotes(by) { stays_in_quotes(text.replace(part, by)) }
-
-  if part.size > 0 and text.find_bytes(part) is some(at) {
-    replaced_stays_in_quotes(text[at + part.size..], part, by)
-  }
-}

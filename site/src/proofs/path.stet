@@ -10,9 +10,6 @@ proof fn starts_well(path: [u8]) {
   require is_spelled(path)
   claim is_folder("/")
   claim if path.starts_with("/") { is_spelled(path[1..]) }
-
-  parts_join([], '/', [])
-  if path.starts_with("/") { pieces_are_spelled(path, 0) }
 }
 
 // In a path that's tidy already, the next segment isn't one that tidying drops.
@@ -21,21 +18,11 @@ proof fn segment_is_kept(path: [u8], folder: [u8], rest: [u8]) {
   claim if is_tidy(path) and has_no_dot_segment(path) and folder + rest == path {
     not is_dot_segment(rest.cut('/').0) and not rest.starts_with("/")
   }
-
-  if is_tidy(path) and has_no_dot_segment(path) and folder + rest == path {
-    prove path == folder[..folder.size - 1] + ['/'] + rest
-    dot_segments_of_both(folder[..folder.size - 1], rest)
-    prove rest.parts('/')[0] == rest.cut('/').0
-    prove path[folder.size - 1] == '/' and (rest.size == 0 or path[folder.size] == rest[0])
-  }
 }
 
 proof fn folder_is_closed(path: [u8]) {
   require is_tidy(path) and has_no_dot_segment(path)
   claim if path.ends_with("/") { is_folder(path) } else { is_folder(path + ['/']) }
-
-  joined_is_spelled(path, ['/'])
-  dot_segments_of_both(path, [])
 }
 
 proof fn parent_is_folder(folder: [u8], end: Int) {
@@ -44,10 +31,6 @@ proof fn parent_is_folder(folder: [u8], end: Int) {
 
   (before, after) = (folder[..end - 1], folder[end..])
   prove folder == before + ['/'] + after and folder[..end] == before + ['/']
-  pieces_are_spelled(folder, end - 1)
-  joined_is_spelled(before, ['/'])
-  dot_segments_of_both(before, after)
-  dot_segments_of_both(before, [])
 }
 
 proof fn segment_is_added(folder: [u8], segment: [u8]) {
@@ -57,17 +40,6 @@ proof fn segment_is_added(folder: [u8], segment: [u8]) {
 
   before = folder[..folder.size - 1]
   prove folder == before + ['/']
-  joined_is_spelled(folder, segment)
-  dot_segments_of_both(before, [])
-  dot_segments_of_both(before, segment)
-}
-
-proof fn dot_segments_of_both(before: [u8], after: [u8]) {
-  claim has_no_dot_segment(before + ['/'] + after)
-    == (has_no_dot_segment(before) and has_no_dot_segment(after))
-  claim if not after.has('/') { has_no_dot_segment(after) == not is_dot_segment(after) }
-
-  parts_join(before, '/', after)
 }
 
 proof fn part_is_cut(path: [u8], start: Int, end: Int) {
@@ -75,9 +47,6 @@ proof fn part_is_cut(path: [u8], start: Int, end: Int) {
   require path[start] is '/' | '.' and (end == path.size or path[end] is '/' | '.')
   require every at in start + 1..end { path[at] is not '/' | '.' }
   claim is_part(path[start..end])
-
-  if end < path.size { pieces_are_spelled(path, end) }
-  pieces_are_spelled(path[..end], start)
 }
 
 pub proof fn parts_make_a_tidy_path(parts: [Text]) {
@@ -87,10 +56,7 @@ pub proof fn parts_make_a_tidy_path(parts: [Text]) {
 
   (earlier, last) = (parts[..parts.size - 1], parts[parts.size - 1])
   last_part_comes_off(parts)
-  if parts.size > 1 {
-    parts_make_a_tidy_path(earlier)
-    joined_is_spelled(earlier.join(""), last)
-  }
+  if parts.size > 1 { parts_make_a_tidy_path(earlier) }
 }
 
 // A path can be cut in only one way, since its last part begins at its last slash or dot.
@@ -99,8 +65,6 @@ pub proof fn parts_are_unique(one: [Text], other: [Text]) {
   claim one == other
 
   (one_start, other_start) = (one[..one.size - 1], other[..other.size - 1])
-  last_part_comes_off(one)
-  last_part_comes_off(other)
   last_part_is_unique(
     one_start.join(""),
     one[one.size - 1],
@@ -108,7 +72,6 @@ pub proof fn parts_are_unique(one: [Text], other: [Text]) {
     other[other.size - 1],
   )
   if one.size > 1 { parts_make_a_tidy_path(one_start) }
-  if other.size > 1 { parts_make_a_tidy_path(other_start) }
   if one.size > 1 and other.size > 1 { parts_are_unique(one_start, other_start) }
 }
 
@@ -124,8 +87,4 @@ proof fn last_part_comes_off(parts: [Text]) {
 proof fn last_part_is_unique(start: [u8], last: [u8], other_start: [u8], other_last: [u8]) {
   require is_part(last) and is_part(other_last) and start + last == other_start + other_last
   claim start == other_start and last == other_last
-
-  prove (start + last)[start.size] == last[0]
-  prove (other_start + other_last)[other_start.size] == other_last[0]
-  prove start.size == other_start.size
 }

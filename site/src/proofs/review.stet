@@ -43,14 +43,7 @@ proof fn change_for_one(
     needs == needed
   }
 
-  is_tried_last(earlier, pattern, later, address)
-}
-
-proof fn is_tried_last(earlier: PatternSet, pattern: Pattern, later: PatternSet, address: Address) {
-  require later.patterns == earlier.patterns + [pattern]
-  claim later.apply(address)
+  // The new pattern is tried last, so it gets only what the earlier ones leave.
+  prove later.apply(address)
     == if earlier.apply(address) is none { pattern.apply(address) } else { earlier.apply(address) }
-
-  prove later.patterns[earlier.patterns.size] == pattern
-  prove every at, it in earlier.patterns { later.patterns[at] == it }
 }

@@ -23,10 +23,10 @@ proof fn exceptions_are_needed(plan: Plan, pages: [Address], rest: [Rule], rules
   prove every at in 0..rules.size { is_needed(rules, at, plan) } by {
     if rules[at].page() is some(page) {
       if at < pages.size {
+        // Without its exception, a page falls through to the rest, which gets it wrong.
         passes_over(rules.without(at), rest, page)
       } else {
-        prove is_needed(rest, at - pages.size, plan)
-        prove rest[at - pages.size].page() == page
+        // A later rule's page passes all of the exceptions.
         passes_over(rules.without(at), rest.without(at - pages.size), page)
       }
     }
