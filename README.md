@@ -20,20 +20,55 @@ These are **proved** of the ordered list of rules, for any two lists, any decisi
 - No page on the new site's list is diverted.
 - No rule forms a loop. Even an address on neither list comes to rest within two hops.
 - A listed old page that you haven't confirmed isn't forwarded, even if a pattern fits it.
+- No rule for one page is needless. Take any of them out, and a listed page goes wrong.
+- Without patterns, there's at most one rule for each confirmed pair or listed address with a query. Each pattern in use takes at least one rule off that list. It may still not be the shortest possible, as when a wide pattern could do a narrow one's work.
 
-The proofs take `follow`, in the same file, as what a server does: the first rule that catches an address decides. They see each address in one spelling, with no tracking tags. That the exported files agree with `follow`, however a request is spelled or tagged, is only tested.
+The proofs take `follow`, in the same file, as what a server does: the first rule that catches an address decides. That the exported files agree with `follow`, however a request is spelled or tagged, is only tested. The count of hops leaves out one oddity: a pattern may copy the name `%2E%2E` or `%2E` from an unlisted address, and a browser resolves that as `..` or `.`.
 
-These are proved too:
+### Addresses
+
+These are **proved**:
+
+- Every address is in one spelling, with no tracking tag and no doubled slash in its path, whether it was pasted, came from a saved project or was made by a pattern. Two that are written alike are equal.
+- An address begins with just one slash. It has no space, line break, quote, dollar sign, backslash, brace or `#`.
+- A pasted path is refused only for a control character or a stray `%`. It reads the same whether a character is plain or escaped, apart from the exceptions below. Its query loses only its tags, and a path with no `.` or `..` to resolve and no doubled slash is only respelled.
+- An address that was read comes back the same from its text, which is what a project saves.
+- No rule's expression or target has a double quote, a space or a line break. In an nginx target, a dollar sign is always followed by a digit, so it names no variable.
+
+Taking the host off a whole URL, where `..` and `//` lead, how "Try an address" drops tags, and finding a line's columns are only tested.
+
+### Patterns
+
+These are **proved**:
+
+- A pattern catches just the addresses of its shape. It makes exactly its fixed and copied parts, in order, with no query.
+- A preview has every listed page that the pattern catches, once, and no other, each with the address that it would get and the right outcome. Every learned pattern that catches two listed pages has one.
+- The rules have just the patterns that are marked as in use, and none that's switched off.
+- A preview's counts of pairs and exceptions give exactly what the pattern would save, after the patterns before it. If that's anything, it's used, unless it's switched off or judged to risk a loop.
+
+Which patterns are learned, how they're worded, and that a safe one isn't judged to risk a loop, are only tested.
+
+### Matches and decisions
+
+These are **proved**:
 
 - A decision counts exactly when it fits the lists: its page is on the old list and not the new one, and its partner is on the new one. Otherwise it's set aside.
 - The unmatched list has just the old pages that have neither a decision nor the same address on the new site, busiest first.
-- A match is called strong only if it scores at least 75, and leads the page's other suggestions by 15.
+- A match is strong just if it scores at least 75, and leads the page's other suggestions by 15. No pattern can make it strong if its words score under 50, or its numbers were found to differ.
+- Every unmatched page with a strong match is offered in bulk, and no other. A pattern offers just those of its pages whose strong match is where it leads.
+- Confirming in bulk gives each of its pages that has a strong match that partner, and changes no other decision. It judges each match itself, so a weak one stays unmatched whichever pages a button passes it.
+- The suggestions have each of the closest pages that were found, unless its words score under 30, and no page twice.
+
+Finding the closest pages and scoring their words are only tested.
+
+### The rest
 
 These are **only tested**:
 
-- Reading the lists and addresses, finding and scoring suggestions, and learning patterns. The rules are short, but may not be the shortest possible.
-- Writing the rules as Apache and nginx files. The tests replay those on small models of the two servers. **They haven't been run on a real Apache or nginx,** so try them on a staging site.
-- All that the page draws and saves, and what its buttons do. That includes confirming only strong matches in bulk, so that weak ones stay on the unmatched list.
+- What the Apache and nginx files mean. The tests replay those on small models of the two servers. **They haven't been run on a real Apache or nginx,** so try them on a staging site.
+- All that the page draws and saves, and that each button calls the right function with the current lists and decisions.
+
+No proof rules out a panic. Indexes and sums that the compiler can't prove safe are checked at run time.
 
 ## What to know before you publish the rules
 
@@ -54,6 +89,8 @@ These are **only tested**:
     stet prove --thorough
     stet test --thorough --scripts    # needs Chromium
 
-site/src has the logic, with no state or views apart from app.stet. `address` and `listing` read the lists, and `plan` holds the decisions. `words`, `likeness` and `suggest` find partners. `learn` and `review` propose patterns, `pattern` and `rules` make them safe, and `expression` and `formats` write the files. site/src/ui has the screens, and their state is in work.stet.
+site/src has the logic, with no state or views apart from app.stet. `spelling`, `path`, `address` and `listing` read the lists, and `plan` holds the decisions. `words`, `likeness` and `suggest` find partners. `learn` and `review` propose patterns, `pattern` and `rules` make them safe, and `expression` and `formats` write the files. site/src/ui has the screens, and their state is in work.stet. site/src/proofs has the lemmas.
+
+Saved projects hold addresses, so after a change to the code that reads one, `stet check` and `stet accept` try to prove that it reads as before. That has taken 10 to 20 minutes.
 
 The page uses Stet's look, data tables, code view and field, undo, uploads, icons, tabs, menus, dialogs, toasts, tooltips, shortcuts and combobox. It leaves out extra/sortable because the rules' order is worked out, and dragging them would break what's proved. It leaves out extra/panes because panes fill a box of a fixed size, while the Match screen's columns grow with their content and swap places on a phone.
