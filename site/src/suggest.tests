@@ -65,3 +65,32 @@ test "two thousand pages are matched, and condensed into a rule for each section
   plan = plan_of(old_list, new_list, pairs)
   expect pairs.size == 2000 and condense(plan, select(plan, Set()).set).size == 10
 }
+
+// Each of a product's words is shared with a fifth of the shop, or more.
+fn product(n: Size) -> Text {
+  color = ["red", "blue", "green", "black", "white"][n % 5]
+  size = ["tiny", "small", "medium", "large", "huge"][n / 5 % 5]
+  stuff = ["clay", "steel", "stone"][n / 25 % 3]
+  kind = ["pot", "urn", "tray", "trough"][n / 75]
+  "{color} {size} {stuff} {kind}"
+}
+
+fn shop() -> Text {
+  List.filled_by(300, n => "/shop/{n},{product(n)}").join("\n")
+}
+
+test "a page is found by its title, though every word of that is common" {
+  expect strong(plan_of("/item.php,{product(299)}", shop())) == ["/item.php > /shop/299"]
+}
+
+test "a rival counts, though it's at the end of a long list" {
+  expect strong(plan_of("/item.php,{product(0)}", shop())) == ["/item.php > /shop/0"]
+  expect strong(plan_of("/item.php,{product(0)}", "{shop()}\n/sale/1,{product(0)}")).is_empty()
+}
+
+test "a rival counts, though other years' pages have more of the same words" {
+  title = "The full annual report and audited accounts of the seed library trust"
+  other_years = [2020, 2021, 2022].map(year => "/{year}/report,{title} {year}").join("\n")
+  new_list = "{other_years}\n/north,{title} 2019\n/south,{title} 2019"
+  expect strong(plan_of("/report.html,{title} 2019", new_list)).is_empty()
+}
