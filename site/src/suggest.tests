@@ -1,3 +1,4 @@
+import random
 import ./helpers { Move, plan_of, plan_of_moves, plan_of_pairs }
 import ./review { select }
 import ./rules { condense }
@@ -93,4 +94,33 @@ test "a rival counts, though other years' pages have more of the same words" {
   other_years = [2020, 2021, 2022].map(year => "/{year}/report,{title} {year}").join("\n")
   new_list = "{other_years}\n/north,{title} 2019\n/south,{title} 2019"
   expect strong(plan_of("/report.html,{title} 2019", new_list)).is_empty()
+}
+
+// So few words that each is on dozens of pages. Some of the pages have no title.
+fn drawn_list(edit rng: random.Rng, size: Size, ending: Str) -> Text {
+  words: List<Text> = ["red", "blue", "small", "large", "clay", "steel", "pot", "urn", "7", "12"]
+  var list = ""
+  for _ in 0..size {
+    title = rng.sample(words, 3 + rng.below(4))
+    name = rng.sample(title, 1 + rng.below(3)).join("-")
+    list.add("/{words[rng.below(words.size)]}/{name}{ending}")
+    list.add(if rng.chance(0.8) { ",{title.join(" ")}\n" } else { "\n" })
+  }
+
+  list
+}
+
+test "the best match, and whether it's strong, are as if every new page had been compared" {
+  set_time_limit(120s)
+  var rng = random.new(each(0..20))
+  plan = plan_of(drawn_list(edit rng, 20, ".html"), drawn_list(edit rng, 150, ""))
+  matcher = Matcher(plan.old_pages, plan.new_pages)
+  for from, _ in plan.old_pages {
+    all = plan.new_pages.keys()
+      .filter_map(to => suggestion(try matcher.compare(from, to), none))
+      .sorted_by(it => -it.score)
+    found = suggestions(matcher, [], from)
+    expect found[0].score == all[0].score
+    expect is_strong(found) == is_strong(all)
+  }
 }
