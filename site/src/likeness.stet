@@ -14,11 +14,12 @@ pub data Likeness {
   numbers_differ: Bool,
 }
 
-const kept_per_page = 4
+// However alike they look, "Report 2019" isn't "Report 2020".
+pub fn discounted(score: Int, numbers_differ: Bool) -> Int {
+  if numbers_differ { score * 7 / 10 } else { score }
+}
 
-// An old page is compared with about this many new ones, which share its rarest words. That keeps
-// the work in proportion to the length of the lists.
-const compared_per_page = 40
+const kept_per_page = 4
 
 // All that depends only on the two lists, so that it isn't worked out again after each decision.
 pub type Matcher {
@@ -44,10 +45,10 @@ pub fn Matcher.new(old_pages: Pages, new_pages: Pages) -> Matcher {
   vocabulary = weigh(old_words + new_words)
   old_profiles = profiles(old_pages, old_words, vocabulary)
   new_profiles = profiles(new_pages, new_words, vocabulary)
-  pages_by_word = index_by_word(new_profiles, vocabulary.size)
+  index = Index(new_profiles.values(), vocabulary.size)
   var closest = Map<Address, List<Likeness>>()
   for address, profile in old_profiles {
-    closest[address] = closest_to(profile, new_profiles, pages_by_word)
+    closest[address] = closest_to(profile, new_profiles, index)
   }
 
   Matcher { old_profiles, new_profiles, closest }
@@ -93,49 +94,79 @@ fn terms(words: [Text], vocabulary: Map<Text, F64>) -> List<Term> {
   })
 }
 
-fn Profile.terms(self) -> List<Term> { @title + @name + @path }
+// For one part of the new pages, such as their titles: which pages have each word there, and what
+// all of each page's words there weigh.
+type PartIndex { pages_by_word: List<List<Size>>, weights: List<F64> }
 
-fn index_by_word(pages: Map<Address, Profile>, word_count: Size) -> List<List<Size>> {
-  var index = List.filled(word_count, List<Size>())
-  for at in 0..pages.size {
-    for term in pages.value_at(at).terms() {
-      if index[term.word].last() != at { index[term.word].push(at) }
-    }
+type Index { title: PartIndex, name: PartIndex, path: PartIndex }
+
+fn Index.new(pages: [Profile], word_count: Size) -> Index {
+  Index {
+    title: PartIndex(pages.map(page => page.title), word_count),
+    name: PartIndex(pages.map(page => page.name), word_count),
+    path: PartIndex(pages.map(page => page.path), word_count),
   }
-
-  index
 }
 
-fn closest_to(
-  page: Profile,
-  others: Map<Address, Profile>,
-  by_word: [List<Size>],
-) -> List<Likeness> {
-  claim every it in result { is_measured(it, page, others) }
-
-  var positions = Set<Size>()
-  for term in page.terms().sorted_by(it => by_word[it.word].size) {
-    if positions.size >= compared_per_page { break }
-    positions.extend(by_word[term.word].first_items(compared_per_page))
+fn PartIndex.new(pages: [List<Term>], word_count: Size) -> PartIndex {
+  var pages_by_word = List.filled(word_count, List<Size>())
+  for at, page in pages {
+    for term in page { pages_by_word[term.word].push(at) }
   }
 
-  var found = positions.map(at => compare(page, others.value_at(at), others.key_at(at)))
-  found.sort_by(it => -it.score)
-  found.truncate(kept_per_page)
-  found
+  PartIndex { pages_by_word, weights: pages.map(page => weight_of(page)) }
+}
+
+// The `overlap` of these words with each new page's. It visits only the pages that share one.
+fn PartIndex.overlaps(self, words: [Term]) -> List<Percent> {
+  var shared = List.filled(@weights.size, 0.0)
+  for term in words {
+    for at in @pages_by_word[term.word] { shared[at] += term.weight }
+  }
+
+  weight = weight_of(words)
+  List.filled_by(shared.size, at => percent_shared(shared[at], weight + @weights[at]))
+}
+
+// Every new page is scored, since a match is strong only if none of them is a close rival.
+fn closest_to(page: Profile, others: Map<Address, Profile>, index: Index) -> List<Likeness> {
+  claim every it in result { is_measured(it, page, others) }
+
+  titles = index.title.overlaps(page.title)
+  names = index.name.overlaps(page.name)
+  paths = index.path.overlaps(page.path)
+  var best = List<(Int, Size)>(), to_beat = 0
+  for at in 0..others.size {
+    has_titles = not page.title.is_empty() and index.title.weights[at] > 0.0
+    alike = score_of(has_titles, titles[at], names[at], paths[at])
+    if alike <= to_beat { continue }
+    score = discounted(alike, page.numbers != others.value_at(at).numbers)
+    if score <= to_beat { continue }
+    best.insert(best.count(it => it.0 >= score), (score, at))
+    best.truncate(kept_per_page)
+    if best.size == kept_per_page { to_beat = best[kept_per_page - 1].0 }
+  }
+
+  best.map(((_, at)) => compare(page, others.value_at(at), others.key_at(at)))
+}
+
+fn compare(old_page: Profile, new_page: Profile, to: Address) -> Likeness {
+  has_titles = not old_page.title.is_empty() and not new_page.title.is_empty()
+  title = overlap(old_page.title, new_page.title)
+  name = overlap(old_page.name, new_page.name)
+  Likeness {
+    to,
+    score: score_of(has_titles, title, name, overlap(old_page.path, new_page.path)),
+    title: if has_titles { title } else { none },
+    name,
+    numbers_differ: old_page.numbers != new_page.numbers,
+  }
 }
 
 // The same title goes a long way by itself, since a page often keeps that when it's moved.
-fn compare(old_page: Profile, new_page: Profile, to: Address) -> Likeness {
-  name = overlap(old_page.name, new_page.name)
-  numbers_differ = old_page.numbers != new_page.numbers
-  if old_page.title.is_empty() or new_page.title.is_empty() {
-    score = (60 * name + 40 * overlap(old_page.path, new_page.path)) / 100
-    return Likeness { to, score, title: none, name, numbers_differ }
-  }
-
-  title = overlap(old_page.title, new_page.title)
-  Likeness { to, score: max(85 * title, 60 * title + 40 * name) / 100, title, name, numbers_differ }
+fn score_of(has_titles: Bool, title: Percent, name: Percent, path: Percent) -> Percent {
+  if not has_titles { return (60 * name + 40 * path) / 100 }
+  max(85 * title, 60 * title + 40 * name) / 100
 }
 
 // The percentage of the two lists' weight that's in words which both have.
@@ -145,7 +176,12 @@ fn overlap(first: [Term], second: [Term]) -> Percent {
     if second.any(other => other.word == term.word) { shared += term.weight }
   }
 
+  percent_shared(shared, weight_of(first) + weight_of(second))
+}
+
+fn weight_of(words: [Term]) -> F64 { words.sum(term => term.weight) }
+
+fn percent_shared(shared: F64, total: F64) -> Percent {
   if shared == 0.0 { return 0 }
-  total = first.sum(term => term.weight) + second.sum(term => term.weight)
   (200.0 * shared / total).round().to_int_clamped(0, 100)
 }

@@ -1,6 +1,6 @@
 // Suggests partners for an old page, and decides when a suggestion is strong.
 import ./address { Address }
-import ./likeness { Likeness, Matcher }
+import ./likeness { Likeness, Matcher, discounted }
 import ./pattern { Pattern }
 import ./plan { Choice, Plan }
 import ./review { Review }
@@ -81,16 +81,19 @@ fn candidates(matcher: Matcher, patterns: [Pattern], from: Address) -> List<Sugg
 }
 
 fn suggestion(likeness: Likeness, take pattern: Pattern?) -> Suggestion {
-  var score = match pattern {
+  score = match pattern {
     some(it) if it.keeps_name() => (likeness.score + 100) / 2
     // That its neighbors all went to one page says little about this one.
     some(_) => max(likeness.score, 45)
     none => likeness.score
   }
 
-  // However alike they look, "Report 2019" isn't "Report 2020".
-  if likeness.numbers_differ { score = score * 7 / 10 }
-  Suggestion { to: likeness.to, score, likeness, pattern }
+  Suggestion {
+    to: likeness.to,
+    score: discounted(score, likeness.numbers_differ),
+    likeness,
+    pattern,
+  }
 }
 
 // Whether the first suggestion is strong. Any other is weak.

@@ -110,7 +110,7 @@ fn drawn_list(edit rng: random.Rng, size: Size, ending: Str) -> Text {
   list
 }
 
-test "the best match, and whether it's strong, are as if every new page had been compared" {
+test "the suggestions, and whether one is strong, are as if every new page had been compared" {
   set_time_limit(120s)
   var rng = random.new(each(0..20))
   plan = plan_of(drawn_list(edit rng, 20, ".html"), drawn_list(edit rng, 150, ""))
@@ -120,7 +120,7 @@ test "the best match, and whether it's strong, are as if every new page had been
       .filter_map(to => suggestion(try matcher.compare(from, to), none))
       .sorted_by(it => -it.score)
     found = suggestions(matcher, [], from)
-    expect found[0].score == all[0].score
+    expect found[..3].map(it => it.to) == all[..3].map(it => it.to)
     expect is_strong(found) == is_strong(all)
   }
 }
