@@ -124,3 +124,17 @@ test "the suggestions, and whether one is strong, are as if every new page had b
     expect is_strong(found) == is_strong(all)
   }
 }
+
+test "a page for another year isn't a strong match, though only the addresses say so" {
+  (old_line, new_line) = each(
+    ("/2019/annual-report", "/2020/annual-report"),
+    ("/report-2019.html,Annual report", "/report-2020,Annual report"),
+  )
+  expect strong(plan_of(old_line, new_line)).is_empty()
+}
+
+test "numbers differ if they come in another order, or one is repeated" {
+  (old_title, new_title) =
+    each(("Season 1 episode 2", "Season 2 episode 1"), ("Release 1.1 notes", "Release 1 notes"))
+  expect strong(plan_of("/a,{old_title}", "/b,{new_title}")).is_empty()
+}
