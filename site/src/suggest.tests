@@ -138,3 +138,44 @@ test "numbers differ if they come in another order, or one is repeated" {
     each(("Season 1 episode 2", "Season 2 episode 1"), ("Release 1.1 notes", "Release 1 notes"))
   expect strong(plan_of("/a,{old_title}", "/b,{new_title}")).is_empty()
 }
+
+type YearPlace = folder | name | title | site_name
+
+// A list with an annual report, and another page to show what the site's name is.
+fn report_list(top: Str, year: Int, place: YearPlace) -> Text {
+  folder = if place == :folder { "{top}/{year}" } else { top }
+  name = if place == :name { "report-{year}" } else { "report" }
+  title = if place == :title { "Annual report {year}" } else { "Annual report" }
+  site = if place == :site_name { "Fair {year}" } else { "Fair" }
+  "{folder}/{name},{title} | {site}\n/,Home | {site}"
+}
+
+type Year = Int where 1950 <= it <= 2050
+
+test "wherever two pages give their years, a strong match needs the same one" (
+  old_year: Year,
+  new_year: Year,
+  old_place: YearPlace,
+  new_place: YearPlace,
+) {
+  old_list = report_list("/old", old_year, old_place)
+  expect strong(plan_of(old_list, report_list("/new", old_year, old_place))).size == 1
+  if new_year != old_year {
+    expect strong(plan_of(old_list, report_list("/new", new_year, new_place))).is_empty()
+  }
+}
+
+type Digit = Int where 1 <= it <= 2
+type Version = List<Digit> where it.size <= 3
+
+fn release_notes(address: Str, version: Version) -> Text {
+  "{address},Release notes {version.map(digit => "{digit}").join(".")}"
+}
+
+test "titles with the same words are a strong match just if their numbers read the same" (
+  old_version: Version,
+  new_version: Version,
+) {
+  plan = plan_of(release_notes("/a/notes", old_version), release_notes("/b/notes", new_version))
+  expect strong(plan).size == if old_version == new_version { 1 } else { 0 }
+}
