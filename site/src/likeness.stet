@@ -1,7 +1,7 @@
 // Measures how alike an old page and a new one are, by the words that they share.
 import ./address { Address }
 import ./plan { Pages }
-import ./words { Words, is_number, words_of }
+import ./words { Numbers, Words, words_of }
 
 pub type Percent = Int where 0 <= it <= 100
 
@@ -36,7 +36,7 @@ pub type Matcher {
 // A word is known by its position in the vocabulary. The fewer pages have it, the more it weighs.
 type Term { word: Size, weight: F64 }
 
-type Profile { title: List<Term>, name: List<Term>, path: List<Term>, numbers: List<Text> }
+type Profile { title: List<Term>, name: List<Term>, path: List<Term>, numbers: Numbers }
 
 pub fn Matcher.new(old_pages: Pages, new_pages: Pages) -> Matcher {
   claim every address, _ in result.new_profiles { new_pages.has(address) }
@@ -79,8 +79,7 @@ fn profiles(pages: Pages, words: [Words], vocabulary: Map<Text, F64>) -> Map<Add
       title: terms(page.title, vocabulary),
       name: terms(page.name, vocabulary),
       path: terms(page.path, vocabulary),
-      numbers: (if page.title.is_empty() { page.name } else { page.title }).filter(is_number)
-        .sorted(),
+      numbers: page.numbers,
     }
   }
 
@@ -140,7 +139,7 @@ fn closest_to(page: Profile, others: Map<Address, Profile>, index: Index) -> Lis
     has_titles = not page.title.is_empty() and index.title.weights[at] > 0.0
     alike = score_of(has_titles, titles[at], names[at], paths[at])
     if alike <= to_beat { continue }
-    score = discounted(alike, page.numbers != others.value_at(at).numbers)
+    score = discounted(alike, page.numbers.differ_from(others.value_at(at).numbers))
     if score <= to_beat { continue }
     best.insert(best.count(it => it.0 >= score), (score, at))
     best.truncate(kept_per_page)
@@ -159,7 +158,7 @@ fn compare(old_page: Profile, new_page: Profile, to: Address) -> Likeness {
     score: score_of(has_titles, title, name, overlap(old_page.path, new_page.path)),
     title: if has_titles { title } else { none },
     name,
-    numbers_differ: old_page.numbers != new_page.numbers,
+    numbers_differ: old_page.numbers.differ_from(new_page.numbers),
   }
 }
 

@@ -139,6 +139,11 @@ test "numbers differ if they come in another order, or one is repeated" {
   expect strong(plan_of("/a,{old_title}", "/b,{new_title}")).is_empty()
 }
 
+test "a post that loses its date, or gets another id, is still a strong match" {
+  new_line = each("/news/plans,Plans for 2020", "/news/482/plans,Plans for 2020")
+  expect strong(plan_of("/blog/2019/12/plans.html,Plans for 2020", new_line)).size == 1
+}
+
 type YearPlace = folder | name | title | site_name
 
 // A list with an annual report, and another page to show what the site's name is.

@@ -4,7 +4,17 @@ import ./address { Address }
 import ./plan { Pages }
 
 // `name` is from the last meaningful part of the address, and `path` is from all of it.
-pub data Words { title: List<Text>, name: List<Text>, path: List<Text> }
+pub data Words { title: List<Text>, name: List<Text>, path: List<Text>, numbers: Numbers }
+
+// `in_order` has those of the title, or of the name if there's no title. `years` may be from
+// anywhere in the path or the whole title.
+pub type Numbers { in_order: List<Text>, years: List<Text> }
+
+// A year that only one page gives makes no difference, since a move often drops a post's date.
+pub fn Numbers.differ_from(self, other: Numbers) -> Bool {
+  @in_order != other.in_order
+    or (@years.any(it => not other.years.has(it)) and other.years.any(it => not @years.has(it)))
+}
 
 const title_separators: List<Text> = [" - ", " – ", " — ", " · ", " :: ", " » "]
 const fillers: List<Text> = ["a", "an", "and", "the", "of", "to", "for", "our", "us", "s"]
@@ -18,12 +28,26 @@ pub fn words_of(pages: Pages) -> List<Words> {
   titles = distinctive(pages.map((_, page) => page.title))
   List.filled_by(pages.size, at => {
     address = pages.key_at(at)
+    (title, name) = (split_words(titles[at]), name_words(address))
+    numbers = Numbers {
+      in_order: (if title.is_empty() { name } else { title }).filter(is_number),
+      years: (address_words(address.path()) + split_words(pages.value_at(at).title)).filter(
+        is_year
+      ),
+    }
+
     path = address_words(address.encoded())
-    Words { title: split_words(titles[at]), name: name_words(address), path }
+    Words { title: once_each(title), name: once_each(name), path: once_each(path), numbers }
   })
 }
 
-pub fn is_number(word: Str) -> Bool { word.bytes.all(byte => byte.is_digit()) }
+fn once_each(words: [Text]) -> List<Text> { Set.of(words).keys() }
+
+fn is_number(word: Str) -> Bool { word.bytes.all(byte => byte.is_digit()) }
+
+fn is_year(word: Str) -> Bool {
+  word.size == 4 and word.parse_digits(10) is some(1900..=2099)
+}
 
 // Takes the site's name out of titles such as "Spades | Fernhill", and blanks the stock ones.
 fn distinctive(titles: [Text]) -> List<Text> {
@@ -67,7 +91,7 @@ fn address_words(encoded: Str) -> List<Text> {
   split_words(encoded.percent_decode() else encoded).filter(word => not address_fillers.has(word))
 }
 
-// Each word once, in lower case, and without its accents or a plural's "s".
+// Each word in lower case, and without its accents or a plural's "s".
 fn split_words(text: Str) -> List<Text> {
   var spaced = ""
   for char in text_search.fold(text).chars {
@@ -77,7 +101,7 @@ fn split_words(text: Str) -> List<Text> {
   var words = List<Text>()
   for word in spaced.words() {
     stem = if word.size > 3 { word.trim_suffix("s") } else { word }
-    if not fillers.has(stem) and not words.has(stem) { words.push(stem) }
+    if not fillers.has(stem) { words.push(stem) }
   }
 
   words
