@@ -66,3 +66,12 @@ test "a pattern is said to save nothing only if the list would be no shorter" (m
     if saved > 0 { set = tried }
   }
 }
+
+fn previewed_rows(pairs: [Text]) -> Int {
+  select(plan_of_pairs(pairs), Set()).reviews.sum(it => it.catches.size)
+}
+
+test "products that each get an id of their own don't each get a preview of all the others" {
+  pairs = List.filled_by(200, n => "/products/item{n}.html > /shop/{7000 + n}/item{n}")
+  expect previewed_rows(pairs) <= 20 * 200
+}
