@@ -75,3 +75,13 @@ test "products that each get an id of their own don't each get a preview of all 
   pairs = List.filled_by(200, n => "/products/item{n}.html > /shop/{7000 + n}/item{n}")
   expect previewed_rows(pairs) <= 20 * 200
 }
+
+test "whatever a move adds to each address, twice the pages make at most twice the previews" {
+  from = each("/NAME", "/blog/NAME.html", "/blog/ID/NAME", "/blog/KIND/NAME/")
+  to = each("/ID/NAME", "/news/KIND/ID/NAME", "/topicID/NAME", "/NAME/ID", "/news/NAME.pID")
+  pairs = List.filled_by(160, n => {
+    "{from} > {to}".replace("NAME", "post{n}").replace("ID", "{n}").replace("KIND", "kind{n % 2}")
+  })
+
+  expect 0 < previewed_rows(pairs) <= 2 * previewed_rows(pairs[..80])
+}
