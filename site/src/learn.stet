@@ -14,6 +14,10 @@ type Family { to: List<Piece>, members: List<Address> }
 // Apache and nginx can refer back to only nine parts of an address.
 const max_parts = 9
 
+// Where each new address has an id or a date of its own, every pair teaches another pattern for the
+// same old addresses. Previewing them all would take the square of the site's size.
+const max_patterns_per_shape = 20
+
 // Returns the narrowest patterns first, so that a wide one doesn't hide them.
 pub fn learn(plan: Plan) -> List<Learned> {
   var learned = List<Learned>()
@@ -27,7 +31,17 @@ pub fn learn(plan: Plan) -> List<Learned> {
   }
 
   learned.sort_by(it => (it.pattern.from.count(slot => slot is :wild(_)), -it.examples, it.id[..]))
-  learned
+  first_of_each_shape(learned)
+}
+
+fn first_of_each_shape(ranked: [Learned]) -> List<Learned> {
+  var kept = List<Learned>(), seen = Map<List<Slot>, Int>()
+  for it in ranked {
+    seen.increment(it.pattern.from)
+    if seen[it.pattern.from] <= max_patterns_per_shape { kept.push(it) }
+  }
+
+  kept
 }
 
 fn families(plan: Plan) -> Map<Text, Family> {

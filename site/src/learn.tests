@@ -51,3 +51,10 @@ test "no pattern has more wildcards than the nine that a server can refer to" {
   expect learned_from(["/1/2/3/4/5/6/7/8/fair > /news/fair"]).size == 1
   expect learned_from(["/1/2/3/4/5/6/7/8/9/fair > /news/fair"]).is_empty()
 }
+
+test "of many patterns for the same old addresses, those with the most pairs are kept" {
+  singles = List.filled_by(30, n => "/p/item{n} > /shop/{n}/item{n}")
+  learned = learned_from(singles + ["/p/a > /tools/a", "/p/b > /tools/b", "/q/c > /tools/c"])
+  expect learned.size == 21 and learned[0] == `/p/{name} → /tools/{name}`
+  expect learned.has(`/q/{name} → /tools/{name}`)
+}

@@ -83,5 +83,9 @@ test "whatever a move adds to each address, twice the pages make at most twice t
     "{from} > {to}".replace("NAME", "post{n}").replace("ID", "{n}").replace("KIND", "kind{n % 2}")
   })
 
-  expect 0 < previewed_rows(pairs) <= 2 * previewed_rows(pairs[..80])
+  rows = previewed_rows(pairs)
+  expect rows <= 2 * previewed_rows(pairs[..80])
+
+  // An id at the end becomes the page's name, and a renamed page teaches nothing.
+  expect (rows == 0) == (to == "/NAME/ID")
 }
