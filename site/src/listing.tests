@@ -57,3 +57,18 @@ test "no line but a header is dropped in silence" (lines: List<Text>) {
   listing = Listing.read("URL\n{text}")
   expect listing.pages.size + listing.repeats + listing.bad_lines.size == lines.size
 }
+
+test "a header says which of a line's addresses is the page's" {
+  expect rows("Referrer,Page path,Views\nhttps://search.example/,/a,40") == ["/a||40"]
+  expect rows("Title,URL\n/r/gardening tips,/tips") == ["/tips|/r/gardening tips|0"]
+}
+
+test "a column isn't taken for the title or the visits by a part of its name" {
+  expect rows("Hostname,Page path,Last visited,Views\nexample.com,/a,2026-01-02,40") == ["/a||40"]
+}
+
+test "a first line isn't a header just because its file is called links.html" {
+  text = "links.html,Links,3\n/a,Seeds,40"
+  expect rows(text) == ["/a|Seeds|40"]
+  expect Listing.read(text).bad_lines.map(line => line.number) == [1]
+}
