@@ -72,3 +72,46 @@ test "a first line isn't a header just because its file is called links.html" {
   expect rows(text) == ["/a|Seeds|40"]
   expect Listing.read(text).bad_lines.map(line => line.number) == [1]
 }
+
+// Other columns that crawlers and analytics reports have.
+table OtherColumn | heading: Str     | cell: Str {
+  row             | "#"              | "1"
+  referrer        | "Page referrer"  | "https://search.example/"
+  picture         | "Image URL"      | "/seeds.jpg"
+  canonical       | "Canonical link" | "/main"
+  redirect        | "Redirect URL"   | ""
+  folder          | "Folder"         | "/shop/"
+  host            | "Hostname"       | "example.com"
+  author          | "Author name"    | "Ann"
+  length          | "Title length"   | "5"
+  last_visit      | "Last visited"   | "2026-01-02"
+  duration        | "Visit duration" | "75"
+  average         | "Views per user" | "2"
+  reviews         | "Reviews"        | "3"
+  links           | "Inlinks"        | "8"
+}
+
+test "a report reads the same, whatever other columns it has and wherever they come" (
+  others: List<(OtherColumn, u8)>,
+  turn: u8,
+  naming: u8,
+) {
+  names = [
+    ["URL", "Title", "Visits"],
+    ["Page path", "Page title", "Pageviews"],
+    ["Address", "Name", "Sessions"],
+    ["Top pages", "Title 1", "Clicks"],
+  ][naming % 4]
+  var columns = List<(Text, Text)>()
+  for at in 0..3 {
+    turned = (at + turn) % 3
+    columns.push((names[turned], ["/a", "/dev/null", "40"][turned]))
+  }
+
+  for (other, place) in others {
+    columns.insert(place % (columns.size + 1), (other.heading, other.cell))
+  }
+
+  report = "{columns.map(it => it.0).join(",")}\n{columns.map(it => it.1).join(",")}"
+  expect rows(report) == ["/a|/dev/null|40"]
+}
