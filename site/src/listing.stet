@@ -21,12 +21,24 @@ pub data Listing {
   repeats: Int = 0,
 }
 
-// Where a header row says that the title and the visits are.
-type Header { size: Int, title: Int?, visits: Int? }
+// Where a header row says that the address, the title and the visits are.
+type Header { size: Int, address: Int?, title: Int?, visits: Int? }
 
 const address_words: List<Text> = ["url", "address", "path", "page", "link"]
 const title_words: List<Text> = ["title", "name"]
 const visit_words: List<Text> = ["visit", "views", "session", "clicks", "hits", "users"]
+
+// A column with one of these is about something else, as "Image URL" and "Last visited" are.
+const misleading_words: List<Text> = [
+  "referr", "image", "canonical", "redirect", "host", "author", "length", "visited", "duration",
+  "per user", "per session", "review",
+]
+
+// A line with "links.html" is a page that lacks its slash, and not a header.
+const file_endings: List<Text> = [".htm", ".php", ".asp", ".pdf"]
+
+// This many rows show which columns hold addresses.
+const sampled_rows = 50
 
 // Longer numbers are ids or timestamps. The limit also keeps every total well within an Int.
 const max_count_digits = 10
@@ -39,7 +51,8 @@ pub fn Listing.read(text: Str) -> Listing {
   lines = tidy.lines()
   first_row = lines.first_where(is_row) else return Listing {}
   separator = separator_of(lines)
-  header = read_header(cells_of(first_row, separator))
+  top_rows = lines.filter(is_row).first_items(sampled_rows).map(line => cells_of(line, separator))
+  header = read_header(top_rows[0], top_rows[1..])
   var listing = Listing {}
   for index, line in lines {
     if not is_row(line) or (header is not none and line == first_row) { continue }
@@ -58,7 +71,12 @@ pub fn Page.name(self) -> Text {
 }
 
 fn Listing.add_row(edit self, cells: [Text], header: Header?) {
-  at = find_address(cells) else fail Fault.no_address
+  at = match header {
+    some(columns) if cells.size == columns.size and columns.address is some(column) => column
+    else => find_address(cells) else fail Fault.no_address
+  }
+
+  if not looks_like_address(cells[at]) { fail Fault.no_address }
   if cells.size == 1 and cells[at].has(' ') { fail Fault.spaces }
   address = Address.read(cells[at]) else fail Fault.stray_percent
   if host_of(cells[at]) is some(host) {
@@ -88,9 +106,11 @@ fn find_address(cells: [Text]) -> Int? {
 
 fn looks_like_address(cell: Str) -> Bool { Address.read(cell.replace("%", "")) is not none }
 
-// Analytics reports begin with some lines of comments.
+// Analytics reports begin with some lines of comments. But "#" may also head a column of row
+// numbers.
 fn is_row(line: Str) -> Bool {
-  not line.trim_chars(ascii_set(" \t,;")).is_empty() and not line.starts_with("#")
+  is_comment = line.starts_with("#") and line.bytes is not ['#', ',' | ';' | '\t', ..]
+  not is_comment and not line.trim_chars(ascii_set("# \t,;")).is_empty()
 }
 
 // This goes by most of the lines, since any one address may have a semicolon of its own.
@@ -110,19 +130,35 @@ fn cells_of(line: Str, usual_separator: csv.Separator) -> List<Text> {
   cells.map(cell => Text(cell.trim()))
 }
 
-fn read_header(cells: [Text]) -> Header? {
-  if cells.any(looks_like_address) or find_column(cells, address_words) is none { return none }
-  title = find_column(cells, title_words)
-  Header { size: cells.size, title, visits: find_column(cells, visit_words) }
+fn read_header(cells: [Text], rows: [List<Text>]) -> Header? {
+  names = cells.map(cell => cell.lower_ascii())
+  if cells.any(looks_like_address) or not names.any(name => has_any(name, address_words)) {
+    return none
+  }
+
+  if names.any(name => has_any(name, file_endings)) { return none }
+  title = find_column(names, title_words)
+  with_addresses = List.filled_by(names.size, at => Int(at)).filter(at => {
+    2 * rows.count(row => row.get(at) is some(cell) and looks_like_address(cell)) > rows.size
+  })
+
+  address = with_addresses.min_by(at => {
+    (at == title or has_any(names[at], misleading_words), not has_any(names[at], address_words))
+  })
+
+  Header { size: names.size, address, title, visits: find_column(names, visit_words) }
 }
 
 fn find_column(names: [Text], words: [Text]) -> Int? {
   for word in words {
-    if names.find_where(name => name.lower_ascii().contains(word)) is some(at) { return at }
+    found = names.find_where(name => name.contains(word) and not has_any(name, misleading_words))
+    if found is not none { return found }
   }
 
   none
 }
+
+fn has_any(name: Str, words: [Text]) -> Bool { words.any(word => name.contains(word)) }
 
 fn Header.pick(self, cells: [Text]) -> (Text, Int) {
   (cell_at(cells, @title) else "", read_count(cell_at(cells, @visits) else "") else 0)
