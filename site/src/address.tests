@@ -110,3 +110,7 @@ test "so does every short path of dots and slashes" {
     }
   }
 }
+
+test "an address with a zero-width space doesn't look like the one without" {
+  expect Address.read("/about%E2%80%8B")?.readable() == "/about%E2%80%8B"
+}

@@ -115,3 +115,7 @@ test "a report reads the same, whatever other columns it has and wherever they c
   report = "{columns.map(it => it.0).join(",")}\n{columns.map(it => it.1).join(",")}"
   expect rows(report) == ["/a|/dev/null|40"]
 }
+
+test "a no-break space that was copied with an address isn't part of it" {
+  expect rows("/about\u{a0}\tAbout\t4") == ["/about|About|4"]
+}
