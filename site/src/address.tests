@@ -1,4 +1,5 @@
 import json
+import unicode
 import url
 
 fn tidied(written: Str) -> Text? { Address.read(written)?.encoded() }
@@ -113,4 +114,14 @@ test "so does every short path of dots and slashes" {
 
 test "an address with a zero-width space doesn't look like the one without" {
   expect Address.read("/about%E2%80%8B")?.readable() == "/about%E2%80%8B"
+}
+
+test "a person sees each character of an address, as itself if it shows and else as an escape" {
+  for code in 0x80..0x3200 {
+    char = Char.of(code) else panic("that isn't a character")
+    escaped = "{char}".bytes.map(byte => "%{byte.hex(2)}").join("").upper_ascii()
+    shows = unicode.category(char).label[0] is 'L' | 'M' | 'N' | 'P' | 'S'
+      and not unicode.is_default_ignorable(char)
+    expect Address.read("/é{escaped}")?.readable() == if shows { "/é{char}" } else { "/é{escaped}" }
+  }
 }

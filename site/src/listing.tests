@@ -119,3 +119,17 @@ test "a report reads the same, whatever other columns it has and wherever they c
 test "a no-break space that was copied with an address isn't part of it" {
   expect rows("/about\u{a0}\tAbout\t4") == ["/about|About|4"]
 }
+
+test "no kind of space or mark of direction around a cell changes how a line reads" {
+  pad = each(
+    " \u{a0}\u{2003}\u{2009}\u{202f}\u{3000}\u{200b}\u{2060}\u{feff}\u{200e}\u{200f}\u{202a}\u{202c}".chars.list()
+  )
+  separator = each("\t", ",", ";")
+  line = ["/café", "Café", "12"].map(cell => "{pad}{cell}{pad}").join(separator)
+  expect rows(line) == ["/caf%C3%A9|Café|12"]
+}
+
+test "an address keeps the invisible end of an emoji, or of a Persian word" {
+  expect rows("/\u{2764}\u{fe0f}\n/\u{647}\u{200c}")
+    == ["/%E2%9D%A4%EF%B8%8F||0", "/%D9%87%E2%80%8C||0"]
+}
