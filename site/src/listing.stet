@@ -1,5 +1,6 @@
 // Reads a list of pages, as it's pasted from a spreadsheet, a crawler or an analytics report.
 import csv
+import unicode
 import ./address { Address, host_of }
 
 pub data Page { address: Address, title: Text = "", visits: Int = 0 }
@@ -124,10 +125,19 @@ fn cells_of(line: Str, usual_separator: csv.Separator) -> List<Text> {
   separator: csv.Separator = if line.has('\t') { '\t' } else { usual_separator }
   leniency = csv.Leniency { quotes: :allow_stray, trim_around_quotes: true }
   cells = csv.rows(csv.repair(line, separator, leniency), separator).flatten() catch _ {
-    return line.split(separator).map(cell => Text(cell.trim()))
+    return line.split(separator).map(cell => unpadded(cell))
   }
 
-  cells.map(cell => Text(cell.trim()))
+  cells.map(cell => unpadded(cell))
+}
+
+// Text that's copied from a document often has unusual spaces, or marks of direction, around it.
+fn unpadded(cell: Str) -> Text {
+  unicode.trim_where(cell, char => {
+    char.is_space()
+      or char is '\u{200b}' | '\u{2060}' | '\u{feff}'
+      or char is '\u{200e}' | '\u{200f}' | '\u{202a}'..='\u{202e}'
+  })
 }
 
 fn read_header(cells: [Text], rows: [List<Text>]) -> Header? {

@@ -1,4 +1,6 @@
 // A character in an address may be plain or escaped, as in "~" and "%7e". This picks one for each.
+import unicode
+
 part proofs/spelling
 
 // A server may read these differently when they're escaped, so they keep the spelling they came in.
@@ -70,8 +72,8 @@ fn hex_digit(value: u8) -> Ascii {
   if value < 10 { '0' + value } else { 'A' + (value - 10) }
 }
 
-// Spells an address for a person, with "é" in place of "%C3%A9". Escapes of ASCII stay, so that
-// two different addresses never look the same.
+// Spells an address for a person, with "é" in place of "%C3%A9". ASCII and invisible characters
+// stay escaped, since they could make two different addresses look the same.
 pub fn unescape_letters(encoded: Str) -> Text {
   if not encoded.has('%') { return encoded }
   var bytes = List<u8>()
@@ -80,7 +82,17 @@ pub fn unescape_letters(encoded: Str) -> Text {
     if is_escaped and byte < 0x80 { bytes.extend(escape(byte)) } else { bytes.push(byte) }
   }
 
-  bytes.utf8() else encoded
+  letters = bytes.utf8() else return encoded
+  var shown = ""
+  for char in letters.chars {
+    if unicode.is_printable(char) and not unicode.is_default_ignorable(char) {
+      shown.push_char(char)
+    } else {
+      for byte in "{char}".bytes { shown.add(escape(byte)) }
+    }
+  }
+
+  shown
 }
 
 // Whether a text is in the one spelling: an escape has capitals, and isn't of a mark such as "~".
