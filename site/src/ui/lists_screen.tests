@@ -57,3 +57,29 @@ test "canceling an edit leaves the lists as they were" {
   tab.click("Edit the lists")
   expect tab.value("Old site's pages") == example.old_text
 }
+
+// The warnings about some lines that are pasted as the old list.
+fn warnings_for(text: Str) -> List<Text> {
+  tab = open_tab("/")
+  tab.type("Old site's pages", text)
+  tab.texts(css(".doubts li"))
+}
+
+test "an address isn't cut short at its comma in silence" {
+  expect warnings_for("/a\n/blog/one,two.html\n/b") == [
+    "Line 2 may have been cut in the wrong place. If its address or its visits have a comma or a semicolon, put them in quotes.",
+  ]
+}
+
+test "visits aren't lost in silence" {
+  expect warnings_for("/about.html, About Us, 1,320").size == 1
+  expect warnings_for("URL,Title,Visits\n/a,Seeds,1.2K")
+    == ["Line 2 has visits that aren't a whole number, so they count as 0."]
+}
+
+test "nor are the columns under a header in another language" {
+  expect warnings_for("URL;Titel;Besuche\n/a;Samen;40") == [
+    "Line 1 is a header with no column called “Title”, so no titles are read.",
+    "Line 1 is a header with no column called “Visits”, so no visits are read.",
+  ]
+}
