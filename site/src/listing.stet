@@ -14,11 +14,22 @@ pub table Fault | explanation: Str {
 
 pub data BadLine { key number: Size, text: Text, fault: Fault }
 
+// A line that's used, but perhaps not as it was meant.
+pub table Doubt | explanation: Str {
+  extra_cut     | "may have been cut in the wrong place. If its address or its visits have a comma or a semicolon, put them in quotes"
+  odd_visits    | "has visits that aren't a whole number, so they count as 0"
+  no_titles     | "is a header with no column called “Title”, so no titles are read"
+  no_visits     | "is a header with no column called “Visits”, so no visits are read"
+}
+
+pub data DoubtfulLine { number: Size, doubt: Doubt }
+
 // `repeats` counts the lines whose address was listed already. Their visits are added to it.
 pub data Listing {
   pages: Map<Address, Page> = Map(),
   host: Text? = none,
   bad_lines: List<BadLine> = [],
+  doubtful_lines: List<DoubtfulLine> = [],
   repeats: Int = 0,
 }
 
@@ -54,11 +65,25 @@ pub fn Listing.read(text: Str) -> Listing {
   separator = separator_of(lines)
   top_rows = lines.filter(is_row).first_items(sampled_rows).map(line => cells_of(line, separator))
   header = read_header(top_rows[0], top_rows[1..])
+  usual_cuts = usual_tight_cuts(lines.filter(is_row), separator)
   var listing = Listing {}
   for index, line in lines {
-    if not is_row(line) or (header is not none and line == first_row) { continue }
-    listing.add_row(cells_of(line, separator), header) catch fault {
-      listing.bad_lines.push(BadLine { number: index + 1, text: line, fault })
+    if not is_row(line) { continue }
+    (number, cells) = (index + 1, cells_of(line, separator))
+    if header is some(columns) and line == first_row {
+      for doubt in columns.doubts() { listing.doubt(number, doubt) }
+      continue
+    }
+
+    listing.add_row(cells, header) catch fault {
+      listing.bad_lines.push(BadLine { number, text: line, fault })
+      continue
+    }
+
+    if has_extra_cut(cuts_in(line, separator), usual_cuts) {
+      listing.doubt(number, :extra_cut)
+    } else if header is some(columns) and columns.misses_visits(cells) {
+      listing.doubt(number, :odd_visits)
     }
   }
 
@@ -69,6 +94,10 @@ pub fn Listing.visits(self) -> Int { @pages.map((_, page) => page.visits).sum() 
 
 pub fn Page.name(self) -> Text {
   if @title.is_empty() { @address.readable() } else { @title }
+}
+
+fn Listing.doubt(edit self, number: Size, doubt: Doubt) {
+  @doubtful_lines.push(DoubtfulLine { number, doubt })
 }
 
 fn Listing.add_row(edit self, cells: [Text], header: Header?) {
@@ -140,6 +169,35 @@ fn unpadded(cell: Str) -> Text {
   })
 }
 
+// A comma within an address or a number has no space after it.
+type Cut = tight | spaced
+
+// Each place where a line is cut at a comma or a semicolon.
+fn cuts_in(line: Str, separator: csv.Separator) -> List<Cut> {
+  if line.has('\t') { return [] }
+  var cuts = List<Cut>(), is_quoted = false
+  for at, byte in line.bytes {
+    if byte == '"' { is_quoted = not is_quoted }
+    if byte == separator and not is_quoted {
+      cuts.push(if line.bytes.get(at + 1) == ' ' { :spaced } else { :tight })
+    }
+  }
+
+  cuts
+}
+
+fn usual_tight_cuts(rows: [Str], separator: csv.Separator) -> Int {
+  counts = rows.map(line => cuts_in(line, separator).count(cut => cut == :tight)).sorted()
+  counts[(counts.size - 1) / 2]
+}
+
+// "/a,b" may be an address, or an address and a title. So this asks only if a line stands out from
+// the others, or puts a space after some of its own separators.
+fn has_extra_cut(cuts: [Cut], usual_cuts: Int) -> Bool {
+  is_spaced = cuts.first() == Cut.spaced or cuts.last() == Cut.spaced
+  cuts.count(cut => cut == :tight) > if is_spaced { 0 } else { usual_cuts }
+}
+
 fn read_header(cells: [Text], rows: [List<Text>]) -> Header? {
   names = cells.map(cell => cell.lower_ascii())
   if cells.any(looks_like_address) or not names.any(name => has_any(name, address_words)) {
@@ -172,6 +230,20 @@ fn has_any(name: Str, words: [Text]) -> Bool { words.any(word => name.contains(w
 
 fn Header.pick(self, cells: [Text]) -> (Text, Int) {
   (cell_at(cells, @title) else "", read_count(cell_at(cells, @visits) else "") else 0)
+}
+
+// A missing column matters only if there's another that may have been meant for it.
+fn Header.doubts(self) -> List<Doubt> {
+  var missing = List<Doubt>()
+  if @title is none { missing.push(:no_titles) }
+  if @visits is none { missing.push(:no_visits) }
+  columns_read = 3 - missing.size
+  if @size > columns_read { missing } else { [] }
+}
+
+fn Header.misses_visits(self, cells: [Text]) -> Bool {
+  cell = cell_at(cells, @visits) else return false
+  cells.size <= @size and cell.bytes.any(byte => byte.is_digit()) and read_count(cell) is none
 }
 
 fn cell_at(cells: [Text], column: Int?) -> Text? { try cells.get(try column) }

@@ -133,3 +133,16 @@ test "an address keeps the invisible end of an emoji, or of a Persian word" {
   expect rows("/\u{2764}\u{fe0f}\n/\u{647}\u{200c}")
     == ["/%E2%9D%A4%EF%B8%8F||0", "/%D9%87%E2%80%8C||0"]
 }
+
+test "however a list is laid out, a line is doubted just if it isn't read as it was meant" {
+  (separator, columns) =
+    each((",", 1), (",", 2), (",", 3), (", ", 2), (", ", 3), (";", 3), ("\t", 3))
+  header = each("", ["URL", "Title", "Visits"][..columns].join(separator))
+  address = each("/b", "/b,c.html", "/map?at=51.5,-0.1", "/b;v=2")
+  lines = [["/a", "Seeds", "7"], [address, "Pots", each("1320", "1,320")], ["/c", "Tools", "9"]]
+  listing = Listing.read("{header}\n{lines.map(it => it[..columns].join(separator)).join("\n")}")
+  page = listing.pages.value_at(1)
+  is_right = page.address.encoded() == address and (columns < 3 or page.visits == 1320)
+  expect listing.doubtful_lines.map(it => "{it.number}").join(" ")
+    == if is_right { "" } else { "3" }
+}

@@ -39,7 +39,7 @@ pub view ListsScreen(on.close) {
     <div class="fields">
       <ListField
         name="Old site"
-        columns="address, title, visits"
+        has_visits={true}
         text={edit @old_text}
         listing={@old_listing}
         sample={
@@ -48,7 +48,7 @@ pub view ListsScreen(on.close) {
       />
       <ListField
         name="New site"
-        columns="address, title"
+        has_visits={false}
         text={edit @new_text}
         listing={@new_listing}
         sample={"/our-story, About us\n/journal/dry-shade, Plants for dry shade"}
@@ -109,7 +109,10 @@ view Welcome(offers_example: Bool, on.example) {
   </header>
 }
 
-view ListField(name: Str, columns: Str, sample: Str, edit text: Text, listing: Listing) {
+view ListField(name: Str, has_visits: Bool, sample: Str, edit text: Text, listing: Listing) {
+  live columns = if has_visits { "address, title, visits" } else { "address, title" }
+  live doubtful =
+    listing.doubtful_lines.filter(it => has_visits or it.doubt is not :no_visits | :odd_visits)
   live marks =
     listing.bad_lines.map(it => code_view.Mark { line: it.number, start: 0, end: it.text.size })
 
@@ -130,7 +133,7 @@ view ListField(name: Str, columns: Str, sample: Str, edit text: Text, listing: L
   <uploads.DropZone class="field" on.files={open(value)}>
     <header class="row">
       <h2>{name}</h2>
-      <small class="muted">"A page on each line: {columns}"</small>
+      <small class="muted">"A page on each line: {@columns}"</small>
       <uploads.FileButton
         class="ghost small end"
         aria-label="Open a file for the {name.lower_ascii()}"
@@ -157,6 +160,14 @@ view ListField(name: Str, columns: Str, sample: Str, edit text: Text, listing: L
         <li class="danger">
           "{listing.bad_lines.size - max_faults_shown} more can't be used either."
         </li>
+      }
+    </ul>
+    <ul class="doubts">
+      for at, line in @doubtful.first_items(max_faults_shown) key at {
+        <li class="warning">"Line {line.number} {line.doubt.explanation}."</li>
+      }
+      if @doubtful.size > max_faults_shown {
+        <li class="warning">"{@doubtful.size - max_faults_shown} more may have been misread."</li>
       }
     </ul>
   </uploads.DropZone>

@@ -84,21 +84,10 @@ test "nor are the columns under a header in another language" {
   ]
 }
 
-test "however a list is laid out, a line is named just if it isn't read as it was meant" {
-  set_time_limit(120s)
-  (separator, columns) =
-    each((",", 1), (",", 2), (",", 3), (", ", 2), (", ", 3), (";", 3), ("\t", 3))
-  header = each("", ["URL", "Title", "Visits"][..columns].join(separator))
+test "there's no warning about quoted commas, a title's own, or a new list without visits" {
+  expect warnings_for("/a\n\"/blog/one,two.html\"\n/b").is_empty()
+  expect warnings_for("URL,Title,Visits\n/a,Seeds, bulbs,3\n/b,Pots,\"1,320\"").is_empty()
   tab = open_tab("/")
-  for address in ["/b", "/b,c.html", "/map?at=51.5,-0.1", "/b;v=2"] {
-    for visits in ["1320", "1,320"] {
-      rows = [["/a", "Seeds", "7"], [address, "Pots", visits], ["/c", "Tools", "9"]]
-      text = "{header}\n{rows.map(row => row[..columns].join(separator)).join("\n")}"
-      page = Listing.read(text).pages.value_at(1)
-      is_right = page.address.encoded() == address and (columns < 3 or page.visits == 1320)
-      tab.type("Old site's pages", text)
-      named = tab.texts(css(".doubts li")).map(warning => Text(warning.first_bytes(6)))
-      expect named.join("") == if is_right { "" } else { "Line 3" }
-    }
-  }
+  tab.type("New site's pages", "Address,Title,Status\n/a,Seeds,200")
+  expect tab.count(css(".doubts li")) == 0
 }
