@@ -77,6 +77,36 @@ test "a pair is set aside while its new page is off the list, and then comes bac
   }
 }
 
+test "a list that's been pasted outlasts a reload, before the other is there" {
+  tab = open_tab("/")
+  tab.type("Old site's pages", "/a,Seeds")
+  tab.reload()
+  expect tab.value("Old site's pages") == "/a,Seeds"
+}
+
+test "editing one list doesn't undo another tab's change to the other" {
+  (first, second) = (open_with(), open_tab("/"))
+  choose(first, "Edit the lists")
+  choose(second, "Edit the lists")
+  second.type("New site's pages", "/live")
+  second.click("Match the pages")
+  first.type("Old site's pages", "/gone")
+  first.click("Match the pages")
+  expect first.stored(:local, "lists")
+    == json.encode(Lists { old_text: "/gone", new_text: "/live" })
+}
+
+test "opening a project asks before it replaces what's been pasted" {
+  tab = open_tab("/")
+  tab.type("Old site's pages", "/mine")
+  open_file(tab, project_with("/a", "/b"))
+  tab.click("Cancel")
+  expect tab.value("Old site's pages") == "/mine"
+  open_file(tab, project_with("/a", "/b"))
+  tab.click("Replace")
+  expect tab.is_visible("Every old page is accounted for")
+}
+
 test "if the browser's storage is full, the page says so and the work can still be saved to a file" {
   tab = open_with()
   tab.set_storage_full(true)
