@@ -1,3 +1,4 @@
+import random
 import test_tabs { BrowserTab, css, open_tab }
 import ./tab_helpers { new_site, old_site, open_with, saved_choices, show }
 
@@ -94,6 +95,27 @@ test "editing one list doesn't undo another tab's change to the other" {
   first.click("Match the pages")
   expect first.stored(:local, "lists")
     == json.encode(Lists { old_text: "/gone", new_text: "/live" })
+}
+
+test "through any edits, saves and reloads in two tabs, each list is what was last typed" {
+  set_time_limit(120s)
+  var rng = random.new(each(0..3))
+  tabs = [open_with(old_text: "/old", new_text: "/new"), open_tab("/")]
+  fields = ["Old site's pages", "New site's pages"]
+  var typed: List<Text> = ["/old", "/new"]
+  for step in 0..12 {
+    tab = tabs[rng.below(2)]
+    if not tab.is_visible(fields[0]) { choose(tab, "Edit the lists") }
+    expect fields.map(field => tab.value(field)) == typed
+    list = rng.below(2)
+    typed[list] = "/{step}"
+    tab.type(fields[list], typed[list])
+    match rng.below(3) {
+      0 => tab.reload()
+      1 => tab.click("Match the pages")
+      else => {}
+    }
+  }
 }
 
 test "opening a project asks before it replaces what's been pasted" {
