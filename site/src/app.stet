@@ -21,7 +21,7 @@ import ./ui/work
 view Page() {
   var is_editing_lists = false
   var listener = shortcuts.Listener()
-  live is_working = work.has_lists and not @is_editing_lists
+  live is_working = work.has_lists and not work.has_draft and not @is_editing_lists
 
   fn press(key: KeyEvent) {
     if not @is_working { return }

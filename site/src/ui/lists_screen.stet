@@ -10,8 +10,8 @@ import ./work
 const max_faults_shown = 4
 
 pub view ListsScreen(on.close) {
-  var old_text = work.lists.old_text
-  var new_text = work.lists.new_text
+  live old_text = work.draft.old_text
+  live new_text = work.draft.new_text
   live old_listing = Listing.read(@old_text)
   live new_listing = Listing.read(@new_text)
   live is_ready = not @old_listing.pages.is_empty() and not @new_listing.pages.is_empty()
@@ -19,6 +19,11 @@ pub view ListsScreen(on.close) {
 
   fn use_lists(lists: Lists) {
     work.set_lists(lists)
+    on.close()
+  }
+
+  fn cancel() {
+    work.drop_draft()
     on.close()
   }
 
@@ -40,7 +45,8 @@ pub view ListsScreen(on.close) {
       <ListField
         name="Old site"
         has_visits={true}
-        text={edit @old_text}
+        saved_text={@old_text}
+        on.retype={work.set_draft(Lists { ..work.draft, old_text: value })}
         listing={@old_listing}
         sample={
           "/about-us.html, About Us, 1320\n/blog/2020/dry-shade.html, Plants for Dry Shade, 4480"
@@ -49,7 +55,8 @@ pub view ListsScreen(on.close) {
       <ListField
         name="New site"
         has_visits={false}
-        text={edit @new_text}
+        saved_text={@new_text}
+        on.retype={work.set_draft(Lists { ..work.draft, new_text: value })}
         listing={@new_listing}
         sample={"/our-story, About us\n/journal/dry-shade, Plants for dry shade"}
       />
@@ -74,7 +81,7 @@ pub view ListsScreen(on.close) {
         }
         <Icon name={icons.arrow_right}/>
       </button>
-      if work.has_lists { <button on.click={on.close()}>"Cancel"</button> }
+      if work.has_lists { <button on.click={cancel()}>"Cancel"</button> }
       <small class="muted">"Nothing is uploaded. Your work is saved in this browser."</small>
     </footer>
   </main>
@@ -109,12 +116,26 @@ view Welcome(offers_example: Bool, on.example) {
   </header>
 }
 
-view ListField(name: Str, has_visits: Bool, sample: Str, edit text: Text, listing: Listing) {
+view ListField(name: Str, has_visits: Bool, sample: Str, saved_text: Str, listing: Listing, on.retype: Text) {
+  var text = Text(saved_text)
   live columns = if has_visits { "address, title, visits" } else { "address, title" }
   live doubtful =
     listing.doubtful_lines.filter(it => has_visits or it.doubt is not :no_visits | :odd_visits)
   live marks =
     listing.bad_lines.map(it => code_view.Mark { line: it.number, start: 0, end: it.text.size })
+
+  // The field can edit only a var, so these two keep that in step with what's saved.
+  task save_text {
+    restart on @text
+
+    if @text != saved_text { on.retype(@text) }
+  }
+
+  task follow_saved_text {
+    restart on saved_text
+
+    @text = saved_text
+  }
 
   action open(files: List<File>) {
     restart if running

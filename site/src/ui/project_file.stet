@@ -12,13 +12,20 @@ pub fn save() {
   Files.download(File([text], "redirect-project.json"))
 }
 
-// It's offered only on the first screen, where there's no saved work for it to replace.
+// It's offered only on the first screen, where all that it can replace is what's been pasted.
 pub action open(files: List<File>) {
   restart if running
 
   file = files.first() else return
   if await Files.read_text(file) is some(text) and json.try_decode<Project>(text) is some(opened) {
-    work.replace_project(opened)
+    if work.draft == Lists {}
+        or await dialog.confirm(
+          "Replace what you've pasted?",
+          accept: "Replace",
+          is_destructive: true,
+        ) {
+      work.replace_project(opened)
+    }
   } else {
     toasts.show("That isn't a project file from this page.", kind: :error)
   }

@@ -139,3 +139,12 @@ test "if the browser's storage is full, the page says so and the work can still 
   choose(tab, "Save a project file")
   expect json.decode<Project>(tab.downloads()[0].text()).decisions.choices.size == 2
 }
+
+test "lists can be pasted and used though the browser's storage is full" {
+  tab = open_tab("/")
+  tab.set_storage_full(true)
+  tab.type("Old site's pages", "/a\n/b")
+  tab.type("New site's pages", "/c")
+  tab.click("Match the pages")
+  expect tab.count(css(".queue .title")) == 2 and tab.has_text(css("[role=alert]"), "save")
+}

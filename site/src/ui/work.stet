@@ -19,10 +19,15 @@ var history = History<Step>.new(max_steps: 100)
 live saved_lists = storage.slot("lists", Lists {}, on.outside_change: @history.clear())
 live saved_decisions = storage.slot("decisions", Decisions {}, on.outside_change: @history.clear())
 
+// An edit of the lists that she hasn't yet used or canceled. Tabs share it, so none has a stale copy.
+live saved_draft = storage.slot<Lists?>("draft", none)
+
 // The unmatched page that the editor has moved to. Without one, she's at the busiest.
 var cursor: Address? = none
 
 pub live lists = @saved_lists.value
+pub live has_draft = @saved_draft.value is not none
+pub live draft = @saved_draft.value else @lists
 pub live old_pages = Listing.read(@lists.old_text).pages
 pub live new_pages = Listing.read(@lists.new_text).pages
 pub live has_lists = not @old_pages.is_empty() and not @new_pages.is_empty()
@@ -46,7 +51,13 @@ pub fn suggestions_for(address: Address) -> List<suggest.Suggestion> {
   suggest.suggestions(@matcher, @trusted_patterns, address)
 }
 
+pub fn set_draft(edited: Lists) { @saved_draft.set(edited) }
+
+pub fn drop_draft() { @saved_draft.set(none) }
+
 pub fn set_lists(edited: Lists) {
+  // This comes first, to make room in the browser's storage.
+  drop_draft()
   @saved_lists.set(edited)
   @cursor = none
 }
