@@ -376,3 +376,12 @@ test "the servers tidy away all that the page does, and nothing else" (start: Sc
     expect_sent_in_any_spelling(rules, request, follow(rules, at(request)))
   }
 }
+
+test "a pattern doesn't divert a live page whose link escapes a plus or a hyphen" {
+  rules = rules_for(blog_plan(more_new: "/blog/c++.html\n/blog/still-here.html"))
+  expect_page_and_servers_send(rules, each("/blog/c%2B%2B.html", "/blog/still%2dhere.html"), none)
+}
+
+test "a pattern doesn't copy a name that a browser would take for two dots" {
+  expect_page_and_servers_send(rules_for(blog_plan()), "/blog/%2E%2E.html", none)
+}
