@@ -385,3 +385,13 @@ test "a pattern doesn't divert a live page whose link escapes a plus or a hyphen
 test "a pattern doesn't copy a name that a browser would take for two dots" {
   expect_page_and_servers_send(rules_for(blog_plan()), "/blog/%2E%2E.html", none)
 }
+
+test "no pattern diverts a live page, whichever character of its path a link escapes" {
+  char = Char(u8(each(0x20..0x7f)))
+  if char is '?' | '#' | '%' { return }  // A path can't hold these plainly.
+  rules = rules_for(blog_plan(more_new: "/blog/a{char}b.html\tLive"))
+  expect rules.last() is some(:pattern(_))
+  for spelling in Spelling.all {
+    expect_page_and_servers_send(rules, "/blog/a{spelled(char, spelling)}b.html", none)
+  }
+}

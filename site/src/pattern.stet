@@ -70,6 +70,9 @@ pub fn Wildcard.accepts(self, part: Str) -> Bool {
         or (self == :escaped_name and byte == '%')
     })
 
+  // A browser would resolve these as "." and "..", and so land somewhere that no proof follows.
+  claim if result { part != "/%2E" and part != "/%2E%2E" }
+
   part.size > 1 and part[0] == '/' and part.bytes[1..].all(byte => allows(self, byte))
 }
 
