@@ -5,7 +5,7 @@
 import ./address { tracking_names, tracking_prefix }
 import ./pattern { Pattern, Wildcard, fixed_texts_are_harmless }
 import ./rules { Rule }
-import ./spelling { escape, is_harmless, kept_as_written, written_bytes, written_plainly }
+import ./spelling { escape, is_harmless, kept_as_written, needs_no_escape, written_bytes, written_plainly }
 
 part proofs/expression
 
@@ -102,15 +102,22 @@ table capture(wildcard: Wildcard) -> Str {
 }
 
 // The wildcard takes the characters that an address escapes, but a request may spell them plainly.
-// It refuses the punctuation that an address writes plainly, but a request may escape some of that.
+// It refuses the punctuation that an address writes plainly, and any escape that isn't needed.
 const escaped_name_capture: Text = {
   ascii = List.filled_by(0x80, code => u8(code))
   refused = ascii
     .filter(byte => kept_as_written.has(byte) or written_plainly.has(byte))
     .map(byte => "{Char(byte)}")
     .filter(char => not Wildcard.escaped_name.accepts("/{char}"))
-  refused_escapes = ascii.filter(byte => written_plainly.has(byte)).map(escape)
-  "(?![^/.?]*(?i:{refused_escapes.join("|")}))([^{refused.join("")}]+)"
+  never_escaped = ascii.filter(byte => written_plainly.has(byte) or needs_no_escape(byte))
+  "(?![^/.?]*{any_escape_of(never_escaped)})([^{refused.join("")}]+)"
+}
+
+// Escapes that begin alike share a choice, as in "%2[1A]".
+fn any_escape_of(bytes: [u8]) -> Text {
+  var last_digits = Map<Text, Text>()
+  for escaped in bytes.map(escape) { last_digits.get_or_insert(escaped[..2], "").add(escaped[2..]) }
+  "(?i:{last_digits.map((start, digits) => "{start}[{digits}]").join("|")})"
 }
 
 // Matches a text however it's spelled, so "~" also matches "%7e", and "%C3%A9" also matches "é".

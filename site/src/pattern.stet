@@ -1,7 +1,7 @@
 // Patterns such as /news/{number}/{name}.html → /journal/{name}, and sets of them that can't loop.
 import ./address { Address }
 import ./path { are_parts, is_part }
-import ./spelling { is_harmless, unescape_letters }
+import ./spelling { has_needless_escape, is_harmless, unescape_letters }
 
 // From the narrowest to the widest. None takes a slash or a dot, so each stands for just one part
 // of an address. An `escaped_name` may have whatever an address escapes, such as "é" or "'".
@@ -64,16 +64,22 @@ table allows(wildcard: Wildcard, byte: u8) -> Bool {
 
 pub fn Wildcard.accepts(self, part: Str) -> Bool {
   claim result
-    == (part.size > 1 and part[0] == '/' and every byte in part.bytes[1..] {
-      byte.is_digit()
-        or (self != :number and byte is 'a'..='z' | 'A'..='Z' | '-' | '_')
-        or (self == :escaped_name and byte == '%')
-    })
+    == (part.size > 1
+      and part[0] == '/'
+      and not has_needless_escape(part)
+      and every byte in part.bytes[1..] {
+        byte.is_digit()
+          or (self != :number and byte is 'a'..='z' | 'A'..='Z' | '-' | '_')
+          or (self == :escaped_name and byte == '%')
+      })
 
   // A browser would resolve these as "." and "..", and so land somewhere that no proof follows.
   claim if result { part != "/%2E" and part != "/%2E%2E" }
 
-  part.size > 1 and part[0] == '/' and part.bytes[1..].all(byte => allows(self, byte))
+  part.size > 1
+    and part[0] == '/'
+    and part.bytes[1..].all(byte => allows(self, byte))
+    and not has_needless_escape(part)
 }
 
 fn Slot.accepts(self, part: Str) -> Bool {

@@ -137,22 +137,24 @@ fn fits(atom: [u8], byte: u8, ignores_case: Bool) -> Bool {
     ['\\', 'w'] => byte is 'a'..='z' | 'A'..='Z' | '0'..='9' | '_'
     ['\\', 'x', ..] => atom[2..].utf8_lossy().parse_digits(16) == Int(byte)
     ['\\', escaped] => byte == escaped
-    ['[', '^', ..] => not is_in_class(atom[2..atom.size - 1], byte)
-    ['[', ..] => is_in_class(atom[1..atom.size - 1], byte)
+    ['[', '^', ..] => not is_in_class(atom[2..atom.size - 1], byte, ignores_case)
+    ['[', ..] => is_in_class(atom[1..atom.size - 1], byte, ignores_case)
     ['*' | '?' | '+' | ')' | '^' | '{'] => panic("an operator wasn't escaped")
     else => atom[0] == byte or (ignores_case and atom.equals_no_case_ascii([byte]))
   }
 }
 
-fn is_in_class(members: [u8], byte: u8) -> Bool {
+fn is_in_class(members: [u8], byte: u8, ignores_case: Bool) -> Bool {
   match members {
     [] => false
     ['\\', ..] => {
       size = atom_size(members)
-      fits(members[..size], byte, false) or is_in_class(members[size..], byte)
+      fits(members[..size], byte, false) or is_in_class(members[size..], byte, ignores_case)
     }
     [_, '-', _, ..] => panic("ranges aren't modeled")
-    [first, ..] => first == byte or is_in_class(members[1..], byte)
+    [first, ..] => first == byte
+      or (ignores_case and members[..1].equals_no_case_ascii([byte]))
+      or is_in_class(members[1..], byte, ignores_case)
   }
 }
 
@@ -163,6 +165,7 @@ test "expressions nest, repeat, look ahead and backtrack" {
   expect search(`^(a|ab)(?i:C)`, "abc")?.join(" ") == "ab"
   expect search(`^(?!\w*1)([\w-]+)`, "a-1")?.join(" ") == "a-1"
   expect search(`^(?!\w*1)([\w-]+)`, "a1") is none
+  expect search(`^(?i:%2[1A])`, "%2a") is not none and search(`^%2[1A]`, "%2a") is none
   expect search(`^a?$`, "aa") is none
   expect search(`^(?:)*a`, "a") is not none
 }

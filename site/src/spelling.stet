@@ -12,6 +12,25 @@ pub const kept_as_written = ascii_set_where(c => {
 // rest are escaped, which keeps quotes, spaces and dollar signs out of a server's configuration.
 pub const written_plainly = ascii_set("~,:@!()*")
 
+// A path can hold these plainly. A server decodes their escapes, so "/a%2Db" may be a link to the
+// live page "/a-b".
+pub fn needs_no_escape(byte: u8) -> Bool { kept_as_written.has(byte) and byte is not '?' | '#' | '%' }
+
+pub fn has_needless_escape(path: [u8]) -> Bool {
+  claim result == any at in 0..path.size {
+    escape_at(path, at) is some(byte) and is_significant(byte) and byte is not '?' | '#' | '%'
+  }
+
+  for at in 0..path.size {
+    if path[at] != '%' { continue }
+    high = path.get(at + 1)?.to_digit(16) else continue
+    low = path.get(at + 2)?.to_digit(16) else continue
+    if needs_no_escape(u8(16 * high + low)) { return true }
+  }
+
+  false
+}
+
 pub fn respell(text: Str) -> Text? {
   claim (result is not none) == has_whole_escapes(text)
   claim if result is some(spelled) { spelled == respelled(text) }
