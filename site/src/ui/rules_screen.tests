@@ -154,3 +154,10 @@ test "no character in a tag changes the answer for an address" {
       == "Rule 2 forwards it to /news/beans, which is on the new site."
   }
 }
+
+test "a link can be tried even if the rest of its query has a stray percent sign" {
+  tab = with_three_posts_confirmed()
+  request = "/blog/beans.html?offer=50%"
+  expect ask_nginx(download_both(tab)[1], request) == "/news/beans"
+  expect answer_to(tab, request) == "Rule 2 forwards it to /news/beans, which is on the new site."
+}
