@@ -395,3 +395,9 @@ test "no pattern diverts a live page, whichever character of its path a link esc
     expect_page_and_servers_send(rules, "/blog/a{spelled(char, spelling)}b.html", none)
   }
 }
+
+test "a query that isn't listed goes where its path does, whatever character it has" {
+  char = Char(u8(each(0x21..0x7f)))
+  request = each("/advice.php?x{char}", "/advice.php?id=4&x={char}z")
+  expect_page_and_servers_send(advice_rules(), request, at("/guides"))
+}
