@@ -67,7 +67,10 @@ pub fn Address.of_request(written: Str) -> Address? {
   (path, some(query)) = written.trim().cut('#').0.cut('?') else return Address.read(written)
 
   // A space that came before a tag is escaped, so that `read` doesn't trim it.
-  Address.read("{path}?{without_tracking(query).replace(" ", "%20")}")
+  asked = Address.read("{path}?{without_tracking(query).replace(" ", "%20")}")
+
+  // A query that can't be read isn't on either list, so it goes where its path does.
+  if asked is none { Address.read("{path}?") } else { asked }
 }
 
 // A parameter is a tracking tag if its name has this prefix, or is one of these names.
