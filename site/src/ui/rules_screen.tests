@@ -161,3 +161,17 @@ test "a link can be tried even if the rest of its query has a stray percent sign
   expect ask_nginx(download_both(tab)[1], request) == "/news/beans"
   expect answer_to(tab, request) == "Rule 2 forwards it to /news/beans, which is on the new site."
 }
+
+fn with_one_pair_confirmed(from: Str, to: Str) -> BrowserTab {
+  tab = open_with("{from},Seeds", "{to},Seeds")
+  tab.press("1")
+  show(tab, "Rules")
+  tab
+}
+
+test "there's a warning if a rule is too long for nginx" {
+  tab = with_one_pair_confirmed("/{"ก".repeat(160)}", "/seeds")
+  expect tab.count(css(".too-long")) == 0
+  tab.click("nginx")
+  expect tab.has_text(css(".too-long"), "Rule 1 may be too long for nginx")
+}
