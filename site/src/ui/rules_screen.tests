@@ -175,3 +175,21 @@ test "there's a warning if a rule is too long for nginx" {
   tab.click("nginx")
   expect tab.has_text(css(".too-long"), "Rule 1 may be too long for nginx")
 }
+
+test "a download has a warning just if one of its lines is over its server's limit" {
+  set_time_limit(120s)
+  count = each(1, 3, 6)
+  (from, to) = each(
+    (Text("/{"я".repeat(80 * count)}"), Text("/new")),
+    (Text("/old?a{"&a".repeat(20 * count)}"), Text("/new")),
+    (Text("/old"), Text("/{"a".repeat(1600 * count)}")),
+  )
+  tab = with_one_pair_confirmed(from, to)
+  for index, (server, limit) in [("Apache", 8190), ("nginx", 4095)] {
+    tab.click(server)
+    tab.click("Download")
+    is_over = tab.downloads()[index].text().lines().any(line => line.size > limit)
+    expect is_over == (1600 * count > limit)
+    expect tab.count(css(".too-long")) == if is_over { 1 } else { 0 }
+  }
+}
