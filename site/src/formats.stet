@@ -17,6 +17,19 @@ pub fn Format.write(self, rules: [Rule]) -> Text {
   }
 }
 
+// The number of the first rule that may be too long for its server to read.
+pub fn Format.first_overlong(self, rules: [Rule]) -> Int? {
+  limit = try max_line_size(self)
+  1 + (try rules.find_where(rule => @write([rule]).lines().any(line => line.size > limit)))
+}
+
+// Apache's limit is for a line of .htaccess. nginx's is for each parameter, so this errs early.
+table max_line_size(format: Format) -> Int? {
+  :apache => 8190
+  :nginx => 4095
+  :spreadsheet => none
+}
+
 fn apache(rules: [Rule]) -> Text {
   var text = "# Put this at the top of the .htaccess file in the site's top folder.\n"
   text.add("# The first rule that matches decides, so keep them in this order.\nRewriteEngine On\n")

@@ -144,6 +144,11 @@ view Export() {
         <Icon name={icons.download}/>"Download"
       </button>
     </div>
+    if @format.first_overlong(work.rules) is some(number) {
+      <p class="alert danger too-long">
+        "Rule {number} may be too long for {@format.label}, which would then refuse the whole file. Take its address off the lists, and write its rule by hand."
+      </p>
+    }
     <code_view.Code
       text={@text}
       title={@format.file_name}
