@@ -1,4 +1,4 @@
-import test_tabs { css }
+import test_tabs { css, wait }
 import ./tab_helpers { open_with, show }
 
 test "the map draws each section's visits to scale" with test_tabs {
@@ -12,4 +12,16 @@ test "the map draws each section's visits to scale" with test_tabs {
   expect tab.attribute(css("path.is-unmatched"), "d")
     == "M210 211.0 C550 211.0 550 335.0 890 335.0 V375.0 C550 375.0 550 251.0 210 251.0 Z"
   expect tab.attribute(css("path.is-forwarded"), "data-tip") == "/blog → /news: 200"
+}
+
+test "the Tab key shows each ribbon's figure, as the mouse does" with test_tabs {
+  tab = open_with()
+  tab.press("1")
+  show(tab, "Map")
+  tab.focus(css("[role=tabpanel]"))
+  for figure in ["/blog → /news: 50,000", "/blog → Unmatched: 4,320"] {
+    tab.press("tab")
+    wait(1s)
+    expect tab.is_visible(figure)
+  }
 }
