@@ -49,3 +49,12 @@ test "clicking and typing at random breaks nothing" {
   tab.press("1")
   tab.run_random_steps(80)
 }
+
+test "the keyboard can reach everything that has a tooltip, on every screen" {
+  tab = open_with()
+  tab.press("1")
+  for screen in Screen.all {
+    show(tab, screen.label)
+    expect tab.count(css("[data-tip]:not(button, a, [tabindex='0'])")) == 0
+  }
+}
