@@ -20,7 +20,7 @@ pub view MapScreen() {
     </div>
     <svg
       viewBox="0 0 1100 {@drawn.height}"
-      role="img"
+      role="group"
       aria-label="The old site's sections, joined to the new site's. All pages lists the same."
     >
       for at, ribbon in @drawn.ribbons key at { <RibbonShape ribbon={ribbon}/> }
@@ -45,10 +45,15 @@ pub view MapScreen() {
 }
 
 view RibbonShape(ribbon: Ribbon) {
+  live figure = "{ribbon.route.from} → {ribbon.route.to}: {ribbon.amount.with_commas()}"
+
   <path
     class="is-{ribbon.route.status.name}"
     d={outline(ribbon)}
-    data-tip="{ribbon.route.from} → {ribbon.route.to}: {ribbon.amount.with_commas()}"
+    role="img"
+    tabindex="0"
+    aria-label={@figure}
+    data-tip={@figure}
   />
 }
 
