@@ -2,11 +2,17 @@
 
 A web page that pairs the pages of an old website with those of its replacement, and condenses the confirmed pairs into a short list of forwarding rules. It has no server, and saves your work in the browser. It's written in Stet, whose pages are experimental.
 
+## Open questions
+
+- **Should a pattern forward addresses that are on neither list?** It does, which catches forgotten links. But `/about.php → /about` and `/contact.php → /contact` are then enough to divert an unlisted `/wp-login.php`. The alternative is to use a pattern only once the editor switches it on.
+- **Are `/my%2Dpage` and `/my-page` one address?** Here they're two, as are `/c%2B%2B` and `/c++`, so only the listed spelling is forwarded. Taking them as one would make each rule several times longer.
+- **Should these be strong matches?** They are, if there's no better page: `/docs/v1/install` and `/docs/v2/install`, `/tutorials/php` and `/tutorials/html` without titles, and "C++ course" and "C# course". Counting every number and symbol would leave more good pairs to be confirmed by hand.
+
 ## Using it
 
-1. **Paste both lists**, with an address, a title and visits on each line, or try the example. Tabs, commas and semicolons all work, and a header row picks those columns out of a wider report. Use tabs or quotes if your addresses have commas.
+1. **Paste both lists**, with an address, a title and visits on each line, or try the example. Tabs, commas and semicolons all work, and a header row picks those columns out of a wider report. Use tabs or quotes if your addresses have commas or semicolons. The page warns of a line that may have been misread, but can't tell if most lines are cut in the same wrong way. What you type is saved as a draft, which every tab shows until you use it or cancel.
 2. **Match** works down from the busiest unmatched page. Confirm a suggestion (keys 1 to 3), search for another page, skip it (J) or retire it (R). Every decision can be undone.
-3. **Patterns** has what it has learned from your pairs, such as `/blog/{number}/{name}.html → /journal/{name}`, and every listed page that each would catch. A pattern goes into the rules once it makes them shorter, unless you switch it off.
+3. **Patterns** has what it has learned from your pairs, such as `/blog/{number}/{name}.html → /journal/{name}`, and every listed page that each would catch. A pattern goes into the rules once it makes them shorter, unless you switch it off. Of patterns for the very same old addresses, only the 20 with the most pairs are learned.
 4. **All pages** and **Map** show what became of each page and each section.
 5. **Rules** has the ordered rules and their exceptions. Try an address on them, and download them for Apache 2.4, nginx or a spreadsheet.
 
@@ -23,7 +29,7 @@ These are **proved** of the ordered list of rules, for any two lists, any decisi
 - No rule for one page is needless. Take any of them out, and a listed page goes wrong.
 - Without patterns, there's at most one rule for each confirmed pair or listed address with a query. Each pattern in use takes at least one rule off that list. It may still not be the shortest possible, as when a wide pattern could do a narrow one's work.
 
-The proofs take `follow`, in the same file, as what a server does: the first rule that catches an address decides. That the exported files agree with `follow`, however a request is spelled or tagged, is only tested. The count of hops leaves out one oddity: a pattern may copy the name `%2E%2E` or `%2E` from an unlisted address, and a browser resolves that as `..` or `.`.
+The proofs take `follow`, in the same file, as what a server does: the first rule that catches an address decides. That the exported files agree with `follow`, however a request is spelled or tagged, is only tested.
 
 ### Addresses
 
@@ -35,13 +41,14 @@ These are **proved**:
 - An address that was read comes back the same from its text, which is what a project saves.
 - No rule's expression or target has a double quote, a space or a line break. In an nginx target, a dollar sign is always followed by a digit, so it names no variable.
 
-Taking the host off a whole URL, where `..` and `//` lead, how "Try an address" drops tags, and finding a line's columns are only tested.
+Taking the host off a whole URL, where `..` and `//` lead, how "Try an address" drops tags, finding a line's columns, and the warnings about a list are only tested.
 
 ### Patterns
 
 These are **proved**:
 
 - A pattern catches just the addresses of its shape. It makes exactly its fixed and copied parts, in order, with no query.
+- A wildcard takes no name with an escaped ASCII letter, digit or `- _ . / & = + ;`. So it can't copy `%2E%2E`, which a browser resolves as `..`.
 - A preview has every listed page that the pattern catches, once, and no other, each with the address that it would get and the right outcome. Every learned pattern that catches two listed pages has one.
 - The rules have just the patterns that are marked as in use, and none that's switched off.
 - A preview's counts of pairs and exceptions give exactly what the pattern would save, after the patterns before it. If that's anything, it's used, unless it's switched off or judged to risk a loop.
@@ -59,7 +66,7 @@ These are **proved**:
 - Confirming in bulk gives each of its pages that has a strong match that partner, and changes no other decision. It judges each match itself, so a weak one stays unmatched whichever pages a button passes it.
 - The suggestions have each of the closest pages that were found, unless its words score under 30, and no page twice.
 
-Finding the closest pages and scoring their words are only tested.
+Scoring the words, comparing the numbers, and that the closest pages are the best of the whole new list, are only tested. Two pages' numbers differ unless their titles, or else their names, have the same ones in the same order. They also differ if each page has a year that the other lacks, anywhere in its path or title.
 
 ### The rest
 
@@ -80,8 +87,11 @@ No proof rules out a panic. Indexes and sums that the compiler can't prove safe 
 - A tracking tag is `fbclid`, `gclid`, `msclkid`, `mc_cid`, `mc_eid` or any parameter whose name starts with `utm_`, in lower case. Tags are dropped from the lists, and make no difference to where a request goes, wherever they come in its query, however many there are, and with or without a value.
 - The rest of a listed query is matched exactly and in order. So `/shop.php?cat=2&id=5` matches `/shop.php?cat=2&utm_source=x&id=5`, but not `/shop.php?id=5&cat=2`. A request whose query isn't listed goes where its path alone would.
 - A visitor's query isn't passed on, since it could set off a second rule.
-- Every forward is permanent (301). A retired page gets the server's usual "not found".
-- With 5,000 pages on each side, a decision took 0.2 to 0.4 seconds in Chromium. A much larger site will be slow, and may not fit the browser's storage, in which case the page says so.
+- A listed query can't have a stray `%`. If you list `?off=50%25`, a link that says `?off=50%` goes where its path does.
+- Every forward is permanent (301). A retired page gets whatever the server gives it, which is usually "not found".
+- A very long address, such as one of 150 Thai letters, makes a rule that's too long for a server. The page warns you beside the download.
+- With 5,000 pages on each side, opening the lists took about 2 seconds in Chromium, which grows with the square of their size. A decision took 0.2 to 0.4 seconds, or about 1 if every page has a folder of its own. A much larger site will be slow, and may not fit the browser's storage, in which case the page says so.
+- A browser that's killed can lose the last minute of work.
 
 ## The code
 
