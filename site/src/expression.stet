@@ -5,7 +5,9 @@
 import ./address { tracking_names, tracking_prefix }
 import ./pattern { Pattern, Wildcard, fixed_texts_are_harmless }
 import ./rules { Rule }
-import ./spelling { escape, is_harmless, kept_as_written, needs_no_escape, written_bytes, written_plainly }
+import ./spelling {
+  escape, is_harmless, kept_as_written, needs_no_escape, written_bytes, written_plainly,
+}
 
 part proofs/expression
 
@@ -116,7 +118,10 @@ const escaped_name_capture: Text = {
 // Escapes that begin alike share a choice, as in "%2[1A]".
 fn any_escape_of(bytes: [u8]) -> Text {
   var last_digits = Map<Text, Text>()
-  for escaped in bytes.map(escape) { last_digits.get_or_insert(escaped[..2], "").add(escaped[2..]) }
+  for escaped in bytes.map(escape) {
+    last_digits.get_or_insert(escaped[..2], "").add(escaped[2..])
+  }
+
   "(?i:{last_digits.map((start, digits) => "{start}[{digits}]").join("|")})"
 }
 

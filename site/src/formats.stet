@@ -25,8 +25,8 @@ pub fn Format.first_overlong(self, rules: [Rule]) -> Int? {
 
 // Apache's limit is for a line of .htaccess. nginx's is for each parameter, so this errs early.
 table max_line_size(format: Format) -> Int? {
-  :apache => 8190
-  :nginx => 4095
+  :apache      => 8190
+  :nginx       => 4095
   :spreadsheet => none
 }
 

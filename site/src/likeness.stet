@@ -116,7 +116,7 @@ fn PartIndex.new(pages: [List<Term>], word_count: Size) -> PartIndex {
   PartIndex { pages_by_word, weights: pages.map(page => weight_of(page)) }
 }
 
-// The `overlap` of these words with each new page's. It visits only the pages that share one.
+// The `overlap` of these words with each new page's, which is far quicker than one at a time.
 fn PartIndex.overlaps(self, words: [Term]) -> List<Percent> {
   var shared = List.filled(@weights.size, 0.0)
   for term in words {

@@ -61,11 +61,12 @@ pub fn Listing.read(text: Str) -> Listing {
 
   tidy = text.trim_prefix("\u{feff}").replace("\r\n", "\n").replace("\r", "\n")
   lines = tidy.lines()
-  first_row = lines.first_where(is_row) else return Listing {}
+  row_lines = lines.filter(is_row)
+  first_row = row_lines.first() else return Listing {}
   separator = separator_of(lines)
-  top_rows = lines.filter(is_row).first_items(sampled_rows).map(line => cells_of(line, separator))
+  top_rows = row_lines.first_items(sampled_rows).map(line => cells_of(line, separator))
   header = read_header(top_rows[0], top_rows[1..])
-  usual_cuts = usual_tight_cuts(lines.filter(is_row), separator)
+  usual_cuts = usual_tight_cuts(row_lines, separator)
   var listing = Listing {}
   for index, line in lines {
     if not is_row(line) { continue }

@@ -14,7 +14,9 @@ pub const written_plainly = ascii_set("~,:@!()*")
 
 // A path can hold these plainly. A server decodes their escapes, so "/a%2Db" may be a link to the
 // live page "/a-b".
-pub fn needs_no_escape(byte: u8) -> Bool { kept_as_written.has(byte) and byte is not '?' | '#' | '%' }
+pub fn needs_no_escape(byte: u8) -> Bool {
+  kept_as_written.has(byte) and byte is not '?' | '#' | '%'
+}
 
 pub fn has_needless_escape(path: [u8]) -> Bool {
   claim result == any at in 0..path.size {

@@ -29,11 +29,10 @@ pub fn words_of(pages: Pages) -> List<Words> {
   List.filled_by(pages.size, at => {
     address = pages.key_at(at)
     (title, name) = (split_words(titles[at]), name_words(address))
+    everything = address_words(address.path()) + split_words(pages.value_at(at).title)
     numbers = Numbers {
       in_order: (if title.is_empty() { name } else { title }).filter(is_number),
-      years: (address_words(address.path()) + split_words(pages.value_at(at).title)).filter(
-        is_year
-      ),
+      years: everything.filter(is_year),
     }
 
     path = address_words(address.encoded())

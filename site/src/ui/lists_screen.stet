@@ -116,7 +116,14 @@ view Welcome(offers_example: Bool, on.example) {
   </header>
 }
 
-view ListField(name: Str, has_visits: Bool, sample: Str, saved_text: Str, listing: Listing, on.retype: Text) {
+view ListField(
+  name: Str,
+  has_visits: Bool,
+  sample: Str,
+  saved_text: Str,
+  listing: Listing,
+  on.retype: Text,
+) {
   var text = Text(saved_text)
   live columns = if has_visits { "address, title, visits" } else { "address, title" }
   live doubtful =

@@ -19,7 +19,8 @@ var history = History<Step>.new(max_steps: 100)
 live saved_lists = storage.slot("lists", Lists {}, on.outside_change: @history.clear())
 live saved_decisions = storage.slot("decisions", Decisions {}, on.outside_change: @history.clear())
 
-// An edit of the lists that she hasn't yet used or canceled. Tabs share it, so none has a stale copy.
+// An edit of the lists that she hasn't yet used or canceled. Tabs share it, so none has a stale
+// copy.
 live saved_draft = storage.slot<Lists?>("draft", none)
 
 // The unmatched page that the editor has moved to. Without one, she's at the busiest.
