@@ -12,7 +12,9 @@ fn with_three_posts_confirmed() -> BrowserTab {
 }
 
 fn answer_to(tab: BrowserTab, typed: Str) -> Text {
-  tab.type("Try an address", typed)
+  // Pasting is far quicker than a key at a time.
+  tab.type("Try an address", "")
+  tab.paste("Try an address", typed)
   tab.texts(css(".answer")).join("")
 }
 
