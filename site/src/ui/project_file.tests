@@ -1,18 +1,8 @@
 import random
-import test_tabs { BrowserTab, css, open_tab }
-import ./tab_helpers { new_site, old_site, open_with, saved_choices, show }
+import test_tabs { css, open_tab }
+import ./tab_helpers { choose, new_site, old_site, open_file, open_with, saved_choices, show }
 
 with test_tabs
-
-fn choose(tab: BrowserTab, item: Str) {
-  tab.click("Project")
-  tab.click(item)
-}
-
-fn open_file(tab: BrowserTab, text: Str) {
-  tab.add_file("project.json", "application/json", text.bytes)
-  tab.type(css(".masthead input[type=file]"), "project.json")
-}
 
 test "a project file carries the work to another browser" {
   tab = open_with()

@@ -1,6 +1,6 @@
 import test_tabs { BrowserTab, css }
 import ../servers { ask_apache, ask_nginx }
-import ./tab_helpers { new_site, open_with, show, table_rows }
+import ./tab_helpers { answer_to, download_both, new_site, open_with, show, table_rows }
 
 with test_tabs
 
@@ -9,21 +9,6 @@ fn with_three_posts_confirmed() -> BrowserTab {
   for _ in 0..3 { tab.press("1") }
   show(tab, "Rules")
   tab
-}
-
-fn answer_to(tab: BrowserTab, typed: Str) -> Text {
-  // Pasting is far quicker than a key at a time.
-  tab.type("Try an address", "")
-  tab.paste("Try an address", typed)
-  tab.texts(css(".answer")).join("")
-}
-
-// The files for Apache and for nginx.
-fn download_both(tab: BrowserTab) -> List<Text> {
-  tab.click("Download")
-  tab.click("nginx")
-  tab.click("Download")
-  tab.downloads().map(file => file.text())
 }
 
 test "with nothing confirmed there are no rules, however strong the suggestions" {
