@@ -1,5 +1,5 @@
-import ./helpers { Move, plan_of, plan_of_moves, plan_of_pairs }
-import ./rules { condense }
+import ./helpers { Ending, Move, at, plan_of, plan_of_moves, plan_of_pairs }
+import ./rules { condense, follow }
 
 const three_moves: List<Text> = ["/blog/a > /news/a", "/blog/b > /news/b", "/blog/c > /news/c"]
 
@@ -88,4 +88,20 @@ test "whatever a move adds to each address, twice the pages make at most twice t
 
   // An id at the end becomes the page's name, and a renamed page teaches nothing.
   expect (rows == 0) == (to == "/NAME/ID")
+}
+
+test "with no switch touched, nothing is forwarded from a section that has no confirmed pair" (
+  moves: List<Move>,
+) {
+  plan = plan_of_moves(moves)
+  rules = condense(plan, select(plan, Set()).set)
+  for folder in ["", "/wp-admin", "/wp-admin/2019", "/é"] {
+    for name in ["/login", "/a"] {
+      for ending in Ending.all {
+        asked = at("{folder}{name}{ending.path}")
+        has_moved = plan.choices.any((from, _) => from.parts[0] == asked.parts[0])
+        expect has_moved or follow(rules, asked) is none
+      }
+    }
+  }
 }
