@@ -4,7 +4,6 @@ A web page that pairs the pages of an old website with those of its replacement,
 
 ## Open questions
 
-- **Should a pattern forward addresses that are on neither list?** It does, which catches forgotten links. But `/about.php → /about` and `/contact.php → /contact` are then enough to divert an unlisted `/wp-login.php`. The alternative is to use a pattern only once the editor switches it on.
 - **Are `/my%2Dpage` and `/my-page` one address?** Here they're two, as are `/c%2B%2B` and `/c++`, so only the listed spelling is forwarded. Taking them as one would make each rule several times longer.
 - **Should these be strong matches?** They are, if there's no better page: `/docs/v1/install` and `/docs/v2/install`, `/tutorials/php` and `/tutorials/html` without titles, and "C++ course" and "C# course". Counting every number and symbol would leave more good pairs to be confirmed by hand.
 
@@ -12,11 +11,19 @@ A web page that pairs the pages of an old website with those of its replacement,
 
 1. **Paste both lists**, with an address, a title and visits on each line, or try the example. Tabs, commas and semicolons all work, and a header row picks those columns out of a wider report. Use tabs or quotes if your addresses have commas or semicolons. The page warns of a line that may have been misread, but can't tell if most lines are cut in the same wrong way. What you type is saved as a draft, which every tab shows until you use it or cancel.
 2. **Match** works down from the busiest unmatched page. Confirm a suggestion (keys 1 to 3), search for another page, skip it (J) or retire it (R). Every decision can be undone.
-3. **Patterns** has what it has learned from your pairs, such as `/blog/{number}/{name}.html → /journal/{name}`, and every listed page that each would catch. A pattern goes into the rules once it makes them shorter, unless you switch it off. Of patterns for the very same old addresses, only the 20 with the most pairs are learned.
+3. **Patterns** has what it has learned from your pairs, such as `/blog/{number}/{name}.html → /journal/{name}`, and every listed page that each would catch. A pattern goes into the rules once it makes them shorter, unless you switch it off, or it's [site-wide](#site-wide-patterns) and you haven't switched it on. Of patterns for the very same old addresses, only the 20 with the most pairs are learned.
 4. **All pages** and **Map** show what became of each page and each section.
 5. **Rules** has the ordered rules and their exceptions. Try an address on them, and download them for Apache 2.4, nginx or a spreadsheet.
 
 The Project menu edits the lists, or saves everything as a file for another browser.
+
+### Site-wide patterns
+
+A pattern is site-wide if its old side begins with `/{name}` or `/{folder}`, as `/{name}.php → /{name}/` does. It would also catch the site's own unlisted addresses, such as `/wp-login.php`. Putting those on the new list protects them.
+
+- It waits outside the rules until you switch it on in its preview. Meanwhile its confirmed pairs are forwarded, and it helps the suggestions and strong matches. Confirming those doesn't switch it on.
+- Once on, it's like any other pattern. It stays on until you switch it off or undo that, even if it narrows for a while because you've reopened a page or edited the lists.
+- A pattern that widens until it's site-wide waits, even if you switched it on while it was narrower. One that you switched off stays off.
 
 ## The rules it keeps
 

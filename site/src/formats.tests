@@ -1,5 +1,5 @@
 import ./address { Address }
-import ./helpers { Move, at, plan_of_moves, plan_of_pairs }
+import ./helpers { Move, at, every_id, plan_of_moves, plan_of_pairs }
 import ./pattern { Pattern, Slot, Wildcard }
 import ./plan { Plan }
 import ./review { select }
@@ -91,13 +91,15 @@ test "both servers follow the plan, and treat other addresses as the rules do" (
   others: List<Move>,
 ) {
   plan = plan_of_moves(moves)
-  rules = rules_for(plan)
-  for listed in plan.addresses() {
-    expect_servers_send(rules, listed.encoded(), plan.partner(listed))
-  }
+  for switched_on in [Set<Text>(), every_id(plan)] {
+    rules = condense(plan, select(plan, Set(), switched_on).set)
+    for listed in plan.addresses() {
+      expect_servers_send(rules, listed.encoded(), plan.partner(listed))
+    }
 
-  for other in plan_of_moves(others).addresses() {
-    expect_servers_send(rules, other.encoded(), follow(rules, other))
+    for other in plan_of_moves(others).addresses() {
+      expect_servers_send(rules, other.encoded(), follow(rules, other))
+    }
   }
 }
 

@@ -1,4 +1,5 @@
 import ./address { Address }
+import ./learn { learn }
 import ./listing { Listing }
 import ./plan { Choice, Plan }
 
@@ -61,3 +62,6 @@ pub fn plan_of_moves(moves: [Move]) -> Plan {
 
   plan_of(old_list, new_list, pairs)
 }
+
+// The ids that switch on every pattern that a plan teaches.
+pub fn every_id(plan: Plan) -> Set<Text> { Set.of(learn(plan).map(it => it.id)) }

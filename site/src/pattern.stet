@@ -136,6 +136,18 @@ pub fn Pattern.apply(self, address: Address) -> Address? {
 // A pattern that doesn't keep a page's name sends all that it catches to one page.
 pub fn Pattern.keeps_name(self) -> Bool { @to.any(piece => piece is :copied(_)) }
 
+// One that begins with /{name} or /{folder} reaches into every section of the site.
+pub fn Pattern.is_site_wide(self) -> Bool {
+  // Any other keeps to one section, or to those whose names are numbers.
+  claim every address: Address {
+    if not result and @catches(address) and address.parts.first() is some(top) {
+      @from[0] == Slot.fixed(top) or Wildcard.number.accepts(top)
+    }
+  }
+
+  @from.first() is some(:wild(:name | :escaped_name))
+}
+
 // The two sides as a person reads them.
 pub fn Pattern.from_text(self) -> Text {
   List.filled_by(@from.size, position => @label(position)).join("")

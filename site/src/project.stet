@@ -1,15 +1,45 @@
 // What's saved of the editor's work. Everything else is worked out from it.
 import json { Json }
 import ./address { Address }
+import ./pattern { Pattern }
 import ./plan { Choice }
 
 // The lists are kept as they were pasted, so that she can go on editing them.
 pub data Lists { old_text: Text = "", new_text: Text = "" }
 pub Lists is Json
 
-// `switched_off` has the ids of the patterns that she doesn't want in the rules.
-pub data Decisions { choices: Map<Address, Choice> = Map(), switched_off: Set<Text> = Set() }
+// `switched_off` has the ids of the patterns that she doesn't want in the rules, and `switched_on`
+// those of the site-wide ones that she does.
+pub data Decisions {
+  choices: Map<Address, Choice> = Map(),
+  switched_off: Set<Text> = Set(),
+  switched_on: Set<Text> = Set(),
+}
+
 pub Decisions is Json
+
+pub fn Decisions.set_switch(edit self, id: Str, pattern: Pattern, is_on: Bool) {
+  claim @switched_off.has(id) == not is_on
+
+  // A pattern keeps its id as it widens, so a yes to a narrow one mustn't be kept.
+  claim @switched_on.has(id) == (is_on and pattern.is_site_wide())
+
+  claim identical(@choices, old @choices)
+  claim every other: Text {
+    if other != id {
+      @switched_off.has(other) == (old @switched_off).has(other)
+        and @switched_on.has(other) == (old @switched_on).has(other)
+    }
+  }
+
+  _ = @switched_off.swap_remove(id)
+  _ = @switched_on.swap_remove(id)
+  if not is_on {
+    _ = @switched_off.add(id)
+  } else if pattern.is_site_wide() {
+    _ = @switched_on.add(id)
+  }
+}
 
 // What a project file holds.
 pub data Project { lists: Lists, decisions: Decisions }

@@ -19,7 +19,8 @@ pub table Outcome | label: Str {
 
 pub data Catch { from: Address, to: Address, outcome: Outcome }
 
-pub type Verdict = used | saves_nothing | could_loop | switched_off
+// A site-wide pattern is `waiting` until the editor switches it on or off.
+pub type Verdict = used | saves_nothing | could_loop | switched_off | waiting
 
 // `replaces` counts the single rules that the pattern would stand in for, and `holds_back` the new
 // ones that it would need, to leave pages alone.
@@ -34,7 +35,7 @@ pub data Review {
 
 pub data Selection { reviews: List<Review>, set: PatternSet }
 
-pub fn select(plan: Plan, switched_off: Set<Text>) -> Selection {
+pub fn select(plan: Plan, switched_off: Set<Text>, switched_on: Set<Text> = Set()) -> Selection {
   claim every review in result.reviews { is_preview_of(review.catches, review.pattern, plan) }
 
   // Every learned pattern that catches two listed pages is previewed.
@@ -45,6 +46,14 @@ pub fn select(plan: Plan, switched_off: Set<Text>) -> Selection {
 
   claim every review in result.reviews {
     (review.verdict == :switched_off) == switched_off.has(review.id)
+  }
+
+  // A pattern waits just if it's site-wide and hasn't been switched either way.
+  claim every review in result.reviews {
+    (review.verdict == :waiting)
+      == (review.pattern.is_site_wide()
+        and not switched_on.has(review.id)
+        and not switched_off.has(review.id))
   }
 
   // Each pattern that's used does away with at least two exceptions.
@@ -60,7 +69,8 @@ pub fn select(plan: Plan, switched_off: Set<Text>) -> Selection {
     invariant every it in candidates[..at] { is_previewed_if_shared(it, reviews, plan) }
     invariant has_just_the_used(set, reviews)
 
-    review = review_of(learned, plan, addresses, set, switched_off.has(learned.id))
+    is_waiting = learned.pattern.is_site_wide() and not switched_on.has(learned.id)
+    review = review_of(learned, plan, addresses, set, switched_off.has(learned.id), is_waiting)
 
     // A pattern that catches only the pair that it came from has nothing to show.
     if review.catches.size < 2 { continue }
@@ -113,13 +123,35 @@ spec fn has_just_the_used(set: PatternSet, reviews: [Review]) -> Bool {
 }
 
 // Each pattern in the rules makes them at least one shorter than they'd be with no patterns.
-pub proof fn patterns_shorten_the_rules(plan: Plan, switched_off: Set<Text>) {
-  claim if select(plan, switched_off) returns selection
+pub proof fn patterns_shorten_the_rules(
+  plan: Plan,
+  switched_off: Set<Text>,
+  switched_on: Set<Text>,
+) {
+  claim if select(plan, switched_off, switched_on) returns selection
       and condense(plan, selection.set) returns rules
       and condense(plan, PatternSet()) returns without_patterns {
     rules.size + selection.set.patterns.size <= without_patterns.size
   }
 }
+
+// The rules have no site-wide pattern but those that are switched on.
+pub proof fn site_wide_patterns_need_a_yes(
+  plan: Plan,
+  switched_off: Set<Text>,
+  switched_on: Set<Text>,
+) {
+  claim if select(plan, switched_off, switched_on) returns selection
+      and condense(plan, selection.set) returns rules {
+    every rule in rules {
+      if rule is :pattern(pattern) and pattern.is_site_wide() {
+        any it in selection.reviews { it.pattern == pattern and switched_on.has(it.id) }
+      }
+    }
+  }
+}
+
+pub fn Review.is_on(self) -> Bool { @verdict is not :switched_off | :waiting }
 
 pub fn Review.count(self, outcome: Outcome) -> Int { @catches.count(it => it.outcome == outcome) }
 
@@ -129,9 +161,13 @@ fn review_of(
   addresses: [Address],
   earlier: PatternSet,
   is_off: Bool,
+  is_waiting: Bool,
 ) -> Review {
   proved require addresses == plan.addresses()
-  claim if result.verdict == :used { earlier.can_take(learned.pattern) and not is_off }
+  claim if result.verdict == :used {
+    earlier.can_take(learned.pattern) and not is_off and not is_waiting
+  }
+
   claim is_preview_of(result.catches, result.pattern, plan)
 
   // The two figures give exactly what the pattern would save, and it's used if that's anything.
@@ -142,7 +178,7 @@ fn review_of(
     }
   }
 
-  claim if earlier.can_take(learned.pattern) and not is_off {
+  claim if earlier.can_take(learned.pattern) and not is_off and not is_waiting {
     result.verdict
       == if result.replaces - result.holds_back >= 2 { Verdict.used } else { Verdict.saves_nothing }
   }
@@ -159,7 +195,8 @@ fn review_of(
     saving_is_exact(plan, earlier, learned.pattern, later, addresses)
   }
 
-  verdict = verdict_for(is_off, earlier.can_take(learned.pattern), replaces > holds_back + 1)
+  verdict =
+    verdict_for(is_off, is_waiting, earlier.can_take(learned.pattern), replaces > holds_back + 1)
   Review { id: learned.id, pattern: learned.pattern, catches, replaces, holds_back, verdict }
 }
 
@@ -183,11 +220,12 @@ fn catch_of(pattern: Pattern, plan: Plan, from: Address) -> Catch? {
   Catch { from, to, outcome: outcome_of(plan, from, to) }
 }
 
-table verdict_for(is_off: Bool, is_safe: Bool, is_shorter: Bool) -> Verdict {
-  true | _     | _     => :switched_off
-  _    | false | _     => :could_loop
-  _    | _     | false => :saves_nothing
-  _    | _     | _     => :used
+table verdict_for(is_off: Bool, is_waiting: Bool, is_safe: Bool, is_shorter: Bool) -> Verdict {
+  true | _    | _     | _     => :switched_off
+  _    | true | _     | _     => :waiting
+  _    | _    | false | _     => :could_loop
+  _    | _    | _     | false => :saves_nothing
+  _    | _    | _     | _     => :used
 }
 
 fn outcome_of(plan: Plan, from: Address, to: Address) -> Outcome {

@@ -1,4 +1,4 @@
-import ./helpers { Ending, Move, at, plan_of, plan_of_moves, plan_of_pairs }
+import ./helpers { Ending, Move, at, every_id, plan_of, plan_of_moves, plan_of_pairs }
 import ./rules { condense, follow }
 
 const three_moves: List<Text> = ["/blog/a > /news/a", "/blog/b > /news/b", "/blog/c > /news/c"]
@@ -37,8 +37,10 @@ test "a pattern can be switched off" {
 
 test "patterns never make the list longer" (moves: List<Move>) {
   plan = plan_of_moves(moves)
-  set = select(plan, Set()).set
-  expect condense(plan, set).size + set.patterns.size <= condense(plan, PatternSet()).size
+  for switched_on in [Set<Text>(), every_id(plan)] {
+    set = select(plan, Set(), switched_on).set
+    expect condense(plan, set).size + set.patterns.size <= condense(plan, PatternSet()).size
+  }
 }
 
 test "a query that has its own rule either way doesn't count against a pattern" {
@@ -56,7 +58,7 @@ test "a confirmed query counts for a pattern if its path isn't listed" {
 test "a pattern is said to save nothing only if the list would be no shorter" (moves: List<Move>) {
   plan = plan_of_moves(moves)
   var set = PatternSet()
-  for review in select(plan, Set()).reviews {
+  for review in select(plan, Set(), every_id(plan)).reviews {
     if not set.can_take(review.pattern) { continue }
     var tried = copy set
     tried.add(review.pattern)
@@ -104,4 +106,32 @@ test "with no switch touched, nothing is forwarded from a section that has no co
       }
     }
   }
+}
+
+test "a pattern waits just if its old side begins with a name or a folder" (moves: List<Move>) {
+  for review in select(plan_of_moves(moves), Set()).reviews {
+    old_side = review.pattern.from_text()
+    expect (review.verdict == :waiting)
+      == (old_side.starts_with(`/{name}`) or old_side.starts_with(`/{folder}`))
+  }
+}
+
+test "a pattern that begins with fixed text or a number needs no switch" {
+  pairs: List<Text> = each(
+    ["/blog/apples.html > /news/apples", "/blog/pears.html > /news/pears"],
+    ["/2019/05/apples/ > /blog/apples", "/2020/06/pears/ > /blog/pears"],
+  )
+  plan = plan_of_pairs(pairs)
+  expect condense(plan, select(plan, Set()).set).size == 1
+}
+
+fn verdicts_when_on(plan: Plan) -> List<Verdict> {
+  select(plan, Set(), every_id(plan)).reviews.map(it => it.verdict)
+}
+
+test "a site-wide pattern that's on must still shorten the rules, and risk no loop" {
+  pairs: List<Text> = ["/a.php > /a/", "/b.php > /b/"]
+  expect verdicts_when_on(plan_of_pairs(pairs)) == [:used]
+  expect verdicts_when_on(plan_of_pairs(pairs, more_new: "/login.php")) == [:saves_nothing]
+  expect verdicts_when_on(plan_of_pairs(["/a/b/x > /b/a/x", "/c/d/y > /d/c/y"])) == [:could_loop]
 }

@@ -58,6 +58,13 @@ test "a pattern that's switched off strengthens no match" {
   expect trusted_patterns(select(plan, Set.of([reviews[0].id])).reviews).is_empty()
 }
 
+test "a waiting pattern strengthens a match" {
+  pairs: List<Text> = ["/x.php > /x/", "/y.php > /y/"]
+  (more_old, more_new) = ("/roses.php,Pruning roses", "/roses/,Cutting back roses")
+  expect strong(plan_of_pairs(pairs[..1], more_old, more_new)).is_empty()
+  expect strong(plan_of_pairs(pairs, more_old, more_new)) == ["/roses.php > /roses/"]
+}
+
 test "two thousand pages are matched, and condensed into a rule for each section" {
   set_time_limit(120s)
   old_list = List.filled_by(2000, n => "/old{n % 10}/{n % 7}/page{n}.html,Story no{n}").join("\n")

@@ -59,12 +59,17 @@ view Preview(review: Review) {
       }
     </div>
     <p class="verdict">{explain(review)}</p>
+    if review.pattern.is_site_wide() {
+      <p class="alert warning site-wide">
+        "This pattern is site-wide. In the rules, it would also catch the site's own unlisted addresses, such as a login page. Putting those on the new list protects them."
+      </p>
+    }
     <label>
       <input
         type="checkbox"
         role="switch"
-        checked={review.verdict != :switched_off}
-        on.change={work.allow_pattern(review.id, checked)}
+        checked={review.is_on()}
+        on.change={work.allow_pattern(review, checked)}
       />
       "Allow this pattern in the rules"
     </label>
@@ -80,6 +85,8 @@ fn explain(review: Review) -> Text {
     :saves_nothing => "It wouldn't shorten the rules yet, since it would stand for {pairs} and need exceptions for {exceptions}."
     :could_loop => "It's left out, since it could forward an address twice or in a loop. Its confirmed pairs are still forwarded."
     :switched_off => "You've switched it off. Its confirmed pairs are still forwarded."
+    :waiting =>
+      "It waits outside the rules until you switch it on. Its confirmed pairs are still forwarded."
   }
 }
 

@@ -49,7 +49,7 @@ view SharedShape(review: Review) {
       "The new site also has pages shaped like "
       <span class="address"><Wildcards text={review.pattern.from_text()}/></span>
       ". Those on your list are left alone, but one that's added later would be forwarded. "
-      <button class="link" on.click={work.allow_pattern(review.id, false)}>
+      <button class="link" on.click={work.allow_pattern(review, false)}>
         "Use a rule for each pair instead"
       </button>
     </p>

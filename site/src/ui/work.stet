@@ -6,7 +6,7 @@ import ../likeness { Matcher }
 import ../listing { Listing, Page }
 import ../plan { Choice, Plan }
 import ../project { Decisions, Lists, Project }
-import ../review { select }
+import ../review { Review, select }
 import ../rules { condense }
 import ../suggest
 
@@ -36,7 +36,7 @@ pub live matcher = Matcher(@old_pages, @new_pages)
 
 pub live decisions = @saved_decisions.value
 pub live plan = Plan(@old_pages, @new_pages, @decisions.choices)
-pub live selection = select(@plan, @decisions.switched_off)
+pub live selection = select(@plan, @decisions.switched_off, @decisions.switched_on)
 pub live rules = condense(@plan, @selection.set)
 pub live trusted_patterns = suggest.trusted_patterns(@selection.reviews)
 pub live strong_matches = suggest.strong_matches(@plan, @matcher, @trusted_patterns)
@@ -103,11 +103,9 @@ pub fn confirm_strong(addresses: [Address]) {
   })
 }
 
-pub fn allow_pattern(id: Str, is_allowed: Bool) {
+pub fn allow_pattern(review: Review, is_allowed: Bool) {
   @history.record(this_step())
-  @saved_decisions.change(it => {
-    if is_allowed { _ = it.switched_off.swap_remove(id) } else { _ = it.switched_off.add(id) }
-  })
+  @saved_decisions.change(it => it.set_switch(review.id, review.pattern, is_allowed))
 }
 
 pub fn undo() {
