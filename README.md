@@ -22,6 +22,7 @@ The Project menu edits the lists, or saves everything as a file for another brow
 A pattern is site-wide if its old side begins with `/{name}` or `/{folder}`, as `/{name}.php → /{name}/` does. It would also catch the site's own unlisted addresses, such as `/wp-login.php`. Putting those on the new list protects them.
 
 - It waits outside the rules until you switch it on in its preview. Meanwhile its confirmed pairs are forwarded, and it helps the suggestions and strong matches. Confirming those doesn't switch it on.
+- The Rules screen names each waiting pattern that would shorten the rules if it alone were switched on. That counts any other pattern that it would push out.
 - Once on, it's like any other pattern. It stays on until you switch it off or undo that, even if it narrows for a while because you've reopened a page or edited the lists.
 - A pattern that widens until it's site-wide waits, even if you switched it on while it was narrower. One that you switched off stays off.
 

@@ -151,6 +151,33 @@ pub proof fn site_wide_patterns_need_a_yes(
   }
 }
 
+// The waiting patterns that would each shorten the rules, if it alone were switched on. Its own
+// figures don't settle that, since it could push a later pattern out.
+pub fn worth_switching_on(plan: Plan, reviews: [Review]) -> List<Review> {
+  saved_now = rules_saved(plan, reviews, none)
+  reviews.filter(it => {
+    it.verdict == :waiting
+      and it.replaces > it.holds_back + 1
+      and rules_saved(plan, reviews, it.id) > saved_now
+  })
+}
+
+// How many rules the patterns that are on would save, along with one more. It picks them as
+// `select` does, but from the previews, which are too slow to make again for each that's waiting.
+fn rules_saved(plan: Plan, reviews: [Review], also_on: Str?) -> Int {
+  var set = PatternSet(), saved = 0
+  for review in reviews {
+    if not (review.is_on() or review.id == also_on) or not set.can_take(review.pattern) { continue }
+    (replaces, holds_back) = figures(review.catches, plan, set)
+    if replaces > holds_back + 1 {
+      set.add(review.pattern)
+      saved += replaces - holds_back - 1
+    }
+  }
+
+  saved
+}
+
 pub fn Review.is_on(self) -> Bool { @verdict is not :switched_off | :waiting }
 
 pub fn Review.count(self, outcome: Outcome) -> Int { @catches.count(it => it.outcome == outcome) }
@@ -184,9 +211,7 @@ fn review_of(
   }
 
   catches = preview(learned.pattern, plan, addresses)
-  reached = catches.filter(it => is_left_open(plan, earlier, it.from))
-  replaces = reached.count(it => it.outcome == :confirmed)
-  holds_back = reached.count(it => it.outcome is not :confirmed | :elsewhere)
+  (replaces, holds_back) = figures(catches, plan, earlier)
   prove every later: PatternSet {
     if later.patterns == earlier.patterns + [learned.pattern] {
       exception_count(plan, later) == exception_count(plan, earlier) - replaces + holds_back
@@ -198,6 +223,13 @@ fn review_of(
   verdict =
     verdict_for(is_off, is_waiting, earlier.can_take(learned.pattern), replaces > holds_back + 1)
   Review { id: learned.id, pattern: learned.pattern, catches, replaces, holds_back, verdict }
+}
+
+// A review's `replaces` and `holds_back`, if its pattern comes after these.
+fn figures(catches: [Catch], plan: Plan, earlier: PatternSet) -> (Int, Int) {
+  reached = catches.filter(it => is_left_open(plan, earlier, it.from))
+  replaces = reached.count(it => it.outcome == :confirmed)
+  (replaces, reached.count(it => it.outcome is not :confirmed | :elsewhere))
 }
 
 // Whether one more pattern could change an address's need for a rule of its own. It can't for a

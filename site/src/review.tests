@@ -1,4 +1,5 @@
 import ./helpers { Ending, Move, at, every_id, plan_of, plan_of_moves, plan_of_pairs }
+import ./project { Decisions }
 import ./rules { condense, follow }
 
 const three_moves: List<Text> = ["/blog/a > /news/a", "/blog/b > /news/b", "/blog/c > /news/c"]
@@ -134,4 +135,49 @@ test "a site-wide pattern that's on must still shorten the rules, and risk no lo
   expect verdicts_when_on(plan_of_pairs(pairs)) == [:used]
   expect verdicts_when_on(plan_of_pairs(pairs, more_new: "/login.php")) == [:saves_nothing]
   expect verdicts_when_on(plan_of_pairs(["/a/b/x > /b/a/x", "/c/d/y > /d/c/y"])) == [:could_loop]
+}
+
+fn named_as_waiting(plan: Plan) -> List<Text> {
+  worth_switching_on(plan, select(plan, Set()).reviews).map(it => it.pattern.from_text())
+}
+
+test "a waiting pattern isn't named if it would save nothing, or could loop" {
+  pairs: List<Text> = ["/a.php > /a/", "/b.php > /b/"]
+  expect named_as_waiting(plan_of_pairs(pairs)) == [`/{name}.php`]
+  expect named_as_waiting(plan_of_pairs(pairs, more_old: "/c.php")).is_empty()
+  expect named_as_waiting(plan_of_pairs(["/a/b/x > /b/a/x", "/c/d/y > /d/c/y"])).is_empty()
+}
+
+test "a waiting pattern is named only if it saves more than the pattern that it would push out" {
+  // The pages' pattern comes first, and would send /blog.php to an address like a post's.
+  pages = List.filled_by(each(2, 3, 4), n => "/page{n}.php > /2027/page{n}/index.html")
+  plan = plan_of_pairs(pages + List.filled_by(3, n => "/2019/blog/post{n}.html > /news/post{n}"))
+  expect verdicts(plan) == [:waiting, :used] and verdicts_when_on(plan) == [:used, :could_loop]
+  expect named_as_waiting(plan).size == if pages.size > 3 { 1 } else { 0 }
+}
+
+type Switch = untouched | off | on
+
+test "whichever patterns are on or off, a waiting one is named just if it would shorten the rules" (
+  moves: List<Move>,
+  switches: List<Switch>,
+) {
+  plan = plan_of_moves(moves)
+  var decisions = Decisions {}
+  for index, review in select(plan, Set()).reviews {
+    if switches.get(index) is some(switch) and switch != :untouched {
+      decisions.set_switch(review.id, review.pattern, switch == :on)
+    }
+  }
+
+  reviews = select(plan, decisions.switched_off, decisions.switched_on).reviews
+  expect worth_switching_on(plan, reviews) == reviews.filter(review => {
+    var tried = copy decisions
+    tried.set_switch(review.id, review.pattern, true)
+    review.verdict == :waiting and rule_count(plan, tried) < rule_count(plan, decisions)
+  })
+}
+
+fn rule_count(plan: Plan, decisions: Decisions) -> Int {
+  condense(plan, select(plan, decisions.switched_off, decisions.switched_on).set).size
 }

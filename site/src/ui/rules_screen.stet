@@ -6,9 +6,10 @@ import extra/code_view
 import extra/data_table
 import ../address { Address }
 import ../formats { Format }
-import ../review { Review }
+import ../review { Review, worth_switching_on }
 import ../rules { Rule, follow }
-import ./paths { NewPath, Wildcards }
+import ./paths { NewPath, PatternText, Wildcards }
+import ./screens
 import ./work
 
 data RuleRow { number: Int, kind: Text, from: Text, to: Text, note: Text }
@@ -33,6 +34,7 @@ pub view RulesScreen() {
   for review in work.selection.reviews {
     if review.verdict == :used and review.count(:alive) > 0 { <SharedShape review={review}/> }
   }
+  <WaitingPatterns/>
   if not work.rules.is_empty() {
     <div class="outputs">
       <Export/>
@@ -54,6 +56,28 @@ view SharedShape(review: Review) {
       </button>
     </p>
   </div>
+}
+
+view WaitingPatterns() {
+  live waiting = worth_switching_on(work.plan, work.selection.reviews)
+
+  if not @waiting.is_empty() {
+    <section class="waiting card stack" aria-label="Waiting patterns">
+      <p>"A site-wide pattern waits until you switch it on. Each one here would shorten the rules."</p>
+      for review in @waiting {
+        <div class="row">
+          <PatternText pattern={review.pattern}/>
+          <button
+            class="small end"
+            aria-label="Preview {review.pattern.from_text()} → {review.pattern.to_text()}"
+            on.click={screens.preview(review.id)}
+          >
+            "Preview"
+          </button>
+        </div>
+      }
+    </section>
+  }
 }
 
 view RuleTable() {

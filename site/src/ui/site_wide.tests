@@ -57,7 +57,24 @@ test "a waiting pattern is previewed, and confirming its matches doesn't switch 
   expect not tab.is_checked(switch) and tab.has_text(css(".verdict"), "until you switch it on")
   show(tab, "Rules")
   expect tab.is_visible("4 confirmed pairs in 4 rules")
+  expect tab.texts(css(".waiting .pattern")) == [`/{name}.php → /{name}/`]
   expect_routes(tab, ["/team.php > /team/", "/wp-login.php", "/index.php"])
+}
+
+test "the Rules screen names a waiting pattern and leads to its preview, until it's switched on" {
+  // The posts' pattern catches more, so its preview is the one that would open otherwise.
+  posts = List.filled_by(5, n => "/post{n}")
+  tab = with_confirmed(
+    9,
+    "{php_site}\n{posts.map(it => "/blog{it}").join("\n")}",
+    "{tidy_site}\n{posts.map(it => "/news{it}").join("\n")}",
+  )
+  expect tab.texts(css(".waiting .pattern")) == [`/{name}.php → /{name}/`]
+  tab.click(css(".waiting button"))
+  expect tab.texts(css(".preview h2")) == [`/{name}.php → /{name}/`]
+  tab.click(switch)
+  show(tab, "Rules")
+  expect tab.is_visible("9 confirmed pairs in 2 rules") and tab.count(css(".waiting")) == 0
 }
 
 test "switching it on can be undone, and it can be switched off" {
@@ -70,7 +87,7 @@ test "switching it on can be undone, and it can be switched off" {
   tab.click("Redo")
   expect tab.is_visible("4 confirmed pairs in 1 rule")
   flip(tab)
-  expect tab.is_visible("4 confirmed pairs in 4 rules")
+  expect tab.is_visible("4 confirmed pairs in 4 rules") and tab.count(css(".waiting")) == 0
 }
 
 test "it stays on through more pairs, edited lists, a reload and a project file" {
