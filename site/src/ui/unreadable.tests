@@ -1,5 +1,5 @@
 import test_tabs { BrowserTab, css, open_tab }
-import ./tab_helpers { open_with, php_site, saved_choices, tidy_site }
+import ./tab_helpers { choose, open_file, open_with, php_site, saved_choices, show, tidy_site }
 
 with test_tabs
 
@@ -67,4 +67,95 @@ test "a first visit has no notice, and nor has the next" {
   paste_lists(tab)
   tab.reload()
   expect notices(tab).is_empty() and tab.count(css(".queue .title")) == 4
+}
+
+// A field whose name is damaged is the hardest to notice, since the rest is still good JSON.
+fn damaged_copies(text: Str) -> List<Text> {
+  [first_half(text), "", "[]", "\u{feff}é\r\n{text}", "\{\"x{text[2..]}"]
+}
+
+test "however anything that's stored is damaged, she can download it and loses nothing else" {
+  set_time_limit(120s)
+  keys = ["lists", "decisions", "draft"]
+  key = each("lists", "decisions", "draft")
+  tab = with_three_pairs()
+  choose(tab, "Edit the lists")
+  tab.type("Old site's pages", "/edited")
+  sound = keys.map(it => stored(tab, it))
+  for index, damaged in damaged_copies(stored(tab, key)) {
+    tab.store(:local, key, damaged, is_heard: index % 2 == 1)
+    if index % 2 == 0 { tab.reload() }
+    for pressed in ["1", "r", "ctrl+z"] { tab.press(pressed) }
+    expect notices(tab).size == 1
+    tab.click(css(".unreadable .primary"))
+    expect tab.downloads()[index].body == damaged.bytes and stored(tab, key) == damaged
+  }
+
+  tab.click(css(".unreadable .danger"))
+  tab.reload()
+  expect notices(tab).is_empty()
+  for index, other in keys {
+    if other != key { expect stored(tab, other) == sound[index] }
+  }
+}
+
+type Change =
+  | confirm
+  | undo
+  | reopen
+  | confirm_strong
+  | switch
+  | retype
+  | cancel
+  | use_lists
+  | start_over
+  | open_project
+
+// Goes as far as the last click or key of a change, and then calls `meanwhile`.
+fn make(tab: BrowserTab, change: Change, meanwhile: fn()) {
+  match change {
+    :confirm | :undo => {}
+    :reopen => show(tab, "All pages")
+    :confirm_strong | :switch => show(tab, "Patterns")
+    :retype | :cancel | :use_lists => choose(tab, "Edit the lists")
+    :start_over => choose(tab, "Start over")
+    :open_project => {
+      tab.store(:local, "lists", none)
+      tab.type("Old site's pages", "/mine")
+      open_file(tab, `{"lists": {}, "decisions": {}}`)
+    }
+  }
+
+  meanwhile()
+  match change {
+    :confirm => tab.press("1")
+    :undo => tab.click("Undo")
+    :reopen => tab.click("Change /about.php")
+    :confirm_strong => tab.click("Confirm 1 strong match")
+    :switch => tab.click("Allow this pattern in the rules")
+    :retype => tab.paste("Old site's pages", "/more")
+    :cancel => tab.click("Cancel")
+    :use_lists => tab.click("Match the pages")
+    :start_over => tab.click("Erase")
+    :open_project => tab.click("Replace")
+  }
+}
+
+test "no change overwrites damage that the tab hasn't yet heard of" {
+  set_time_limit(120s)
+  change = each(Change.all)
+  keys: List<Text> = match change {
+    :retype | :cancel => ["draft"]
+    :use_lists => ["draft", "lists"]
+    :start_over | :open_project => ["draft", "lists", "decisions"]
+    else => ["decisions"]
+  }
+
+  tab = with_three_pairs()
+  make(tab, change, () => {
+    for key in keys { tab.store(:local, key, "damaged", is_heard: false) }
+  })
+
+  expect keys.all(key => stored(tab, key) == "damaged")
+  expect notices(tab).size == keys.size
 }
