@@ -26,6 +26,10 @@ A pattern is site-wide if its old side begins with `/{name}` or `/{folder}`, as 
 - Once on, it's like any other pattern. It stays on until you switch it off or undo that, even if it narrows for a while because you've reopened a page or edited the lists.
 - A pattern that widens until it's site-wide waits, even if you switched it on while it was narrower. One that you switched off stays off.
 
+### Saved work that can't be read
+
+If the saved lists, decisions or draft can't be read, the page says so in place of its other screens, and offers what's stored as a download, exactly as it is. A field that the page doesn't know counts as damage. Nothing is saved until you choose to go on without what can't be read, which erases just that. Decisions that have lost their lists come back when you paste those again.
+
 ## The rules it keeps
 
 These are **proved** of the ordered list of rules, for any two lists, any decisions and whatever patterns were learned (`condense` in [rules.stet](site/src/rules.stet)):

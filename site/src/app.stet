@@ -16,12 +16,22 @@ import ./ui/project_file
 import ./ui/rules_screen { RulesScreen }
 import ./ui/screens { Screen }
 import ./ui/toolbar { Toolbar }
+import ./ui/unreadable { UnreadableScreen }
 import ./ui/work
+
+// Nothing is stored or erased except by these, which look out for work that can't be read.
+claim never uses Storage.set except [
+  work.save_lists,
+  work.save_draft,
+  work.change_decisions,
+  work.go_on_without,
+]
 
 view Page() {
   var is_editing_lists = false
   var listener = shortcuts.Listener()
-  live is_working = work.has_lists and not work.has_draft and not @is_editing_lists
+  live is_readable = work.unreadable.is_empty()
+  live is_working = @is_readable and work.has_lists and not work.has_draft and not @is_editing_lists
 
   fn press(key: KeyEvent) {
     if not @is_working { return }
@@ -33,7 +43,7 @@ view Page() {
     <header class="masthead row">
       <span class="logo"><Icon name={icons.signpost}/>"Redirect Mapper"</span>
       if @is_working { <Toolbar on.edit_lists={@is_editing_lists = true}/> }
-      if not work.has_lists {
+      if @is_readable and not work.has_lists {
         <uploads.FileButton
           class="ghost end"
           accept=".json"
@@ -44,7 +54,9 @@ view Page() {
         </uploads.FileButton>
       }
     </header>
-    if @is_working {
+    if not @is_readable {
+      <UnreadableScreen/>
+    } else if @is_working {
       <Workspace/>
     } else {
       <ListsScreen on.close={@is_editing_lists = false}/>

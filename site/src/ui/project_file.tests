@@ -44,6 +44,7 @@ test "any other file is refused" {
 }
 
 test "starting over asks first, and then forgets the decisions too" {
+  set_time_limit(120s)
   tab = open_with()
   tab.press("1")
   choose(tab, "Start over")

@@ -63,7 +63,9 @@ view WaitingPatterns() {
 
   if not @waiting.is_empty() {
     <section class="waiting card stack" aria-label="Waiting patterns">
-      <p>"A site-wide pattern waits until you switch it on. Each one here would shorten the rules."</p>
+      <p>
+        "A site-wide pattern waits until you switch it on. Each one here would shorten the rules."
+      </p>
       for review in @waiting {
         <div class="row">
           <PatternText pattern={review.pattern}/>

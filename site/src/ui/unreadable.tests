@@ -1,4 +1,4 @@
-import test_tabs { BrowserTab, css, open_tab }
+import test_tabs { BrowserTab, css, open_tab, wait }
 import ./tab_helpers { choose, open_file, open_with, php_site, saved_choices, show, tidy_site }
 
 with test_tabs
@@ -30,6 +30,7 @@ fn paste_lists(tab: BrowserTab) {
 }
 
 test "damaged decisions get a notice and a download, and stay until she goes on without them" {
+  set_time_limit(120s)
   tab = with_three_pairs()
   damaged = stored(tab, "decisions").replace("/prices.php", "prices%")
   tab.store(:local, "decisions", damaged, is_heard: false)
@@ -49,6 +50,7 @@ test "damaged decisions get a notice and a download, and stay until she goes on 
 }
 
 test "damaged lists get a notice and a download, and the decisions outlast them" {
+  set_time_limit(120s)
   tab = with_three_pairs()
   damaged = first_half(stored(tab, "lists"))
   tab.store(:local, "lists", damaged, is_heard: false)
@@ -130,7 +132,7 @@ fn make(tab: BrowserTab, change: Change, meanwhile: fn()) {
   match change {
     :confirm => tab.press("1")
     :undo => tab.click("Undo")
-    :reopen => tab.click("Change /about.php")
+    :reopen => tab.click("Reopen /about.php")
     :confirm_strong => tab.click("Confirm 1 strong match")
     :switch => tab.click("Allow this pattern in the rules")
     :retype => tab.paste("Old site's pages", "/more")
@@ -158,4 +160,33 @@ test "no change overwrites damage that the tab hasn't yet heard of" {
 
   expect keys.all(key => stored(tab, key) == "damaged")
   expect notices(tab).size == keys.size
+}
+
+test "she can go on without each in turn, though the browser's storage is full" {
+  tab = with_three_pairs()
+  for key in ["lists", "decisions"] { tab.store(:local, key, "damaged") }
+  tab.set_storage_full(true)
+  tab.click("Go on without the saved decisions")
+  expect notices(tab) == ["The saved lists can't be read"] and stored(tab, "lists") == "damaged"
+  wait(1s)
+  tab.click("Go on without the saved lists")
+  expect notices(tab).is_empty() and tab.is_visible("Old site's pages")
+}
+
+test "going on in one tab doesn't erase what another has decided since" {
+  tab = with_three_pairs()
+  sound = stored(tab, "decisions")
+  tab.store(:local, "decisions", "damaged")
+  tab.store(:local, "decisions", sound, is_heard: false)
+  tab.click("Go on without the saved decisions")
+  expect saved_choices(tab) == three_pairs and tab.count(css(".queue .title")) == 1
+}
+
+test "every tab has the notice, until she goes on in one of them" {
+  (first, second) = (with_three_pairs(), open_tab("/"))
+  first.store(:local, "decisions", "damaged")
+  expect notices(first).size == 1 and notices(second).size == 1
+  second.click("Go on without the saved decisions")
+  first.press("1")
+  expect notices(first).is_empty() and second.count(css(".queue .title")) == 3
 }

@@ -1,4 +1,5 @@
 // The page's state: what's saved, what follows from it, and the only ways to change it.
+import json { Json }
 import storage
 import extra/undo { History }
 import ../address { Address }
@@ -16,12 +17,33 @@ type Step { decisions: Decisions, cursor: Address? }
 var history = History<Step>.new(max_steps: 100)
 
 // Undoing past a change from another tab would erase it.
-live saved_lists = storage.slot("lists", Lists {}, on.outside_change: @history.clear())
-live saved_decisions = storage.slot("decisions", Decisions {}, on.outside_change: @history.clear())
+live saved_lists =
+  storage.slot("lists", Lists {}, from_text: read_whole<Lists>, on.outside_change: @history.clear())
+
+live saved_decisions = storage.slot(
+  "decisions",
+  Decisions {},
+  from_text: read_whole<Decisions>,
+  on.outside_change: @history.clear(),
+)
 
 // An edit of the lists that she hasn't yet used or canceled. Tabs share it, so none has a stale
 // copy.
-live saved_draft = storage.slot<Lists?>("draft", none)
+live saved_draft = storage.slot<Lists?>("draft", none, from_text: read_whole<Lists?>)
+
+// Each name is the key of a slot above.
+pub table Saved | label: Str {
+  lists         | "saved lists"
+  decisions     | "saved decisions"
+  draft         | "saved draft of the lists"
+}
+
+// While there's any of this, nothing is saved.
+pub live unreadable = Saved.all.filter(it => match it {
+  :lists => @saved_lists.is_unreadable
+  :decisions => @saved_decisions.is_unreadable
+  :draft => @saved_draft.is_unreadable
+})
 
 // The unmatched page that the editor has moved to. Without one, she's at the busiest.
 var cursor: Address? = none
@@ -52,20 +74,29 @@ pub fn suggestions_for(address: Address) -> List<suggest.Suggestion> {
   suggest.suggestions(@matcher, @trusted_patterns, address)
 }
 
-pub fn set_draft(edited: Lists) { @saved_draft.set(edited) }
+pub fn stored_text(saved: Saved) -> Text? { Storage.get(:local, saved.name) }
 
-pub fn drop_draft() { @saved_draft.set(none) }
+// Another tab may have replaced the damage with good work, which mustn't be erased.
+pub fn go_on_without(saved: Saved) {
+  read_again()
+  if @unreadable.has(saved) { _ = Storage.set(:local, saved.name, none) }
+  read_again()
+}
+
+pub fn set_draft(edited: Lists) { save_draft(edited) }
+
+pub fn drop_draft() { save_draft(none) }
 
 pub fn set_lists(edited: Lists) {
   // This comes first, to make room in the browser's storage.
   drop_draft()
-  @saved_lists.set(edited)
+  save_lists(edited)
   @cursor = none
 }
 
 pub fn replace_project(opened: Project) {
   set_lists(opened.lists)
-  @saved_decisions.set(opened.decisions)
+  change_decisions(it => it = opened.decisions)
   @history.clear()
 }
 
@@ -81,14 +112,14 @@ pub fn move_by(rows: Int) {
 pub fn decide(address: Address, choice: Choice) {
   @history.record(this_step())
   if address == @current?.address { @cursor = @unmatched.get(@position + 1)?.address }
-  @saved_decisions.change(it => it.choices[address] = choice)
+  change_decisions(it => it.choices[address] = choice)
 }
 
 // Puts a page back among the unmatched, and goes to it.
 pub fn reopen(address: Address) {
   if @plan.choices.has(address) {
     @history.record(this_step())
-    @saved_decisions.change(it => { _ = it.choices.swap_remove(address) })
+    change_decisions(it => { _ = it.choices.swap_remove(address) })
   }
 
   @cursor = address
@@ -98,14 +129,14 @@ pub fn reopen(address: Address) {
 pub fn confirm_strong(addresses: [Address]) {
   (shown_plan, shown_matcher, patterns) = (@plan, @matcher, @trusted_patterns)
   @history.record(this_step())
-  @saved_decisions.change(it => {
+  change_decisions(it => {
     suggest.confirm_strong(edit it.choices, addresses, shown_plan, shown_matcher, patterns)
   })
 }
 
 pub fn allow_pattern(review: Review, is_allowed: Bool) {
   @history.record(this_step())
-  @saved_decisions.change(it => it.set_switch(review.id, review.pattern, is_allowed))
+  change_decisions(it => it.set_switch(review.id, review.pattern, is_allowed))
 }
 
 pub fn undo() {
@@ -121,6 +152,35 @@ pub fn redo() {
 fn this_step() -> Step { Step { decisions: @decisions, cursor: @cursor } }
 
 fn restore(step: Step) {
-  @saved_decisions.set(step.decisions)
+  change_decisions(it => it = step.decisions)
   @cursor = step.cursor
+}
+
+fn save_lists(edited: Lists) {
+  if may_save() { @saved_lists.set(edited) }
+}
+
+fn save_draft(edited: Lists?) {
+  if may_save() { @saved_draft.set(edited) }
+}
+
+fn change_decisions(change: pure fn(edit Decisions)) {
+  if may_save() { @saved_decisions.change(change) }
+}
+
+// It looks again first, since a tab that was frozen hasn't heard what others have stored.
+fn may_save() -> Bool {
+  read_again()
+  @unreadable.is_empty()
+}
+
+fn read_again() {
+  @saved_lists.read_again()
+  @saved_decisions.read_again()
+  @saved_draft.read_again()
+}
+
+// A slot's own reader skips a field whose name is damaged, and with it all that the field holds.
+fn read_whole<T: Json + Owned>(text: Str) -> T? {
+  json.decode_strict<T>(text) catch _ { none }
 }
