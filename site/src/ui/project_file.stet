@@ -12,18 +12,22 @@ pub fn save() {
   Files.download(File([text], "redirect-project.json"))
 }
 
-// It's offered only on the first screen, where all that it can replace is what's been pasted.
+// It's offered only on the first screen, where it can replace what's been pasted, or decisions
+// whose lists couldn't be read.
 pub action open(files: List<File>) {
   restart if running
 
   file = files.first() else return
   if await Files.read_text(file) is some(text) and json.try_decode<Project>(text) is some(opened) {
-    if work.draft == Lists {}
-        or await dialog.confirm(
-          "Replace what you've pasted?",
-          accept: "Replace",
-          is_destructive: true,
-        ) {
+    has_decisions = work.decisions != Decisions {}
+    question = if has_decisions {
+      "Replace your decisions and anything you've pasted?"
+    } else {
+      "Replace what you've pasted?"
+    }
+
+    if (work.draft == Lists {} and not has_decisions)
+        or await dialog.confirm(question, accept: "Replace", is_destructive: true) {
       work.replace_project(opened)
     }
   } else {

@@ -190,3 +190,13 @@ test "every tab has the notice, until she goes on in one of them" {
   first.press("1")
   expect notices(first).is_empty() and second.count(css(".queue .title")) == 3
 }
+
+test "opening a project asks before it replaces decisions that have lost their lists" {
+  tab = with_three_pairs()
+  tab.store(:local, "lists", "damaged")
+  tab.click("Go on without the saved lists")
+  open_file(tab, `{"lists": {}, "decisions": {}}`)
+  expect tab.is_visible("Replace your decisions and anything you've pasted?")
+  tab.click("Cancel")
+  expect saved_choices(tab) == three_pairs
+}
