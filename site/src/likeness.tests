@@ -20,3 +20,8 @@ test "a rare word finds its page among hundreds that share the common ones" {
   new_list = List.filled_by(500, n => "/shop/{n},Clay pot model{n}").join("\n")
   expect closest("/item.php?x=y,Clay pot model499", new_list)[0] == "/shop/499 85"
 }
+
+test "a file's ending makes no difference, wherever it is in the path" {
+  expect closest("/about.php", "/about") == ["/about 100"]
+  expect closest("/index.php/contact", "/contact") == ["/contact 100"]
+}

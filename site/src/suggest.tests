@@ -191,3 +191,12 @@ test "titles with the same words are a strong match just if their numbers read t
   plan = plan_of(release_notes("/a/notes", old_version), release_notes("/b/notes", new_version))
   expect strong(plan).size == if old_version == new_version { 1 } else { 0 }
 }
+
+test "a page called php is matched by that name" {
+  plan = plan_of("/tutorials/php\n/tutorials/java", "/learn/tutorials\n/learn/php\n/learn/java")
+  expect strong(plan) == ["/tutorials/php > /learn/php", "/tutorials/java > /learn/java"]
+}
+
+test "a page called php isn't one called html" {
+  expect strong(plan_of("/tutorials/php\n/tutorials/java", "/tutorials/html")).is_empty()
+}
