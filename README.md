@@ -80,6 +80,8 @@ These are **proved**:
 
 Scoring the words, comparing the numbers, and that the closest pages are the best of the whole new list, are only tested. Two pages' numbers differ unless their titles, or else their names, have the same ones in the same order. They also differ if each page has a year that the other lacks, anywhere in its path or title.
 
+In an address, `html`, `htm`, `php`, `asp` and `aspx` are ignored only straight after a dot. Elsewhere they're words like any other.
+
 ### The rest
 
 These are **only tested**:

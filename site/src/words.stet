@@ -18,7 +18,8 @@ pub fn Numbers.differ_from(self, other: Numbers) -> Bool {
 
 const title_separators: List<Text> = [" - ", " – ", " — ", " · ", " :: ", " » "]
 const fillers: List<Text> = ["a", "an", "and", "the", "of", "to", "for", "our", "us", "s"]
-const address_fillers: List<Text> = ["index", "default", "html", "htm", "php", "asp", "aspx", "id"]
+const address_fillers: List<Text> = ["index", "default", "id"]
+const file_endings: List<Text> = ["html", "htm", "php", "asp", "aspx"]
 
 // A title that's on more pages than this, such as "Product details", identifies none of them.
 const max_title_uses = 3
@@ -86,19 +87,37 @@ fn name_words(address: Address) -> List<Text> {
   ["home"]
 }
 
+// A file's ending is left out only straight after a dot, since a page may be called "php".
 fn address_words(encoded: Str) -> List<Text> {
-  split_words(encoded.percent_decode() else encoded).filter(word => not address_fillers.has(word))
+  decoded = encoded.percent_decode() else encoded
+  var words = List<Text>()
+  for at, piece in decoded.split('.') {
+    text = spaced(piece)
+    first = text.cut(' ').0
+    words.append(
+      stems(if at > 0 and file_endings.has(first) { text.trim_prefix(first) } else { text })
+    )
+  }
+
+  words.filter(word => not address_fillers.has(word))
 }
 
 // Each word in lower case, and without its accents or a plural's "s".
-fn split_words(text: Str) -> List<Text> {
-  var spaced = ""
+fn split_words(text: Str) -> List<Text> { stems(spaced(text)) }
+
+// In lower case and without accents, with a space for each character that isn't in a word.
+fn spaced(text: Str) -> Text {
+  var plain = ""
   for char in text_search.fold(text).chars {
-    spaced.push_char(if is_in_word(char) { char } else { ' ' })
+    plain.push_char(if is_in_word(char) { char } else { ' ' })
   }
 
+  plain
+}
+
+fn stems(text: Str) -> List<Text> {
   var words = List<Text>()
-  for word in spaced.words() {
+  for word in text.words() {
     stem = if word.size > 3 { word.trim_suffix("s") } else { word }
     if not fillers.has(stem) { words.push(stem) }
   }
