@@ -2,11 +2,6 @@
 
 A web page that pairs the pages of an old website with those of its replacement, and condenses the confirmed pairs into a short list of forwarding rules. It has no server, and saves your work in the browser. It's written in Stet, whose pages are experimental.
 
-## Open questions
-
-- **Are `/my%2Dpage` and `/my-page` one address?** Here they're two, as are `/c%2B%2B` and `/c++`, so only the listed spelling is forwarded. Taking them as one would make each rule several times longer.
-- **Should these be strong matches?** They are, if there's no better page: `/docs/v1/install` and `/docs/v2/install`, `/tutorials/php` and `/tutorials/html` without titles, and "C++ course" and "C# course". Counting every number and symbol would leave more good pairs to be confirmed by hand.
-
 ## Using it
 
 1. **Paste both lists**, with an address, a title and visits on each line, or try the example. Tabs, commas and semicolons all work, and a header row picks those columns out of a wider report. Use tabs or quotes if your addresses have commas or semicolons. The page warns of a line that may have been misread, but can't tell if most lines are cut in the same wrong way. What you type is saved as a draft, which every tab shows until you use it or cancel.
@@ -39,7 +34,7 @@ These are **proved** of the ordered list of rules, for any two lists, any decisi
 - No rule forms a loop. Even an address on neither list comes to rest within two hops.
 - A listed old page that you haven't confirmed isn't forwarded, even if a pattern fits it.
 - No rule for one page is needless. Take any of them out, and a listed page goes wrong.
-- Without patterns, there's at most one rule for each confirmed pair or listed address with a query. Each pattern in use takes at least one rule off that list. It may still not be the shortest possible, as when a wide pattern could do a narrow one's work.
+- Without patterns, there's at most one rule for each confirmed pair or listed address with a query. Each pattern in use takes at least one rule off that list. It may still not be the shortest possible, since a narrow pattern may stay beside a wider one that could do its work.
 
 The proofs take `follow`, in the same file, as what a server does: the first rule that catches an address decides. That the exported files agree with `follow`, however a request is spelled or tagged, is only tested.
 
@@ -80,7 +75,7 @@ These are **proved**:
 
 Scoring the words, comparing the numbers, and that the closest pages are the best of the whole new list, are only tested. Two pages' numbers differ unless their titles, or else their names, have the same ones in the same order. They also differ if each page has a year that the other lacks, anywhere in its path or title.
 
-In an address, `html`, `htm`, `php`, `asp` and `aspx` are ignored only straight after a dot. Elsewhere they're words like any other.
+In an address, `html`, `htm`, `php`, `asp` and `aspx` are ignored only straight after a dot. Elsewhere they're words like any other. A number that's part of a word isn't compared as a number, so `/docs/v1/install → /docs/v2/install` may be strong. So may "C++ course" → "C# course", since symbols aren't compared.
 
 ### The rest
 
@@ -97,7 +92,7 @@ No proof rules out a panic. Indexes and sums that the compiler can't prove safe 
 - A pattern also forwards addresses of its shape that are on neither list, including pages that you add later. So the new list should be complete. The page warns you if the new site already has pages of that shape.
 - The rules know nothing of your server's other redirects.
 - `/About`, `/about` and `/about/` are three addresses. A doubled slash in a path counts as one. The lists and "Try an address" drop a fragment and resolve `..`, as a browser does before it asks.
-- A character and its escape are one address, both on the page and in the downloads, as `'` and `%27` are, or `é` and `%c3%a9`. The exceptions are ASCII letters, digits and `- _ . / ? & = + ; # %`, whose escapes make a different address. A pattern copies a name as the visitor spelled it.
+- A character and its escape are one address, both on the page and in the downloads, as `'` and `%27` are, or `é` and `%c3%a9`. The exceptions are ASCII letters, digits and `- _ . / ? & = + ; # %`, whose escapes make a different address. So `/my%2Dpage` and `/my-page` are two addresses, as are `/c%2B%2B` and `/c++`, and only the listed spelling is forwarded. A pattern copies a name as the visitor spelled it.
 - A tracking tag is `fbclid`, `gclid`, `msclkid`, `mc_cid`, `mc_eid` or any parameter whose name starts with `utm_`, in lower case. Tags are dropped from the lists, and make no difference to where a request goes, wherever they come in its query, however many there are, and with or without a value.
 - The rest of a listed query is matched exactly and in order. So `/shop.php?cat=2&id=5` matches `/shop.php?cat=2&utm_source=x&id=5`, but not `/shop.php?id=5&cat=2`. A request whose query isn't listed goes where its path alone would.
 - A visitor's query isn't passed on, since it could set off a second rule.
