@@ -58,9 +58,11 @@ These are **proved**:
 - A wildcard takes no name with an escaped ASCII letter, digit or `- _ . / & = + ;`. So it can't copy `%2E%2E`, which a browser resolves as `..`.
 - A preview has every listed page that the pattern catches, once, and no other, each with the address that it would get and the right outcome. Every learned pattern that catches two listed pages has one.
 - The rules have just the patterns that are marked as in use, and none that's switched off.
-- A preview's counts of pairs and exceptions give exactly what the pattern would save, after the patterns before it. If that's anything, it's used, unless it's switched off or judged to risk a loop.
+- A pattern waits just if it's site-wide and hasn't been switched on or off. The rules have no site-wide pattern that isn't switched on, and a switch counts for that only if its pattern was site-wide when it was flipped.
+- A pattern that isn't site-wide catches only addresses that begin with its fixed text, or with a number.
+- A preview's counts of pairs and exceptions give exactly what the pattern would save, after the patterns before it. If that's anything, it's used, unless it's waiting, switched off or judged to risk a loop.
 
-Which patterns are learned, how they're worded, and that a safe one isn't judged to risk a loop, are only tested.
+Which patterns are learned, how they're worded, that each keeps its own switch as it widens, that no other pattern is taken for site-wide, which waiting ones the Rules screen names, and that a safe one isn't judged to risk a loop, are only tested.
 
 ### Matches and decisions
 
@@ -83,13 +85,14 @@ These are **only tested**:
 
 - What the Apache and nginx files mean. The tests replay those on small models of the two servers. **They haven't been run on a real Apache or nginx,** so try them on a staging site.
 - All that the page draws and saves, and that each button calls the right function with the current lists and decisions.
+- That saved work which can't be read is noticed, and isn't overwritten. The compiler does check that only the four functions which look for it can store or erase anything.
 
 No proof rules out a panic. Indexes and sums that the compiler can't prove safe are checked at run time.
 
 ## What to know before you publish the rules
 
 - The new site is taken to replace the old one on the same host, so the rules have only paths.
-- A pattern also forwards addresses of its shape that are on neither list, including pages that you add later. So the new list should be complete. The page warns you if the new site already has pages of that shape.
+- A pattern in the rules also forwards addresses of its shape that are on neither list, including pages that you add later. So the new list should be complete. The page warns you if the new site already has pages of that shape.
 - The rules know nothing of your server's other redirects.
 - `/About`, `/about` and `/about/` are three addresses. A doubled slash in a path counts as one. The lists and "Try an address" drop a fragment and resolve `..`, as a browser does before it asks.
 - A character and its escape are one address, both on the page and in the downloads, as `'` and `%27` are, or `é` and `%c3%a9`. The exceptions are ASCII letters, digits and `- _ . / ? & = + ; # %`, whose escapes make a different address. So `/my%2Dpage` and `/my-page` are two addresses, as are `/c%2B%2B` and `/c++`, and only the listed spelling is forwarded. A pattern copies a name as the visitor spelled it.
@@ -99,7 +102,7 @@ No proof rules out a panic. Indexes and sums that the compiler can't prove safe 
 - A listed query can't have a stray `%`. If you list `?off=50%25`, a link that says `?off=50%` goes where its path does.
 - Every forward is permanent (301). A retired page gets whatever the server gives it, which is usually "not found".
 - A very long address, such as one of 150 Thai letters, makes a rule that's too long for a server. The page warns you beside the download.
-- With 5,000 pages on each side, opening the lists took about 2 seconds in Chromium, which grows with the square of their size. A decision took 0.2 to 0.4 seconds, or about 1 if every page has a folder of its own. A much larger site will be slow, and may not fit the browser's storage, in which case the page says so.
+- With 5,000 pages on each side, opening the lists took about 2 seconds in Chromium, which grows with the square of their size. A decision took 0.2 to 0.4 seconds, or about 1 if every page has a folder of its own. The Rules screen took about 1 second to open with 20 patterns waiting and 20 others on. A much larger site will be slow, and may not fit the browser's storage, in which case the page says so.
 - A browser that's killed can lose the last minute of work.
 
 ## The code
