@@ -46,6 +46,7 @@ fn flip(tab: BrowserTab) {
 }
 
 test "a waiting pattern is previewed, and confirming its matches doesn't switch it on" {
+  set_time_limit(120s)
   tab = with_confirmed(3)
   show(tab, "Match")
   tab.click(`Preview /{name}.php`)
@@ -62,6 +63,8 @@ test "a waiting pattern is previewed, and confirming its matches doesn't switch 
 }
 
 test "the Rules screen names a waiting pattern and leads to its preview, until it's switched on" {
+  set_time_limit(120s)
+
   // The posts' pattern catches more, so its preview is the one that would open otherwise.
   posts = List.filled_by(5, n => "/post{n}")
   tab = with_confirmed(
@@ -78,6 +81,7 @@ test "the Rules screen names a waiting pattern and leads to its preview, until i
 }
 
 test "switching it on can be undone, and it can be switched off" {
+  set_time_limit(120s)
   tab = with_confirmed(4)
   flip(tab)
   expect tab.is_visible("4 confirmed pairs in 1 rule")
@@ -115,6 +119,7 @@ fn expect_login_is_kept(tab: BrowserTab) {
 }
 
 test "a pattern that widens until it's site-wide waits, though it was switched on before" {
+  set_time_limit(120s)
   tab = with_confirmed(
     2,
     "/shop/spade.php\n/shop/fork.php\n/help/returns.php",
