@@ -6,11 +6,33 @@ A web page that pairs the pages of an old website with those of its replacement,
 
 1. **Paste both lists**, with an address, a title and visits on each line, or try the example. Tabs, commas and semicolons all work, and a header row picks those columns out of a wider report. Use tabs or quotes if your addresses have commas or semicolons. The page warns of a line that may have been misread, but can't tell if most lines are cut in the same wrong way. What you type is saved as a draft, which every tab shows until you use it or cancel.
 2. **Match** works down from the busiest unmatched page. Confirm a suggestion (keys 1 to 3), search for another page, skip it (J) or retire it (R). Every decision can be undone.
-3. **Patterns** has what it has learned from your pairs, such as `/blog/{number}/{name}.html → /journal/{name}`, and every listed page that each would catch. A pattern goes into the rules once it makes them shorter, unless you switch it off, or it's [site-wide](#site-wide-patterns) and you haven't switched it on. Of patterns for the very same old addresses, only the 20 with the most pairs are learned.
-4. **All pages** and **Map** show what became of each page and each section.
-5. **Rules** has the ordered rules and their exceptions. Try an address on them, and download them for Apache 2.4, nginx or a spreadsheet.
+3. **Sections** sends or retires a whole [section](#sections) at once, such as `/tag`.
+4. **Patterns** has what it has learned from your pairs, such as `/blog/{number}/{name}.html → /journal/{name}`, and every listed page that each would catch. A pattern goes into the rules once it makes them shorter, unless you switch it off, or it's [site-wide](#site-wide-patterns) and you haven't switched it on. Of patterns for the very same old addresses, only the 20 with the most pairs are learned.
+5. **All pages** and **Map** show what became of each page and each section.
+6. **Rules** has the ordered rules and their exceptions. Try an address on them, and download them for Apache 2.4, nginx or a spreadsheet.
 
 The Project menu edits the lists, or saves everything as a file for another browser.
+
+### Sections
+
+A section is named by a path, with or without a final slash. `/tag` has `/tag` itself and everything that begins `/tag/`, with any query, but not `/tags` or `/tag.html`. A script such as `/viewtopic.php` can be one too.
+
+The Sections screen lists each top-level section that has two or more unmatched pages, busiest first, and you can type any other that has an old page. It previews the pages that a decision would take, and offers to confirm their strong matches first. Then you send the section to one new page, or retire it. Making, changing or removing that decision is one step to undo.
+
+The first of these that applies decides where an address goes:
+
+1. A page on the new list stays.
+2. An old page with a decision of its own follows that, whenever it was made.
+3. Any other old page follows the innermost decided section that has it, or else is unmatched.
+4. An unlisted address with a query goes where its path alone would.
+5. Any other follows a pattern in the rules that catches it.
+6. Otherwise it follows the innermost decided section that has it, unless that's shared. Failing that, it stays.
+
+- A section is shared while the new list has any page in it. Its decision then covers only listed pages, with a rule for each that it sends.
+- An unshared section takes one rule at most, apart from exceptions. It takes none if its addresses would go the same way without it.
+- Pages that a section decides count as forwarded or retired, and teach no pattern. All pages can give one its own decision, and reopening that returns it to its section.
+- Pages that you list later follow the decision. It's set aside while its section has no old page, or its destination isn't on the new list. Its pages then follow the section around it, if that's decided.
+- A page whose own decision is set aside follows its section meanwhile.
 
 ### Site-wide patterns
 
