@@ -2,18 +2,44 @@ import ./address { Address }
 import ./learn { learn }
 import ./listing { Listing }
 import ./plan { Choice, Plan }
+import ./section { Section }
 
 pub fn at(written: Str) -> Address { Address.read(written) else panic("that isn't an address") }
 
-// Each choice is written as "/old > /new", or as "/old" alone for a page that's retired.
-pub fn plan_of(old_list: Str, new_list: Str, choices: [Text] = []) -> Plan {
-  made = Map.of(choices, choice => {
-    (from, to) = choice.cut('>')
-    (at(from), if to is some(target) { Choice.forward(at(target)) } else { Choice.retire })
-  })
-
-  Plan(Listing.read(old_list).pages, Listing.read(new_list).pages, made)
+pub fn section_at(written: Str) -> Section {
+  Section.read(written) else panic("that isn't a section")
 }
+
+// Each choice is written as "/old > /new", or as "/old" alone for what's retired.
+pub fn plan_of(old_list: Str, new_list: Str, choices: [Text] = [], sections: [Text] = []) -> Plan {
+  Plan(
+    Listing.read(old_list).pages,
+    Listing.read(new_list).pages,
+    Map.of(choices, it => (at(it.cut('>').0), choice_in(it))),
+    Map.of(sections, it => (section_at(it.cut('>').0), choice_in(it))),
+  )
+}
+
+fn choice_in(written: Str) -> Choice {
+  if written.cut('>').1 is some(target) { :forward(at(target)) } else { :retire }
+}
+
+// A site that drops its tag archives, its forum and its past events.
+pub const archive_site = """
+  /tag/ferns/, 50
+  /tag/ferns/page/2/, 5
+  /tag/roses/, 30
+  /tag/spam/, 1
+  /forum/viewtopic.php?t=1, 40
+  /forum/viewtopic.php?t=2, 20
+  /forum/private/rules, 3
+  /forum/private/staff, 2
+  /events/fair-2019, 8
+  /events/walk-2020, 6
+  /tags.html, 4
+  """
+
+pub const relaunched_site = "/\n/blog\n/community\n/plants/ferns\n/events\n/events/open-day"
 
 // A plan whose lists have both sides of each pair, and the other pages that are given.
 pub fn plan_of_pairs(pairs: [Text], more_old: Str = "", more_new: Str = "") -> Plan {

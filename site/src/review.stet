@@ -14,6 +14,7 @@ pub table Outcome | label: Str {
   alive           | "Exists on the new site"
   elsewhere       | "Confirmed elsewhere"
   retired         | "Retired"
+  by_section      | "Decided by its section"
   confirmed       | "Confirmed"
 }
 
@@ -98,13 +99,15 @@ pub spec fn is_preview_of(catches: [Catch], pattern: Pattern, plan: Plan) -> Boo
 // What each label tells the editor. No two of these can be true of one page.
 spec fn has_true_outcome(caught: Catch, plan: Plan) -> Bool {
   choice = plan.choices.get(caught.from)
-  is_unmatched = choice is none and not plan.new_pages.has(caught.from)
+  is_open = choice is none and not plan.new_pages.has(caught.from)
+  is_unmatched = is_open and not plan.sections.any(it => it.section.has(caught.from))
   match caught.outcome {
     :offered => is_unmatched and plan.new_pages.has(caught.to)
     :dead_end => is_unmatched and not plan.new_pages.has(caught.to)
     :alive => plan.new_pages.has(caught.from)
     :elsewhere => choice is some(:forward(partner)) and partner != caught.to
     :retired => choice == Choice.retire
+    :by_section => is_open and not is_unmatched
     :confirmed => choice == Choice.forward(caught.to)
   }
 }
@@ -261,6 +264,7 @@ table verdict_for(is_off: Bool, is_waiting: Bool, is_safe: Bool, is_shorter: Boo
 }
 
 fn outcome_of(plan: Plan, from: Address, to: Address) -> Outcome {
+  if plan.section_deciding(from) is not none { return :by_section }
   match plan.status(from) {
     :unchanged => :alive
     :retired => :retired

@@ -181,3 +181,11 @@ test "whichever patterns are on or off, a waiting one is named just if it would 
 fn rule_count(plan: Plan, decisions: Decisions) -> Int {
   condense(plan, select(plan, decisions.switched_off, decisions.switched_on).set).size
 }
+
+test "a page that its section decides teaches no pattern, and isn't offered by one" {
+  (old_list, new_list) = ("/blog/a\n/blog/b\n/blog/c", "/news\n/news/a\n/news/b")
+  sections: List<Text> = [each("/blog > /news", "/blog > /news/b", "/blog")]
+  expect learn(plan_of(old_list, new_list, [], sections)).is_empty()
+  review = select(plan_of(old_list, new_list, ["/blog/a > /news/a"], sections), Set()).reviews[0]
+  expect review.catches.map(it => it.outcome) == [:confirmed, :by_section, :by_section]
+}

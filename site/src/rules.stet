@@ -64,7 +64,7 @@ pub fn condense(plan: Plan, set: PatternSet) -> List<Rule> {
 
   // No old page is forwarded on a guess, or after it has been retired.
   claim every address, _ in plan.old_pages {
-    if follow(result, address) is some(to) { plan.choices.get(address) == Choice.forward(to) }
+    if follow(result, address) is some(to) { plan.choice_for(address) == Choice.forward(to) }
   }
 
   // A query that isn't on either list makes no difference.
@@ -83,7 +83,7 @@ pub fn condense(plan: Plan, set: PatternSet) -> List<Rule> {
   // Without patterns, there's at most a rule for each confirmed pair or listed query.
   claim if set.patterns.is_empty() {
     result.size
-      <= plan.addresses().count(it => plan.choices.get(it) is some(:forward(_)) or it.query != "")
+      <= plan.addresses().count(it => plan.choice_for(it) is some(:forward(_)) or it.query != "")
   }
 
   // The only other rules are the set's patterns, which come last.

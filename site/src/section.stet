@@ -56,3 +56,6 @@ pub fn Section.has(self, address: Address) -> Bool {
 }
 
 pub fn Section.readable(self) -> Text { @path.readable() }
+
+// Of two sections that have the same address, the deeper is inside the other.
+pub fn Section.depth(self) -> Int { @path.parts.size }

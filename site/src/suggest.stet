@@ -107,20 +107,26 @@ pub fn is_strong(found: [Suggestion]) -> Bool {
   best.score >= least_strong and found[1..].all(rival => rival.score <= best.score - least_lead)
 }
 
-// The only pairs that the page offers to confirm in bulk.
+// The unmatched pages that have a strong match, which are offered in bulk.
 pub fn strong_matches(plan: Plan, matcher: Matcher, patterns: [Pattern]) -> Map<Address, Address> {
   claim every from, to in result {
     found = suggestions(matcher, patterns, from)
-    not plan.choices.has(from) and is_strong(found) and found[0].to == to
+    plan.choice_for(from) is none and is_strong(found) and found[0].to == to
   }
 
-  // Every strong match is offered.
+  // Every strong match is offered, unless a section has decided its page.
   claim every from: Address {
-    result.get(from) == strong_partner(plan, matcher, patterns, from)
+    result.get(from)
+      == if plan.innermost(from) is none {
+        strong_partner(plan, matcher, patterns, from)
+      } else {
+        none
+      }
   }
 
   var matches = Map<Address, Address>()
   for from, _ in plan.old_pages {
+    if plan.innermost(from) is not none { continue }
     if strong_partner(plan, matcher, patterns, from) is some(to) { matches[from] = to }
   }
 
@@ -160,7 +166,8 @@ pub fn strong_catches(review: Review, matches: Map<Address, Address>) -> List<Ad
 }
 
 fn strong_partner(plan: Plan, matcher: Matcher, patterns: [Pattern], from: Address) -> Address? {
-  // An old page has one just if it's unmatched and its first suggestion is strong.
+  // An old page has one just if it's gone, has no decision of its own, and its first suggestion is
+  // strong.
   claim if plan.old_pages.has(from)
       and not plan.new_pages.has(from)
       and not plan.choices.has(from) {
@@ -170,7 +177,7 @@ fn strong_partner(plan: Plan, matcher: Matcher, patterns: [Pattern], from: Addre
     result is none
   }
 
-  if not plan.old_pages.has(from) or plan.status(from) != :unmatched { return none }
+  if not plan.is_open(from) { return none }
   found = suggestions(matcher, patterns, from)
   if is_strong(found) { found[0].to } else { none }
 }
