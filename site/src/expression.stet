@@ -25,19 +25,20 @@ pub fn expression(rule: Rule, end: Str) -> Text {
       path_expression(from.path()) + rest
     }
     :pattern(pattern) => pattern_expression(pattern) + any_query
+    :section(section, _) => path_expression(section.path.path()) + "(?:[/?]|" + end + ")"
   }
 }
 
 // Where a rule leads, or none if it leaves its address alone. A server refers to a captured part
 // by `sign` and a number, so that sign is escaped wherever else it comes.
 pub fn target(rule: Rule, sign: Str) -> Text? {
-  claim (result is none) == (rule is :keep(_))
+  claim (result is none) == (rule is :keep(_) | :section(_, none))
 
   // No address can close the quotes around it, or start a line of its own.
   claim if result is some(text) and sign is "$" | "%" { stays_in_quotes(text) }
 
   // nginx has no way to escape a dollar sign, so the only ones are those that copy a name.
-  claim if sign == "$" and rule is :forward(_, to) { result == to.encoded() }
+  claim if sign == "$" and rule is :forward(_, to) | :section(_, some(to)) { result == to.encoded() }
   claim if sign == "$" and result is some(text) { has_only_references(text) }
 
   proof {
@@ -45,8 +46,8 @@ pub fn target(rule: Rule, sign: Str) -> Text? {
   }
 
   match rule {
-    :keep(_) => none
-    :forward(_, to) => without_references(to.encoded(), sign)
+    :keep(_) | :section(_, none) => none
+    :forward(_, to) | :section(_, some(to)) => without_references(to.encoded(), sign)
     :pattern(pattern) => {
       pieces = pattern.to.map(piece => match piece {
         :fixed(text) => without_references(text, sign)

@@ -1,5 +1,8 @@
 import ./address { Address }
-import ./helpers { Move, at, every_id, plan_of_moves, plan_of_pairs }
+import ./helpers {
+  Move, archive_site, at, every_id, plan_of, plan_of_moves, plan_of_pairs, relaunched_site,
+  section_at,
+}
 import ./pattern { Pattern, Slot, Wildcard }
 import ./plan { Plan }
 import ./review { select }
@@ -402,4 +405,34 @@ test "a query that isn't listed goes where its path does, whatever character it 
   char = Char(u8(each(0x21..0x7f)))
   request = each("/advice.php?x{char}", "/advice.php?id=4&x={char}z")
   expect_page_and_servers_send(advice_rules(), request, at("/guides"))
+}
+
+test "each download has the rules for sections, with an inner one first" {
+  sections: List<Text> = ["/forum > /community", "/forum/private"]
+  rules = rules_for(plan_of(archive_site, relaunched_site, [], sections))
+  expect apache(rules).lines()[3..].filter(line => not line.is_empty()) == [
+    `RewriteCond %{THE_REQUEST} "^\S+\s/+forum/+private(?:[/?]|\s)"`,
+    `RewriteRule ^ - [S=1]`,
+    `RewriteCond %{THE_REQUEST} "^\S+\s/+forum(?:[/?]|\s)"`,
+    `RewriteRule ^ "/community" [R=301,L,NE,QSD]`,
+  ]
+  expect nginx(rules).lines()[5..]
+    == [`  "~^/+forum/+private(?:[/?]|$)" "";`, `  "~^/+forum(?:[/?]|$)" "/community";`, `}`]
+  expect csv.rows(spreadsheet(rules), ',')[1..].map(cells => cells.join(","))
+    == ["1,Retired section,/forum/private,", "2,Section,/forum,/community"]
+}
+
+test "a section's rule treats each spelling of each character as the page does" {
+  char = Char(u8(each(0..=0xff)))
+  rules: List<Rule> = [:section(section_at("/1{spelled(char, :upper_escape)}2"), at("/né?a=%25"))]
+  for spelling in Spelling.all {
+    written = spelled(char, spelling)
+    for request in [
+      "/1{written}2",
+      "//1{written}2//x?y",
+      "/1{spelled(char, :upper_escape)}2{written}x",
+    ] {
+      expect_page_and_servers_send(rules, request, follow(rules, at(request)))
+    }
+  }
 }

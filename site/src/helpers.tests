@@ -89,5 +89,23 @@ pub fn plan_of_moves(moves: [Move]) -> Plan {
   plan_of(old_list, new_list, pairs)
 }
 
+// A decision for a folder or a page, which goes to the new page at some position, or is retired.
+pub data Ruling { folder: Folder, name: Name?, target: u8?, is_for_section: Bool }
+
+// Adds decisions for sections, and for single pages, to a plan of moves.
+pub fn plan_with_sections(moves: [Move], rulings: [Ruling]) -> Plan {
+  plan = plan_of_moves(moves)
+  targets = plan.new_pages.keys() + [at("/gone")]
+  var choices = copy plan.choices, sections = Map<Section, Choice>()
+  for it in rulings.first_items(8) {
+    path = "{it.folder.path}{it.name?.path else ""}"
+    choice = if it.target is some(n) { Choice.forward(targets[n % targets.size]) } else { Choice.retire }
+    section = Section.read(path) else continue
+    if it.is_for_section { sections[section] = choice } else { choices[section.path] = choice }
+  }
+
+  Plan(plan.old_pages, plan.new_pages, choices, sections)
+}
+
 // The ids that switch on every pattern that a plan teaches.
 pub fn every_id(plan: Plan) -> Set<Text> { Set.of(learn(plan).map(it => it.id)) }

@@ -10,6 +10,10 @@ pub type Pages = Map<Address, Page>
 pub type Choice = forward(Address) | retire
 pub Choice is Json
 
+pub fn Choice.target(self) -> Address? {
+  if self is :forward(to) { to } else { none }
+}
+
 pub table Status | label: Str     | reaches_a_page: Bool {
   forwarded      | "Forwarded"    | true
   unchanged      | "Same address" | true
@@ -140,6 +144,12 @@ pub fn Plan.choice_for(self, address: Address) -> read Choice? {
 // The page that the editor has chosen for a listed address.
 pub fn Plan.partner(self, address: Address) -> Address? {
   if @choice_for(address) is some(:forward(to)) { to } else { none }
+}
+
+// Where its section sends an address that nothing else decides.
+pub fn Plan.fallback(self, address: Address) -> Address? {
+  decided = try @innermost(address)
+  if decided.is_shared { none } else { decided.choice.target() }
 }
 
 pub fn Plan.status(self, old_address: Address) -> Status {

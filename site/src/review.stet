@@ -18,7 +18,10 @@ pub table Outcome | label: Str {
   confirmed       | "Confirmed"
 }
 
-pub data Catch { from: Address, to: Address, outcome: Outcome }
+// What a pattern would do about the rule for one page, if no other rule came between them.
+pub type Effect = replaces_it | needs_one | no_change
+
+pub data Catch { from: Address, to: Address, outcome: Outcome, effect: Effect }
 
 // A site-wide pattern is `waiting` until the editor switches it on or off.
 pub type Verdict = used | saves_nothing | could_loop | switched_off | waiting
@@ -231,8 +234,7 @@ fn review_of(
 // A review's `replaces` and `holds_back`, if its pattern comes after these.
 fn figures(catches: [Catch], plan: Plan, earlier: PatternSet) -> (Int, Int) {
   reached = catches.filter(it => is_left_open(plan, earlier, it.from))
-  replaces = reached.count(it => it.outcome == :confirmed)
-  (replaces, reached.count(it => it.outcome is not :confirmed | :elsewhere))
+  (reached.count(it => it.effect == :replaces_it), reached.count(it => it.effect == :needs_one))
 }
 
 // Whether one more pattern could change an address's need for a rule of its own. It can't for a
@@ -252,7 +254,16 @@ fn preview(pattern: Pattern, plan: Plan, addresses: [Address]) -> List<Catch> {
 
 fn catch_of(pattern: Pattern, plan: Plan, from: Address) -> Catch? {
   to = try pattern.apply(from)
-  Catch { from, to, outcome: outcome_of(plan, from, to) }
+  Catch { from, to, outcome: outcome_of(plan, from, to), effect: effect_of(plan, from, to) }
+}
+
+fn effect_of(plan: Plan, from: Address, to: Address) -> Effect {
+  wanted = plan.partner(from)
+  match (plan.fallback(from) == wanted, to == wanted) {
+    (false, true) => :replaces_it
+    (true, false) => :needs_one
+    else => :no_change
+  }
 }
 
 table verdict_for(is_off: Bool, is_waiting: Bool, is_safe: Bool, is_shorter: Bool) -> Verdict {

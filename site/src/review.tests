@@ -1,4 +1,6 @@
-import ./helpers { Ending, Move, at, every_id, plan_of, plan_of_moves, plan_of_pairs }
+import ./helpers {
+  Ending, Move, Ruling, at, every_id, plan_of, plan_of_moves, plan_of_pairs, plan_with_sections,
+}
 import ./project { Decisions }
 import ./rules { condense, follow }
 
@@ -57,7 +59,17 @@ test "a confirmed query counts for a pattern if its path isn't listed" {
 }
 
 test "a pattern is said to save nothing only if the list would be no shorter" (moves: List<Move>) {
-  plan = plan_of_moves(moves)
+  expect_exact_savings(plan_of_moves(moves))
+}
+
+test "beside sections too, a pattern is used just if it shortens the whole list" (
+  moves: List<Move>,
+  rulings: List<Ruling>,
+) {
+  expect_exact_savings(plan_with_sections(moves, rulings))
+}
+
+fn expect_exact_savings(plan: Plan) {
   var set = PatternSet()
   for review in select(plan, Set(), every_id(plan)).reviews {
     if not set.can_take(review.pattern) { continue }
@@ -188,4 +200,10 @@ test "a page that its section decides teaches no pattern, and isn't offered by o
   expect learn(plan_of(old_list, new_list, [], sections)).is_empty()
   review = select(plan_of(old_list, new_list, ["/blog/a > /news/a"], sections), Set()).reviews[0]
   expect review.catches.map(it => it.outcome) == [:confirmed, :by_section, :by_section]
+}
+
+test "a pattern saves nothing if its pairs go where their section does" {
+  (old_list, pairs) = ("/tag/a\n/tag/b", [Text("/tag/a > /blog"), "/tag/b > /blog"])
+  expect verdicts(plan_of(old_list, "/blog", pairs)) == [:used]
+  expect verdicts(plan_of(old_list, "/blog", pairs, ["/tag > /blog"])) == [:saves_nothing]
 }

@@ -2,17 +2,25 @@
 import ./address { Address }
 import ./pattern { Pattern, PatternSet, is_not_caught_again }
 import ./plan { Choice, Plan }
+import ./section { Section }
 
 part proofs/rules
 
-// `keep` leaves an address alone, though a later rule would catch it.
-pub type Rule = forward(from: Address, to: Address) | keep(Address) | pattern(Pattern)
+// `keep` leaves an address alone, though a later rule would catch it. So does a section's rule that
+// leads nowhere.
+pub type Rule =
+  | forward(from: Address, to: Address)
+  | keep(Address)
+  | pattern(Pattern)
+  | section(section: Section, to: Address?)
 
 pub fn Rule.kind(self) -> Text {
   match self {
     :forward(_, _) => "One page"
     :keep(_) => "Leave alone"
     :pattern(_) => "Pattern"
+    :section(_, some(_)) => "Section"
+    :section(_, none) => "Retired section"
   }
 }
 
@@ -22,6 +30,7 @@ pub fn Rule.sides(self) -> (Text, Text) {
     :forward(from, to) => (from.readable(), to.readable())
     :keep(address) => (address.readable(), "")
     :pattern(pattern) => (pattern.from_text(), pattern.to_text())
+    :section(section, to) => (section.readable(), to?.readable() else "")
   }
 }
 
@@ -34,6 +43,7 @@ pub fn Rule.catches(self, address: Address) -> Bool {
   match self {
     :forward(from, _) | :keep(from) => covers(from, address)
     :pattern(pattern) => pattern.catches(address)
+    :section(section, _) => section.has(address)
   }
 }
 
@@ -42,6 +52,7 @@ fn Rule.destination(self, address: Address) -> Address? {
     :forward(_, to) => to
     :keep(_) => none
     :pattern(pattern) => pattern.apply(address)
+    :section(_, to) => to
   }
 }
 
@@ -51,8 +62,8 @@ pub fn follow(rules: [Rule], address: Address) -> Address? {
   rules[at].destination(address)
 }
 
-// Returns the patterns, and before them a rule for each listed address that would otherwise go
-// wrong. So the choice of patterns affects only how long the list is.
+// Returns the patterns and then the sections, and before them a rule for each listed address that
+// would otherwise go wrong. So the choice of patterns can't misdirect a listed address.
 pub fn condense(plan: Plan, set: PatternSet) -> List<Rule> {
   // A confirmed address goes to exactly its chosen page, and no further.
   claim every from, choice in plan.choices {
@@ -80,16 +91,18 @@ pub fn condense(plan: Plan, set: PatternSet) -> List<Rule> {
   // No rule for one page is needless.
   claim every at in 0..result.size { is_needed(result, at, plan) }
 
-  // Without patterns, there's at most a rule for each confirmed pair or listed query.
+  // Without patterns, there's at most a rule for each unshared section, and each page that may need
+  // its own.
   claim if set.patterns.is_empty() {
     result.size
-      <= plan.addresses().count(it => plan.choice_for(it) is some(:forward(_)) or it.query != "")
+      <= plan.sections.count(it => not it.is_shared)
+        + plan.addresses().count(it => may_need_a_rule(plan, it))
   }
 
-  // The only other rules are the set's patterns, which come last.
-  claim ends_with_patterns(result, exception_count(plan, set), set)
+  // The only other rules are the set's patterns and the sections', which come last.
+  claim ends_with_wide_rules(result, exception_count(plan, set), plan, set)
 
-  rules = with_query_rules(plan, set, with_path_rules(plan, set, pattern_rules(set)))
+  rules = with_query_rules(plan, set, with_path_rules(plan, set, wide_rules(plan, set)))
   prove every address: Address { rests_within_two_hops(rules, address) } by {
     is_not_caught_again(set, address)
   }
@@ -99,29 +112,49 @@ pub fn condense(plan: Plan, set: PatternSet) -> List<Rule> {
   rules
 }
 
-fn pattern_rules(set: PatternSet) -> List<Rule> {
-  claim every address: Address { follow(result, address) == set.apply(address) }
-  claim ends_with_patterns(result, 0, set)
+// The rules that are for more than one page.
+fn wide_rules(plan: Plan, set: PatternSet) -> List<Rule> {
+  claim every address: Address { follow(result, address) == by_wide_rules(plan, set, address) }
+  claim ends_with_wide_rules(result, 0, plan, set)
 
-  set.patterns.map(pattern => Rule.pattern(pattern))
+  set.patterns.map(pattern => Rule.pattern(pattern)) + section_rules(plan)
+}
+
+// An unshared section gets a rule, unless its addresses would go the same way without one.
+pub fn section_rules(plan: Plan) -> List<Rule> {
+  claim every address: Address { follow(result, address) == plan.fallback(address) }
+
+  var rules = List<Rule>()
+  for decided in reverse plan.sections {
+    to = decided.choice.target()
+    if not decided.is_shared and follow(rules, decided.section.path) != to {
+      rules.insert(0, :section(decided.section, to))
+    }
+  }
+
+  rules
 }
 
 fn with_path_rules(plan: Plan, set: PatternSet, rest: [Rule]) -> List<Rule> {
-  proved require every address: Address { follow(rest, address) == set.apply(address) }
-  proved require ends_with_patterns(rest, 0, set)
+  proved require every address: Address {
+    follow(rest, address) == by_wide_rules(plan, set, address)
+  }
+
+  proved require ends_with_wide_rules(rest, 0, plan, set)
   claim every address: Address { follow(result, address) == by_path(plan, set, address) }
   claim every at in 0..result.size { is_needed(result, at, plan) }
   claim every rule in result {
     if rule.page() is some(page) { not page.has_query() }
   }
 
-  claim ends_with_patterns(result, wrong_paths(plan, set).size, set)
+  claim ends_with_wide_rules(result, wrong_paths(plan, set).size, plan, set)
 
   wrong = wrong_paths(plan, set)
   rules = with_exceptions(plan, wrong, rest)
   prove every asked: Address { follow(rules, asked) == by_path(plan, set, asked) } by {
     path = asked.without_query()
     prove set.apply(asked) == set.apply(path)
+    prove plan.fallback(asked) == plan.fallback(path)
   }
 
   proof exceptions_are_needed(plan, wrong, rest, rules)
@@ -148,17 +181,20 @@ fn with_query_rules(plan: Plan, set: PatternSet, rest: [Rule]) -> List<Rule> {
   rules
 }
 
-// The listed addresses with no query that the patterns alone would get wrong.
+// The listed addresses with no query that the patterns and the sections alone would get wrong.
 fn wrong_paths(plan: Plan, set: PatternSet) -> List<Address> {
   claim result.all_distinct(it => it)
   claim result.size
     == plan.addresses().count(it => not it.has_query() and needs_exception(plan, set, it))
   claim every it: Address {
     result.has(it)
-      == (plan.is_listed(it) and not it.has_query() and set.apply(it) != plan.partner(it))
+      == (plan.is_listed(it)
+        and not it.has_query()
+        and by_wide_rules(plan, set, it) != plan.partner(it))
   }
 
-  plan.addresses().filter(it => not it.has_query() and set.apply(it) != plan.partner(it))
+  plan.addresses()
+    .filter(it => not it.has_query() and by_wide_rules(plan, set, it) != plan.partner(it))
 }
 
 // The listed addresses with a query that the rules for paths would get wrong.
@@ -177,7 +213,12 @@ fn wrong_queries(plan: Plan, set: PatternSet) -> List<Address> {
 // Where an address goes if there's no rule for its query.
 fn by_path(plan: Plan, set: PatternSet, address: Address) -> Address? {
   path = address.without_query()
-  if plan.is_listed(path) { plan.partner(path) } else { set.apply(address) }
+  if plan.is_listed(path) { plan.partner(path) } else { by_wide_rules(plan, set, address) }
+}
+
+// Where an address goes if there's no rule for its path either.
+fn by_wide_rules(plan: Plan, set: PatternSet, address: Address) -> Address? {
+  if set.apply(address) is some(to) { to } else { plan.fallback(address) }
 }
 
 fn with_exceptions(plan: Plan, addresses: [Address], rest: [Rule]) -> List<Rule> {
@@ -205,11 +246,26 @@ pub spec fn exception_count(plan: Plan, set: PatternSet) -> Int {
 }
 
 pub spec fn needs_exception(plan: Plan, set: PatternSet, address: Address) -> Bool {
-  otherwise = if address.has_query() { by_path(plan, set, address) } else { set.apply(address) }
+  otherwise = if address.has_query() {
+    by_path(plan, set, address)
+  } else {
+    by_wide_rules(plan, set, address)
+  }
+
   otherwise != plan.partner(address)
 }
 
-// The address that a rule is for, unless it's a pattern.
+// A listed query, a confirmed pair, a page that's retired from a section which is sent, or one
+// that a shared section sends.
+spec fn may_need_a_rule(plan: Plan, address: Address) -> Bool {
+  address.query != "" or match plan.choices.get(address) {
+    some(:forward(_)) => true
+    some(:retire) => plan.fallback(address) is not none
+    none => plan.section_deciding(address) is some(it) and it.is_shared and it.choice != :retire
+  }
+}
+
+// The address that a rule is for, if it's for one page.
 pub spec fn Rule.page(self) -> Address? {
   if self is :forward(from, _) | :keep(from) { from } else { none }
 }
@@ -222,12 +278,21 @@ pub spec fn is_needed(rules: [Rule], at: Int, plan: Plan) -> Bool {
   plan.is_listed(page) and follow(rules.without(at), page) != plan.partner(page)
 }
 
-pub spec fn ends_with_patterns(rules: [Rule], exceptions: Int, set: PatternSet) -> Bool {
-  exceptions >= 0 and rules.size == exceptions + set.patterns.size and every at, rule in rules {
+pub spec fn ends_with_wide_rules(
+  rules: [Rule],
+  exceptions: Int,
+  plan: Plan,
+  set: PatternSet,
+) -> Bool {
+  sections = section_rules(plan)
+  before_sections = exceptions + set.patterns.size
+  exceptions >= 0 and rules.size == before_sections + sections.size and every at, rule in rules {
     if at < exceptions {
       rule.page() is not none
-    } else {
+    } else if at < before_sections {
       rule == Rule.pattern(set.patterns[at - exceptions])
+    } else {
+      rule == sections[at - before_sections]
     }
   }
 }

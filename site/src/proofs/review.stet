@@ -15,8 +15,8 @@ proof fn saving_is_exact(
     .filter(it => is_left_open(plan, earlier, it.from))
   claim addresses.count(address => needs_exception(plan, later, address))
     == addresses.count(address => needs_exception(plan, earlier, address))
-      - reached.count(it => it.outcome == :confirmed)
-      + reached.count(it => it.outcome is not :confirmed | :elsewhere)
+      - reached.count(it => it.effect == :replaces_it)
+      + reached.count(it => it.effect == :needs_one)
 
   if addresses.last() is some(last) {
     saving_is_exact(plan, earlier, pattern, later, addresses[..addresses.size - 1])
@@ -37,8 +37,8 @@ proof fn change_for_one(
     (needs_exception(plan, earlier, address), needs_exception(plan, later, address))
   claim if catch_of(pattern, plan, address) is some(caught)
       and is_left_open(plan, earlier, address) {
-    needed == (caught.outcome is :confirmed | :elsewhere)
-      and needs == (caught.outcome != :confirmed)
+    (caught.effect == :replaces_it) == (needed and not needs)
+      and (caught.effect == :needs_one) == (needs and not needed)
   } else {
     needs == needed
   }

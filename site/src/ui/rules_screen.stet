@@ -23,7 +23,7 @@ pub view RulesScreen() {
       "{@pairs.with_noun("confirmed pair", "confirmed pairs")} in {work.rules.size.with_noun("rule", "rules")}"
     </h2>
     <p>
-      "The first rule that catches an address decides, so each exception comes before its pattern."
+      "The first rule that catches an address decides, so each exception comes before its pattern or section."
     </p>
   </hgroup>
   if not work.unmatched.is_empty() {
@@ -103,7 +103,7 @@ view RuleTable() {
       match field {
         "kind" => <span
           class="badge"
-          class.primary={work.rules.get(row.number - 1) is some(:pattern(_))}
+          class.primary={work.rules.get(row.number - 1) is some(:pattern(_) | :section(_, _))}
         >
           {row.kind}
         </span>
@@ -126,10 +126,18 @@ fn why(rule: Rule) -> Text {
       pairs = work.selection.reviews.sum(it => if it.pattern == pattern { it.replaces } else { 0 })
       "Stands for {pairs} pairs"
     }
-    :forward(from, _) => if pattern_number(from) is some(number) {
-      "Exception to rule {number}"
-    } else {
-      "Confirmed"
+    :section(section, _) => {
+      pages = work.old_pages.count((address, _) => {
+        work.plan.section_deciding(address)?.section == section
+      })
+
+      "Stands for {pages.with_noun("page", "pages")}, and unlisted addresses"
+    }
+    :forward(from, _) => match (overruled_number(from), work.plan.section_deciding(from)) {
+      (some(number), some(it)) => "Exception to rule {number}: sent with {it.section.readable()}"
+      (some(number), none) => "Exception to rule {number}"
+      (none, some(it)) => "Sent with {it.section.readable()}"
+      (none, none) => "Confirmed"
     }
     :keep(kept) => {
       reason = if work.new_pages.has(kept) {
@@ -138,7 +146,7 @@ fn why(rule: Rule) -> Text {
         work.plan.status(kept).name
       }
 
-      if pattern_number(kept) is some(number) {
+      if overruled_number(kept) is some(number) {
         "Exception to rule {number}: {reason}"
       } else {
         "Exception to its path's rule: {reason}"
@@ -147,10 +155,13 @@ fn why(rule: Rule) -> Text {
   }
 }
 
-// The number of the first pattern that catches an address. The patterns are the last of the rules.
-fn pattern_number(caught: Address) -> Int? {
-  patterns = work.selection.set.patterns
-  work.rules.size - patterns.size + 1 + (try patterns.find_where(it => it.catches(caught)))
+// The patterns and the sections are the last of the rules.
+live page_rule_count = work.rules.count(rule => rule is :forward(_, _) | :keep(_))
+
+// The number of the first pattern that catches a page, or else of a section that it departs from.
+fn overruled_number(page: Address) -> Int? {
+  at = @page_rule_count + (try work.rules[@page_rule_count..].find_where(it => it.catches(page)))
+  if work.rules[at] is :section(_, to) and to == work.plan.partner(page) { none } else { at + 1 }
 }
 
 view Export() {
