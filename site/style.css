@@ -30,6 +30,12 @@ button kbd { min-width: 0; padding: 0 0.3em; border: 1px solid; background: none
   .app td.wrap:not(:first-child) { grid-column: 1 / -1; flex-basis: 100% }
 }
 
+/* All six tabs fit a small phone. */
+@media (max-width: 26rem) {
+  [role="tablist"] { gap: 0.25rem; justify-content: space-between }
+  [role="tab"] { font-size: 0.85rem }
+}
+
 /* Old addresses are brown and new ones are green, wherever they appear. */
 .old { color: var(--old) }
 .new { color: var(--new) }

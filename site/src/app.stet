@@ -15,6 +15,7 @@ import ./ui/progress { Progress }
 import ./ui/project_file
 import ./ui/rules_screen { RulesScreen }
 import ./ui/screens { Screen }
+import ./ui/sections_screen { SectionsScreen }
 import ./ui/toolbar { Toolbar }
 import ./ui/unreadable { UnreadableScreen }
 import ./ui/work
@@ -88,6 +89,7 @@ view Workspace() {
     <tabs.Panel id="screens" class="stack">
       match screens.current {
         :matching => <MatchScreen/>
+        :sections => <SectionsScreen/>
         :patterns => <PatternsScreen/>
         :pages => <PagesScreen/>
         :map => <MapScreen/>
@@ -102,7 +104,7 @@ fn count_on(screen: Screen) -> Int? {
     :matching => work.unmatched.size
     :patterns => work.selection.reviews.size
     :pages => work.old_pages.size
-    :map => none
+    :sections | :map => none
     :rules => work.rules.size
   }
 }

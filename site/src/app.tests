@@ -30,6 +30,8 @@ test "every screen fits a phone" {
     show(tab, screen.label)
     expect not tab.overflows_horizontally(css("html"))
   }
+
+  expect not tab.overflows_horizontally(css("[role=tablist]"))
 }
 
 test "on a phone, the page that's being decided stays in view" {

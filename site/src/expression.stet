@@ -38,7 +38,10 @@ pub fn target(rule: Rule, sign: Str) -> Text? {
   claim if result is some(text) and sign is "$" | "%" { stays_in_quotes(text) }
 
   // nginx has no way to escape a dollar sign, so the only ones are those that copy a name.
-  claim if sign == "$" and rule is :forward(_, to) | :section(_, some(to)) { result == to.encoded() }
+  claim if sign == "$" and rule is :forward(_, to) | :section(_, some(to)) {
+    result == to.encoded()
+  }
+
   claim if sign == "$" and result is some(text) { has_only_references(text) }
 
   proof {

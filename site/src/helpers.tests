@@ -99,7 +99,12 @@ pub fn plan_with_sections(moves: [Move], rulings: [Ruling]) -> Plan {
   var choices = copy plan.choices, sections = Map<Section, Choice>()
   for it in rulings.first_items(8) {
     path = "{it.folder.path}{it.name?.path else ""}"
-    choice = if it.target is some(n) { Choice.forward(targets[n % targets.size]) } else { Choice.retire }
+    choice = if it.target is some(n) {
+      Choice.forward(targets[n % targets.size])
+    } else {
+      Choice.retire
+    }
+
     section = Section.read(path) else continue
     if it.is_for_section { sections[section] = choice } else { choices[section.path] = choice }
   }

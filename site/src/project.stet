@@ -3,6 +3,7 @@ import json { Json }
 import ./address { Address }
 import ./pattern { Pattern }
 import ./plan { Choice }
+import ./section { Section }
 
 // The lists are kept as they were pasted, so that she can go on editing them.
 pub data Lists { old_text: Text = "", new_text: Text = "" }
@@ -14,6 +15,7 @@ pub data Decisions {
   choices: Map<Address, Choice> = Map(),
   switched_off: Set<Text> = Set(),
   switched_on: Set<Text> = Set(),
+  sections: Map<Section, Choice> = Map(),
 }
 
 pub Decisions is Json
@@ -24,7 +26,7 @@ pub fn Decisions.set_switch(edit self, id: Str, pattern: Pattern, is_on: Bool) {
   // A pattern keeps its id as it widens, so a yes to a narrow one mustn't be kept.
   claim @switched_on.has(id) == (is_on and pattern.is_site_wide())
 
-  claim identical(@choices, old @choices)
+  claim identical(@choices, old @choices) and identical(@sections, old @sections)
   claim every other: Text {
     if other != id {
       @switched_off.has(other) == (old @switched_off).has(other)

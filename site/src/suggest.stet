@@ -165,7 +165,12 @@ pub fn strong_catches(review: Review, matches: Map<Address, Address>) -> List<Ad
   review.catches.filter(it => matches.get(it.from) == it.to).map(it => it.from)
 }
 
-fn strong_partner(plan: Plan, matcher: Matcher, patterns: [Pattern], from: Address) -> Address? {
+pub fn strong_partner(
+  plan: Plan,
+  matcher: Matcher,
+  patterns: [Pattern],
+  from: Address,
+) -> Address? {
   // An old page has one just if it's gone, has no decision of its own, and its first suggestion is
   // strong.
   claim if plan.old_pages.has(from)

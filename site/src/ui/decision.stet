@@ -37,7 +37,10 @@ pub view Decision(page: Page) {
         on.confirm={work.decide(page.address, :forward(suggestion.to))}
       />
     }
-    <Search on.pick={work.decide(page.address, :forward(value))}/>
+    <Search
+      placeholder="Or search the new site by title or address…"
+      on.pick={work.decide(page.address, :forward(value))}
+    />
     <div class="row">
       <button aria-label="Skip for now" on.click={work.move_by(1)}>
         <Icon name={icons.arrow_down}/>"Skip for now"<kbd aria-hidden="true">"J"</kbd>
@@ -102,13 +105,13 @@ table how_alike(percent: Int) -> Str {
   else => "Partly matching"
 }
 
-view Search(on.pick: Address) {
+pub view Search(placeholder: Str, on.pick: Address) {
   var query = ""
   live results = pages_with(@query)
 
   <combobox.Combobox
     aria-label="Search the new site"
-    placeholder="Or search the new site by title or address…"
+    placeholder={placeholder}
     mode={:auto_highlight}
     no_options="No new page has those words."
     text={@query}

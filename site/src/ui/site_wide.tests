@@ -1,9 +1,6 @@
 // A site-wide pattern stays out of the rules until the editor switches it on.
 import test_tabs { BrowserTab, css, open_blank_tab, open_tab }
-import ../servers { ask_apache, ask_nginx }
-import ./tab_helpers {
-  answer_to, choose, download_both, open_file, open_with, php_site, show, tidy_site,
-}
+import ./tab_helpers { choose, expect_routes, open_file, open_with, php_site, show, tidy_site }
 
 with test_tabs
 
@@ -15,17 +12,6 @@ fn with_confirmed(pairs: Int, old_text: Str = php_site, new_text: Str = tidy_sit
   for _ in 0..pairs { tab.press("1") }
   show(tab, "Rules")
   tab
-}
-
-// Each route is written as "/old > /new", or as "/old" alone if it isn't forwarded.
-fn expect_routes(tab: BrowserTab, routes: [Text]) {
-  files = download_both(tab)
-  for route in routes {
-    (request, to) = route.cut_text(" > ")
-    expect answer_to(tab, request).cut_text("forwards it to ").1.map(it => it.cut(',').0) == to
-    expect ask_apache(files[0], request) == to
-    expect ask_nginx(files[1], request) == to
-  }
 }
 
 test "pages that lose their ending don't take the login page with them" {

@@ -1,6 +1,7 @@
 import json
 import test_tabs { BrowserTab, css, open_blank_tab }
 import ../project { Decisions, Lists }
+import ../servers { ask_apache, ask_nginx }
 
 // Three posts have strong partners. The two pages called "update" have nothing else in
 // common, and /links has no partner at all.
@@ -63,10 +64,21 @@ pub fn download_both(tab: BrowserTab) -> List<Text> {
   tab.downloads()[earlier..].map(file => file.text())
 }
 
-// The rows of the table that's showing, with a bar between cells.
-pub fn table_rows(tab: BrowserTab) -> List<Text> {
-  tab.texts(css("tbody tr > :is(td, th)"))
-    .chunks(tab.count(css("thead th")))
+// Each route is written as "/old > /new", or as "/old" alone if it isn't forwarded.
+pub fn expect_routes(tab: BrowserTab, routes: [Text]) {
+  files = download_both(tab)
+  for route in routes {
+    (request, to) = route.cut_text(" > ")
+    expect answer_to(tab, request).cut_text("forwards it to ").1.map(it => it.cut(',').0) == to
+    expect ask_apache(files[0], request) == to
+    expect ask_nginx(files[1], request) == to
+  }
+}
+
+// The rows of the table that's showing, or the one inside an element, with a bar between cells.
+pub fn table_rows(tab: BrowserTab, inside: Str = "body") -> List<Text> {
+  tab.texts(css("{inside} tbody tr > :is(td, th)"))
+    .chunks(tab.count(css("{inside} thead th")))
     .map(cells => cells.join("|"))
 }
 
@@ -78,4 +90,33 @@ pub fn saved_choices(tab: BrowserTab) -> List<Text> {
   })
 
   choices.sorted()
+}
+
+pub fn preview_section(tab: BrowserTab, typed: Str) {
+  show(tab, "Sections")
+  tab.type("Type any section", "")
+  tab.paste("Type any section", typed)
+  tab.press("enter")
+}
+
+pub fn pick_new_page(tab: BrowserTab, address: Str) {
+  tab.paste("Search the new site", address)
+  tab.press("enter")
+}
+
+pub fn send_section(tab: BrowserTab, section: Str, to: Str) {
+  preview_section(tab, section)
+  pick_new_page(tab, to)
+}
+
+pub fn retire_section(tab: BrowserTab, section: Str) {
+  preview_section(tab, section)
+  tab.click("Retire this section")
+}
+
+// The counts at the top of every screen.
+pub fn totals(tab: BrowserTab) -> Text {
+  pages = tab.texts(css(".progress b")).map(it => Text(it.cut(' ').0))
+  rules = tab.texts(css("[role=tab]:last-child .badge")).join("")
+  "{pages[0]} forwarded, {pages[2]} retired, {pages[3]} unmatched, rules: {rules}"
 }

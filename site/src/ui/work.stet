@@ -9,7 +9,9 @@ import ../plan { Choice, Plan }
 import ../project { Decisions, Lists, Project }
 import ../review { Review, select }
 import ../rules { condense }
+import ../section { Section }
 import ../suggest
+import ../survey
 
 // Undo brings back the editor's place in the queue along with her decisions.
 type Step { decisions: Decisions, cursor: Address? }
@@ -57,13 +59,14 @@ pub live has_lists = not @old_pages.is_empty() and not @new_pages.is_empty()
 pub live matcher = Matcher(@old_pages, @new_pages)
 
 pub live decisions = @saved_decisions.value
-pub live plan = Plan(@old_pages, @new_pages, @decisions.choices)
+pub live plan = Plan(@old_pages, @new_pages, @decisions.choices, @decisions.sections)
 pub live selection = select(@plan, @decisions.switched_off, @decisions.switched_on)
 pub live rules = condense(@plan, @selection.set)
 pub live trusted_patterns = suggest.trusted_patterns(@selection.reviews)
 pub live strong_matches = suggest.strong_matches(@plan, @matcher, @trusted_patterns)
 
 pub live unmatched = @plan.unmatched()
+pub live backlogs = survey.backlogs(@unmatched)
 pub live position = @unmatched.find_where(page => page.address == @cursor) else 0
 pub live current: Page? = @unmatched.get(@position)
 
@@ -72,6 +75,11 @@ pub live can_redo = @history.can_redo()
 
 pub fn suggestions_for(address: Address) -> List<suggest.Suggestion> {
   suggest.suggestions(@matcher, @trusted_patterns, address)
+}
+
+// Unlike `strong_matches`, this answers for a page that a section has decided too.
+pub fn strong_partner(address: Address) -> Address? {
+  suggest.strong_partner(@plan, @matcher, @trusted_patterns, address)
 }
 
 pub fn stored_text(saved: Saved) -> Text? { Storage.get(:local, saved.name) }
@@ -123,6 +131,16 @@ pub fn reopen(address: Address) {
   }
 
   @cursor = address
+}
+
+pub fn decide_section(section: Section, choice: Choice) {
+  @history.record(this_step())
+  change_decisions(it => it.sections[section] = choice)
+}
+
+pub fn reopen_section(section: Section) {
+  @history.record(this_step())
+  change_decisions(it => { _ = it.sections.swap_remove(section) })
 }
 
 // Confirms each of these pages that has a strong match, as one step.
