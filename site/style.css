@@ -18,6 +18,7 @@
 .address { font-family: var(--font-address); font-size: 0.85rem; overflow-wrap: anywhere }
 .pattern { display: inline-flex; flex-wrap: wrap; gap: 0.25em 0.6em; white-space: normal }
 .page-cell { padding-block: 0.25rem }
+.with-section { white-space: normal }
 .headline { font: 700 1.5rem var(--font-heading) }
 .eyebrow { margin-block: 0; font: 600 0.72rem var(--font-sans); letter-spacing: 0.06em; text-transform: uppercase; color: var(--muted-foreground) }
 

@@ -4,6 +4,7 @@ import text_search
 import widgets/combobox
 import ../address { Address }
 import ../listing { Page }
+import ../plan { Choice }
 import ../suggest { Suggestion, is_strong }
 import ./paths { NewPath, OldPath }
 import ./work
@@ -11,7 +12,8 @@ import ./work
 const max_suggestions = 3
 const max_results = 30
 
-pub view Decision(page: Page) {
+// Only the page that's at the front of the queue has keys, and can be skipped.
+pub view Decision(page: Page, is_queued: Bool, on.decide: Choice) {
   live found = work.suggestions_for(page.address)
 
   <article class="decision card stack">
@@ -32,28 +34,31 @@ pub view Decision(page: Page) {
     for rank, suggestion in @found.first_items(max_suggestions) key rank {
       <Candidate
         suggestion={suggestion}
-        number={rank + 1}
+        shortcut={if is_queued { rank + 1 } else { none }}
         is_sure={rank == 0 and is_strong(@found)}
-        on.confirm={work.decide(page.address, :forward(suggestion.to))}
+        on.confirm={on.decide(:forward(suggestion.to))}
       />
     }
     <Search
       placeholder="Or search the new site by title or address…"
-      on.pick={work.decide(page.address, :forward(value))}
+      on.pick={on.decide(:forward(value))}
     />
     <div class="row">
-      <button aria-label="Skip for now" on.click={work.move_by(1)}>
-        <Icon name={icons.arrow_down}/>"Skip for now"<kbd aria-hidden="true">"J"</kbd>
-      </button>
-      <button aria-label="Retire this page" on.click={work.decide(page.address, :retire)}>
-        <Icon name={icons.archive}/>"Retire this page"<kbd aria-hidden="true">"R"</kbd>
+      if is_queued {
+        <button aria-label="Skip for now" on.click={work.move_by(1)}>
+          <Icon name={icons.arrow_down}/>"Skip for now"<kbd aria-hidden="true">"J"</kbd>
+        </button>
+      }
+      <button aria-label="Retire this page" on.click={on.decide(:retire)}>
+        <Icon name={icons.archive}/>"Retire this page"
+        if is_queued { <kbd aria-hidden="true">"R"</kbd> }
       </button>
       <small class="muted">"A retired page isn't forwarded."</small>
     </div>
   </article>
 }
 
-view Candidate(suggestion: Suggestion, number: Int, is_sure: Bool, on.confirm) {
+view Candidate(suggestion: Suggestion, shortcut: Int?, is_sure: Bool, on.confirm) {
   <div class="candidate" class.sure={is_sure}>
     <svg viewBox="0 0 36 36" role="img" aria-label="Scores {suggestion.score} out of 100">
       <circle cx="18" cy="18" r="16"/>
@@ -84,7 +89,8 @@ view Candidate(suggestion: Suggestion, number: Int, is_sure: Bool, on.confirm) {
       aria-label="Confirm {suggestion.to.readable()}"
       on.click={on.confirm()}
     >
-      "Confirm"<kbd>"{number}"</kbd>
+      "Confirm"
+      if shortcut is some(number) { <kbd>"{number}"</kbd> }
     </button>
   </div>
 }

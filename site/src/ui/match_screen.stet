@@ -12,7 +12,15 @@ pub view MatchScreen() {
   if work.current is some(page) {
     <div class="desk" tabindex="-1">
       <Queue/>
-      <div class="stack deciding"><Decision key={page.address.encoded()} page={page}/><Leads/></div>
+      <div class="stack deciding">
+        <Decision
+          key={page.address.encoded()}
+          page={page}
+          is_queued={true}
+          on.decide={work.decide(page.address, value)}
+        />
+        <Leads/>
+      </div>
     </div>
   } else {
     <div class="empty card">

@@ -37,3 +37,10 @@ pub view NewPage(address: Address) {
     <div>{work.new_pages.get(address)?.title else ""}</div><NewPath address={address}/>
   </div>
 }
+
+// Names the section that decides a page, if one does.
+pub view WithSection(address: Address) {
+  if work.plan.section_deciding(address) is some(decided) {
+    <div class="with-section muted">"with " <OldPath address={decided.section.path}/></div>
+  }
+}

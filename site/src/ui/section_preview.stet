@@ -97,7 +97,13 @@ view Taken(rows: [TakenRow]) {
   live columns = [
     data_table.column("from", "Old page", sortable: false, width: 340, cell_class: "wrap"),
     data_table.column("visits", "Visits", sortable: false, width: 110),
-    data_table.column("strong_match", "Strong match", sortable: false, width: 260, cell_class: "wrap"),
+    data_table.column(
+      "strong_match",
+      "Strong match",
+      sortable: false,
+      width: 260,
+      cell_class: "wrap",
+    ),
   ]
   live table = data_table.table(rows, row => row.from.encoded(), @columns, is_paged: false)
 

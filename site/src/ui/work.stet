@@ -123,14 +123,14 @@ pub fn decide(address: Address, choice: Choice) {
   change_decisions(it => it.choices[address] = choice)
 }
 
-// Puts a page back among the unmatched, and goes to it.
+// Takes back a page's own decision, and goes to it, unless that returns it to its section.
 pub fn reopen(address: Address) {
   if @plan.choices.has(address) {
     @history.record(this_step())
     change_decisions(it => { _ = it.choices.swap_remove(address) })
   }
 
-  @cursor = address
+  if @plan.status(address) == :unmatched { @cursor = address }
 }
 
 pub fn decide_section(section: Section, choice: Choice) {
