@@ -25,9 +25,9 @@ li :global(.address) { font-size: 0.75rem }
 .visits { text-align: end; font-variant-numeric: tabular-nums; color: var(--muted-foreground) }
 
 .deciding { --gap: 0.75rem }
-.lead { display: flex; flex-wrap: wrap; gap: 0.5rem 1rem; align-items: center; padding: 0.75rem 1.25rem; border: 1px dashed var(--primary); border-radius: 0.75rem }
-.lead div { flex: 1 1 14rem }
-.lead p { margin: 0 0 0.2rem; font-weight: 500 }
+aside { display: flex; flex-wrap: wrap; gap: 0.5rem 1rem; align-items: center; padding: 0.75rem 1.25rem; border: 1px dashed var(--primary); border-radius: 0.75rem }
+aside div { flex: 1 1 14rem }
+aside p { margin: 0 0 0.2rem; font-weight: 500 }
 
 @media (max-width: 56rem) {
   .desk { grid-template-columns: minmax(0, 1fr) }

@@ -1,5 +1,6 @@
 // The unmatched pages, busiest first, beside the one that's being decided.
 import icons { Icon }
+import ../address { Address }
 import ./decision { Decision }
 import ./paths { OldPath, PatternText }
 import ./screens
@@ -19,6 +20,7 @@ pub view MatchScreen() {
           is_queued={true}
           on.decide={work.decide(page.address, value)}
         />
+        <SectionLead address={page.address}/>
         <Leads/>
       </div>
     </div>
@@ -66,6 +68,27 @@ view Queue() {
     </ul>
     if not work.strong_matches.is_empty() { <footer><StrongMatches/></footer> }
   </section>
+}
+
+// The way to a page's top-level section, if the Sections screen lists it.
+view SectionLead(address: Address) {
+  if work.backlogs.first_where(it => it.section.has(address)) is some(backlog) {
+    <aside class="section-lead">
+      <Icon name={icons.folder_tree}/>
+      <div>
+        <p>
+          "Its section has {backlog.pages.with_commas()} unmatched pages, which you can decide at once."
+        </p>
+        <OldPath address={backlog.section.path}/>
+      </div>
+      <button
+        aria-label="Preview {backlog.section.readable()}"
+        on.click={screens.preview_section(backlog.section)}
+      >
+        "Preview"
+      </button>
+    </aside>
+  }
 }
 
 // The patterns that would settle the most unmatched pages.

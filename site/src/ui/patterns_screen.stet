@@ -5,7 +5,7 @@ import extra/data_table
 import ../address { Address }
 import ../review { Catch, Outcome, Review }
 import ../suggest { strong_catches }
-import ./paths { NewPage, OldPage, PatternText }
+import ./paths { NewPage, OldPage, PatternText, WithSection }
 import ./screens
 import ./work
 
@@ -128,7 +128,10 @@ fn row_for(caught: Catch) -> CatchRow {
 }
 
 view Standing(row: CatchRow) {
-  if row.outcome != :offered {
+  if row.outcome == :by_section {
+    <span class="badge">{work.plan.status(row.from).label}</span>
+    <WithSection address={row.from}/>
+  } else if row.outcome != :offered {
     <span class="badge" class.primary={row.outcome == :confirmed}>{row.outcome.label}</span>
   } else if work.strong_matches.get(row.from) == row.to {
     <span class="badge success">"Strong match"</span>

@@ -16,11 +16,9 @@ data RuleRow { number: Int, kind: Text, from: Text, to: Text, note: Text }
 RuleRow is fields.Fields
 
 pub view RulesScreen() {
-  live pairs = work.plan.choices.count((_, choice) => choice is :forward(_))
-
   <hgroup>
     <h2 class="headline">
-      "{@pairs.with_noun("confirmed pair", "confirmed pairs")} in {work.rules.size.with_noun("rule", "rules")}"
+      "{what_is_forwarded()} in {work.rules.size.with_noun("rule", "rules")}"
     </h2>
     <p>
       "The first rule that catches an address decides, so each exception comes before its pattern or section."
@@ -42,6 +40,16 @@ pub view RulesScreen() {
     </div>
   }
   <RuleTable/>
+}
+
+fn what_is_forwarded() -> Text {
+  pairs = work.plan.choices.count((_, choice) => choice is :forward(_))
+  pages = work.old_pages.count((address, _) => work.plan.status(address) == :forwarded)
+  if pages == pairs {
+    pairs.with_noun("confirmed pair", "confirmed pairs")
+  } else {
+    pages.with_noun("forwarded page", "forwarded pages")
+  }
 }
 
 // The rules can protect only the pages that are listed, and this pattern is likely to meet others.
