@@ -175,6 +175,16 @@ pub fn Plan.unmatched(self) -> List<Page> {
   pages
 }
 
+// How many pages each section decides, if that's any.
+pub fn Plan.pages_by_section(self) -> Map<Section, Int> {
+  var counts = Map<Section, Int>()
+  for address, _ in @old_pages {
+    if @section_deciding(address) is some(decided) { counts.increment(decided.section) }
+  }
+
+  counts
+}
+
 pub fn Plan.has_visits(self) -> Bool { @old_pages.any((_, page) => page.visits > 0) }
 
 pub data Tally { key status: Status, pages: Int = 0, visits: Int = 0 }

@@ -1,4 +1,5 @@
 // Which sections are worth deciding, and what a decision for one would do.
+import fields
 import text_search
 import ./address { Address }
 import ./listing { Page }
@@ -7,6 +8,7 @@ import ./section { Refusal, Section }
 
 // A top-level section, with the number of its unmatched pages and their visits.
 pub data Backlog { section: Section, pages: Int, visits: Int }
+pub Backlog is fields.Fields
 
 // The top-level sections that have two or more of these pages, with the busiest first.
 pub fn backlogs(unmatched: [Page]) -> List<Backlog> {

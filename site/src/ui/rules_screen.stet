@@ -135,10 +135,7 @@ fn why(rule: Rule) -> Text {
       "Stands for {pairs} pairs"
     }
     :section(section, _) => {
-      pages = work.old_pages.count((address, _) => {
-        work.plan.section_deciding(address)?.section == section
-      })
-
+      pages = @pages_by_section.get(section) else 0
       "Stands for {pages.with_noun("page", "pages")}, and unlisted addresses"
     }
     :forward(from, _) => match (overruled_number(from), work.plan.section_deciding(from)) {
@@ -162,6 +159,8 @@ fn why(rule: Rule) -> Text {
     }
   }
 }
+
+live pages_by_section = work.plan.pages_by_section()
 
 // The patterns and the sections are the last of the rules.
 live page_rule_count = work.rules.count(rule => rule is :forward(_, _) | :keep(_))

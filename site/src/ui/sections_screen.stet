@@ -4,14 +4,11 @@ import extra/data_table
 import ../address { Address }
 import ../plan { Choice }
 import ../section { Refusal, Section }
-import ../survey { Backlog, Reach, alphabetical, reach_of, typed_section }
+import ../survey { Reach, alphabetical, reach_of, typed_section }
 import ./paths { NewPage, OldPath }
 import ./screens
 import ./section_preview { ReachBadge, SectionPreview }
 import ./work
-
-data BacklogRow { section: Section, pages: Int, visits: Int, reach: Reach }
-BacklogRow is fields.Fields
 
 data DecidedRow { section: Section, to: Address?, reach: Reach }
 DecidedRow is fields.Fields
@@ -78,11 +75,17 @@ view Backlogs() {
     data_table.column("section", "Section", sortable: false, width: 380, cell_class: "wrap"),
     data_table.column("pages", "Unmatched pages", sortable: false, width: 160),
     data_table.column("visits", "Visits", sortable: false, width: 120),
-    data_table.column("reach", "A decision", sortable: false, width: 280, cell_class: "wrap"),
+    data_table.column(
+      "reach",
+      "A decision",
+      sortable: false,
+      width: 280,
+      cell_class: "wrap",
+      has_data: false,
+    ),
     data_table.actions_column("Preview", width: 110),
   ]
-  live rows = work.backlogs.map(backlog_row)
-  live table = data_table.table(@rows, row => "{row.section}", @columns, is_paged: false)
+  live table = data_table.table(work.backlogs, row => "{row.section}", @columns, is_paged: false)
 
   <data_table.Table
     table={@table}
@@ -95,7 +98,7 @@ view Backlogs() {
         "section" => <OldPath address={row.section.path}/>
         "pages" => "{row.pages.with_commas()}"
         "visits" => "{row.visits.with_commas()}"
-        "reach" => <ReachBadge reach={row.reach}/>
+        "reach" => <ReachBadge reach={reach_of(work.plan, row.section, none)}/>
         else => <button
           class="small"
           aria-label="Preview {row.section.readable()}"
@@ -106,11 +109,6 @@ view Backlogs() {
       }
     }
   </data_table.Table>
-}
-
-fn backlog_row(backlog: Backlog) -> BacklogRow {
-  reach = reach_of(work.plan, backlog.section, none)
-  BacklogRow { section: backlog.section, pages: backlog.pages, visits: backlog.visits, reach }
 }
 
 view DecidedSections() {
