@@ -2,7 +2,7 @@
 import json { Json }
 import ./address { Address }
 import ./listing { Page }
-import ./section { Section }
+import ./section { Section, sections_nest }
 
 pub type Pages = Map<Address, Page>
 
@@ -42,6 +42,7 @@ pub type Plan {
     section_fits(it.section, it.choice, @old_pages, @new_pages)
       and it.is_shared == has_page_in(@new_pages, it.section)
   }
+  claim @sections.all_distinct(it => it.section)
   // An inner section comes before those around it.
   claim every later in 0..@sections.size {
     every earlier in 0..later {
@@ -121,6 +122,13 @@ pub fn Plan.addresses(self) -> List<Address> {
 
 // The innermost decided section that has an address.
 pub fn Plan.innermost(self, address: Address) -> read Decided? {
+  claim (result is none) == every it in @sections { not it.section.has(address) }
+  claim if result is some(found) {
+    @sections.has(found) and found.section.has(address) and every other in @sections {
+      if other.section.has(address) { other.section.has(found.section.path) }
+    }
+  }
+
   @sections.first_where(it => it.section.has(address))
 }
 
@@ -131,6 +139,12 @@ pub fn Plan.is_open(self, address: Address) -> Bool {
 
 // The section that decides a listed page, if one does.
 pub fn Plan.section_deciding(self, address: Address) -> read Decided? {
+  claim (result is not none)
+    == (@old_pages.has(address)
+      and not @new_pages.has(address)
+      and not @choices.has(address)
+      and any it in @sections { it.section.has(address) })
+
   decided = try @innermost(address)
   if @is_open(address) { decided } else { none }
 }
@@ -143,11 +157,15 @@ pub fn Plan.choice_for(self, address: Address) -> read Choice? {
 
 // The page that the editor has chosen for a listed address.
 pub fn Plan.partner(self, address: Address) -> Address? {
+  claim if result is some(to) { @new_pages.has(to) and not @new_pages.has(address) }
+
   if @choice_for(address) is some(:forward(to)) { to } else { none }
 }
 
 // Where its section sends an address that nothing else decides.
 pub fn Plan.fallback(self, address: Address) -> Address? {
+  claim if result is some(to) { @new_pages.has(to) }
+
   decided = try @innermost(address)
   if decided.is_shared { none } else { decided.choice.target() }
 }
@@ -165,7 +183,7 @@ pub fn Plan.unmatched(self) -> List<Page> {
   claim is_permutation(result, @old_pages.values().filter(page => {
     not @choices.has(page.address)
       and not @new_pages.has(page.address)
-      and not @sections.any(it => it.section.has(page.address))
+      and @section_deciding(page.address) is none
   }))
 
   claim every i in 1..result.size { result[i - 1].visits >= result[i].visits }

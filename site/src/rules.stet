@@ -1,8 +1,8 @@
 // Forwarding rules, what a server does with them, and how a plan is condensed into them.
 import ./address { Address }
 import ./pattern { Pattern, PatternSet, is_not_caught_again }
-import ./plan { Choice, Plan }
-import ./section { Section }
+import ./plan { Choice, Decided, Plan }
+import ./section { Section, sections_nest }
 
 part proofs/rules
 
@@ -70,6 +70,19 @@ pub fn condense(plan: Plan, set: PatternSet) -> List<Rule> {
     if choice is :forward(to) { follow(result, from) == to and follow(result, to) is none }
   }
 
+  // A page that's retired by its own decision isn't forwarded, whatever becomes of its section.
+  claim every from, choice in plan.choices { choice != :retire or follow(result, from) is none }
+
+  // Any other page that has gone follows the innermost decided section that has it, in one hop.
+  claim every from, _ in plan.old_pages {
+    if not plan.new_pages.has(from) and not plan.choices.has(from) {
+      match plan.innermost(from)?.choice {
+        some(:forward(to)) => follow(result, from) == to and follow(result, to) is none
+        else => follow(result, from) is none
+      }
+    }
+  }
+
   // No page of the new site is diverted.
   claim every address, _ in plan.new_pages { follow(result, address) is none }
 
@@ -82,6 +95,42 @@ pub fn condense(plan: Plan, set: PatternSet) -> List<Rule> {
   claim every address: Address {
     if not plan.is_listed(address) {
       follow(result, address) == follow(result, address.without_query())
+    }
+  }
+
+  // An unlisted path follows a pattern, or else its innermost section, unless that's shared.
+  claim every address: Address {
+    if not plan.is_listed(address) and address.query == "" {
+      follow(result, address) == match (set.apply(address), plan.innermost(address)) {
+        (some(to), _) => some(to)
+        (none, some(Decided { choice: :forward(to), is_shared: false, .. })) => some(to)
+        else => none
+      }
+    }
+  }
+
+  // Only a pattern can forward an unlisted path from outside the sections that were sent, or from
+  // one that the new site uses.
+  claim every address: Address {
+    if not plan.is_listed(address.without_query())
+        and not plan.is_listed(address)
+        and set.apply(address) is none
+        and follow(result, address) is some(to) {
+      any it in plan.sections {
+        it.section.has(address)
+          and it.choice == Choice.forward(to)
+          and every page, _ in plan.new_pages { not it.section.has(page) }
+      }
+    }
+  }
+
+  // A page that an unshared section decides has no rule of its own, unless a pattern catches it, or
+  // it has a query and its path is listed and goes elsewhere.
+  claim every rule in result {
+    if rule.page() is some(page) and plan.section_deciding(page) is some(it) and not it.is_shared {
+      path = page.without_query()
+      set.apply(page) is not none
+        or (plan.is_listed(path) and plan.partner(path) != plan.partner(page))
     }
   }
 
@@ -104,7 +153,11 @@ pub fn condense(plan: Plan, set: PatternSet) -> List<Rule> {
 
   rules = with_query_rules(plan, set, with_path_rules(plan, set, wide_rules(plan, set)))
   prove every address: Address { rests_within_two_hops(rules, address) } by {
-    is_not_caught_again(set, address)
+    comes_to_rest(plan, set, rules, address)
+  }
+
+  proof {
+    if set.patterns.is_empty() { few_exceptions(plan, set, plan.addresses()) }
   }
 
   prove wrong_paths(plan, set).size + wrong_queries(plan, set).size == exception_count(plan, set)
@@ -123,9 +176,20 @@ fn wide_rules(plan: Plan, set: PatternSet) -> List<Rule> {
 // An unshared section gets a rule, unless its addresses would go the same way without one.
 pub fn section_rules(plan: Plan) -> List<Rule> {
   claim every address: Address { follow(result, address) == plan.fallback(address) }
+  claim result.size <= plan.sections.count(it => not it.is_shared)
+  claim every rule in result { is_rule_for_one_of(rule, plan.sections) }
+  claim result.all_distinct(rule => rule.whole_section())
 
   var rules = List<Rule>()
-  for decided in reverse plan.sections {
+  for at, decided in reverse plan.sections {
+    invariant every address: Address {
+      follow(rules, address) == by_sections(plan.sections[at..], address)
+    }
+
+    invariant rules.size <= plan.sections[at..].count(it => not it.is_shared)
+    invariant every rule in rules { is_rule_for_one_of(rule, plan.sections[at..]) }
+    invariant rules.all_distinct(rule => rule.whole_section())
+
     to = decided.choice.target()
     if not decided.is_shared and follow(rules, decided.section.path) != to {
       rules.insert(0, :section(decided.section, to))
@@ -144,7 +208,7 @@ fn with_path_rules(plan: Plan, set: PatternSet, rest: [Rule]) -> List<Rule> {
   claim every address: Address { follow(result, address) == by_path(plan, set, address) }
   claim every at in 0..result.size { is_needed(result, at, plan) }
   claim every rule in result {
-    if rule.page() is some(page) { not page.has_query() }
+    if rule.page() is some(page) { not page.has_query() and needs_exception(plan, set, page) }
   }
 
   claim ends_with_wide_rules(result, wrong_paths(plan, set).size, plan, set)
@@ -268,6 +332,22 @@ spec fn may_need_a_rule(plan: Plan, address: Address) -> Bool {
 // The address that a rule is for, if it's for one page.
 pub spec fn Rule.page(self) -> Address? {
   if self is :forward(from, _) | :keep(from) { from } else { none }
+}
+
+spec fn Rule.whole_section(self) -> Section? {
+  if self is :section(section, _) { section } else { none }
+}
+
+spec fn is_rule_for_one_of(rule: Rule, sections: [Decided]) -> Bool {
+  :section(section, to) = rule else return false
+  any it in sections {
+    it.section == section and it.choice.target() == to and not it.is_shared
+  }
+}
+
+spec fn by_sections(sections: [Decided], address: Address) -> Address? {
+  at = try sections.find_where(it => it.section.has(address))
+  if sections[at].is_shared { none } else { sections[at].choice.target() }
 }
 
 // If a rule is for one page, then that page is listed, and would go wrong without it.

@@ -33,6 +33,8 @@ pub fn Section.named(written: Str) -> Section {
 
 // The top-level section that has an address. The home page is in none, whatever its query is.
 pub fn Section.at_top_of(address: Address) -> Section? {
+  claim if result is some(top) { top.has(address) }
+
   second_slash = address.parts[1..].find_where(part => part.starts_with("/"))
   Section.of_first_parts(
     address,
@@ -50,7 +52,17 @@ fn Section.of_first_parts(address: Address, count: Int) -> Section? {
 
 // Whether an address is the section's own or goes on from it with a slash, whatever its query is.
 pub fn Section.has(self, address: Address) -> Bool {
+  // So /tag has neither /tags nor /tag.html.
+  claim if result {
+    (name, path) = (@path.parts.join(""), address.parts.join(""))
+    path == name or (path.starts_with(name) and path.get(name.size) == '/')
+  }
+
   size = @path.parts.size
+  proof {
+    if size < address.parts.size { path_goes_on(address.parts, size) }
+  }
+
   address.parts.starts_with(@path.parts)
     and (address.parts.size == size or address.parts[size].starts_with("/"))
 }
@@ -59,3 +71,15 @@ pub fn Section.readable(self) -> Text { @path.readable() }
 
 // Of two sections that have the same address, the deeper is inside the other.
 pub fn Section.depth(self) -> Int { @path.parts.size }
+
+pub proof fn sections_nest(outer: Section, inner: Section, address: Address) {
+  require inner.has(address) and outer.depth() <= inner.depth()
+  claim outer.has(address) == outer.has(inner.path)
+}
+
+proof fn path_goes_on(parts: [Text], count: Int) {
+  require 0 <= count < parts.size
+  claim parts.join("").starts_with(parts[..count].join("") + parts[count])
+
+  if count < parts.size - 1 { path_goes_on(parts[..parts.size - 1], count) }
+}

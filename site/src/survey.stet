@@ -40,6 +40,20 @@ pub fn typed_section(plan: Plan, typed: Str) -> Section {
 
 // The pages that would follow a decision for this section, with the busiest first.
 pub fn pages_taken(plan: Plan, section: Section) -> List<Page> {
+  claim every page: Page {
+    result.has(page)
+      == (plan.old_pages.values().has(page)
+        and section.has(page.address)
+        and plan.old_pages.has(page.address)
+        and not plan.new_pages.has(page.address)
+        and not plan.choices.has(page.address)
+        and every it in plan.sections {
+          not it.section.has(page.address) or it.section.depth() <= section.depth()
+        })
+  }
+
+  claim every i in 1..result.size { result[i - 1].visits >= result[i].visits }
+
   var pages = plan.old_pages.values().filter(page => would_take(plan, section, page.address))
   pages.sort_by(page => -page.visits)
   pages

@@ -38,3 +38,32 @@ proof fn passes_over(rules: [Rule], rest: [Rule], address: Address) {
   require every at in 0..rules.size - rest.size { not rules[at].catches(address) }
   claim follow(rules, address) == follow(rest, address)
 }
+
+// A page's rule and a section's lead to the new site. A pattern may not, but no other catches what
+// it makes.
+proof fn comes_to_rest(plan: Plan, set: PatternSet, rules: [Rule], address: Address) {
+  require every it: Address {
+    follow(rules, it) == if plan.is_listed(it) { plan.partner(it) } else { by_path(plan, set, it) }
+  }
+
+  claim rests_within_two_hops(rules, address)
+
+  prove every page, _ in plan.new_pages { follow(rules, page) is none }
+
+  is_not_caught_again(set, address)
+  if follow(rules, address) is some(second) {
+    prove plan.new_pages.has(second) or set.apply(second) is none
+    if follow(rules, second) is some(third) { prove plan.new_pages.has(third) }
+  }
+}
+
+proof fn few_exceptions(plan: Plan, set: PatternSet, addresses: [Address]) {
+  require set.patterns.is_empty()
+  require every it in addresses { plan.is_listed(it) }
+  claim addresses.count(it => needs_exception(plan, set, it))
+    <= addresses.count(it => may_need_a_rule(plan, it))
+
+  prove every it in addresses {
+    not needs_exception(plan, set, it) or may_need_a_rule(plan, it)
+  }
+}
