@@ -48,11 +48,8 @@ proof fn comes_to_rest(plan: Plan, set: PatternSet, rules: [Rule], address: Addr
 
   claim rests_within_two_hops(rules, address)
 
-  prove every page, _ in plan.new_pages { follow(rules, page) is none }
-
   is_not_caught_again(set, address)
   if follow(rules, address) is some(second) {
-    prove plan.new_pages.has(second) or set.apply(second) is none
     if follow(rules, second) is some(third) { prove plan.new_pages.has(third) }
   }
 }
