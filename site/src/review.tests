@@ -207,3 +207,10 @@ test "a pattern saves nothing if its pairs go where their section does" {
   expect verdicts(plan_of(old_list, "/blog", pairs)) == [:used]
   expect verdicts(plan_of(old_list, "/blog", pairs, ["/tag > /blog"])) == [:saves_nothing]
 }
+
+test "a shared section's pages count for a pattern that sends them to the same page" {
+  (old_list, new_list) = ("/events/a\n/events/b\n/events/c\n/events/d", "/events")
+  pairs: List<Text> = ["/events/a > /events", "/events/b > /events"]
+  expect verdicts(plan_of(old_list, new_list, pairs)) == [:saves_nothing]
+  expect verdicts(plan_of(old_list, new_list, pairs, ["/events > /events"])) == [:used]
+}

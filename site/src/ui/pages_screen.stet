@@ -13,8 +13,8 @@ import ./paths { NewPage, OldPage, WithSection }
 import ./screens
 import ./work
 
-// The search reads `from`, `to` and `section`, which are the addresses as they're shown. `section`
-// is empty unless one decides the page.
+// The search reads `from` and `to`, which are the addresses as they're shown. `section` is empty
+// unless one decides the page.
 data PageRow {
   address: Address,
   from: Text,
@@ -33,7 +33,7 @@ pub view PagesScreen() {
   live columns = [
     data_table.column("from", "Old page", width: 420, cell_class: "wrap", also_shows: ["title"]),
     data_table.column("visits", "Visits", width: 120),
-    data_table.column("status", "Status", options: @statuses, width: 185, also_shows: ["section"]),
+    data_table.column("status", "Status", options: @statuses, width: 185),
     data_table.column("to", "Goes to", width: 330, cell_class: "wrap"),
     data_table.actions_column("Decide", width: 110),
   ]

@@ -136,7 +136,7 @@ fn why(rule: Rule) -> Text {
     }
     :section(section, _) => {
       pages = @pages_by_section.get(section) else 0
-      "Stands for {pages.with_noun("page", "pages")}, and unlisted addresses"
+      "Its section decides {pages.with_noun("page", "pages")}, and unlisted addresses"
     }
     :forward(from, _) => match (overruled_number(from), work.plan.section_deciding(from)) {
       (some(number), some(it)) => "Exception to rule {number}: sent with {it.section.readable()}"

@@ -58,9 +58,9 @@ test "the rules table has the sections and their exceptions, and the map counts 
   expect table_rows(tab) == [
     "1|Leave alone|/forum/viewtopic.php?t=1||Exception to rule 5: retired",
     "2|One page|/tag/ferns/|/plants/ferns|Exception to rule 4",
-    "3|Retired section|/forum/private||Stands for 2 pages, and unlisted addresses",
-    "4|Section|/tag|/blog|Stands for 3 pages, and unlisted addresses",
-    "5|Section|/forum|/community|Stands for 1 page, and unlisted addresses",
+    "3|Retired section|/forum/private||Its section decides 2 pages, and unlisted addresses",
+    "4|Section|/tag|/blog|Its section decides 3 pages, and unlisted addresses",
+    "5|Section|/forum|/community|Its section decides 1 page, and unlisted addresses",
   ]
   show(tab, "Map")
   expect tab.texts(css(".map .right text"))
@@ -85,7 +85,7 @@ test "a pattern comes before its section, and its preview names the section" {
   expect table_rows(tab) == [
     `1|One page|/news/closed.html|/blog|Exception to rule 2: sent with /news`,
     `2|Pattern|/news/{name}.html|/blog/{name}|Stands for 4 pairs`,
-    `3|Section|/news|/blog|Stands for 2 pages, and unlisted addresses`,
+    `3|Section|/news|/blog|Its section decides 2 pages, and unlisted addresses`,
   ]
   expect_routes(tab, [
     "/news/figs.html > /blog/figs", "/news/kale.html > /blog/kale", "/news/closed.html > /blog",
