@@ -2,6 +2,11 @@
 
 A web page that pairs the pages of an old website with those of its replacement, and condenses the confirmed pairs into a short list of forwarding rules. It has no server, and saves your work in the browser. It's written in Stet, whose pages are experimental.
 
+## Open questions
+
+- **Should a shared section's pages count toward a pattern's saving?** They do now, as a pattern goes in whenever it shortens the list. Say you've confirmed two events to `/events`, and then send the rest of that section there too. `/events/{name} → /events` may then enter the rules, and it forwards unlisted addresses that the section alone wouldn't. You can switch it off.
+- **Should a page whose own decision is set aside follow its section?** It does now, until its partner is back on the new list. So it doesn't return to the unmatched list.
+
 ## Using it
 
 1. **Paste both lists**, with an address, a title and visits on each line, or try the example. Tabs, commas and semicolons all work, and a header row picks those columns out of a wider report. Use tabs or quotes if your addresses have commas or semicolons. The page warns of a line that may have been misread, but can't tell if most lines are cut in the same wrong way. What you type is saved as a draft, which every tab shows until you use it or cancel.
@@ -32,7 +37,8 @@ The first of these that applies decides where an address goes:
 - An unshared section takes one rule at most, apart from exceptions. It takes none if its addresses would go the same way without it.
 - Pages that a section decides count as forwarded or retired, and teach no pattern. All pages can give one its own decision, and reopening that returns it to its section.
 - Pages that you list later follow the decision. It's set aside while its section has no old page, or its destination isn't on the new list. Its pages then follow the section around it, if that's decided.
-- A page whose own decision is set aside follows its section meanwhile.
+- A preview counts the strong matches among all the pages that it would take, even those that a section already decides.
+- The download from All pages has a Section column while any section's decision counts.
 
 ### Site-wide patterns
 
@@ -52,13 +58,17 @@ If the saved lists, decisions or draft can't be read, the page says so in place 
 These are **proved** of the ordered list of rules, for any two lists, any decisions and whatever patterns were learned (`condense` in [rules.stet](site/src/rules.stet)):
 
 - Every confirmed old address goes to exactly its chosen page, in one hop.
+- A page that you've retired isn't forwarded, whatever becomes of its section.
+- Every other old page that isn't on the new list follows the innermost decided section that has it. If that's sent, the page reaches exactly its destination, in one hop.
 - No page on the new site's list is diverted.
+- An unlisted address goes as steps 4 to 6 under [Sections](#sections) say. So a section forwards no address outside itself, and no unlisted path while it's shared.
 - No rule forms a loop. Even an address on neither list comes to rest within two hops.
-- A listed old page that you haven't confirmed isn't forwarded, even if a pattern fits it.
+- A listed old page that you haven't confirmed, or sent with its section, isn't forwarded, even if a pattern fits it.
 - No rule for one page is needless. Take any of them out, and a listed page goes wrong.
-- Without patterns, there's at most one rule for each confirmed pair or listed address with a query. Each pattern in use takes at least one rule off that list. It may still not be the shortest possible, since a narrow pattern may stay beside a wider one that could do its work.
+- An unshared section has at most one rule. A page that it decides has none of its own, unless a pattern catches it, or it has a query and its path is listed and goes elsewhere.
+- Without patterns, there's at most one rule for each unshared section, confirmed pair, listed address with a query, page that a shared section sends, or page that's retired from a section which is sent. Each pattern in use takes at least one rule off that list. It may still not be the shortest possible, since a narrow pattern may stay beside a wider one that could do its work.
 
-The proofs take `follow`, in the same file, as what a server does: the first rule that catches an address decides. That the exported files agree with `follow`, however a request is spelled or tagged, is only tested.
+The proofs take `follow`, in the same file, as what a server does: the first rule that catches an address decides. That the exported files agree with `follow`, however a request is spelled or tagged, is only tested. So is that a section has no rule that could be left out, and that with no section decided the downloads are as they were before there were sections.
 
 ### Addresses
 
@@ -91,9 +101,12 @@ Which patterns are learned, how they're worded, that each keeps its own switch a
 These are **proved**:
 
 - A decision counts exactly when it fits the lists: its page is on the old list and not the new one, and its partner is on the new one. Otherwise it's set aside.
-- The unmatched list has just the old pages that have neither a decision nor the same address on the new site, busiest first.
+- A section's decision counts exactly when the section has an old page, and any destination is on the new list. It's shared just if it has a page of the new list.
+- A section has no address but those whose path is its name, or begins with that and a slash. That it has all of those is only tested.
+- A section's preview has just its old pages that aren't on the new list, have no decision of their own, and aren't in a decided section further in.
+- The unmatched list has just the old pages that have neither a decision, of their own or their section's, nor the same address on the new site, busiest first.
 - A match is strong just if it scores at least 75, and leads the page's other suggestions by 15. No pattern can make it strong if its words score under 50, or its numbers were found to differ.
-- Every unmatched page with a strong match is offered in bulk, and no other. A pattern offers just those of its pages whose strong match is where it leads.
+- Every unmatched page with a strong match is offered in bulk on the Match screen, and no other. A pattern offers just those of its pages whose strong match is where it leads.
 - Confirming in bulk gives each of its pages that has a strong match that partner, and changes no other decision. It judges each match itself, so a weak one stays unmatched whichever pages a button passes it.
 - The suggestions have each of the closest pages that were found, unless its words score under 30, and no page twice.
 
@@ -106,6 +119,7 @@ In an address, `html`, `htm`, `php`, `asp` and `aspx` are ignored only straight 
 These are **only tested**:
 
 - What the Apache and nginx files mean. The tests replay those on small models of the two servers. **They haven't been run on a real Apache or nginx,** so try them on a staging site.
+- Reading a section's name, which sections are listed and in what order, the figures and labels on the Sections screen, and that a section's pages teach no pattern.
 - All that the page draws and saves, and that each button calls the right function with the current lists and decisions.
 - That saved work which can't be read is noticed, and isn't overwritten. The compiler does check that only the four functions which look for it can store or erase anything.
 
@@ -115,6 +129,8 @@ No proof rules out a panic. Indexes and sums that the compiler can't prove safe 
 
 - The new site is taken to replace the old one on the same host, so the rules have only paths.
 - A pattern in the rules also forwards addresses of its shape that are on neither list, including pages that you add later. So the new list should be complete. The page warns you if the new site already has pages of that shape.
+- An unshared section's rule forwards everything in it, including pages that you add to the site later. Putting one of those on the new list makes the section shared.
+- If you give `/viewtopic.php` itself a decision that differs from its section's, each listed `/viewtopic.php?…` needs a rule of its own, since an unlisted query has to go where the path does.
 - The rules know nothing of your server's other redirects.
 - `/About`, `/about` and `/about/` are three addresses. A doubled slash in a path counts as one. The lists and "Try an address" drop a fragment and resolve `..`, as a browser does before it asks.
 - A character and its escape are one address, both on the page and in the downloads, as `'` and `%27` are, or `é` and `%c3%a9`. The exceptions are ASCII letters, digits and `- _ . / ? & = + ; # %`, whose escapes make a different address. So `/my%2Dpage` and `/my-page` are two addresses, as are `/c%2B%2B` and `/c++`, and only the listed spelling is forwarded. A pattern copies a name as the visitor spelled it.
@@ -124,7 +140,7 @@ No proof rules out a panic. Indexes and sums that the compiler can't prove safe 
 - A listed query can't have a stray `%`. If you list `?off=50%25`, a link that says `?off=50%` goes where its path does.
 - Every forward is permanent (301). A retired page gets whatever the server gives it, which is usually "not found".
 - A very long address, such as one of 150 Thai letters, makes a rule that's too long for a server. The page warns you beside the download.
-- With 5,000 pages on each side, opening the lists took about 2 seconds in Chromium, which grows with the square of their size. A decision took 0.2 to 0.4 seconds, or about 1 if every page has a folder of its own. The Rules screen took about 1 second to open with 20 patterns waiting and 20 others on. A much larger site will be slow, and may not fit the browser's storage, in which case the page says so.
+- With 5,000 pages on each side, opening the lists took about 2 seconds in Chromium, which grows with the square of their size. A decision took 0.2 to 0.4 seconds, or about 1 if every page has a folder of its own. The Rules screen took about 1 second to open with 20 patterns waiting and 20 others on. With 200 sections decided, a decision took 0.4 seconds, and with 2,400 it took about 3. A much larger site will be slow, and may not fit the browser's storage, in which case the page says so.
 - A browser that's killed can lose the last minute of work.
 
 ## The code
@@ -133,8 +149,8 @@ No proof rules out a panic. Indexes and sums that the compiler can't prove safe 
     stet prove --thorough
     stet test --thorough --scripts    # needs Chromium
 
-site/src has the logic, with no state or views apart from app.stet. `spelling`, `path`, `address` and `listing` read the lists, and `plan` holds the decisions. `words`, `likeness` and `suggest` find partners. `learn` and `review` propose patterns, `pattern` and `rules` make them safe, and `expression` and `formats` write the files. site/src/ui has the screens, and their state is in work.stet. site/src/proofs has the lemmas.
+site/src has the logic, with no state or views apart from app.stet. `spelling`, `path`, `address` and `listing` read the lists, and `plan` holds the decisions. `section` says which addresses a section has, and `survey` which are worth deciding. `words`, `likeness` and `suggest` find partners. `learn` and `review` propose patterns, `pattern` and `rules` make them safe, and `expression` and `formats` write the files. site/src/ui has the screens, and their state is in work.stet. site/src/proofs has the lemmas.
 
 Saved projects hold addresses, so after a change to the code that reads one, `stet check` and `stet accept` try to prove that it reads as before. That has taken 10 to 20 minutes.
 
-The page uses Stet's look, data tables, code view and field, undo, uploads, icons, tabs, menus, dialogs, toasts, tooltips, shortcuts and combobox. It leaves out extra/sortable because the rules' order is worked out, and dragging them would break what's proved. It leaves out extra/panes because panes fill a box of a fixed size, while the Match screen's columns grow with their content and swap places on a phone.
+The page uses Stet's look, data tables, code view and field, undo, uploads, icons, tabs, menus, dialogs, toasts, tooltips, shortcuts and combobox. It leaves out extra/sortable because the rules' order is worked out, and dragging them would break what's proved. It leaves out extra/panes because panes fill a box of a fixed size, while the Match screen's columns grow with their content and swap places on a phone. It leaves out extra/tree_view because the Sections screen lists only top-level sections, in order of visits, with columns of figures.
