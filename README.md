@@ -4,8 +4,7 @@ A web page that pairs the pages of an old website with those of its replacement,
 
 ## Open questions
 
-- **Should a shared section's pages count toward a pattern's saving?** They do now, as a pattern goes in whenever it shortens the list. Say you've confirmed two events to `/events`, and then send the rest of that section there too. `/events/{name} → /events` may then enter the rules, and it forwards unlisted addresses that the section alone wouldn't. You can switch it off.
-- **Should a page whose own decision is set aside follow its section?** It does now, until its partner is back on the new list. So it doesn't return to the unmatched list.
+- **Should a pattern forward the twin of a page that's only on the new list?** Say `/blog/{name}` is in the rules, and `/blog/live` is a new page. `/blog/live/` isn't forwarded, since the new server may well answer it with that page. But if the pattern is `/blog/{name}/`, it forwards `/blog/live/` as it always has. Putting both forms on the new list protects both.
 
 ## Using it
 
@@ -29,16 +28,29 @@ The first of these that applies decides where an address goes:
 1. A page on the new list stays.
 2. An old page with a decision of its own follows that, whenever it was made.
 3. Any other old page follows the innermost decided section that has it, or else is unmatched.
-4. An unlisted address with a query goes where its path alone would.
-5. Any other follows a pattern in the rules that catches it.
-6. Otherwise it follows the innermost decided section that has it, unless that's shared. Failing that, it stays.
+4. An unlisted [twin](#final-slashes) of an old page goes where that page does. That of a page that's only on the new list stays, unless its path is listed or fits a pattern in the rules just as it's written.
+5. Any other address with a query goes where its path alone would.
+6. Any other follows a pattern in the rules that catches it.
+7. Otherwise it follows the innermost decided section that has it, unless that's shared. Failing that, it stays.
 
 - A section is shared while the new list has any page in it. Its decision then covers only listed pages, with a rule for each that it sends.
+- A shared section's pages count toward a pattern's saving. So sending `/events` to `/events` can bring `/events/{name} → /events` into the rules, if your own pairs taught it, and that forwards unlisted addresses too. Beside each decided shared section, the Sections screen names every pattern in the rules that catches one of its old pages. You can switch those off.
+- A page whose own decision is set aside follows its section until its partner is back on the new list. So it doesn't return to the unmatched list.
 - An unshared section takes one rule at most, apart from exceptions. It takes none if its addresses would go the same way without it.
 - Pages that a section decides count as forwarded or retired, and teach no pattern. All pages can give one its own decision, and reopening that returns it to its section.
 - Pages that you list later follow the decision. It's set aside while its section has no old page, or its destination isn't on the new list. Its pages then follow the section around it, if that's decided.
 - A preview counts the strong matches among all the pages that it would take, even those that a section already decides.
 - The download from All pages has a Section column while any section's decision counts.
+
+### Final slashes
+
+Two addresses are twins if they differ only by a final slash on the path, and have the same query, as `/about` and `/about/` do. The home page has no twin. Nor has a path whose last name has a dot, such as `/team.html`.
+
+- An old page's twin goes straight to where that page does, and isn't forwarded if the page is retired, unmatched or still on the new site. One rule catches both forms, and the rules table and the spreadsheet show which do. The spreadsheet has that column while any rule does.
+- A twin that's on either list is a page of its own. So `/about` can be confirmed to `/about/`, and its rule then catches only `/about`. Listed twins that go the same way share a rule, and count as one in what a pattern saves.
+- A pattern catches both forms of its shape, and sends both to the same address. Its preview has the listed pages of both. It helps the suggestions only for the form that it was learned from.
+- So that it can't loop, a pattern doesn't catch the other form where that's shaped like its own results. `/blog/{name} → /blog/{name}/` catches one form, and `/shop/{name}/ → /shop/all` catches both apart from `/shop/all`.
+- The rules can get longer where the two forms are put to different uses. A listed page of a pattern's other form may need an exception, and of two patterns, one is left out if it would catch the other's results in either form.
 
 ### Site-wide patterns
 
@@ -61,7 +73,7 @@ These are **proved** of the ordered list of rules, for any two lists, any decisi
 - A page that you've retired isn't forwarded, whatever becomes of its section.
 - Every other old page that isn't on the new list follows the innermost decided section that has it. If that's sent, the page reaches exactly its destination, in one hop.
 - No page on the new site's list is diverted.
-- An unlisted address goes as steps 4 to 6 under [Sections](#sections) say. So a section forwards no address outside itself, and no unlisted path while it's shared.
+- An unlisted address goes as steps 4 to 7 under [Sections](#sections) say. So a section forwards no address outside itself, and no unlisted path while it's shared.
 - No rule forms a loop. Even an address on neither list comes to rest within two hops.
 - A listed old page that you haven't confirmed, or sent with its section, isn't forwarded, even if a pattern fits it.
 - No rule for one page is needless. Take any of them out, and a listed page goes wrong.
@@ -132,10 +144,10 @@ No proof rules out a panic. Indexes and sums that the compiler can't prove safe 
 - An unshared section's rule forwards everything in it, including pages that you add to the site later. Putting one of those on the new list makes the section shared.
 - If you give `/viewtopic.php` itself a decision that differs from its section's, each listed `/viewtopic.php?…` needs a rule of its own, since an unlisted query has to go where the path does.
 - The rules know nothing of your server's other redirects.
-- `/About`, `/about` and `/about/` are three addresses. A doubled slash in a path counts as one. The lists and "Try an address" drop a fragment and resolve `..`, as a browser does before it asks.
+- `/About` and `/about` are two addresses. So are `/about` and `/about/` on the lists, though the rules forgive a [final slash](#final-slashes). A doubled slash in a path counts as one. The lists and "Try an address" drop a fragment and resolve `..`, as a browser does before it asks.
 - A character and its escape are one address, both on the page and in the downloads, as `'` and `%27` are, or `é` and `%c3%a9`. The exceptions are ASCII letters, digits and `- _ . / ? & = + ; # %`, whose escapes make a different address. So `/my%2Dpage` and `/my-page` are two addresses, as are `/c%2B%2B` and `/c++`, and only the listed spelling is forwarded. A pattern copies a name as the visitor spelled it.
 - A tracking tag is `fbclid`, `gclid`, `msclkid`, `mc_cid`, `mc_eid` or any parameter whose name starts with `utm_`, in lower case. Tags are dropped from the lists, and make no difference to where a request goes, wherever they come in its query, however many there are, and with or without a value.
-- The rest of a listed query is matched exactly and in order. So `/shop.php?cat=2&id=5` matches `/shop.php?cat=2&utm_source=x&id=5`, but not `/shop.php?id=5&cat=2`. A request whose query isn't listed goes where its path alone would.
+- The rest of a listed query is matched exactly and in order. So `/shop.php?cat=2&id=5` matches `/shop.php?cat=2&utm_source=x&id=5`, but not `/shop.php?id=5&cat=2`. A request whose query is listed in neither form goes where its path alone would.
 - A visitor's query isn't passed on, since it could set off a second rule.
 - A listed query can't have a stray `%`. If you list `?off=50%25`, a link that says `?off=50%` goes where its path does.
 - Every forward is permanent (301). A retired page gets whatever the server gives it, which is usually "not found".
