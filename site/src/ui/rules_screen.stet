@@ -93,8 +93,8 @@ view WaitingPatterns() {
 view RuleTable() {
   live columns = [
     data_table.column("number", "Order", sortable: false, width: 80),
-    data_table.column("kind", "Kind", sortable: false, width: 150, cell_class: "card-top"),
-    data_table.column("from", "From", sortable: false, width: 380, cell_class: "wrap"),
+    data_table.column("kind", "Kind", sortable: false, width: 180, cell_class: "card-top"),
+    data_table.column("from", "From", sortable: false, width: 350, cell_class: "wrap"),
     data_table.column("to", "To", sortable: false, width: 280, cell_class: "wrap"),
     data_table.column("note", "Why", sortable: false, width: 260, cell_class: "wrap"),
   ]

@@ -1,6 +1,8 @@
 import test_tabs { BrowserTab, css }
 import ../servers { ask_apache, ask_nginx }
-import ./tab_helpers { answer_to, download_both, new_site, open_with, show, table_rows }
+import ./tab_helpers {
+  answer_to, download_both, new_site, open_with, retire_section, send_section, show, table_rows,
+}
 
 with test_tabs
 
@@ -179,4 +181,14 @@ test "a download has a warning just if one of its lines is over its server's lim
     expect is_over == (1600 * count > limit)
     expect tab.count(css(".too-long")) == if is_over { 1 } else { 0 }
   }
+}
+
+test "no label is cut off in the rules table" {
+  set_time_limit(120s)
+  tab = open_with("/forum/a\n/forum/private/b", "/community")
+  tab.resize(each(1280, 1024), 800)
+  send_section(tab, "/forum", "/community")
+  retire_section(tab, "/forum/private")
+  show(tab, "Rules")
+  expect not tab.overflows_horizontally(css("td", text: "Retired section"))
 }
