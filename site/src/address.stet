@@ -90,6 +90,20 @@ pub fn Address.has_query(self) -> Bool { not @query.is_empty() }
 
 pub fn Address.without_query(self) -> Address { Address { parts: @parts } }
 
+pub fn Address.has_final_slash(self) -> Bool { @parts.last() == "/" }
+
+// The same address with its final slash taken off, or with one put on. The home page has no twin,
+// and nor has a path whose last name has a dot.
+pub fn Address.twin(self) -> Address? {
+  claim if result is some(other) {
+    other.query == @query and (other.parts == @parts + ["/"] or @parts == other.parts + ["/"])
+  }
+
+  stem = if @has_final_slash() { @parts[..@parts.size - 1] } else { @parts[..] }
+  if not (try stem.last()).starts_with("/") { return none }
+  Address { parts: if @has_final_slash() { stem } else { @parts + ["/"] }, query: @query }
+}
+
 pub fn Address.encoded(self) -> Text {
   claim is_spelled(result)
   claim result.cut('?').0 == @parts.join("") and (result.cut('?').1 else "") == @query

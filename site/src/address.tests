@@ -125,3 +125,19 @@ test "a person sees each character of an address, as itself if it shows and else
     expect Address.read("/é{escaped}")?.readable() == if shows { "/é{char}" } else { "/é{escaped}" }
   }
 }
+
+fn twin_of(written: Str) -> Text? { (try Address.read(written)).twin()?.readable() }
+
+test twin_of {
+  "/about"        => "/about/"
+  "/about//"      => "/about"
+  "/shop/?cat=2/" => "/shop?cat=2/"
+  "/v1.2/café"    => "/v1.2/café/"
+  "/a%2Eb?x.y"    => "/a%2Eb/?x.y"
+  "/"             => none
+  "/?p=7"         => none
+  "/team.html"    => none
+  "/team.html/"   => none
+  "/a/.feed"      => none
+  "/.well-known/" => none
+}
