@@ -3,7 +3,7 @@
 // It's matched against the request as the browser sent it. A server's own idea of the path changes
 // as it works, as from "/" to "/index.html", and a rule that went by that could loop.
 import ./address { tracking_names, tracking_prefix }
-import ./pattern { Pattern, Wildcard, fixed_texts_are_harmless }
+import ./pattern { Pattern, Slot, Wildcard, fixed_texts_are_harmless }
 import ./rules { Rule }
 import ./spelling {
   escape, is_harmless, kept_as_written, needs_no_escape, written_bytes, written_plainly,
@@ -24,7 +24,7 @@ pub fn expression(rule: Rule, end: Str) -> Text {
       rest = if from.has_query() { query_expression(from.query) + end } else { any_query }
       path_expression(from.path()) + rest
     }
-    :pattern(pattern) => pattern_expression(pattern) + any_query
+    :pattern(pattern) => pattern_expression(pattern, any_query)
     :section(section, _) => path_expression(section.path.path()) + "(?:[/?]|" + end + ")"
   }
 }
@@ -89,34 +89,61 @@ fn query_expression(query: Str) -> Text {
   "\\?(?:{tag}&)*{parameters.join("&")}"
 }
 
-fn pattern_expression(pattern: Pattern) -> Text {
+// Follows a path that has no final slash, to match it with or without one.
+const optional_slash = "/*"
+
+fn pattern_expression(pattern: Pattern, rest: Str) -> Text {
+  claim if stays_in_quotes(rest) { stays_in_quotes(result) }
+
+  other_form = pattern.other_form else return shape_expression(pattern.from, captures: true) + rest
+  stem = pattern.from.first_items(other_form.size)
+  both_forms = shape_expression(stem, captures: true) + optional_slash + rest
+  if not pattern.may_make(other_form) { return both_forms }
+
+  // It passes over its own results.
+  "(?!{shape_expression(pattern.results, captures: false)}{rest}){both_forms}"
+}
+
+fn shape_expression(shape: [Slot], captures: Bool) -> Text {
   claim stays_in_quotes(result)
 
-  slots = pattern.from.map(slot => match slot {
+  slots = shape.map(slot => match slot {
     :fixed(text) => path_expression(text)
-    :wild(wildcard) => path_expression("/") + capture(wildcard)
+    :wild(wildcard) => path_expression("/") + wildcard_expression(wildcard, captures)
   })
 
   proof joined_stays_in_quotes(slots, "")
   slots.join("")
 }
 
-table capture(wildcard: Wildcard) -> Str {
-  :number       => `(\d+)`
-  :name         => `([\w-]+)`
-  :escaped_name => escaped_name_capture
+fn wildcard_expression(wildcard: Wildcard, captures: Bool) -> Text {
+  claim stays_in_quotes(result)
+
+  name = if captures { "({characters(wildcard)}+)" } else { "{characters(wildcard)}+" }
+  if wildcard == :escaped_name { no_needless_escape + name } else { name }
 }
+
+table characters(wildcard: Wildcard) -> Str {
+  :number       => `\d`
+  :name         => `[\w-]`
+  :escaped_name => escaped_name_characters
+}
+
+const ascii = List.filled_by(0x80, code => u8(code))
 
 // The wildcard takes the characters that an address escapes, but a request may spell them plainly.
 // It refuses the punctuation that an address writes plainly, and any escape that isn't needed.
-const escaped_name_capture: Text = {
-  ascii = List.filled_by(0x80, code => u8(code))
+const escaped_name_characters: Text = {
   refused = ascii
     .filter(byte => kept_as_written.has(byte) or written_plainly.has(byte))
     .map(byte => "{Char(byte)}")
     .filter(char => not Wildcard.escaped_name.accepts("/{char}"))
+  "[^{refused.join("")}]"
+}
+
+const no_needless_escape: Text = {
   never_escaped = ascii.filter(byte => written_plainly.has(byte) or needs_no_escape(byte))
-  "(?![^/.?]*{any_escape_of(never_escaped)})([^{refused.join("")}]+)"
+  "(?![^/.?]*{any_escape_of(never_escaped)})"
 }
 
 // Escapes that begin alike share a choice, as in "%2[1A]".

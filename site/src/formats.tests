@@ -3,7 +3,7 @@ import ./helpers {
   Move, archive_site, at, every_id, plan_of, plan_of_moves, plan_of_pairs, relaunched_site,
   section_at,
 }
-import ./pattern { Pattern, Slot, Wildcard }
+import ./pattern { Pattern, Piece, Slot, Wildcard }
 import ./plan { Plan }
 import ./review { select }
 import ./rules { condense, follow }
@@ -433,6 +433,33 @@ test "a section's rule treats each spelling of each character as the page does" 
       "/1{spelled(char, :upper_escape)}2{written}x",
     ] {
       expect_page_and_servers_send(rules, request, follow(rules, at(request)))
+    }
+  }
+}
+
+const shapes: List<List<Slot>> = [
+  [:fixed("/a"), :wild(:escaped_name)],
+  [:wild(:name), :wild(:number)],
+  [:wild(:escaped_name), :wild(:name), :fixed("/a")],
+  [:fixed("/a"), :wild(:name), :fixed(".html")],
+]
+
+const results: List<List<Piece>> = [
+  [:copied(0), :copied(1)],
+  [:copied(1), :copied(0)],
+  [:fixed("/a"), :copied(1)],
+  [:fixed("/a"), :fixed("/1")],
+  [:fixed("/a"), :copied(1), :fixed("/a")],
+]
+
+test "the servers catch just the forms that a pattern does, whatever it leads to" {
+  set_time_limit(120s)
+  from = shapes[each(0..shapes.size)] + each(List<Slot>(), [Slot.fixed("/")])
+  to = results[each(0..results.size)] + each(List<Piece>(), [Piece.fixed("/")])
+  rules: List<Rule> = [:pattern(Pattern(from, to))]
+  for path in ["/a", "/a/1", "/a/2", "/b/1", "/a/%C3%A9", "/a/1/a", "/b/1/a", "/a/1.html"] {
+    for ending in ["", "/", "//?x/", "?x"] {
+      expect_page_and_servers_send(rules, path + ending, follow(rules, at(path + ending)))
     }
   }
 }

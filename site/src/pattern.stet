@@ -13,13 +13,42 @@ pub type Slot = fixed(Text) | wild(Wildcard)
 // One part of the new address, which may be copied from a position in the old one.
 pub type Piece = fixed(Text) | copied(Size)
 
-pub type Pattern { pub readonly from: List<Slot>, pub readonly to: List<Piece> }
+// `results` is the shape of the addresses that it makes. `other_form` is `from` with its final
+// slash taken off or put on, if the pattern catches that too.
+pub type Pattern {
+  pub readonly from: List<Slot>,
+  pub readonly to: List<Piece>,
+  pub readonly results: List<Slot>,
+  pub readonly other_form: List<Slot>?,
+}
   claim is_well_formed(@from, @to)
+  claim @results == result_shape(@from, @to)
+  // A pattern that only adds or drops the slash has nothing to do to the other form.
+  claim @other_form == if twin_shape(@from) == @results { none } else { twin_shape(@from) }
 
 pub fn Pattern.new(take from: List<Slot>, take to: List<Piece>) -> Pattern {
   proved require is_well_formed(from, to)
 
-  Pattern { from, to }
+  (results, twins) = (result_shape(from, to), twin_shape(from))
+  Pattern { from, to, results, other_form: if twins == results { none } else { twins } }
+}
+
+fn result_shape(from: [Slot], to: [Piece]) -> List<Slot> {
+  to.map(piece => match piece {
+    :fixed(text) => Slot.fixed(text)
+    :copied(position) => from[position]
+  })
+}
+
+// The shape of the twins of a shape's addresses, if they have any.
+fn twin_shape(shape: [Slot]) -> List<Slot>? {
+  has_final_slash = shape.last() == Slot.fixed("/")
+  stem = if has_final_slash { shape[..shape.size - 1] } else { shape }
+  if (try stem.last()) is :fixed(name) and (name == "/" or not name.starts_with("/")) {
+    return none
+  }
+
+  if has_final_slash { stem } else { shape + [Slot.fixed("/")] }
 }
 
 // A pattern's own text is spelled as an address's is, and it copies only names.
@@ -92,18 +121,33 @@ fn Slot.accepts(self, part: Str) -> Bool {
   }
 }
 
-// A pattern looks only at the path, so it catches an address whatever its query is.
-pub fn Pattern.catches(self, address: Address) -> Bool {
+// A shape is only of the path, so an address has it whatever its query is.
+fn has_shape(address: Address, shape: [Slot]) -> Bool {
   claim result
-    == (address.parts.size == @from.size
-      and every i in 0..@from.size { @from[i].accepts(address.parts[i]) })
+    == (address.parts.size == shape.size
+      and every i in 0..shape.size { shape[i].accepts(address.parts[i]) })
 
-  if address.parts.size != @from.size { return false }
-  for i, slot in @from {
+  if address.parts.size != shape.size { return false }
+  for i, slot in shape {
     if not slot.accepts(address.parts[i]) { return false }
   }
 
   true
+}
+
+// Whether an address has the pattern's shape in the form that it was learned from.
+pub fn Pattern.fits(self, address: Address) -> Bool { has_shape(address, @from) }
+
+// It catches the twin of an address that fits too, unless that's shaped like its own results.
+pub fn Pattern.catches(self, address: Address) -> Bool {
+  claim result
+    == (@fits(address)
+      or (address.twin() is some(twin) and @fits(twin) and not has_shape(address, @results)))
+
+  @fits(address)
+    or (@other_form is some(shape)
+      and has_shape(address, shape)
+      and not has_shape(address, @results))
 }
 
 fn Pattern.rewrite(self, address: Address) -> Address {
@@ -181,11 +225,16 @@ fn Pattern.wildcard_word(self, position: Size) -> Text {
 
 // Whether this pattern could send some address, listed or not, to one that `next` catches.
 fn Pattern.may_feed(self, next: Pattern) -> Bool {
-  claim result
-    == (@to.size == next.from.size and every i in 0..@to.size { @may_fill(i, next.from[i]) })
+  @may_make(next.from)
+    or (next.other_form is some(shape) and @may_make(shape) and @results != next.results)
+}
 
-  if @to.size != next.from.size { return false }
-  for i, slot in next.from {
+// Whether some address that this pattern makes could have a shape.
+pub fn Pattern.may_make(self, shape: [Slot]) -> Bool {
+  claim result == (@to.size == shape.size and every i in 0..@to.size { @may_fill(i, shape[i]) })
+
+  if @to.size != shape.size { return false }
+  for i, slot in shape {
     if not @may_fill(i, slot) { return false }
   }
 

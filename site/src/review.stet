@@ -188,6 +188,11 @@ pub fn Review.is_on(self) -> Bool { @verdict is not :switched_off | :waiting }
 
 pub fn Review.count(self, outcome: Outcome) -> Int { @catches.count(it => it.outcome == outcome) }
 
+// Suggestions go only by the form that a pattern was learned from.
+pub fn Review.count_as_learned(self, outcome: Outcome) -> Int {
+  @catches.count(it => it.outcome == outcome and @pattern.fits(it.from))
+}
+
 fn review_of(
   learned: Learned,
   plan: Plan,

@@ -214,3 +214,14 @@ test "a shared section's pages count for a pattern that sends them to the same p
   expect verdicts(plan_of(old_list, new_list, pairs)) == [:saves_nothing]
   expect verdicts(plan_of(old_list, new_list, pairs, ["/events > /events"])) == [:used]
 }
+
+test "a preview has the listed pages of both forms, and a live one gets an exception" {
+  plan = plan_of_pairs(three_moves + ["/blog/d/ > /news/d"], more_new: "/blog/live/")
+  selection = select(plan, Set())
+  review = selection.reviews[0]
+  expect review.catches[3..].map(it => (it.from, it.outcome))
+    == [(at("/blog/d/"), Outcome.confirmed), (at("/blog/live/"), Outcome.alive)]
+  expect (review.replaces, review.holds_back) == (4, 1)
+  rules = condense(plan, selection.set)
+  expect rules.size == 2 and follow(rules, at("/blog/live/")) is none
+}

@@ -17,6 +17,24 @@ data Site {
 
 fn is_in(section: Str, address: Str) -> Bool { "{address.cut('?').0}/".starts_with("{section}/") }
 
+fn twin_of(address: Str) -> Text? {
+  path = address.cut('?').0
+  stem = path.trim_suffix("/")
+  if stem.is_empty() or (try stem.cut_last('/').1).has('.') { return none }
+  "{stem}{if stem == path { "/" } else { "" }}{address.trim_prefix(path)}"
+}
+
+// Any name may stand for a wildcard, since these sites have no numbers or accents.
+fn looks_like(shape: Str, path: Str) -> Bool {
+  (wanted, found) = (shape.split('/').list(), path.split('/').list())
+  if wanted.size != found.size { return false }
+  for index, name in found {
+    if name != wanted[index] and not (wanted[index].has('{') and name != "") { return false }
+  }
+
+  true
+}
+
 fn Site.fits(self, to: Text?) -> Bool {
   if to is some(page) { @new_pages.has(page) } else { true }
 }
@@ -42,7 +60,12 @@ fn Site.sends(self, address: Str, patterns: [Pattern]) -> Text? {
 
   if address.has('?') { return @sends(address.cut('?').0, patterns) }
   for pattern in patterns {
-    if pattern.apply(at(address)) is some(to) { return to.encoded() }
+    if pattern.fits(at(address)) { return pattern.apply(at(address))?.encoded() }
+    if twin_of(address) is some(twin)
+        and pattern.fits(at(twin))
+        and not looks_like(pattern.to_text(), address) {
+      return pattern.apply(at(twin))?.encoded()
+    }
   }
 
   section = try @innermost(address)

@@ -24,7 +24,8 @@ const least_lead = 15
 
 // A pattern is evidence only once two confirmed pairs agree with it.
 pub fn trusted_patterns(reviews: [Review]) -> List<Pattern> {
-  trusted = reviews.filter(it => it.verdict != :switched_off and it.count(:confirmed) >= 2)
+  trusted =
+    reviews.filter(it => it.verdict != :switched_off and it.count_as_learned(:confirmed) >= 2)
   trusted.map(it => it.pattern)
 }
 
@@ -63,6 +64,7 @@ fn candidates(matcher: Matcher, patterns: [Pattern], from: Address) -> List<Sugg
   for pattern in patterns {
     invariant found.all_distinct(it => it.to)
 
+    if not pattern.fits(from) { continue }
     to = pattern.apply(from) else continue
     likeness = matcher.compare(from, to) else continue
     if not found.any(it => it.to == to) { found.push(suggestion(likeness, pattern)) }

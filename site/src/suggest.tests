@@ -200,3 +200,12 @@ test "a page called php is matched by that name" {
 test "a page called php isn't one called html" {
   expect strong(plan_of("/tutorials/php\n/tutorials/java", "/tutorials/html")).is_empty()
 }
+
+test "a pattern helps the suggestions only in the form that it was learned from" {
+  more_new = "/news/roses,Cutting back roses"
+  pairs: List<Text> = ["/blog/x > /news/x", "/blog/y > /news/y"]
+  expect strong(plan_of_pairs(pairs, "/blog/roses,Pruning roses", more_new)).size == 1
+  expect strong(plan_of_pairs(pairs, "/blog/roses/,Pruning roses", more_new)).is_empty()
+  mixed: List<Text> = ["/blog/x > /news/x", "/blog/y/ > /news/y"]
+  expect strong(plan_of_pairs(mixed, "/blog/roses,Pruning roses", more_new)).is_empty()
+}

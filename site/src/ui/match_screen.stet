@@ -94,15 +94,15 @@ view SectionLead(address: Address) {
 // The patterns that would settle the most unmatched pages.
 view Leads() {
   live leads = work.selection.reviews
-    .filter(it => it.count(:offered) > 0 and it.verdict != :switched_off)
-    .sorted_by(it => -it.count(:offered))
+    .filter(it => it.count_as_learned(:offered) > 0 and it.verdict != :switched_off)
+    .sorted_by(it => -it.count_as_learned(:offered))
 
   for lead in @leads.first_items(max_leads) {
     <aside class="lead">
       <Icon name={icons.sparkles}/>
       <div>
         <p>
-          "This pattern would also place {lead.count(:offered).with_noun("unmatched page", "unmatched pages")}."
+          "This pattern would also place {lead.count_as_learned(:offered).with_noun("unmatched page", "unmatched pages")}."
         </p>
         <PatternText pattern={lead.pattern}/>
       </div>
