@@ -14,15 +14,23 @@ part proofs/expression
 // Matches one tracking parameter, with or without a value.
 const tag = "(?:{tracking_prefix}[^&]*|(?:{tracking_names.join("|")})(?:=[^&]*)?)"
 
+// Follows a path that has no final slash, to match it with or without one.
+const optional_slash = "/*"
+
 // `end` matches what follows the address in the text that the server tests.
 pub fn expression(rule: Rule, end: Str) -> Text {
   claim if stays_in_quotes(end) { stays_in_quotes(result) }
 
   any_query = `(?:\?|` + end + ")"
   match rule {
-    :forward(from, _) | :keep(from) => {
+    :forward(from, _, forms) | :keep(from, forms) => {
       rest = if from.has_query() { query_expression(from.query) + end } else { any_query }
-      path_expression(from.path()) + rest
+      if forms == :both and from.twin() is some(twin) {
+        stem = if from.has_final_slash() { twin.path() } else { from.path() }
+        path_expression(stem) + optional_slash + rest
+      } else {
+        path_expression(from.path()) + rest
+      }
     }
     :pattern(pattern) => pattern_expression(pattern, any_query)
     :section(section, _) => path_expression(section.path.path()) + "(?:[/?]|" + end + ")"
@@ -32,13 +40,13 @@ pub fn expression(rule: Rule, end: Str) -> Text {
 // Where a rule leads, or none if it leaves its address alone. A server refers to a captured part
 // by `sign` and a number, so that sign is escaped wherever else it comes.
 pub fn target(rule: Rule, sign: Str) -> Text? {
-  claim (result is none) == (rule is :keep(_) | :section(_, none))
+  claim (result is none) == (rule is :keep(_, _) | :section(_, none))
 
   // No address can close the quotes around it, or start a line of its own.
   claim if result is some(text) and sign is "$" | "%" { stays_in_quotes(text) }
 
   // nginx has no way to escape a dollar sign, so the only ones are those that copy a name.
-  claim if sign == "$" and rule is :forward(_, to) | :section(_, some(to)) {
+  claim if sign == "$" and rule is :forward(_, to, _) | :section(_, some(to)) {
     result == to.encoded()
   }
 
@@ -49,8 +57,8 @@ pub fn target(rule: Rule, sign: Str) -> Text? {
   }
 
   match rule {
-    :keep(_) | :section(_, none) => none
-    :forward(_, to) | :section(_, some(to)) => without_references(to.encoded(), sign)
+    :keep(_, _) | :section(_, none) => none
+    :forward(_, to, _) | :section(_, some(to)) => without_references(to.encoded(), sign)
     :pattern(pattern) => {
       pieces = pattern.to.map(piece => match piece {
         :fixed(text) => without_references(text, sign)
@@ -89,13 +97,14 @@ fn query_expression(query: Str) -> Text {
   "\\?(?:{tag}&)*{parameters.join("&")}"
 }
 
-// Follows a path that has no final slash, to match it with or without one.
-const optional_slash = "/*"
-
 fn pattern_expression(pattern: Pattern, rest: Str) -> Text {
   claim if stays_in_quotes(rest) { stays_in_quotes(result) }
 
-  other_form = pattern.other_form else return shape_expression(pattern.from, captures: true) + rest
+  if not pattern.catches_both_forms() {
+    return shape_expression(pattern.from, captures: true) + rest
+  }
+
+  other_form = pattern.other_form else panic("a pattern that catches both forms has another")
   stem = pattern.from.first_items(other_form.size)
   both_forms = shape_expression(stem, captures: true) + optional_slash + rest
   if not pattern.may_make(other_form) { return both_forms }

@@ -110,12 +110,12 @@ test "any character can be in an address, on either side of a rule" {
   char = Char(u8(each(0x20..0x7f)))
   from = Address.read("/a{char}1?q={char}1") else return
   to = at("/b{char}1?q={char}1")
-  expect_servers_send([:forward(from, to)], from.encoded(), to)
-  expect_servers_send([:forward(from, to)], from.encoded() + "2", none)
+  expect_servers_send([:forward(from, to, :one)], from.encoded(), to)
+  expect_servers_send([:forward(from, to, :one)], from.encoded() + "2", none)
 }
 
 test "other spellings of an address are forwarded too, and its near misses aren't" {
-  rules: List<Rule> = [:forward(at("/~ann/café's.html"), at("/cafe"))]
+  rules: List<Rule> = [:forward(at("/~ann/café's.html"), at("/cafe"), :one)]
   expect_servers_send(
     rules,
     each("/%7eann/caf%c3%a9's.html", "/~ann/café's.html", "/~ann/caf%C3%A9%27s.html?utm_source=x"),
@@ -129,7 +129,7 @@ test "other spellings of an address are forwarded too, and its near misses aren'
 }
 
 test "a letter may be spelled plainly beside escapes that aren't UTF-8" {
-  rules: List<Rule> = [:forward(at("/%E9%C3%A9%80%C3"), at("/new"))]
+  rules: List<Rule> = [:forward(at("/%E9%C3%A9%80%C3"), at("/new"), :one)]
   expect_page_and_servers_send(rules, each("/%e9é%80%c3", "/%E9%C3%A9%80%C3"), at("/new"))
 }
 
@@ -306,8 +306,8 @@ test "every kind of rule treats each spelling of each character as the page does
   name = "1{spelled(char, :upper_escape)}2"
   slots: List<Slot> = [:fixed(at("/{name}").path())] + Wildcard.all.map(it => Slot.wild(it))
   var rules = slots.map(slot => Rule.pattern(Pattern([slot], [:fixed("/new"), :copied(0)])))
-  rules.push(:forward(at("/{name}"), at("/new")))
-  rules.push(:forward(at("/?{name}"), at("/new")))
+  rules.push(:forward(at("/{name}"), at("/new"), :one))
+  rules.push(:forward(at("/?{name}"), at("/new"), :one))
   for rule in rules {
     for spelling in Spelling.all {
       for request in ["/1{spelled(char, spelling)}2", "/?1{spelled(char, spelling)}2"] {
@@ -374,7 +374,7 @@ fn joined(chosen: Scraps) -> Text { chosen.map(scrap => scraps[scrap]).join("") 
 test "the servers tidy away all that the page does, and nothing else" (start: Scraps, end: Scraps) {
   pasted = "/{joined(start)}{joined(end)}"
   pattern = Pattern([:fixed("/a"), :wild(:escaped_name)], [:copied(1)])
-  rules: List<Rule> = [:forward(at(pasted), at("/new")), :pattern(pattern)]
+  rules: List<Rule> = [:forward(at(pasted), at("/new"), :one), :pattern(pattern)]
   expect_page_and_servers_send(rules, pasted, at("/new"))
   for scrap in scraps {
     request = "/{joined(start)}{scrap}{joined(end)}"
@@ -462,4 +462,23 @@ test "the servers catch just the forms that a pattern does, whatever it leads to
       expect_page_and_servers_send(rules, path + ending, follow(rules, at(path + ending)))
     }
   }
+}
+
+test "a page's rule forgives a final slash, and nothing else" (start: Scraps, end: Scraps) {
+  pasted = "/{joined(start)}{joined(end)}"
+  rules: List<Rule> = [:forward(at(pasted), at("/new"), :both)]
+  for scrap in scraps + [""] {
+    request = "/{joined(start)}{scrap}{joined(end)}"
+    for asked in [at(request), at(request).twin() else at(request)] {
+      expect_page_and_servers_send(rules, asked.encoded(), follow(rules, asked))
+    }
+
+    expect_page_and_servers_send(rules, request, follow(rules, at(request)))
+  }
+}
+
+test "a rule for both forms ends with an optional slash" {
+  rules = rules_for(plan_of_pairs(["/about/ > /company", "/a/x > /b/x", "/a/y > /b/y"]))
+  expect nginx(rules).lines()[5..7]
+    == [`  "~^/+about/*(?:\?|$)" "/company";`, `  "~^/+a/+([\w-]+)/*(?:\?|$)" "/b/$1";`]
 }

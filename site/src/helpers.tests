@@ -69,6 +69,7 @@ pub table Ending | path: Str {
   slash          | "/"
   html           | ".html"
   query          | "?id=1"
+  slash_query    | "/?id=1"
 }
 
 // Some pages that move together, and some of them that the editor has confirmed.

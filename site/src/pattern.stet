@@ -13,8 +13,8 @@ pub type Slot = fixed(Text) | wild(Wildcard)
 // One part of the new address, which may be copied from a position in the old one.
 pub type Piece = fixed(Text) | copied(Size)
 
-// `results` is the shape of the addresses that it makes. `other_form` is `from` with its final
-// slash taken off or put on, if the pattern catches that too.
+// `results` is the shape of the addresses that it makes, and `other_form` is `from` with its final
+// slash taken off or put on.
 pub type Pattern {
   pub readonly from: List<Slot>,
   pub readonly to: List<Piece>,
@@ -22,15 +22,12 @@ pub type Pattern {
   pub readonly other_form: List<Slot>?,
 }
   claim is_well_formed(@from, @to)
-  claim @results == result_shape(@from, @to)
-  // A pattern that only adds or drops the slash has nothing to do to the other form.
-  claim @other_form == if twin_shape(@from) == @results { none } else { twin_shape(@from) }
+  claim @results == result_shape(@from, @to) and @other_form == twin_shape(@from)
 
 pub fn Pattern.new(take from: List<Slot>, take to: List<Piece>) -> Pattern {
   proved require is_well_formed(from, to)
 
-  (results, twins) = (result_shape(from, to), twin_shape(from))
-  Pattern { from, to, results, other_form: if twins == results { none } else { twins } }
+  Pattern { from, to, results: result_shape(from, to), other_form: twin_shape(from) }
 }
 
 fn result_shape(from: [Slot], to: [Piece]) -> List<Slot> {
@@ -138,6 +135,10 @@ fn has_shape(address: Address, shape: [Slot]) -> Bool {
 // Whether an address has the pattern's shape in the form that it was learned from.
 pub fn Pattern.fits(self, address: Address) -> Bool { has_shape(address, @from) }
 
+pub fn Pattern.fits_either_form(self, address: Address) -> Bool {
+  @fits(address) or (@other_form is some(shape) and has_shape(address, shape))
+}
+
 // It catches the twin of an address that fits too, unless that's shaped like its own results.
 pub fn Pattern.catches(self, address: Address) -> Bool {
   claim result
@@ -149,6 +150,9 @@ pub fn Pattern.catches(self, address: Address) -> Bool {
       and has_shape(address, shape)
       and not has_shape(address, @results))
 }
+
+// One that only adds or drops the slash has nothing to do to the other form.
+pub fn Pattern.catches_both_forms(self) -> Bool { @other_form is some(shape) and shape != @results }
 
 fn Pattern.rewrite(self, address: Address) -> Address {
   proved require @catches(address)
@@ -226,7 +230,10 @@ fn Pattern.wildcard_word(self, position: Size) -> Text {
 // Whether this pattern could send some address, listed or not, to one that `next` catches.
 fn Pattern.may_feed(self, next: Pattern) -> Bool {
   @may_make(next.from)
-    or (next.other_form is some(shape) and @may_make(shape) and @results != next.results)
+    or (next.other_form is some(shape)
+      and @may_make(shape)
+      and next.catches_both_forms()
+      and @results != next.results)
 }
 
 // Whether some address that this pattern makes could have a shape.

@@ -58,7 +58,7 @@ fn slash_adder() -> Pattern {
 
 test "a pattern that only adds a slash catches one form, and can't loop" {
   expect slash_adder().apply(at("/b/x")) == at("/b/x/") and not slash_adder().catches(at("/b/x/"))
-  expect slash_adder().other_form is none and PatternSet().can_take(slash_adder())
+  expect not slash_adder().catches_both_forms() and PatternSet().can_take(slash_adder())
 }
 
 test "a pattern catches the other form apart from its own results" {

@@ -3,7 +3,8 @@ import ./address { Address }
 import ./learn { Learned, learn }
 import ./pattern { Pattern, PatternSet }
 import ./plan { Choice, Plan }
-import ./rules { condense, exception_count, needs_exception }
+import ./rules { condense, exception_count, goes_wrong, needs_exception }
+import ./twins { shares_twins_rule }
 
 part proofs/review
 
@@ -18,10 +19,13 @@ pub table Outcome | label: Str {
   confirmed       | "Confirmed"
 }
 
-// What a pattern would do about the rule for one page, if no other rule came between them.
-pub type Effect = replaces_it | needs_one | no_change
+// What a pattern would do about the rule for one page.
+type Effect = replaces_it | needs_one | no_change
 
-pub data Catch { from: Address, to: Address, outcome: Outcome, effect: Effect }
+// A listed page whose need for a rule a pattern may change, and where the plan sends it.
+pub data Stake { page: Address, wanted: Address? }
+
+pub data Catch { from: Address, to: Address, outcome: Outcome }
 
 // A site-wide pattern is `waiting` until the editor switches it on or off.
 pub type Verdict = used | saves_nothing | could_loop | switched_off | waiting
@@ -32,6 +36,7 @@ pub data Review {
   key id: Text,
   pattern: Pattern,
   catches: List<Catch>,
+  stakes: List<Stake>,
   replaces: Int,
   holds_back: Int,
   verdict: Verdict,
@@ -65,6 +70,7 @@ pub fn select(plan: Plan, switched_off: Set<Text>, switched_on: Set<Text> = Set(
     <= exception_count(plan, PatternSet())
 
   addresses = plan.addresses()
+  by_top = addresses.group_by(it => it.parts[0])
   candidates = learn(plan)
   var reviews = List<Review>(), set = PatternSet()
   for at, learned in candidates {
@@ -74,7 +80,8 @@ pub fn select(plan: Plan, switched_off: Set<Text>, switched_on: Set<Text> = Set(
     invariant has_just_the_used(set, reviews)
 
     is_waiting = learned.pattern.is_site_wide() and not switched_on.has(learned.id)
-    review = review_of(learned, plan, addresses, set, switched_off.has(learned.id), is_waiting)
+    touched = touched_by(learned.pattern, addresses, by_top)
+    review = review_of(learned, plan, touched, set, switched_off.has(learned.id), is_waiting)
 
     // A pattern that catches only the pair that it came from has nothing to show.
     if review.catches.size < 2 { continue }
@@ -174,7 +181,7 @@ fn rules_saved(plan: Plan, reviews: [Review], also_on: Str?) -> Int {
   var set = PatternSet(), saved = 0
   for review in reviews {
     if not (review.is_on() or review.id == also_on) or not set.can_take(review.pattern) { continue }
-    (replaces, holds_back) = figures(review.catches, plan, set)
+    (replaces, holds_back) = figures(review.pattern, review.stakes, plan, set)
     if replaces > holds_back + 1 {
       set.add(review.pattern)
       saved += replaces - holds_back - 1
@@ -196,12 +203,12 @@ pub fn Review.count_as_learned(self, outcome: Outcome) -> Int {
 fn review_of(
   learned: Learned,
   plan: Plan,
-  addresses: [Address],
+  touched: [Address],
   earlier: PatternSet,
   is_off: Bool,
   is_waiting: Bool,
 ) -> Review {
-  proved require addresses == plan.addresses()
+  proved require touched == plan.addresses().filter(it => learned.pattern.fits_either_form(it))
   claim if result.verdict == :used {
     earlier.can_take(learned.pattern) and not is_off and not is_waiting
   }
@@ -221,36 +228,68 @@ fn review_of(
       == if result.replaces - result.holds_back >= 2 { Verdict.used } else { Verdict.saves_nothing }
   }
 
-  catches = preview(learned.pattern, plan, addresses)
-  (replaces, holds_back) = figures(catches, plan, earlier)
+  stakes = touched.filter_map(page => stake_of(plan, page))
+  catches = preview(learned.pattern, plan, touched)
+  (replaces, holds_back) = figures(learned.pattern, stakes, plan, earlier)
   prove every later: PatternSet {
     if later.patterns == earlier.patterns + [learned.pattern] {
       exception_count(plan, later) == exception_count(plan, earlier) - replaces + holds_back
     }
   } by {
-    saving_is_exact(plan, earlier, learned.pattern, later, addresses)
+    saving_is_exact(plan, earlier, learned.pattern, later, plan.addresses())
   }
 
   verdict =
     verdict_for(is_off, is_waiting, earlier.can_take(learned.pattern), replaces > holds_back + 1)
-  Review { id: learned.id, pattern: learned.pattern, catches, replaces, holds_back, verdict }
+  Review {
+    id: learned.id,
+    pattern: learned.pattern,
+    catches,
+    stakes,
+    replaces,
+    holds_back,
+    verdict,
+  }
+}
+
+// The listed pages that fit a pattern in either form.
+fn touched_by(
+  pattern: Pattern,
+  addresses: [Address],
+  by_top: Map<Text, List<Address>>,
+) -> List<Address> {
+  claim result == addresses.filter(it => pattern.fits_either_form(it))
+
+  if pattern.from.first() is some(:fixed(top)) {
+    return (by_top.get(top) else return []).filter(it => pattern.fits_either_form(it))
+  }
+
+  addresses.filter(it => pattern.fits_either_form(it))
+}
+
+fn stake_of(plan: Plan, page: Address) -> Stake? {
+  if shares_twins_rule(plan, page) { none } else { Stake { page, wanted: plan.partner(page) } }
 }
 
 // A review's `replaces` and `holds_back`, if its pattern comes after these.
-fn figures(catches: [Catch], plan: Plan, earlier: PatternSet) -> (Int, Int) {
-  reached = catches.filter(it => is_left_open(plan, earlier, it.from))
-  (reached.count(it => it.effect == :replaces_it), reached.count(it => it.effect == :needs_one))
+fn figures(pattern: Pattern, stakes: [Stake], plan: Plan, earlier: PatternSet) -> (Int, Int) {
+  if not earlier.can_take(pattern) { return (0, 0) }
+  var later = copy earlier
+  later.add(pattern)
+  effects = stakes.map(it => effect_on(it, plan, earlier, later))
+  (effects.count(it => it == :replaces_it), effects.count(it => it == :needs_one))
 }
 
-// Whether one more pattern could change an address's need for a rule of its own. It can't for a
-// query whose path is listed, since that's compared with where the plan sends its path.
-fn is_left_open(plan: Plan, earlier: PatternSet, address: Address) -> Bool {
-  earlier.apply(address) is none
-    and not (address.has_query() and plan.is_listed(address.without_query()))
+fn effect_on(stake: Stake, plan: Plan, earlier: PatternSet, later: PatternSet) -> Effect {
+  Stake { page, wanted } = stake
+  match (goes_wrong(plan, earlier, page, wanted), goes_wrong(plan, later, page, wanted)) {
+    (true, false) => :replaces_it
+    (false, true) => :needs_one
+    else => :no_change
+  }
 }
 
 fn preview(pattern: Pattern, plan: Plan, addresses: [Address]) -> List<Catch> {
-  proved require addresses == plan.addresses()
   claim is_preview_of(result, pattern, plan)
   claim result.size == addresses.count(address => pattern.catches(address))
 
@@ -259,16 +298,7 @@ fn preview(pattern: Pattern, plan: Plan, addresses: [Address]) -> List<Catch> {
 
 fn catch_of(pattern: Pattern, plan: Plan, from: Address) -> Catch? {
   to = try pattern.apply(from)
-  Catch { from, to, outcome: outcome_of(plan, from, to), effect: effect_of(plan, from, to) }
-}
-
-fn effect_of(plan: Plan, from: Address, to: Address) -> Effect {
-  wanted = plan.partner(from)
-  match (plan.fallback(from) == wanted, to == wanted) {
-    (false, true) => :replaces_it
-    (true, false) => :needs_one
-    else => :no_change
-  }
+  Catch { from, to, outcome: outcome_of(plan, from, to) }
 }
 
 table verdict_for(is_off: Bool, is_waiting: Bool, is_safe: Bool, is_shorter: Bool) -> Verdict {

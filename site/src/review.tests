@@ -225,3 +225,25 @@ test "a preview has the listed pages of both forms, and a live one gets an excep
   rules = condense(plan, selection.set)
   expect rules.size == 2 and follow(rules, at("/blog/live/")) is none
 }
+
+test "a pattern that only adds a slash is still one rule, and spares an unmatched page's twin" {
+  pairs = ["/a", "/b", "/c"].map(name => "/blog{name} > /blog{name}/")
+  plan = plan_of_pairs(pairs, more_new: "/blog/fresh/")
+  expect condense(plan, select(plan, Set()).set).size == 1
+  with_unmatched = plan_of_pairs(pairs, more_old: "/blog/d/")
+  rules = condense(with_unmatched, select(with_unmatched, Set()).set)
+  expect rules.size == 2 and follow(rules, at("/blog/d")) is none
+}
+
+test "a pattern that leads into its own other form is still one rule" {
+  to = each("/shop/all", "/shop/sale/NAME")
+  from = if to == "/shop/all" { "/shop/NAME/" } else { "/shop/KIND/NAME/" }
+  pairs =
+    ["a", "b", "c"].map(it => "{from} > {to}".replace("NAME", it).replace("KIND", "kind-{it}"))
+  plan = plan_of_pairs(pairs)
+  rules = condense(plan, select(plan, Set()).set)
+  expect rules.size == 1
+  for page, _ in plan.old_pages {
+    expect page.twin().map(it => follow(rules, it)) == some(plan.partner(page))
+  }
+}

@@ -1,5 +1,5 @@
-// A plain model of where an address goes, from README.md's six steps. It works on text, and shares
-// no code with the plan or the rules.
+// A plain model of where an address goes, from README.md's seven steps. It works on text, and
+// shares no code with the plan or the rules.
 import ./formats { Format }
 import ./helpers { Ending, at, every_id, plan_of }
 import ./pattern { Pattern }
@@ -56,6 +56,14 @@ fn Site.sends(self, address: Str, patterns: [Pattern]) -> Text? {
   if @old_pages.has(address) {
     if @own.get(address) is some(to) and @fits(to) { return to }
     return @sections[try @innermost(address)]
+  }
+
+  if twin_of(address) is some(twin) {
+    if @old_pages.has(twin) { return @sends(twin, patterns) }
+    path = address.cut('?').0
+    is_decided =
+      @old_pages.has(path) or @new_pages.has(path) or patterns.any(it => it.fits(at(path)))
+    if @new_pages.has(twin) and not is_decided { return none }
   }
 
   if address.has('?') { return @sends(address.cut('?').0, patterns) }
@@ -134,10 +142,13 @@ fn rules_for(site: Site) -> (List<Rule>, List<Pattern>) {
 
 fn addresses_near(site: Site) -> List<Text> {
   paths = folders.flat_map(folder => names.map(name => "{folder}{name}"))
-  site.old_pages + site.new_pages + paths.flat_map(path => Ending.all.map(it => "{path}{it.path}"))
+  listed = site.old_pages + site.new_pages
+  listed
+    + listed.filter_map(it => twin_of(it))
+    + paths.flat_map(path => Ending.all.map(it => "{path}{it.path}"))
 }
 
-test "every address goes where the six steps say, and comes to rest within two hops" (
+test "every address goes where the seven steps say, and comes to rest within two hops" (
   edits: Edits,
 ) {
   site = site_of(edits)
@@ -150,13 +161,17 @@ test "every address goes where the six steps say, and comes to rest within two h
   }
 }
 
-test "both servers send an address where the six steps say" (edits: Edits, asked: (Folder, Name)) {
+test "both servers send an address where the seven steps say" (
+  edits: Edits,
+  asked: (Folder, Name),
+) {
   set_time_limit(120s)
   site = site_of(edits)
   (rules, patterns) = rules_for(site)
   (apache, nginx) = (Format.apache.write(rules), Format.nginx.write(rules))
   for address in site.old_pages
       + site.new_pages
+      + (site.old_pages + site.new_pages).filter_map(it => twin_of(it))
       + Ending.all.map(it => page(asked.0, asked.1, it)) {
     expect ask_apache(apache, address) == site.sends(address, patterns)
     expect ask_nginx(nginx, address) == site.sends(address, patterns)
@@ -171,5 +186,16 @@ test "a section has at most one rule, and none that could be left out" (edits: E
     expect not site.is_shared("{section}")
     expect follow(rules, section.path) == to
     expect follow(rules[..index] + rules[index + 1..], section.path) != to
+  }
+}
+
+test "an old page's twin arrives in one hop, and no live page is diverted" (edits: Edits) {
+  site = site_of(edits)
+  rules = rules_for(site).0
+  for page in site.new_pages { expect follow(rules, at(page)) is none }
+  for page in site.old_pages {
+    twin = twin_of(page) else continue
+    to = follow(rules, at(twin)) else continue
+    expect site.new_pages.has(to.encoded())
   }
 }

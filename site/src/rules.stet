@@ -3,21 +3,25 @@ import ./address { Address }
 import ./pattern { Pattern, PatternSet, is_not_caught_again }
 import ./plan { Choice, Decided, Plan }
 import ./section { Section, sections_nest }
+import ./twins { companion, page_for, shares_twins_rule }
 
 part proofs/rules
+
+// Whether a rule catches an address only as it's written, or its twin too.
+pub type Forms = one | both
 
 // `keep` leaves an address alone, though a later rule would catch it. So does a section's rule that
 // leads nowhere.
 pub type Rule =
-  | forward(from: Address, to: Address)
-  | keep(Address)
+  | forward(from: Address, to: Address, forms: Forms)
+  | keep(page: Address, forms: Forms)
   | pattern(Pattern)
   | section(section: Section, to: Address?)
 
 pub fn Rule.kind(self) -> Text {
   match self {
-    :forward(_, _) => "One page"
-    :keep(_) => "Leave alone"
+    :forward(_, _, _) => "One page"
+    :keep(_, _) => "Leave alone"
     :pattern(_) => "Pattern"
     :section(_, some(_)) => "Section"
     :section(_, none) => "Retired section"
@@ -27,8 +31,8 @@ pub fn Rule.kind(self) -> Text {
 // What a rule catches and where it leads, as a person reads them.
 pub fn Rule.sides(self) -> (Text, Text) {
   match self {
-    :forward(from, to) => (from.readable(), to.readable())
-    :keep(address) => (address.readable(), "")
+    :forward(from, to, _) => (from.readable(), to.readable())
+    :keep(address, _) => (address.readable(), "")
     :pattern(pattern) => (pattern.from_text(), pattern.to_text())
     :section(section, to) => (section.readable(), to?.readable() else "")
   }
@@ -41,7 +45,8 @@ fn covers(listed: Address, asked: Address) -> Bool {
 
 pub fn Rule.catches(self, address: Address) -> Bool {
   match self {
-    :forward(from, _) | :keep(from) => covers(from, address)
+    :forward(from, _, forms) | :keep(from, forms) => covers(from, address)
+      or (forms == :both and from.twin() is some(twin) and covers(twin, address))
     :pattern(pattern) => pattern.catches(address)
     :section(section, _) => section.has(address)
   }
@@ -49,8 +54,8 @@ pub fn Rule.catches(self, address: Address) -> Bool {
 
 fn Rule.destination(self, address: Address) -> Address? {
   match self {
-    :forward(_, to) => to
-    :keep(_) => none
+    :forward(_, to, _) => to
+    :keep(_, _) => none
     :pattern(pattern) => pattern.apply(address)
     :section(_, to) => to
   }
@@ -91,16 +96,40 @@ pub fn condense(plan: Plan, set: PatternSet) -> List<Rule> {
     if follow(result, address) is some(to) { plan.choice_for(address) == Choice.forward(to) }
   }
 
-  // A query that isn't on either list makes no difference.
+  // An old page's twin goes where that page does, and no further, unless it's listed itself.
+  claim every page, _ in plan.old_pages {
+    if page.twin() is some(twin) and not plan.is_listed(twin) {
+      follow(result, twin) == follow(result, page)
+        and (if follow(result, twin) is some(to) { follow(result, to) is none })
+    }
+  }
+
+  // The twin of a page that's only on the new list stays, unless its path is listed or fits a
+  // pattern as it's written. Then it goes where that sends it.
+  claim every page, _ in plan.new_pages {
+    if page.twin() is some(twin) and not plan.is_listed(twin) and not plan.old_pages.has(page) {
+      path = twin.without_query()
+      follow(result, twin)
+        == if not plan.is_listed(path) and not set.patterns.any(it => it.fits(twin)) {
+          none
+        } else if twin.has_query() {
+          follow(result, path)
+        } else {
+          set.apply(twin)
+        }
+    }
+  }
+
+  // A query that's listed in neither form makes no difference.
   claim every address: Address {
-    if not plan.is_listed(address) {
+    if not is_listed_in_either_form(plan, address) {
       follow(result, address) == follow(result, address.without_query())
     }
   }
 
   // An unlisted path follows a pattern, or else its innermost section, unless that's shared.
   claim every address: Address {
-    if not plan.is_listed(address) and address.query == "" {
+    if not is_listed_in_either_form(plan, address) and address.query == "" {
       follow(result, address) == match (set.apply(address), plan.innermost(address)) {
         (some(to), _) => some(to)
         (none, some(Decided { choice: :forward(to), is_shared: false, .. })) => some(to)
@@ -110,10 +139,10 @@ pub fn condense(plan: Plan, set: PatternSet) -> List<Rule> {
   }
 
   // Only a pattern can forward an unlisted path from outside the sections that were sent, or from
-  // one that the new site uses.
+  // one that the new site uses. An old page's twin isn't such a path.
   claim every address: Address {
-    if not plan.is_listed(address.without_query())
-        and not plan.is_listed(address)
+    if not is_old_in_either_form(plan, address.without_query())
+        and not is_old_in_either_form(plan, address)
         and set.apply(address) is none
         and follow(result, address) is some(to) {
       any it in plan.sections {
@@ -125,12 +154,20 @@ pub fn condense(plan: Plan, set: PatternSet) -> List<Rule> {
   }
 
   // A page that an unshared section decides has no rule of its own, unless a pattern catches it, or
-  // it has a query and its path is listed and goes elsewhere.
+  // it has a query and its path is listed and goes elsewhere. That goes for either of its forms.
   claim every rule in result {
     if rule.page() is some(page) and plan.section_deciding(page) is some(it) and not it.is_shared {
-      path = page.without_query()
-      set.apply(page) is not none
-        or (plan.is_listed(path) and plan.partner(path) != plan.partner(page))
+      is_drawn_away(plan, set, page, plan.partner(page))
+        or (page.twin() is some(twin) and is_drawn_away(plan, set, twin, plan.partner(page)))
+    }
+  }
+
+  // No two rules are for twins that go the same way.
+  claim every rule in result {
+    if rule.page() is some(page)
+        and page.twin() is some(twin)
+        and follow(result, twin) == follow(result, page) {
+      every other in result { other.page() != twin }
     }
   }
 
@@ -214,7 +251,7 @@ fn with_path_rules(plan: Plan, set: PatternSet, rest: [Rule]) -> List<Rule> {
   claim ends_with_wide_rules(result, wrong_paths(plan, set).size, plan, set)
 
   wrong = wrong_paths(plan, set)
-  rules = with_exceptions(plan, wrong, rest)
+  rules = with_exceptions(plan, set, wrong, rest)
   prove every asked: Address { follow(rules, asked) == by_path(plan, set, asked) } by {
     path = asked.without_query()
     prove set.apply(asked) == set.apply(path)
@@ -234,13 +271,10 @@ fn with_query_rules(plan: Plan, set: PatternSet, rest: [Rule]) -> List<Rule> {
 
   claim every at in 0..result.size { is_needed(result, at, plan) }
   claim puts_first(result, wrong_queries(plan, set), rest)
-  claim every address: Address {
-    follow(result, address)
-      == if plan.is_listed(address) { plan.partner(address) } else { by_path(plan, set, address) }
-  }
+  claim every address: Address { follow(result, address) == by_all_rules(plan, set, address) }
 
   wrong = wrong_queries(plan, set)
-  rules = with_exceptions(plan, wrong, rest)
+  rules = with_exceptions(plan, set, wrong, rest)
   proof exceptions_are_needed(plan, wrong, rest, rules)
   rules
 }
@@ -251,14 +285,10 @@ fn wrong_paths(plan: Plan, set: PatternSet) -> List<Address> {
   claim result.size
     == plan.addresses().count(it => not it.has_query() and needs_exception(plan, set, it))
   claim every it: Address {
-    result.has(it)
-      == (plan.is_listed(it)
-        and not it.has_query()
-        and by_wide_rules(plan, set, it) != plan.partner(it))
+    result.has(it) == (plan.is_listed(it) and not it.has_query() and needs_exception(plan, set, it))
   }
 
-  plan.addresses()
-    .filter(it => not it.has_query() and by_wide_rules(plan, set, it) != plan.partner(it))
+  plan.addresses().filter(it => not it.has_query() and needs_exception(plan, set, it))
 }
 
 // The listed addresses with a query that the rules for paths would get wrong.
@@ -267,17 +297,41 @@ fn wrong_queries(plan: Plan, set: PatternSet) -> List<Address> {
   claim result.size
     == plan.addresses().count(it => it.has_query() and needs_exception(plan, set, it))
   claim every it: Address {
-    result.has(it)
-      == (plan.is_listed(it) and it.has_query() and by_path(plan, set, it) != plan.partner(it))
+    result.has(it) == (plan.is_listed(it) and it.has_query() and needs_exception(plan, set, it))
   }
 
-  plan.addresses().filter(it => it.has_query() and by_path(plan, set, it) != plan.partner(it))
+  plan.addresses().filter(it => it.has_query() and needs_exception(plan, set, it))
+}
+
+pub fn needs_exception(plan: Plan, set: PatternSet, page: Address) -> Bool {
+  goes_wrong(plan, set, page, plan.partner(page)) and not shares_twins_rule(plan, page)
+}
+
+// Whether a listed page, or a twin that goes with it, would miss where it's wanted with no rule.
+pub fn goes_wrong(plan: Plan, set: PatternSet, page: Address, wanted: Address?) -> Bool {
+  by_later_rules(plan, set, page) != wanted
+    or (page.twin() is some(twin)
+      and by_later_rules(plan, set, twin) != wanted
+      and companion(plan, set, page) is not none)
+}
+
+spec fn by_all_rules(plan: Plan, set: PatternSet, address: Address) -> Address? {
+  if page_for(plan, set, address) is some(page) {
+    plan.partner(page)
+  } else {
+    by_path(plan, set, address)
+  }
+}
+
+// Where an address goes if there's no rule for just that address.
+fn by_later_rules(plan: Plan, set: PatternSet, address: Address) -> Address? {
+  if address.has_query() { by_path(plan, set, address) } else { by_wide_rules(plan, set, address) }
 }
 
 // Where an address goes if there's no rule for its query.
 fn by_path(plan: Plan, set: PatternSet, address: Address) -> Address? {
-  path = address.without_query()
-  if plan.is_listed(path) { plan.partner(path) } else { by_wide_rules(plan, set, address) }
+  page = page_for(plan, set, address.without_query()) else return by_wide_rules(plan, set, address)
+  plan.partner(page)
 }
 
 // Where an address goes if there's no rule for its path either.
@@ -285,23 +339,25 @@ fn by_wide_rules(plan: Plan, set: PatternSet, address: Address) -> Address? {
   if set.apply(address) is some(to) { to } else { plan.fallback(address) }
 }
 
-fn with_exceptions(plan: Plan, addresses: [Address], rest: [Rule]) -> List<Rule> {
+fn with_exceptions(plan: Plan, set: PatternSet, addresses: [Address], rest: [Rule]) -> List<Rule> {
   claim puts_first(result, addresses, rest)
   claim every asked: Address {
-    if every address in addresses { not covers(address, asked) } {
+    if every address in addresses { not rule_for(plan, set, address).catches(asked) } {
       follow(result, asked) == follow(rest, asked)
     } else {
       any address in addresses {
-        covers(address, asked) and follow(result, asked) == plan.partner(address)
+        rule_for(plan, set, address).catches(asked)
+          and follow(result, asked) == plan.partner(address)
       }
     }
   }
 
-  addresses.map(address => rule_for(plan, address)) + rest
+  addresses.map(address => rule_for(plan, set, address)) + rest
 }
 
-fn rule_for(plan: Plan, address: Address) -> Rule {
-  if plan.partner(address) is some(to) { :forward(address, to) } else { :keep(address) }
+fn rule_for(plan: Plan, set: PatternSet, page: Address) -> Rule {
+  forms = if companion(plan, set, page) is none { Forms.one } else { Forms.both }
+  if plan.partner(page) is some(to) { :forward(page, to, forms) } else { :keep(page, forms) }
 }
 
 // How many listed addresses need a rule of their own, beside these patterns.
@@ -309,14 +365,20 @@ pub spec fn exception_count(plan: Plan, set: PatternSet) -> Int {
   plan.addresses().count(address => needs_exception(plan, set, address))
 }
 
-pub spec fn needs_exception(plan: Plan, set: PatternSet, address: Address) -> Bool {
-  otherwise = if address.has_query() {
-    by_path(plan, set, address)
-  } else {
-    by_wide_rules(plan, set, address)
-  }
+spec fn is_listed_in_either_form(plan: Plan, address: Address) -> Bool {
+  plan.is_listed(address) or (address.twin() is some(twin) and plan.is_listed(twin))
+}
 
-  otherwise != plan.partner(address)
+spec fn is_old_in_either_form(plan: Plan, address: Address) -> Bool {
+  plan.old_pages.has(address) or (address.twin() is some(twin) and plan.old_pages.has(twin))
+}
+
+// Whether a pattern catches an address, or it has a listed path that goes somewhere else.
+spec fn is_drawn_away(plan: Plan, set: PatternSet, address: Address, wanted: Address?) -> Bool {
+  path = address.without_query()
+  set.apply(address) is not none
+    or (plan.is_listed(path) and plan.partner(path) != wanted)
+    or (path.twin() is some(twin) and plan.is_listed(twin) and plan.partner(twin) != wanted)
 }
 
 // A listed query, a confirmed pair, a page that's retired from a section which is sent, or one
@@ -331,7 +393,7 @@ spec fn may_need_a_rule(plan: Plan, address: Address) -> Bool {
 
 // The address that a rule is for, if it's for one page.
 pub spec fn Rule.page(self) -> Address? {
-  if self is :forward(from, _) | :keep(from) { from } else { none }
+  if self is :forward(from, _, _) | :keep(from, _) { from } else { none }
 }
 
 spec fn Rule.whole_section(self) -> Section? {
@@ -350,12 +412,17 @@ spec fn by_sections(sections: [Decided], address: Address) -> Address? {
   if sections[at].is_shared { none } else { sections[at].choice.target() }
 }
 
-// If a rule is for one page, then that page is listed, and would go wrong without it.
+// If a rule is for one page, then that page is listed, and it or its twin would go wrong without
+// it.
 pub spec fn is_needed(rules: [Rule], at: Int, plan: Plan) -> Bool {
   require 0 <= at < rules.size
 
   page = rules[at].page() else return true
-  plan.is_listed(page) and follow(rules.without(at), page) != plan.partner(page)
+  plan.is_listed(page)
+    and (follow(rules.without(at), page) != plan.partner(page)
+      or (page.twin() is some(twin)
+        and rules[at].catches(twin)
+        and follow(rules.without(at), twin) != plan.partner(page)))
 }
 
 pub spec fn ends_with_wide_rules(

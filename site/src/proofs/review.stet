@@ -10,40 +10,31 @@ proof fn saving_is_exact(
 ) {
   require later.patterns == earlier.patterns + [pattern]
 
-  spec reached = addresses
-    .filter_map(from => catch_of(pattern, plan, from))
-    .filter(it => is_left_open(plan, earlier, it.from))
+  spec effects = addresses
+    .filter(it => pattern.fits_either_form(it))
+    .filter_map(page => stake_of(plan, page))
+    .map(it => effect_on(it, plan, earlier, later))
   claim addresses.count(address => needs_exception(plan, later, address))
     == addresses.count(address => needs_exception(plan, earlier, address))
-      - reached.count(it => it.effect == :replaces_it)
-      + reached.count(it => it.effect == :needs_one)
+      - effects.count(it => it == :replaces_it)
+      + effects.count(it => it == :needs_one)
 
   if addresses.last() is some(last) {
     saving_is_exact(plan, earlier, pattern, later, addresses[..addresses.size - 1])
-    change_for_one(plan, earlier, pattern, later, last)
+    if not pattern.fits_either_form(last) {
+      untouched_is_unchanged(plan, earlier, pattern, later, last)
+    }
   }
 }
 
-proof fn change_for_one(
+proof fn untouched_is_unchanged(
   plan: Plan,
   earlier: PatternSet,
   pattern: Pattern,
   later: PatternSet,
-  address: Address,
+  page: Address,
 ) {
   require later.patterns == earlier.patterns + [pattern]
-
-  spec (needed, needs) =
-    (needs_exception(plan, earlier, address), needs_exception(plan, later, address))
-  claim if catch_of(pattern, plan, address) is some(caught)
-      and is_left_open(plan, earlier, address) {
-    (caught.effect == :replaces_it) == (needed and not needs)
-      and (caught.effect == :needs_one) == (needs and not needed)
-  } else {
-    needs == needed
-  }
-
-  // The new pattern is tried last, so it gets only what the earlier ones leave.
-  prove later.apply(address)
-    == if earlier.apply(address) is none { pattern.apply(address) } else { earlier.apply(address) }
+  require not pattern.fits_either_form(page)
+  claim needs_exception(plan, later, page) == needs_exception(plan, earlier, page)
 }

@@ -42,9 +42,7 @@ proof fn passes_over(rules: [Rule], rest: [Rule], address: Address) {
 // A page's rule and a section's lead to the new site. A pattern may not, but no other catches what
 // it makes.
 proof fn comes_to_rest(plan: Plan, set: PatternSet, rules: [Rule], address: Address) {
-  require every it: Address {
-    follow(rules, it) == if plan.is_listed(it) { plan.partner(it) } else { by_path(plan, set, it) }
-  }
+  require every it: Address { follow(rules, it) == by_all_rules(plan, set, it) }
 
   claim rests_within_two_hops(rules, address)
 

@@ -138,13 +138,13 @@ fn why(rule: Rule) -> Text {
       pages = @pages_by_section.get(section) else 0
       "Its section decides {pages.with_noun("page", "pages")}, and unlisted addresses"
     }
-    :forward(from, _) => match (overruled_number(from), work.plan.section_deciding(from)) {
+    :forward(from, _, _) => match (overruled_number(from), work.plan.section_deciding(from)) {
       (some(number), some(it)) => "Exception to rule {number}: sent with {it.section.readable()}"
       (some(number), none) => "Exception to rule {number}"
       (none, some(it)) => "Sent with {it.section.readable()}"
       (none, none) => "Confirmed"
     }
-    :keep(kept) => {
+    :keep(kept, _) => {
       reason = if work.new_pages.has(kept) {
         "exists on the new site"
       } else {
@@ -163,7 +163,7 @@ fn why(rule: Rule) -> Text {
 live pages_by_section = work.plan.pages_by_section()
 
 // The patterns and the sections are the last of the rules.
-live page_rule_count = work.rules.count(rule => rule is :forward(_, _) | :keep(_))
+live page_rule_count = work.rules.count(rule => rule is :forward(_, _, _) | :keep(_, _))
 
 // The number of the first pattern that catches a page, or else of a section that it departs from.
 fn overruled_number(page: Address) -> Int? {
