@@ -58,12 +58,15 @@ fn nginx(rules: [Rule]) -> Text {
   "{nginx_top}\n{lines.join("")}}\n"
 }
 
+// It has a column for the final slash only if some rule catches both forms.
 fn spreadsheet(rules: [Rule]) -> Text {
   var sheet = csv.Writer.for_people(',')
-  sheet.write_row(["Order", "Kind", "From", "To"])
+  width = if rules.any(rule => rule.catches_both_forms()) { 5 } else { 4 }
+  headings: List<Text> = ["Order", "Kind", "From", "To", "Final slash"]
+  sheet.write_row(headings[..width])
   for index, rule in rules {
     (from, to) = rule.sides()
-    sheet.write_row(["{index + 1}", rule.kind(), from, to])
+    sheet.write_row(["{index + 1}", rule.kind(), from, to, rule.final_slash()][..width])
   }
 
   sheet.take_text()

@@ -418,8 +418,10 @@ test "each download has the rules for sections, with an inner one first" {
   ]
   expect nginx(rules).lines()[5..]
     == [`  "~^/+forum/+private(?:[/?]|$)" "";`, `  "~^/+forum(?:[/?]|$)" "/community";`, `}`]
-  expect csv.rows(spreadsheet(rules), ',')[1..].map(cells => cells.join(","))
-    == ["1,Retired section,/forum/private,", "2,Section,/forum,/community"]
+  expect csv.rows(spreadsheet(rules), ',')[1..].map(cells => cells.join(",")) == [
+    "1,Retired section,/forum/private,,With or without",
+    "2,Section,/forum,/community,With or without",
+  ]
 }
 
 test "a section's rule treats each spelling of each character as the page does" {

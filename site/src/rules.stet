@@ -38,6 +38,19 @@ pub fn Rule.sides(self) -> (Text, Text) {
   }
 }
 
+// Whether a rule catches its addresses both with and without a final slash.
+pub fn Rule.catches_both_forms(self) -> Bool {
+  match self {
+    :forward(_, _, forms) | :keep(_, forms) => forms == :both
+    :pattern(pattern) => pattern.catches_both_forms()
+    :section(_, _) => true
+  }
+}
+
+pub fn Rule.final_slash(self) -> Text {
+  if @catches_both_forms() { "With or without" } else { "As written" }
+}
+
 // A rule for a bare path covers it with any query, so that a link from a newsletter still works.
 fn covers(listed: Address, asked: Address) -> Bool {
   listed.parts == asked.parts and (not listed.has_query() or listed.query == asked.query)

@@ -12,7 +12,7 @@ import ./paths { NewPath, PatternText, Wildcards }
 import ./screens
 import ./work
 
-data RuleRow { number: Int, kind: Text, from: Text, to: Text, note: Text }
+data RuleRow { number: Int, kind: Text, from: Text, to: Text, slash: Text, note: Text }
 RuleRow is fields.Fields
 
 pub view RulesScreen() {
@@ -94,9 +94,10 @@ view RuleTable() {
   live columns = [
     data_table.column("number", "Order", sortable: false, width: 80),
     data_table.column("kind", "Kind", sortable: false, width: 180, cell_class: "card-top"),
-    data_table.column("from", "From", sortable: false, width: 350, cell_class: "wrap"),
-    data_table.column("to", "To", sortable: false, width: 280, cell_class: "wrap"),
-    data_table.column("note", "Why", sortable: false, width: 260, cell_class: "wrap"),
+    data_table.column("from", "From", sortable: false, width: 290, cell_class: "wrap"),
+    data_table.column("to", "To", sortable: false, width: 230, cell_class: "wrap"),
+    data_table.column("slash", "Final slash", sortable: false, width: 140),
+    data_table.column("note", "Why", sortable: false, width: 240, cell_class: "wrap"),
   ]
   live rows = List.filled_by(work.rules.size, at => row_for(at, work.rules[at]))
   live table = data_table.table(@rows, row => "{row.number}", @columns, is_paged: false)
@@ -125,7 +126,14 @@ view RuleTable() {
 
 fn row_for(at: Int, rule: Rule) -> RuleRow {
   (from, to) = rule.sides()
-  RuleRow { number: at + 1, kind: rule.kind(), from, to, note: why(rule) }
+  RuleRow {
+    number: at + 1,
+    kind: rule.kind(),
+    from,
+    to,
+    slash: rule.final_slash(),
+    note: why(rule),
+  }
 }
 
 fn why(rule: Rule) -> Text {
@@ -138,7 +146,7 @@ fn why(rule: Rule) -> Text {
       pages = @pages_by_section.get(section) else 0
       "Its section decides {pages.with_noun("page", "pages")}, and unlisted addresses"
     }
-    :forward(from, _, _) => match (overruled_number(from), work.plan.section_deciding(from)) {
+    :forward(from, _, _) => match (overruled_number(rule, from), work.plan.section_deciding(from)) {
       (some(number), some(it)) => "Exception to rule {number}: sent with {it.section.readable()}"
       (some(number), none) => "Exception to rule {number}"
       (none, some(it)) => "Sent with {it.section.readable()}"
@@ -151,7 +159,7 @@ fn why(rule: Rule) -> Text {
         work.plan.status(kept).name
       }
 
-      if overruled_number(kept) is some(number) {
+      if overruled_number(rule, kept) is some(number) {
         "Exception to rule {number}: {reason}"
       } else {
         "Exception to its path's rule: {reason}"
@@ -165,9 +173,15 @@ live pages_by_section = work.plan.pages_by_section()
 // The patterns and the sections are the last of the rules.
 live page_rule_count = work.rules.count(rule => rule is :forward(_, _, _) | :keep(_, _))
 
-// The number of the first pattern that catches a page, or else of a section that it departs from.
-fn overruled_number(page: Address) -> Int? {
-  at = @page_rule_count + (try work.rules[@page_rule_count..].find_where(it => it.catches(page)))
+// The number of the first pattern that catches a page in a form that its rule is for, or else of a
+// section that it departs from.
+fn overruled_number(rule: Rule, page: Address) -> Int? {
+  twin = if rule.catches_both_forms() { page.twin() } else { none }
+  wide_rules = work.rules[@page_rule_count..]
+  at = @page_rule_count + (try wide_rules.find_where(it => {
+    it.catches(page) or (it is :pattern(_) and twin is some(other) and it.catches(other))
+  }))
+
   if work.rules[at] is :section(_, to) and to == work.plan.partner(page) { none } else { at + 1 }
 }
 

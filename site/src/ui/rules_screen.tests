@@ -25,8 +25,8 @@ test "a weak match that a pattern would catch gets an exception" {
   expect tab.is_visible("3 confirmed pairs in 2 rules")
   expect tab.is_visible("These rules don't forward the 2 pages that are still unmatched.")
   expect table_rows(tab) == [
-    `1|Leave alone|/blog/update.html||Exception to rule 2: unmatched`,
-    `2|Pattern|/blog/{name}.html|/news/{name}|Stands for 3 pairs`,
+    `1|Leave alone|/blog/update.html||As written|Exception to rule 2: unmatched`,
+    `2|Pattern|/blog/{name}.html|/news/{name}|As written|Stands for 3 pairs`,
   ]
 }
 
@@ -36,7 +36,8 @@ test "a page that goes elsewhere comes before its pattern" {
   tab.type("Search the new site", "plums")
   tab.press("enter")
   show(tab, "Rules")
-  expect table_rows(tab)[0] == "1|One page|/blog/update.html|/fruit/plums|Exception to rule 2"
+  expect table_rows(tab)[0]
+    == "1|One page|/blog/update.html|/fruit/plums|As written|Exception to rule 2"
 }
 
 test "a new page that a pattern would catch is left alone, with a warning about later ones" {
@@ -44,7 +45,7 @@ test "a new page that a pattern would catch is left alone, with a warning about 
   for _ in 0..4 { tab.press("1") }
   show(tab, "Rules")
   expect table_rows(tab)[0]
-    == "1|Leave alone|/blog/live.html||Exception to rule 2: exists on the new site"
+    == "1|Leave alone|/blog/live.html||As written|Exception to rule 2: exists on the new site"
   expect tab.count(css(".shared-shape")) == 1
   tab.click("Use a rule for each pair instead")
   expect tab.is_visible("4 confirmed pairs in 4 rules") and tab.count(css(".shared-shape")) == 0

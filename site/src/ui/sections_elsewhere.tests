@@ -33,8 +33,8 @@ test "a shared section covers only its listed pages" {
   show(tab, "Rules")
   expect tab.is_visible("2 forwarded pages in 2 rules")
   expect table_rows(tab) == [
-    "1|One page|/events/fair-2019|/events|Sent with /events",
-    "2|One page|/events/walk-2020|/events|Sent with /events",
+    "1|One page|/events/fair-2019|/events|With or without|Sent with /events",
+    "2|One page|/events/walk-2020|/events|With or without|Sent with /events",
   ]
   expect_routes(tab, [
     "/events/fair-2019 > /events",
@@ -56,11 +56,11 @@ test "the rules table has the sections and their exceptions, and the map counts 
   show(tab, "Rules")
   expect tab.is_visible("5 forwarded pages in 5 rules")
   expect table_rows(tab) == [
-    "1|Leave alone|/forum/viewtopic.php?t=1||Exception to rule 5: retired",
-    "2|One page|/tag/ferns/|/plants/ferns|Exception to rule 4",
-    "3|Retired section|/forum/private||Its section decides 2 pages, and unlisted addresses",
-    "4|Section|/tag|/blog|Its section decides 3 pages, and unlisted addresses",
-    "5|Section|/forum|/community|Its section decides 1 page, and unlisted addresses",
+    "1|Leave alone|/forum/viewtopic.php?t=1||As written|Exception to rule 5: retired",
+    "2|One page|/tag/ferns/|/plants/ferns|With or without|Exception to rule 4",
+    "3|Retired section|/forum/private||With or without|Its section decides 2 pages, and unlisted addresses",
+    "4|Section|/tag|/blog|With or without|Its section decides 3 pages, and unlisted addresses",
+    "5|Section|/forum|/community|With or without|Its section decides 1 page, and unlisted addresses",
   ]
   show(tab, "Map")
   expect tab.texts(css(".map .right text"))
@@ -83,9 +83,9 @@ test "a pattern comes before its section, and its preview names the section" {
   send_section(tab, "/news", "/blog")
   show(tab, "Rules")
   expect table_rows(tab) == [
-    `1|One page|/news/closed.html|/blog|Exception to rule 2: sent with /news`,
-    `2|Pattern|/news/{name}.html|/blog/{name}|Stands for 4 pairs`,
-    `3|Section|/news|/blog|Its section decides 2 pages, and unlisted addresses`,
+    `1|One page|/news/closed.html|/blog|As written|Exception to rule 2: sent with /news`,
+    `2|Pattern|/news/{name}.html|/blog/{name}|As written|Stands for 4 pairs`,
+    `3|Section|/news|/blog|With or without|Its section decides 2 pages, and unlisted addresses`,
   ]
   expect_routes(tab, [
     "/news/figs.html > /blog/figs", "/news/kale.html > /blog/kale", "/news/closed.html > /blog",

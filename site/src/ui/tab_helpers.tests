@@ -104,6 +104,15 @@ pub fn pick_new_page(tab: BrowserTab, address: Str) {
   tab.press("enter")
 }
 
+// Confirms each pair, which is written as "/old > /new", by searching on the Match screen.
+pub fn confirm_pairs(tab: BrowserTab, pairs: [Text]) {
+  for pair in pairs {
+    (from, some(to)) = pair.cut_text(" > ") else panic("that isn't a pair")
+    tab.click(css(".queue .title", text: from))
+    pick_new_page(tab, to)
+  }
+}
+
 pub fn send_section(tab: BrowserTab, section: Str, to: Str) {
   preview_section(tab, section)
   pick_new_page(tab, to)
