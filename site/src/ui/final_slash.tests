@@ -55,3 +55,112 @@ test "a pattern that only adds a slash is shown as written, after the twin that 
     "/blog/a > /blog/a/", "/blog/a/", "/blog/z > /blog/z/", "/blog/z/", "/blog/d",
   ])
 }
+
+test "a listed query is forwarded in either form, and any other goes where its path does" {
+  set_time_limit(120s)
+  tab = with_confirmed(["/shop/?cat=2 > /ferns", "/shop/ > /store", "/?p=7 > /news"], more_new: "/")
+  expect totals(tab) == "3 forwarded, 0 retired, 0 unmatched, rules: 3"
+  expect_routes(tab, [
+    "/shop?cat=2 > /ferns", "/shop?utm_source=x&cat=2 > /ferns", "/shop > /store",
+    "/shop?cat=9 > /store", "/?p=7 > /news", "/?p=8",
+  ])
+}
+
+test "a pattern and its exceptions catch both forms, and so do the rules that replace it" {
+  set_time_limit(120s)
+  fruits = ["apples", "pears", "plums", "figs"].map(it => "/news/{it}/ > /blog/{it}")
+  tab = with_confirmed(fruits + ["/news/quince/ > /recipes"], more_old: "/news/closed/")
+  expect totals(tab) == "5 forwarded, 0 retired, 1 unmatched, rules: 3"
+  expect_routes(tab, [
+    "/news/figs > /blog/figs",
+    "/news/kale > /blog/kale",
+    "/news/quince > /recipes",
+    "/news/closed",
+  ])
+  show(tab, "Match")
+  tab.press("r")
+  show(tab, "Rules")
+  expect totals(tab) == "5 forwarded, 1 retired, 0 unmatched, rules: 3"
+  expect_routes(tab, ["/news/closed"])
+  show(tab, "Patterns")
+  tab.click("Allow this pattern in the rules")
+  show(tab, "Rules")
+  expect totals(tab) == "5 forwarded, 1 retired, 0 unmatched, rules: 5"
+  expect_routes(tab, ["/news/figs > /blog/figs", "/news/kale"])
+}
+
+test "a pattern that was learned without the slash catches it too" {
+  set_time_limit(120s)
+  tab = with_confirmed(["aster", "iris", "lily"].map(it => "/plants/{it} > /shop/{it}/"))
+  expect table_rows(tab)
+    == [`1|Pattern|/plants/{name}|/shop/{name}/|With or without|Stands for 3 pairs`]
+  expect_routes(tab, [
+    "/plants/iris/ > /shop/iris/",
+    "/plants/moss/?x=1 > /shop/moss/",
+    "/plants/",
+    "/plants",
+    "/plants/iris/care",
+  ])
+}
+
+test "a site-wide pattern still waits" {
+  set_time_limit(120s)
+  tab = with_confirmed(["about", "prices", "team"].map(it => "/{it}/ > /en/{it}"))
+  expect totals(tab) == "3 forwarded, 0 retired, 0 unmatched, rules: 3"
+  expect_routes(tab, ["/prices > /en/prices", "/cart", "/cart/"])
+}
+
+fn expect_twins_before_sections(tab: BrowserTab) {
+  expect totals(tab) == "3 forwarded, 1 retired, 0 unmatched, rules: 4"
+  show(tab, "Rules")
+  expect_routes(tab, [
+    "/tag/ferns > /plants/ferns",
+    "/tag/roses > /blog",
+    "/events/fair-2019/ > /events",
+    "/tag/spam",
+    "/events/summer-fair/",
+  ])
+}
+
+test "a twin follows its page before its section" {
+  set_time_limit(120s)
+  tab = open_with(
+    "/tag/ferns/\n/tag/roses/\n/tag/spam/\n/events/fair-2019",
+    "/blog\n/plants/ferns\n/events",
+  )
+  confirm_pairs(tab, ["/tag/ferns/ > /plants/ferns"])
+  tab.click(css(".queue .title", text: "/tag/spam/"))
+  tab.press("r")
+  send_section(tab, "/tag", "/blog")
+  send_section(tab, "/events", "/events")
+  expect_twins_before_sections(tab)
+}
+
+// These are as the page wrote that work before it forgave a final slash.
+const earlier_lists = `{"old_text":"/tag/ferns/\n/tag/roses/\n/tag/spam/\n/events/fair-2019","new_text":"/blog\n/plants/ferns\n/events"}`
+const earlier_decisions = `{"choices":{"/tag/ferns/":{"forward":"/plants/ferns"},"/tag/spam/":"retire"},"switched_off":[],"switched_on":[],"sections":{"/tag":{"forward":"/blog"},"/events":{"forward":"/events"}}}`
+
+test "earlier work opens with no notice, and its twins are forwarded" {
+  set_time_limit(120s)
+  tab = open_blank_tab()
+  is_from_file = each(false, true)
+  if not is_from_file {
+    tab.store(:local, "lists", earlier_lists)
+    tab.store(:local, "decisions", earlier_decisions)
+  }
+
+  tab.visit("/")
+  if is_from_file {
+    open_file(tab, "\{\"lists\":{earlier_lists},\"decisions\":{earlier_decisions}}")
+  }
+
+  expect tab.count(css(".unreadable")) == 0
+  expect_twins_before_sections(tab)
+}
+
+test "the Match screen's leads count only the form that a pattern was learned from" {
+  set_time_limit(120s)
+  tab = open_with("/a/x\n/a/y\n/a/z/", "/b/x\n/b/y\n/b/z")
+  confirm_pairs(tab, ["/a/x > /b/x"])
+  expect tab.is_visible("This pattern would also place 1 unmatched page.")
+}
