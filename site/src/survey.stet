@@ -3,6 +3,7 @@ import fields
 import text_search
 import ./address { Address }
 import ./listing { Page }
+import ./pattern { Pattern, PatternSet }
 import ./plan { Choice, Plan, has_page_in }
 import ./section { Refusal, Section }
 
@@ -78,4 +79,15 @@ pub fn reach_of(plan: Plan, section: Section, choice: read Choice?) -> Reach {
   if not has_page_in(plan.old_pages, section) { return :no_old_page }
   if choice is some(:forward(to)) and not plan.new_pages.has(to) { return :no_destination }
   if has_page_in(plan.new_pages, section) { :listed_pages } else { :everything }
+}
+
+// The patterns in the rules that catch an old page of a section. They forward unlisted addresses
+// there, even while it's shared.
+pub fn patterns_in(plan: Plan, set: PatternSet, section: Section) -> List<Pattern> {
+  claim every pattern: Pattern {
+    result.has(pattern) == (set.patterns.has(pattern) and any page, _ in plan.old_pages { section.has(page) and pattern.catches(page) })
+  }
+
+  pages = plan.old_pages.keys().filter(page => section.has(page))
+  set.patterns.filter(pattern => pages.any(page => pattern.catches(page)))
 }

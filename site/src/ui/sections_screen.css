@@ -5,3 +5,4 @@ label { flex: 0 1 26rem; min-width: 0 }
 
 .backlogs, .decided { --gap: 0.6rem; outline: none }
 .buttons { --gap: 0.4rem; flex-wrap: nowrap; justify-content: end }
+.pattern-note { margin: 0.3rem 0 }

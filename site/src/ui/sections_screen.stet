@@ -4,8 +4,8 @@ import extra/data_table
 import ../address { Address }
 import ../plan { Choice }
 import ../section { Refusal, Section }
-import ../survey { Reach, alphabetical, reach_of, typed_section }
-import ./paths { NewPage, OldPath }
+import ../survey { Reach, alphabetical, patterns_in, reach_of, typed_section }
+import ./paths { NewPage, OldPath, PatternText }
 import ./screens
 import ./section_preview { ReachBadge, SectionPreview }
 import ./work
@@ -135,7 +135,10 @@ view DecidedSections() {
         } else {
           <span class="dot is-retired">"Retired"</span>
         }
-        "reach" => <ReachBadge reach={row.reach}/>
+        "reach" => {
+          <ReachBadge reach={row.reach}/>
+          if row.reach == :listed_pages { <PatternsIn section={row.section}/> }
+        }
         else => <span class="row buttons">
           <button
             class="small"
@@ -155,6 +158,16 @@ view DecidedSections() {
       }
     }
   </data_table.Table>
+}
+
+view PatternsIn(section: Section) {
+  live patterns = patterns_in(work.plan, work.selection.set, section)
+
+  for at, pattern in @patterns key at {
+    <p class="pattern-note">
+      "But the pattern " <PatternText pattern={pattern}/> " forwards unlisted addresses too."
+    </p>
+  }
 }
 
 fn decided_row(section: Section, choice: Choice) -> DecidedRow {

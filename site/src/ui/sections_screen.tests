@@ -1,8 +1,8 @@
 import test_tabs { BrowserTab, css, open_tab }
 import ../helpers { archive_site, relaunched_site }
 import ./tab_helpers {
-  expect_routes, open_with, pick_new_page, preview_section, retire_section, saved_choices,
-  send_section, show, table_rows, totals,
+  confirm_pairs, expect_routes, open_with, pick_new_page, preview_section, retire_section,
+  saved_choices, send_section, show, table_rows, totals,
 }
 
 with test_tabs
@@ -110,4 +110,33 @@ test "two tabs that each decide a section keep both decisions" {
   for tab in [first, second] {
     expect totals(tab) == "4 forwarded, 4 retired, 3 unmatched, rules: 1"
   }
+}
+
+test "a pattern that reaches into a shared section is named beside it, until it's switched off" {
+  set_time_limit(120s)
+  tab = open_with("/shop/spade\n/shop/fork\n/shop/rake\n/shop/hoe\n/shop/twine", "/\n/shop")
+  confirm_pairs(tab, ["/shop/spade > /shop", "/shop/fork > /shop"])
+  send_section(tab, "/shop", "/shop")
+  expect totals(tab) == "5 forwarded, 0 retired, 0 unmatched, rules: 1"
+  expect tab.texts(css(".decided .pattern-note"))
+    == [`But the pattern /shop/{name} → /shop forwards unlisted addresses too.`]
+  show(tab, "Rules")
+  expect_routes(tab, ["/shop/cart > /shop"])
+  show(tab, "Patterns")
+  tab.click("Allow this pattern in the rules")
+  expect totals(tab) == "5 forwarded, 0 retired, 0 unmatched, rules: 5"
+  show(tab, "Rules")
+  expect_routes(tab, ["/shop/cart"])
+  show(tab, "Sections")
+  expect table_rows(tab, inside: ".decided")
+    == ["/shop|/shop|Covers only listed pages|Change Remove"]
+}
+
+test "a pattern is named only beside the shared sections whose old pages it catches" {
+  set_time_limit(120s)
+  tab = open_with("/a/x\n/a/y\n/a/z\n/a/w/\n/c/x", "/a/w/live\n/b/x\n/b/y\n/b/z\n/c")
+  confirm_pairs(tab, ["/a/x > /b/x", "/a/y > /b/y", "/a/z > /b/z"])
+  for section in ["/a/w", "/a/x", "/c"] { retire_section(tab, section) }
+  expect table_rows(tab, inside: ".decided").map(row => row.contains(`/a/{name}`))
+    == [true, false, false]
 }
