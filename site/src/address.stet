@@ -95,13 +95,20 @@ pub fn Address.has_final_slash(self) -> Bool { @parts.last() == "/" }
 // The same address with its final slash taken off, or with one put on. The home page has no twin,
 // and nor has a path whose last name has a dot.
 pub fn Address.twin(self) -> Address? {
-  claim if result is some(other) {
-    other.query == @query and (other.parts == @parts + ["/"] or @parts == other.parts + ["/"])
+  claim never panics
+  claim (result is not none) == has_a_twin(@parts)
+  claim if result is some(other) { are_twins(self, other) }
+  claim every other: Address {
+    if are_twins(self, other) { result == other }
   }
 
   stem = if @has_final_slash() { @parts[..@parts.size - 1] } else { @parts[..] }
   if not (try stem.last()).starts_with("/") { return none }
-  Address { parts: if @has_final_slash() { stem } else { @parts + ["/"] }, query: @query }
+  if @has_final_slash() { return Address { parts: stem, query: @query } }
+
+  // No list is ever this long, but a proof has to know that there's room for the slash.
+  if stem.size >= Size.max_items() { return none }
+  Address { parts: stem + ["/"], query: @query }
 }
 
 pub fn Address.encoded(self) -> Text {
@@ -153,6 +160,17 @@ fn is_tracking(parameter: Str) -> Bool {
   name.starts_with(tracking_prefix) or tracking_names.has(name)
 }
 
+// Twins come in pairs, of which just one has the slash, and their paths are twins too.
+pub proof fn twins_are_paired(address: Address) {
+  claim if address.twin() is some(twin) {
+    twin.twin() == address
+      and twin.has_final_slash() != address.has_final_slash()
+      and address.without_query().twin() == twin.without_query()
+  } else {
+    address.without_query().twin() is none
+  }
+}
+
 // Two addresses that are written alike are equal, so no page can be listed under two.
 pub proof fn text_tells_addresses_apart(one: Address, other: Address) {
   claim if one.encoded() == other.encoded() { one == other }
@@ -197,6 +215,26 @@ pub proof fn spelling_makes_no_difference(
 
   respelling_hides_the_way(before, ways.0, after, character)
   respelling_hides_the_way(before, ways.1, after, character)
+}
+
+pub spec fn are_twins(one: Address, other: Address) -> Bool {
+  one.query == other.query
+    and (adds_a_slash(one.parts, other.parts) or adds_a_slash(other.parts, one.parts))
+}
+
+// A last name with a dot ends in a part that starts with the dot.
+spec fn has_a_twin(parts: [Text]) -> Bool {
+  stem_size = if parts.last() == "/" { parts.size - 1 } else { parts.size }
+  0 < stem_size < Size.max_items() and parts[stem_size - 1].starts_with("/")
+}
+
+spec fn adds_a_slash(bare: [Text], slashed: [Text]) -> Bool {
+  bare.size > 0
+    and slashed.size == bare.size + 1
+    and slashed[..bare.size] == bare
+    and slashed[bare.size] == "/"
+    and bare[bare.size - 1] != "/"
+    and bare[bare.size - 1].starts_with("/")
 }
 
 // Only tags are dropped from the query, and a path that needs no tidying stays as it is.

@@ -3,6 +3,8 @@ import ./address { Address }
 import ./path { are_parts, is_part }
 import ./spelling { has_needless_escape, is_harmless, unescape_letters }
 
+part proofs/pattern
+
 // From the narrowest to the widest. None takes a slash or a dot, so each stands for just one part
 // of an address. An `escaped_name` may have whatever an address escapes, such as "é" or "'".
 pub type Wildcard = number | name | escaped_name
@@ -22,7 +24,7 @@ pub type Pattern {
   pub readonly other_form: List<Slot>?,
 }
   claim is_well_formed(@from, @to)
-  claim @results == result_shape(@from, @to) and @other_form == twin_shape(@from)
+  claim is_result_shape(@results, @from, @to) and is_twin_shape(@other_form, @from)
 
 pub fn Pattern.new(take from: List<Slot>, take to: List<Piece>) -> Pattern {
   proved require is_well_formed(from, to)
@@ -31,6 +33,9 @@ pub fn Pattern.new(take from: List<Slot>, take to: List<Piece>) -> Pattern {
 }
 
 fn result_shape(from: [Slot], to: [Piece]) -> List<Slot> {
+  proved require is_well_formed(from, to)
+  claim is_result_shape(result, from, to)
+
   to.map(piece => match piece {
     :fixed(text) => Slot.fixed(text)
     :copied(position) => from[position]
@@ -39,6 +44,8 @@ fn result_shape(from: [Slot], to: [Piece]) -> List<Slot> {
 
 // The shape of the twins of a shape's addresses, if they have any.
 fn twin_shape(shape: [Slot]) -> List<Slot>? {
+  claim is_twin_shape(result, shape)
+
   has_final_slash = shape.last() == Slot.fixed("/")
   stem = if has_final_slash { shape[..shape.size - 1] } else { shape }
   if (try stem.last()) is :fixed(name) and (name == "/" or not name.starts_with("/")) {
@@ -72,6 +79,31 @@ pub spec fn makes_a_path(pieces: [Piece]) -> Bool {
     })
     and every at in 1..pieces.size {
       pieces[at - 1] != Piece.fixed("/") or not pieces[at].starts_with_slash()
+    }
+}
+
+spec fn is_result_shape(shape: [Slot], from: [Slot], to: [Piece]) -> Bool {
+  opaque
+
+  shape.size == to.size and every i, piece in to {
+    match piece {
+      :fixed(text) => shape[i] == Slot.fixed(text)
+      :copied(position) => from.get(position) == shape[i]
+    }
+  }
+}
+
+spec fn is_twin_shape(other: List<Slot>?, shape: [Slot]) -> Bool {
+  opaque
+
+  stem_size = if shape.last() == Slot.fixed("/") { shape.size - 1 } else { shape.size }
+  has_twins = stem_size > 0
+    and (if shape[stem_size - 1] is :fixed(name) { name != "/" and name.starts_with("/") })
+  twins = other else return not has_twins
+  has_twins
+    and twins.size == (if stem_size == shape.size { stem_size + 1 } else { stem_size })
+    and every i, slot in twins {
+      slot == if i < stem_size { shape[i] } else { Slot.fixed("/") }
     }
 }
 
@@ -136,6 +168,9 @@ fn has_shape(address: Address, shape: [Slot]) -> Bool {
 pub fn Pattern.fits(self, address: Address) -> Bool { has_shape(address, @from) }
 
 pub fn Pattern.fits_either_form(self, address: Address) -> Bool {
+  claim result == (@fits(address) or (address.twin() is some(twin) and @fits(twin)))
+
+  proof other_form_has_the_twins(self, address)
   @fits(address) or (@other_form is some(shape) and has_shape(address, shape))
 }
 
@@ -145,6 +180,7 @@ pub fn Pattern.catches(self, address: Address) -> Bool {
     == (@fits(address)
       or (address.twin() is some(twin) and @fits(twin) and not has_shape(address, @results)))
 
+  proof other_form_has_the_twins(self, address)
   @fits(address)
     or (@other_form is some(shape)
       and has_shape(address, shape)
@@ -294,6 +330,14 @@ pub fn PatternSet.apply(self, address: Address) -> Address? {
 // `may_feed` compares only shapes, and this shows that it misses no address.
 pub proof fn is_not_caught_again(set: PatternSet, address: Address) {
   claim if set.apply(address) is some(next) { set.apply(next) is none }
+
+  prove every first in set.patterns {
+    every next in set.patterns {
+      if first.apply(address) is some(made) { not next.catches(made) }
+    }
+  } by {
+    is_not_fed(first, next, address)
+  }
 }
 
 pub proof fn fixed_texts_are_harmless(pattern: Pattern) {

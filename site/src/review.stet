@@ -1,7 +1,7 @@
 // Tries each learned pattern on both lists, and picks those that make the rules shorter.
 import ./address { Address }
 import ./learn { Learned, learn }
-import ./pattern { Pattern, PatternSet }
+import ./pattern { Pattern, PatternSet, Slot }
 import ./plan { Choice, Plan }
 import ./rules { condense, exception_count, goes_wrong, needs_exception }
 import ./twins { shares_twins_rule }
@@ -229,6 +229,7 @@ fn review_of(
   }
 
   stakes = touched.filter_map(page => stake_of(plan, page))
+  proof catches_are_touched(learned.pattern, plan.addresses())
   catches = preview(learned.pattern, plan, touched)
   (replaces, holds_back) = figures(learned.pattern, stakes, plan, earlier)
   prove every later: PatternSet {
@@ -258,9 +259,14 @@ fn touched_by(
   addresses: [Address],
   by_top: Map<Text, List<Address>>,
 ) -> List<Address> {
+  proved require every top: Text {
+    (by_top.get(top) else []) == addresses.filter(it => it.parts[0] == top)
+  }
+
   claim result == addresses.filter(it => pattern.fits_either_form(it))
 
   if pattern.from.first() is some(:fixed(top)) {
+    proof one_top_has_them_all(pattern, top, addresses)
     return (by_top.get(top) else return []).filter(it => pattern.fits_either_form(it))
   }
 
@@ -273,6 +279,13 @@ fn stake_of(plan: Plan, page: Address) -> Stake? {
 
 // A review's `replaces` and `holds_back`, if its pattern comes after these.
 fn figures(pattern: Pattern, stakes: [Stake], plan: Plan, earlier: PatternSet) -> (Int, Int) {
+  claim every later: PatternSet {
+    if later.patterns == earlier.patterns + [pattern] {
+      effects = stakes.map(it => effect_on(it, plan, earlier, later))
+      result == (effects.count(it => it == :replaces_it), effects.count(it => it == :needs_one))
+    }
+  }
+
   if not earlier.can_take(pattern) { return (0, 0) }
   var later = copy earlier
   later.add(pattern)
@@ -289,11 +302,16 @@ fn effect_on(stake: Stake, plan: Plan, earlier: PatternSet, later: PatternSet) -
   }
 }
 
-fn preview(pattern: Pattern, plan: Plan, addresses: [Address]) -> List<Catch> {
-  claim is_preview_of(result, pattern, plan)
-  claim result.size == addresses.count(address => pattern.catches(address))
+fn preview(pattern: Pattern, plan: Plan, touched: [Address]) -> List<Catch> {
+  proved require touched.all_distinct(it => it)
+  proved require every it: Address {
+    touched.has(it) == (plan.is_listed(it) and pattern.fits_either_form(it))
+  }
 
-  addresses.filter_map(from => catch_of(pattern, plan, from))
+  claim is_preview_of(result, pattern, plan)
+  claim result.size == touched.count(address => pattern.catches(address))
+
+  touched.filter_map(from => catch_of(pattern, plan, from))
 }
 
 fn catch_of(pattern: Pattern, plan: Plan, from: Address) -> Catch? {

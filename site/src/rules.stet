@@ -1,5 +1,5 @@
 // Forwarding rules, what a server does with them, and how a plan is condensed into them.
-import ./address { Address }
+import ./address { Address, twins_are_paired }
 import ./pattern { Pattern, PatternSet, is_not_caught_again }
 import ./plan { Choice, Decided, Plan }
 import ./section { Section, sections_nest }
@@ -206,6 +206,18 @@ pub fn condense(plan: Plan, set: PatternSet) -> List<Rule> {
     comes_to_rest(plan, set, rules, address)
   }
 
+  proof unlisted_addresses_go_as_claimed(plan, set, rules)
+  prove every address, _ in plan.new_pages { follow(rules, address) is none }
+  prove every address: Address {
+    if plan.is_listed(address) { follow(rules, address) == plan.partner(address) }
+  }
+
+  prove every rule in rules {
+    if rule.page() is some(page) { plan.is_listed(page) and needs_exception(plan, set, page) }
+  }
+
+  proof only_what_is_drawn_away_has_a_rule(plan, set, rules)
+
   proof {
     if set.patterns.is_empty() { few_exceptions(plan, set, plan.addresses()) }
   }
@@ -266,12 +278,17 @@ fn with_path_rules(plan: Plan, set: PatternSet, rest: [Rule]) -> List<Rule> {
   wrong = wrong_paths(plan, set)
   rules = with_exceptions(plan, set, wrong, rest)
   prove every asked: Address { follow(rules, asked) == by_path(plan, set, asked) } by {
-    path = asked.without_query()
-    prove set.apply(asked) == set.apply(path)
-    prove plan.fallback(asked) == plan.fallback(path)
+    wide_rules_ignore_the_query(plan, set, asked)
+    right_without_a_rule(plan, set, asked.without_query())
+    prove every page in wrong {
+      rule_for(plan, set, page).catches(asked)
+        == (page_for(plan, set, asked.without_query()) == page)
+    } by {
+      rule_catches(plan, set, page, asked)
+    }
   }
 
-  proof exceptions_are_needed(plan, wrong, rest, rules)
+  proof exceptions_are_needed(plan, set, wrong, rest, rules)
   rules
 }
 
@@ -283,12 +300,21 @@ fn with_query_rules(plan: Plan, set: PatternSet, rest: [Rule]) -> List<Rule> {
   }
 
   claim every at in 0..result.size { is_needed(result, at, plan) }
-  claim puts_first(result, wrong_queries(plan, set), rest)
+  claim puts_first(result, plan, set, wrong_queries(plan, set), rest)
   claim every address: Address { follow(result, address) == by_all_rules(plan, set, address) }
 
   wrong = wrong_queries(plan, set)
   rules = with_exceptions(plan, set, wrong, rest)
-  proof exceptions_are_needed(plan, wrong, rest, rules)
+  prove every asked: Address { follow(rules, asked) == by_all_rules(plan, set, asked) } by {
+    right_without_a_rule(plan, set, asked)
+    prove every page in wrong {
+      rule_for(plan, set, page).catches(asked) == (page_for(plan, set, asked) == page)
+    } by {
+      rule_catches(plan, set, page, asked)
+    }
+  }
+
+  proof exceptions_are_needed(plan, set, wrong, rest, rules)
   rules
 }
 
@@ -353,7 +379,7 @@ fn by_wide_rules(plan: Plan, set: PatternSet, address: Address) -> Address? {
 }
 
 fn with_exceptions(plan: Plan, set: PatternSet, addresses: [Address], rest: [Rule]) -> List<Rule> {
-  claim puts_first(result, addresses, rest)
+  claim puts_first(result, plan, set, addresses, rest)
   claim every asked: Address {
     if every address in addresses { not rule_for(plan, set, address).catches(asked) } {
       follow(result, asked) == follow(rest, asked)
@@ -457,10 +483,16 @@ pub spec fn ends_with_wide_rules(
   }
 }
 
-spec fn puts_first(rules: [Rule], pages: [Address], rest: [Rule]) -> Bool {
+spec fn puts_first(
+  rules: [Rule],
+  plan: Plan,
+  set: PatternSet,
+  pages: [Address],
+  rest: [Rule],
+) -> Bool {
   rules.size == pages.size + rest.size
     and rules[pages.size..] == rest
-    and every at, page in pages { rules[at].page() == page }
+    and every at, page in pages { rules[at] == rule_for(plan, set, page) }
 }
 
 pub spec fn rests_within_two_hops(rules: [Rule], address: Address) -> Bool {

@@ -85,7 +85,9 @@ pub fn reach_of(plan: Plan, section: Section, choice: read Choice?) -> Reach {
 // there, even while it's shared.
 pub fn patterns_in(plan: Plan, set: PatternSet, section: Section) -> List<Pattern> {
   claim every pattern: Pattern {
-    result.has(pattern) == (set.patterns.has(pattern) and any page, _ in plan.old_pages { section.has(page) and pattern.catches(page) })
+    result.has(pattern)
+      == (set.patterns.has(pattern)
+        and any page, _ in plan.old_pages { section.has(page) and pattern.catches(page) })
   }
 
   pages = plan.old_pages.keys().filter(page => section.has(page))

@@ -38,3 +38,23 @@ proof fn untouched_is_unchanged(
   require not pattern.fits_either_form(page)
   claim needs_exception(plan, later, page) == needs_exception(plan, earlier, page)
 }
+
+proof fn one_top_has_them_all(pattern: Pattern, top: Text, addresses: [Address]) {
+  require pattern.from.first() == Slot.fixed(top)
+  claim addresses.filter(it => it.parts[0] == top).filter(it => pattern.fits_either_form(it))
+    == addresses.filter(it => pattern.fits_either_form(it))
+
+  if addresses.last() is some(last) {
+    one_top_has_them_all(pattern, top, addresses[..addresses.size - 1])
+    prove if pattern.fits_either_form(last) { last.parts[0] == top }
+  }
+}
+
+proof fn catches_are_touched(pattern: Pattern, addresses: [Address]) {
+  claim addresses.filter(it => pattern.fits_either_form(it)).count(it => pattern.catches(it))
+    == addresses.count(it => pattern.catches(it))
+
+  if addresses.size > 0 {
+    catches_are_touched(pattern, addresses[..addresses.size - 1])
+  }
+}
