@@ -170,7 +170,6 @@ pub fn Pattern.fits(self, address: Address) -> Bool { has_shape(address, @from) 
 pub fn Pattern.fits_either_form(self, address: Address) -> Bool {
   claim result == (@fits(address) or (address.twin() is some(twin) and @fits(twin)))
 
-  proof other_form_has_the_twins(self, address)
   @fits(address) or (@other_form is some(shape) and has_shape(address, shape))
 }
 
@@ -180,7 +179,6 @@ pub fn Pattern.catches(self, address: Address) -> Bool {
     == (@fits(address)
       or (address.twin() is some(twin) and @fits(twin) and not has_shape(address, @results)))
 
-  proof other_form_has_the_twins(self, address)
   @fits(address)
     or (@other_form is some(shape)
       and has_shape(address, shape)

@@ -229,6 +229,8 @@ fn review_of(
   }
 
   stakes = touched.filter_map(page => stake_of(plan, page))
+
+  // Looking only at the touched pages leaves none out of the preview.
   proof catches_are_touched(learned.pattern, plan.addresses())
   catches = preview(learned.pattern, plan, touched)
   (replaces, holds_back) = figures(learned.pattern, stakes, plan, earlier)

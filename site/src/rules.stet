@@ -278,7 +278,6 @@ fn with_path_rules(plan: Plan, set: PatternSet, rest: [Rule]) -> List<Rule> {
   wrong = wrong_paths(plan, set)
   rules = with_exceptions(plan, set, wrong, rest)
   prove every asked: Address { follow(rules, asked) == by_path(plan, set, asked) } by {
-    wide_rules_ignore_the_query(plan, set, asked)
     right_without_a_rule(plan, set, asked.without_query())
     prove every page in wrong {
       rule_for(plan, set, page).catches(asked)

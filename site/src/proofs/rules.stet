@@ -5,10 +5,6 @@ proof fn rule_catches(plan: Plan, set: PatternSet, page: Address, asked: Address
   require plan.is_listed(page) and not shares_twins_rule(plan, page)
   claim rule_for(plan, set, page).catches(asked)
     == (page_for(plan, set, if page.has_query() { asked } else { asked.without_query() }) == page)
-
-  twins_are_paired(page)
-  twins_are_paired(asked)
-  twins_are_paired(asked.without_query())
 }
 
 // The page that an address goes by has a rule, unless the later rules would get that address right.
@@ -20,8 +16,6 @@ proof fn right_without_a_rule(plan: Plan, set: PatternSet, address: Address) {
       and (needs_exception(plan, set, page)
         or by_later_rules(plan, set, address) == plan.partner(page))
   }
-
-  twins_are_paired(address)
 }
 
 // Neither a pattern nor a section looks at the query.
@@ -104,9 +98,7 @@ proof fn exception_is_needed(
   twins_are_paired(page)
   prove page_for(plan, set, wrong) == page and wrong.query == page.query
   prove follow(rest, wrong) != plan.partner(page)
-  prove every i in 0..pages.size { rules[i].catches(wrong) == (i == at) } by {
-    rule_catches(plan, set, pages[i], wrong)
-  }
+  prove every i in 0..pages.size { rules[i].catches(wrong) == (i == at) }
 
   passes_over(rules.without(at), rest, wrong)
 }
@@ -128,8 +120,6 @@ proof fn later_rule_is_needed(
   }
 
   claim is_needed(rules, at, plan)
-
-  prove rules[at] == rest[at - pages.size]
 
   if rules[at].page() is some(page) {
     passes_over(rules.without(at), rest.without(at - pages.size), page)
@@ -252,7 +242,6 @@ proof fn only_what_is_drawn_away_has_a_rule(plan: Plan, set: PatternSet, rules: 
     if rule.page() is some(page) {
       twins_share_their_sections(plan, page)
       falls_to_its_section(plan, set, page)
-      if page.twin() is some(twin) { falls_to_its_section(plan, set, twin) }
     }
   }
 }
