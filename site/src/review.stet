@@ -83,6 +83,8 @@ pub fn select(plan: Plan, switched_off: Set<Text>, switched_on: Set<Text> = Set(
     touched = touched_by(learned.pattern, addresses, by_top)
     review = review_of(learned, plan, touched, set, switched_off.has(learned.id), is_waiting)
 
+    prove review.catches.size == addresses.count(address => learned.pattern.catches(address))
+
     // A pattern that catches only the pair that it came from has nothing to show.
     if review.catches.size < 2 { continue }
     if review.verdict == :used { set.add(learned.pattern) }
@@ -214,6 +216,7 @@ fn review_of(
   }
 
   claim is_preview_of(result.catches, result.pattern, plan)
+  claim result.catches.size == plan.addresses().count(address => learned.pattern.catches(address))
 
   // The two figures give exactly what the pattern would save, and it's used if that's anything.
   claim every later: PatternSet {

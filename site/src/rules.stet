@@ -326,7 +326,7 @@ fn wrong_paths(plan: Plan, set: PatternSet) -> List<Address> {
     result.has(it) == (plan.is_listed(it) and not it.has_query() and needs_exception(plan, set, it))
   }
 
-  plan.addresses().filter(it => not it.has_query() and needs_exception(plan, set, it))
+  plan.addresses().filter(it => not it.has_query() and gets_a_rule(plan, set, it))
 }
 
 // The listed addresses with a query that the rules for paths would get wrong.
@@ -338,10 +338,12 @@ fn wrong_queries(plan: Plan, set: PatternSet) -> List<Address> {
     result.has(it) == (plan.is_listed(it) and it.has_query() and needs_exception(plan, set, it))
   }
 
-  plan.addresses().filter(it => it.has_query() and needs_exception(plan, set, it))
+  plan.addresses().filter(it => it.has_query() and gets_a_rule(plan, set, it))
 }
 
-pub fn needs_exception(plan: Plan, set: PatternSet, page: Address) -> Bool {
+fn gets_a_rule(plan: Plan, set: PatternSet, page: Address) -> Bool {
+  claim result == needs_exception(plan, set, page)
+
   goes_wrong(plan, set, page, plan.partner(page)) and not shares_twins_rule(plan, page)
 }
 
@@ -401,6 +403,13 @@ fn rule_for(plan: Plan, set: PatternSet, page: Address) -> Rule {
 // How many listed addresses need a rule of their own, beside these patterns.
 pub spec fn exception_count(plan: Plan, set: PatternSet) -> Int {
   plan.addresses().count(address => needs_exception(plan, set, address))
+}
+
+pub spec fn needs_exception(plan: Plan, set: PatternSet, page: Address) -> Bool {
+  wanted = plan.partner(page)
+  not shares_twins_rule(plan, page)
+    and (by_later_rules(plan, set, page) != wanted
+      or (companion(plan, set, page) is some(twin) and by_later_rules(plan, set, twin) != wanted))
 }
 
 spec fn is_listed_in_either_form(plan: Plan, address: Address) -> Bool {
