@@ -5,6 +5,7 @@ A web page that pairs the pages of an old website with those of its replacement,
 ## Open questions
 
 - **Should a pattern forward the twin of a page that's only on the new list?** Say `/blog/{name}` is in the rules, and `/blog/live` is a new page. `/blog/live/` isn't forwarded, since the new server may well answer it with that page. But if the pattern is `/blog/{name}/`, it forwards `/blog/live/` as it always has. Putting both forms on the new list protects both.
+- **Should a pattern be left out when another's results land in its other form?** It is now, as any two that could chain are. With `/a/{name} → /b/{name}/` and `/b/{name} → /c/{name}`, only one goes into the rules, and the other's pairs take a rule each. Both went in before a final slash was forgiven.
 
 ## Using it
 
@@ -73,14 +74,15 @@ These are **proved** of the ordered list of rules, for any two lists, any decisi
 - A page that you've retired isn't forwarded, whatever becomes of its section.
 - Every other old page that isn't on the new list follows the innermost decided section that has it. If that's sent, the page reaches exactly its destination, in one hop.
 - No page on the new site's list is diverted.
-- An unlisted address goes as steps 4 to 7 under [Sections](#sections) say. So a section forwards no address outside itself, and no unlisted path while it's shared.
+- An old page's twin goes where that page does, in one hop, unless it's on a list itself.
+- An unlisted address goes as steps 4 to 7 under [Sections](#sections) say. So a section forwards no address outside itself, and while it's shared, no unlisted path but its old pages' twins.
 - No rule forms a loop. Even an address on neither list comes to rest within two hops.
 - A listed old page that you haven't confirmed, or sent with its section, isn't forwarded, even if a pattern fits it.
-- No rule for one page is needless. Take any of them out, and a listed page goes wrong.
-- An unshared section has at most one rule. A page that it decides has none of its own, unless a pattern catches it, or it has a query and its path is listed and goes elsewhere.
+- No rule for one page is needless. Take any of them out, and that page or its twin goes wrong. Twins that go the same way never have a rule each.
+- An unshared section has at most one rule. A page that it decides has none of its own, unless a pattern catches it, or it has a query and its path is listed and goes elsewhere. Either form counts for both of those.
 - Without patterns, there's at most one rule for each unshared section, confirmed pair, listed address with a query, page that a shared section sends, or page that's retired from a section which is sent. Each pattern in use takes at least one rule off that list. It may still not be the shortest possible, since a narrow pattern may stay beside a wider one that could do its work.
 
-The proofs take `follow`, in the same file, as what a server does: the first rule that catches an address decides. That the exported files agree with `follow`, however a request is spelled or tagged, is only tested. So is that a section has no rule that could be left out, and that with no section decided the downloads are as they were before there were sections.
+The proofs take `follow`, in the same file, as what a server does: the first rule that catches an address decides. That the exported files agree with `follow`, however a request is spelled or tagged, is only tested. So is that a section has no rule that could be left out, and that a rule for one form is written as it was before there were twins.
 
 ### Addresses
 
@@ -89,6 +91,7 @@ These are **proved**:
 - Every address is in one spelling, with no tracking tag and no doubled slash in its path, whether it was pasted, came from a saved project or was made by a pattern. Two that are written alike are equal.
 - An address begins with just one slash. It has no space, line break, quote, dollar sign, backslash, brace or `#`.
 - A pasted path is refused only for a control character or a stray `%`. It reads the same whether a character is plain or escaped, apart from the exceptions below. Its query loses only its tags, and a path with no `.` or `..` to resolve and no doubled slash is only respelled.
+- An address has a twin just if the last part of its path, before any final slash, is a name with no dot. The two differ only by that slash, and each is the other's twin.
 - An address that was read comes back the same from its text, which is what a project saves.
 - No rule's expression or target has a double quote, a space or a line break. In an nginx target, a dollar sign is always followed by a digit, so it names no variable.
 
@@ -98,15 +101,16 @@ Taking the host off a whole URL, where `..` and `//` lead, how "Try an address" 
 
 These are **proved**:
 
-- A pattern catches just the addresses of its shape. It makes exactly its fixed and copied parts, in order, with no query.
+- A pattern catches just the addresses of its shape, and those of their twins that aren't shaped like its results. It makes exactly its fixed and copied parts, in order, with no query.
 - A wildcard takes no name with an escaped ASCII letter, digit or `- _ . / & = + ;`. So it can't copy `%2E%2E`, which a browser resolves as `..`.
+- The patterns that are named for a section are just those in the rules that catch one of its old pages.
 - A preview has every listed page that the pattern catches, once, and no other, each with the address that it would get and the right outcome. Every learned pattern that catches two listed pages has one.
 - The rules have just the patterns that are marked as in use, and none that's switched off.
 - A pattern waits just if it's site-wide and hasn't been switched on or off. The rules have no site-wide pattern that isn't switched on, and a switch counts for that only if its pattern was site-wide when it was flipped.
 - A pattern that isn't site-wide catches only addresses that begin with its fixed text, or with a number.
 - A preview's counts of pairs and exceptions give exactly what the pattern would save, after the patterns before it. If that's anything, it's used, unless it's waiting, switched off or judged to risk a loop.
 
-Which patterns are learned, how they're worded, that each keeps its own switch as it widens, that no other pattern is taken for site-wide, which waiting ones the Rules screen names, and that a safe one isn't judged to risk a loop, are only tested.
+Which patterns are learned, how they're worded, that each keeps its own switch as it widens, that no other pattern is taken for site-wide, which waiting ones the Rules screen names, that the suggestions ignore a pattern's other form, and that a safe one isn't judged to risk a loop, are only tested.
 
 ### Matches and decisions
 
@@ -132,6 +136,7 @@ These are **only tested**:
 
 - What the Apache and nginx files mean. The tests replay those on small models of the two servers. **They haven't been run on a real Apache or nginx,** so try them on a staging site.
 - Reading a section's name, which sections are listed and in what order, the figures and labels on the Sections screen, and that a section's pages teach no pattern.
+- Which rules the table and the spreadsheet show as catching both forms.
 - All that the page draws and saves, and that each button calls the right function with the current lists and decisions.
 - That saved work which can't be read is noticed, and isn't overwritten. The compiler does check that only the four functions which look for it can store or erase anything.
 
@@ -140,9 +145,10 @@ No proof rules out a panic. Indexes and sums that the compiler can't prove safe 
 ## What to know before you publish the rules
 
 - The new site is taken to replace the old one on the same host, so the rules have only paths.
-- A pattern in the rules also forwards addresses of its shape that are on neither list, including pages that you add later. So the new list should be complete. The page warns you if the new site already has pages of that shape.
+- A pattern in the rules also forwards addresses of its shape, in either form, that are on neither list, including pages that you add later. So the new list should be complete. The page warns you if the new site already has pages of that shape.
 - An unshared section's rule forwards everything in it, including pages that you add to the site later. Putting one of those on the new list makes the section shared.
 - If you give `/viewtopic.php` itself a decision that differs from its section's, each listed `/viewtopic.php?…` needs a rule of its own, since an unlisted query has to go where the path does.
+- A pattern that only adds or drops a slash still comes before a section. So if you've sent an unshared section that it reaches into, an address there that's listed in neither form takes two hops, by way of its twin.
 - The rules know nothing of your server's other redirects.
 - `/About` and `/about` are two addresses. So are `/about` and `/about/` on the lists, though the rules forgive a [final slash](#final-slashes). A doubled slash in a path counts as one. The lists and "Try an address" drop a fragment and resolve `..`, as a browser does before it asks.
 - A character and its escape are one address, both on the page and in the downloads, as `'` and `%27` are, or `é` and `%c3%a9`. The exceptions are ASCII letters, digits and `- _ . / ? & = + ; # %`, whose escapes make a different address. So `/my%2Dpage` and `/my-page` are two addresses, as are `/c%2B%2B` and `/c++`, and only the listed spelling is forwarded. A pattern copies a name as the visitor spelled it.
@@ -152,7 +158,7 @@ No proof rules out a panic. Indexes and sums that the compiler can't prove safe 
 - A listed query can't have a stray `%`. If you list `?off=50%25`, a link that says `?off=50%` goes where its path does.
 - Every forward is permanent (301). A retired page gets whatever the server gives it, which is usually "not found".
 - A very long address, such as one of 150 Thai letters, makes a rule that's too long for a server. The page warns you beside the download.
-- With 5,000 pages on each side, opening the lists took about 2 seconds in Chromium, which grows with the square of their size. A decision took 0.2 to 0.4 seconds, or about 1 if every page has a folder of its own. The Rules screen took about 1 second to open with 20 patterns waiting and 20 others on. With 200 sections decided, a decision took 0.4 seconds, and with 2,400 it took about 3. A much larger site will be slow, and may not fit the browser's storage, in which case the page says so.
+- With 5,000 pages on each side, opening the lists took about 2 seconds in Chromium, which grows with the square of their size. A decision took 0.2 to 0.6 seconds. The Rules screen took under a second to open with 20 patterns waiting and 20 others on. With 200 sections decided, a decision took 0.4 seconds, and with 2,400 it took about 3. A much larger site will be slow, and may not fit the browser's storage, in which case the page says so.
 - A browser that's killed can lose the last minute of work.
 
 ## The code
@@ -161,7 +167,7 @@ No proof rules out a panic. Indexes and sums that the compiler can't prove safe 
     stet prove --thorough
     stet test --thorough --scripts    # needs Chromium
 
-site/src has the logic, with no state or views apart from app.stet. `spelling`, `path`, `address` and `listing` read the lists, and `plan` holds the decisions. `section` says which addresses a section has, and `survey` which are worth deciding. `words`, `likeness` and `suggest` find partners. `learn` and `review` propose patterns, `pattern` and `rules` make them safe, and `expression` and `formats` write the files. site/src/ui has the screens, and their state is in work.stet. site/src/proofs has the lemmas.
+site/src has the logic, with no state or views apart from app.stet. `spelling`, `path`, `address` and `listing` read the lists, and `plan` holds the decisions. `section` says which addresses a section has, and `survey` which are worth deciding. `words`, `likeness` and `suggest` find partners. `learn` and `review` propose patterns, `pattern` and `rules` make them safe, `twins` says when two forms share a rule, and `expression` and `formats` write the files. site/src/ui has the screens, and their state is in work.stet. site/src/proofs has the lemmas.
 
 Saved projects hold addresses, so after a change to the code that reads one, `stet check` and `stet accept` try to prove that it reads as before. That has taken 10 to 20 minutes.
 
