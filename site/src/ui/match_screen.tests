@@ -45,7 +45,7 @@ test "a runner-up is weak, and can be confirmed by its number" {
   expect tab.texts(css(".candidate .badge")) == ["Strong", "Weak"]
   tab.press("2")
   show(tab, "Rules")
-  expect table_rows(tab) == ["1|One page|/blog/apples.html|/shop/apples|Confirmed"]
+  expect table_rows(tab) == ["1|One page|/blog/apples.html|/shop/apples|As written|Confirmed"]
 }
 
 test "any new page can be found by a word or by its URL" {

@@ -28,7 +28,7 @@ test "a project file's addresses are respelled, so they can't break out of a rul
   show(tab, "Rules")
   tab.click("nginx")
   tab.click("Download")
-  expect tab.downloads()[0].text().lines().has(`  "~^/+a(?:\?|$)" "/b%22;%20%24host%20%5C";`)
+  expect tab.downloads()[0].text().lines().has(`  "~^/+a/*(?:\?|$)" "/b%22;%20%24host%20%5C";`)
 }
 
 test "a project file is refused if a choice has something that isn't an address" {
