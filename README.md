@@ -68,21 +68,30 @@ If the saved lists, decisions or draft can't be read, the page says so in place 
 
 ## The rules it keeps
 
-These are **proved** of the ordered list of rules, for any two lists, any decisions and whatever patterns were learned (`condense` in [rules.stet](site/src/rules.stet)):
+Every proof here starts from the lists as the page has read them. Finding each line's address, title and visits is only tested, and [a line can be dropped or misread with no warning](REVIEWS.md). A new page that was missed has no protection, so check the page counts against your own.
+
+These are **proved** of the ordered list of rules, for any two lists, any decisions that fit them and whatever patterns were learned (`condense` in [rules.stet](site/src/rules.stet)):
 
 - Every confirmed old address goes to exactly its chosen page, in one hop.
 - A page that you've retired isn't forwarded, whatever becomes of its section.
 - Every other old page that isn't on the new list follows the innermost decided section that has it. If that's sent, the page reaches exactly its destination, in one hop.
 - No page on the new site's list is diverted.
 - An old page's twin goes where that page does, in one hop, unless it's on a list itself.
-- An unlisted address goes as steps 4 to 7 under [Sections](#sections) say. So a section forwards no address outside itself, and while it's shared, no unlisted path but its old pages' twins.
+- An unlisted address goes as steps 4 to 7 under [Sections](#sections) say. A pattern may send it to a page that doesn't exist.
+- A section's decision forwards nothing outside that section. While it's shared, it forwards only listed pages and their twins, with any query.
 - No rule forms a loop. Even an address on neither list comes to rest within two hops.
 - A listed old page that you haven't confirmed, or sent with its section, isn't forwarded, even if a pattern fits it.
 - No rule for one page is needless. Take any of them out, and that page or its twin goes wrong. Twins that go the same way never have a rule each.
-- An unshared section has at most one rule. A page that it decides has none of its own, unless a pattern catches it, or it has a query and its path is listed and goes elsewhere. Either form counts for both of those.
-- Without patterns, there's at most one rule for each unshared section, confirmed pair, listed address with a query, page that a shared section sends, or page that's retired from a section which is sent. Each pattern in use takes at least one rule off that list. It may still not be the shortest possible, since a narrow pattern may stay beside a wider one that could do its work.
+- An unshared section has at most one rule. A page that it decides has a rule of its own only if a pattern catches the page, or the page's path is listed and goes elsewhere. That goes for the path with or without a final slash.
+- Without patterns, the list has at most one rule for each of these, and no others:
+  - a confirmed pair
+  - a listed address with a query
+  - an unshared section
+  - a page that a shared section sends
+  - a page that you've retired from a section which is sent
+- Each pattern in use makes that list at least one rule shorter. It may still not be the shortest possible, since a narrow pattern may stay beside a wider one that could do its work.
 
-The proofs take `follow`, in the same file, as what a server does: the first rule that catches an address decides. That the exported files agree with `follow`, however a request is spelled or tagged, is only tested. So is that a section has no rule that could be left out, and that a rule for one form is written as it was before there were twins.
+The proofs assume that a server obeys the first rule that catches an address (`follow`, in the same file). It's only tested that the downloads do the same, however a request is spelled or tagged. It's also only tested that no section's rule is needless, and that a rule for one form is written as it was before there were twins.
 
 ### Addresses
 
@@ -90,27 +99,33 @@ These are **proved**:
 
 - Every address is in one spelling, with no tracking tag and no doubled slash in its path, whether it was pasted, came from a saved project or was made by a pattern. Two that are written alike are equal.
 - An address begins with just one slash. It has no space, line break, quote, dollar sign, backslash, brace or `#`.
-- A pasted path is refused only for a control character or a stray `%`. It reads the same whether a character is plain or escaped, apart from the exceptions below. Its query loses only its tags, and a path with no `.` or `..` to resolve and no doubled slash is only respelled.
+- Once a path has been picked out of its line, it's refused only for a control character or a stray `%`. Before that, a plain comma or semicolon can cut it short, and a plain space can get its line refused.
+- That path reads the same whether a character is plain or escaped, apart from [some exceptions](#what-to-know-before-you-publish-the-rules). Its query loses only its tags. The rest is only respelled, unless it has a doubled slash, or a `.` or `..` to resolve.
 - An address has a twin just if the last part of its path, before any final slash, is a name with no dot. The two differ only by that slash, and each is the other's twin.
 - An address that was read comes back the same from its text, which is what a project saves.
 - No rule's expression or target has a double quote, a space or a line break. In an nginx target, a dollar sign is always followed by a digit, so it names no variable.
 
-Taking the host off a whole URL, where `..` and `//` lead, how "Try an address" drops tags, finding a line's columns, and the warnings about a list are only tested.
+Taking the host off a whole URL, where `..` and `//` lead, how "Try an address" drops tags, and the warnings about a list are only tested.
 
 ### Patterns
 
 These are **proved**:
 
-- A pattern catches just the addresses of its shape, and those of their twins that aren't shaped like its results. It makes exactly its fixed and copied parts, in order, with no query.
+- A pattern catches just the addresses of its shape and their twins, leaving out any twin that's shaped like its own results. The address that it makes has exactly its fixed and copied parts, in order, with no query.
 - A wildcard takes no name with an escaped ASCII letter, digit or `- _ . / & = + ;`. So it can't copy `%2E%2E`, which a browser resolves as `..`.
 - The patterns that are named for a section are just those in the rules that catch one of its old pages.
 - A preview has every listed page that the pattern catches, once, and no other, each with the address that it would get and the right outcome. Every learned pattern that catches two listed pages has one.
 - The rules have just the patterns that are marked as in use, and none that's switched off.
-- A pattern waits just if it's site-wide and hasn't been switched on or off. The rules have no site-wide pattern that isn't switched on, and a switch counts for that only if its pattern was site-wide when it was flipped.
+- A pattern waits just if it's site-wide and hasn't been switched on or off. The rules have a site-wide pattern only if you switched it on while it was site-wide.
 - A pattern that isn't site-wide catches only addresses that begin with its fixed text, or with a number.
 - A preview's counts of pairs and exceptions give exactly what the pattern would save, after the patterns before it. If that's anything, it's used, unless it's waiting, switched off or judged to risk a loop.
 
-Which patterns are learned, how they're worded, that each keeps its own switch as it widens, that no other pattern is taken for site-wide, which waiting ones the Rules screen names, that the suggestions ignore a pattern's other form, and that a safe one isn't judged to risk a loop, are only tested.
+These are **only tested**:
+
+- Which patterns are learned, how they're worded, and that each keeps its own switch as it widens.
+- That no pattern is wrongly taken for site-wide, or wrongly judged to risk a loop.
+- Which waiting patterns the Rules screen names.
+- That the suggestions ignore a pattern's other form.
 
 ### Matches and decisions
 
@@ -126,7 +141,9 @@ These are **proved**:
 - Confirming in bulk gives each of its pages that has a strong match that partner, and changes no other decision. It judges each match itself, so a weak one stays unmatched whichever pages a button passes it.
 - The suggestions have each of the closest pages that were found, unless its words score under 30, and no page twice.
 
-Scoring the words, comparing the numbers, and that the closest pages are the best of the whole new list, are only tested. Two pages' numbers differ unless their titles, or else their names, have the same ones in the same order. They also differ if each page has a year that the other lacks, anywhere in its path or title.
+It isn't proved that a strong match is the right page, so read the pairs before you confirm them in bulk. Scoring the words, comparing the numbers and finding the closest pages are only tested, and [they can make the wrong version or season strong](REVIEWS.md). The screen shows only the first three suggestions.
+
+Two pages' numbers differ unless their titles, or else their names, have the same ones in the same order. They also differ if each page has a year that the other lacks, anywhere in its path or title.
 
 In an address, `html`, `htm`, `php`, `asp` and `aspx` are ignored only straight after a dot. Elsewhere they're words like any other. A number that's part of a word isn't compared as a number, so `/docs/v1/install → /docs/v2/install` may be strong. So may "C++ course" → "C# course", since symbols aren't compared.
 
