@@ -72,3 +72,70 @@ Each of these was seen, and could hurt. All but the last two are in README.md.
 - **Should these be strong matches?** "C++ course" → "C# course" is, and so is `/docs/v1/install → /docs/v2/install`.
 - **Should the order of a title's words count?** "PDF to Word" → "Word to PDF" is strong, with "Matching title".
 - **Should a damaged project file get a notice?** One with `"choices"` misspelled opens without any of its pages' decisions, and says nothing. The same damage in the browser's storage counts as unreadable.
+
+## 2027-01-08, a second review, of commit 6204bb6
+
+Four more bugs. The code hasn't changed since the review above, so its four are still there, and aren't repeated here.
+
+### What was tried
+
+All of it was on the built page, in Chromium, with real clicks and keys.
+
+- The ticket's seven cases, through "Try an address" and both downloads' expressions. All held. Case 5's saved work was tried only as this page saves it, and there's still been no run on a real Apache or nginx.
+- Switching a pattern off and then working on, the search box, undo inside a field, keys in an open menu, the Map, both spreadsheets, and widths of 390 and 1,280 pixels.
+- About 25 more lists, with tabs, line breaks, markup and formulas in their cells, and about 20 sets of pages that look alike.
+- 2,250 random clicks and keys on the example. Nothing panicked, the totals always added up, and a reload kept them.
+- Lists of 3 MB and 6 MB. The page said when it couldn't save, and its project file was whole.
+- Sites of 5,000 pages with up to 2,500 patterns. The times are in the last question below.
+
+### Bugs, worst first
+
+**1. A pattern that was switched off comes back when one pair is confirmed in its other form.** The old pages are `/news/apples/`, `/news/pears/`, `/news/plums/` and `/news/figs`. The new ones are `/blog/apples`, `/blog/pears`, `/blog/plums` and `/blog/figs`. Confirm the first three to their namesakes, and switch off `/news/{name}/ → /blog/{name}`. There are 3 rules, and `/news/login` isn't forwarded. Now confirm `/news/figs` to `/blog/figs`.
+
+- Right: 4 rules, and `/news/login` still isn't forwarded. README.md says that a pattern catches both forms of its shape, and that one which you switched off stays off.
+- Seen: 1 rule, with no notice. Its line in the nginx download is the very one that was switched off. "Try an address" and both downloads send `/news/login` and `/news/login/` to `/blog/login`, which doesn't exist. The Patterns screen has it twice: switched off with the slash, and "In the rules" without.
+- The ticket's case 3 ends the same way if `/news/kale` and `/blog/kale` are then listed and confirmed.
+- With all four pairs confirmed and `/news/live` on the new list, "Use a rule for each pair instead" only swaps one form of the pattern for the other.
+
+**2. Pressing Tab after pasting a list with commas changes its last address, with no warning, so a live page is diverted.**
+
+    Old site                 New site
+    /blog/apples,Apples,5    /news/apples,Apples
+    /blog/beans,Beans,4      /news/beans,Beans
+                             /blog/tips,Tips
+
+Paste the new list, and press Tab, as if to reach the button. That types a tab, which can't be seen. Match the pages, and confirm the two strong matches.
+
+- Right: `/blog/tips` stays, or else the page warns of line 3. SPEC.md says that no rule diverts a page on the new site, and README.md that the page warns of a line that may have been misread.
+- Seen: "3 pages" and no warning, so checking the count, as README.md advises, doesn't help. "Try an address" and both downloads send `/blog/tips` to `/news/tips`, which doesn't exist. A header row makes no difference.
+- On the old list, a last line of `/c,Corn,900` becomes the address `/c,Corn,900`, with no title and 0 visits.
+- A valid CSV file does it too, with no key pressed, if a quoted title has a tab in it: `/blog/tips,"Tips<tab>and tricks"`.
+
+**3. A column that only mentions visits is read in place of "Pageviews", with no warning.**
+
+    Page path,Page title,Pageviews,Total time spent by visitors (in seconds)
+    /a,Apples,1000,3000
+    /b,Beans,10,9000
+
+- Right: Apples has 1,000 visits and comes first, and Beans has 10. SPEC.md has her work down from the busiest page, and README.md says that a header picks the columns out of a wider report.
+- Seen: "12,000 visits", with Beans first at 9,000 and Apples at 3,000. Those are the seconds.
+- "Pages per visit" is taken for the visits in the same way, and a "Subtitle" column that comes before "Title" is taken for the title.
+
+**4. The Map gives a section's visits to another if its name has a dot.** The old list is `/v1.0/a,A,100`, `/v1.0/b,B,100`, `/v2/a,C,1`, `/v2.1/a,D,50` and `/v2.1/b,E,50`, a line each. The new list is `/x`.
+
+- Right: `/v1.0` has 200 visits and `/v2.1` has 100, as the Sections screen says, and `/v2` has 1. README.md says that the Map shows what became of each section.
+- Seen: "Top level 200" and "/v2 101".
+- The Map also counts `/tag.html` in `/tag`, which README.md says doesn't have it. The rules aren't affected.
+
+### For the owner to decide
+
+Each of these was seen, and could hurt.
+
+- **Should a different folder stop a match from being strong?** With no titles, `/women/shirts → /men/shirts` and `/docs/1/install → /docs/2/install` are strong. So is `/course/1/quiz → /course/2/quiz`, when both are titled "Quiz".
+- **Should these titles be strong matches?** "Hepatitis A" → "Hepatitis" is. So are "3rd Annual Spring Plant Fair" → "4th Annual Spring Plant Fair", and "2023年度 決算 報告 資料" → the same for 2024, where each page keeps its name. README.md says that a number within a word isn't compared, but that's how Japanese writes a year.
+- **Should a crawler's "Status Code" column count?** A row of the new list with 404 or 301 is taken for a live page. So a missing page can be a strong match, and an old page can count as "Same address" and get no rule.
+- **Should a "Hostname" column count?** Rows for `example.com` and `shop.example.com` are read as one site, and the same path on both is merged as a repeat. Whole URLs on a second host are refused.
+- **Should `//example.com/a` be read as a URL?** It's read as the path `/example.com/a`, with no warning, so confirming it doesn't forward `/a`.
+- **Should a quoted cell be allowed a line break?** Under `Address,Title,Description,Visits`, a page whose description has one gets 0 visits. The only warning is that the next line has no address.
+- **Should the search put an address's twin first?** With `/about/team/` listed before `/about/`, typing `/about` and Enter confirms `/about/team/`. Pasting `https://example.com/about` finds nothing. Clicking the empty box and pressing Enter confirms the first new page.
+- **Does a site with very many patterns need to be quicker?** With 5,000 pages on each side, a decision took 1 second with 500 patterns, and 4 with 2,500. With 2,000 and another 20 waiting, the Rules screen took 19 seconds to open.
