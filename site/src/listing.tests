@@ -146,3 +146,16 @@ test "however a list is laid out, a line is doubted just if it isn't read as it 
   expect listing.doubtful_lines.map(it => "{it.number}").join(" ")
     == if is_right { "" } else { "3" }
 }
+
+fn warned_lines(text: Str) -> List<Size> {
+  listing = Listing.read(text)
+  (listing.bad_lines.map(it => it.number) + listing.doubtful_lines.map(it => it.number)).sorted()
+}
+
+test "a tab still cuts a line at its end in a list of tabs, and in its middle in any list" {
+  (tabbed, mixed) =
+    ("/a,b.html\t\t\n/c\tCorn\t5\n/d\tDill\t2", "/a,Apples,5\n/b,Beans,4\n/c\tCorn\t3")
+  expect rows(tabbed) == ["/a,b.html||0", "/c|Corn|5", "/d|Dill|2"]
+  expect rows(mixed) == ["/a|Apples|5", "/b|Beans|4", "/c|Corn|3"]
+  expect warned_lines(tabbed).is_empty() and warned_lines(mixed).is_empty()
+}

@@ -1,0 +1,48 @@
+// What becomes of a list's lines, from the field that they're pasted into to the downloads.
+import test_tabs { BrowserTab, css, open_tab }
+import ./tab_helpers { expect_routes, show, totals }
+
+with test_tabs
+
+const old_posts = "/blog/apples,Apples,5\n/blog/beans,Beans,4"
+const new_posts = "/news/apples,Apples\n/news/beans,Beans"
+
+// `ending` is a key to press after each list.
+fn with_pasted(old_text: Str, new_text: Str, ending: Str? = none) -> BrowserTab {
+  tab = open_tab("/")
+  for (field, text) in [("Old site's pages", old_text), ("New site's pages", new_text)] {
+    tab.paste(field, text)
+    if ending is some(key) { tab.press_in(field, key) }
+  }
+
+  tab
+}
+
+fn warnings(tab: BrowserTab) -> List<Text> { tab.texts(css(".faults li, .doubts li")) }
+
+// Confirms the two posts, whose pattern has to leave a page of the new list alone.
+fn expect_live_page_stays(tab: BrowserTab, live_page: Str) {
+  expect tab.texts(css(".summary")) == ["2 pages · 9 visits", "3 pages"]
+  expect warnings(tab).is_empty()
+  tab.click("Match the pages")
+  tab.click("Review 2 strong matches")
+  tab.click("Confirm 2 strong matches")
+  show(tab, "Rules")
+  expect totals(tab) == "2 forwarded, 0 retired, 0 unmatched, rules: 2"
+  expect_routes(tab, ["/blog/apples > /news/apples", "/blog/beans > /news/beans", live_page])
+}
+
+test "pressing Tab after a list, or a tab in a quoted title, doesn't get a live page diverted" {
+  set_time_limit(120s)
+  last_line = each("/blog/tips,Tips", "/blog/tips,\"Tips\tand tricks\"")
+  tab = with_pasted(old_posts, "{new_posts}\n{last_line}", ending: "tab")
+  expect tab.value("New site's pages") == "{new_posts}\n{last_line}\t"
+  expect_live_page_stays(tab, "/blog/tips")
+}
+
+test "a tab that leaves a comma in an address gets a warning" {
+  tab = with_pasted(old_posts, "{new_posts}\n/blog/tips,Tips\tand tricks", ending: "tab")
+  expect warnings(tab) == [
+    "Line 3 was cut at a tab, which leaves a comma or a semicolon in its address. If the tab is a stray one, take it out.",
+  ]
+}
