@@ -159,3 +159,72 @@ test "a tab still cuts a line at its end in a list of tabs, and in its middle in
   expect rows(mixed) == ["/a|Apples|5", "/b|Beans|4", "/c|Corn|3"]
   expect warned_lines(tabbed).is_empty() and warned_lines(mixed).is_empty()
 }
+
+// How a list with commas or semicolons is written.
+data Layout { has_semicolons: Bool, has_header: Bool, is_title_first: Bool, is_quoted: Bool }
+
+fn Layout.line(self, address: Str, title: Str, visits: Str) -> Text {
+  shown = if @is_quoted { "\"{title}\"" } else { Text(title) }
+  cells: List<Text> = if @is_title_first {
+    [shown, address, visits]
+  } else {
+    [address, shown, visits]
+  }
+
+  cells.join(if @has_semicolons { ";" } else { "," })
+}
+
+// The pages are /p0, /p1 and so on, and each has 7 visits.
+fn Layout.lines(self, titles: [Text]) -> List<Text> {
+  pages = List.filled_by(titles.size, at => @line("/p{at}", titles[at], "7"))
+  if @has_header { [@line("URL", "Title", "Visits")] + pages } else { pages }
+}
+
+type Few = Int where 0 <= it <= 3
+
+test "tabs around any one line of a list without others change nothing" (
+  layout: Layout,
+  more_pages: Few,
+  place: u8,
+  before: Few,
+  after: Few,
+) {
+  var lines = layout.lines(List.filled(1 + more_pages, Text("Pots")))
+  plain = Listing.read(lines.join("\n"))
+  at = place % lines.size
+  lines[at] = "\t".repeat(before) + lines[at] + "\t".repeat(after)
+  expect Listing.read(lines.join("\n")) == plain and plain.pages.size == 1 + more_pages
+}
+
+type TitlePart = word | tab | comma | semicolon | quote
+
+test "a quoted title keeps its tabs, whatever else it has and however many lines have one" (
+  layout: Layout,
+  drawn: List<List<TitlePart>>,
+) {
+  titles = drawn.map(parts => {
+    middle = parts.map(it => Text(["pot", "\t", ", ", "; ", "\""][Int(it)])).join("")
+    "A{middle}z"
+  })
+
+  // With no title ahead of it, the first separator on a line is the list's own.
+  quoted = Layout { ..layout, is_quoted: true, is_title_first: false }
+  text = quoted.lines(titles.map(it => it.replace("\"", "\"\""))).join("\n")
+  expect rows(text) == List.filled_by(titles.size, at => "/p{at}|{titles[at]}|7")
+  expect warned_lines(text).is_empty()
+}
+
+test "wherever a tab is typed outside an address, its page is listed or its line is warned of" (
+  layout: Layout,
+  more_pages: Few,
+) {
+  lines = layout.lines(List.filled(1 + more_pages, Text("Clay pots")))
+  (earlier, last) = (lines[..lines.size - 1].list(), lines[lines.size - 1])
+  address = "/p{more_pages}"
+  for at in 0..=last.size {
+    typed = "{last[..at]}\t{last[at..]}"
+    if not typed.contains(address) { continue }
+    text = (earlier + [typed]).join("\n")
+    expect rows(text).any(it => it.starts_with("{address}|")) or warned_lines(text).has(lines.size)
+  }
+}
