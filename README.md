@@ -9,7 +9,7 @@ A web page that pairs the pages of an old website with those of its replacement,
 
 ## Using it
 
-1. **Paste both lists**, with an address, a title and visits on each line, or try the example. Tabs, commas and semicolons all work, and a header row picks those columns out of a wider report. Use tabs or quotes if your addresses have commas or semicolons. The page warns of a line that may have been misread, but can't tell if most lines are cut in the same wrong way. What you type is saved as a draft, which every tab shows until you use it or cancel.
+1. **Paste both lists**, with an address, a title and visits on each line, or try the example. See [how they're read](#reading-the-lists). What you type is saved as a draft, which every tab shows until you use it or cancel.
 2. **Match** works down from the busiest unmatched page. Confirm a suggestion (keys 1 to 3), search for another page, skip it (J) or retire it (R). Every decision can be undone.
 3. **Sections** sends or retires a whole [section](#sections) at once, such as `/tag`.
 4. **Patterns** has what it has learned from your pairs, such as `/blog/{number}/{name}.html → /journal/{name}`, and every listed page that each would catch. A pattern goes into the rules once it makes them shorter, unless you switch it off, or it's [site-wide](#site-wide-patterns) and you haven't switched it on. Of patterns for the very same old addresses, only the 20 with the most pairs are learned.
@@ -17,6 +17,13 @@ A web page that pairs the pages of an old website with those of its replacement,
 6. **Rules** has the ordered rules and their exceptions. Try an address on them, and download them for Apache 2.4, nginx or a spreadsheet.
 
 The Project menu edits the lists, or saves everything as a file for another browser.
+
+### Reading the lists
+
+Tabs, commas and semicolons all work, and a header row picks the columns out of a wider report. Use tabs or quotes if your addresses have commas or semicolons. The page warns of a line that may have been misread, but can't tell if most lines are cut in the same wrong way.
+
+- A line with a tab is cut at its tabs. But a tab within a quoted cell belongs to that cell, and doesn't count as one.
+- Unless most of the list's other lines have a tab, those at either end of a line are ignored. In such a list, a line gets a warning if cutting it at a tab leaves a comma or a semicolon in its address. Blank lines and comments don't count among the other lines.
 
 ### Sections
 

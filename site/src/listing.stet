@@ -17,6 +17,7 @@ pub data BadLine { key number: Size, text: Text, fault: Fault }
 // A line that's used, but perhaps not as it was meant.
 pub table Doubt | explanation: Str {
   extra_cut     | "may have been cut in the wrong place. If its address or its visits have a comma or a semicolon, put them in quotes"
+  stray_tab     | "was cut at a tab, which leaves a comma or a semicolon in its address. If the tab is a stray one, take it out"
   odd_visits    | "has visits that aren't a whole number, so they count as 0"
   no_titles     | "is a header with no column called “Title”, so no titles are read"
   no_visits     | "is a header with no column called “Visits”, so no visits are read"
@@ -60,10 +61,12 @@ pub fn Listing.read(text: Str) -> Listing {
   claim every address, page in result.pages { page.address == address }
 
   tidy = text.trim_prefix("\u{feff}").replace("\r\n", "\n").replace("\r", "\n")
-  lines = tidy.lines()
+  pasted = tidy.lines()
+  separator = separator_of(pasted)
+  is_tabbed = is_mostly_tabbed(pasted.filter(is_row), separator)
+  lines = pasted.map(line => if is_tabbed { line } else { line.trim_chars(ascii_set("\t")) })
   row_lines = lines.filter(is_row)
   first_row = row_lines.first() else return Listing {}
-  separator = separator_of(lines)
   top_rows = row_lines.first_items(sampled_rows).map(line => cells_of(line, separator))
   header = read_header(top_rows[0], top_rows[1..])
   usual_cuts = usual_tight_cuts(row_lines, separator)
@@ -76,12 +79,16 @@ pub fn Listing.read(text: Str) -> Listing {
       continue
     }
 
-    listing.add_row(cells, header) catch fault {
-      listing.bad_lines.push(BadLine { number, text: line, fault })
+    written = listing.add_row(cells, header) catch fault {
+      listing.bad_lines.push(BadLine { number, text: pasted[index], fault })
       continue
     }
 
-    if has_extra_cut(cuts_in(line, separator), usual_cuts) {
+    if not is_tabbed
+        and is_cut_at_tabs(line, separator)
+        and (written.has(',') or written.has(';')) {
+      listing.doubt(number, :stray_tab)
+    } else if has_extra_cut(cuts_in(line, separator), usual_cuts) {
       listing.doubt(number, :extra_cut)
     } else if header is some(columns) and columns.misses_visits(cells) {
       listing.doubt(number, :odd_visits)
@@ -101,7 +108,8 @@ fn Listing.doubt(edit self, number: Size, doubt: Doubt) {
   @doubtful_lines.push(DoubtfulLine { number, doubt })
 }
 
-fn Listing.add_row(edit self, cells: [Text], header: Header?) {
+// Returns the cell that was taken for the address.
+fn Listing.add_row(edit self, cells: [Text], header: Header?) -> Text {
   at = match header {
     some(columns) if cells.size == columns.size and columns.address is some(column) => column
     else => find_address(cells) else fail Fault.no_address
@@ -124,6 +132,7 @@ fn Listing.add_row(edit self, cells: [Text], header: Header?) {
   edit page = @pages.get_or_insert(address, Page { address })
   page.visits += visits
   if page.title.is_empty() { page.title = title }
+  cells[at]
 }
 
 // A title such as "Node.js/React" could pass for an address with no scheme, so those come second.
@@ -150,15 +159,36 @@ fn separator_of(lines: [Str]) -> csv.Separator {
   if 2 * with_semicolons > lines.count(is_row) { ';' } else { ',' }
 }
 
-// Each line is read by itself, so that a stray quote in one title can't swallow the pages below it.
+// Whether, for a row that has a tab, most of the other rows have one too.
+fn is_mostly_tabbed(rows: [Str], separator: csv.Separator) -> Bool {
+  2 * (rows.count(line => is_cut_at_tabs(line, separator)) - 1) > rows.size - 1
+}
+
+// Whether a line has a tab outside its quoted cells. A separator in such a tab's place would cut
+// it.
+fn is_cut_at_tabs(line: Str, separator: csv.Separator) -> Bool {
+  if not (line.has('\t') and line.has('"')) { return line.has('\t') }
+  stand_in = "{Char(separator)}"
+  cut_at(line.replace("\t", stand_in), separator)
+    != cut_at(line, separator).map(cell => cell.replace("\t", stand_in))
+}
+
 fn cells_of(line: Str, usual_separator: csv.Separator) -> List<Text> {
-  separator: csv.Separator = if line.has('\t') { '\t' } else { usual_separator }
-  leniency = csv.Leniency { quotes: :allow_stray, trim_around_quotes: true }
-  cells = csv.rows(csv.repair(line, separator, leniency), separator).flatten() catch _ {
-    return line.split(separator).map(cell => unpadded(cell))
+  separator: csv.Separator = if is_cut_at_tabs(line, usual_separator) {
+    '\t'
+  } else {
+    usual_separator
   }
 
-  cells.map(cell => unpadded(cell))
+  cut_at(line, separator).map(cell => unpadded(cell))
+}
+
+// Each line is read by itself, so that a stray quote in one title can't swallow the pages below it.
+fn cut_at(line: Str, separator: csv.Separator) -> List<Text> {
+  leniency = csv.Leniency { quotes: :allow_stray, trim_around_quotes: true }
+  csv.rows(csv.repair(line, separator, leniency), separator).flatten() catch _ {
+    line.split(separator).map(cell => Text(cell))
+  }
 }
 
 // Text that's copied from a document often has unusual spaces, or marks of direction, around it.
@@ -175,7 +205,7 @@ type Cut = tight | spaced
 
 // Each place where a line is cut at a comma or a semicolon.
 fn cuts_in(line: Str, separator: csv.Separator) -> List<Cut> {
-  if line.has('\t') { return [] }
+  if is_cut_at_tabs(line, separator) { return [] }
   var cuts = List<Cut>(), is_quoted = false
   for at, byte in line.bytes {
     if byte == '"' { is_quoted = not is_quoted }
