@@ -1,5 +1,5 @@
 import random
-import ./helpers { Move, plan_of, plan_of_moves, plan_of_pairs }
+import ./helpers { Move, at, plan_of, plan_of_moves, plan_of_pairs }
 import ./review { select }
 import ./rules { condense }
 
@@ -208,4 +208,48 @@ test "a pattern helps the suggestions only in the form that it was learned from"
   expect strong(plan_of_pairs(pairs, "/blog/roses/,Pruning roses", more_new)).is_empty()
   mixed: List<Text> = ["/blog/x > /news/x", "/blog/y/ > /news/y"]
   expect strong(plan_of_pairs(mixed, "/blog/roses,Pruning roses", more_new)).is_empty()
+}
+
+fn episodes(count: Size, season: Int, address: Str) -> Text {
+  lines = List.filled_by(count, n => "{address}{n + 1},Episode {n + 1} - Season {season}")
+  lines.join("\n")
+}
+
+test "each episode's strong match is in its own season, though another season is longer" {
+  old_list = episodes(6, 1, "/s1/ep").replace(",", ".html,")
+  seasons = "{episodes(6, 1, "/season-1/episode-")}\n{episodes(10, 2, "/season-2/episode-")}"
+  expect strong(plan_of(old_list, "{seasons}\n/,Home\n/about,About\n/cast,Cast"))
+    == List.filled_by(6, n => "/s1/ep{n + 1}.html > /season-1/episode-{n + 1}")
+}
+
+test "an identical title wins a tie" {
+  plan = plan_of(
+    "/women/shirt,Shirt - Women\n/women/coat,Coat - Women",
+    """
+      /shop/men/shirt,Shirt - Men
+      /shop/men/coat,Coat - Men
+      /shop/men/hat,Hat - Men
+      /shop/women/shirt,Shirt - Women
+      /about,About
+      /contact,Contact
+      /jobs,Jobs
+      """,
+  )
+  found = suggestions(Matcher(plan.old_pages, plan.new_pages), [], at("/women/shirt"))
+  expect found[0].to == at("/shop/women/shirt")
+}
+
+test "a number in just one site's name is ignored with the rest of it" {
+  plan = plan_of(
+    "/a.html,Apples | Studio 54\n/b.html,Beans | Studio 54\n/c.html,Corn | Studio 54",
+    "/x,Apples - Fernhill\n/y,Beans - Fernhill\n/z,Corn - Fernhill",
+  )
+  expect strong(plan) == ["/a.html > /x", "/b.html > /y", "/c.html > /z"]
+}
+
+test "pages with a stock title are told apart by their names' numbers, though it has one too" {
+  list = List.filled_by(4, n => "/pot-{n},Product | Studio 54").join("\n")
+  plan = plan_of(list.replace("/", "/old/"), list)
+  matcher = Matcher(plan.old_pages, plan.new_pages)
+  expect matcher.compare(at("/old/pot-1"), at("/pot-2"))?.numbers_differ == true
 }

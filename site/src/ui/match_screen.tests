@@ -79,3 +79,14 @@ test "the page says when nothing is left" {
   tab.click("Retire this page")
   expect tab.is_visible("Every old page is accounted for")
 }
+
+test "the page with the very same title is the strong match, and not another version" {
+  tab = open_with(
+    "/install.html,Install - Version 1\n/upgrade.html,Upgrade - Version 1",
+    "/v1/install,Install - Version 1\n/v2/install,Install - Version 2\n/v2/upgrade,Upgrade - Version 2",
+  )
+  expect tab.texts(css(".candidate.sure small"))
+    == ["Matching title · Matching name in the address"]
+  tab.click("Review 1 strong match")
+  expect table_rows(tab) == ["Install - Version 1 /install.html|Install - Version 1 /v1/install"]
+}
