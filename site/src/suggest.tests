@@ -253,3 +253,87 @@ test "pages with a stock title are told apart by their names' numbers, though it
   matcher = Matcher(plan.old_pages, plan.new_pages)
   expect matcher.compare(at("/old/pot-1"), at("/pot-2"))?.numbers_differ == true
 }
+
+// Parts of a title, any of which a short list may take for the site's name.
+table Part | text: Str     | numbers: Str {
+  install  | "Install"     | ""
+  women    | "Women"       | ""
+  filler   | "The"         | ""
+  first    | "Version 1"   | "1 "
+  second   | "Version 2"   | "2 "
+  point    | "Version 2.1" | "2 1 "
+  studio   | "Studio 54"   | "54 "
+}
+
+type Title = List<Part> where 1 <= it.size <= 3
+
+// A page with one of a few titles, and a number in its name.
+data Titled { title: u8, number: Digit }
+
+type Site { titles: List<Title>, old_pages: List<Titled>, new_pages: List<Titled> }
+  where titles.size > 0
+
+fn Site.title(self, page: Titled) -> Title { @titles[page.title % @titles.size] }
+
+fn Site.numbers(self, page: Titled) -> Text { @title(page).map(it => Text(it.numbers)).join("") }
+
+fn Site.list(self, top: Str, pages: [Titled]) -> Text {
+  lines = List.filled_by(pages.size, n => {
+    "{top}{n}/page-{pages[n].number},{@title(pages[n]).map(it => Text(it.text)).join(" - ")}"
+  })
+
+  lines.join("\n")
+}
+
+fn Site.plan(self) -> Plan {
+  plan_of(@list("/old", @old_pages), @list("/new", @new_pages))
+}
+
+test "whatever passes for the site's name, titles with other numbers are never a strong match" (
+  site: Site,
+) {
+  plan = site.plan()
+  matcher = Matcher(plan.old_pages, plan.new_pages)
+  matches = strong_matches(plan, matcher, [])
+  for i, old_page in site.old_pages {
+    for j, new_page in site.new_pages {
+      (from, to) = (plan.old_pages.key_at(i), plan.new_pages.key_at(j))
+      (old_numbers, new_numbers) = (site.numbers(old_page), site.numbers(new_page))
+      if old_numbers != "" and new_numbers != "" and old_numbers != new_numbers {
+        expect matches.get(from) != to and matcher.compare(from, to)?.numbers_differ == true
+      }
+    }
+  }
+}
+
+test "whatever passes for the site's name, an identical title matches unless it's on four pages" (
+  site: Site,
+) {
+  plan = site.plan()
+  matcher = Matcher(plan.old_pages, plan.new_pages)
+  for from, old_page in plan.old_pages {
+    is_stock = [plan.old_pages, plan.new_pages].any(pages => {
+      pages.count((_, page) => page.title == old_page.title) > 3
+    })
+
+    for to, new_page in plan.new_pages {
+      if is_stock or new_page.title != old_page.title { continue }
+      likeness = matcher.compare(from, to) else panic("both pages are listed")
+      expect likeness.title == 100 and not likeness.numbers_differ
+    }
+  }
+}
+
+test "the suggestions are the best of all the pages, and an identical title wins each tie" (
+  site: Site,
+) {
+  plan = site.plan()
+  matcher = Matcher(plan.old_pages, plan.new_pages)
+  for from, page in plan.old_pages {
+    all = plan.new_pages.keys()
+      .filter_map(to => suggestion(try matcher.compare(from, to), none))
+      .filter(it => it.score >= 20)
+      .sorted_by(it => (-it.score, plan.new_pages[it.to].title != page.title))
+    expect suggestions(matcher, [], from).first_items(3) == all.first_items(3)
+  }
+}
