@@ -25,6 +25,16 @@ Tabs, commas and semicolons all work, and a header row picks the columns out of 
 - A line with a tab is cut at its tabs. But a tab within a quoted cell belongs to that cell, and doesn't count as one.
 - Unless most of the list's other lines have a tab, those at either end of a line are ignored. In such a list, a line gets a warning if cutting it at a tab leaves a comma or a semicolon in its address. Blank lines and comments don't count among the other lines.
 
+### Titles and numbers
+
+- Identical titles match, in words and numbers, unless that title is on more than three pages of either list. They have to be identical letter for letter. Of two suggestions with the same score, one with an identical title comes first.
+- If both whole titles have numbers, the pages' numbers differ unless those are the same, in the same order. So such a match is never strong, even if the numbers are only in the two sites' names.
+- If just one whole title has numbers, or neither, those of the titles without the site's name are compared in the same way. A page with no title of its own goes by the numbers in its name. So do two pages with stock titles, such as "Product | Studio 54".
+- Two pages' numbers also differ if each has a year that the other lacks, anywhere in its path or title. That goes for identical titles too.
+- Otherwise the site's name is ignored, and **which part of a title that is can only be guessed.** It's taken to be any part, between separators such as ` - ` and `|`, that's on a third of a list's pages, and on at least two. So "Shirt - Women" can have "Shirt - Men" as a "Matching title", and that's a strong match if the women's page has gone, or has another name in its address.
+- In an address, `html`, `htm`, `php`, `asp` and `aspx` are ignored only straight after a dot. Elsewhere they're words like any other.
+- A number that's part of a word isn't compared as a number, so `/docs/v1/install → /docs/v2/install` may be strong. So may "C++ course" → "C# course", since symbols aren't compared.
+
 ### Sections
 
 A section is named by a path, with or without a final slash. `/tag` has `/tag` itself and everything that begins `/tag/`, with any query, but not `/tags` or `/tag.html`. A script such as `/viewtopic.php` can be one too.
@@ -144,15 +154,13 @@ These are **proved**:
 - A section's preview has just its old pages that aren't on the new list, have no decision of their own, and aren't in a decided section further in.
 - The unmatched list has just the old pages that have neither a decision, of their own or their section's, nor the same address on the new site, busiest first.
 - A match is strong just if it scores at least 75, and leads the page's other suggestions by 15. No pattern can make it strong if its words score under 50, or its numbers were found to differ.
+- A match is never strong if the numbers that were found in both whole titles aren't the same, in the same order.
+- Of the suggestions that have the same score, those that were found to have an identical title come first.
 - Every unmatched page with a strong match is offered in bulk on the Match screen, and no other. A pattern offers just those of its pages whose strong match is where it leads.
 - Confirming in bulk gives each of its pages that has a strong match that partner, and changes no other decision. It judges each match itself, so a weak one stays unmatched whichever pages a button passes it.
 - The suggestions have each of the closest pages that were found, unless its words score under 30, and no page twice.
 
-It isn't proved that a strong match is the right page, so read the pairs before you confirm them in bulk. Scoring the words, comparing the numbers and finding the closest pages are only tested, and [they can make the wrong version or season strong](REVIEWS.md). The screen shows only the first three suggestions.
-
-Two pages' numbers differ unless their titles, or else their names, have the same ones in the same order. They also differ if each page has a year that the other lacks, anywhere in its path or title.
-
-In an address, `html`, `htm`, `php`, `asp` and `aspx` are ignored only straight after a dot. Elsewhere they're words like any other. A number that's part of a word isn't compared as a number, so `/docs/v1/install → /docs/v2/install` may be strong. So may "C++ course" → "C# course", since symbols aren't compared.
+It isn't proved that a strong match is the right page, so read the pairs before you confirm them in bulk. Scoring the words, finding a title's numbers, telling which titles are identical, the [other ways that numbers differ](#titles-and-numbers) and finding the closest pages are only tested. The screen shows only the first three suggestions.
 
 ### The rest
 

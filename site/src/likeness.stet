@@ -5,18 +5,25 @@ import ./words { Numbers, Words, words_of }
 
 pub type Percent = Int where 0 <= it <= 100
 
-// `title` is none unless both pages have a title of their own.
+// `title` is none unless both pages have a title of their own. `has_identical_title` goes by the
+// whole of it, and holds of a stock title too.
 pub data Likeness {
   to: Address,
   score: Percent,
   title: Percent?,
   name: Percent,
   numbers_differ: Bool,
+  has_identical_title: Bool,
 }
 
 // However alike they look, "Report 2019" isn't "Report 2020".
 pub fn discounted(score: Int, numbers_differ: Bool) -> Int {
   if numbers_differ { score * 7 / 10 } else { score }
+}
+
+// Orders the candidates by their scores. An identical title wins a tie.
+pub fn rank(score: Int, has_identical_title: Bool) -> Int {
+  2 * score + if has_identical_title { 1 } else { 0 }
 }
 
 const kept_per_page = 4
@@ -36,15 +43,25 @@ pub type Matcher {
 // A word is known by its position in the vocabulary. The fewer pages have it, the more it weighs.
 type Term { word: Size, weight: F64 }
 
-type Profile { title: List<Term>, name: List<Term>, path: List<Term>, numbers: Numbers }
+// Pages have the same `id` just if their titles are identical. A page with no title has none.
+type WholeTitle { id: Size?, is_stock: Bool }
+
+type Profile {
+  whole_title: WholeTitle,
+  title: List<Term>,
+  name: List<Term>,
+  path: List<Term>,
+  numbers: Numbers,
+}
 
 pub fn Matcher.new(old_pages: Pages, new_pages: Pages) -> Matcher {
   claim every address, _ in result.new_profiles { new_pages.has(address) }
 
   (old_words, new_words) = (words_of(old_pages), words_of(new_pages))
   vocabulary = weigh(old_words + new_words)
-  old_profiles = profiles(old_pages, old_words, vocabulary)
-  new_profiles = profiles(new_pages, new_words, vocabulary)
+  titles = Set.of(old_pages.map((_, page) => page.title) + new_pages.map((_, page) => page.title))
+  old_profiles = profiles(old_pages, old_words, vocabulary, titles)
+  new_profiles = profiles(new_pages, new_words, vocabulary, titles)
   index = Index(new_profiles.values(), vocabulary.size)
   var closest = Map<Address, List<Likeness>>()
   for address, profile in old_profiles {
@@ -56,7 +73,16 @@ pub fn Matcher.new(old_pages: Pages, new_pages: Pages) -> Matcher {
 
 // Returns none unless `from` is an old page and `to` is a new one.
 pub fn Matcher.compare(self, from: Address, to: Address) -> Likeness? {
+  claim if result is some(likeness) and @titles_clash(from, to) { likeness.numbers_differ }
+
   compare(try @old_profiles.get(from), try @new_profiles.get(to), to)
+}
+
+// Whether two pages' titles both have numbers, and not the same ones.
+pub spec fn Matcher.titles_clash(self, from: Address, to: Address) -> Bool {
+  @old_profiles.get(from) is some(old_page)
+    and @new_profiles.get(to) is some(new_page)
+    and old_page.numbers.clash_in_titles(new_page.numbers)
 }
 
 spec fn is_measured(likeness: Likeness, page: Profile, others: Map<Address, Profile>) -> Bool {
@@ -72,10 +98,23 @@ fn weigh(pages: [Words]) -> Map<Text, F64> {
   Map.of_pairs(uses.map((word, count) => (word, (1.0 + F64(pages.size) / F64(count)).ln())))
 }
 
-fn profiles(pages: Pages, words: [Words], vocabulary: Map<Text, F64>) -> Map<Address, Profile> {
+fn profiles(
+  pages: Pages,
+  words: [Words],
+  vocabulary: Map<Text, F64>,
+  titles: Set<Text>,
+) -> Map<Address, Profile> {
   var found = Map<Address, Profile>()
   for at, page in words {
+    title = pages.value_at(at).title
+    id: Size? = if title.is_empty() {
+      none
+    } else {
+      titles.position(title) else panic("every title is there")
+    }
+
     found[pages.key_at(at)] = Profile {
+      whole_title: WholeTitle { id, is_stock: page.has_stock_title },
       title: terms(page.title, vocabulary),
       name: terms(page.name, vocabulary),
       path: terms(page.path, vocabulary),
@@ -84,6 +123,15 @@ fn profiles(pages: Pages, words: [Words], vocabulary: Map<Text, F64>) -> Map<Add
   }
 
   found
+}
+
+fn WholeTitle.is_identical_to(self, other: WholeTitle) -> Bool {
+  @id is not none and @id == other.id
+}
+
+// Such titles match, whichever part of them each list took for the site's name.
+fn WholeTitle.is_shared_with(self, other: WholeTitle) -> Bool {
+  @is_identical_to(other) and not @is_stock and not other.is_stock
 }
 
 fn terms(words: [Text], vocabulary: Map<Text, F64>) -> List<Term> {
@@ -97,10 +145,11 @@ fn terms(words: [Text], vocabulary: Map<Text, F64>) -> List<Term> {
 // all of each page's words there weigh.
 type PartIndex { pages_by_word: List<List<Size>>, weights: List<F64> }
 
-type Index { title: PartIndex, name: PartIndex, path: PartIndex }
+type Index { whole_titles: List<WholeTitle>, title: PartIndex, name: PartIndex, path: PartIndex }
 
 fn Index.new(pages: [Profile], word_count: Size) -> Index {
   Index {
+    whole_titles: pages.map(page => page.whole_title),
     title: PartIndex(pages.map(page => page.title), word_count),
     name: PartIndex(pages.map(page => page.name), word_count),
     path: PartIndex(pages.map(page => page.path), word_count),
@@ -136,12 +185,15 @@ fn closest_to(page: Profile, others: Map<Address, Profile>, index: Index) -> Lis
   paths = index.path.overlaps(page.path)
   var best = List<(Int, Size)>(), to_beat = 0
   for at in 0..others.size {
-    has_titles = not page.title.is_empty() and index.title.weights[at] > 0.0
-    alike = score_of(has_titles, titles[at], names[at], paths[at])
-    if alike <= to_beat { continue }
-    score = discounted(alike, page.numbers.differ_from(others.value_at(at).numbers))
-    if score <= to_beat { continue }
-    best.insert(best.count(it => it.0 >= score), (score, at))
+    is_identical = page.whole_title.is_identical_to(index.whole_titles[at])
+    share_a_title = is_identical and page.whole_title.is_shared_with(index.whole_titles[at])
+    has_titles = share_a_title or (not page.title.is_empty() and index.title.weights[at] > 0.0)
+    alike = score_of(has_titles, if share_a_title { 100 } else { titles[at] }, names[at], paths[at])
+    if rank(alike, is_identical) <= to_beat { continue }
+    numbers_differ = page.numbers.differ_from(others.value_at(at).numbers, share_a_title)
+    ranked = rank(discounted(alike, numbers_differ), is_identical)
+    if ranked <= to_beat { continue }
+    best.insert(best.count(it => it.0 >= ranked), (ranked, at))
     best.truncate(kept_per_page)
     if best.size == kept_per_page { to_beat = best[kept_per_page - 1].0 }
   }
@@ -150,15 +202,17 @@ fn closest_to(page: Profile, others: Map<Address, Profile>, index: Index) -> Lis
 }
 
 fn compare(old_page: Profile, new_page: Profile, to: Address) -> Likeness {
-  has_titles = not old_page.title.is_empty() and not new_page.title.is_empty()
-  title = overlap(old_page.title, new_page.title)
+  share_a_title = old_page.whole_title.is_shared_with(new_page.whole_title)
+  has_titles = share_a_title or (not old_page.title.is_empty() and not new_page.title.is_empty())
+  title: Percent = if share_a_title { 100 } else { overlap(old_page.title, new_page.title) }
   name = overlap(old_page.name, new_page.name)
   Likeness {
     to,
     score: score_of(has_titles, title, name, overlap(old_page.path, new_page.path)),
     title: if has_titles { title } else { none },
     name,
-    numbers_differ: old_page.numbers.differ_from(new_page.numbers),
+    numbers_differ: old_page.numbers.differ_from(new_page.numbers, share_a_title),
+    has_identical_title: old_page.whole_title.is_identical_to(new_page.whole_title),
   }
 }
 

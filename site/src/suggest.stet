@@ -1,6 +1,6 @@
 // Suggests partners for an old page, and decides when a suggestion is strong.
 import ./address { Address }
-import ./likeness { Likeness, Matcher, discounted }
+import ./likeness { Likeness, Matcher, discounted, rank }
 import ./pattern { Pattern }
 import ./plan { Choice, Plan }
 import ./review { Review }
@@ -34,6 +34,13 @@ pub fn suggestions(matcher: Matcher, patterns: [Pattern], from: Address) -> List
   claim every i in 1..result.size { result[i - 1].score >= result[i].score }
   claim every it in result { matcher.compare(from, it.to) == it.likeness }
 
+  // An identical title wins a tie.
+  claim every i in 1..result.size {
+    if result[i - 1].score == result[i].score and result[i].likeness.has_identical_title {
+      result[i - 1].likeness.has_identical_title
+    }
+  }
+
   // No page is its own rival.
   claim result.all_distinct(it => it.to)
 
@@ -46,7 +53,7 @@ pub fn suggestions(matcher: Matcher, patterns: [Pattern], from: Address) -> List
 
   var found = candidates(matcher, patterns, from)
   found.retain(it => it.score >= least_shown)
-  found.sort_by(it => -it.score)
+  found.sort_by(it => -rank(it.score, it.likeness.has_identical_title))
   found
 }
 
@@ -183,6 +190,9 @@ pub fn strong_partner(
   } else {
     result is none
   }
+
+  // It's never a page whose title has other numbers than this one's.
+  claim if result is some(to) { not matcher.titles_clash(from, to) }
 
   if not plan.is_open(from) { return none }
   found = suggestions(matcher, patterns, from)

@@ -122,10 +122,10 @@ test "the suggestions, and whether one is strong, are as if every new page had b
   var rng = random.new(each(0..20))
   plan = plan_of(drawn_list(edit rng, 20, ".html"), drawn_list(edit rng, 150, ""))
   matcher = Matcher(plan.old_pages, plan.new_pages)
-  for from, _ in plan.old_pages {
+  for from, page in plan.old_pages {
     all = plan.new_pages.keys()
       .filter_map(to => suggestion(try matcher.compare(from, to), none))
-      .sorted_by(it => -it.score)
+      .sorted_by(it => (-it.score, page.title == "" or plan.new_pages[it.to].title != page.title))
     found = suggestions(matcher, [], from)
     expect found[..3].map(it => it.to) == all[..3].map(it => it.to)
     expect is_strong(found) == is_strong(all)
@@ -317,9 +317,13 @@ test "whatever passes for the site's name, an identical title matches unless it'
     })
 
     for to, new_page in plan.new_pages {
-      if is_stock or new_page.title != old_page.title { continue }
+      if new_page.title != old_page.title { continue }
       likeness = matcher.compare(from, to) else panic("both pages are listed")
-      expect likeness.title == 100 and not likeness.numbers_differ
+      expect if is_stock {
+        likeness.title is none
+      } else {
+        likeness.title == 100 and not likeness.numbers_differ
+      }
     }
   }
 }

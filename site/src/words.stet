@@ -3,17 +3,46 @@ import text_search
 import ./address { Address }
 import ./plan { Pages }
 
-// `name` is from the last meaningful part of the address, and `path` is from all of it.
-pub data Words { title: List<Text>, name: List<Text>, path: List<Text>, numbers: Numbers }
+// `title` lacks what was taken for the site's name. `name` is from the last meaningful part of the
+// address, and `path` is from all of it. `has_stock_title` goes by the whole title.
+pub data Words {
+  title: List<Text>,
+  name: List<Text>,
+  path: List<Text>,
+  numbers: Numbers,
+  has_stock_title: Bool,
+}
 
-// `in_order` has those of the title, or of the name if there's no title. `years` may be from
+// `in_order` has those of `Words.title`, or of the name if that's empty. `years` may be from
 // anywhere in the path or the whole title.
-pub type Numbers { in_order: List<Text>, years: List<Text> }
+pub type Numbers {
+  in_whole_title: List<Text>,
+  in_order: List<Text>,
+  are_from_name: Bool,
+  years: List<Text>,
+}
 
-// A year that only one page gives makes no difference, since a move often drops a post's date.
-pub fn Numbers.differ_from(self, other: Numbers) -> Bool {
-  @in_order != other.in_order
+// `share_a_title` says that the two pages have the very same title, which isn't a stock one.
+pub fn Numbers.differ_from(self, other: Numbers, share_a_title: Bool) -> Bool {
+  claim if @clash_in_titles(other) { result }
+
+  have_numbered_titles = not @in_whole_title.is_empty() and not other.in_whole_title.is_empty()
+  if have_numbered_titles and @in_whole_title != other.in_whole_title { return true }
+
+  // A number in a stock title says nothing of either page, so their names still have to agree.
+  titles_agree =
+    share_a_title or (have_numbered_titles and not (@are_from_name and other.are_from_name))
+
+  // A year that only one page gives makes no difference, since a move often drops a post's date.
+  (not titles_agree and @in_order != other.in_order)
     or (@years.any(it => not other.years.has(it)) and other.years.any(it => not @years.has(it)))
+}
+
+// Whether both whole titles have numbers, and not the same ones in the same order.
+pub spec fn Numbers.clash_in_titles(self, other: Numbers) -> Bool {
+  @in_whole_title.size > 0
+    and other.in_whole_title.size > 0
+    and @in_whole_title != other.in_whole_title
 }
 
 const title_separators: List<Text> = [" - ", " – ", " — ", " · ", " :: ", " » "]
@@ -26,18 +55,26 @@ const max_title_uses = 3
 
 // Returns the words of each page, in the pages' order.
 pub fn words_of(pages: Pages) -> List<Words> {
-  titles = distinctive(pages.map((_, page) => page.title))
+  whole_titles = pages.map((_, page) => page.title)
+  (titles, uses) = (distinctive(whole_titles), count_each(whole_titles))
   List.filled_by(pages.size, at => {
     address = pages.key_at(at)
     (title, name) = (split_words(titles[at]), name_words(address))
-    everything = address_words(address.path()) + split_words(pages.value_at(at).title)
+    whole_title = split_words(whole_titles[at])
     numbers = Numbers {
+      in_whole_title: whole_title.filter(is_number),
       in_order: (if title.is_empty() { name } else { title }).filter(is_number),
-      years: everything.filter(is_year),
+      are_from_name: title.is_empty(),
+      years: (address_words(address.path()) + whole_title).filter(is_year),
     }
 
-    path = address_words(address.encoded())
-    Words { title: once_each(title), name: once_each(name), path: once_each(path), numbers }
+    Words {
+      title: once_each(title),
+      name: once_each(name),
+      path: once_each(address_words(address.encoded())),
+      numbers,
+      has_stock_title: uses[whole_titles[at]] > max_title_uses,
+    }
   })
 }
 
