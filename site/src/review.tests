@@ -1,5 +1,6 @@
 import ./helpers {
-  Ending, Move, Ruling, at, every_id, plan_of, plan_of_moves, plan_of_pairs, plan_with_sections,
+  Ending, Move, Name, Ruling, at, every_id, plan_of, plan_of_moves, plan_of_pairs,
+  plan_with_sections,
 }
 import ./project { Decisions }
 import ./rules { condense, follow }
@@ -245,5 +246,66 @@ test "a pattern that leads into its own other form is still one rule" {
   expect rules.size == 1
   for page, _ in plan.old_pages {
     expect page.twin().map(it => follow(rules, it)) == some(plan.partner(page))
+  }
+}
+
+// A pattern as the editor reads it, apart from any final slash on its old side.
+fn in_either_form(pattern: Pattern) -> (Text, Text) {
+  (pattern.from_text().trim_suffix("/"), pattern.to_text())
+}
+
+// The same move, of other pages that are listed with or without a final slash.
+fn more_of(move: Move, has_slash: Bool, names: [Name]) -> Move {
+  ending = if has_slash { Ending.slash } else { Ending.bare }
+  Move { from: (move.from.0, ending), to: move.to, names: names.map(it => (it, true)) }
+}
+
+test "nothing that's confirmed brings back a pattern that was switched off, in either form" (
+  move: Move,
+  has_slash: Bool,
+  first_names: List<Name>,
+  later: List<(Bool, List<Name>)>,
+  other_move: Move,
+) {
+  first = more_of(move, has_slash, first_names)
+  moves = [first, other_move] + later.map(((slash, names)) => more_of(move, slash, names))
+  for refused in select(plan_of_moves([first]), Set()).reviews {
+    plan = plan_of_moves(moves)
+    var decisions = Decisions { switched_on: every_id(plan) }
+    decisions.set_switch(refused.id, refused.pattern, false)
+    for review in select(plan, decisions.switched_off, decisions.switched_on).reviews {
+      if in_either_form(review.pattern) == in_either_form(refused.pattern) {
+        expect review.verdict == :switched_off
+      }
+    }
+  }
+}
+
+test "however they're switched, two forms of a pattern are both on or both off" (
+  move: Move,
+  names: (List<Name>, List<Name>),
+  flips: List<(u8, Bool)>,
+) {
+  plan = plan_of_moves([more_of(move, true, names.0), more_of(move, false, names.1)])
+  var decisions = Decisions {}, reviews = select(plan, Set()).reviews
+  if reviews.is_empty() { return }
+  for (place, is_on) in flips.first_items(6) {
+    flipped = reviews[place % reviews.size]
+    decisions.set_switch(flipped.id, flipped.pattern, is_on)
+    reviews = select(plan, decisions.switched_off, decisions.switched_on).reviews
+    for review in reviews {
+      if in_either_form(review.pattern) == in_either_form(flipped.pattern) {
+        expect review.is_on() == is_on
+      }
+    }
+  }
+}
+
+test "a pattern that differs in more than its old side's final slash has a switch of its own" {
+  move = each("/blog/NAME > /news/NAME/", "/blog/NAME.html > /news/NAME", "/old/NAME/ > /news/NAME")
+  plan = plan_of_pairs(three_moves + ["x", "y"].map(name => move.replace("NAME", name)))
+  for refused in select(plan, Set()).reviews {
+    reviews = select(plan, Set.of([refused.id])).reviews
+    expect reviews.size == 2 and reviews.count(it => it.is_on()) == 1
   }
 }
