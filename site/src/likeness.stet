@@ -22,7 +22,7 @@ pub fn discounted(score: Int, numbers_differ: Bool) -> Int {
 }
 
 // Orders the candidates by their scores. An identical title wins a tie.
-pub fn rank(score: Int, has_identical_title: Bool) -> Int {
+fn rank(score: Int, has_identical_title: Bool) -> Int {
   2 * score + if has_identical_title { 1 } else { 0 }
 }
 

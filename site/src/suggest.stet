@@ -1,6 +1,6 @@
 // Suggests partners for an old page, and decides when a suggestion is strong.
 import ./address { Address }
-import ./likeness { Likeness, Matcher, discounted, rank }
+import ./likeness { Likeness, Matcher, discounted }
 import ./pattern { Pattern }
 import ./plan { Choice, Plan }
 import ./review { Review }
@@ -53,7 +53,7 @@ pub fn suggestions(matcher: Matcher, patterns: [Pattern], from: Address) -> List
 
   var found = candidates(matcher, patterns, from)
   found.retain(it => it.score >= least_shown)
-  found.sort_by(it => -rank(it.score, it.likeness.has_identical_title))
+  found.sort_by(it => (-it.score, not it.likeness.has_identical_title))
   found
 }
 
