@@ -67,6 +67,7 @@ Two addresses are twins if they differ only by a final slash on the path, and ha
 - An old page's twin goes straight to where that page does, and isn't forwarded if the page is retired, unmatched or still on the new site. One rule catches both forms, and the rules table and the spreadsheet show which do. The spreadsheet has that column while any rule does.
 - A twin that's on either list is a page of its own. So `/about` can be confirmed to `/about/`, and its rule then catches only `/about`. Listed twins that go the same way share a rule, and count as one in what a pattern saves.
 - A pattern catches both forms of its shape, and sends both to the same address. Its preview has the listed pages of both. It helps the suggestions only for the form that it was learned from.
+- Patterns that differ only by the final slash of their old side are listed apart, but share one switch, so nothing that you confirm brings back one that's off. They share it even while one has widened and the other hasn't, as `/products/{folder}/{name}/` and `/products/tools/{name}` may. If earlier work has either form off, both are. Any other pattern has its own switch, even if it catches some of the same addresses, as `/news/{number}` does of `/news/{name}`.
 - So that it can't loop, a pattern doesn't catch the other form where that's shaped like its own results. `/blog/{name} → /blog/{name}/` catches one form, and `/shop/{name}/ → /shop/all` catches both apart from `/shop/all`.
 - The rules can get longer where the two forms are put to different uses. A listed page of a pattern's other form may need an exception, and of two patterns, one is left out if it would catch the other's results in either form.
 
@@ -74,7 +75,7 @@ Two addresses are twins if they differ only by a final slash on the path, and ha
 
 A pattern is site-wide if its old side begins with `/{name}` or `/{folder}`, as `/{name}.php → /{name}/` does. It would also catch the site's own unlisted addresses, such as `/wp-login.php`. Putting those on the new list protects them.
 
-- It waits outside the rules until you switch it on in its preview. Meanwhile its confirmed pairs are forwarded, and it helps the suggestions and strong matches. Confirming those doesn't switch it on.
+- It waits outside the rules until you switch it on, in its preview or its other form's. Meanwhile its confirmed pairs are forwarded, and it helps the suggestions and strong matches. Confirming those doesn't switch it on.
 - The Rules screen names each waiting pattern that would shorten the rules if it alone were switched on. That counts any other pattern that it would push out.
 - Once on, it's like any other pattern. It stays on until you switch it off or undo that, even if it narrows for a while because you've reopened a page or edited the lists.
 - A pattern that widens until it's site-wide waits, even if you switched it on while it was narrower. One that you switched off stays off.
@@ -132,14 +133,14 @@ These are **proved**:
 - A wildcard takes no name with an escaped ASCII letter, digit or `- _ . / & = + ;`. So it can't copy `%2E%2E`, which a browser resolves as `..`.
 - The patterns that are named for a section are just those in the rules that catch one of its old pages.
 - A preview has every listed page that the pattern catches, once, and no other, each with the address that it would get and the right outcome. Every learned pattern that catches two listed pages has one.
-- The rules have just the patterns that are marked as in use, and none that's switched off.
-- A pattern waits just if it's site-wide and hasn't been switched on or off. The rules have a site-wide pattern only if you switched it on while it was site-wide.
+- The rules have just the patterns that are marked as in use, and none whose switch is off. Turning a switch changes no other.
+- A pattern waits just if it's site-wide and its switch hasn't been turned on or off. The rules have a site-wide pattern only if you turned its switch on for one that was site-wide at the time.
 - A pattern that isn't site-wide catches only addresses that begin with its fixed text, or with a number.
 - A preview's counts of pairs and exceptions give exactly what the pattern would save, after the patterns before it. If that's anything, it's used, unless it's waiting, switched off or judged to risk a loop.
 
 These are **only tested**:
 
-- Which patterns are learned, how they're worded, and that each keeps its own switch as it widens.
+- Which patterns are learned, how they're worded, that each keeps its switch as it widens, and that its two forms have the same one.
 - That no pattern is wrongly taken for site-wide, or wrongly judged to risk a loop.
 - Which waiting patterns the Rules screen names.
 - That the suggestions ignore a pattern's other form.

@@ -99,6 +99,18 @@ fn family_id(from: Address, to: [Piece]) -> Text {
   id
 }
 
+// Patterns share a switch if their ids differ only by the final slash of the old side. It goes by the
+// ids, since either form may widen before the other does.
+pub fn switch_of(id: Str) -> (Str, Str?) {
+  (old_side, new_side) = id.cut(' ')
+  (old_side.trim_suffix("/"), new_side)
+}
+
+// Whether these ids have a pattern's own, or that of its other form.
+pub fn has_either_form(ids: Set<Text>, id: Str) -> Bool {
+  ids.any(other => switch_of(other) == switch_of(id))
+}
+
 fn Family.pattern(self) -> Pattern {
   Pattern(List.filled_by(@members[0].parts.size, position => @slot(position)), @to)
 }

@@ -1,6 +1,7 @@
 // What's saved of the editor's work. Everything else is worked out from it.
 import json { Json }
 import ./address { Address }
+import ./learn { has_either_form, switch_of }
 import ./pattern { Pattern }
 import ./plan { Choice }
 import ./section { Section }
@@ -10,7 +11,7 @@ pub data Lists { old_text: Text = "", new_text: Text = "" }
 pub Lists is Json
 
 // `switched_off` has the ids of the patterns that she doesn't want in the rules, and `switched_on`
-// those of the site-wide ones that she does.
+// those of the site-wide ones that she does. An id in either stands for both forms of its pattern.
 pub data Decisions {
   choices: Map<Address, Choice> = Map(),
   switched_off: Set<Text> = Set(),
@@ -21,21 +22,21 @@ pub data Decisions {
 pub Decisions is Json
 
 pub fn Decisions.set_switch(edit self, id: Str, pattern: Pattern, is_on: Bool) {
-  claim @switched_off.has(id) == not is_on
+  claim has_either_form(@switched_off, id) == not is_on
 
   // A pattern keeps its id as it widens, so a yes to a narrow one mustn't be kept.
-  claim @switched_on.has(id) == (is_on and pattern.is_site_wide())
+  claim has_either_form(@switched_on, id) == (is_on and pattern.is_site_wide())
 
   claim identical(@choices, old @choices) and identical(@sections, old @sections)
   claim every other: Text {
-    if other != id {
+    if switch_of(other) != switch_of(id) {
       @switched_off.has(other) == (old @switched_off).has(other)
         and @switched_on.has(other) == (old @switched_on).has(other)
     }
   }
 
-  _ = @switched_off.swap_remove(id)
-  _ = @switched_on.swap_remove(id)
+  @switched_off.retain(other => switch_of(other) != switch_of(id))
+  @switched_on.retain(other => switch_of(other) != switch_of(id))
   if not is_on {
     _ = @switched_off.add(id)
   } else if pattern.is_site_wide() {

@@ -1,6 +1,6 @@
 // Tries each learned pattern on both lists, and picks those that make the rules shorter.
 import ./address { Address }
-import ./learn { Learned, learn }
+import ./learn { Learned, has_either_form, learn }
 import ./pattern { Pattern, PatternSet, Slot }
 import ./plan { Choice, Plan }
 import ./rules { condense, exception_count, goes_wrong, needs_exception }
@@ -54,15 +54,15 @@ pub fn select(plan: Plan, switched_off: Set<Text>, switched_on: Set<Text> = Set(
   claim has_just_the_used(result.set, result.reviews)
 
   claim every review in result.reviews {
-    (review.verdict == :switched_off) == switched_off.has(review.id)
+    (review.verdict == :switched_off) == has_either_form(switched_off, review.id)
   }
 
   // A pattern waits just if it's site-wide and hasn't been switched either way.
   claim every review in result.reviews {
     (review.verdict == :waiting)
       == (review.pattern.is_site_wide()
-        and not switched_on.has(review.id)
-        and not switched_off.has(review.id))
+        and not has_either_form(switched_on, review.id)
+        and not has_either_form(switched_off, review.id))
   }
 
   // Each pattern that's used does away with at least two exceptions.
@@ -79,9 +79,10 @@ pub fn select(plan: Plan, switched_off: Set<Text>, switched_on: Set<Text> = Set(
     invariant every it in candidates[..at] { is_previewed_if_shared(it, reviews, plan) }
     invariant has_just_the_used(set, reviews)
 
-    is_waiting = learned.pattern.is_site_wide() and not switched_on.has(learned.id)
+    is_off = has_either_form(switched_off, learned.id)
+    is_waiting = learned.pattern.is_site_wide() and not has_either_form(switched_on, learned.id)
     touched = touched_by(learned.pattern, addresses, by_top)
-    review = review_of(learned, plan, touched, set, switched_off.has(learned.id), is_waiting)
+    review = review_of(learned, plan, touched, set, is_off, is_waiting)
 
     prove review.catches.size == addresses.count(address => learned.pattern.catches(address))
 
@@ -89,6 +90,11 @@ pub fn select(plan: Plan, switched_off: Set<Text>, switched_on: Set<Text> = Set(
     if review.catches.size < 2 { continue }
     if review.verdict == :used { set.add(learned.pattern) }
     reviews.push(review)
+    prove if reviews.last() is some(added) and added.verdict == :used {
+      any it in reviews { it.verdict == :used and it.pattern == learned.pattern }
+    }
+
+    prove every it in reviews { it.verdict != :used or set.patterns.has(it.pattern) }
   }
 
   Selection { reviews, set }
@@ -160,7 +166,9 @@ pub proof fn site_wide_patterns_need_a_yes(
       and condense(plan, selection.set) returns rules {
     every rule in rules {
       if rule is :pattern(pattern) and pattern.is_site_wide() {
-        any it in selection.reviews { it.pattern == pattern and switched_on.has(it.id) }
+        any it in selection.reviews {
+          it.pattern == pattern and has_either_form(switched_on, it.id)
+        }
       }
     }
   }
