@@ -228,3 +228,8 @@ test "wherever a tab is typed outside an address, its page is listed or its line
     expect rows(text).any(it => it.starts_with("{address}|")) or warned_lines(text).has(lines.size)
   }
 }
+
+test "a line that begins with # is still a comment if none of its cells is an address" {
+  text = "# ----------\n# https://fernhill.example/\n# Pages\nPage,Title,Views\n/a,Apples,5\n# /b,Beans,4"
+  expect rows(text) == ["/a|Apples|5"] and warned_lines(text).is_empty()
+}

@@ -46,3 +46,16 @@ test "a tab that leaves a comma in an address gets a warning" {
     "Line 3 was cut at a tab, which leaves a comma or a semicolon in its address. If the tab is a stray one, take it out.",
   ]
 }
+
+test "a live page whose line begins with # is listed, and isn't diverted" {
+  set_time_limit(120s)
+  new_text =
+    "Title,Address\nApples,/news/apples\nBeans,/news/beans\n#1 tip for ferns,/blog/fern-tip"
+  expect_live_page_stays(with_pasted(old_posts, new_text), "/blog/fern-tip")
+}
+
+test "an old page whose line begins with # takes its place in the queue" {
+  tab = with_pasted("#MeToo at work\t/metoo\t9000\nApples\t/a\t5", new_posts)
+  tab.click("Match the pages")
+  expect tab.texts(css(".queue .title")) == ["#MeToo at work", "Apples"]
+}
