@@ -99,8 +99,8 @@ fn family_id(from: Address, to: [Piece]) -> Text {
   id
 }
 
-// Patterns share a switch if their ids differ only by the final slash of the old side. It goes by the
-// ids, since either form may widen before the other does.
+// Patterns share a switch if their ids differ only by the final slash of the old side. It goes by
+// the ids, since either form may widen before the other does.
 pub fn switch_of(id: Str) -> (Str, Str?) {
   (old_side, new_side) = id.cut(' ')
   (old_side.trim_suffix("/"), new_side)

@@ -233,3 +233,55 @@ test "a line that begins with # is still a comment if none of its cells is an ad
   text = "# ----------\n# https://fernhill.example/\n# Pages\nPage,Title,Views\n/a,Apples,5\n# /b,Beans,4"
   expect rows(text) == ["/a|Apples|5"] and warned_lines(text).is_empty()
 }
+
+table Opening    | text: Str {
+  plain          | "Pots"
+  rank           | "#1 pot"
+  spaced         | "# of pots"
+  mark           | "#"
+  marks          | "## Pots"
+  with_comma     | "#1, of all pots"
+  with_semicolon | "#1; the best"
+  with_tab       | "#1\tpot"
+}
+
+table Written | text: Str {
+  path        | "/pN"
+  url         | "https://example.com/pN"
+  elsewhere   | "https://shop.example.com/pN"
+  quoted      | "\"/pN\""
+  unreadable  | "/pN%"
+}
+
+type Divider = comma | semicolon | tab
+data Line { opening: Opening, address: Written, divider: Divider, is_after_comment: Bool }
+
+test "however a line with an address begins, it's read as a page or is named in a warning" (
+  lines: List<Line>,
+  has_header: Bool,
+  ends_in_tab: Bool,
+) {
+  var written: List<Text> = if has_header { ["Title,Address"] } else { [] }
+  var numbers = List<Size>()
+  for at, line in lines {
+    if line.is_after_comment { written.push("# Pages, by views") }
+    divider = [",", ";", "\t"][Int(line.divider)]
+    written.push("{line.opening.text}{divider}{line.address.text.replace("N", "{at}")}")
+    numbers.push(written.size)
+  }
+
+  text = written.join("\n") + if ends_in_tab { "\t" } else { "" }
+  (pages, warned) = (rows(text), warned_lines(text))
+  for at, number in numbers {
+    expect pages.any(it => it.starts_with("/p{at}|")) or warned.has(number)
+  }
+
+  expect warned.all(number => numbers.has(number))
+}
+
+test "a title that begins with # reads like any other" (layout: Layout, drawn: List<Bool>) {
+  titles = drawn.map(has_mark => Text(if has_mark { "#1 pot" } else { "Pot" }))
+  text = layout.lines(titles).join("\n")
+  expect rows(text) == List.filled_by(titles.size, at => "/p{at}|{titles[at]}|7")
+  expect warned_lines(text).is_empty()
+}

@@ -59,3 +59,20 @@ test "an old page whose line begins with # takes its place in the queue" {
   tab.click("Match the pages")
   expect tab.texts(css(".queue .title")) == ["#MeToo at work", "Apples"]
 }
+
+test "every line that has a warning is named, however many there are" {
+  (faulty, doubtful) = (List.filled(6, Text("/100%,Sale,3")), List.filled(5, Text("/a,Seeds,1.2K")))
+  tab = with_pasted((["URL,Title,Visits"] + faulty + doubtful).join("\n"), new_posts)
+  expect warnings(tab).map(it => Text(it.cut_text(" has ").0)) == [
+    "Line 2",
+    "Line 3",
+    "Line 4",
+    "Line 5",
+    "2 more can't be used either: lines 6, 7.",
+    "Line 8",
+    "Line 9",
+    "Line 10",
+    "Line 11",
+    "1 more may have been misread: line 12.",
+  ]
+}
