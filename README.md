@@ -24,6 +24,8 @@ Tabs, commas and semicolons all work, and a header row picks the columns out of 
 
 - A line with a tab is cut at its tabs. But a tab within a quoted cell belongs to that cell, and doesn't count as one.
 - Unless most of the list's other lines have a tab, those at either end of a line are ignored. In such a list, a line gets a warning if cutting it at a tab leaves a comma or a semicolon in its address. Blank lines and comments don't count among the other lines.
+- A line that begins with `#` is a comment only if none of its cells is an address, whichever separator it's cut at. Otherwise it's read like any other. So `# /b,Beans` is a comment, but `# Site,https://example.com/` is a page.
+- A line with an address in one of its cells is read as a page, or else is named in a warning.
 
 ### Titles and numbers
 

@@ -147,10 +147,18 @@ fn find_address(cells: [Text]) -> Int? {
 fn looks_like_address(cell: Str) -> Bool { Address.read(cell.replace("%", "")) is not none }
 
 // Analytics reports begin with some lines of comments. But "#" may also head a column of row
-// numbers.
+// numbers, or begin a page's title.
 fn is_row(line: Str) -> Bool {
-  is_comment = line.starts_with("#") and line.bytes is not ['#', ',' | ';' | '\t', ..]
+  is_comment = line.starts_with("#")
+    and line.bytes is not ['#', ',' | ';' | '\t', ..]
+    and not may_have_address(line)
   not is_comment and not line.trim_chars(ascii_set("# \t,;")).is_empty()
+}
+
+// This tries every separator, so that a line which is cut at the wrong one still gets a warning.
+fn may_have_address(line: Str) -> Bool {
+  separators: List<csv.Separator> = ['\t', ',', ';']
+  separators.any(it => cut_at(line, it).any(cell => looks_like_address(unpadded(cell))))
 }
 
 // This goes by most of the lines, since any one address may have a semicolon of its own.

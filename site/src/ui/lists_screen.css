@@ -29,3 +29,4 @@ figcaption { margin-block: 0.6rem; text-align: center; font: italic 1rem var(--f
 .field header { margin-bottom: 0.5rem; align-items: baseline }
 .summary { margin: 0.5rem 0 0; color: var(--muted-foreground) }
 .faults, .doubts { margin: 0; padding: 0; list-style: none }
+:is(.faults, .doubts) li { max-height: 6lh; overflow-y: auto }

@@ -185,9 +185,7 @@ view ListField(
         <li class="danger">"Line {line.number} {line.fault.explanation}."</li>
       }
       if listing.bad_lines.size > max_faults_shown {
-        <li class="danger">
-          "{listing.bad_lines.size - max_faults_shown} more can't be used either."
-        </li>
+        <li class="danger">{the_rest(listing.bad_lines.map(it => it.number), "can't be used either")}</li>
       }
     </ul>
     <ul class="doubts">
@@ -195,10 +193,16 @@ view ListField(
         <li class="warning">"Line {line.number} {line.doubt.explanation}."</li>
       }
       if @doubtful.size > max_faults_shown {
-        <li class="warning">"{@doubtful.size - max_faults_shown} more may have been misread."</li>
+        <li class="warning">{the_rest(@doubtful.map(it => it.number), "may have been misread")}</li>
       }
     </ul>
   </uploads.DropZone>
+}
+
+// Names the lines that come after those which are explained.
+fn the_rest(numbers: [Size], trouble: Str) -> Text {
+  rest = numbers[max_faults_shown..].map(number => "{number}")
+  "{rest.size} more {trouble}: {if rest.size == 1 { "line" } else { "lines" }} {rest.join(", ")}."
 }
 
 fn summary(listing: Listing) -> Text {
