@@ -285,3 +285,16 @@ test "a title that begins with # reads like any other" (layout: Layout, drawn: L
   expect rows(text) == List.filled_by(titles.size, at => "/p{at}|{titles[at]}|7")
   expect warned_lines(text).is_empty()
 }
+
+test "a column with a plain name is the address, if it has addresses" {
+  previous = "Previous page path,Page path,Page title,Views\n/,/apples.html,Apples,50\n/apples.html,/beans.html,Beans,5"
+  expect rows(previous) == ["/apples.html|Apples|50", "/beans.html|Beans|5"]
+  expect rows("Source page,Title,Views,URL\n/,Apples,50,/apples.html") == ["/apples.html|Apples|50"]
+  expect rows("Page,Link,Page title,Views\nFruit,/a,Apples,5") == ["/a|Apples|5"]
+}
+
+test "a line with a cell too few or too many still takes its address from that column" {
+  line = each("/,/beans.html,Beans", "/,/beans.html,Beans, broad,5")
+  listing = Listing.read("Previous page path,Page path,Page title,Views\n/,/a,Apples,50\n{line}")
+  expect listing.pages.keys().map(it => it.encoded()) == ["/a", "/beans.html"]
+}

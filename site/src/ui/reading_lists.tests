@@ -76,3 +76,14 @@ test "every line that has a warning is named, however many there are" {
     "1 more may have been misread: line 12.",
   ]
 }
+
+test "the queue goes by the columns with plain names" {
+  report = """
+    Page path,Subtitle,Title,Unique Pageviews,Pageviews,Total time spent by visitors (in seconds)
+    /a,Crisp,Apples,800,1000,3000
+    /b,Broad,Beans,8,10,9000
+    """
+  tab = with_pasted(report, new_posts)
+  tab.click("Match the pages")
+  expect tab.texts(css(".queue .title, .queue .visits")) == ["Apples", "1,000", "Beans", "10"]
+}
