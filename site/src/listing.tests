@@ -298,3 +298,40 @@ test "a line with a cell too few or too many still takes its address from that c
   listing = Listing.read("Previous page path,Page path,Page title,Views\n/,/a,Apples,50\n{line}")
   expect listing.pages.keys().map(it => it.encoded()) == ["/a", "/beans.html"]
 }
+
+type Casing = usual | lower | upper
+
+// A column whose name has a plain one within it, and whose cells would do for that one's.
+data Lookalike { of: u8, name: u8, wording: u8, place: u8 }
+
+test "columns with plain names are read, whatever others have those names within theirs" (
+  names: (u8, u8, u8),
+  casing: Casing,
+  lookalikes: List<Lookalike>,
+) {
+  plain: List<List<Text>> = [
+    ["URL", "Address", "Path", "Page", "Page path"],
+    ["Title", "Page title"],
+    ["Visits", "Views", "Pageviews", "Sessions", "Clicks"],
+  ]
+  var columns = List<(Text, Text)>()
+  for at, pick in [names.0, names.1, names.2] {
+    name = plain[at][pick % plain[at].size]
+    cased = [name, name.lower_ascii(), name.upper_ascii()][Int(casing)]
+    columns.push((cased, ["/a", "Seeds", "40"][at]))
+  }
+
+  for other in lookalikes {
+    kind = other.of % 3
+    wording = ["Previous NAME", "SubNAME", "NAME (total)", "NAME 2"][other.wording % 4]
+    name = wording.replace("NAME", plain[kind][other.name % plain[kind].size])
+    columns.insert(other.place % (columns.size + 1), (name, ["/b", "Pots", "9"][kind]))
+  }
+
+  report = "{columns.map(it => it.0).join(",")}\n{columns.map(it => it.1).join(",")}"
+  expect rows(report) == ["/a|Seeds|40"]
+}
+
+test "of several plain names for the visits, the usual order of preference still picks one" {
+  expect rows("URL,Clicks,Sessions,Pageviews\n/a,1,2,3") == ["/a||3"]
+}
