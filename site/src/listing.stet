@@ -41,6 +41,11 @@ const address_words: List<Text> = ["url", "address", "path", "page", "link"]
 const title_words: List<Text> = ["title", "name"]
 const visit_words: List<Text> = ["visit", "views", "session", "clicks", "hits", "users"]
 
+// A column whose whole name is one of these comes before any other that could be meant.
+const plain_addresses: List<Text> = ["url", "address", "path", "page", "page path"]
+const plain_titles: List<Text> = ["title", "page title"]
+const plain_visits: List<Text> = ["visits", "views", "pageviews", "sessions", "clicks"]
+
 // A column with one of these is about something else, as "Image URL" and "Last visited" are.
 const misleading_words: List<Text> = [
   "referr", "image", "canonical", "redirect", "host", "author", "length", "visited", "duration",
@@ -111,7 +116,7 @@ fn Listing.doubt(edit self, number: Size, doubt: Doubt) {
 // Returns the cell that was taken for the address.
 fn Listing.add_row(edit self, cells: [Text], header: Header?) -> Text {
   at = match header {
-    some(columns) if cells.size == columns.size and columns.address is some(column) => column
+    some(columns) if columns.address_in(cells) is some(column) => column
     else => find_address(cells) else fail Fault.no_address
   }
 
@@ -137,11 +142,12 @@ fn Listing.add_row(edit self, cells: [Text], header: Header?) -> Text {
 
 // A title such as "Node.js/React" could pass for an address with no scheme, so those come second.
 fn find_address(cells: [Text]) -> Int? {
-  sure = cells.find_where(cell => {
-    (cell.starts_with("/") or cell.contains("://")) and looks_like_address(cell)
-  })
-
+  sure = cells.find_where(is_surely_address)
   if sure is none { cells.find_where(looks_like_address) } else { sure }
+}
+
+fn is_surely_address(cell: Str) -> Bool {
+  (cell.starts_with("/") or cell.contains("://")) and looks_like_address(cell)
 }
 
 fn looks_like_address(cell: Str) -> Bool { Address.read(cell.replace("%", "")) is not none }
@@ -244,21 +250,25 @@ fn read_header(cells: [Text], rows: [List<Text>]) -> Header? {
   }
 
   if names.any(name => has_any(name, file_endings)) { return none }
-  title = find_column(names, title_words)
+  title = find_column(names, plain_titles, title_words)
   with_addresses = List.filled_by(names.size, at => Int(at)).filter(at => {
     2 * rows.count(row => row.get(at) is some(cell) and looks_like_address(cell)) > rows.size
   })
 
   address = with_addresses.min_by(at => {
-    (at == title or has_any(names[at], misleading_words), not has_any(names[at], address_words))
+    (not plain_addresses.has(names[at]), at == title or has_any(names[at], misleading_words), not has_any(names[at], address_words))
   })
 
-  Header { size: names.size, address, title, visits: find_column(names, visit_words) }
+  Header { size: names.size, address, title, visits: find_column(names, plain_visits, visit_words) }
 }
 
-fn find_column(names: [Text], words: [Text]) -> Int? {
+fn find_column(names: [Text], plain: [Text], words: [Text]) -> Int? {
+  has_plain = names.any(name => plain.has(name))
   for word in words {
-    found = names.find_where(name => name.contains(word) and not has_any(name, misleading_words))
+    found = names.find_where(name => {
+      name.contains(word) and if has_plain { plain.has(name) } else { not has_any(name, misleading_words) }
+    })
+
     if found is not none { return found }
   }
 
@@ -266,6 +276,11 @@ fn find_column(names: [Text], words: [Text]) -> Int? {
 }
 
 fn has_any(name: Str, words: [Text]) -> Bool { words.any(word => name.contains(word)) }
+
+// A line with a cell too many or too few may be out of step with the header.
+fn Header.address_in(self, cells: [Text]) -> Int? {
+  if cells.size == @size or is_surely_address(try cell_at(cells, @address)) { @address } else { none }
+}
 
 fn Header.pick(self, cells: [Text]) -> (Text, Int) {
   (cell_at(cells, @title) else "", read_count(cell_at(cells, @visits) else "") else 0)
