@@ -26,7 +26,7 @@ Tabs, commas and semicolons all work, and a header row picks the columns out of 
 - Unless most of the list's other lines have a tab, those at either end of a line are ignored. In such a list, a line gets a warning if cutting it at a tab leaves a comma or a semicolon in its address. Blank lines and comments don't count among the other lines.
 - A line that begins with `#` is a comment only if none of its cells is an address, whichever separator it's cut at. Otherwise it's read like any other. So `# /b,Beans` is a comment, but `# Site,https://example.com/` is a page.
 - A line with an address in one of its cells is read as a page, or else is named in a warning.
-- Of a header's columns that could be meant, one with a plain name comes first. The whole name counts, in any case: `URL`, `Address`, `Path`, `Page` or `Page path` for the address, `Title` or `Page title` for the title, and `Visits`, `Views`, `Pageviews`, `Sessions` or `Clicks` for the visits. Otherwise it goes by a word within the name. The address is always a column that mostly holds addresses.
+- Of a header's columns that could be meant, one with a plain name comes first. The whole name counts, in any case: `URL`, `Address`, `Path`, `Page` or `Page path` for the address, `Title` or `Page title` for the title, and `Visits`, `Views`, `Pageviews`, `Sessions` or `Clicks` for the visits. Otherwise it goes by a word within the name. Only a column that mostly holds addresses could be meant for the address, and if there's none, each line's first address is taken. That's still a guess, so the columns that were read are named beside the list.
 - A line with more cells than its header, such as one with an unquoted comma in its title, has its title and visits guessed as if there were no header. So does its address, unless the header's column has one.
 
 ### Titles and numbers

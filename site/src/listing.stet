@@ -25,10 +25,16 @@ pub table Doubt | explanation: Str {
 
 pub data DoubtfulLine { number: Size, doubt: Doubt }
 
+pub type Role = address | title | visits
+
+// A header's column that was read. `number` counts from 1.
+pub data Column { key role: Role, number: Int, name: Text }
+
 // `repeats` counts the lines whose address was listed already. Their visits are added to it.
 pub data Listing {
   pages: Map<Address, Page> = Map(),
   host: Text? = none,
+  columns: List<Column> = [],
   bad_lines: List<BadLine> = [],
   doubtful_lines: List<DoubtfulLine> = [],
   repeats: Int = 0,
@@ -75,7 +81,7 @@ pub fn Listing.read(text: Str) -> Listing {
   top_rows = row_lines.first_items(sampled_rows).map(line => cells_of(line, separator))
   header = read_header(top_rows[0], top_rows[1..])
   usual_cuts = usual_tight_cuts(row_lines, separator)
-  var listing = Listing {}
+  var listing = Listing { columns: header?.columns_read(top_rows[0]) else [] }
   for index, line in lines {
     if not is_row(line) { continue }
     (number, cells) = (index + 1, cells_of(line, separator))
@@ -280,6 +286,13 @@ fn has_any(name: Str, words: [Text]) -> Bool { words.any(word => name.contains(w
 // A line with a cell too many or too few may be out of step with the header.
 fn Header.address_in(self, cells: [Text]) -> Int? {
   if cells.size == @size or is_surely_address(try cell_at(cells, @address)) { @address } else { none }
+}
+
+fn Header.columns_read(self, names: [Text]) -> List<Column> {
+  [(Role.address, @address), (Role.title, @title), (Role.visits, @visits)].filter_map(((role, column)) => {
+    at = try column
+    Column { role, number: at + 1, name: names[at] }
+  })
 }
 
 fn Header.pick(self, cells: [Text]) -> (Text, Int) {

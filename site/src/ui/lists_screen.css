@@ -28,5 +28,6 @@ figcaption { margin-block: 0.6rem; text-align: center; font: italic 1rem var(--f
 .fields { display: grid; grid-template-columns: repeat(auto-fit, minmax(min(26rem, 100%), 1fr)); gap: 1rem 2rem }
 .field header { margin-bottom: 0.5rem; align-items: baseline }
 .summary { margin: 0.5rem 0 0; color: var(--muted-foreground) }
+.columns { margin: 0; color: var(--muted-foreground); overflow-wrap: anywhere }
 .faults, .doubts { margin: 0; padding: 0; list-style: none }
 :is(.faults, .doubts) li { max-height: 6lh; overflow-y: auto }

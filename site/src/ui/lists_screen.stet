@@ -3,7 +3,7 @@ import icons { Icon }
 import uploads
 import extra/code_view
 import widgets/toasts
-import ../listing { Listing }
+import ../listing { Column, Listing }
 import ../project { Lists, example }
 import ./work
 
@@ -180,12 +180,17 @@ view ListField(
       value={edit @text}
     />
     <p class="summary" role="status">{summary(listing)}</p>
+    if not listing.columns.is_empty() {
+      <p class="columns">"Columns read: {listing.columns.map(described).join(", ")}."</p>
+    }
     <ul class="faults">
       for line in listing.bad_lines.first_items(max_faults_shown) {
         <li class="danger">"Line {line.number} {line.fault.explanation}."</li>
       }
       if listing.bad_lines.size > max_faults_shown {
-        <li class="danger">{the_rest(listing.bad_lines.map(it => it.number), "can't be used either")}</li>
+        <li class="danger">
+          {the_rest(listing.bad_lines.map(it => it.number), "can't be used either")}
+        </li>
       }
     </ul>
     <ul class="doubts">
@@ -197,6 +202,11 @@ view ListField(
       }
     </ul>
   </uploads.DropZone>
+}
+
+fn described(column: Column) -> Text {
+  name = if column.name.is_empty() { "column {column.number}" } else { "“{column.name}”" }
+  "{name} for the {column.role.name}"
 }
 
 // Names the lines that come after those which are explained.

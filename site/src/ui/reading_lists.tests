@@ -87,3 +87,26 @@ test "the queue goes by the columns with plain names" {
   tab.click("Match the pages")
   expect tab.texts(css(".queue .title, .queue .visits")) == ["Apples", "1,000", "Beans", "10"]
 }
+
+test "the columns that were read are named beside a list with a header, and no other" {
+  set_time_limit(120s)
+  (report, summary, named) = each(
+    (
+      "Previous page path,Page path,Page title,Views\n/,/apples.html,Apples,50\n/apples.html,/beans.html,Beans,5",
+      "2 pages · 55 visits",
+      "“Page path” for the address, “Page title” for the title, “Views” for the visits",
+    ),
+    (
+      "Top pages,Title 1,Unique Pageviews\n/a,Apples,5",
+      "1 page · 5 visits",
+      "“Top pages” for the address, “Title 1” for the title, “Unique Pageviews” for the visits",
+    ),
+    ("Page title,\nApples,/a", "1 page", "column 2 for the address, “Page title” for the title"),
+  )
+  tab = with_pasted(report, new_posts)
+  expect tab.texts(css(".summary")) == [summary, "2 pages"]
+  expect tab.texts(css(".columns")) == ["Columns read: {named}."]
+  tab.type("New site's pages", "Title,Address\nApples,/news/apples")
+  expect tab.texts(css(".columns"))[1]
+    == "Columns read: “Address” for the address, “Title” for the title."
+}
