@@ -187,7 +187,8 @@ fn is_mostly_tabbed(rows: [Str], separator: csv.Separator) -> Bool {
 // Whether a line has a tab outside its quoted cells. A separator in such a tab's place would cut
 // it.
 fn is_cut_at_tabs(line: Str, separator: csv.Separator) -> Bool {
-  if not (line.has('\t') and line.has('"')) { return line.has('\t') }
+  if not line.has('\t') { return false }
+  if line.cut('"').0.has('\t') { return true }
   stand_in = "{Char(separator)}"
   cut_at(line.replace("\t", stand_in), separator)
     != cut_at(line, separator).map(cell => cell.replace("\t", stand_in))
@@ -262,7 +263,11 @@ fn read_header(cells: [Text], rows: [List<Text>]) -> Header? {
   })
 
   address = with_addresses.min_by(at => {
-    (not plain_addresses.has(names[at]), at == title or has_any(names[at], misleading_words), not has_any(names[at], address_words))
+    (
+      not plain_addresses.has(names[at]),
+      at == title or has_any(names[at], misleading_words),
+      not has_any(names[at], address_words),
+    )
   })
 
   Header { size: names.size, address, title, visits: find_column(names, plain_visits, visit_words) }
@@ -272,7 +277,8 @@ fn find_column(names: [Text], plain: [Text], words: [Text]) -> Int? {
   has_plain = names.any(name => plain.has(name))
   for word in words {
     found = names.find_where(name => {
-      name.contains(word) and if has_plain { plain.has(name) } else { not has_any(name, misleading_words) }
+      name.contains(word)
+        and if has_plain { plain.has(name) } else { not has_any(name, misleading_words) }
     })
 
     if found is not none { return found }
@@ -285,14 +291,20 @@ fn has_any(name: Str, words: [Text]) -> Bool { words.any(word => name.contains(w
 
 // A line with a cell too many or too few may be out of step with the header.
 fn Header.address_in(self, cells: [Text]) -> Int? {
-  if cells.size == @size or is_surely_address(try cell_at(cells, @address)) { @address } else { none }
+  if cells.size == @size or is_surely_address(try cell_at(cells, @address)) {
+    @address
+  } else {
+    none
+  }
 }
 
 fn Header.columns_read(self, names: [Text]) -> List<Column> {
-  [(Role.address, @address), (Role.title, @title), (Role.visits, @visits)].filter_map(((role, column)) => {
-    at = try column
-    Column { role, number: at + 1, name: names[at] }
-  })
+  [(Role.address, @address), (Role.title, @title), (Role.visits, @visits)].filter_map(
+    ((role, column)) => {
+      at = try column
+      Column { role, number: at + 1, name: names[at] }
+    }
+  )
 }
 
 fn Header.pick(self, cells: [Text]) -> (Text, Int) {
