@@ -43,8 +43,8 @@ pub type Matcher {
 // A word is known by its position in the vocabulary. The fewer pages have it, the more it weighs.
 type Term { word: Size, weight: F64 }
 
-// Pages have the same `id` just if their titles are identical. A page with no title has none.
-type WholeTitle { id: Size?, is_stock: Bool }
+// Pages have the same `id` just if their titles are identical.
+type WholeTitle { id: Size, is_empty: Bool, is_stock: Bool }
 
 type Profile {
   whole_title: WholeTitle,
@@ -107,14 +107,9 @@ fn profiles(
   var found = Map<Address, Profile>()
   for at, page in words {
     title = pages.value_at(at).title
-    id: Size? = if title.is_empty() {
-      none
-    } else {
-      titles.position(title) else panic("every title is there")
-    }
-
+    id = titles.position(title) else panic("every title is there")
     found[pages.key_at(at)] = Profile {
-      whole_title: WholeTitle { id, is_stock: page.has_stock_title },
+      whole_title: WholeTitle { id, is_empty: title.is_empty(), is_stock: page.has_stock_title },
       title: terms(page.title, vocabulary),
       name: terms(page.name, vocabulary),
       path: terms(page.path, vocabulary),
@@ -125,9 +120,7 @@ fn profiles(
   found
 }
 
-fn WholeTitle.is_identical_to(self, other: WholeTitle) -> Bool {
-  @id is not none and @id == other.id
-}
+fn WholeTitle.is_identical_to(self, other: WholeTitle) -> Bool { @id == other.id and not @is_empty }
 
 // Such titles match, whichever part of them each list took for the site's name.
 fn WholeTitle.is_shared_with(self, other: WholeTitle) -> Bool {
@@ -145,11 +138,11 @@ fn terms(words: [Text], vocabulary: Map<Text, F64>) -> List<Term> {
 // all of each page's words there weigh.
 type PartIndex { pages_by_word: List<List<Size>>, weights: List<F64> }
 
-type Index { whole_titles: List<WholeTitle>, title: PartIndex, name: PartIndex, path: PartIndex }
+type Index { title_ids: List<Size>, title: PartIndex, name: PartIndex, path: PartIndex }
 
 fn Index.new(pages: [Profile], word_count: Size) -> Index {
   Index {
-    whole_titles: pages.map(page => page.whole_title),
+    title_ids: pages.map(page => page.whole_title.id),
     title: PartIndex(pages.map(page => page.title), word_count),
     name: PartIndex(pages.map(page => page.name), word_count),
     path: PartIndex(pages.map(page => page.path), word_count),
@@ -183,10 +176,11 @@ fn closest_to(page: Profile, others: Map<Address, Profile>, index: Index) -> Lis
   titles = index.title.overlaps(page.title)
   names = index.name.overlaps(page.name)
   paths = index.path.overlaps(page.path)
+  whole_title = page.whole_title
   var best = List<(Int, Size)>(), to_beat = 0
   for at in 0..others.size {
-    is_identical = page.whole_title.is_identical_to(index.whole_titles[at])
-    share_a_title = is_identical and page.whole_title.is_shared_with(index.whole_titles[at])
+    is_identical = index.title_ids[at] == whole_title.id and not whole_title.is_empty
+    share_a_title = is_identical and whole_title.is_shared_with(others.value_at(at).whole_title)
     has_titles = share_a_title or (not page.title.is_empty() and index.title.weights[at] > 0.0)
     alike = score_of(has_titles, if share_a_title { 100 } else { titles[at] }, names[at], paths[at])
     if rank(alike, is_identical) <= to_beat { continue }
