@@ -2,18 +2,13 @@
 
 A web page that pairs the pages of an old website with those of its replacement, and condenses the confirmed pairs into a short list of forwarding rules. It has no server, and saves your work in the browser. It's written in Stet, whose pages are experimental.
 
-## Open questions
-
-- **Should a pattern forward the twin of a page that's only on the new list?** Say `/blog/{name}` is in the rules, and `/blog/live` is a new page. `/blog/live/` isn't forwarded, since the new server may well answer it with that page. But if the pattern is `/blog/{name}/`, it forwards `/blog/live/` as it always has. Putting both forms on the new list protects both.
-- **Should a pattern be left out when another's results land in its other form?** It is now, as any two that could chain are. With `/a/{name} → /b/{name}/` and `/b/{name} → /c/{name}`, only one goes into the rules, and the other's pairs take a rule each. Both went in before a final slash was forgiven.
-
 ## Using it
 
 1. **Paste both lists**, with an address, a title and visits on each line, or try the example. See [how they're read](#reading-the-lists). What you type is saved as a draft, which every tab shows until you use it or cancel.
 2. **Match** works down from the busiest unmatched page. Confirm a suggestion (keys 1 to 3), search for another page, skip it (J) or retire it (R). Every decision can be undone.
 3. **Sections** sends or retires a whole [section](#sections) at once, such as `/tag`.
 4. **Patterns** has what it has learned from your pairs, such as `/blog/{number}/{name}.html → /journal/{name}`, and every listed page that each would catch. A pattern goes into the rules once it makes them shorter, unless you switch it off, or it's [site-wide](#site-wide-patterns) and you haven't switched it on. Of patterns for the very same old addresses, only the 20 with the most pairs are learned.
-5. **All pages** and **Map** show what became of each page and each section.
+5. **All pages** and **Map** show what became of each page and each section. The Map cuts a folder's name at a dot, so it counts `/v2.1` in `/v2`, `/tag.html` in `/tag`, and `/v1.0` as "Top level" if there's no `/v1`. The Sections screen and the rules aren't affected.
 6. **Rules** has the ordered rules and their exceptions. Try an address on them, and download them for Apache 2.4, nginx or a spreadsheet.
 
 The Project menu edits the lists, or saves everything as a file for another browser.
@@ -29,6 +24,14 @@ Tabs, commas and semicolons all work, and a header row picks the columns out of 
 - Of a header's columns that could be meant, one with a plain name comes first. The whole name counts, in any case: `URL`, `Address`, `Path`, `Page` or `Page path` for the address, `Title` or `Page title` for the title, and `Visits`, `Views`, `Pageviews`, `Sessions` or `Clicks` for the visits. Otherwise it goes by a word within the name. Only a column that mostly holds addresses could be meant for the address, and if there's none, each line's first address is taken. That's still a guess, so the columns that were read are named beside the list.
 - A line with more cells than its header, such as one with an unquoted comma in its title, has its title and visits guessed as if there were no header. So does its address, unless the header's column has one.
 
+These get no warning:
+
+- With no header, visits that aren't a whole number, such as `1.2K` or `1200.0`, go into the title, and the page counts as having none. Under a header they do get a warning.
+- If most lines have a tab, as they do once you've selected them all and pressed Tab, a line such as `/a,Apples` is all taken for the address. A tab within an address cuts it short.
+- A "Status Code" or "Hostname" column isn't read. So a row of the new list counts as a live page even if it says 404, and the same path on two hosts is one page.
+- `//example.com/a` is read as the path `/example.com/a`.
+- A line break ends a page's line even within quotes, so its later cells are lost. Only the next line gets a warning.
+
 ### Titles and numbers
 
 - Identical titles match, in words and numbers, unless that title is on more than three pages of either list. They have to be identical letter for letter. Of two suggestions with the same score, one with an identical title comes first.
@@ -37,7 +40,8 @@ Tabs, commas and semicolons all work, and a header row picks the columns out of 
 - Two pages' numbers also differ if each has a year that the other lacks, anywhere in its path or title. That goes for identical titles too.
 - Otherwise the site's name is ignored, and **which part of a title that is can only be guessed.** It's taken to be any part, between separators such as ` - ` and `|`, that's on a third of a list's pages, and on at least two. So "Shirt - Women" can have "Shirt - Men" as a "Matching title", and that's a strong match if the women's page has gone, or has another name in its address.
 - In an address, `html`, `htm`, `php`, `asp` and `aspx` are ignored only straight after a dot. Elsewhere they're words like any other.
-- A number that's part of a word isn't compared as a number, so `/docs/v1/install → /docs/v2/install` may be strong. So may "C++ course" → "C# course", since symbols aren't compared.
+- A number that's part of a word isn't compared as a number, so `/docs/v1/install → /docs/v2/install` may be strong. So may "C++ course" → "C# course", since symbols aren't compared, and "3rd Annual Fair" → "4th Annual Fair". Nor do the order of the words or an "A" count, so "PDF to Word" → "Word to PDF" and "Hepatitis A" → "Hepatitis" may be strong.
+- Another folder doesn't stop a match from being strong, as in `/women/shirts → /men/shirts` or `/course/1/quiz → /course/2/quiz`.
 
 ### Sections
 
@@ -73,7 +77,9 @@ Two addresses are twins if they differ only by a final slash on the path, and ha
 - A pattern catches both forms of its shape, and sends both to the same address. Its preview has the listed pages of both. It helps the suggestions only for the form that it was learned from.
 - Patterns that differ only by the final slash of their old side are listed apart, but share one switch, so nothing that you confirm brings back one that's off. They share it even while one has widened and the other hasn't, as `/products/{folder}/{name}/` and `/products/tools/{name}` may. If earlier work has either form off, both are. Any other pattern has its own switch, even if it catches some of the same addresses, as `/news/{number}` does of `/news/{name}`.
 - So that it can't loop, a pattern doesn't catch the other form where that's shaped like its own results. `/blog/{name} → /blog/{name}/` catches one form, and `/shop/{name}/ → /shop/all` catches both apart from `/shop/all`.
-- The rules can get longer where the two forms are put to different uses. A listed page of a pattern's other form may need an exception, and of two patterns, one is left out if it would catch the other's results in either form.
+- A pattern forwards the twin of a page that's only on the new list just if that twin fits it as it's written. With `/blog/live` on the new list, `/blog/{name}` leaves `/blog/live/` alone, since the new server may well answer it with that page, but `/blog/{name}/` forwards it. Putting both forms on the new list protects both.
+- Of two patterns, one is left out if it would catch the other's results in either form. With `/a/{name} → /b/{name}/` and `/b/{name} → /c/{name}`, only one goes into the rules, and the other's pairs take a rule each.
+- The rules can also get longer where a listed page of a pattern's other form needs an exception.
 
 ### Site-wide patterns
 
@@ -90,7 +96,7 @@ If the saved lists, decisions or draft can't be read, the page says so in place 
 
 ## The rules it keeps
 
-Every proof here starts from the lists as the page has read them. Finding each line's address, title and visits is only tested, and [a line can be dropped or misread with no warning](REVIEWS.md). A new page that was missed has no protection, so check the page counts against your own.
+Every proof here starts from the lists as the page has read them. Finding each line's address, title and visits is only tested, and so is the warning for each line that's left out. [A line can still be misread with no warning](#reading-the-lists), and a new page that was misread has no protection, so read what the page says beside each list.
 
 These are **proved** of the ordered list of rules, for any two lists, any decisions that fit them and whatever patterns were learned (`condense` in [rules.stet](site/src/rules.stet)):
 
@@ -144,7 +150,7 @@ These are **proved**:
 
 These are **only tested**:
 
-- Which patterns are learned, how they're worded, that each keeps its switch as it widens, and that its two forms have the same one.
+- Which patterns are learned, how they're worded, that each keeps its switch as it widens, and that it shares that with its other form and no other pattern.
 - That no pattern is wrongly taken for site-wide, or wrongly judged to risk a loop.
 - Which waiting patterns the Rules screen names.
 - That the suggestions ignore a pattern's other form.
@@ -195,7 +201,7 @@ No proof rules out a panic. Indexes and sums that the compiler can't prove safe 
 - A listed query can't have a stray `%`. If you list `?off=50%25`, a link that says `?off=50%` goes where its path does.
 - Every forward is permanent (301). A retired page gets whatever the server gives it, which is usually "not found".
 - A very long address, such as one of 150 Thai letters, makes a rule that's too long for a server. The page warns you beside the download.
-- With 5,000 pages on each side, opening the lists took about 2 seconds in Chromium, which grows with the square of their size. A decision took 0.2 to 0.6 seconds. The Rules screen took under a second to open with 20 patterns waiting and 20 others on. With 200 sections decided, a decision took 0.4 seconds, and with 2,400 it took about 3. A much larger site will be slow, and may not fit the browser's storage, in which case the page says so.
+- With 5,000 pages on each side, opening the lists took 2 to 4 seconds in Chromium, which grows with the square of their size. A decision took 0.2 to 0.6 seconds, and 4 with 2,500 patterns. The Rules screen took under a second to open with 20 patterns waiting and 20 others on. With 200 sections decided, a decision took 0.4 seconds, and with 2,400 it took about 3. A much larger site will be slow, and may not fit the browser's storage, in which case the page says so.
 - A browser that's killed can lose the last minute of work.
 
 ## The code

@@ -1,5 +1,7 @@
 # Reviews
 
+These are as they were written. Six of their eight bugs have since been fixed, and README.md gives the other two as limits: visits such as `1.2K` with no header, and the Map's folders with a dot. The owner has let the answers to their questions stand as the page gives them.
+
 ## 2027-01-08, of commit 8200676
 
 Four bugs, all in scoring the matches or reading the lists. None was found in the rules or the downloads, given the lists as the page read them.
