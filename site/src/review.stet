@@ -88,13 +88,15 @@ pub fn select(plan: Plan, switched_off: Set<Text>, switched_on: Set<Text> = Set(
 
     // A pattern that catches only the pair that it came from has nothing to show.
     if review.catches.size < 2 { continue }
+    spec before = set.patterns
     if review.verdict == :used { set.add(learned.pattern) }
+    prove every it in before { set.patterns.has(it) }
+    prove review.verdict != :used or set.patterns.has(review.pattern)
+    prove every it in reviews { it.verdict != :used or set.patterns.has(it.pattern) }
     reviews.push(review)
     prove if reviews.last() is some(added) and added.verdict == :used {
       any it in reviews { it.verdict == :used and it.pattern == learned.pattern }
     }
-
-    prove every it in reviews { it.verdict != :used or set.patterns.has(it.pattern) }
   }
 
   Selection { reviews, set }
