@@ -121,7 +121,6 @@ fn shape_expression(shape: [Slot], captures: Bool) -> Text {
     :wild(wildcard) => path_expression("/") + wildcard_expression(wildcard, captures)
   })
 
-  proof joined_stays_in_quotes(slots, "")
   slots.join("")
 }
 

@@ -77,6 +77,8 @@ pub fn select(plan: Plan, switched_off: Set<Text>, switched_on: Set<Text> = Set(
     invariant exception_count(plan, set) + 2 * set.patterns.size
       <= exception_count(plan, PatternSet())
     invariant every it in candidates[..at] { is_previewed_if_shared(it, reviews, plan) }
+
+    // The steps at the end of the loop show each half of this in turn.
     invariant has_just_the_used(set, reviews)
 
     is_off = has_either_form(switched_off, learned.id)

@@ -308,8 +308,6 @@ fn with_query_rules(plan: Plan, set: PatternSet, rest: [Rule]) -> List<Rule> {
     right_without_a_rule(plan, set, asked)
     prove every page in wrong {
       rule_for(plan, set, page).catches(asked) == (page_for(plan, set, asked) == page)
-    } by {
-      rule_catches(plan, set, page, asked)
     }
   }
 

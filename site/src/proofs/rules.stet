@@ -97,7 +97,6 @@ proof fn exception_is_needed(
 
   twins_are_paired(page)
   prove page_for(plan, set, wrong) == page and wrong.query == page.query
-  prove follow(rest, wrong) != plan.partner(page)
   prove every i in 0..pages.size { rules[i].catches(wrong) == (i == at) }
 
   passes_over(rules.without(at), rest, wrong)
