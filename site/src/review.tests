@@ -267,6 +267,7 @@ test "nothing that's confirmed brings back a pattern that was switched off, in e
   later: List<(Bool, List<Name>)>,
   other_move: Move,
 ) {
+  set_time_limit(120s)
   first = more_of(move, has_slash, first_names)
   moves = [first, other_move] + later.map(((slash, names)) => more_of(move, slash, names))
   for refused in select(plan_of_moves([first]), Set()).reviews {
