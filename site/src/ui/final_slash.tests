@@ -1,14 +1,15 @@
 // An address is forwarded with or without its final slash.
 import csv
-import test_tabs { BrowserTab, css, open_blank_tab }
+import test_tabs { BrowserTab, css }
 import ./tab_helpers {
-  confirm_pairs, expect_routes, open_file, open_with, send_section, show, table_rows, totals,
+  confirm_pairs, expect_routes, open_earlier_work, open_with, pattern_switch, send_section, show,
+  table_rows, totals,
 }
 
 with test_tabs
 
 // Opens on the Rules screen, with both sides of each pair listed, and each pair confirmed.
-fn with_confirmed(pairs: [Text], more_old: Str = "", more_new: Str = "") -> BrowserTab {
+fn rules_for_pairs(pairs: [Text], more_old: Str = "", more_new: Str = "") -> BrowserTab {
   old_list = pairs.map(pair => Text(pair.cut_text(" > ").0)).join("\n")
   new_list = Set.of(pairs.map(pair => Text(pair.cut_text(" > ").1 else ""))).keys().join("\n")
   tab = open_with("{old_list}\n{more_old}", "{new_list}\n{more_new}")
@@ -19,7 +20,7 @@ fn with_confirmed(pairs: [Text], more_old: Str = "", more_new: Str = "") -> Brow
 
 test "one rule catches both forms of a page, and the table and the spreadsheet say so" {
   set_time_limit(120s)
-  tab = with_confirmed(
+  tab = rules_for_pairs(
     ["/about/ > /company", "/contact > /reach-us/", "/team.html > /people"],
     more_new: "/",
   )
@@ -46,7 +47,7 @@ test "one rule catches both forms of a page, and the table and the spreadsheet s
 
 test "a pattern that only adds a slash is shown as written, after the twin that it has to spare" {
   set_time_limit(120s)
-  tab = with_confirmed(["a", "b", "c"].map(it => "/blog/{it} > /blog/{it}/"), more_old: "/blog/d/")
+  tab = rules_for_pairs(["a", "b", "c"].map(it => "/blog/{it} > /blog/{it}/"), more_old: "/blog/d/")
   expect table_rows(tab) == [
     "1|Leave alone|/blog/d/||With or without|Exception to rule 2: unmatched",
     `2|Pattern|/blog/{name}|/blog/{name}/|As written|Stands for 3 pairs`,
@@ -58,7 +59,10 @@ test "a pattern that only adds a slash is shown as written, after the twin that 
 
 test "a listed query is forwarded in either form, and any other goes where its path does" {
   set_time_limit(120s)
-  tab = with_confirmed(["/shop/?cat=2 > /ferns", "/shop/ > /store", "/?p=7 > /news"], more_new: "/")
+  tab = rules_for_pairs(
+    ["/shop/?cat=2 > /ferns", "/shop/ > /store", "/?p=7 > /news"],
+    more_new: "/",
+  )
   expect totals(tab) == "3 forwarded, 0 retired, 0 unmatched, rules: 3"
   expect_routes(tab, [
     "/shop?cat=2 > /ferns", "/shop?utm_source=x&cat=2 > /ferns", "/shop > /store",
@@ -69,7 +73,7 @@ test "a listed query is forwarded in either form, and any other goes where its p
 test "a pattern and its exceptions catch both forms, and so do the rules that replace it" {
   set_time_limit(120s)
   fruits = ["apples", "pears", "plums", "figs"].map(it => "/news/{it}/ > /blog/{it}")
-  tab = with_confirmed(fruits + ["/news/quince/ > /recipes"], more_old: "/news/closed/")
+  tab = rules_for_pairs(fruits + ["/news/quince/ > /recipes"], more_old: "/news/closed/")
   expect totals(tab) == "5 forwarded, 0 retired, 1 unmatched, rules: 3"
   expect_routes(tab, [
     "/news/figs > /blog/figs",
@@ -83,7 +87,7 @@ test "a pattern and its exceptions catch both forms, and so do the rules that re
   expect totals(tab) == "5 forwarded, 1 retired, 0 unmatched, rules: 3"
   expect_routes(tab, ["/news/closed"])
   show(tab, "Patterns")
-  tab.click("Allow this pattern in the rules")
+  tab.click(pattern_switch)
   show(tab, "Rules")
   expect totals(tab) == "5 forwarded, 1 retired, 0 unmatched, rules: 5"
   expect_routes(tab, ["/news/figs > /blog/figs", "/news/kale"])
@@ -91,7 +95,7 @@ test "a pattern and its exceptions catch both forms, and so do the rules that re
 
 test "a pattern that was learned without the slash catches it too" {
   set_time_limit(120s)
-  tab = with_confirmed(["aster", "iris", "lily"].map(it => "/plants/{it} > /shop/{it}/"))
+  tab = rules_for_pairs(["aster", "iris", "lily"].map(it => "/plants/{it} > /shop/{it}/"))
   expect table_rows(tab)
     == [`1|Pattern|/plants/{name}|/shop/{name}/|With or without|Stands for 3 pairs`]
   expect_routes(tab, [
@@ -105,7 +109,7 @@ test "a pattern that was learned without the slash catches it too" {
 
 test "a site-wide pattern still waits" {
   set_time_limit(120s)
-  tab = with_confirmed(["about", "prices", "team"].map(it => "/{it}/ > /en/{it}"))
+  tab = rules_for_pairs(["about", "prices", "team"].map(it => "/{it}/ > /en/{it}"))
   expect totals(tab) == "3 forwarded, 0 retired, 0 unmatched, rules: 3"
   expect_routes(tab, ["/prices > /en/prices", "/cart", "/cart/"])
 }
@@ -142,18 +146,7 @@ const earlier_decisions = `{"choices":{"/tag/ferns/":{"forward":"/plants/ferns"}
 
 test "earlier work opens with no notice, and its twins are forwarded" {
   set_time_limit(120s)
-  tab = open_blank_tab()
-  is_from_file = each(false, true)
-  if not is_from_file {
-    tab.store(:local, "lists", earlier_lists)
-    tab.store(:local, "decisions", earlier_decisions)
-  }
-
-  tab.visit("/")
-  if is_from_file {
-    open_file(tab, "\{\"lists\":{earlier_lists},\"decisions\":{earlier_decisions}}")
-  }
-
+  tab = open_earlier_work(earlier_lists, earlier_decisions, is_from_file: each(false, true))
   expect tab.count(css(".unreadable")) == 0
   expect_twins_before_sections(tab)
 }

@@ -1,5 +1,7 @@
 import test_tabs { css }
-import ./tab_helpers { new_site, old_site, open_with, saved_choices, show, table_rows }
+import ./tab_helpers {
+  new_site, old_site, open_and_confirm, open_with, pattern_switch, saved_choices, show, table_rows,
+}
 
 with test_tabs
 
@@ -58,11 +60,10 @@ test "a page whose strong match is elsewhere isn't confirmed with the pattern" {
 }
 
 test "a pattern that's switched off gives way to a rule for each pair" {
-  tab = open_with()
-  for _ in 0..3 { tab.press("1") }
+  tab = open_and_confirm(3)
   show(tab, "Patterns")
   expect tab.is_visible("In the rules")
-  tab.click("Allow this pattern in the rules")
+  tab.click(pattern_switch)
   expect not tab.is_visible("In the rules")
   show(tab, "Rules")
   expect tab.is_visible("3 confirmed pairs in 3 rules")

@@ -1,6 +1,9 @@
 import random
 import test_tabs { css, open_tab }
-import ./tab_helpers { choose, new_site, old_site, open_file, open_with, saved_choices, show }
+import ./tab_helpers {
+  choose, new_site, old_site, open_file, open_in_another_browser, open_with, replace_list,
+  saved_choices, show,
+}
 
 with test_tabs
 
@@ -8,9 +11,7 @@ test "a project file carries the work to another browser" {
   tab = open_with()
   tab.press("1")
   tab.press("r")
-  choose(tab, "Save a project file")
-  other = open_tab("/", browser: "colleague")
-  open_file(other, tab.downloads()[0].text())
+  other = open_in_another_browser(tab)
   expect other.texts(css(".progress b")) == ["1 page", "1 page", "1 page", "3 pages"]
 }
 
@@ -62,9 +63,7 @@ test "a pair is set aside while its new page is off the list, and then comes bac
   tab = open_with()
   tab.press("1")
   for (list, unmatched) in [(Text("/privacy"), 5), (Text(new_site), 4)] {
-    choose(tab, "Edit the lists")
-    tab.type("New site's pages", list)
-    tab.click("Match the pages")
+    replace_list(tab, "New", list)
     expect tab.count(css(".queue .title")) == unmatched
   }
 }

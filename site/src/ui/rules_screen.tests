@@ -1,17 +1,11 @@
-import test_tabs { BrowserTab, css }
+import test_tabs { css }
 import ../servers { ask_apache, ask_nginx }
 import ./tab_helpers {
-  answer_to, download_both, new_site, open_with, retire_section, send_section, show, table_rows,
+  answer_to, download_both, new_site, open_with, retire_section, rules_after_confirming,
+  send_section, show, table_rows,
 }
 
 with test_tabs
-
-fn with_three_posts_confirmed() -> BrowserTab {
-  tab = open_with()
-  for _ in 0..3 { tab.press("1") }
-  show(tab, "Rules")
-  tab
-}
 
 test "with nothing confirmed there are no rules, however strong the suggestions" {
   tab = open_with()
@@ -21,7 +15,7 @@ test "with nothing confirmed there are no rules, however strong the suggestions"
 }
 
 test "a weak match that a pattern would catch gets an exception" {
-  tab = with_three_posts_confirmed()
+  tab = rules_after_confirming(3)
   expect tab.is_visible("3 confirmed pairs in 2 rules")
   expect tab.is_visible("These rules don't forward the 2 pages that are still unmatched.")
   expect table_rows(tab) == [
@@ -31,7 +25,7 @@ test "a weak match that a pattern would catch gets an exception" {
 }
 
 test "a page that goes elsewhere comes before its pattern" {
-  tab = with_three_posts_confirmed()
+  tab = rules_after_confirming(3)
   show(tab, "Match")
   tab.type("Search the new site", "plums")
   tab.press("enter")
@@ -41,9 +35,7 @@ test "a page that goes elsewhere comes before its pattern" {
 }
 
 test "a new page that a pattern would catch is left alone, with a warning about later ones" {
-  tab = open_with(new_text: "{new_site}\n/blog/live.html")
-  for _ in 0..4 { tab.press("1") }
-  show(tab, "Rules")
+  tab = rules_after_confirming(4, new_text: "{new_site}\n/blog/live.html")
   expect table_rows(tab)[0]
     == "1|Leave alone|/blog/live.html||As written|Exception to rule 2: exists on the new site"
   expect tab.count(css(".shared-shape")) == 1
@@ -52,7 +44,7 @@ test "a new page that a pattern would catch is left alone, with a warning about 
 }
 
 test "an address can be tried" {
-  tab = with_three_posts_confirmed()
+  tab = rules_after_confirming(3)
   answers = [
     "https://example.com/blog/beans.html?x=1", "/blog/other.html", "/blog/update.html", "/privacy",
   ].map(typed => answer_to(tab, typed))
@@ -66,7 +58,7 @@ test "an address can be tried" {
 }
 
 test "each download does what the page shows" {
-  tab = with_three_posts_confirmed()
+  tab = rules_after_confirming(3)
   files = download_both(tab)
   expect tab.downloads().map(file => file.name) == ["redirects.htaccess", "redirects.conf"]
   expect ask_apache(files[0], "/blog/beans.html") == "/news/beans"
@@ -88,9 +80,7 @@ test "the page and its downloads agree on a tagged link" {
     /journal/leaf-mould, Leaf mould
     /advice.php?id=9, Ask a gardener
     """
-  tab = open_with(old_text, new_text)
-  for _ in 0..3 { tab.press("1") }
-  show(tab, "Rules")
+  tab = rules_after_confirming(3, old_text, new_text)
   expect tab.is_visible("3 confirmed pairs in 5 rules")
   request = "/advice.php?id=4&utm_source=mail"
   expect answer_to(tab, request)
@@ -114,9 +104,7 @@ test "the page and its downloads agree on names with punctuation" {
     /news/mother's-day, Mother's Day
     /blog/prices%282027%29.html
     """
-  tab = open_with(old_text, new_text)
-  for _ in 0..4 { tab.press("1") }
-  show(tab, "Rules")
+  tab = rules_after_confirming(4, old_text, new_text)
   expect tab.is_visible("4 confirmed pairs in 1 rule")
   (confirmed, alive) = ("/blog/mother's-day.html", "/blog/prices%282027%29.html")
   expect answer_to(tab, confirmed)
@@ -129,7 +117,7 @@ test "the page and its downloads agree on names with punctuation" {
 }
 
 test "a link can be tried even if its tag has a stray percent sign" {
-  tab = with_three_posts_confirmed()
+  tab = rules_after_confirming(3)
   request = "/blog/beans.html?utm_campaign=50%off"
   expect ask_nginx(download_both(tab)[1], request) == "/news/beans"
   expect answer_to(tab, request) == "Rule 2 forwards it to /news/beans, which is on the new site."
@@ -137,7 +125,7 @@ test "a link can be tried even if its tag has a stray percent sign" {
 
 test "no character in a tag changes the answer for an address" {
   set_time_limit(120s)
-  tab = with_three_posts_confirmed()
+  tab = rules_after_confirming(3)
   for code in 0x20..0x7f {
     char = Char(u8(code))
     expect answer_to(tab, "/blog/beans.html?utm_{char}&gclid=1{char}")
@@ -146,21 +134,14 @@ test "no character in a tag changes the answer for an address" {
 }
 
 test "a link can be tried even if the rest of its query has a stray percent sign" {
-  tab = with_three_posts_confirmed()
+  tab = rules_after_confirming(3)
   request = "/blog/beans.html?offer=50%"
   expect ask_nginx(download_both(tab)[1], request) == "/news/beans"
   expect answer_to(tab, request) == "Rule 2 forwards it to /news/beans, which is on the new site."
 }
 
-fn with_one_pair_confirmed(from: Str, to: Str) -> BrowserTab {
-  tab = open_with("{from},Seeds", "{to},Seeds")
-  tab.press("1")
-  show(tab, "Rules")
-  tab
-}
-
 test "there's a warning if a rule is too long for nginx" {
-  tab = with_one_pair_confirmed("/{"ก".repeat(160)}", "/seeds")
+  tab = rules_after_confirming(1, "/{"ก".repeat(160)},Seeds", "/seeds,Seeds")
   expect tab.count(css(".too-long")) == 0
   tab.click("nginx")
   expect tab.has_text(css(".too-long"), "Rule 1 may be too long for nginx")
@@ -174,7 +155,7 @@ test "a download has a warning just if one of its lines is over its server's lim
     (Text("/old?a{"&a".repeat(20 * count)}"), Text("/new")),
     (Text("/old"), Text("/{"a".repeat(1600 * count)}")),
   )
-  tab = with_one_pair_confirmed(from, to)
+  tab = rules_after_confirming(1, "{from},Seeds", "{to},Seeds")
   for index, (server, limit) in [("Apache", 8190), ("nginx", 4095)] {
     tab.click(server)
     tab.click("Download")

@@ -1,9 +1,9 @@
 // What the other screens make of a section's decision.
-import test_tabs { BrowserTab, css }
+import test_tabs { css }
 import ../helpers { archive_site, relaunched_site }
 import ./tab_helpers {
-  expect_routes, open_with, pick_new_page, preview_section, retire_section, send_section, show,
-  table_rows, totals,
+  expect_routes, open_and_confirm, open_with, pattern_switch, pick_new_page, preview_section,
+  retire_section, send_section, show, table_rows, totals,
 }
 
 with test_tabs
@@ -67,19 +67,13 @@ test "the rules table has the sections and their exceptions, and the map counts 
     == ["Top level 56", "/plants 50", "Retired 45", "Unmatched 18"]
 }
 
-fn with_four_fruits() -> BrowserTab {
-  fruits = ["apples", "pears", "plums", "figs"]
-  tab = open_with(
-    "{fruits.map(it => "/news/{it}.html").join("\n")}\n/news/closed.html\n/news/2019/",
-    "/blog\n{fruits.map(it => "/blog/{it}").join("\n")}",
-  )
-  for _ in fruits { tab.press("1") }
-  tab
-}
+// The first four pages have strong matches.
+const old_fruit = "/news/apples.html\n/news/pears.html\n/news/plums.html\n/news/figs.html\n/news/closed.html\n/news/2019/"
+const new_fruit = "/blog\n/blog/apples\n/blog/pears\n/blog/plums\n/blog/figs"
 
 test "a pattern comes before its section, and its preview names the section" {
   set_time_limit(120s)
-  tab = with_four_fruits()
+  tab = open_and_confirm(4, old_fruit, new_fruit)
   send_section(tab, "/news", "/blog")
   show(tab, "Rules")
   expect table_rows(tab) == [
@@ -93,7 +87,7 @@ test "a pattern comes before its section, and its preview names the section" {
   ])
   show(tab, "Patterns")
   expect table_rows(tab)[0] == "/news/closed.html|/blog/closed|0|Forwarded with /news|"
-  tab.click("Allow this pattern in the rules")
+  tab.click(pattern_switch)
   expect totals(tab) == "6 forwarded, 0 retired, 0 unmatched, rules: 5"
   show(tab, "Rules")
   expect_routes(tab, ["/news/kale.html > /blog"])
@@ -101,7 +95,7 @@ test "a pattern comes before its section, and its preview names the section" {
 
 test "a pattern's preview says which of its pages are retired with their section" {
   set_time_limit(120s)
-  tab = with_four_fruits()
+  tab = open_and_confirm(4, old_fruit, new_fruit)
   retire_section(tab, "/news")
   show(tab, "Patterns")
   expect table_rows(tab)[0] == "/news/closed.html|/blog/closed|0|Retired with /news|"

@@ -1,19 +1,12 @@
 // A section's decision stands through edited lists, a reload and a project file.
-import test_tabs { BrowserTab, css, open_blank_tab, open_tab }
+import test_tabs { BrowserTab, css }
 import ../helpers { archive_site, relaunched_site }
 import ./tab_helpers {
-  choose, expect_routes, open_file, open_with, retire_section, send_section, show, table_rows,
-  totals,
+  expect_routes, open_earlier_work, open_in_another_browser, open_with, replace_list,
+  retire_section, send_section, show, table_rows, totals,
 }
 
 with test_tabs
-
-fn use_list(tab: BrowserTab, site: Str, text: Str) {
-  choose(tab, "Edit the lists")
-  tab.type("{site} site's pages", "")
-  tab.paste("{site} site's pages", text)
-  tab.click("Match the pages")
-}
 
 test "nested sections are decided in either order, and one is set aside while its page has gone" {
   set_time_limit(120s)
@@ -28,14 +21,14 @@ test "nested sections are decided in either order, and one is set aside while it
     "/forum/viewtopic.php?t=1 > /community", "/forum/viewtopic.php?t=99 > /community",
     "/forum/privateer > /community", "/forum/private/rules", "/forum/private/x",
   ])
-  use_list(tab, "New", relaunched_site.replace("/community\n", ""))
+  replace_list(tab, "New", relaunched_site.replace("/community\n", ""))
   show(tab, "Sections")
   expect table_rows(tab, inside: ".decided") == [
     "/forum|/community|Set aside: its destination isn't on the new list|Change Remove",
     "/forum/private|Retired|Covers unlisted addresses too|Change Remove",
   ]
   expect totals(tab) == "0 forwarded, 2 retired, 9 unmatched, rules: 0"
-  use_list(tab, "New", relaunched_site)
+  replace_list(tab, "New", relaunched_site)
   expect totals(tab) == "2 forwarded, 2 retired, 7 unmatched, rules: 2"
 }
 
@@ -43,11 +36,11 @@ test "a decision is set aside while its section has no old page" {
   set_time_limit(120s)
   tab = open_with(archive_site, relaunched_site)
   send_section(tab, "/tag", "/blog")
-  use_list(tab, "Old", "/tags.html")
+  replace_list(tab, "Old", "/tags.html")
   expect table_rows(tab, inside: ".decided")
     == ["/tag|/blog|Set aside: it has no old page|Change Remove"]
   expect totals(tab) == "0 forwarded, 0 retired, 1 unmatched, rules: 0"
-  use_list(tab, "Old", "/tag/moss/")
+  replace_list(tab, "Old", "/tag/moss/")
   expect totals(tab) == "1 forwarded, 0 retired, 0 unmatched, rules: 1"
 }
 
@@ -55,16 +48,13 @@ test "pages that are listed later follow the decision, which outlasts a reload a
   set_time_limit(120s)
   tab = open_with(archive_site, relaunched_site)
   send_section(tab, "/tag", "/blog")
-  use_list(tab, "Old", "{archive_site}\n/tag/moss/")
+  replace_list(tab, "Old", "{archive_site}\n/tag/moss/")
   expect totals(tab) == "5 forwarded, 0 retired, 7 unmatched, rules: 1"
-  use_list(tab, "New", "{relaunched_site}\n/tag/sale")
+  replace_list(tab, "New", "{relaunched_site}\n/tag/sale")
   expect_tags_are_shared(tab)
   tab.reload()
   expect_tags_are_shared(tab)
-  choose(tab, "Save a project file")
-  other = open_tab("/", browser: "colleague")
-  open_file(other, tab.downloads().last()?.text() else panic("nothing was downloaded"))
-  expect_tags_are_shared(other)
+  expect_tags_are_shared(open_in_another_browser(tab))
 }
 
 fn expect_tags_are_shared(tab: BrowserTab) {
@@ -116,19 +106,12 @@ const earlier_spreadsheet: List<Text> = [
 
 test "earlier work opens with no section decided, and gives the same three downloads" {
   set_time_limit(120s)
-  tab = open_blank_tab()
-  is_from_file = each(false, true)
-  if not is_from_file {
-    tab.store(:local, "lists", earlier_lists)
-    tab.store(:local, "decisions", earlier_decisions)
-    tab.store(:local, "draft", "null")
-  }
-
-  tab.visit("/")
-  if is_from_file {
-    open_file(tab, "\{\"lists\":{earlier_lists},\"decisions\":{earlier_decisions}}")
-  }
-
+  tab = open_earlier_work(
+    earlier_lists,
+    earlier_decisions,
+    is_from_file: each(false, true),
+    draft: "null",
+  )
   expect tab.count(css(".unreadable")) == 0
   show(tab, "Sections")
   expect tab.is_visible("Send or retire a section, and it will appear here.")

@@ -1,8 +1,8 @@
 import test_tabs { BrowserTab, css, open_tab }
 import ../helpers { archive_site, relaunched_site }
 import ./tab_helpers {
-  confirm_pairs, expect_routes, open_with, pick_new_page, preview_section, retire_section,
-  saved_choices, send_section, show, table_rows, totals,
+  confirm_pairs, expect_routes, open_with, pattern_switch, pick_new_page, preview_section,
+  retire_section, saved_choices, send_section, show, table_rows, totals,
 }
 
 with test_tabs
@@ -123,7 +123,7 @@ test "a pattern that reaches into a shared section is named beside it, until it'
   show(tab, "Rules")
   expect_routes(tab, ["/shop/cart > /shop"])
   show(tab, "Patterns")
-  tab.click("Allow this pattern in the rules")
+  tab.click(pattern_switch)
   expect totals(tab) == "5 forwarded, 0 retired, 0 unmatched, rules: 5"
   show(tab, "Rules")
   expect_routes(tab, ["/shop/cart"])

@@ -1,10 +1,11 @@
 // Patterns that differ only by the final slash of their old side share one switch.
-import test_tabs { BrowserTab, css, open_blank_tab }
-import ./tab_helpers { choose, confirm_pairs, expect_routes, open_file, open_with, show }
+import test_tabs { BrowserTab, css }
+import ./tab_helpers {
+  confirm_pairs, expect_routes, open_earlier_work, open_with, pattern_switch, replace_list, show,
+}
 
 with test_tabs
 
-const switch = "Allow this pattern in the rules"
 const old_fruit = "/news/apples/\n/news/pears/\n/news/plums/\n/news/figs"
 const new_fruit = "/blog/apples\n/blog/pears\n/blog/plums\n/blog/figs"
 
@@ -19,7 +20,7 @@ test "a pattern that's off stays off when a pair is confirmed in its other form"
   tab = open_with(old_fruit, new_fruit)
   confirm_pairs(tab, ["apples", "pears", "plums"].map(it => "/news/{it}/ > /blog/{it}"))
   show(tab, "Patterns")
-  tab.click(switch)
+  tab.click(pattern_switch)
   show(tab, "Rules")
   expect tab.is_visible("3 confirmed pairs in 3 rules")
   show(tab, "Match")
@@ -27,37 +28,23 @@ test "a pattern that's off stays off when a pair is confirmed in its other form"
   expect_off(tab)
 }
 
-// Opens that work as the page saved it while each form had a switch of its own.
-fn with_earlier_work(off_id: Str, is_from_file: Bool) -> BrowserTab {
-  lists = `{"old_text":"/news/apples/\n/news/pears/\n/news/plums/\n/news/figs","new_text":"/blog/apples\n/blog/pears\n/blog/plums\n/blog/figs"}`
-  decisions = `{"choices":{"/news/apples/":{"forward":"/blog/apples"},"/news/pears/":{"forward":"/blog/pears"},"/news/plums/":{"forward":"/blog/plums"},"/news/figs":{"forward":"/blog/figs"}},"switched_off":["ID"],"switched_on":[],"sections":{}}`.replace(
-    "ID",
-    off_id,
-  )
-  tab = open_blank_tab()
-  if not is_from_file {
-    tab.store(:local, "lists", lists)
-    tab.store(:local, "decisions", decisions)
-  }
-
-  tab.visit("/")
-  if is_from_file {
-    open_file(tab, "\{\"lists\":{lists},\"decisions\":{decisions}}")
-  }
-
-  tab
-}
+// These are as the page saved that work while each form had a switch of its own. ID stands for that
+// of the form which was off.
+const earlier_lists = `{"old_text":"/news/apples/\n/news/pears/\n/news/plums/\n/news/figs","new_text":"/blog/apples\n/blog/pears\n/blog/plums\n/blog/figs"}`
+const earlier_decisions = `{"choices":{"/news/apples/":{"forward":"/blog/apples"},"/news/pears/":{"forward":"/blog/pears"},"/news/plums/":{"forward":"/blog/plums"},"/news/figs":{"forward":"/blog/figs"}},"switched_off":["ID"],"switched_on":[],"sections":{}}`
 
 test "earlier work that has either form off opens with no notice, and with both off" {
   set_time_limit(120s)
-  tab = with_earlier_work(each("/news/?/ /blog 1", "/news/? /blog 1"), each(false, true))
+  decisions = earlier_decisions.replace("ID", each("/news/?/ /blog 1", "/news/? /blog 1"))
+  tab = open_earlier_work(earlier_lists, decisions, is_from_file: each(false, true))
   expect tab.count(css(".unreadable, .toast")) == 0
   expect_off(tab)
 }
 
 test "either form's switch turns both on, and one press on the Rules screen turns both off" {
   set_time_limit(120s)
-  tab = with_earlier_work("/news/?/ /blog 1", false)
+  decisions = earlier_decisions.replace("ID", "/news/?/ /blog 1")
+  tab = open_earlier_work(earlier_lists, decisions, is_from_file: false)
   show(tab, "Patterns")
   tab.click(
     css(
@@ -65,14 +52,12 @@ test "either form's switch turns both on, and one press on the Rules screen turn
       text: each(`/news/{name}/ → /blog/{name}`, `/news/{name} → /blog/{name}`),
     )
   )
-  expect not tab.is_checked(switch)
-  tab.click(switch)
+  expect not tab.is_checked(pattern_switch)
+  tab.click(pattern_switch)
   show(tab, "Rules")
   expect tab.is_visible("4 confirmed pairs in 1 rule")
   expect_routes(tab, ["/news/login > /blog/login"])
-  choose(tab, "Edit the lists")
-  tab.type("New site's pages", "{new_fruit}\n/news/live")
-  tab.click("Match the pages")
+  replace_list(tab, "New", "{new_fruit}\n/news/live")
   show(tab, "Rules")
   expect tab.is_visible("4 confirmed pairs in 2 rules")
   tab.click("Use a rule for each pair instead")

@@ -1,25 +1,20 @@
 // A site-wide pattern stays out of the rules until the editor switches it on.
-import test_tabs { BrowserTab, css, open_blank_tab, open_tab }
-import ./tab_helpers { choose, expect_routes, open_file, open_with, php_site, show, tidy_site }
+import test_tabs { BrowserTab, css }
+import ./tab_helpers {
+  expect_routes, open_earlier_work, open_in_another_browser, pattern_switch, php_site, replace_list,
+  rules_after_confirming, show, tidy_site,
+}
 
 with test_tabs
 
-const switch = "Allow this pattern in the rules"
-
-// Confirms the first suggestion for each of the first few pages, and shows the rules.
-fn with_confirmed(pairs: Int, old_text: Str = php_site, new_text: Str = tidy_site) -> BrowserTab {
-  tab = open_with(old_text, new_text)
-  for _ in 0..pairs { tab.press("1") }
-  show(tab, "Rules")
-  tab
-}
-
 test "pages that lose their ending don't take the login page with them" {
-  expect_routes(with_confirmed(4), ["/team.php > /team/", "/wp-login.php", "/index.php"])
+  expect_routes(rules_after_confirming(4, php_site, tidy_site), [
+    "/team.php > /team/", "/wp-login.php", "/index.php",
+  ])
 }
 
 test "posts that move under a folder don't take the cart with them" {
-  tab = with_confirmed(2, "/apples/\n/pears/", "/blog/apples/\n/blog/pears/")
+  tab = rules_after_confirming(2, "/apples/\n/pears/", "/blog/apples/\n/blog/pears/")
   expect_routes(tab, ["/apples/ > /blog/apples/", "/cart/"])
   expect tab.is_visible("2 confirmed pairs in 2 rules")
 }
@@ -27,21 +22,22 @@ test "posts that move under a folder don't take the cart with them" {
 // Flips the switch of the one pattern, and goes back to the rules.
 fn flip(tab: BrowserTab) {
   show(tab, "Patterns")
-  tab.click(switch)
+  tab.click(pattern_switch)
   show(tab, "Rules")
 }
 
 test "a waiting pattern is previewed, and confirming its matches doesn't switch it on" {
   set_time_limit(120s)
-  tab = with_confirmed(3)
+  tab = rules_after_confirming(3, php_site, tidy_site)
   show(tab, "Match")
   tab.click(`Preview /{name}.php`)
   expect tab.texts(css(".preview h2")) == [`/{name}.php → /{name}/`]
   expect tab.has_text(css(".site-wide"), "own unlisted addresses, such as a login page")
   expect tab.has_text(css(".site-wide"), "Putting those on the new list protects them")
-  expect not tab.is_checked(switch)
+  expect not tab.is_checked(pattern_switch)
   tab.click("Confirm 1 strong match")
-  expect not tab.is_checked(switch) and tab.has_text(css(".verdict"), "until you switch it on")
+  expect not tab.is_checked(pattern_switch)
+    and tab.has_text(css(".verdict"), "until you switch it on")
   show(tab, "Rules")
   expect tab.is_visible("4 confirmed pairs in 4 rules")
   expect tab.texts(css(".waiting .pattern")) == [`/{name}.php → /{name}/`]
@@ -53,7 +49,7 @@ test "the Rules screen names a waiting pattern and leads to its preview, until i
 
   // The posts' pattern catches more, so its preview is the one that would open otherwise.
   posts = List.filled_by(5, n => "/post{n}")
-  tab = with_confirmed(
+  tab = rules_after_confirming(
     9,
     "{php_site}\n{posts.map(it => "/blog{it}").join("\n")}",
     "{tidy_site}\n{posts.map(it => "/news{it}").join("\n")}",
@@ -61,14 +57,14 @@ test "the Rules screen names a waiting pattern and leads to its preview, until i
   expect tab.texts(css(".waiting .pattern")) == [`/{name}.php → /{name}/`]
   tab.click(css(".waiting button"))
   expect tab.texts(css(".preview h2")) == [`/{name}.php → /{name}/`]
-  tab.click(switch)
+  tab.click(pattern_switch)
   show(tab, "Rules")
   expect tab.is_visible("9 confirmed pairs in 2 rules") and tab.count(css(".waiting")) == 0
 }
 
 test "switching it on can be undone, and it can be switched off" {
   set_time_limit(120s)
-  tab = with_confirmed(4)
+  tab = rules_after_confirming(4, php_site, tidy_site)
   flip(tab)
   expect tab.is_visible("4 confirmed pairs in 1 rule")
   expect_routes(tab, ["/team.php > /team/", "/wp-login.php > /wp-login/"])
@@ -82,20 +78,15 @@ test "switching it on can be undone, and it can be switched off" {
 
 test "it stays on through more pairs, edited lists, a reload and a project file" {
   set_time_limit(120s)
-  tab = with_confirmed(3)
+  tab = rules_after_confirming(3, php_site, tidy_site)
   flip(tab)
   show(tab, "Match")
   tab.press("1")
-  choose(tab, "Edit the lists")
-  tab.type("New site's pages", "{tidy_site}\n/wp-login.php")
-  tab.click("Match the pages")
+  replace_list(tab, "New", "{tidy_site}\n/wp-login.php")
   expect_login_is_kept(tab)
   tab.reload()
   expect_login_is_kept(tab)
-  choose(tab, "Save a project file")
-  other = open_tab("/", browser: "colleague")
-  open_file(other, tab.downloads().last()?.text() else panic("nothing was downloaded"))
-  expect_login_is_kept(other)
+  expect_login_is_kept(open_in_another_browser(tab))
 }
 
 fn expect_login_is_kept(tab: BrowserTab) {
@@ -106,7 +97,7 @@ fn expect_login_is_kept(tab: BrowserTab) {
 
 test "a pattern that widens until it's site-wide waits, though it was switched on before" {
   set_time_limit(120s)
-  tab = with_confirmed(
+  tab = rules_after_confirming(
     2,
     "/shop/spade.php\n/shop/fork.php\n/help/returns.php",
     "/\n/shop/spade/\n/shop/fork/\n/help/returns/",
@@ -122,7 +113,7 @@ test "a pattern that widens until it's site-wide waits, though it was switched o
   tab.press("1")
   show(tab, "Patterns")
   expect tab.texts(css(".preview h2")) == [`/{folder}/{name}.php → /{folder}/{name}/`]
-  expect not tab.is_checked(switch)
+  expect not tab.is_checked(pattern_switch)
   show(tab, "Rules")
   expect_routes(tab, [
     "/shop/spade.php > /shop/spade/",
@@ -134,42 +125,29 @@ test "a pattern that widens until it's site-wide waits, though it was switched o
   expect tab.is_visible("3 confirmed pairs in 1 rule")
 }
 
-// Opens work as the page wrote it before any pattern had to be switched on.
-fn with_earlier_work(lists: Str, decisions: Str, is_from_file: Bool) -> BrowserTab {
-  tab = open_blank_tab()
-  if not is_from_file {
-    tab.store(:local, "lists", lists)
-    tab.store(:local, "decisions", decisions)
-    tab.store(:local, "draft", "null")
-  }
-
-  tab.visit("/")
-  if is_from_file {
-    open_file(tab, "\{\"lists\":{lists},\"decisions\":{decisions}}")
-  }
-
-  show(tab, "Rules")
-  tab
-}
-
+// These two have work as the page wrote it before any pattern had to be switched on.
 test "earlier work opens with its pairs, and its site-wide pattern waiting" {
-  tab = with_earlier_work(
+  tab = open_earlier_work(
     `{"old_text":"/about.php\n/contact.php\n/prices.php\n/team.php","new_text":"/\n/about/\n/contact/\n/prices/\n/team/"}`,
     `{"choices":{"/about.php":{"forward":"/about/"},"/contact.php":{"forward":"/contact/"},"/prices.php":{"forward":"/prices/"},"/team.php":{"forward":"/team/"}},"switched_off":[]}`,
     is_from_file: each(false, true),
+    draft: "null",
   )
+  show(tab, "Rules")
   expect tab.is_visible("4 confirmed pairs in 4 rules")
   show(tab, "Patterns")
   expect tab.has_text(css(".verdict"), "until you switch it on")
 }
 
 test "a pattern that was switched off in earlier work is still off" {
-  tab = with_earlier_work(
+  tab = open_earlier_work(
     `{"old_text":"/blog/apples.html\n/blog/pears.html","new_text":"/news/apples\n/news/pears"}`,
     `{"choices":{"/blog/apples.html":{"forward":"/news/apples"},"/blog/pears.html":{"forward":"/news/pears"}},"switched_off":["/blog/?.html /news 1"]}`,
     is_from_file: each(false, true),
+    draft: "null",
   )
+  show(tab, "Rules")
   expect tab.is_visible("2 confirmed pairs in 2 rules")
   show(tab, "Patterns")
-  expect not tab.is_checked(switch) and tab.has_text(css(".verdict"), "switched it off")
+  expect not tab.is_checked(pattern_switch) and tab.has_text(css(".verdict"), "switched it off")
 }

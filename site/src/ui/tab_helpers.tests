@@ -1,5 +1,5 @@
 import json
-import test_tabs { BrowserTab, css, open_blank_tab }
+import test_tabs { BrowserTab, css, open_blank_tab, open_tab }
 import ../project { Decisions, Lists }
 import ../servers { ask_apache, ask_nginx }
 
@@ -27,10 +27,57 @@ pub const new_site = """
 pub const php_site = "/about.php\n/contact.php\n/prices.php\n/team.php"
 pub const tidy_site = "/\n/about/\n/contact/\n/prices/\n/team/"
 
+pub const pattern_switch = "Allow this pattern in the rules"
+
 pub fn open_with(old_text: Str = old_site, new_text: Str = new_site) -> BrowserTab {
   tab = open_blank_tab()
   tab.store(:local, "lists", json.encode(Lists { old_text, new_text }))
   tab.visit("/")
+  tab
+}
+
+// Confirms the first suggestion for each of the first few pages.
+pub fn open_and_confirm(
+  pages: Int,
+  old_text: Str = old_site,
+  new_text: Str = new_site,
+) -> BrowserTab {
+  tab = open_with(old_text, new_text)
+  for _ in 0..pages { tab.press("1") }
+  tab
+}
+
+// Does the same, and goes on to the Rules screen.
+pub fn rules_after_confirming(
+  pages: Int,
+  old_text: Str = old_site,
+  new_text: Str = new_site,
+) -> BrowserTab {
+  tab = open_and_confirm(pages, old_text, new_text)
+  show(tab, "Rules")
+  tab
+}
+
+// Opens work just as an earlier version of the page wrote it, to the browser or to a project file.
+// A project file has no draft.
+pub fn open_earlier_work(
+  lists: Str,
+  decisions: Str,
+  is_from_file: Bool,
+  draft: Str? = none,
+) -> BrowserTab {
+  tab = open_blank_tab()
+  if not is_from_file {
+    tab.store(:local, "lists", lists)
+    tab.store(:local, "decisions", decisions)
+    if draft is some(text) { tab.store(:local, "draft", text) }
+  }
+
+  tab.visit("/")
+  if is_from_file {
+    open_file(tab, "\{\"lists\":{lists},\"decisions\":{decisions}}")
+  }
+
   tab
 }
 
@@ -44,6 +91,22 @@ pub fn choose(tab: BrowserTab, item: Str) {
 pub fn open_file(tab: BrowserTab, text: Str) {
   tab.add_file("project.json", "application/json", text.bytes)
   tab.type(css(".masthead input[type=file]"), "project.json")
+}
+
+// Saves a project file, and opens it where nothing is stored.
+pub fn open_in_another_browser(tab: BrowserTab) -> BrowserTab {
+  choose(tab, "Save a project file")
+  other = open_tab("/", browser: "colleague")
+  open_file(other, tab.downloads().last()?.text() else panic("nothing was downloaded"))
+  other
+}
+
+// `site` is "Old" or "New".
+pub fn replace_list(tab: BrowserTab, site: Str, text: Str) {
+  choose(tab, "Edit the lists")
+  tab.type("{site} site's pages", "")
+  tab.paste("{site} site's pages", text)
+  tab.click("Match the pages")
 }
 
 pub fn answer_to(tab: BrowserTab, typed: Str) -> Text {

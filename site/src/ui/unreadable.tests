@@ -1,5 +1,7 @@
 import test_tabs { BrowserTab, css, open_tab, wait }
-import ./tab_helpers { choose, open_file, open_with, php_site, saved_choices, show, tidy_site }
+import ./tab_helpers {
+  choose, open_and_confirm, open_file, pattern_switch, php_site, saved_choices, show, tidy_site,
+}
 
 with test_tabs
 
@@ -8,12 +10,6 @@ const three_pairs: List<Text> = [
   "/contact.php > /contact/",
   "/prices.php > /prices/",
 ]
-
-fn with_three_pairs() -> BrowserTab {
-  tab = open_with(php_site, tidy_site)
-  for _ in 0..3 { tab.press("1") }
-  tab
-}
 
 fn stored(tab: BrowserTab, key: Str) -> Text {
   tab.stored(:local, key) else panic("nothing is stored")
@@ -31,7 +27,7 @@ fn paste_lists(tab: BrowserTab) {
 
 test "damaged decisions get a notice and a download, and stay until she goes on without them" {
   set_time_limit(120s)
-  tab = with_three_pairs()
+  tab = open_and_confirm(3, php_site, tidy_site)
   damaged = stored(tab, "decisions").replace("/prices.php", "prices%")
   tab.store(:local, "decisions", damaged, is_heard: false)
   tab.reload()
@@ -51,7 +47,7 @@ test "damaged decisions get a notice and a download, and stay until she goes on 
 
 test "damaged lists get a notice and a download, and the decisions outlast them" {
   set_time_limit(120s)
-  tab = with_three_pairs()
+  tab = open_and_confirm(3, php_site, tidy_site)
   damaged = first_half(stored(tab, "lists"))
   tab.store(:local, "lists", damaged, is_heard: false)
   tab.reload()
@@ -80,7 +76,7 @@ test "however anything that's stored is damaged, she can download it and loses n
   set_time_limit(120s)
   keys = ["lists", "decisions", "draft"]
   key = each("lists", "decisions", "draft")
-  tab = with_three_pairs()
+  tab = open_and_confirm(3, php_site, tidy_site)
   choose(tab, "Edit the lists")
   tab.type("Old site's pages", "/edited")
   sound = keys.map(it => stored(tab, it))
@@ -134,7 +130,7 @@ fn make(tab: BrowserTab, change: Change, meanwhile: fn()) {
     :undo => tab.click("Undo")
     :reopen => tab.click("Reopen /about.php")
     :confirm_strong => tab.click("Confirm 1 strong match")
-    :switch => tab.click("Allow this pattern in the rules")
+    :switch => tab.click(pattern_switch)
     :retype => tab.paste("Old site's pages", "/more")
     :cancel => tab.click("Cancel")
     :use_lists => tab.click("Match the pages")
@@ -153,7 +149,7 @@ test "no change overwrites damage that the tab hasn't yet heard of" {
     else => ["decisions"]
   }
 
-  tab = with_three_pairs()
+  tab = open_and_confirm(3, php_site, tidy_site)
   make(tab, change, () => {
     for key in keys { tab.store(:local, key, "damaged", is_heard: false) }
   })
@@ -163,7 +159,7 @@ test "no change overwrites damage that the tab hasn't yet heard of" {
 }
 
 test "she can go on without each in turn, though the browser's storage is full" {
-  tab = with_three_pairs()
+  tab = open_and_confirm(3, php_site, tidy_site)
   for key in ["lists", "decisions"] { tab.store(:local, key, "damaged") }
   tab.set_storage_full(true)
   tab.click("Go on without the saved decisions")
@@ -174,7 +170,7 @@ test "she can go on without each in turn, though the browser's storage is full" 
 }
 
 test "going on in one tab doesn't erase what another has decided since" {
-  tab = with_three_pairs()
+  tab = open_and_confirm(3, php_site, tidy_site)
   sound = stored(tab, "decisions")
   tab.store(:local, "decisions", "damaged")
   tab.store(:local, "decisions", sound, is_heard: false)
@@ -183,7 +179,7 @@ test "going on in one tab doesn't erase what another has decided since" {
 }
 
 test "every tab has the notice, until she goes on in one of them" {
-  (first, second) = (with_three_pairs(), open_tab("/"))
+  (first, second) = (open_and_confirm(3, php_site, tidy_site), open_tab("/"))
   first.store(:local, "decisions", "damaged")
   expect notices(first).size == 1 and notices(second).size == 1
   second.click("Go on without the saved decisions")
@@ -192,7 +188,7 @@ test "every tab has the notice, until she goes on in one of them" {
 }
 
 test "opening a project asks before it replaces decisions that have lost their lists" {
-  tab = with_three_pairs()
+  tab = open_and_confirm(3, php_site, tidy_site)
   tab.store(:local, "lists", "damaged")
   tab.click("Go on without the saved lists")
   open_file(tab, `{"lists": {}, "decisions": {}}`)
