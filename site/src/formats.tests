@@ -1,15 +1,13 @@
 import ./address { Address }
 import ./helpers {
   Move, archive_site, at, every_id, plan_of, plan_of_moves, plan_of_pairs, relaunched_site,
-  section_at,
+  rules_for, section_at,
 }
 import ./pattern { Pattern, Piece, Slot, Wildcard }
 import ./plan { Plan }
 import ./review { select }
 import ./rules { condense, follow }
 import ./servers { ask_apache, ask_nginx }
-
-fn rules_for(plan: Plan) -> List<Rule> { condense(plan, select(plan, Set()).set) }
 
 fn sample_rules() -> List<Rule> {
   pairs: List<Text> = [

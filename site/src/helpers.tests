@@ -2,6 +2,8 @@ import ./address { Address }
 import ./learn { learn }
 import ./listing { Listing }
 import ./plan { Choice, Plan }
+import ./review { select }
+import ./rules { Rule, condense }
 import ./section { Section }
 
 pub fn at(written: Str) -> Address { Address.read(written) else panic("that isn't an address") }
@@ -47,6 +49,9 @@ pub fn plan_of_pairs(pairs: [Text], more_old: Str = "", more_new: Str = "") -> P
   new_list = pairs.map(pair => Text(pair.cut('>').1 else "")).join("\n")
   plan_of("{old_list}\n{more_old}", "{new_list}\n{more_new}", pairs)
 }
+
+// The rules that the page would show, with no switch touched.
+pub fn rules_for(plan: Plan) -> List<Rule> { condense(plan, select(plan, Set()).set) }
 
 // So few parts that generated addresses often share a shape, or appear on both sites.
 pub table Folder | path: Str {

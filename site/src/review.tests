@@ -1,6 +1,6 @@
 import ./helpers {
   Ending, Move, Name, Ruling, at, every_id, plan_of, plan_of_moves, plan_of_pairs,
-  plan_with_sections,
+  plan_with_sections, rules_for,
 }
 import ./project { Decisions }
 import ./rules { condense, follow }
@@ -110,7 +110,7 @@ test "with no switch touched, nothing is forwarded from a section that has no co
   moves: List<Move>,
 ) {
   plan = plan_of_moves(moves)
-  rules = condense(plan, select(plan, Set()).set)
+  rules = rules_for(plan)
   for folder in ["", "/wp-admin", "/wp-admin/2019", "/é"] {
     for name in ["/login", "/a"] {
       for ending in Ending.all {
@@ -136,7 +136,7 @@ test "a pattern that begins with fixed text or a number needs no switch" {
     ["/2019/05/apples/ > /blog/apples", "/2020/06/pears/ > /blog/pears"],
   )
   plan = plan_of_pairs(pairs)
-  expect condense(plan, select(plan, Set()).set).size == 1
+  expect rules_for(plan).size == 1
 }
 
 fn verdicts_when_on(plan: Plan) -> List<Verdict> {
@@ -230,9 +230,9 @@ test "a preview has the listed pages of both forms, and a live one gets an excep
 test "a pattern that only adds a slash is still one rule, and spares an unmatched page's twin" {
   pairs = ["/a", "/b", "/c"].map(name => "/blog{name} > /blog{name}/")
   plan = plan_of_pairs(pairs, more_new: "/blog/fresh/")
-  expect condense(plan, select(plan, Set()).set).size == 1
+  expect rules_for(plan).size == 1
   with_unmatched = plan_of_pairs(pairs, more_old: "/blog/d/")
-  rules = condense(with_unmatched, select(with_unmatched, Set()).set)
+  rules = rules_for(with_unmatched)
   expect rules.size == 2 and follow(rules, at("/blog/d")) is none
 }
 
@@ -242,7 +242,7 @@ test "a pattern that leads into its own other form is still one rule" {
   pairs =
     ["a", "b", "c"].map(it => "{from} > {to}".replace("NAME", it).replace("KIND", "kind-{it}"))
   plan = plan_of_pairs(pairs)
-  rules = condense(plan, select(plan, Set()).set)
+  rules = rules_for(plan)
   expect rules.size == 1
   for page, _ in plan.old_pages {
     expect page.twin().map(it => follow(rules, it)) == some(plan.partner(page))

@@ -133,7 +133,7 @@ fn site_of(edits: Edits) -> Site {
   site
 }
 
-fn rules_for(site: Site) -> (List<Rule>, List<Pattern>) {
+fn rules_and_patterns(site: Site) -> (List<Rule>, List<Pattern>) {
   (old_list, new_list) = (site.old_pages.join("\n"), site.new_pages.join("\n"))
   plan = plan_of(old_list, new_list, written(site.own), written(site.sections))
   set = select(plan, Set(), every_id(plan)).set
@@ -152,7 +152,7 @@ test "every address goes where the seven steps say, and comes to rest within two
   edits: Edits,
 ) {
   site = site_of(edits)
-  (rules, patterns) = rules_for(site)
+  (rules, patterns) = rules_and_patterns(site)
   for address in addresses_near(site) {
     expect follow(rules, at(address))?.encoded() == site.sends(address, patterns)
     second = follow(rules, at(address)) else continue
@@ -167,7 +167,7 @@ test "both servers send an address where the seven steps say" (
 ) {
   set_time_limit(120s)
   site = site_of(edits)
-  (rules, patterns) = rules_for(site)
+  (rules, patterns) = rules_and_patterns(site)
   (apache, nginx) = (Format.apache.write(rules), Format.nginx.write(rules))
   for address in site.old_pages
       + site.new_pages
@@ -180,7 +180,7 @@ test "both servers send an address where the seven steps say" (
 
 test "a section has at most one rule, and none that could be left out" (edits: Edits) {
   site = site_of(edits)
-  rules = rules_for(site).0.filter(rule => rule is :section(_, _))
+  rules = rules_and_patterns(site).0.filter(rule => rule is :section(_, _))
   for index, rule in rules {
     :section(section, to) = rule else continue
     expect not site.is_shared("{section}")
@@ -191,7 +191,7 @@ test "a section has at most one rule, and none that could be left out" (edits: E
 
 test "an old page's twin arrives in one hop, and no live page is diverted" (edits: Edits) {
   site = site_of(edits)
-  rules = rules_for(site).0
+  rules = rules_and_patterns(site).0
   for page in site.new_pages { expect follow(rules, at(page)) is none }
   for page in site.old_pages {
     twin = twin_of(page) else continue

@@ -2,7 +2,7 @@ import ./helpers { at, plan_of }
 
 const blog_to_news = Pattern([:fixed("/blog"), :wild(:name)], [:fixed("/news"), :copied(1)])
 
-fn rules_for(plan: Plan) -> List<Rule> {
+fn with_blog_pattern(plan: Plan) -> List<Rule> {
   var set = PatternSet()
   if set.can_take(blog_to_news) { set.add(blog_to_news) }
   condense(plan, set)
@@ -15,7 +15,7 @@ test "a pattern follows its exceptions: renamed, unmatched, retired and live pag
     ["/blog/a > /news/a", "/blog/b > /news/b", "/blog/renamed > /story", "/blog/retired"],
   )
 
-  expect rules_for(plan) == [
+  expect with_blog_pattern(plan) == [
     :forward(at("/blog/renamed"), at("/story"), :both),
     :keep(at("/blog/unmatched"), :both),
     :keep(at("/blog/retired"), :both),
@@ -31,7 +31,7 @@ test "a rule for a query comes before the rule for its path" {
     ["/item.php > /shop", "/item.php?id=1 > /shop/spade", "/item.php?print=1 > /shop"],
   )
 
-  expect rules_for(plan) == [
+  expect with_blog_pattern(plan) == [
     :forward(at("/item.php?id=1"), at("/shop/spade"), :one),
     :keep(at("/item.php?id=2"), :one),
     :forward(at("/item.php"), at("/shop"), :one),
@@ -40,7 +40,7 @@ test "a rule for a query comes before the rule for its path" {
 }
 
 test "forwarding a query of the home page leaves the home page alone" {
-  rules = rules_for(plan_of("/?p=12", "/\n/story", ["/?p=12 > /story"]))
+  rules = with_blog_pattern(plan_of("/?p=12", "/\n/story", ["/?p=12 > /story"]))
   expect follow(rules, at("/?p=12")) == at("/story")
   expect follow(rules, at("/")) is none and follow(rules, at("/?p=123")) is none
 }
@@ -60,7 +60,7 @@ test "a rule catches one form if the other is live, unmatched or sent elsewhere"
 test "listed twins that go the same way share a rule" {
   expect single_rules("/a/\n/a", "/b", ["/a > /b", "/a/ > /b"])
     == [:forward(at("/a"), at("/b"), :both)]
-  expect rules_for(plan_of("/blog/live/", "/blog/live"))
+  expect with_blog_pattern(plan_of("/blog/live/", "/blog/live"))
     == [:keep(at("/blog/live"), :both), :pattern(blog_to_news)]
 }
 
@@ -77,7 +77,8 @@ test "a query's twin comes before a listed path" {
 }
 
 test "a pattern doesn't stretch to a live page's twin, but keeps one of its own form" {
-  expect follow(rules_for(plan_of("/x", "/blog/live")), at("/blog/live/")) is none
-  expect follow(rules_for(plan_of("/x", "/blog/live/")), at("/blog/live")) == at("/news/live")
-  expect follow(rules_for(plan_of("/blog/live/", "/blog/live/")), at("/blog/live")) is none
+  expect follow(with_blog_pattern(plan_of("/x", "/blog/live")), at("/blog/live/")) is none
+  expect follow(with_blog_pattern(plan_of("/x", "/blog/live/")), at("/blog/live"))
+    == at("/news/live")
+  expect follow(with_blog_pattern(plan_of("/blog/live/", "/blog/live/")), at("/blog/live")) is none
 }

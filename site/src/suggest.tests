@@ -1,7 +1,6 @@
 import random
-import ./helpers { Move, at, plan_of, plan_of_moves, plan_of_pairs }
+import ./helpers { Move, at, plan_of, plan_of_moves, plan_of_pairs, rules_for }
 import ./review { select }
-import ./rules { condense }
 
 fn strong(plan: Plan) -> List<Text> {
   patterns = trusted_patterns(select(plan, Set()).reviews)
@@ -71,7 +70,7 @@ test "two thousand pages are matched, and condensed into a rule for each section
   new_list = List.filled_by(2000, n => "/new{n % 10}/page{n},Story no{n}").join("\n")
   pairs = strong(plan_of(old_list, new_list))
   plan = plan_of(old_list, new_list, pairs)
-  expect pairs.size == 2000 and condense(plan, select(plan, Set()).set).size == 10
+  expect pairs.size == 2000 and rules_for(plan).size == 10
 }
 
 // Each of a product's words is shared with a fifth of the shop, or more.

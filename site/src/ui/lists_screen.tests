@@ -14,15 +14,6 @@ test "both lists are needed, and they outlast a reload" {
     == ["0 pages · 0 visits", "1 page · 30 visits", "0 pages · 0 visits", "1 page · 1,204 visits"]
 }
 
-test "a line that can't be used is named, and the button says that it will be left out" {
-  tab = open_tab("/")
-  tab.type("Old site's pages", "/a")
-  tab.type("New site's pages", "/b\nGift cards")
-  expect tab.texts(css(".faults li"))
-    == ["Line 2 has no address such as /about or https://example.com/about."]
-  expect not tab.is_disabled("Match without 1 line")
-}
-
 test "the example can't replace what has been pasted" {
   tab = open_tab("/")
   tab.type("Old site's pages", "/a")
@@ -56,38 +47,4 @@ test "canceling an edit leaves the lists as they were" {
   tab.click("Project")
   tab.click("Edit the lists")
   expect tab.value("Old site's pages") == example.old_text
-}
-
-// The warnings about some lines that are pasted as the old list.
-fn warnings_for(text: Str) -> List<Text> {
-  tab = open_tab("/")
-  tab.type("Old site's pages", text)
-  tab.texts(css(".doubts li"))
-}
-
-test "an address isn't cut short at its comma in silence" {
-  expect warnings_for("/a\n/blog/one,two.html\n/b") == [
-    "Line 2 may have been cut in the wrong place. If its address or its visits have a comma or a semicolon, put them in quotes.",
-  ]
-}
-
-test "visits aren't lost in silence" {
-  expect warnings_for("/about.html, About Us, 1,320").size == 1
-  expect warnings_for("URL,Title,Visits\n/a,Seeds,1.2K")
-    == ["Line 2 has visits that aren't a whole number, so they count as 0."]
-}
-
-test "nor are the columns under a header in another language" {
-  expect warnings_for("URL;Titel;Besuche\n/a;Samen;40") == [
-    "Line 1 is a header with no column called “Title”, so no titles are read.",
-    "Line 1 is a header with no column called “Visits”, so no visits are read.",
-  ]
-}
-
-test "there's no warning about quoted commas, a title's own, or a new list without visits" {
-  expect warnings_for("/a\n\"/blog/one,two.html\"\n/b").is_empty()
-  expect warnings_for("URL,Title,Visits\n/a,Seeds, bulbs,3\n/b,Pots,\"1,320\"").is_empty()
-  tab = open_tab("/")
-  tab.type("New site's pages", "Address,Title,Status\n/a,Seeds,200")
-  expect tab.count(css(".doubts li")) == 0
 }

@@ -1,4 +1,5 @@
-// What becomes of a list's lines, from the field that they're pasted into to the downloads.
+// What becomes of a list's lines, from the field that they're pasted into to the warnings and the
+// downloads.
 import test_tabs { BrowserTab, css, open_tab }
 import ./tab_helpers { expect_routes, show, totals }
 
@@ -8,7 +9,7 @@ const old_posts = "/blog/apples,Apples,5\n/blog/beans,Beans,4"
 const new_posts = "/news/apples,Apples\n/news/beans,Beans"
 
 // `ending` is a key to press after each list.
-fn with_pasted(old_text: Str, new_text: Str, ending: Str? = none) -> BrowserTab {
+fn with_pasted(old_text: Str, new_text: Str = "", ending: Str? = none) -> BrowserTab {
   tab = open_tab("/")
   for (field, text) in [("Old site's pages", old_text), ("New site's pages", new_text)] {
     tab.paste(field, text)
@@ -18,7 +19,10 @@ fn with_pasted(old_text: Str, new_text: Str, ending: Str? = none) -> BrowserTab 
   tab
 }
 
-fn warnings(tab: BrowserTab) -> List<Text> { tab.texts(css(".faults li, .doubts li")) }
+// Those about lines that can't be used are inside ".faults", and the rest inside ".doubts".
+fn warnings(tab: BrowserTab, inside: Str = ":is(.faults, .doubts)") -> List<Text> {
+  tab.texts(css("{inside} li"))
+}
 
 // Confirms the two posts, whose pattern has to leave a page of the new list alone.
 fn expect_live_page_stays(tab: BrowserTab, live_page: Str) {
@@ -38,6 +42,47 @@ test "pressing Tab after a list, or a tab in a quoted title, doesn't get a live 
   tab = with_pasted(old_posts, "{new_posts}\n{last_line}", ending: "tab")
   expect tab.value("New site's pages") == "{new_posts}\n{last_line}\t"
   expect_live_page_stays(tab, "/blog/tips")
+}
+
+test "a line that can't be used is named, and the button says that it will be left out" {
+  tab = with_pasted("/a", "/b\nGift cards")
+  expect warnings(tab, inside: ".faults")
+    == ["Line 2 has no address such as /about or https://example.com/about."]
+  expect not tab.is_disabled("Match without 1 line")
+}
+
+const cut_wrongly = "may have been cut in the wrong place. If its address or its visits have a comma or a semicolon, put them in quotes"
+
+test "an address isn't cut short at its comma in silence" {
+  expect warnings(with_pasted("/a\n/blog/one,two.html\n/b"), inside: ".doubts")
+    == ["Line 2 {cut_wrongly}."]
+}
+
+test "visits aren't lost in silence" {
+  (text, warning) = each(
+    ("/about.html, About Us, 1,320", "Line 1 {cut_wrongly}."),
+    (
+      "URL,Title,Visits\n/a,Seeds,1.2K",
+      "Line 2 has visits that aren't a whole number, so they count as 0.",
+    ),
+  )
+  expect warnings(with_pasted(text), inside: ".doubts") == [warning]
+}
+
+test "nor are the columns under a header in another language" {
+  expect warnings(with_pasted("URL;Titel;Besuche\n/a;Samen;40"), inside: ".doubts") == [
+    "Line 1 is a header with no column called “Title”, so no titles are read.",
+    "Line 1 is a header with no column called “Visits”, so no visits are read.",
+  ]
+}
+
+test "there's no warning about quoted commas, a title's own, or a new list without visits" {
+  (old_text, new_text) = each(
+    ("/a\n\"/blog/one,two.html\"\n/b", ""),
+    ("URL,Title,Visits\n/a,Seeds, bulbs,3\n/b,Pots,\"1,320\"", ""),
+    ("", "Address,Title,Status\n/a,Seeds,200"),
+  )
+  expect warnings(with_pasted(old_text, new_text)).is_empty()
 }
 
 test "a tab that leaves a comma in an address gets a warning" {
