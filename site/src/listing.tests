@@ -335,3 +335,19 @@ test "columns with plain names are read, whatever others have those names within
 test "of several plain names for the visits, the usual order of preference still picks one" {
   expect rows("URL,Clicks,Sessions,Pageviews\n/a,1,2,3") == ["/a||3"]
 }
+
+test "commas in most lines' first titles are taken for the separator, and each line is named" {
+  listing = Listing.read("\"Pots, large\";/a;5\n\"Pots, small\";/b;4\nTools;/c;3")
+  expect listing.pages.is_empty()
+  expect listing.bad_lines.map(line => "{line.number} {line.fault.name}")
+    == ["1 no_address", "2 no_address", "3 no_address"]
+}
+
+test "the lines that README.md says are misread get no warning" {
+  (odd_visits, spaced, hosts) =
+    ("/a,Apples,1.2K\n/b,Beans,900", "/a  About us  1,200", "v1.2/docs\n//example.com/a")
+  expect rows(odd_visits) == ["/a|Apples, 1.2K|0", "/b|Beans|900"]
+  expect rows(spaced) == ["/a%20%20About%20us%20%201||200"]
+  expect rows(hosts) == ["/docs||0", "/example.com/a||0"]
+  expect [odd_visits, spaced, hosts].all(text => warned_lines(text).is_empty())
+}

@@ -2,21 +2,11 @@
 import csv
 import test_tabs { BrowserTab, css }
 import ./tab_helpers {
-  confirm_pairs, expect_routes, open_earlier_work, open_with, pattern_switch, send_section, show,
-  table_rows, totals,
+  confirm_pairs, expect_routes, open_earlier_work, open_with, pattern_switch, rules_for_pairs,
+  send_section, show, table_rows, totals,
 }
 
 with test_tabs
-
-// Opens on the Rules screen, with both sides of each pair listed, and each pair confirmed.
-fn rules_for_pairs(pairs: [Text], more_old: Str = "", more_new: Str = "") -> BrowserTab {
-  old_list = pairs.map(pair => Text(pair.cut_text(" > ").0)).join("\n")
-  new_list = Set.of(pairs.map(pair => Text(pair.cut_text(" > ").1 else ""))).keys().join("\n")
-  tab = open_with("{old_list}\n{more_old}", "{new_list}\n{more_new}")
-  confirm_pairs(tab, pairs)
-  show(tab, "Rules")
-  tab
-}
 
 test "one rule catches both forms of a page, and the table and the spreadsheet say so" {
   set_time_limit(120s)

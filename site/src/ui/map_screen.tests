@@ -1,5 +1,5 @@
 import test_tabs { css, wait }
-import ./tab_helpers { open_with, show }
+import ./tab_helpers { open_with, show, table_rows }
 
 test "the map draws each section's visits to scale" with test_tabs {
   tab = open_with(old_text: "/blog/apples.html,Apples,200\n/blog/beans.html,Beans,40\n/privacy,,80")
@@ -24,4 +24,15 @@ test "the Tab key shows each ribbon's figure, as the mouse does" with test_tabs 
     wait(1s)
     expect tab.is_visible(figure)
   }
+}
+
+test "the map cuts a folder's name at a dot, and the Sections screen doesn't" with test_tabs {
+  set_time_limit(120s)
+  tab = open_with("/v1.0/a,A,100\n/v2/a,C,1\n/v2.1/a,D,50\n/v2.1/b,E,50", "/x")
+  show(tab, "Map")
+  expect tab.texts(css(".left text")) == ["/v2 101", "Top level 100"]
+  expect tab.texts(css(".right text")) == ["Unmatched 201"]
+  show(tab, "Sections")
+  expect table_rows(tab, inside: ".backlogs")
+    == ["/v2.1|2|100|Covers unlisted addresses too|Preview"]
 }

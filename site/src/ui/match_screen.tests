@@ -1,5 +1,5 @@
 import test_tabs { css }
-import ./tab_helpers { open_with, show, table_rows }
+import ./tab_helpers { open_with, replace_list, show, table_rows }
 
 with test_tabs
 
@@ -89,4 +89,18 @@ test "the page with the very same title is the strong match, and not another ver
     == ["Matching title · Matching name in the address"]
   tab.click("Review 1 strong match")
   expect table_rows(tab) == ["Install - Version 1 /install.html|Install - Version 1 /v1/install"]
+}
+
+test "an identical title matches on three pages, and counts for nothing on four" {
+  set_time_limit(120s)
+  quizzes = "/ferns,Quiz\n/quiz,Quiz\n/roses,Quiz"
+  tab = open_with("/quiz.html,Quiz", quizzes)
+  shown = css(".candidate :is(text, .badge, .address, small)")
+  expect tab.texts(shown).chunks(4).map(it => it.join("|")) == [
+    "100|Strong|/quiz|Matching title · Matching name in the address",
+    "85|Weak|/ferns|Matching title · Different name in the address",
+    "85|Weak|/roses|Matching title · Different name in the address",
+  ]
+  replace_list(tab, "New", "{quizzes}\n/bulbs,Quiz")
+  expect tab.texts(shown) == ["100", "Strong", "/quiz", "Matching name in the address"]
 }

@@ -1,6 +1,7 @@
 import test_tabs { css }
 import ./tab_helpers {
-  new_site, old_site, open_and_confirm, open_with, pattern_switch, saved_choices, show, table_rows,
+  new_site, old_site, open_and_confirm, open_with, pattern_switch, rules_for_pairs, saved_choices,
+  show, table_rows,
 }
 
 with test_tabs
@@ -69,4 +70,15 @@ test "a pattern that's switched off gives way to a rule for each pair" {
   expect tab.is_visible("3 confirmed pairs in 3 rules")
   tab.click("Undo")
   expect tab.is_visible("3 confirmed pairs in 2 rules")
+}
+
+test "a pattern that could forward an address twice is left out, and its preview says so" {
+  set_time_limit(120s)
+  tab = rules_for_pairs(["/a/x > /b/x", "/a/y > /b/y", "/a/z > /b/z", "/b/p > /c/p", "/b/q > /c/q"])
+  expect tab.texts(css("tbody .address.old")) == ["/b/p", "/b/q", `/a/{name}`]
+  show(tab, "Patterns")
+  tab.click(css(".patterns .pattern", text: `/b/{name} → /c/{name}`))
+  expect tab.texts(css(".verdict")) == [
+    "It's left out, since it could forward an address twice or in a loop. Its confirmed pairs are still forwarded.",
+  ]
 }

@@ -155,3 +155,14 @@ test "the columns that were read are named beside a list with a header, and no o
   expect tab.texts(css(".columns"))[1]
     == "Columns read: “Address” for the address, “Title” for the title."
 }
+
+test "two reports can be pasted as one list" {
+  first = "URL,Title,Visits\n/a,Apples,1 200"
+  second = "URL,Title,Visits\n/b,Beans,1'100\n/a,Pears,5\n/c,Corn,12345678901"
+  tab = with_pasted("{first}\n{second}", new_posts)
+  expect tab.texts(css(".summary"))[0] == "3 pages · 2,305 visits · 1 repeat merged"
+  expect warnings(tab) == ["Line 6 has visits that aren't a whole number, so they count as 0."]
+  tab.click("Match the pages")
+  expect tab.texts(css(".queue .title, .queue .visits"))
+    == ["Apples", "1,205", "Beans", "1,100", "Corn", "0"]
+}

@@ -1,8 +1,8 @@
 import test_tabs { css }
 import ../servers { ask_apache, ask_nginx }
 import ./tab_helpers {
-  answer_to, download_both, new_site, open_with, retire_section, rules_after_confirming,
-  send_section, show, table_rows,
+  answer_to, confirm_pairs, download_both, new_site, open_with, retire_section,
+  rules_after_confirming, send_section, show, table_rows,
 }
 
 with test_tabs
@@ -173,4 +173,24 @@ test "no label is cut off in the rules table" {
   retire_section(tab, "/forum/private")
   show(tab, "Rules")
   expect not tab.overflows_horizontally(css("td", text: "Retired section"))
+}
+
+test "a listed query that's left alone is an exception to its path's rule" {
+  set_time_limit(120s)
+  tab = open_with(
+    "/shop.php\n/shop.php?id=1\n/shop.php?id=2\n/shop.php?id=3",
+    "/store\n/shop.php?id=3",
+  )
+  confirm_pairs(tab, ["/shop.php > /store"])
+  tab.click(css(".queue .title", text: "/shop.php?id=1"))
+  tab.click("Retire this page")
+  show(tab, "Rules")
+  expect table_rows(tab) == [
+    "1|Leave alone|/shop.php?id=1||As written|Exception to its path's rule: retired",
+    "2|Leave alone|/shop.php?id=2||As written|Exception to its path's rule: unmatched",
+    "3|Leave alone|/shop.php?id=3||As written|Exception to its path's rule: exists on the new site",
+    "4|One page|/shop.php|/store|As written|Confirmed",
+  ]
+  expect answer_to(tab, "/shop.php?id=9")
+    == "Rule 4 forwards it to /store, which is on the new site."
 }

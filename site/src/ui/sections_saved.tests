@@ -44,6 +44,15 @@ test "a decision is set aside while its section has no old page" {
   expect totals(tab) == "1 forwarded, 0 retired, 0 unmatched, rules: 1"
 }
 
+test "a section that lacks both an old page and its destination is labeled for the first" {
+  set_time_limit(120s)
+  tab = open_with("/v1.0/a,A,100\n/v2/a,C,1\n/v2.1/a,D,50\n/v2.1/b,E,50", "/x")
+  tab.store(:local, "decisions", `{"sections":{"/tag":{"forward":"/blog"}}}`)
+  show(tab, "Sections")
+  expect table_rows(tab, inside: ".decided")
+    == ["/tag|/blog|Set aside: it has no old page|Change Remove"]
+}
+
 test "pages that are listed later follow the decision, which outlasts a reload and a project file" {
   set_time_limit(120s)
   tab = open_with(archive_site, relaunched_site)

@@ -1,7 +1,8 @@
 // Patterns that differ only by the final slash of their old side share one switch.
 import test_tabs { BrowserTab, css }
 import ./tab_helpers {
-  confirm_pairs, expect_routes, open_earlier_work, open_with, pattern_switch, replace_list, show,
+  confirm_pairs, expect_routes, open_earlier_work, open_with, pattern_switch, replace_list,
+  rules_for_pairs, show,
 }
 
 with test_tabs
@@ -62,4 +63,31 @@ test "either form's switch turns both on, and one press on the Rules screen turn
   expect tab.is_visible("4 confirmed pairs in 2 rules")
   tab.click("Use a rule for each pair instead")
   expect_off(tab)
+}
+
+test "both forms of a site-wide pattern wait, and one switch and one Undo go for both" {
+  set_time_limit(120s)
+  both_forms: List<Text> = [`/{name}/ → /en/{name}`, `/{name} → /en/{name}`]
+  tab = rules_for_pairs(["/about/ > /en/about", "/team/ > /en/team", "/jobs > /en/jobs"])
+  expect tab.is_visible("3 confirmed pairs in 3 rules")
+  expect tab.texts(css(".waiting .pattern")) == both_forms
+  tab.click("Preview {both_forms[0]}")
+  tab.click(pattern_switch)
+  show(tab, "Rules")
+  expect tab.is_visible("3 confirmed pairs in 1 rule") and tab.count(css(".waiting")) == 0
+  expect_routes(tab, ["/cart > /en/cart", "/cart/ > /en/cart"])
+  tab.click("Undo")
+  expect tab.is_visible("3 confirmed pairs in 3 rules")
+  expect tab.texts(css(".waiting .pattern")) == both_forms
+}
+
+test "earlier work that has one form off and the other on opens with both off" {
+  set_time_limit(120s)
+  tab = open_earlier_work(
+    `{"old_text":"/about/\n/team/\n/jobs","new_text":"/en/about\n/en/team\n/en/jobs"}`,
+    `{"choices":{"/about/":{"forward":"/en/about"},"/team/":{"forward":"/en/team"},"/jobs":{"forward":"/en/jobs"}},"switched_off":["/? /en 0"],"switched_on":["/?/ /en 0"],"sections":{}}`,
+    is_from_file: each(false, true),
+  )
+  show(tab, "Rules")
+  expect tab.is_visible("3 confirmed pairs in 3 rules") and tab.count(css(".waiting")) == 0
 }

@@ -176,6 +176,16 @@ pub fn confirm_pairs(tab: BrowserTab, pairs: [Text]) {
   }
 }
 
+// Opens on the Rules screen, with both sides of each pair listed, and each pair confirmed.
+pub fn rules_for_pairs(pairs: [Text], more_old: Str = "", more_new: Str = "") -> BrowserTab {
+  old_list = pairs.map(pair => Text(pair.cut_text(" > ").0)).join("\n")
+  new_list = Set.of(pairs.map(pair => Text(pair.cut_text(" > ").1 else ""))).keys().join("\n")
+  tab = open_with("{old_list}\n{more_old}", "{new_list}\n{more_new}")
+  confirm_pairs(tab, pairs)
+  show(tab, "Rules")
+  tab
+}
+
 pub fn send_section(tab: BrowserTab, section: Str, to: Str) {
   preview_section(tab, section)
   pick_new_page(tab, to)
