@@ -1,7 +1,7 @@
 // Reads a list of pages, as it's pasted from a spreadsheet, a crawler or an analytics report.
-import csv
-import unicode
 import ./address { Address, host_of }
+import ./cells { find_address, is_surely_address, looks_like_address, read_count }
+import ./rows { Cut, Row, rows_of }
 
 pub data Page { address: Address, title: Text = "", visits: Int = 0 }
 
@@ -64,45 +64,32 @@ const file_endings: List<Text> = [".htm", ".php", ".asp", ".pdf"]
 // This many rows show which columns hold addresses.
 const sampled_rows = 50
 
-// Longer numbers are ids or timestamps. The limit also keeps every total well within an Int.
-const max_count_digits = 10
-
 pub fn Listing.read(text: Str) -> Listing {
   // The rules go by a page's key, and the screens by its own address.
   claim every address, page in result.pages { page.address == address }
 
-  tidy = text.trim_prefix("\u{feff}").replace("\r\n", "\n").replace("\r", "\n")
-  pasted = tidy.lines()
-  separator = separator_of(pasted)
-  is_tabbed = is_mostly_tabbed(pasted.filter(is_row), separator)
-  lines = pasted.map(line => if is_tabbed { line } else { line.trim_chars(ascii_set("\t")) })
-  row_lines = lines.filter(is_row)
-  first_row = row_lines.first() else return Listing {}
-  top_rows = row_lines.first_items(sampled_rows).map(line => cells_of(line, separator))
-  header = read_header(top_rows[0], top_rows[1..])
-  usual_cuts = usual_tight_cuts(row_lines, separator)
-  var listing = Listing { columns: header?.columns_read(top_rows[0]) else [] }
-  for index, line in lines {
-    if not is_row(line) { continue }
-    (number, cells) = (index + 1, cells_of(line, separator))
-    if header is some(columns) and line == first_row {
-      for doubt in columns.doubts() { listing.doubt(number, doubt) }
+  rows = rows_of(text)
+  first_row = rows.first() else return Listing {}
+  header = read_header(first_row.cells, rows.first_items(sampled_rows)[1..])
+  usual_cuts = usual_tight_cuts(rows)
+  var listing = Listing { columns: header?.columns_read(first_row.cells) else [] }
+  for row in rows {
+    if header is some(columns) and row.text == first_row.text {
+      for doubt in columns.doubts() { listing.doubt(row.number, doubt) }
       continue
     }
 
-    written = listing.add_row(cells, header) catch fault {
-      listing.bad_lines.push(BadLine { number, text: pasted[index], fault })
+    written = listing.add_row(row.cells, header) catch fault {
+      listing.bad_lines.push(BadLine { number: row.number, text: row.pasted, fault })
       continue
     }
 
-    if not is_tabbed
-        and is_cut_at_tabs(line, separator)
-        and (written.has(',') or written.has(';')) {
-      listing.doubt(number, :stray_tab)
-    } else if has_extra_cut(cuts_in(line, separator), usual_cuts) {
-      listing.doubt(number, :extra_cut)
-    } else if header is some(columns) and columns.misses_visits(cells) {
-      listing.doubt(number, :odd_visits)
+    if row.cutting == :at_stray_tabs and (written.has(',') or written.has(';')) {
+      listing.doubt(row.number, :stray_tab)
+    } else if row.cutting is :at_separators(cuts) and has_extra_cut(cuts, usual_cuts) {
+      listing.doubt(row.number, :extra_cut)
+    } else if header is some(columns) and columns.misses_visits(row.cells) {
+      listing.doubt(row.number, :odd_visits)
     }
   }
 
@@ -146,100 +133,14 @@ fn Listing.add_row(edit self, cells: [Text], header: Header?) -> Text {
   cells[at]
 }
 
-// A title such as "Node.js/React" could pass for an address with no scheme, so those come second.
-fn find_address(cells: [Text]) -> Int? {
-  sure = cells.find_where(is_surely_address)
-  if sure is none { cells.find_where(looks_like_address) } else { sure }
-}
-
-fn is_surely_address(cell: Str) -> Bool {
-  (cell.starts_with("/") or cell.contains("://")) and looks_like_address(cell)
-}
-
-fn looks_like_address(cell: Str) -> Bool { Address.read(cell.replace("%", "")) is not none }
-
-// Analytics reports begin with some lines of comments. But "#" may also head a column of row
-// numbers, or begin a page's title.
-fn is_row(line: Str) -> Bool {
-  is_comment = line.starts_with("#")
-    and line.bytes is not ['#', ',' | ';' | '\t', ..]
-    and not may_have_address(line)
-  not is_comment and not line.trim_chars(ascii_set("# \t,;")).is_empty()
-}
-
-// This tries every separator, so that a line which is cut at the wrong one still gets a warning.
-fn may_have_address(line: Str) -> Bool {
-  separators: List<csv.Separator> = ['\t', ',', ';']
-  separators.any(it => cut_at(line, it).any(cell => looks_like_address(unpadded(cell))))
-}
-
-// This goes by most of the lines, since any one address may have a semicolon of its own.
-fn separator_of(lines: [Str]) -> csv.Separator {
-  with_semicolons = lines.count(line => line.cut(',').0.has(';'))
-  if 2 * with_semicolons > lines.count(is_row) { ';' } else { ',' }
-}
-
-// Whether, for a row that has a tab, most of the other rows have one too.
-fn is_mostly_tabbed(rows: [Str], separator: csv.Separator) -> Bool {
-  2 * (rows.count(line => is_cut_at_tabs(line, separator)) - 1) > rows.size - 1
-}
-
-// Whether a line has a tab outside its quoted cells. A separator in such a tab's place would cut
-// it.
-fn is_cut_at_tabs(line: Str, separator: csv.Separator) -> Bool {
-  if not line.has('\t') { return false }
-  if line.cut('"').0.has('\t') { return true }
-  stand_in = "{Char(separator)}"
-  cut_at(line.replace("\t", stand_in), separator)
-    != cut_at(line, separator).map(cell => cell.replace("\t", stand_in))
-}
-
-fn cells_of(line: Str, usual_separator: csv.Separator) -> List<Text> {
-  separator: csv.Separator = if is_cut_at_tabs(line, usual_separator) {
-    '\t'
-  } else {
-    usual_separator
-  }
-
-  cut_at(line, separator).map(cell => unpadded(cell))
-}
-
-// Each line is read by itself, so that a stray quote in one title can't swallow the pages below it.
-fn cut_at(line: Str, separator: csv.Separator) -> List<Text> {
-  leniency = csv.Leniency { quotes: :allow_stray, trim_around_quotes: true }
-  csv.rows(csv.repair(line, separator, leniency), separator).flatten() catch _ {
-    line.split(separator).map(cell => Text(cell))
-  }
-}
-
-// Text that's copied from a document often has unusual spaces, or marks of direction, around it.
-fn unpadded(cell: Str) -> Text {
-  unicode.trim_where(cell, char => {
-    char.is_space()
-      or char is '\u{200b}' | '\u{2060}' | '\u{feff}'
-      or char is '\u{200e}' | '\u{200f}' | '\u{202a}'..='\u{202e}'
-  })
-}
-
-// A comma within an address or a number has no space after it.
-type Cut = tight | spaced
-
-// Each place where a line is cut at a comma or a semicolon.
-fn cuts_in(line: Str, separator: csv.Separator) -> List<Cut> {
-  if is_cut_at_tabs(line, separator) { return [] }
-  var cuts = List<Cut>(), is_quoted = false
-  for at, byte in line.bytes {
-    if byte == '"' { is_quoted = not is_quoted }
-    if byte == separator and not is_quoted {
-      cuts.push(if line.bytes.get(at + 1) == ' ' { :spaced } else { :tight })
-    }
-  }
-
-  cuts
-}
-
-fn usual_tight_cuts(rows: [Str], separator: csv.Separator) -> Int {
-  counts = rows.map(line => cuts_in(line, separator).count(cut => cut == :tight)).sorted()
+fn usual_tight_cuts(rows: [Row]) -> Int {
+  counts = rows
+    .map(row => if row.cutting is :at_separators(cuts) {
+      cuts.count(cut => cut == :tight)
+    } else {
+      0
+    })
+    .sorted()
   counts[(counts.size - 1) / 2]
 }
 
@@ -250,7 +151,7 @@ fn has_extra_cut(cuts: [Cut], usual_cuts: Int) -> Bool {
   cuts.count(cut => cut == :tight) > if is_spaced { 0 } else { usual_cuts }
 }
 
-fn read_header(cells: [Text], rows: [List<Text>]) -> Header? {
+fn read_header(cells: [Text], rows: [Row]) -> Header? {
   names = cells.map(cell => cell.lower_ascii())
   if cells.any(looks_like_address) or not names.any(name => has_any(name, address_words)) {
     return none
@@ -259,7 +160,7 @@ fn read_header(cells: [Text], rows: [List<Text>]) -> Header? {
   if names.any(name => has_any(name, file_endings)) { return none }
   title = find_column(names, plain_titles, title_words)
   with_addresses = List.filled_by(names.size, at => Int(at)).filter(at => {
-    2 * rows.count(row => row.get(at) is some(cell) and looks_like_address(cell)) > rows.size
+    2 * rows.count(row => row.cells.get(at) is some(cell) and looks_like_address(cell)) > rows.size
   })
 
   address = with_addresses.min_by(at => {
@@ -336,18 +237,4 @@ fn guess_title_and_visits(cells: [Text]) -> (Text, Int) {
   if read_count(filled[last]) is some(visits) { return (filled[..last].join(", "), visits) }
   if read_count(filled[0]) is some(visits) { return (filled[1..].join(", "), visits) }
   (filled.join(", "), 0)
-}
-
-// Reads 1200, which may also be written as 1,200 or 1.200 or 1 200.
-fn read_count(cell: Str) -> Int? {
-  spaced = cell.replace("\u{a0}", " ").replace("\u{202f}", " ")
-  groups = spaced.split_in(ascii_set(",. '"))
-  var digits = ""
-  for index, group in groups {
-    if index > 0 and group.size != 3 { return none }
-    digits.add(group)
-  }
-
-  if digits.size > max_count_digits { return none }
-  digits.parse_digits(10)
 }
