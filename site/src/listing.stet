@@ -1,6 +1,7 @@
 // Reads a list of pages, as it's pasted from a spreadsheet, a crawler or an analytics report.
 import ./address { Address, host_of }
-import ./cells { find_address, is_surely_address, looks_like_address, read_count }
+import ./cells { find_address, looks_like_address, read_count }
+import ./header { Column, Header }
 import ./rows { Cut, Row, rows_of }
 
 pub data Page { address: Address, title: Text = "", visits: Int = 0 }
@@ -25,11 +26,6 @@ pub table Doubt | explanation: Str {
 
 pub data DoubtfulLine { number: Size, doubt: Doubt }
 
-pub type Role = address | title | visits
-
-// A header's column that was read. `number` counts from 1.
-pub data Column { key role: Role, number: Int, name: Text }
-
 // `repeats` counts the lines whose address was listed already. Their visits are added to it.
 pub data Listing {
   pages: Map<Address, Page> = Map(),
@@ -40,42 +36,18 @@ pub data Listing {
   repeats: Int = 0,
 }
 
-// Where a header row says that the address, the title and the visits are.
-type Header { size: Int, address: Int?, title: Int?, visits: Int? }
-
-const address_words: List<Text> = ["url", "address", "path", "page", "link"]
-const title_words: List<Text> = ["title", "name"]
-const visit_words: List<Text> = ["visit", "views", "session", "clicks", "hits", "users"]
-
-// A column whose whole name is one of these comes before any other that could be meant.
-const plain_addresses: List<Text> = ["url", "address", "path", "page", "page path"]
-const plain_titles: List<Text> = ["title", "page title"]
-const plain_visits: List<Text> = ["visits", "views", "pageviews", "sessions", "clicks"]
-
-// A column with one of these is about something else, as "Image URL" and "Last visited" are.
-const misleading_words: List<Text> = [
-  "referr", "image", "canonical", "redirect", "host", "author", "length", "visited", "duration",
-  "per user", "per session", "review",
-]
-
-// A line with "links.html" is a page that lacks its slash, and not a header.
-const file_endings: List<Text> = [".htm", ".php", ".asp", ".pdf"]
-
-// This many rows show which columns hold addresses.
-const sampled_rows = 50
-
 pub fn Listing.read(text: Str) -> Listing {
   // The rules go by a page's key, and the screens by its own address.
   claim every address, page in result.pages { page.address == address }
 
   rows = rows_of(text)
   first_row = rows.first() else return Listing {}
-  header = read_header(first_row.cells, rows.first_items(sampled_rows)[1..])
+  header = Header.read(rows)
   usual_cuts = usual_tight_cuts(rows)
-  var listing = Listing { columns: header?.columns_read(first_row.cells) else [] }
+  var listing = Listing { columns: header?.columns else [] }
   for row in rows {
     if header is some(columns) and row.text == first_row.text {
-      for doubt in columns.doubts() { listing.doubt(row.number, doubt) }
+      for doubt in doubts_about(columns) { listing.doubt(row.number, doubt) }
       continue
     }
 
@@ -88,7 +60,7 @@ pub fn Listing.read(text: Str) -> Listing {
       listing.doubt(row.number, :stray_tab)
     } else if row.cutting is :at_separators(cuts) and has_extra_cut(cuts, usual_cuts) {
       listing.doubt(row.number, :extra_cut)
-    } else if header is some(columns) and columns.misses_visits(row.cells) {
+    } else if header is some(columns) and misses_visits(columns, row.cells) {
       listing.doubt(row.number, :odd_visits)
     }
   }
@@ -122,7 +94,8 @@ fn Listing.add_row(edit self, cells: [Text], header: Header?) -> Text {
   }
 
   (title, visits) = match header {
-    some(columns) if cells.size <= columns.size => columns.pick(cells)
+    some(columns) if columns.has_room_for(cells) =>
+      (columns.cell(:title, cells) else "", read_count(columns.cell(:visits, cells) else "") else 0)
     else => guess_title_and_visits(cells[..at].list() + cells[at + 1..])
   }
 
@@ -151,82 +124,21 @@ fn has_extra_cut(cuts: [Cut], usual_cuts: Int) -> Bool {
   cuts.count(cut => cut == :tight) > if is_spaced { 0 } else { usual_cuts }
 }
 
-fn read_header(cells: [Text], rows: [Row]) -> Header? {
-  names = cells.map(cell => cell.lower_ascii())
-  if cells.any(looks_like_address) or not names.any(name => has_any(name, address_words)) {
-    return none
-  }
-
-  if names.any(name => has_any(name, file_endings)) { return none }
-  title = find_column(names, plain_titles, title_words)
-  with_addresses = List.filled_by(names.size, at => Int(at)).filter(at => {
-    2 * rows.count(row => row.cells.get(at) is some(cell) and looks_like_address(cell)) > rows.size
-  })
-
-  address = with_addresses.min_by(at => {
-    (
-      not plain_addresses.has(names[at]),
-      at == title or has_any(names[at], misleading_words),
-      not has_any(names[at], address_words),
-    )
-  })
-
-  Header { size: names.size, address, title, visits: find_column(names, plain_visits, visit_words) }
-}
-
-fn find_column(names: [Text], plain: [Text], words: [Text]) -> Int? {
-  has_plain = names.any(name => plain.has(name))
-  for word in words {
-    found = names.find_where(name => {
-      name.contains(word)
-        and if has_plain { plain.has(name) } else { not has_any(name, misleading_words) }
-    })
-
-    if found is not none { return found }
-  }
-
-  none
-}
-
-fn has_any(name: Str, words: [Text]) -> Bool { words.any(word => name.contains(word)) }
-
-// A line with a cell too many or too few may be out of step with the header.
-fn Header.address_in(self, cells: [Text]) -> Int? {
-  if cells.size == @size or is_surely_address(try cell_at(cells, @address)) {
-    @address
-  } else {
-    none
-  }
-}
-
-fn Header.columns_read(self, names: [Text]) -> List<Column> {
-  [(Role.address, @address), (Role.title, @title), (Role.visits, @visits)].filter_map(
-    ((role, column)) => {
-      at = try column
-      Column { role, number: at + 1, name: names[at] }
-    }
-  )
-}
-
-fn Header.pick(self, cells: [Text]) -> (Text, Int) {
-  (cell_at(cells, @title) else "", read_count(cell_at(cells, @visits) else "") else 0)
-}
-
 // A missing column matters only if there's another that may have been meant for it.
-fn Header.doubts(self) -> List<Doubt> {
+fn doubts_about(header: Header) -> List<Doubt> {
   var missing = List<Doubt>()
-  if @title is none { missing.push(:no_titles) }
-  if @visits is none { missing.push(:no_visits) }
+  if header.position(:title) is none { missing.push(:no_titles) }
+  if header.position(:visits) is none { missing.push(:no_visits) }
   columns_read = 3 - missing.size
-  if @size > columns_read { missing } else { [] }
+  if header.size > columns_read { missing } else { [] }
 }
 
-fn Header.misses_visits(self, cells: [Text]) -> Bool {
-  cell = cell_at(cells, @visits) else return false
-  cells.size <= @size and cell.bytes.any(byte => byte.is_digit()) and read_count(cell) is none
+fn misses_visits(header: Header, cells: [Text]) -> Bool {
+  cell = header.cell(:visits, cells) else return false
+  header.has_room_for(cells)
+    and cell.bytes.any(byte => byte.is_digit())
+    and read_count(cell) is none
 }
-
-fn cell_at(cells: [Text], column: Int?) -> Text? { try cells.get(try column) }
 
 // Without a header, a number at either end is the visits. The rest is the title, which may have
 // been split at commas of its own.

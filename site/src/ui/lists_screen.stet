@@ -3,7 +3,8 @@ import icons { Icon }
 import uploads
 import extra/code_view
 import widgets/toasts
-import ../listing { Column, Listing }
+import ../header { Column }
+import ../listing { Listing }
 import ../project { Lists, example }
 import ./work
 
