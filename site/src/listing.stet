@@ -1,8 +1,9 @@
 // Reads a list of pages, as it's pasted from a spreadsheet, a crawler or an analytics report.
 import ./address { Address, host_of }
 import ./cells { find_address, looks_like_address, read_count }
+import ./doubts { DoubtfulLine, Doubt, doubt_about_row, doubts_about_header, usual_tight_cuts }
 import ./header { Column, Header }
-import ./rows { Cut, Row, rows_of }
+import ./rows { Row, rows_of }
 
 pub data Page { address: Address, title: Text = "", visits: Int = 0 }
 
@@ -14,17 +15,6 @@ pub table Fault | explanation: Str {
 }
 
 pub data BadLine { key number: Size, text: Text, fault: Fault }
-
-// A line that's used, but perhaps not as it was meant.
-pub table Doubt | explanation: Str {
-  extra_cut     | "may have been cut in the wrong place. If its address or its visits have a comma or a semicolon, put them in quotes"
-  stray_tab     | "was cut at a tab, which leaves a comma or a semicolon in its address. If the tab is a stray one, take it out"
-  odd_visits    | "has visits that aren't a whole number, so they count as 0"
-  no_titles     | "is a header with no column called “Title”, so no titles are read"
-  no_visits     | "is a header with no column called “Visits”, so no visits are read"
-}
-
-pub data DoubtfulLine { number: Size, doubt: Doubt }
 
 // `repeats` counts the lines whose address was listed already. Their visits are added to it.
 pub data Listing {
@@ -46,22 +36,14 @@ pub fn Listing.read(text: Str) -> Listing {
   usual_cuts = usual_tight_cuts(rows)
   var listing = Listing { columns: header?.columns else [] }
   for row in rows {
-    if header is some(columns) and row.text == first_row.text {
-      for doubt in doubts_about(columns) { listing.doubt(row.number, doubt) }
+    // The header comes again wherever another report was pasted below the first.
+    if header is some(known) and row.text == first_row.text {
+      for doubt in doubts_about_header(known) { listing.doubt(row.number, doubt) }
       continue
     }
 
-    written = listing.add_row(row.cells, header) catch fault {
+    listing.add_row(row, header, usual_cuts) catch fault {
       listing.bad_lines.push(BadLine { number: row.number, text: row.pasted, fault })
-      continue
-    }
-
-    if row.cutting == :at_stray_tabs and (written.has(',') or written.has(';')) {
-      listing.doubt(row.number, :stray_tab)
-    } else if row.cutting is :at_separators(cuts) and has_extra_cut(cuts, usual_cuts) {
-      listing.doubt(row.number, :extra_cut)
-    } else if header is some(columns) and misses_visits(columns, row.cells) {
-      listing.doubt(row.number, :odd_visits)
     }
   }
 
@@ -78,66 +60,37 @@ fn Listing.doubt(edit self, number: Size, doubt: Doubt) {
   @doubtful_lines.push(DoubtfulLine { number, doubt })
 }
 
-// Returns the cell that was taken for the address.
-fn Listing.add_row(edit self, cells: [Text], header: Header?) -> Text {
-  at = match header {
-    some(columns) if columns.address_in(cells) is some(column) => column
-    else => find_address(cells) else fail Fault.no_address
-  }
-
-  if not looks_like_address(cells[at]) { fail Fault.no_address }
-  if cells.size == 1 and cells[at].has(' ') { fail Fault.spaces }
-  address = Address.read(cells[at]) else fail Fault.stray_percent
-  if host_of(cells[at]) is some(host) {
+// Fails with the Fault that keeps a row out of the list.
+fn Listing.add_row(edit self, row: Row, header: Header?, usual_cuts: Int) {
+  at = address_position(row.cells, header) else fail Fault.no_address
+  written = row.cells[at]
+  if row.cells.size == 1 and written.has(' ') { fail Fault.spaces }
+  address = Address.read(written) else fail Fault.stray_percent
+  if host_of(written) is some(host) {
     if @host is some(known) and known != host { fail Fault.other_host }
     @host = host
   }
 
-  (title, visits) = match header {
-    some(columns) if columns.has_room_for(cells) =>
-      (columns.cell(:title, cells) else "", read_count(columns.cell(:visits, cells) else "") else 0)
-    else => guess_title_and_visits(cells[..at].list() + cells[at + 1..])
-  }
-
+  (title, visits) = title_and_visits(row.cells, at, header)
   if @pages.has(address) { @repeats += 1 }
   edit page = @pages.get_or_insert(address, Page { address })
   page.visits += visits
   if page.title.is_empty() { page.title = title }
-  cells[at]
+  if doubt_about_row(row, written, header, usual_cuts) is some(doubt) { @doubt(row.number, doubt) }
 }
 
-fn usual_tight_cuts(rows: [Row]) -> Int {
-  counts = rows
-    .map(row => if row.cutting is :at_separators(cuts) {
-      cuts.count(cut => cut == :tight)
-    } else {
-      0
-    })
-    .sorted()
-  counts[(counts.size - 1) / 2]
+fn address_position(cells: [Text], header: Header?) -> Int? {
+  at = header?.address_in(cells) else return find_address(cells)
+  if looks_like_address(cells[at]) { at } else { none }
 }
 
-// "/a,b" may be an address, or an address and a title. So this asks only if a line stands out from
-// the others, or puts a space after some of its own separators.
-fn has_extra_cut(cuts: [Cut], usual_cuts: Int) -> Bool {
-  is_spaced = cuts.first() == Cut.spaced or cuts.last() == Cut.spaced
-  cuts.count(cut => cut == :tight) > if is_spaced { 0 } else { usual_cuts }
-}
+fn title_and_visits(cells: [Text], address_at: Int, header: Header?) -> (Text, Int) {
+  if header is some(known) and known.has_room_for(cells) {
+    visits = read_count(known.cell(:visits, cells) else "") else 0
+    return (known.cell(:title, cells) else "", visits)
+  }
 
-// A missing column matters only if there's another that may have been meant for it.
-fn doubts_about(header: Header) -> List<Doubt> {
-  var missing = List<Doubt>()
-  if header.position(:title) is none { missing.push(:no_titles) }
-  if header.position(:visits) is none { missing.push(:no_visits) }
-  columns_read = 3 - missing.size
-  if header.size > columns_read { missing } else { [] }
-}
-
-fn misses_visits(header: Header, cells: [Text]) -> Bool {
-  cell = header.cell(:visits, cells) else return false
-  header.has_room_for(cells)
-    and cell.bytes.any(byte => byte.is_digit())
-    and read_count(cell) is none
+  guess_title_and_visits(cells[..address_at].list() + cells[address_at + 1..])
 }
 
 // Without a header, a number at either end is the visits. The rest is the title, which may have
