@@ -1,13 +1,14 @@
 import ./address { Address }
 import ./helpers {
-  Move, archive_site, at, every_id, plan_of, plan_of_moves, plan_of_pairs, relaunched_site,
-  rules_for, section_at,
+  Move, all_on, archive_site, at, plan_of, plan_of_moves, plan_of_pairs, relaunched_site, rules_for,
+  section_at,
 }
 import ./pattern { Pattern, Piece, Slot, Wildcard }
 import ./plan { Plan }
 import ./review { select }
 import ./rules { condense, follow }
 import ./servers { ask_apache, ask_nginx }
+import ./switches { Switches }
 
 fn sample_rules() -> List<Rule> {
   pairs: List<Text> = [
@@ -92,8 +93,8 @@ test "both servers follow the plan, and treat other addresses as the rules do" (
   others: List<Move>,
 ) {
   plan = plan_of_moves(moves)
-  for switched_on in [Set<Text>(), every_id(plan)] {
-    rules = condense(plan, select(plan, Set(), switched_on).set)
+  for switches in [Switches {}, all_on(plan)] {
+    rules = condense(plan, select(plan, switches).set)
     for listed in plan.addresses() {
       expect_servers_send(rules, listed.encoded(), plan.partner(listed))
     }

@@ -5,6 +5,7 @@ import ./plan { Choice, Plan }
 import ./review { select }
 import ./rules { Rule, condense }
 import ./section { Section }
+import ./switches { Switches }
 
 pub fn at(written: Str) -> Address { Address.read(written) else panic("that isn't an address") }
 
@@ -51,7 +52,7 @@ pub fn plan_of_pairs(pairs: [Text], more_old: Str = "", more_new: Str = "") -> P
 }
 
 // The rules that the page would show, with no switch touched.
-pub fn rules_for(plan: Plan) -> List<Rule> { condense(plan, select(plan, Set()).set) }
+pub fn rules_for(plan: Plan) -> List<Rule> { condense(plan, select(plan, Switches {}).set) }
 
 // So few parts that generated addresses often share a shape, or appear on both sites.
 pub table Folder | path: Str {
@@ -118,5 +119,5 @@ pub fn plan_with_sections(moves: [Move], rulings: [Ruling]) -> Plan {
   Plan(plan.old_pages, plan.new_pages, choices, sections)
 }
 
-// The ids that switch on every pattern that a plan teaches.
-pub fn every_id(plan: Plan) -> Set<Text> { Set.of(learn(plan).map(it => it.id)) }
+// Switches on every pattern that a plan teaches.
+pub fn all_on(plan: Plan) -> Switches { Switches { on: Set.of(learn(plan).map(it => it.id)) } }

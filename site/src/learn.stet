@@ -3,6 +3,7 @@
 import ./address { Address }
 import ./pattern { Pattern, Piece, Slot, Wildcard, is_named, makes_a_path }
 import ./plan { Plan }
+import ./switches { pattern_id }
 
 // A pattern widens as more pairs are confirmed, but it keeps its `id`.
 pub data Learned { id: Text, pattern: Pattern, examples: Int }
@@ -50,7 +51,7 @@ fn families(plan: Plan) -> Map<Text, Family> {
     :forward(partner) = choice else continue
     if from.has_query() or partner.has_query() or from.parts.size > max_parts { continue }
     to = pieces(from, partner)
-    id = family_id(from, to)
+    id = pattern_id(family_shape(from, to), to)
     if edit found.get(id) is some(family) {
       family.members.push(from)
     } else {
@@ -81,34 +82,15 @@ fn page_name(address: Address) -> Text? {
   try address.parts.last_where(part => is_name(part) and part is not "/index" | "/default")
 }
 
-// Members of a family may differ in any name, apart from a top folder that isn't copied.
-fn family_id(from: Address, to: [Piece]) -> Text {
-  var id = ""
-  for position, part in from.parts {
+// The shape that all of a family's members have. They may differ in any name, apart from a top
+// folder that isn't copied.
+fn family_shape(from: Address, to: [Piece]) -> List<Slot> {
+  List.filled_by(from.parts.size, position => {
+    part = from.parts[position]
+    if is_number(part) { return Slot.wild(:number) }
     may_differ = is_name(part) and (position > 0 or to.has(:copied(position)))
-    id.add(if is_number(part) { "/#" } else if may_differ { "/?" } else { part })
-  }
-
-  for piece in to {
-    id.add(match piece {
-      :fixed(text) => " {text}"
-      :copied(position) => " {position}"
-    })
-  }
-
-  id
-}
-
-// Patterns share a switch if their ids differ only by the final slash of the old side. It goes by
-// the ids, since either form may widen before the other does.
-pub fn switch_of(id: Str) -> (Str, Str?) {
-  (old_side, new_side) = id.cut(' ')
-  (old_side.trim_suffix("/"), new_side)
-}
-
-// Whether these ids have a pattern's own, or that of its other form.
-pub fn has_either_form(ids: Set<Text>, id: Str) -> Bool {
-  ids.any(other => switch_of(other) == switch_of(id))
+    if may_differ { Slot.wild(:escaped_name) } else { Slot.fixed(part) }
+  })
 }
 
 fn Family.pattern(self) -> Pattern {

@@ -1,9 +1,10 @@
 // Tries each learned pattern on both lists, and picks those that make the rules shorter.
 import ./address { Address }
-import ./learn { Learned, has_either_form, learn }
+import ./learn { Learned, learn }
 import ./pattern { Pattern, PatternSet, Slot }
 import ./plan { Choice, Plan }
 import ./rules { condense, exception_count, goes_wrong, needs_exception }
+import ./switches { Position, Switches }
 import ./twins { shares_twins_rule }
 
 part proofs/review
@@ -44,7 +45,7 @@ pub data Review {
 
 pub data Selection { reviews: List<Review>, set: PatternSet }
 
-pub fn select(plan: Plan, switched_off: Set<Text>, switched_on: Set<Text> = Set()) -> Selection {
+pub fn select(plan: Plan, switches: Switches) -> Selection {
   claim every review in result.reviews { is_preview_of(review.catches, review.pattern, plan) }
 
   // Every learned pattern that catches two listed pages is previewed.
@@ -54,15 +55,13 @@ pub fn select(plan: Plan, switched_off: Set<Text>, switched_on: Set<Text> = Set(
   claim has_just_the_used(result.set, result.reviews)
 
   claim every review in result.reviews {
-    (review.verdict == :switched_off) == has_either_form(switched_off, review.id)
+    (review.verdict == :switched_off) == (switches.position(review.id) == :off)
   }
 
   // A pattern waits just if it's site-wide and hasn't been switched either way.
   claim every review in result.reviews {
     (review.verdict == :waiting)
-      == (review.pattern.is_site_wide()
-        and not has_either_form(switched_on, review.id)
-        and not has_either_form(switched_off, review.id))
+      == (review.pattern.is_site_wide() and switches.position(review.id) == :untouched)
   }
 
   // Each pattern that's used does away with at least two exceptions.
@@ -81,10 +80,8 @@ pub fn select(plan: Plan, switched_off: Set<Text>, switched_on: Set<Text> = Set(
     // The steps at the end of the loop show each half of this in turn.
     invariant has_just_the_used(set, reviews)
 
-    is_off = has_either_form(switched_off, learned.id)
-    is_waiting = learned.pattern.is_site_wide() and not has_either_form(switched_on, learned.id)
     touched = touched_by(learned.pattern, addresses, by_top)
-    review = review_of(learned, plan, touched, set, is_off, is_waiting)
+    review = review_of(learned, plan, touched, set, switches.position(learned.id))
 
     prove review.catches.size == addresses.count(address => learned.pattern.catches(address))
 
@@ -148,12 +145,8 @@ spec fn has_just_the_used(set: PatternSet, reviews: [Review]) -> Bool {
 }
 
 // Each pattern in the rules makes them at least one shorter than they'd be with no patterns.
-pub proof fn patterns_shorten_the_rules(
-  plan: Plan,
-  switched_off: Set<Text>,
-  switched_on: Set<Text>,
-) {
-  claim if select(plan, switched_off, switched_on) returns selection
+pub proof fn patterns_shorten_the_rules(plan: Plan, switches: Switches) {
+  claim if select(plan, switches) returns selection
       and condense(plan, selection.set) returns rules
       and condense(plan, PatternSet()) returns without_patterns {
     rules.size + selection.set.patterns.size <= without_patterns.size
@@ -161,18 +154,12 @@ pub proof fn patterns_shorten_the_rules(
 }
 
 // The rules have no site-wide pattern but those that are switched on.
-pub proof fn site_wide_patterns_need_a_yes(
-  plan: Plan,
-  switched_off: Set<Text>,
-  switched_on: Set<Text>,
-) {
-  claim if select(plan, switched_off, switched_on) returns selection
+pub proof fn site_wide_patterns_need_a_yes(plan: Plan, switches: Switches) {
+  claim if select(plan, switches) returns selection
       and condense(plan, selection.set) returns rules {
     every rule in rules {
       if rule is :pattern(pattern) and pattern.is_site_wide() {
-        any it in selection.reviews {
-          it.pattern == pattern and has_either_form(switched_on, it.id)
-        }
+        any it in selection.reviews { it.pattern == pattern and switches.position(it.id) == :on }
       }
     }
   }
@@ -184,7 +171,7 @@ pub fn worth_switching_on(plan: Plan, reviews: [Review]) -> List<Review> {
   saved_now = rules_saved(plan, reviews, none)
   reviews.filter(it => {
     it.verdict == :waiting
-      and it.replaces > it.holds_back + 1
+      and saving(it.replaces, it.holds_back) > 0
       and rules_saved(plan, reviews, it.id) > saved_now
   })
 }
@@ -196,14 +183,18 @@ fn rules_saved(plan: Plan, reviews: [Review], also_on: Str?) -> Int {
   for review in reviews {
     if not (review.is_on() or review.id == also_on) or not set.can_take(review.pattern) { continue }
     (replaces, holds_back) = figures(review.pattern, review.stakes, plan, set)
-    if replaces > holds_back + 1 {
+    saves = saving(replaces, holds_back)
+    if saves > 0 {
       set.add(review.pattern)
-      saved += replaces - holds_back - 1
+      saved += saves
     }
   }
 
   saved
 }
+
+// How much shorter a pattern makes the rules. The 1 is the rule that the pattern itself takes.
+fn saving(replaces: Int, holds_back: Int) -> Int { replaces - holds_back - 1 }
 
 pub fn Review.is_on(self) -> Bool { @verdict is not :switched_off | :waiting }
 
@@ -219,13 +210,11 @@ fn review_of(
   plan: Plan,
   touched: [Address],
   earlier: PatternSet,
-  is_off: Bool,
-  is_waiting: Bool,
+  switch: Position,
 ) -> Review {
   proved require touched == plan.addresses().filter(it => learned.pattern.fits_either_form(it))
-  claim if result.verdict == :used {
-    earlier.can_take(learned.pattern) and not is_off and not is_waiting
-  }
+  spec is_allowed = switch == :on or (switch == :untouched and not learned.pattern.is_site_wide())
+  claim if result.verdict == :used { earlier.can_take(learned.pattern) and is_allowed }
 
   claim is_preview_of(result.catches, result.pattern, plan)
   claim result.catches.size == plan.addresses().count(address => learned.pattern.catches(address))
@@ -238,7 +227,7 @@ fn review_of(
     }
   }
 
-  claim if earlier.can_take(learned.pattern) and not is_off and not is_waiting {
+  claim if earlier.can_take(learned.pattern) and is_allowed {
     result.verdict
       == if result.replaces - result.holds_back >= 2 { Verdict.used } else { Verdict.saves_nothing }
   }
@@ -257,8 +246,12 @@ fn review_of(
     saving_is_exact(plan, earlier, learned.pattern, later, plan.addresses())
   }
 
-  verdict =
-    verdict_for(is_off, is_waiting, earlier.can_take(learned.pattern), replaces > holds_back + 1)
+  verdict = verdict_for(
+    switch,
+    learned.pattern.is_site_wide(),
+    earlier.can_take(learned.pattern),
+    saving(replaces, holds_back) > 0,
+  )
   Review {
     id: learned.id,
     pattern: learned.pattern,
@@ -336,12 +329,17 @@ fn catch_of(pattern: Pattern, plan: Plan, from: Address) -> Catch? {
   Catch { from, to, outcome: outcome_of(plan, from, to) }
 }
 
-table verdict_for(is_off: Bool, is_waiting: Bool, is_safe: Bool, is_shorter: Bool) -> Verdict {
-  true | _    | _     | _     => :switched_off
-  _    | true | _     | _     => :waiting
-  _    | _    | false | _     => :could_loop
-  _    | _    | _     | false => :saves_nothing
-  _    | _    | _     | _     => :used
+table verdict_for(
+  switch: Position,
+  is_site_wide: Bool,
+  is_safe: Bool,
+  is_shorter: Bool,
+) -> Verdict {
+  :off       | _    | _     | _     => :switched_off
+  :untouched | true | _     | _     => :waiting
+  _          | _    | false | _     => :could_loop
+  _          | _    | _     | false => :saves_nothing
+  _          | _    | _     | _     => :used
 }
 
 fn outcome_of(plan: Plan, from: Address, to: Address) -> Outcome {

@@ -1,13 +1,13 @@
 import ./helpers {
-  Ending, Move, Name, Ruling, at, every_id, plan_of, plan_of_moves, plan_of_pairs,
-  plan_with_sections, rules_for,
+  Ending, Move, Name, Ruling, all_on, at, plan_of, plan_of_moves, plan_of_pairs, plan_with_sections,
+  rules_for,
 }
 import ./project { Decisions }
 import ./rules { condense, follow }
 
 const three_moves: List<Text> = ["/blog/a > /news/a", "/blog/b > /news/b", "/blog/c > /news/c"]
 
-fn verdicts(plan: Plan) -> List<Verdict> { select(plan, Set()).reviews.map(it => it.verdict) }
+fn verdicts(plan: Plan) -> List<Verdict> { select(plan, Switches {}).reviews.map(it => it.verdict) }
 
 test "a review says what the pattern would do to each page that it catches" {
   plan = plan_of(
@@ -16,7 +16,7 @@ test "a review says what the pattern would do to each page that it catches" {
     ["/blog/a > /news/a", "/blog/d > /story", "/blog/e"],
   )
 
-  review = select(plan, Set()).reviews[0]
+  review = select(plan, Switches {}).reviews[0]
   expect review.catches.map(it => it.outcome)
     == [:confirmed, :offered, :dead_end, :elsewhere, :retired, :alive]
   expect (review.replaces, review.holds_back) == (1, 4)
@@ -35,27 +35,27 @@ test "a pattern that could chain with one in use is left out" {
 
 test "a pattern can be switched off" {
   plan = plan_of_pairs(three_moves)
-  selection = select(plan, Set.of([learn(plan)[0].id]))
+  selection = select(plan, Switches { off: Set.of([learn(plan)[0].id]) })
   expect selection.reviews[0].verdict == :switched_off and selection.set.patterns.is_empty()
 }
 
 test "patterns never make the list longer" (moves: List<Move>) {
   plan = plan_of_moves(moves)
-  for switched_on in [Set<Text>(), every_id(plan)] {
-    set = select(plan, Set(), switched_on).set
+  for switches in [Switches {}, all_on(plan)] {
+    set = select(plan, switches).set
     expect condense(plan, set).size + set.patterns.size <= condense(plan, PatternSet()).size
   }
 }
 
 test "a query that has its own rule either way doesn't count against a pattern" {
   plan = plan_of_pairs(three_moves[..2], more_old: "/blog/a?page=2")
-  review = select(plan, Set()).reviews[0]
+  review = select(plan, Switches {}).reviews[0]
   expect (review.replaces, review.holds_back, review.verdict) == (2, 0, :used)
 }
 
 test "a confirmed query counts for a pattern if its path isn't listed" {
   plan = plan_of_pairs(["/blog/a > /news/a", "/blog/b?id=1 > /news/b"])
-  review = select(plan, Set()).reviews[0]
+  review = select(plan, Switches {}).reviews[0]
   expect (review.replaces, review.holds_back, review.verdict) == (2, 0, :used)
 }
 
@@ -72,7 +72,7 @@ test "beside sections too, a pattern is used just if it shortens the whole list"
 
 fn expect_exact_savings(plan: Plan) {
   var set = PatternSet()
-  for review in select(plan, Set(), every_id(plan)).reviews {
+  for review in select(plan, all_on(plan)).reviews {
     if not set.can_take(review.pattern) { continue }
     var tried = copy set
     tried.add(review.pattern)
@@ -84,7 +84,7 @@ fn expect_exact_savings(plan: Plan) {
 }
 
 fn previewed_rows(pairs: [Text]) -> Int {
-  select(plan_of_pairs(pairs), Set()).reviews.sum(it => it.catches.size)
+  select(plan_of_pairs(pairs), Switches {}).reviews.sum(it => it.catches.size)
 }
 
 test "products that each get an id of their own don't each get a preview of all the others" {
@@ -123,7 +123,7 @@ test "with no switch touched, nothing is forwarded from a section that has no co
 }
 
 test "a pattern waits just if its old side begins with a name or a folder" (moves: List<Move>) {
-  for review in select(plan_of_moves(moves), Set()).reviews {
+  for review in select(plan_of_moves(moves), Switches {}).reviews {
     old_side = review.pattern.from_text()
     expect (review.verdict == :waiting)
       == (old_side.starts_with(`/{name}`) or old_side.starts_with(`/{folder}`))
@@ -140,7 +140,7 @@ test "a pattern that begins with fixed text or a number needs no switch" {
 }
 
 fn verdicts_when_on(plan: Plan) -> List<Verdict> {
-  select(plan, Set(), every_id(plan)).reviews.map(it => it.verdict)
+  select(plan, all_on(plan)).reviews.map(it => it.verdict)
 }
 
 test "a site-wide pattern that's on must still shorten the rules, and risk no loop" {
@@ -151,7 +151,7 @@ test "a site-wide pattern that's on must still shorten the rules, and risk no lo
 }
 
 fn named_as_waiting(plan: Plan) -> List<Text> {
-  worth_switching_on(plan, select(plan, Set()).reviews).map(it => it.pattern.from_text())
+  worth_switching_on(plan, select(plan, Switches {}).reviews).map(it => it.pattern.from_text())
 }
 
 test "a waiting pattern isn't named if it would save nothing, or could loop" {
@@ -169,21 +169,19 @@ test "a waiting pattern is named only if it saves more than the pattern that it 
   expect named_as_waiting(plan).size == if pages.size > 3 { 1 } else { 0 }
 }
 
-type Switch = untouched | off | on
-
 test "whichever patterns are on or off, a waiting one is named just if it would shorten the rules" (
   moves: List<Move>,
-  switches: List<Switch>,
+  positions: List<Position>,
 ) {
   plan = plan_of_moves(moves)
   var decisions = Decisions {}
-  for index, review in select(plan, Set()).reviews {
-    if switches.get(index) is some(switch) and switch != :untouched {
+  for index, review in select(plan, Switches {}).reviews {
+    if positions.get(index) is some(switch) and switch != :untouched {
       decisions.set_switch(review.id, review.pattern, switch == :on)
     }
   }
 
-  reviews = select(plan, decisions.switched_off, decisions.switched_on).reviews
+  reviews = select(plan, decisions.switches()).reviews
   expect worth_switching_on(plan, reviews) == reviews.filter(review => {
     var tried = copy decisions
     tried.set_switch(review.id, review.pattern, true)
@@ -192,14 +190,15 @@ test "whichever patterns are on or off, a waiting one is named just if it would 
 }
 
 fn rule_count(plan: Plan, decisions: Decisions) -> Int {
-  condense(plan, select(plan, decisions.switched_off, decisions.switched_on).set).size
+  condense(plan, select(plan, decisions.switches()).set).size
 }
 
 test "a page that its section decides teaches no pattern, and isn't offered by one" {
   (old_list, new_list) = ("/blog/a\n/blog/b\n/blog/c", "/news\n/news/a\n/news/b")
   sections: List<Text> = [each("/blog > /news", "/blog > /news/b", "/blog")]
   expect learn(plan_of(old_list, new_list, [], sections)).is_empty()
-  review = select(plan_of(old_list, new_list, ["/blog/a > /news/a"], sections), Set()).reviews[0]
+  review =
+    select(plan_of(old_list, new_list, ["/blog/a > /news/a"], sections), Switches {}).reviews[0]
   expect review.catches.map(it => it.outcome) == [:confirmed, :by_section, :by_section]
 }
 
@@ -218,7 +217,7 @@ test "a shared section's pages count for a pattern that sends them to the same p
 
 test "a preview has the listed pages of both forms, and a live one gets an exception" {
   plan = plan_of_pairs(three_moves + ["/blog/d/ > /news/d"], more_new: "/blog/live/")
-  selection = select(plan, Set())
+  selection = select(plan, Switches {})
   review = selection.reviews[0]
   expect review.catches[3..].map(it => (it.from, it.outcome))
     == [(at("/blog/d/"), Outcome.confirmed), (at("/blog/live/"), Outcome.alive)]
@@ -270,11 +269,11 @@ test "nothing that's confirmed brings back a pattern that was switched off, in e
   set_time_limit(120s)
   first = more_of(move, has_slash, first_names)
   moves = [first, other_move] + later.map(((slash, names)) => more_of(move, slash, names))
-  for refused in select(plan_of_moves([first]), Set()).reviews {
+  for refused in select(plan_of_moves([first]), Switches {}).reviews {
     plan = plan_of_moves(moves)
-    var decisions = Decisions { switched_on: every_id(plan) }
+    var decisions = Decisions { switched_on: all_on(plan).on }
     decisions.set_switch(refused.id, refused.pattern, false)
-    for review in select(plan, decisions.switched_off, decisions.switched_on).reviews {
+    for review in select(plan, decisions.switches()).reviews {
       if in_either_form(review.pattern) == in_either_form(refused.pattern) {
         expect review.verdict == :switched_off
       }
@@ -288,12 +287,12 @@ test "however they're switched, two forms of a pattern are both on or both off" 
   flips: List<(u8, Bool)>,
 ) {
   plan = plan_of_moves([more_of(move, true, names.0), more_of(move, false, names.1)])
-  var decisions = Decisions {}, reviews = select(plan, Set()).reviews
+  var decisions = Decisions {}, reviews = select(plan, Switches {}).reviews
   if reviews.is_empty() { return }
   for (place, is_on) in flips.first_items(6) {
     flipped = reviews[place % reviews.size]
     decisions.set_switch(flipped.id, flipped.pattern, is_on)
-    reviews = select(plan, decisions.switched_off, decisions.switched_on).reviews
+    reviews = select(plan, decisions.switches()).reviews
     for review in reviews {
       if in_either_form(review.pattern) == in_either_form(flipped.pattern) {
         expect review.is_on() == is_on
@@ -305,8 +304,8 @@ test "however they're switched, two forms of a pattern are both on or both off" 
 test "a pattern that differs in more than its old side's final slash has a switch of its own" {
   move = each("/blog/NAME > /news/NAME/", "/blog/NAME.html > /news/NAME", "/old/NAME/ > /news/NAME")
   plan = plan_of_pairs(three_moves + ["x", "y"].map(name => move.replace("NAME", name)))
-  for refused in select(plan, Set()).reviews {
-    reviews = select(plan, Set.of([refused.id])).reviews
+  for refused in select(plan, Switches {}).reviews {
+    reviews = select(plan, Switches { off: Set.of([refused.id]) }).reviews
     expect reviews.size == 2 and reviews.count(it => it.is_on()) == 1
   }
 }

@@ -1,7 +1,7 @@
 // A plain model of where an address goes, from README.md's seven steps. It works on text, and
 // shares no code with the plan or the rules.
 import ./formats { Format }
-import ./helpers { Ending, at, every_id, plan_of }
+import ./helpers { Ending, all_on, at, plan_of }
 import ./pattern { Pattern }
 import ./review { select }
 import ./rules { Rule, condense, follow }
@@ -136,7 +136,7 @@ fn site_of(edits: Edits) -> Site {
 fn rules_and_patterns(site: Site) -> (List<Rule>, List<Pattern>) {
   (old_list, new_list) = (site.old_pages.join("\n"), site.new_pages.join("\n"))
   plan = plan_of(old_list, new_list, written(site.own), written(site.sections))
-  set = select(plan, Set(), every_id(plan)).set
+  set = select(plan, all_on(plan)).set
   (condense(plan, set), set.patterns)
 }
 

@@ -1,9 +1,10 @@
 import random
 import ./helpers { Move, at, plan_of, plan_of_moves, plan_of_pairs, rules_for }
 import ./review { select }
+import ./switches { Switches }
 
 fn strong(plan: Plan) -> List<Text> {
-  patterns = trusted_patterns(select(plan, Set()).reviews)
+  patterns = trusted_patterns(select(plan, Switches {}).reviews)
   matches = strong_matches(plan, Matcher(plan.old_pages, plan.new_pages), patterns)
   matches.map((from, to) => "{from.encoded()} > {to.encoded()}")
 }
@@ -42,7 +43,7 @@ test "the plan takes every strong match that's confirmed, and the rest stay unma
 ) {
   plan = plan_of_moves(moves)
   matcher = Matcher(plan.old_pages, plan.new_pages)
-  patterns = trusted_patterns(select(plan, Set()).reviews)
+  patterns = trusted_patterns(select(plan, Switches {}).reviews)
   var choices = copy plan.choices
   confirm_strong(edit choices, plan.addresses(), plan, matcher, patterns)
   offered = strong_matches(plan, matcher, patterns)
@@ -52,9 +53,10 @@ test "the plan takes every strong match that's confirmed, and the rest stay unma
 
 test "a pattern that's switched off strengthens no match" {
   plan = plan_of_pairs(["/blog/x > /news/x", "/blog/y > /news/y"])
-  reviews = select(plan, Set()).reviews
+  reviews = select(plan, Switches {}).reviews
   expect trusted_patterns(reviews) == [reviews[0].pattern]
-  expect trusted_patterns(select(plan, Set.of([reviews[0].id])).reviews).is_empty()
+  expect trusted_patterns(select(plan, Switches { off: Set.of([reviews[0].id]) }).reviews)
+    .is_empty()
 }
 
 test "a waiting pattern strengthens a match" {

@@ -60,7 +60,8 @@ pub live matcher = Matcher(@old_pages, @new_pages)
 
 pub live decisions = @saved_decisions.value
 pub live plan = Plan(@old_pages, @new_pages, @decisions.choices, @decisions.sections)
-pub live selection = select(@plan, @decisions.switched_off, @decisions.switched_on)
+live switches = @decisions.switches()
+pub live selection = select(@plan, @switches)
 pub live rules = condense(@plan, @selection.set)
 pub live trusted_patterns = suggest.trusted_patterns(@selection.reviews)
 pub live strong_matches = suggest.strong_matches(@plan, @matcher, @trusted_patterns)
