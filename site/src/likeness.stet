@@ -1,6 +1,7 @@
 // Measures how alike an old page and a new one are, by the words that they share.
 import ./address { Address }
 import ./plan { Pages }
+import ./titles { Sameness, TitleIndex, WholeTitle }
 import ./words { Numbers, Words, words_of }
 
 pub type Percent = Int where 0 <= it <= 100
@@ -21,9 +22,9 @@ pub fn discounted(score: Int, numbers_differ: Bool) -> Int {
   if numbers_differ { score * 7 / 10 } else { score }
 }
 
-// Orders the candidates by their scores. An identical title wins a tie.
-fn rank(score: Int, has_identical_title: Bool) -> Int {
-  2 * score + if has_identical_title { 1 } else { 0 }
+// Orders the candidates by their scores. An identical title wins a tie, even a stock one.
+fn rank(score: Int, titles: Sameness) -> Int {
+  2 * score + if titles == :different { 0 } else { 1 }
 }
 
 const kept_per_page = 4
@@ -43,9 +44,6 @@ pub type Matcher {
 // A word is known by its position in the vocabulary. The fewer pages have it, the more it weighs.
 type Term { word: Size, weight: F64 }
 
-// Pages have the same `id` just if their titles are identical.
-type WholeTitle { id: Size, is_empty: Bool, is_stock: Bool }
-
 type Profile {
   whole_title: WholeTitle,
   title: List<Term>,
@@ -59,9 +57,8 @@ pub fn Matcher.new(old_pages: Pages, new_pages: Pages) -> Matcher {
 
   (old_words, new_words) = (words_of(old_pages), words_of(new_pages))
   vocabulary = weigh(old_words + new_words)
-  titles = Set.of(old_pages.map((_, page) => page.title) + new_pages.map((_, page) => page.title))
-  old_profiles = profiles(old_pages, old_words, vocabulary, titles)
-  new_profiles = profiles(new_pages, new_words, vocabulary, titles)
+  old_profiles = profiles(old_pages, old_words, vocabulary)
+  new_profiles = profiles(new_pages, new_words, vocabulary)
   index = Index(new_profiles.values(), vocabulary.size)
   var closest = Map<Address, List<Likeness>>()
   for address, profile in old_profiles {
@@ -98,18 +95,11 @@ fn weigh(pages: [Words]) -> Map<Text, F64> {
   Map.of_pairs(uses.map((word, count) => (word, (1.0 + F64(pages.size) / F64(count)).ln())))
 }
 
-fn profiles(
-  pages: Pages,
-  words: [Words],
-  vocabulary: Map<Text, F64>,
-  titles: Set<Text>,
-) -> Map<Address, Profile> {
+fn profiles(pages: Pages, words: [Words], vocabulary: Map<Text, F64>) -> Map<Address, Profile> {
   var found = Map<Address, Profile>()
   for at, page in words {
-    title = pages.value_at(at).title
-    id = titles.position(title) else panic("every title is there")
     found[pages.key_at(at)] = Profile {
-      whole_title: WholeTitle { id, is_empty: title.is_empty(), is_stock: page.has_stock_title },
+      whole_title: page.whole_title,
       title: terms(page.title, vocabulary),
       name: terms(page.name, vocabulary),
       path: terms(page.path, vocabulary),
@@ -118,13 +108,6 @@ fn profiles(
   }
 
   found
-}
-
-fn WholeTitle.is_identical_to(self, other: WholeTitle) -> Bool { @id == other.id and not @is_empty }
-
-// Such titles match, whichever part of them each list took for the site's name.
-fn WholeTitle.is_shared_with(self, other: WholeTitle) -> Bool {
-  @is_identical_to(other) and not @is_stock and not other.is_stock
 }
 
 fn terms(words: [Text], vocabulary: Map<Text, F64>) -> List<Term> {
@@ -138,11 +121,11 @@ fn terms(words: [Text], vocabulary: Map<Text, F64>) -> List<Term> {
 // all of each page's words there weigh.
 type PartIndex { pages_by_word: List<List<Size>>, weights: List<F64> }
 
-type Index { title_ids: List<Size>, title: PartIndex, name: PartIndex, path: PartIndex }
+type Index { whole_title: TitleIndex, title: PartIndex, name: PartIndex, path: PartIndex }
 
 fn Index.new(pages: [Profile], word_count: Size) -> Index {
   Index {
-    title_ids: pages.map(page => page.whole_title.id),
+    whole_title: TitleIndex(pages.map(page => page.whole_title)),
     title: PartIndex(pages.map(page => page.title), word_count),
     name: PartIndex(pages.map(page => page.name), word_count),
     path: PartIndex(pages.map(page => page.path), word_count),
@@ -169,23 +152,25 @@ fn PartIndex.overlaps(self, words: [Term]) -> List<Percent> {
   List.filled_by(shared.size, at => percent_shared(shared[at], weight + @weights[at]))
 }
 
-// Every new page is scored, since a match is strong only if none of them is a close rival.
+// Every new page is scored, since a match is strong only if none of them is a close rival. That
+// goes by the index, for speed. `compare` works out each score plainly, and the tests hold this to
+// it.
 fn closest_to(page: Profile, others: Map<Address, Profile>, index: Index) -> List<Likeness> {
   claim every it in result { is_measured(it, page, others) }
 
+  whole_titles = index.whole_title.sameness_to_each(page.whole_title)
   titles = index.title.overlaps(page.title)
   names = index.name.overlaps(page.name)
   paths = index.path.overlaps(page.path)
-  whole_title = page.whole_title
   var best = List<(Int, Size)>(), to_beat = 0
   for at in 0..others.size {
-    is_identical = index.title_ids[at] == whole_title.id and not whole_title.is_empty
-    share_a_title = is_identical and whole_title.is_shared_with(others.value_at(at).whole_title)
-    has_titles = share_a_title or (not page.title.is_empty() and index.title.weights[at] > 0.0)
-    alike = score_of(has_titles, if share_a_title { 100 } else { titles[at] }, names[at], paths[at])
-    if rank(alike, is_identical) <= to_beat { continue }
-    numbers_differ = page.numbers.differ_from(others.value_at(at).numbers, share_a_title)
-    ranked = rank(discounted(alike, numbers_differ), is_identical)
+    sameness = whole_titles[at]
+    is_identical = sameness == :identical
+    has_titles = is_identical or (not page.title.is_empty() and index.title.weights[at] > 0.0)
+    alike = score_of(has_titles, if is_identical { 100 } else { titles[at] }, names[at], paths[at])
+    if rank(alike, sameness) <= to_beat { continue }
+    numbers_differ = page.numbers.differ_from(others.value_at(at).numbers, sameness)
+    ranked = rank(discounted(alike, numbers_differ), sameness)
     if ranked <= to_beat { continue }
     best.insert(best.count(it => it.0 >= ranked), (ranked, at))
     best.truncate(kept_per_page)
@@ -196,17 +181,18 @@ fn closest_to(page: Profile, others: Map<Address, Profile>, index: Index) -> Lis
 }
 
 fn compare(old_page: Profile, new_page: Profile, to: Address) -> Likeness {
-  share_a_title = old_page.whole_title.is_shared_with(new_page.whole_title)
-  has_titles = share_a_title or (not old_page.title.is_empty() and not new_page.title.is_empty())
-  title: Percent = if share_a_title { 100 } else { overlap(old_page.title, new_page.title) }
+  sameness = old_page.whole_title.sameness(new_page.whole_title)
+  is_identical = sameness == :identical
+  has_titles = is_identical or (not old_page.title.is_empty() and not new_page.title.is_empty())
+  title: Percent = if is_identical { 100 } else { overlap(old_page.title, new_page.title) }
   name = overlap(old_page.name, new_page.name)
   Likeness {
     to,
     score: score_of(has_titles, title, name, overlap(old_page.path, new_page.path)),
     title: if has_titles { title } else { none },
     name,
-    numbers_differ: old_page.numbers.differ_from(new_page.numbers, share_a_title),
-    has_identical_title: old_page.whole_title.is_identical_to(new_page.whole_title),
+    numbers_differ: old_page.numbers.differ_from(new_page.numbers, sameness),
+    has_identical_title: sameness != :different,
   }
 }
 

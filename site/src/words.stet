@@ -2,15 +2,16 @@
 import text_search
 import ./address { Address }
 import ./plan { Pages }
+import ./titles { Sameness, WholeTitle, own_parts, whole_titles }
 
-// `title` lacks what was taken for the site's name. `name` is from the last meaningful part of the
-// address, and `path` is from all of it. `has_stock_title` goes by the whole title.
+// `title` is from the title's own part. `name` is from the last meaningful part of the address, and
+// `path` is from all of it.
 pub data Words {
   title: List<Text>,
   name: List<Text>,
   path: List<Text>,
   numbers: Numbers,
-  has_stock_title: Bool,
+  whole_title: WholeTitle,
 }
 
 // `in_order` has those of `Words.title`, or of the name if that's empty. `years` may be from
@@ -22,8 +23,7 @@ pub type Numbers {
   years: List<Text>,
 }
 
-// `share_a_title` says that the two pages have the very same title, which isn't a stock one.
-pub fn Numbers.differ_from(self, other: Numbers, share_a_title: Bool) -> Bool {
+pub fn Numbers.differ_from(self, other: Numbers, titles: Sameness) -> Bool {
   claim if @clash_in_titles(other) { result }
 
   have_numbered_titles = not @in_whole_title.is_empty() and not other.in_whole_title.is_empty()
@@ -31,7 +31,7 @@ pub fn Numbers.differ_from(self, other: Numbers, share_a_title: Bool) -> Bool {
 
   // A number in a stock title says nothing of either page, so their names still have to agree.
   titles_agree =
-    share_a_title or (have_numbered_titles and not (@are_from_name and other.are_from_name))
+    titles == :identical or (have_numbered_titles and not (@are_from_name and other.are_from_name))
 
   // A year that only one page gives makes no difference, since a move often drops a post's date.
   (not titles_agree and @in_order != other.in_order)
@@ -45,22 +45,18 @@ pub spec fn Numbers.clash_in_titles(self, other: Numbers) -> Bool {
     and @in_whole_title != other.in_whole_title
 }
 
-const title_separators: List<Text> = [" - ", " – ", " — ", " · ", " :: ", " » "]
 const fillers: List<Text> = ["a", "an", "and", "the", "of", "to", "for", "our", "us", "s"]
 const address_fillers: List<Text> = ["index", "default", "id"]
 const file_endings: List<Text> = ["html", "htm", "php", "asp", "aspx"]
 
-// A title that's on more pages than this, such as "Product details", identifies none of them.
-const max_title_uses = 3
-
 // Returns the words of each page, in the pages' order.
 pub fn words_of(pages: Pages) -> List<Words> {
-  whole_titles = pages.map((_, page) => page.title)
-  (titles, uses) = (distinctive(whole_titles), count_each(whole_titles))
+  titles = pages.map((_, page) => page.title)
+  (wholes, parts) = (whole_titles(titles), own_parts(titles))
   List.filled_by(pages.size, at => {
     address = pages.key_at(at)
-    (title, name) = (split_words(titles[at]), name_words(address))
-    whole_title = split_words(whole_titles[at])
+    (title, name) = (split_words(parts[at]), name_words(address))
+    whole_title = split_words(titles[at])
     numbers = Numbers {
       in_whole_title: whole_title.filter(is_number),
       in_order: (if title.is_empty() { name } else { title }).filter(is_number),
@@ -73,7 +69,7 @@ pub fn words_of(pages: Pages) -> List<Words> {
       name: once_each(name),
       path: once_each(address_words(address.encoded())),
       numbers,
-      has_stock_title: uses[whole_titles[at]] > max_title_uses,
+      whole_title: wholes[at],
     }
   })
 }
@@ -84,31 +80,6 @@ fn is_number(word: Str) -> Bool { word.bytes.all(byte => byte.is_digit()) }
 
 fn is_year(word: Str) -> Bool {
   word.size == 4 and word.parse_digits(10) is some(1900..=2099)
-}
-
-// Takes the site's name out of titles such as "Spades | Fernhill", and blanks the stock ones.
-fn distinctive(titles: [Text]) -> List<Text> {
-  piece_uses = count_each(titles.flat_map(title => title_pieces(title)))
-  is_common_at = max(2, titles.size.ceil_div(3))
-  trimmed = titles.map(title => {
-    pieces = title_pieces(title)
-    pieces.filter(piece => pieces.size == 1 or piece_uses[piece] < is_common_at).join(" ")
-  })
-
-  title_uses = count_each(trimmed)
-  trimmed.map(title => if title_uses[title] > max_title_uses { "" } else { title })
-}
-
-fn title_pieces(title: Str) -> List<Text> {
-  var text = Text(title)
-  for separator in title_separators { text = text.replace(separator, "|") }
-  text.split('|').map(piece => Text(piece.trim()))
-}
-
-fn count_each(texts: [Text]) -> Map<Text, Int> {
-  var counts = Map<Text, Int>()
-  for text in texts { counts.increment(text) }
-  counts
 }
 
 // A bare number isn't a name, since two sites seldom number their pages alike. Nor is a path that
