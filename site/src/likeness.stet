@@ -1,8 +1,9 @@
 // Measures how alike an old page and a new one are, by the words that they share.
 import ./address { Address }
+import ./numbers { Numbers }
 import ./plan { Pages }
 import ./titles { Sameness, TitleIndex, WholeTitle }
-import ./words { Numbers, Words, words_of }
+import ./words { Words, words_of }
 
 pub type Percent = Int where 0 <= it <= 100
 

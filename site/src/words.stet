@@ -1,8 +1,9 @@
 // The words by which a page can be recognized.
 import text_search
 import ./address { Address }
+import ./numbers { Numbers, is_number }
 import ./plan { Pages }
-import ./titles { Sameness, WholeTitle, own_parts, whole_titles }
+import ./titles { WholeTitle, own_parts, whole_titles }
 
 // `title` is from the title's own part. `name` is from the last meaningful part of the address, and
 // `path` is from all of it.
@@ -12,37 +13,6 @@ pub data Words {
   path: List<Text>,
   numbers: Numbers,
   whole_title: WholeTitle,
-}
-
-// `in_order` has those of `Words.title`, or of the name if that's empty. `years` may be from
-// anywhere in the path or the whole title.
-pub type Numbers {
-  in_whole_title: List<Text>,
-  in_order: List<Text>,
-  are_from_name: Bool,
-  years: List<Text>,
-}
-
-pub fn Numbers.differ_from(self, other: Numbers, titles: Sameness) -> Bool {
-  claim if @clash_in_titles(other) { result }
-
-  have_numbered_titles = not @in_whole_title.is_empty() and not other.in_whole_title.is_empty()
-  if have_numbered_titles and @in_whole_title != other.in_whole_title { return true }
-
-  // A number in a stock title says nothing of either page, so their names still have to agree.
-  titles_agree =
-    titles == :identical or (have_numbered_titles and not (@are_from_name and other.are_from_name))
-
-  // A year that only one page gives makes no difference, since a move often drops a post's date.
-  (not titles_agree and @in_order != other.in_order)
-    or (@years.any(it => not other.years.has(it)) and other.years.any(it => not @years.has(it)))
-}
-
-// Whether both whole titles have numbers, and not the same ones in the same order.
-pub spec fn Numbers.clash_in_titles(self, other: Numbers) -> Bool {
-  @in_whole_title.size > 0
-    and other.in_whole_title.size > 0
-    and @in_whole_title != other.in_whole_title
 }
 
 const fillers: List<Text> = ["a", "an", "and", "the", "of", "to", "for", "our", "us", "s"]
@@ -56,31 +26,17 @@ pub fn words_of(pages: Pages) -> List<Words> {
   List.filled_by(pages.size, at => {
     address = pages.key_at(at)
     (title, name) = (split_words(parts[at]), name_words(address))
-    whole_title = split_words(titles[at])
-    numbers = Numbers {
-      in_whole_title: whole_title.filter(is_number),
-      in_order: (if title.is_empty() { name } else { title }).filter(is_number),
-      are_from_name: title.is_empty(),
-      years: (address_words(address.path()) + whole_title).filter(is_year),
-    }
-
     Words {
       title: once_each(title),
       name: once_each(name),
       path: once_each(address_words(address.encoded())),
-      numbers,
+      numbers: Numbers(split_words(titles[at]), title, name, address_words(address.path())),
       whole_title: wholes[at],
     }
   })
 }
 
 fn once_each(words: [Text]) -> List<Text> { Set.of(words).keys() }
-
-fn is_number(word: Str) -> Bool { word.bytes.all(byte => byte.is_digit()) }
-
-fn is_year(word: Str) -> Bool {
-  word.size == 4 and word.parse_digits(10) is some(1900..=2099)
-}
 
 // A bare number isn't a name, since two sites seldom number their pages alike. Nor is a path that
 // has a query, such as /product.php?id=3, since many pages share it.
