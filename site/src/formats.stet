@@ -2,6 +2,7 @@
 import csv
 import ./expression { expression, target }
 import ./rules { Rule }
+import ./wording { final_slash_of, kind_of, sides_of }
 
 pub table Format | label: Str    | file_name: Str {
   apache         | "Apache"      | "redirects.htaccess"
@@ -65,8 +66,8 @@ fn spreadsheet(rules: [Rule]) -> Text {
   headings: List<Text> = ["Order", "Kind", "From", "To", "Final slash"]
   sheet.write_row(headings[..width])
   for index, rule in rules {
-    (from, to) = rule.sides()
-    sheet.write_row(["{index + 1}", rule.kind(), from, to, rule.final_slash()][..width])
+    (from, to) = sides_of(rule)
+    sheet.write_row(["{index + 1}", kind_of(rule), from, to, final_slash_of(rule)][..width])
   }
 
   sheet.take_text()

@@ -1,4 +1,5 @@
 import ./address { Address }
+import ./condense { condense }
 import ./helpers {
   Move, all_on, archive_site, at, plan_of, plan_of_moves, plan_of_pairs, relaunched_site, rules_for,
   section_at,
@@ -6,7 +7,7 @@ import ./helpers {
 import ./pattern { Pattern, Piece, Slot, Wildcard }
 import ./plan { Plan }
 import ./review { select }
-import ./rules { condense, follow }
+import ./rules { follow }
 import ./servers { ask_apache, ask_nginx }
 import ./switches { Switches }
 

@@ -1,9 +1,10 @@
 import ./address { Address }
+import ./condense { condense }
 import ./learn { learn }
 import ./listing { Listing }
 import ./plan { Choice, Plan }
 import ./review { select }
-import ./rules { Rule, condense }
+import ./rules { Rule }
 import ./section { Section }
 import ./switches { Switches }
 

@@ -1,5 +1,5 @@
 // Learns patterns from confirmed pairs. A poor guess here can't misdirect a listed page, since
-// rules.condense makes an exception of each one that a pattern gets wrong.
+// `condense` makes an exception of each one that a pattern gets wrong.
 import ./address { Address }
 import ./pattern { Pattern, Piece, Slot, Wildcard, is_named, makes_a_path }
 import ./plan { Plan }

@@ -1,9 +1,9 @@
 // Tries each learned pattern on both lists, and picks those that make the rules shorter.
 import ./address { Address }
+import ./condense { condense, exception_count, goes_wrong, needs_exception }
 import ./learn { Learned, learn }
 import ./pattern { Pattern, PatternSet, Slot }
 import ./plan { Choice, Plan }
-import ./rules { condense, exception_count, goes_wrong, needs_exception }
 import ./switches { Position, Switches }
 import ./twins { shares_twins_rule }
 

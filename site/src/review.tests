@@ -3,7 +3,7 @@ import ./helpers {
   rules_for,
 }
 import ./project { Decisions }
-import ./rules { condense, follow }
+import ./rules { follow }
 
 const three_moves: List<Text> = ["/blog/a > /news/a", "/blog/b > /news/b", "/blog/c > /news/c"]
 

@@ -1,10 +1,11 @@
 // A plain model of where an address goes, from README.md's seven steps. It works on text, and
 // shares no code with the plan or the rules.
+import ./condense { condense }
 import ./formats { Format }
 import ./helpers { Ending, all_on, at, plan_of }
 import ./pattern { Pattern }
 import ./review { select }
-import ./rules { Rule, condense, follow }
+import ./rules { Rule, follow }
 import ./servers { ask_apache, ask_nginx }
 
 // A decision that leads nowhere retires what it's for.

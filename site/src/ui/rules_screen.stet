@@ -8,6 +8,7 @@ import ../address { Address }
 import ../formats { Format }
 import ../review { Review, worth_switching_on }
 import ../rules { Rule, follow }
+import ../wording { final_slash_of, kind_of, sides_of }
 import ./paths { NewPath, PatternText, Wildcards }
 import ./screens
 import ./work
@@ -125,13 +126,13 @@ view RuleTable() {
 }
 
 fn row_for(at: Int, rule: Rule) -> RuleRow {
-  (from, to) = rule.sides()
+  (from, to) = sides_of(rule)
   RuleRow {
     number: at + 1,
-    kind: rule.kind(),
+    kind: kind_of(rule),
     from,
     to,
-    slash: rule.final_slash(),
+    slash: final_slash_of(rule),
     note: why(rule),
   }
 }

@@ -3,12 +3,12 @@ import json { Json }
 import storage
 import extra/undo { History }
 import ../address { Address }
+import ../condense { condense }
 import ../likeness { Matcher }
 import ../listing { Listing, Page }
 import ../plan { Choice, Plan }
 import ../project { Decisions, Lists, Project }
 import ../review { Review, select }
-import ../rules { condense }
 import ../section { Section }
 import ../suggest
 import ../survey

@@ -1,4 +1,5 @@
 import ./helpers { at, plan_of }
+import ./pattern { Pattern }
 
 const blog_to_news = Pattern([:fixed("/blog"), :wild(:name)], [:fixed("/news"), :copied(1)])
 

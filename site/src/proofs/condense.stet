@@ -1,4 +1,4 @@
-part of rules
+part of condense
 
 // A page's rule catches its own path or query, in each form that goes by that page.
 proof fn rule_catches(plan: Plan, set: PatternSet, page: Address, asked: Address) {
