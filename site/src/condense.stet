@@ -150,7 +150,9 @@ pub fn condense(plan: Plan, set: PatternSet) -> List<Rule> {
     if set.patterns.is_empty() { few_exceptions(plan, set, plan.addresses()) }
   }
 
-  prove wrong_paths(plan, set).size + wrong_queries(plan, set).size == exception_count(plan, set)
+  prove wrong_addresses(plan, set, with_query: false).size
+      + wrong_addresses(plan, set, with_query: true).size
+    == exception_count(plan, set)
 
   rules
 }
@@ -201,9 +203,9 @@ fn with_path_rules(plan: Plan, set: PatternSet, rest: [Rule]) -> List<Rule> {
     if rule.page() is some(page) { not page.has_query() and needs_exception(plan, set, page) }
   }
 
-  claim ends_with_wide_rules(result, wrong_paths(plan, set).size, plan, set)
+  claim ends_with_wide_rules(result, wrong_addresses(plan, set, with_query: false).size, plan, set)
 
-  wrong = wrong_paths(plan, set)
+  wrong = wrong_addresses(plan, set, with_query: false)
   rules = with_exceptions(plan, set, wrong, rest)
   prove every asked: Address { follow(rules, asked) == by_path(plan, set, asked) } by {
     right_without_a_rule(plan, set, asked.without_query())
@@ -227,10 +229,10 @@ fn with_query_rules(plan: Plan, set: PatternSet, rest: [Rule]) -> List<Rule> {
   }
 
   claim every at in 0..result.size { is_needed(result, at, plan) }
-  claim puts_first(result, plan, set, wrong_queries(plan, set), rest)
+  claim puts_first(result, plan, set, wrong_addresses(plan, set, with_query: true), rest)
   claim every address: Address { follow(result, address) == by_all_rules(plan, set, address) }
 
-  wrong = wrong_queries(plan, set)
+  wrong = wrong_addresses(plan, set, with_query: true)
   rules = with_exceptions(plan, set, wrong, rest)
   prove every asked: Address { follow(rules, asked) == by_all_rules(plan, set, asked) } by {
     right_without_a_rule(plan, set, asked)
@@ -243,28 +245,17 @@ fn with_query_rules(plan: Plan, set: PatternSet, rest: [Rule]) -> List<Rule> {
   rules
 }
 
-// The listed addresses with no query that the patterns and the sections alone would get wrong.
-fn wrong_paths(plan: Plan, set: PatternSet) -> List<Address> {
+// The listed addresses, with a query or without one, that the rules after theirs would get wrong.
+fn wrong_addresses(plan: Plan, set: PatternSet, with_query: Bool) -> List<Address> {
   claim result.all_distinct(it => it)
   claim result.size
-    == plan.addresses().count(it => not it.has_query() and needs_exception(plan, set, it))
+    == plan.addresses().count(it => it.has_query() == with_query and needs_exception(plan, set, it))
   claim every it: Address {
-    result.has(it) == (plan.is_listed(it) and not it.has_query() and needs_exception(plan, set, it))
+    result.has(it)
+      == (plan.is_listed(it) and it.has_query() == with_query and needs_exception(plan, set, it))
   }
 
-  plan.addresses().filter(it => not it.has_query() and gets_a_rule(plan, set, it))
-}
-
-// The listed addresses with a query that the rules for paths would get wrong.
-fn wrong_queries(plan: Plan, set: PatternSet) -> List<Address> {
-  claim result.all_distinct(it => it)
-  claim result.size
-    == plan.addresses().count(it => it.has_query() and needs_exception(plan, set, it))
-  claim every it: Address {
-    result.has(it) == (plan.is_listed(it) and it.has_query() and needs_exception(plan, set, it))
-  }
-
-  plan.addresses().filter(it => it.has_query() and gets_a_rule(plan, set, it))
+  plan.addresses().filter(it => it.has_query() == with_query and gets_a_rule(plan, set, it))
 }
 
 fn gets_a_rule(plan: Plan, set: PatternSet, page: Address) -> Bool {
