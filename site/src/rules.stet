@@ -52,6 +52,25 @@ pub fn follow(rules: [Rule], address: Address) -> Address? {
   rules[at].destination(address)
 }
 
+// For each rule, the position of the pattern or section that it's an exception to, if there is one.
+// The rules for one page have to come before all of those, as `condense` puts them.
+pub fn overruled_by_each(rules: [Rule]) -> List<Int?> {
+  page_rules = rules.count(rule => rule is :forward(_, _, _) | :keep(_, _))
+  rules.map(rule => rule.overruled_among(rules[page_rules..]).map(at => page_rules + at))
+}
+
+// The first pattern that catches a rule's page in a form that the rule is for, or else a section
+// that the page departs from.
+fn Rule.overruled_among(self, wide_rules: [Rule]) -> Int? {
+  :forward(page, _, forms) | :keep(page, forms) = self else return none
+  twin = if forms == :both { page.twin() } else { none }
+  at = try wide_rules.find_where(it => {
+    it.catches(page) or (it is :pattern(_) and twin is some(other) and it.catches(other))
+  })
+
+  if wide_rules[at] is :section(_, to) and to == @destination(page) { none } else { at }
+}
+
 // The address that a rule is for, if it's for one page.
 pub spec fn Rule.page(self) -> Address? {
   if self is :forward(from, _, _) | :keep(from, _) { from } else { none }
@@ -60,4 +79,3 @@ pub spec fn Rule.page(self) -> Address? {
 pub spec fn Rule.whole_section(self) -> Section? {
   if self is :section(section, _) { section } else { none }
 }
-

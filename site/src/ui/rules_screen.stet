@@ -7,7 +7,7 @@ import extra/data_table
 import ../address { Address }
 import ../formats { Format }
 import ../review { Review, worth_switching_on }
-import ../rules { Rule, follow }
+import ../rules { Rule, follow, overruled_by_each }
 import ../wording { final_slash_of, kind_of, sides_of }
 import ./paths { NewPath, PatternText, Wildcards }
 import ./screens
@@ -100,7 +100,7 @@ view RuleTable() {
     data_table.column("slash", "Final slash", sortable: false, width: 140),
     data_table.column("note", "Why", sortable: false, width: 240, cell_class: "wrap"),
   ]
-  live rows = List.filled_by(work.rules.size, at => row_for(at, work.rules[at]))
+  live rows = rows_for(work.rules)
   live table = data_table.table(@rows, row => "{row.number}", @columns, is_paged: false)
 
   <data_table.Table
@@ -125,19 +125,24 @@ view RuleTable() {
   </data_table.Table>
 }
 
-fn row_for(at: Int, rule: Rule) -> RuleRow {
-  (from, to) = sides_of(rule)
-  RuleRow {
-    number: at + 1,
-    kind: kind_of(rule),
-    from,
-    to,
-    slash: final_slash_of(rule),
-    note: why(rule),
-  }
+fn rows_for(rules: [Rule]) -> List<RuleRow> {
+  overruled = overruled_by_each(rules)
+  List.filled_by(rules.size, at => {
+    rule = rules[at]
+    (from, to) = sides_of(rule)
+    RuleRow {
+      number: at + 1,
+      kind: kind_of(rule),
+      from,
+      to,
+      slash: final_slash_of(rule),
+      note: why(rule, overruled[at].map(other => other + 1)),
+    }
+  })
 }
 
-fn why(rule: Rule) -> Text {
+// `overruled_number` is that of the rule which this one is an exception to.
+fn why(rule: Rule, overruled_number: Int?) -> Text {
   match rule {
     :pattern(pattern) => {
       pairs = work.selection.reviews.sum(it => if it.pattern == pattern { it.replaces } else { 0 })
@@ -147,7 +152,7 @@ fn why(rule: Rule) -> Text {
       pages = @pages_by_section.get(section) else 0
       "Its section decides {pages.with_noun("page", "pages")}, and unlisted addresses"
     }
-    :forward(from, _, _) => match (overruled_number(rule, from), work.plan.section_deciding(from)) {
+    :forward(from, _, _) => match (overruled_number, work.plan.section_deciding(from)) {
       (some(number), some(it)) => "Exception to rule {number}: sent with {it.section.readable()}"
       (some(number), none) => "Exception to rule {number}"
       (none, some(it)) => "Sent with {it.section.readable()}"
@@ -160,7 +165,7 @@ fn why(rule: Rule) -> Text {
         work.plan.status(kept).name
       }
 
-      if overruled_number(rule, kept) is some(number) {
+      if overruled_number is some(number) {
         "Exception to rule {number}: {reason}"
       } else {
         "Exception to its path's rule: {reason}"
@@ -170,21 +175,6 @@ fn why(rule: Rule) -> Text {
 }
 
 live pages_by_section = work.plan.pages_by_section()
-
-// The patterns and the sections are the last of the rules.
-live page_rule_count = work.rules.count(rule => rule is :forward(_, _, _) | :keep(_, _))
-
-// The number of the first pattern that catches a page in a form that its rule is for, or else of a
-// section that it departs from.
-fn overruled_number(rule: Rule, page: Address) -> Int? {
-  twin = if rule.catches_both_forms() { page.twin() } else { none }
-  wide_rules = work.rules[@page_rule_count..]
-  at = @page_rule_count + (try wide_rules.find_where(it => {
-    it.catches(page) or (it is :pattern(_) and twin is some(other) and it.catches(other))
-  }))
-
-  if work.rules[at] is :section(_, to) and to == work.plan.partner(page) { none } else { at + 1 }
-}
 
 view Export() {
   var format = Format.apache
