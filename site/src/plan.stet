@@ -14,6 +14,11 @@ pub fn Choice.target(self) -> Address? {
   if self is :forward(to) { to } else { none }
 }
 
+// Whether a choice has the page that it needs on the new list. Retiring needs none.
+pub fn Choice.has_its_target_in(self, new_pages: Pages) -> Bool {
+  if self is :forward(to) { new_pages.has(to) } else { true }
+}
+
 pub table Status | label: Str     | reaches_a_page: Bool {
   forwarded      | "Forwarded"    | true
   unchanged      | "Same address" | true
@@ -75,8 +80,7 @@ pub fn Plan.new(
   }
 
   choices = made.filter((from, choice) => {
-    has_target = if choice is :forward(to) { new_pages.has(to) } else { true }
-    has_target and old_pages.has(from) and not new_pages.has(from)
+    choice.has_its_target_in(new_pages) and old_pages.has(from) and not new_pages.has(from)
   })
 
   var sections = List<Decided>()
@@ -95,8 +99,7 @@ fn section_fits(section: Section, choice: Choice, old_pages: Pages, new_pages: P
     == ((any address, _ in old_pages { section.has(address) })
       and (if choice is :forward(to) { new_pages.has(to) }))
 
-  has_target = if choice is :forward(to) { new_pages.has(to) } else { true }
-  has_target and has_page_in(old_pages, section)
+  choice.has_its_target_in(new_pages) and has_page_in(old_pages, section)
 }
 
 pub fn has_page_in(pages: Pages, section: Section) -> Bool {

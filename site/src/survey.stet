@@ -77,7 +77,7 @@ pub table Reach  | label: Str                                         | is_set_a
 // `choice` is none for a section that's still to be decided.
 pub fn reach_of(plan: Plan, section: Section, choice: read Choice?) -> Reach {
   if not has_page_in(plan.old_pages, section) { return :no_old_page }
-  if choice is some(:forward(to)) and not plan.new_pages.has(to) { return :no_destination }
+  if choice is some(made) and not made.has_its_target_in(plan.new_pages) { return :no_destination }
   if has_page_in(plan.new_pages, section) { :listed_pages } else { :everything }
 }
 
