@@ -1,4 +1,7 @@
-// A map of where each section of the old site goes, as ribbons between two columns.
+// A map of where the old site's pages go, as ribbons between two columns of bands.
+//
+// A band isn't a `Section`. It goes by an address's first part, which ends at a dot as well as at a
+// slash. So the band /v2 has /v2.1/a, and the band /tag has /tag.html.
 import ./address { Address }
 import ./plan { Pages, Plan, Status }
 import ./spelling { unescape_letters }
@@ -10,14 +13,15 @@ pub data Ribbon { route: Route, amount: Int, from_top: F64, to_top: F64, height:
 pub data Route { from: Text, to: Text, status: Status }
 pub data FlowMap { left: List<Band>, right: List<Band>, ribbons: List<Ribbon>, height: F64 }
 
-const max_sections = 9
+// Each side names this many of its largest bands, and merges the rest.
+const max_named_bands = 9
 
 // The height of all the ribbons together, and the gap between two bands, which fits a label.
 const full_height = 320.0
 const gap = 22.0
 
 pub fn flow_map(plan: Plan) -> FlowMap {
-  amounts = merge_small_sections(route_amounts(plan))
+  amounts = merge_small_bands(route_amounts(plan))
   scale = full_height / F64(max(1, amounts.values().sum()))
   left = stack(totals(amounts, route => route.from), scale)
   right = stack(totals(amounts, route => route.to), scale)
@@ -52,18 +56,19 @@ fn route_amounts(plan: Plan) -> Map<Route, Int> {
   for from, page in plan.old_pages {
     status = plan.status(from)
     to = if status.reaches_a_page {
-      section(plan.partner(from) else from, new_folders)
+      band_name(plan.partner(from) else from, new_folders)
     } else {
       Text(status.label)
     }
 
-    route = Route { from: section(from, old_folders), to, status }
+    route = Route { from: band_name(from, old_folders), to, status }
     amounts.get_or_insert(route, 0) += if has_visits { page.visits } else { 1 }
   }
 
   amounts
 }
 
+// The first parts that some page goes on from with a slash and a name.
 fn top_folders(pages: Pages) -> Set<Text> {
   var folders = Set<Text>()
   for listed, _ in pages {
@@ -75,14 +80,15 @@ fn top_folders(pages: Pages) -> Set<Text> {
   folders
 }
 
-// A folder's own page, such as /plants, is counted with the pages inside it.
-fn section(listed: Address, folders: Set<Text>) -> Text {
+// A folder's own page, such as /plants, is counted with the pages inside it. A page in no such
+// folder, such as /about or /v1.0/a, is at the top level.
+fn band_name(listed: Address, folders: Set<Text>) -> Text {
   if folders.has(listed.parts[0]) { unescape_letters(listed.parts[0]) } else { "Top level" }
 }
 
-fn merge_small_sections(amounts: Map<Route, Int>) -> Map<Route, Int> {
-  left = totals(amounts, route => route.from).first_items(max_sections).map(total => total.0)
-  right = totals(amounts, route => route.to).first_items(max_sections).map(total => total.0)
+fn merge_small_bands(amounts: Map<Route, Int>) -> Map<Route, Int> {
+  left = totals(amounts, route => route.from).first_items(max_named_bands).map(total => total.0)
+  right = totals(amounts, route => route.to).first_items(max_named_bands).map(total => total.0)
   var merged = Map<Route, Int>()
   for route, amount in amounts {
     var shown = copy route
@@ -113,5 +119,5 @@ fn stack(sums: [(Text, Int)], scale: F64) -> List<Band> {
 }
 
 fn position_of(name: Str, bands: [Band]) -> Int {
-  bands.find_where(band => band.name == name) else panic("every section has a band")
+  bands.find_where(band => band.name == name) else panic("every name has a band")
 }

@@ -1,7 +1,7 @@
 import ./helpers { Move, plan_of, plan_of_moves }
 
-test "small sections are merged, but the retired pages keep their own band" {
-  list = List.filled_by(12, n => "/section{n}/page,{100 - n}").join("\n")
+test "small bands are merged, but the retired pages keep their own band" {
+  list = List.filled_by(12, n => "/folder{n}/page,{100 - n}").join("\n")
   drawn = flow_map(plan_of("{list}\n/gone,1", list, ["/gone"]))
   expect (drawn.left[0].name, drawn.left[0].amount) == ("Others", 91 + 90 + 89 + 1)
   expect drawn.left.size == 10 and drawn.right.last()?.name == "Retired"

@@ -1,4 +1,4 @@
-// Draws where each section of the old site goes.
+// Draws where the old site's pages go, in bands.
 import ../flow { Ribbon, flow_map }
 import ./work
 

@@ -1,7 +1,7 @@
 import test_tabs { css, wait }
 import ./tab_helpers { open_with, show, table_rows }
 
-test "the map draws each section's visits to scale" with test_tabs {
+test "the map draws each band's visits to scale" with test_tabs {
   tab = open_with(old_text: "/blog/apples.html,Apples,200\n/blog/beans.html,Beans,40\n/privacy,,80")
   tab.press("1")
   show(tab, "Map")
