@@ -69,22 +69,25 @@ fn find_column(role: Role, names: [Text], sample: [Row]) -> Int? {
 fn holding_addresses(names: [Text], sample: [Row]) -> List<Int> {
   title = find_column(:title, names, sample)
   found = positions(names).filter(at => {
-    2 * sample.count(row => row.cells.get(at) is some(cell) and looks_like_address(cell)) > sample.size
+    count = sample.count(row => row.cells.get(at) is some(cell) and looks_like_address(cell))
+    2 * count > sample.size
   })
 
   found.sorted_by(at => {
-    (at == title or has_any(names[at], misleading_words), not has_any(names[at], words_for(:address)))
+    (at == title or is_misleading(names[at]), not has_any(names[at], words_for(:address)))
   })
 }
 
 // The columns whose names have one of these words and no misleading one, in the words' order.
 fn named_with(words: [Text], names: [Text]) -> List<Int> {
   words.flat_map(word => {
-    positions(names).filter(at => names[at].contains(word) and not has_any(names[at], misleading_words))
+    positions(names).filter(at => names[at].contains(word) and not is_misleading(names[at]))
   })
 }
 
 fn positions(names: [Text]) -> List<Int> { List.filled_by(names.size, at => Int(at)) }
+
+fn is_misleading(name: Str) -> Bool { has_any(name, misleading_words) }
 
 fn has_any(name: Str, words: [Text]) -> Bool { words.any(word => name.contains(word)) }
 

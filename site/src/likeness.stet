@@ -153,9 +153,8 @@ fn PartIndex.overlaps(self, words: [Term]) -> List<Percent> {
   List.filled_by(shared.size, at => percent_shared(shared[at], weight + @weights[at]))
 }
 
-// Every new page is scored, since a match is strong only if none of them is a close rival. That
-// goes by the index, for speed. `compare` works out each score plainly, and the tests hold this to
-// it.
+// Every new page is scored, since a match is strong only if none of them is a close rival. For
+// speed, this goes by the index. The tests check it against `compare`, which does without one.
 fn closest_to(page: Profile, others: Map<Address, Profile>, index: Index) -> List<Likeness> {
   claim every it in result { is_measured(it, page, others) }
 

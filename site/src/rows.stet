@@ -31,8 +31,9 @@ pub fn rows_of(list: Str) -> List<Row> {
       :at_stray_tabs
     }
 
-    cells = cut_at(text, if cutting is :at_separators(_) { separator } else { '\t' })
-    rows.push(Row { number: index + 1, pasted, text, cells: cells.map(cell => unpadded(cell)), cutting })
+    divider: csv.Separator = if cutting is :at_separators(_) { separator } else { '\t' }
+    cells = cut_at(text, divider).map(cell => unpadded(cell))
+    rows.push(Row { number: index + 1, pasted, text, cells, cutting })
   }
 
   rows
