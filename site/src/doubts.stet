@@ -53,4 +53,3 @@ fn misses_visits(header: Header, cells: [Text]) -> Bool {
     and cell.bytes.any(byte => byte.is_digit())
     and read_count(cell) is none
 }
-

@@ -8,15 +8,15 @@ pub type Role = address | title | visits
 // A column's whole name may be one of these.
 table plain_names(role: Role) -> List<Text> {
   :address => ["url", "address", "path", "page", "page path"]
-  :title => ["title", "page title"]
-  :visits => ["visits", "views", "pageviews", "sessions", "clicks"]
+  :title   => ["title", "page title"]
+  :visits  => ["visits", "views", "pageviews", "sessions", "clicks"]
 }
 
 // Or it may have one of these within it.
 table words_for(role: Role) -> List<Text> {
   :address => ["url", "address", "path", "page", "link"]
-  :title => ["title", "name"]
-  :visits => ["visit", "views", "session", "clicks", "hits", "users"]
+  :title   => ["title", "name"]
+  :visits  => ["visit", "views", "session", "clicks", "hits", "users"]
 }
 
 // A header's column that's read. `number` counts from 1.

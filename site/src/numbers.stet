@@ -4,7 +4,12 @@ import ./titles { Sameness }
 // Each list is in the order that it's written. A page's `own` numbers are those of its title
 // without the site's name, or those of its name if it has no title of its own. Its `years` may be
 // from anywhere in its path or its whole title.
-pub type Numbers { in_whole_title: List<Text>, own: List<Text>, has_own_title: Bool, years: List<Text> }
+pub type Numbers {
+  in_whole_title: List<Text>,
+  own: List<Text>,
+  has_own_title: Bool,
+  years: List<Text>,
+}
 
 // Takes the words of each part of a page.
 pub fn Numbers.new(whole_title: [Text], own_title: [Text], name: [Text], path: [Text]) -> Numbers {
@@ -38,7 +43,9 @@ fn Numbers.go_by_their_own(self, other: Numbers, titles: Sameness) -> Bool {
 }
 
 // By itself this makes no difference, since a move often drops a post's date.
-fn Numbers.has_year_missing_from(self, other: Numbers) -> Bool { @years.any(year => not other.years.has(year)) }
+fn Numbers.has_year_missing_from(self, other: Numbers) -> Bool {
+  @years.any(year => not other.years.has(year))
+}
 
 // Whether both whole titles have numbers, and not the same ones in the same order.
 pub spec fn Numbers.clash_in_titles(self, other: Numbers) -> Bool {
@@ -52,4 +59,3 @@ pub fn is_number(word: Str) -> Bool { word.bytes.all(byte => byte.is_digit()) }
 fn is_year(word: Str) -> Bool {
   word.size == 4 and word.parse_digits(10) is some(1900..=2099)
 }
-

@@ -105,4 +105,3 @@ fn cuts_in(line: Str, separator: csv.Separator) -> List<Cut> {
 
   cuts
 }
-

@@ -24,4 +24,3 @@ pub fn sides_of(rule: Rule) -> (Text, Text) {
 pub fn final_slash_of(rule: Rule) -> Text {
   if rule.catches_both_forms() { "With or without" } else { "As written" }
 }
-
